@@ -1,0 +1,49 @@
+// Telephone numbers as integers, so that the numbers which share a prefix are one interval.
+
+// No telephone number is longer than this (ITU-T E.164).
+pub const max_digits = 15
+
+pub type DigitCount = Int where 0 <= it <= max_digits
+pub type Digits = Text where it.size <= max_digits and it.bytes.all(byte => byte.is_digit())
+
+// A number's digits with a 1 in front, which keeps its leading zeros: 0171 is 10171.
+pub type Number = Int where 1 <= it < 2_000_000_000_000_000
+
+// The numbers from `start` up to, but not including, `end`.
+pub data Block { start: Int, end: Int }
+
+pub const powers_of_ten: List<Int> = List.filled_by(max_digits + 1, n => Int(10).pow(n))
+
+// The bytes that people write between digits.
+pub const punctuation = ascii_set(" \t-./()")
+
+pub fn of(digits: [u8]) -> Number {
+  require digits.size <= max_digits, digits.all(byte => byte.is_digit())
+
+  var value = 1
+  for digit in digits { value = value * 10 + (digit - '0') }
+  value
+}
+
+pub fn digits_of(number: Number) -> Text {
+  var digits = List<u8>(), rest: Int = number
+  while rest >= 10 {
+    digits.insert(0, '0' + u8(rest % 10))
+    rest /= 10
+  }
+
+  digits.into_text() else panic("digits are ASCII")
+}
+
+// Returns the numbers of `size` digits that begin with `prefix`.
+pub fn block(prefix: Digits, size: DigitCount) -> Block {
+  require prefix.size <= size
+
+  count = powers_of_ten[size - prefix.size]
+  start = of(prefix) * count
+  Block { start, end: start + count }
+}
+
+pub fn Block.has(self, number: Int) -> Bool { @start <= number < @end }
+
+pub fn Block.shifted(self, by: Int) -> Block { Block { start: @start + by, end: @end + by } }

@@ -1,0 +1,23 @@
+type Digit = u8 where it <= 9
+type SomeDigits = List<Digit> where it.size <= max_digits
+
+fn text_of(digits: SomeDigits) -> Text { digits.map(digit => "{digit}").join("") }
+
+test "leading zeros are kept" {
+  digits = each("", "0", "00", "007", "000000000000000", "999999999999999")
+  expect digits_of(of(digits)) == digits
+}
+
+test "any digits read back" (digits: SomeDigits) {
+  expect digits_of(of(text_of(digits))) == text_of(digits)
+}
+
+test "a block has just the numbers of its size that begin with its prefix" {
+  prefix = each("", "0", "01", "10", "99", "007")
+  for size in 1..=4 {
+    for value in 0..powers_of_ten[size] {
+      digits = value.zero_pad(size)
+      expect block(prefix, 3).has(of(digits)) == (size == 3 and digits.starts_with(prefix))
+    }
+  }
+}

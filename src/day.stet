@@ -1,0 +1,28 @@
+// Dates as integers that sort in the calendar's order, which are cheap to read and to compare.
+import time
+
+// 2000-04-22 is 20000422.
+pub type Day = u32 where it <= end_of_time
+
+pub const dawn_of_time = 0
+pub const end_of_time = 99_999_999
+
+// The length of YYYY-MM-DD.
+pub const text_size = 10
+
+pub fn of(date: time.Date) -> Day { u32(date.year * 10_000 + date.month * 100 + date.day) }
+
+pub fn parse(text: [u8]) -> Day? { of(try time.Date.parse(text)) }
+
+pub fn text(day: Day) -> Text {
+  "{(day / 10_000).zero_pad(4)}-{(day / 100 % 100).zero_pad(2)}-{(day % 100).zero_pad(2)}"
+}
+
+test parse {
+  "2000-04-22" => 20000422
+  "2000-02-29" => 20000229
+  "1900-02-29" => none
+  "22/04/2000" => none
+}
+
+expect text(9990102) == "0999-01-02"

@@ -1,0 +1,137 @@
+// The plan that staff write: which ranges of numbers are live, and the dated rules that change
+// them.
+import unicode
+import ./day { Day }
+import ./number { DigitCount, Digits }
+
+pub data Plan { ranges: List<Range> = [], rules: List<Rule> = [] }
+
+// `range London: 020 7xxx xxxx`, whose prefix is 0207 and whose code is its first 3 digits.
+pub data Range {
+  line: Int,
+  opened: Day,
+  area: Text,
+  prefix: Digits,
+  code_size: DigitCount,
+  size: DigitCount,
+} where 1 <= code_size <= prefix.size <= size
+
+pub data Rule { line: Int, day: Day, prefix: Digits, action: Action }
+
+// `keep` shields its numbers from a rule with a shorter prefix.
+pub type Action = move(Destination) | keep | retire
+
+// In `020 7`, the space says where the new area code ends.
+pub data Destination { prefix: Digits, code_size: DigitCount? }
+
+// Why a plan can't be used.
+pub data Refusal { line: Int, reason: Text }
+
+pub fn parse(text: Str) -> Plan {
+  var plan = Plan {}, first_lines = Map<(Day, Text), Int>()
+  for index, whole in text.trim_prefix("\u{feff}").lines() {
+    line = index + 1
+    (statement, _comment) = whole.cut('#')
+    if statement.is_blank() { continue }
+
+    (date, command) = split_date(statement, line)
+    (keyword, rest) = split_word(command)
+    if keyword == "range" {
+      plan.ranges.push(parse_range(rest, date else day.dawn_of_time, line))
+      continue
+    }
+
+    rule = parse_rule(keyword, rest, date, line)
+    first_line = first_lines.get_or_insert((rule.day, rule.prefix), line)
+    if first_line != line {
+      fail Refusal {
+        line,
+        reason: "line {first_line} has a rule for {rule.prefix} on the same day",
+      }
+    }
+
+    plan.rules.push(rule)
+  }
+
+  plan
+}
+
+fn split_word(text: Str) -> (Str, Str) {
+  (word, rest) = text.trim().cut_in(ascii_set(" \t"))
+  (word, (rest else "").trim())
+}
+
+fn split_date(statement: Str, line: Int) -> (Day?, Str) {
+  (word, rest) = split_word(statement)
+  if not word[0].is_digit() { return (none, statement) }
+
+  date = day.parse(word) else fail Refusal { line, reason: "{word} isn't a date as YYYY-MM-DD" }
+  (date, rest)
+}
+
+fn parse_range(text: Str, opened: Day, line: Int) -> Range {
+  (name, some(numbers)) = text.cut_last(':')
+    else fail Refusal { line, reason: "expected a range such as 'range London: 020 7xxx xxxx'" }
+
+  // A list gives an area by its name or its code, so the two mustn't look alike.
+  area = unicode.name_key(name)
+  if area.bytes.all(byte => byte.is_digit() or number.punctuation.has(byte)) {
+    fail Refusal { line, reason: "an area's name needs a letter" }
+  }
+
+  (prefix, size) = parse_pattern(numbers, line)
+  code = numbers.trim().span(ascii_set("0123456789"))
+  if code.is_empty() {
+    fail Refusal { line, reason: "a range begins with its area code" }
+  }
+
+  Range { line, opened, area, prefix, code_size: code.size, size }
+}
+
+// Returns the prefix and the size of the numbers that a pattern such as `020 7xxx xxxx` stands for.
+fn parse_pattern(text: Str, line: Int) -> (Digits, DigitCount) {
+  pattern = text.bytes.filter(byte => not number.punctuation.has(byte))
+  prefix = pattern.trim_end_chars("x")
+  if pattern.is_empty() or not prefix.all(byte => byte.is_digit()) {
+    fail Refusal { line, reason: "expected digits and then x's, such as 020 7xxx xxxx" }
+  }
+
+  size = DigitCount.of(pattern.size) else fail too_long(line)
+  (prefix.utf8_lossy(), size)
+}
+
+fn parse_rule(keyword: Str, text: Str, date: Day?, line: Int) -> Rule {
+  (prefix, action) = match keyword {
+    "move" => {
+      (from, some(to)) = text.cut_text("->")
+        else fail Refusal { line, reason: "expected a move such as 'move 0171 -> 020 7'" }
+
+      (from, Action.move(parse_destination(to, line)))
+    }
+    "keep" => (text, Action.keep)
+    "retire" => (text, Action.retire)
+    else => fail Refusal { line, reason: "expected range, move, keep or retire" }
+  }
+
+  when = date else fail Refusal { line, reason: "a rule begins with its date" }
+  Rule { line, day: when, prefix: parse_prefix(prefix, line), action }
+}
+
+fn parse_destination(text: Str, line: Int) -> Destination {
+  prefix = parse_prefix(text, line)
+  (code, rest) = split_word(text)
+  Destination { prefix, code_size: if rest.is_empty() { none } else { code.size } }
+}
+
+fn parse_prefix(text: Str, line: Int) -> Digits {
+  digits = text.words().list().join("")
+  if digits.is_empty() or not digits.bytes.all(byte => byte.is_digit()) {
+    fail Refusal { line, reason: "expected a prefix of digits, such as 020 7" }
+  }
+
+  Digits.of(digits) else fail too_long(line)
+}
+
+fn too_long(line: Int) -> Refusal {
+  Refusal { line, reason: "a number can't have more than {number.max_digits} digits" }
+}

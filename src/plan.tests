@@ -1,0 +1,49 @@
+test "every kind of line is read" {
+  text = """
+    \u{feff}# London
+    range  LONDON : 01 xxx xxxx   # until 1990
+
+    2005-06-01 range London: 020 3xxx-xxxx
+    1995-04-16 move 0 -> 01
+    2000-04-22\tmove 0171 2->020 7 2
+    1995-04-16 keep 0800
+    2017-06-03 retire 0500
+    """
+  plan = parse(text)
+  expect plan.ranges == [
+    Range { line: 2, opened: 0, area: "london", prefix: "01", code_size: 2, size: 9 },
+    Range { line: 4, opened: 20050601, area: "london", prefix: "0203", code_size: 3, size: 11 },
+  ]
+  expect plan.rules.map(rule => (rule.line, rule.day, rule.prefix, rule.action)) == [
+    (5, 19950416, "0", :move(Destination { prefix: "01", code_size: none })),
+    (6, 20000422, "01712", :move(Destination { prefix: "02072", code_size: 3 })),
+    (7, 19950416, "0800", :keep),
+    (8, 20170603, "0500", :retire),
+  ]
+}
+
+fn complaint(text: Str) -> Text {
+  _ = parse(text) catch refusal { return "{refusal.line}: {refusal.reason}" }
+  "accepted"
+}
+
+test complaint {
+  ""                                 => "accepted"
+  "\nshift 01"                       => "2: expected range, move, keep or retire"
+  "2000-01-01"                       => "1: expected range, move, keep or retire"
+  "2001-02-29 keep 01"               => "1: 2001-02-29 isn't a date as YYYY-MM-DD"
+  "keep 01"                          => "1: a rule begins with its date"
+  "2000-01-01 move 01 02"            => "1: expected a move such as 'move 0171 -> 020 7'"
+  "2000-01-01 move 01 ->"            => "1: expected a prefix of digits, such as 020 7"
+  "2000-01-01 retire 01xx"           => "1: expected a prefix of digits, such as 020 7"
+  "2000-01-01 keep 0123456789012345" => "1: a number can't have more than 15 digits"
+  "range 01 xxx"                     => "1: expected a range such as 'range London: 020 7xxx xxxx'"
+  "range (01): 01 xxx"               => "1: an area's name needs a letter"
+  "range A: xxx"                     => "1: a range begins with its area code"
+  "range A: 01 x2x"                  => "1: expected digits and then x's, such as 020 7xxx xxxx"
+  "range A: 0 xxxxxxx xxxxxxx"       => "accepted"
+  "range A: 01 xxxxxxx xxxxxxx"      => "1: a number can't have more than 15 digits"
+}
+
+expect complaint("2000-01-01 keep 01\n2000-01-02 keep 01\n2000-01-01 retire 0 1")
+  == "3: line 1 has a rule for 01 on the same day"

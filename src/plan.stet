@@ -4,7 +4,7 @@ import unicode
 import ./day { Day }
 import ./number { DigitCount, Digits }
 
-pub data Plan { ranges: List<Range> = [], rules: List<Rule> = [] }
+pub data Plan { ranges: List<Range> = [], rules: List<Rule> = [], styles: List<Style> = [] }
 
 // `range London: 020 7xxx xxxx`, whose prefix is 0207 and whose code is its first 3 digits.
 pub data Range {
@@ -24,11 +24,17 @@ pub type Action = move(Destination) | keep | retire
 // In `020 7`, the space says where the new area code ends.
 pub data Destination { prefix: Digits, code_size: DigitCount? }
 
+// `style (020) xxxx-xxxx`. Each digit or x in the pattern stands for one digit of the number.
+pub data Style { prefix: Digits, size: DigitCount, pattern: Text } where prefix.size <= size
+
+// A styled number has to fit in one vector.
+pub const max_pattern_size = 32
+
 // Why a plan can't be used.
 pub data Refusal { line: Int, reason: Text }
 
 pub fn parse(text: Str) -> Plan {
-  var plan = Plan {}, first_lines = Map<(Day, Text), Int>()
+  var plan = Plan {}, first_lines = Map<Text, Int>()
   for index, whole in text.trim_prefix("\u{feff}").lines() {
     line = index + 1
     (statement, _comment) = whole.cut('#')
@@ -36,24 +42,32 @@ pub fn parse(text: Str) -> Plan {
 
     (date, command) = split_date(statement, line)
     (keyword, rest) = split_word(command)
-    if keyword == "range" {
-      plan.ranges.push(parse_range(rest, date else day.dawn_of_time, line))
-      continue
-    }
-
-    rule = parse_rule(keyword, rest, date, line)
-    first_line = first_lines.get_or_insert((rule.day, rule.prefix), line)
-    if first_line != line {
-      fail Refusal {
-        line,
-        reason: "line {first_line} has a rule for {rule.prefix} on the same day",
+    match keyword {
+      "range" => plan.ranges.push(parse_range(rest, date else day.dawn_of_time, line))
+      "style" => {
+        if date is not none { fail Refusal { line, reason: "a style has no date" } }
+        style = parse_style(rest, line)
+        subject = "a style for {style.prefix.pad_end(style.size, 'x')}"
+        forbid_repeat(edit first_lines, subject, line)
+        plan.styles.push(style)
+      }
+      else => {
+        rule = parse_rule(keyword, rest, date, line)
+        forbid_repeat(edit first_lines, "a rule for {rule.prefix} on {day.text(rule.day)}", line)
+        plan.rules.push(rule)
       }
     }
-
-    plan.rules.push(rule)
   }
 
   plan
+}
+
+// Two rules or styles for the same prefix would tie, with no longest one to win.
+fn forbid_repeat(edit first_lines: Map<Text, Int>, subject: Str, line: Int) {
+  first_line = first_lines.get_or_insert(subject, line)
+  if first_line != line {
+    fail Refusal { line, reason: "line {first_line} already has {subject}" }
+  }
 }
 
 fn split_word(text: Str) -> (Str, Str) {
@@ -88,6 +102,15 @@ fn parse_range(text: Str, opened: Day, line: Int) -> Range {
   Range { line, opened, area, prefix, code_size: code.size, size }
 }
 
+fn parse_style(pattern: Str, line: Int) -> Style {
+  (prefix, size) = parse_pattern(pattern, line)
+  if pattern.size > max_pattern_size {
+    fail Refusal { line, reason: "a style can't have more than {max_pattern_size} characters" }
+  }
+
+  Style { prefix, size, pattern }
+}
+
 // Returns the prefix and the size of the numbers that a pattern such as `020 7xxx xxxx` stands for.
 fn parse_pattern(text: Str, line: Int) -> (Digits, DigitCount) {
   pattern = text.bytes.filter(byte => not number.punctuation.has(byte))
@@ -110,7 +133,7 @@ fn parse_rule(keyword: Str, text: Str, date: Day?, line: Int) -> Rule {
     }
     "keep" => (text, Action.keep)
     "retire" => (text, Action.retire)
-    else => fail Refusal { line, reason: "expected range, move, keep or retire" }
+    else => fail Refusal { line, reason: "expected range, style, move, keep or retire" }
   }
 
   when = date else fail Refusal { line, reason: "a rule begins with its date" }

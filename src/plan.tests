@@ -8,6 +8,7 @@ test "every kind of line is read" {
     2000-04-22\tmove 0171 2->020 7 2
     1995-04-16 keep 0800
     2017-06-03 retire 0500
+    style (020) xxxx-xxxx
     """
   plan = parse(text)
   expect plan.ranges == [
@@ -20,6 +21,7 @@ test "every kind of line is read" {
     (7, 19950416, "0800", :keep),
     (8, 20170603, "0500", :retire),
   ]
+  expect plan.styles == [Style { prefix: "020", size: 11, pattern: "(020) xxxx-xxxx" }]
 }
 
 fn complaint(text: Str) -> Text {
@@ -29,8 +31,8 @@ fn complaint(text: Str) -> Text {
 
 test complaint {
   ""                                 => "accepted"
-  "\nshift 01"                       => "2: expected range, move, keep or retire"
-  "2000-01-01"                       => "1: expected range, move, keep or retire"
+  "\nshift 01"                       => "2: expected range, style, move, keep or retire"
+  "2000-01-01"                       => "1: expected range, style, move, keep or retire"
   "2001-02-29 keep 01"               => "1: 2001-02-29 isn't a date as YYYY-MM-DD"
   "keep 01"                          => "1: a rule begins with its date"
   "2000-01-01 move 01 02"            => "1: expected a move such as 'move 0171 -> 020 7'"
@@ -43,7 +45,13 @@ test complaint {
   "range A: 01 x2x"                  => "1: expected digits and then x's, such as 020 7xxx xxxx"
   "range A: 0 xxxxxxx xxxxxxx"       => "accepted"
   "range A: 01 xxxxxxx xxxxxxx"      => "1: a number can't have more than 15 digits"
+  "2000-01-01 style 01 xx"           => "1: a style has no date"
+  "style 01,xx"                      => "1: expected digits and then x's, such as 020 7xxx xxxx"
+  "style 01 xx\nstyle (01) x x"      => "2: line 1 already has a style for 01xx"
 }
 
+expect complaint("style 0{"-".repeat(30)}x") == "accepted"
+expect complaint("style 0{"-".repeat(31)}x") == "1: a style can't have more than 32 characters"
+
 expect complaint("2000-01-01 keep 01\n2000-01-02 keep 01\n2000-01-01 retire 0 1")
-  == "3: line 1 has a rule for 01 on the same day"
+  == "3: line 1 already has a rule for 01 on 2000-01-01"

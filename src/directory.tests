@@ -1,0 +1,33 @@
+const sample = """
+  range London: 071 xxx
+  range London: 081 xxx
+  range Zürich: 01 xxx
+  1995-04-16 move 071 -> 020 7
+  2000-04-22 move 081 -> 020 8
+  style 020 xx xx
+  style (020) 89-xx
+  """
+
+// Returns the current number, as the route's shuffle writes it and as its shift gives it.
+fn current(digits: Str, area: Str, recorded: Day) -> Text {
+  directory = Directory.new(plan.parse(sample), 20270101) catch _ { panic("the sample is safe") }
+  key = number.of(digits)
+  reading = directory.place(key, directory.area(area), recorded) else return "not placed"
+  route = directory.routes[Int(reading.route)]
+  text = route.shuffle.apply(shuffle.row_of(digits))[..Int(route.shuffle.size)].utf8_lossy()
+  "{text} = {number.digits_of(key + reading.shift)}"
+}
+
+test current {
+  "071123", "", 19950415          => "020 71 23 = 0207123"
+  "071123", "", 19950416          => "not placed"
+  "0207123", "", 19950415         => "not placed"
+  "0207123", "Atlantis", 19950416 => "020 71 23 = 0207123"
+  "081900", "London", 19990101    => "(020) 89-00 = 0208900"
+  "003", "(071)", 19900101        => "020 70 03 = 0207003"
+  "123", "London", 19900101       => "not placed"
+  "123", " LONDON ", 19990101     => "020 81 23 = 0208123"
+  "7123", "020", 19990101         => "020 71 23 = 0207123"
+  "007", "ZÜRICH", 19990101       => "01 007 = 01007"
+  "1007", "Zürich", 19990101      => "not placed"
+}

@@ -70,6 +70,8 @@ pub fn Directory.area(self, written: [u8]) -> Area {
   @areas.get(unicode.name_key(key else return unknown_area)) else unknown_area
 }
 
+pub fn Directory.route(self, reading: Reading) -> read Route { @routes[Int(reading.route)] }
+
 // Returns every way that `digits` has ever been read, as a full number or as a local one in `area`.
 pub fn Directory.readings(self, digits: Number, area: Area) -> List<Reading> {
   @full.at(digits) + @local[Int(area)].at(digits)

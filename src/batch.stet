@@ -1,0 +1,97 @@
+// Renumbers a batch of whole lines. Each stage is a loop of its own over all of the lines.
+import ./day
+import ./directory { Directory, Route }
+import ./entry { Entry }
+import ./plan { max_pattern_size }
+import ./report { Kind }
+import ./shuffle { TextRow }
+
+pub data Batch { list: Text, first_line: Int, text: List<u8> }
+
+pub data Tally { written: Int = 0, changed: Int = 0, problems: [Int; 3] = [0; 3] }
+
+pub data Renumbered { output: List<u8> = [], report: List<u8> = [], tally: Tally = Tally {} }
+
+// A line ends after its newline. It has no entry if it's blank or can't be read.
+data Line { start: Size, end: Size, entry: Entry? }
+
+pub fn renumber(batch: Batch, directory: Directory) -> Renumbered {
+  lines = scan(batch.text, directory)
+  routes = lines.map(line => route_of(try line.entry, directory))
+  numbers = rewrite_by_route(lines, routes, directory.routes)
+
+  var result = Renumbered {}
+  result.output.reserve(batch.text.size * 3 / 2)
+  for at, line in lines {
+    text = batch.text[line.start..line.end]
+    if line.entry is some(found) and routes[at] is some(index) {
+      route = directory.routes[Int(index)]
+      write_entry(edit result.output, text, found, numbers[at], route)
+      result.tally.written += 1
+      result.tally.changed += Int(route.changed_on is not none)
+    } else if not text.trim().is_empty() {
+      problem = report.explain(text, directory)
+      report.add_row(edit result.report, batch.list, batch.first_line + at, problem, text)
+      result.tally.problems[Int(problem.kind)] += 1
+    }
+  }
+
+  result
+}
+
+fn scan(text: [u8], directory: Directory) -> List<Line> {
+  var lines = List<Line>(), start = 0
+  for line in text.split_inclusive('\n') {
+    found: Entry? = entry.parse(line, directory) catch _ { none }
+    lines.push(Line { start, end: start + line.size, entry: found })
+    start += line.size
+  }
+
+  lines
+}
+
+// Returns none if the entry has to be reported instead.
+fn route_of(found: Entry, directory: Directory) -> u32? {
+  if found.recorded > directory.today { return none }
+  reading = try directory.place(found.number, found.area, found.recorded)
+  if directory.route(reading).retired_on is none { reading.route } else { none }
+}
+
+// Groups the entries by their route, and runs each group through its route's shuffle. Returns the
+// new number of each line that has a route.
+simd fn rewrite_by_route(lines: [Line], routes: [u32?], table: [Route]) -> List<TextRow> {
+  // Each group is a chain of positions, which count from 1 so that 0 can end it.
+  var heads = List.filled(table.size, u32(0)), links = List.filled(lines.size, u32(0))
+  var groups = List<u32>()
+  for at, route in routes {
+    index = route else continue
+    if heads[Int(index)] == 0 { groups.push(index) }
+    links[at] = replace(edit heads[Int(index)], u32(at + 1))
+  }
+
+  var numbers = List.filled(lines.size, [u8(0); max_pattern_size])
+  for index in groups {
+    shuffle = table[Int(index)].shuffle
+    var position = Int(heads[Int(index)])
+    while position != 0 {
+      found = lines[position - 1].entry else panic("only an entry has a route")
+      numbers[position - 1] = shuffle.apply(found.digits)
+      position = links[position - 1]
+    }
+  }
+
+  numbers
+}
+
+// The date becomes that of the number's last change. With the old date, a later run would take the
+// new number for an old one, and change it again.
+fn write_entry(edit output: List<u8>, line: [u8], found: Entry, number: TextRow, route: Route) {
+  output.extend(number[..Int(route.shuffle.size)])
+  date_start = output.size + found.date_start - found.number_end
+  output.extend(line[found.number_end..])
+  if route.changed_on is some(date) {
+    output[date_start..date_start + day.text_size].copy_from(date)
+  }
+
+  if line.last() != '\n' { output.push('\n') }
+}

@@ -1,0 +1,53 @@
+import ./plan
+
+const sample = """
+  range London: 071 xxx
+  range London: 081 xxx
+  range Freephone: 0500 xx
+  1995-04-16 move 071 -> 020 7
+  2000-04-22 move 081 -> 020 8
+  2017-06-03 retire 0500
+  2030-01-01 move 020 -> 030
+  style (020) xx-xx
+  """
+
+fn run(text: Str) -> Renumbered {
+  directory = Directory.new(plan.parse(sample), 20270101) catch _ { panic("the sample is safe") }
+  renumber(Batch { list: "list", first_line: 1, text: text.bytes }, directory)
+}
+
+fn output(text: Str) -> Text { run(text).output.utf8_lossy() }
+
+test output {
+  "071-003,,1990-01-01"             => "(020) 70-03,,1995-04-16\n"
+  "003,london,1995-04-16,Ann\r\n"   => "(020) 80-03,london,2000-04-22,Ann\r\n"
+  "0207003,,2001-01-01,Bo\n\n \r\n" => "(020) 70-03,,2001-01-01,Bo\n"
+}
+
+expect output(`"003","071"," 1990-01-01","A, B"`) == `(020) 70-03,"071"," 1995-04-16","A, B"` + "\n"
+
+fn reported(text: Str) -> Text {
+  result = run(text)
+  expect result.output.is_empty()
+  result.report.utf8_lossy().trim_prefix("list,1,").trim_end()
+}
+
+test reported {
+  "003,London,1990-01-01"   => `ambiguous,could be 071003 or 081003,"003,London,1990-01-01"`
+  "050011,,2017-06-02"      => `retired,retired on 2017-06-03,"050011,,2017-06-02"`
+  "11,0500,2017-06-03"      => `retired,retired on 2017-06-03 before it was recorded,"11,0500,2017-06-03"`
+  "071003,,1995-04-16"      => `unplaced,changed on 1995-04-16 before it was recorded,"071003,,1995-04-16"`
+  "71003,London,1990-01-01" => `unplaced,no such number then,"71003,London,1990-01-01"`
+  "003,Lndon,1990-01-01"    => `unplaced,no such full number then and no known area,"003,Lndon,1990-01-01"`
+  "0207003,,2027-01-02"     => `unplaced,recorded after 2027-01-01,"0207003,,2027-01-02"`
+  "say \"hi\"\r\n"          => `unplaced,"expected number,area,recorded","say ""hi"""`
+}
+
+test "entries keep their order and their line numbers, though they're grouped by route" {
+  result =
+    run("071001,,1990-01-01\n081002,,1990-01-01\n\n?\n071003,,1990-01-01\n0207004,,1999-01-01")
+  expect result.output.utf8_lossy().lines().map(line => line[..11])
+    == ["(020) 70-01", "(020) 80-02", "(020) 70-03", "(020) 70-04"]
+  expect result.report.starts_with("list,4,unplaced")
+  expect result.tally == Tally { written: 4, changed: 3, problems: [0, 0, 1] }
+}

@@ -20,4 +20,4 @@ SPEC.md is a brief, so these were decided here.
    is reported and isn't rewritten.
 5. No entry vanishes. Each is in the output or in the report, with the rest of its line unchanged.
 6. Entries that the changes bring to one number are all reported.
-7. Running the output through the same plan again changes nothing.
+7. Running the output through the same plan again never changes a number twice.

@@ -1,4 +1,8 @@
+import random
+import ./history
+import ./plain
 import ./plan
+import ./samples
 
 const sample = """
   range London: 071 xxx
@@ -50,4 +54,54 @@ test "entries keep their order and their line numbers, though they're grouped by
     == ["(020) 70-01", "(020) 80-02", "(020) 70-03", "(020) 70-04"]
   expect result.report.starts_with("list,4,unplaced")
   expect result.tally == Tally { written: 4, changed: 3, problems: [0, 0, 1] }
+}
+
+// Returns the line and the problem of each row of a report.
+fn problems(report: [u8]) -> List<Text> {
+  report.lines().map(row => row.utf8_lossy().split(',').list()[1..3].join(" "))
+}
+
+test "any plan and list come out as in the plain version" (seed: u64) {
+  set_time_limit(120s)
+  var rng = random.new(seed)
+  model = samples.any_plan(edit rng)
+  books = model.books()
+  parsed = plan.parse(samples.plan_text(edit rng, model))
+  if not plain.is_safe(books) {
+    expect history.replay(parsed, day.end_of_time) fails plan.Refusal { .. }
+    return
+  }
+
+  expect history.replay(parsed, day.end_of_time) succeeds
+  this_year = max(rng.between(2002, 2006), rng.between(2002, 2006))
+  var list = "", expected = "", expected_again = "", expected_problems = List<Text>()
+  for line in 1..=150 {
+    record = samples.any_entry(edit rng, books)
+    row = samples.written(edit rng, record)
+    list.add(row.text())
+    match model.outcome(books, record, this_year) {
+      :current(_, phone, year) => {
+        date = if year == record.year { row.date } else { "{year}-06-15" }
+        rewritten = samples.Row { ..row, number: model.styled(phone), date }.text()
+        expected.add(rewritten)
+        reread = plain.Entry { digits: phone.digits(), area: record.area, year }
+        if model.outcome(books, reread, this_year) is not :ambiguous {
+          expected_again.add(rewritten)
+        }
+      }
+      :ambiguous => expected_problems.push("{line} ambiguous")
+      :retired => expected_problems.push("{line} retired")
+      :unplaced => expected_problems.push("{line} unplaced")
+    }
+  }
+
+  directory = Directory.new(parsed, u32((this_year + 1) * 10_000 + 614))
+  result = renumber(Batch { list: "list", first_line: 1, text: list.bytes }, directory)
+  expect result.output.utf8_lossy() == expected
+  expect problems(result.report) == expected_problems
+
+  // A second run changes no number. It only sets aside a full one that is also a local one.
+  again = renumber(Batch { list: "list", first_line: 1, text: result.output }, directory)
+  expect again.tally.changed == 0
+  expect again.output.utf8_lossy() == expected_again
 }

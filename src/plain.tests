@@ -1,0 +1,127 @@
+// The plain version, written from SPEC.md and README.md. It follows one number at a time, as text,
+// and calls nothing of the program's. A day is a year here.
+
+// `code` + `start` + any `free` digits.
+pub data Range { year: Int, area: Text, code: Text, start: Text, free: Int }
+
+pub data Rule { year: Int, prefix: Text, action: Action }
+
+// With no `start`, the plan writes the destination as one word.
+pub type Action = move(code: Text, start: Text) | keep | retire
+
+pub data Style { prefix: Text, size: Int, pattern: Text }
+
+pub data Plan { ranges: List<Range> = [], rules: List<Rule> = [], styles: List<Style> = [] }
+
+pub data Phone { area: Text, code: Text, local: Text }
+
+pub data Entry { digits: Text, area: Text, year: Int }
+
+pub type Outcome = current(was: Text, now: Phone, year: Int) | ambiguous | retired | unplaced
+
+pub const first_year = 2000
+pub const last_year = 2006
+
+pub fn Phone.digits(self) -> Text { @code + @local }
+
+// Returns the phone after a year's rules, or none if they retire it.
+fn Plan.step(self, phone: Phone, year: Int) -> Phone? {
+  rule = @rule_for(phone, year) else return phone
+  match rule.action {
+    :keep => phone
+    :retire => none
+    :move(code, start) => {
+      digits = code + start + phone.digits()[rule.prefix.size..]
+      leftover = if start.is_empty() { phone.code.trim_prefix(rule.prefix) } else { phone.code }
+      new_code = if leftover == phone.code { code } else { code + leftover }
+      Phone { area: phone.area, code: new_code, local: digits[new_code.size..] }
+    }
+  }
+}
+
+fn Plan.rule_for(self, phone: Phone, year: Int) -> Rule? {
+  digits = phone.digits()
+  var winner: Rule? = none
+  for rule in @rules {
+    is_longest = rule.prefix.size > (winner?.prefix.size else 0)
+    if rule.year == year and digits.starts_with(rule.prefix) and is_longest { winner = rule }
+  }
+
+  winner
+}
+
+// Lists every live phone in each year.
+pub fn Plan.books(self) -> Map<Int, List<Phone>> {
+  var books = Map<Int, List<Phone>>(), phones = List<Phone>()
+  for year in first_year..=last_year {
+    phones = phones.filter_map(phone => @step(phone, year))
+    for range in @ranges.filter(range => range.year == year) {
+      for n in 0..Int(10).pow(range.free) {
+        rest = if range.free == 0 { "" } else { n.zero_pad(range.free) }
+        phones.push(Phone { area: range.area, code: range.code, local: range.start + rest })
+      }
+    }
+
+    books[year] = phones
+  }
+
+  books
+}
+
+pub fn is_safe(books: Map<Int, List<Phone>>) -> Bool {
+  books.all((_, phones) => {
+    numbers = phones.map(phone => phone.digits())
+    Set.of(numbers).size == phones.size and numbers.all(digits => digits.size <= 15)
+  })
+}
+
+fn Entry.could_be(self, phone: Phone) -> Bool {
+  is_local = phone.local == @digits and (@area == phone.area or @area == phone.code)
+  is_local or (@digits.strip_prefix(phone.code) == phone.local[..])
+}
+
+pub fn Plan.outcome(self, books: Map<Int, List<Phone>>, entry: Entry, today: Int) -> Outcome {
+  if entry.year > today { return :unplaced }
+
+  candidates = books[entry.year].filter(phone => entry.could_be(phone))
+  if candidates.size > 1 { return :ambiguous }
+  was = candidates.first() else return @outcome_of_dead(books, entry)
+
+  var phone = was, stamp = entry.year
+  for year in entry.year + 1..=today {
+    if @rule_for(phone, year)?.action is some(:move(_, _)) { stamp = year }
+    phone = @step(phone, year) else return :retired
+  }
+
+  :current(was.digits(), phone, stamp)
+}
+
+// A number that wasn't live counts as retired if that's how it last stopped being live.
+fn Plan.outcome_of_dead(self, books: Map<Int, List<Phone>>, entry: Entry) -> Outcome {
+  for year in reverse first_year..entry.year {
+    candidates = books[year].filter(phone => entry.could_be(phone))
+    if candidates.any(phone => @step(phone, year + 1) is none) { return :retired }
+    if not candidates.is_empty() { break }
+  }
+
+  :unplaced
+}
+
+pub fn Plan.styled(self, phone: Phone) -> Text {
+  digits = phone.digits()
+  fitting = @styles.filter(style => style.size == digits.size and digits.starts_with(style.prefix))
+  style =
+    fitting.max_by(style => style.prefix.size) else return "{phone.code} {phone.local}".trim_end()
+
+  var text = "", used = 0
+  for c in style.pattern.chars {
+    if c == 'x' or c.is_digit() {
+      text.add(digits[used..used + 1])
+      used += 1
+    } else {
+      text.push_char(c)
+    }
+  }
+
+  text
+}

@@ -1,0 +1,127 @@
+// Makes up plans and lists. Their prefixes use few digits, so that they often overlap.
+import random { Rng }
+import ./plain { Action, Entry, Phone, Plan, Range, Rule, Style, first_year, last_year }
+
+const areas: List<Text> = ["Ayr", "Bath", "Kingston upon Hull"]
+
+fn one_of(edit rng: Rng, texts: [Text]) -> Text { texts[rng.below(texts.size)] }
+
+fn digits(edit rng: Rng, count: Int) -> Text {
+  List.filled_by(count, _ => one_of(edit rng, ["0", "0", "1", "9"])).join("")
+}
+
+fn code(edit rng: Rng) -> Text {
+  count = if rng.chance(0.1) { rng.between(9, 12) } else { rng.between(1, 3) }
+  digits(edit rng, count)
+}
+
+// Returns part or all of a number that's live in `year`, if there is one.
+fn prefix(edit rng: Rng, plan: Plan, year: Int) -> Text {
+  number = rng.choice(plan.books()[year])?.digits() else return code(edit rng)
+  number[..rng.between(1, number.size)]
+}
+
+// Adds ranges and rules one at a time. It nearly always leaves out one that isn't safe.
+pub fn any_plan(edit rng: Rng) -> Plan {
+  var plan = Plan {}
+  for step in 0..16 {
+    var next = copy plan
+    year = if step < 4 { first_year } else { first_year + 1 + (step - 4) / 2 }
+    if step < 4 or rng.chance(0.15) {
+      start_size = rng.below(2)
+      next.ranges.push(Range {
+        year,
+        area: one_of(edit rng, areas),
+        code: code(edit rng),
+        start: digits(edit rng, start_size),
+        free: rng.below(3),
+      })
+    } else {
+      rule = Rule { year, prefix: prefix(edit rng, plan, year - 1), action: any_action(edit rng) }
+      if plan.rules.any(other => other.year == year and other.prefix == rule.prefix) { continue }
+      next.rules.push(rule)
+    }
+
+    if plain.is_safe(next.books()) { plan = next } else if rng.chance(0.2) { return next }
+  }
+
+  for _ in 0..3 {
+    phone = rng.choice(plan.books()[last_year]) else break
+    number = phone.digits()
+    start = number[..rng.below(number.size + 1)]
+    if plan.styles.any(style => style.prefix == start and style.size == number.size) { continue }
+    pattern = punctuated(edit rng, start.pad_end(number.size, 'x')).trim()
+    plan.styles.push(Style { prefix: start, size: number.size, pattern })
+  }
+
+  plan
+}
+
+fn any_action(edit rng: Rng) -> Action {
+  start_size = rng.below(3)
+  match rng.below(7) {
+    0 => :keep
+    1 => :retire
+    else => :move(code(edit rng), digits(edit rng, start_size))
+  }
+}
+
+fn punctuated(edit rng: Rng, number: Str) -> Text {
+  var text = ""
+  for c in number.chars {
+    if rng.chance(0.3) {
+      text.add(one_of(edit rng, [" ", "-", ".", "/", "(", ")", "\t"]))
+    }
+
+    text.push_char(c)
+  }
+
+  text + one_of(edit rng, ["", "", " ", ")"])
+}
+
+// Writes the plan's lines in any order.
+pub fn plan_text(edit rng: Rng, plan: Plan) -> Text {
+  var lines = plan.styles.map(style => "style {style.pattern}")
+  for range in plan.ranges {
+    date = if range.year == first_year { "" } else { "{range.year}-06-15 " }
+    lines.push("{date}range {range.area}: {range.code} {range.start}{"x".repeat(range.free)}")
+  }
+
+  for rule in plan.rules {
+    lines.push(
+      "{rule.year}-06-15 " + match rule.action {
+        :move(to, start) => "move {rule.prefix} -> {to} {start}"
+        :keep => "keep {rule.prefix}"
+        :retire => "retire {rule.prefix}"
+      }
+    )
+  }
+
+  rng.shuffle(edit lines)
+  lines.join("\n")
+}
+
+// Most entries were live when they were recorded, and the rest are from the wrong year or area.
+pub fn any_entry(edit rng: Rng, books: Map<Int, List<Phone>>) -> Entry {
+  year = rng.between(first_year, last_year)
+  source = if rng.chance(0.8) { year } else { rng.between(first_year, last_year) }
+  phone = rng.choice(books[source]) else return Entry { digits: code(edit rng), area: "", year }
+  area = one_of(edit rng, [phone.area, phone.area, phone.code, "", "Bath"])
+  is_local = rng.chance(0.5) and not phone.local.is_empty()
+  Entry { digits: if is_local { phone.local } else { phone.digits() }, area, year }
+}
+
+pub data Row { number: Text, area: Text, date: Text, rest: Text }
+
+// A year's changes are on 15 June, so its entries are from that day up to the next 14 June.
+pub fn written(edit rng: Rng, entry: Entry) -> Row {
+  number = punctuated(edit rng, entry.digits)
+  Row {
+    number: if rng.chance(0.1) { "\"{number}\"" } else { number },
+    area: one_of(edit rng, [entry.area, entry.area, entry.area.upper_ascii(), " \"{entry.area}\""]),
+    date: one_of(edit rng, ["{entry.year}-06-15", "{entry.year}-12-31", "{entry.year + 1}-06-14"]),
+    rest: one_of(edit rng, ["", "\r", ",17,Ann", ",\"Bo, {"long ".repeat(20)}\"\r"]),
+  }
+}
+
+pub fn Row.text(self) -> Text { "{@number},{@area},{@date}{@rest}\n" }

@@ -10,6 +10,12 @@ pub data Batch { list: Text, first_line: Int, text: List<u8> }
 
 pub data Tally { written: Int = 0, changed: Int = 0, problems: [Int; 3] = [0; 3] }
 
+pub fn Tally.add(edit self, more: Tally) {
+  @written += more.written
+  @changed += more.changed
+  for kind, count in more.problems { @problems[kind] += count }
+}
+
 pub data Renumbered { output: List<u8> = [], report: List<u8> = [], tally: Tally = Tally {} }
 
 // A line ends after its newline. It has no entry if it's blank or can't be read.

@@ -2,15 +2,34 @@
 import cli
 import io
 import system
-import ./day
+import time
+import zone
+import ./batch { Tally }
+import ./day { Day }
+import ./desk
+import ./directory { Directory }
 import ./history
 import ./plan { Plan, Refusal }
+import ./report { Kind }
 
 // Applies a telephone company's numbering changes to customer lists.
 type Command =
-  | check(plan: cli.File)  // say whether a plan is safe
+  | check(plan: cli.File)                         // say whether a plan is safe
+  | apply(plan: cli.File, lists: Lists, Options)  // rewrite lists of number,area,recorded
+
+type Lists = List<cli.FileOrDash> where it.size > 0
+
+data Options {
+  out: cli.File?,     // save the current numbers here, instead of printing them
+  report: cli.File?,  // save the entries that need attention here, instead of on standard error
+  on: time.Date?,     // apply the changes up to this date, instead of up to today
+}
 
 Command is cli.Cli
+
+Options is cli.Cli {
+  out as "-o --out", report as "-r --report", on as "--on DATE"
+}
 
 // The ways that a run can fail. Each one holds the message for the user.
 type Failure = bad_input(Text) | write_failed(Text) | plan_refused(Text)
@@ -43,21 +62,96 @@ fn check(file: cli.File) {
   Console.print("{file.text()}: {ranges}, {rules}, no collisions")
 }
 
-fn main() -> u8 {
-  command = cli.read<Command>("renumber") catch e { return cli.report(e) }
-  {
-    match command {
-      :check(file) => check(file)
+// Returns the exit code, which is 1 if the report has any rows.
+fn apply(plan_file: cli.File, lists: Lists, options: Options) -> u8 {
+  checked = load_plan(plan_file)
+  today = day.of(options.on else local_date())
+  directory = Directory.new(checked, today) catch _ { panic("the whole plan has been checked") }
+  tally = write_results(plan_file, lists, directory, options) catch e {
+    fail match e {
+      desk.Unreadable(list) => Failure.bad_input(list.message)
+      Overwrites(output) => Failure.bad_input("{output.name} would overwrite {output.victim}")
+      io.Error(failure) => Failure.write_failed("the output is incomplete: {failure.unquoted()}")
     }
-  } catch failure {
-    (exit_code, message) = match failure {
-      :bad_input(message) => (2, message)
-      :write_failed(message) => (3, message)
-      :plan_refused(message) => (4, message)
-    }
-
-    return io.report(u8(exit_code), "renumber: {system.unquoted_line(message)}")
   }
 
-  0
+  problems = Kind.all.map(kind => "{tally.problems[Int(kind)]} {kind.name}").join(", ")
+  say("{tally.written} written ({tally.changed} changed), {problems}")
+  if tally.problems.all(count => count == 0) { 0 } else { 1 }
+}
+
+fn local_date() -> time.Date {
+  here = zone.local(system.time_zone()) catch e { fail Failure.bad_input("{e}") }
+  here.to_local(Clock.now()).date
+}
+
+data Overwrites { name: Text, victim: Text }
+
+fn protect(victim: cli.File?, output: cli.File?) {
+  if victim is some(kept) and output is some(written) {
+    if io.is_same_file(kept.path(), written.path()) {
+      fail Overwrites { name: written.text(), victim: kept.text() }
+    }
+  }
+}
+
+// Each file is saved whole or not at all. The report is saved first, so that there's never a new
+// output without the entries that it leaves out.
+fn write_results(
+  plan_file: cli.File,
+  lists: Lists,
+  directory: Directory,
+  options: Options,
+) -> Tally {
+  for input in lists.filter_map(list => list.file()) + [plan_file] {
+    protect(input, options.out)
+    protect(input, options.report)
+  }
+
+  protect(options.report, options.out)
+  var tally = Tally {}
+  io.save_or_print(options.out?.path(), write_output => {
+    if options.report is some(file) {
+      io.save_or_print(file.path(), write_report => {
+        write_report(report.header)
+        tally = desk.renumber_lists(lists, directory, write_output, write_report)
+      })
+
+      // Two names for a new file can only be compared once it exists.
+      protect(file, options.out)
+    } else {
+      tally = desk.renumber_lists(lists, directory, write_output, print_rows)
+    }
+  })
+
+  tally
+}
+
+fn print_rows(rows: [u8]) {
+  if not rows.is_empty() { io.print_error(rows.utf8_lossy().trim_suffix("\n")) }
+}
+
+fn run(command: Command) -> u8 {
+  match command {
+    :check(file) => {
+      check(file)
+      0
+    }
+    :apply(file, lists, options) => apply(file, lists, options)
+  }
+}
+
+fn main() -> u8 {
+  command = cli.read<Command>("renumber") catch e { return cli.report(e) }
+  run(command) catch failure {
+    match failure {
+      :bad_input(message) => stop(2, message)
+      :write_failed(message) => stop(3, message)
+      :plan_refused(message) => stop(4, message)
+    }
+  }
+}
+
+fn stop(exit_code: u8, message: Str) -> u8 {
+  io.report(exit_code, "renumber: {system.unquoted_line(message)}")
 }

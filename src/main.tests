@@ -1,5 +1,5 @@
 // These tests run the real main on a simulated machine.
-import server/scenarios { CommandResult, read_file, run_command, write_file }
+import server/scenarios { CommandResult, check_all_or_nothing, read_file, run_command, write_file }
 
 const london = """
   range London: 071 xxx xxxx
@@ -14,9 +14,34 @@ const london = """
   2017-06-03 retire 0500
   """
 
-// Runs a test's commands on a machine that has that plan in the file `plan`.
+const customers = """
+  \u{feff}number,area,recorded,name
+  071-946 0000,,1993-02-01,Ann
+  496000,Leeds,1990-01-01,Bo
+  946 0001,London,1996-05-05,Cy
+  0500 123456,,2010-01-01,Di
+  113 2496001,,2010-01-01,Ed
+  """
+
+const current = """
+  number,area,recorded,name
+  020 79460000,,2000-04-22,Ann
+  0113 2496000,Leeds,1995-04-16,Bo
+
+  """
+
+const set_aside = """
+  list,4,ambiguous,could be 01719460001 or 01819460001,"946 0001,London,1996-05-05,Cy"
+  list,5,retired,retired on 2017-06-03,"0500 123456,,2010-01-01,Di"
+  list,6,unplaced,no such full number then and no known area,"113 2496001,,2010-01-01,Ed"
+
+  """
+
+const summary = "renumber: 2 written (2 changed), 1 ambiguous, 1 retired, 1 unplaced\n"
+
+// Runs a test's commands on a machine that has the files `plan` and `list`.
 fn with_tool(scene: fn()) {
-  scenarios.run(main, autostart: false, files: [("plan", london)], scene)
+  scenarios.run(main, autostart: false, files: [("plan", london), ("list", customers)], scene)
 }
 
 test "check accepts a safe plan" with scenarios {
@@ -52,5 +77,81 @@ test "a missing plan, and help" with scenarios {
     expect run_command("check x")
       == CommandResult { exit_code: 2, stderr: "renumber: x: no such file or folder\n" }
     expect run_command("--help").stdout.contains("usage")
+  })
+}
+
+test "apply prints the current numbers, and reports the rest" with scenarios {
+  with_tool(() => {
+    expect run_command("apply plan list")
+      == CommandResult { exit_code: 1, stdout: current, stderr: set_aside + summary }
+  })
+}
+
+test "apply saves its output and its report" with scenarios {
+  with_tool(() => {
+    expect run_command("apply plan list --out new --report todo")
+      == CommandResult { exit_code: 1, stderr: summary }
+    expect read_file("new") == current
+    expect read_file("todo") == report.header + set_aside
+    expect run_command("apply plan new").stdout == current
+  })
+}
+
+test "changes that are still to come are left out" with scenarios {
+  with_tool(() => {
+    write_file("plan", london + "\n2999-01-01 move 020 -> 030")
+    input = "0719460000,,1993-02-01"
+    expect run_command("apply plan -", input: input).stdout == "020 79460000,,2000-04-22\n"
+    expect run_command("apply plan - --on 1999-12-31", input: input) == CommandResult {
+      stdout: "0171 9460000,,1995-04-16\n",
+      stderr: "renumber: 1 written (1 changed), 0 ambiguous, 0 retired, 0 unplaced\n",
+    }
+  })
+}
+
+test "several lists make one output, with one header" with scenarios {
+  with_tool(() => {
+    write_file("empty", "")
+    write_file("bare", "number,area,recorded")
+    result = run_command(
+      "apply plan list empty bare -",
+      input: "Number,Area,Recorded\n?\n081 946 0002,,1993-02-01",
+    )
+    expect result.stdout == current + "020 89460002,,2000-04-22\n"
+    expect result.stderr.contains("\n-,2,unplaced,")
+  })
+}
+
+test "a refused plan or a missing list writes nothing" with scenarios {
+  with_tool(() => {
+    expect run_command("apply plan list x -o new -r todo")
+      == CommandResult { exit_code: 2, stderr: "renumber: x: no such file or folder\n" }
+    write_file("plan", london + "\n2999-01-01 move 020 8 -> 020 7")
+    expect run_command("apply plan list -o new -r todo").exit_code == 4
+    expect read_file("new") is none and read_file("todo") is none
+  })
+}
+
+test "no output overwrites an input or the other output" with scenarios {
+  with_tool(() => {
+    options = each("-o list", "-r ./list", "-o plan", "-r plan", "-o new -r ./new")
+    result = run_command("apply plan list {options}")
+    expect result.exit_code == 2 and result.stderr.contains("would overwrite")
+    expect read_file("list") == customers and read_file("plan") == london
+  })
+}
+
+test "an output that can't be saved exits with 3" with scenarios {
+  with_tool(() => {
+    expect run_command("apply plan list -o new -r nowhere/todo").exit_code == 3
+    expect read_file("new") is none
+  })
+}
+
+test "whatever fails, the output is the old one or the new one" with scenarios {
+  with_tool(() => {
+    write_file("list", current)
+    write_file("new", "yesterday's")
+    check_all_or_nothing("apply plan list -o new")
   })
 }

@@ -1,6 +1,7 @@
 // Renumbers a batch of whole lines. Each stage is a loop of its own over all of the lines.
+import ./clashes { Sighting, Sightings }
 import ./day
-import ./directory { Directory, Route }
+import ./directory { Directory, Reading, Route }
 import ./entry { Entry }
 import ./plan { max_pattern_size }
 import ./report { Kind }
@@ -8,7 +9,8 @@ import ./shuffle { TextRow }
 
 pub data Batch { list: Text, first_line: Int, text: List<u8> }
 
-pub data Tally { written: Int = 0, changed: Int = 0, problems: [Int; 3] = [0; 3] }
+// `problems` has a count for each Kind.
+pub data Tally { written: Int = 0, changed: Int = 0, problems: [Int; 4] = [0; 4] }
 
 pub fn Tally.add(edit self, more: Tally) {
   @written += more.written
@@ -16,33 +18,40 @@ pub fn Tally.add(edit self, more: Tally) {
   for kind, count in more.problems { @problems[kind] += count }
 }
 
-pub data Renumbered { output: List<u8> = [], report: List<u8> = [], tally: Tally = Tally {} }
+pub data Renumbered { output: List<u8>, report: List<u8>, sightings: Sightings, tally: Tally }
 
 // A line ends after its newline. It has no entry if it's blank or can't be read.
 data Line { start: Size, end: Size, entry: Entry? }
 
 pub fn renumber(batch: Batch, directory: Directory) -> Renumbered {
   lines = scan(batch.text, directory)
-  routes = lines.map(line => route_of(try line.entry, directory))
-  numbers = rewrite_by_route(lines, routes, directory.routes)
+  readings = lines.map(line => place(try line.entry, directory))
+  numbers = rewrite_by_route(lines, readings, directory.routes)
 
-  var result = Renumbered {}
-  result.output.reserve(batch.text.size * 3 / 2)
+  var output = List<u8>(), rows = List<u8>(), written = List<Sighting>(), tally = Tally {}
+  output.reserve(batch.text.size * 3 / 2)
   for at, line in lines {
     text = batch.text[line.start..line.end]
-    if line.entry is some(found) and routes[at] is some(index) {
-      route = directory.routes[Int(index)]
-      write_entry(edit result.output, text, found, numbers[at], route)
-      result.tally.written += 1
-      result.tally.changed += Int(route.changed_on is not none)
+    if line.entry is some(found) and readings[at] is some(reading) {
+      route = directory.route(reading)
+      write_entry(edit output, text, found, numbers[at], route)
+      written.push(Sighting {
+        number: found.number + reading.shift,
+        route: reading.route,
+        line: u32(at),
+      })
+
+      tally.written += 1
+      tally.changed += Int(route.changed_on is not none)
     } else if not text.trim().is_empty() {
       problem = report.explain(text, directory)
-      report.add_row(edit result.report, batch.list, batch.first_line + at, problem, text)
-      result.tally.problems[Int(problem.kind)] += 1
+      report.add_row(edit rows, batch.list, batch.first_line + at, problem, text)
+      tally.problems[Int(problem.kind)] += 1
     }
   }
 
-  result
+  sightings = Sightings.new(batch.list, batch.first_line, written)
+  Renumbered { output, report: rows, sightings, tally }
 }
 
 fn scan(text: [u8], directory: Directory) -> List<Line> {
@@ -57,27 +66,27 @@ fn scan(text: [u8], directory: Directory) -> List<Line> {
 }
 
 // Returns none if the entry has to be reported instead.
-fn route_of(found: Entry, directory: Directory) -> u32? {
+fn place(found: Entry, directory: Directory) -> Reading? {
   if found.recorded > directory.today { return none }
   reading = try directory.place(found.number, found.area, found.recorded)
-  if directory.route(reading).retired_on is none { reading.route } else { none }
+  if directory.route(reading).retired_on is none { reading } else { none }
 }
 
 // Groups the entries by their route, and runs each group through its route's shuffle. Returns the
 // new number of each line that has a route.
-simd fn rewrite_by_route(lines: [Line], routes: [u32?], table: [Route]) -> List<TextRow> {
+simd fn rewrite_by_route(lines: [Line], readings: [Reading?], routes: [Route]) -> List<TextRow> {
   // Each group is a chain of positions, which count from 1 so that 0 can end it.
-  var heads = List.filled(table.size, u32(0)), links = List.filled(lines.size, u32(0))
+  var heads = List.filled(routes.size, u32(0)), links = List.filled(lines.size, u32(0))
   var groups = List<u32>()
-  for at, route in routes {
-    index = route else continue
+  for at, reading in readings {
+    index = reading?.route else continue
     if heads[Int(index)] == 0 { groups.push(index) }
     links[at] = replace(edit heads[Int(index)], u32(at + 1))
   }
 
   var numbers = List.filled(lines.size, [u8(0); max_pattern_size])
   for index in groups {
-    shuffle = table[Int(index)].shuffle
+    shuffle = routes[Int(index)].shuffle
     var position = Int(heads[Int(index)])
     while position != 0 {
       found = lines[position - 1].entry else panic("only an entry has a route")

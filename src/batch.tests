@@ -1,5 +1,6 @@
 import random
 import ./history
+import ./number
 import ./plain
 import ./plan
 import ./samples
@@ -53,7 +54,7 @@ test "entries keep their order and their line numbers, though they're grouped by
   expect result.output.utf8_lossy().lines().map(line => line[..11])
     == ["(020) 70-01", "(020) 80-02", "(020) 70-03", "(020) 70-04"]
   expect result.report.starts_with("list,4,unplaced")
-  expect result.tally == Tally { written: 4, changed: 3, problems: [0, 0, 1] }
+  expect result.tally == Tally { written: 4, changed: 3, problems: [0, 0, 1, 0] }
 }
 
 // Returns the line and the problem of each row of a report.
@@ -75,12 +76,14 @@ test "any plan and list come out as in the plain version" (seed: u64) {
   expect history.replay(parsed, day.end_of_time) succeeds
   this_year = max(rng.between(2002, 2006), rng.between(2002, 2006))
   var list = "", expected = "", expected_again = "", expected_problems = List<Text>()
+  var placed = List<(Int, Text, Text)>()
   for line in 1..=150 {
     record = samples.any_entry(edit rng, books)
     row = samples.written(edit rng, record)
     list.add(row.text())
     match model.outcome(books, record, this_year) {
-      :current(_, phone, year) => {
+      :current(was, phone, year) => {
+        placed.push((line, was, phone.digits()))
         date = if year == record.year { row.date } else { "{year}-06-15" }
         rewritten = samples.Row { ..row, number: model.styled(phone), date }.text()
         expected.add(rewritten)
@@ -99,6 +102,14 @@ test "any plan and list come out as in the plain version" (seed: u64) {
   result = renumber(Batch { list: "list", first_line: 1, text: list.bytes }, directory)
   expect result.output.utf8_lossy() == expected
   expect problems(result.report) == expected_problems
+
+  clashing =
+    placed.filter(((_, was, now)) => placed.any(other => other.2 == now and other.1 != was))
+  found = clashes.find([result.sightings], directory.routes).map(clash => {
+    (clash.own.line, number.digits_of(clash.own.was), number.digits_of(clash.number))
+  })
+
+  expect found.sorted() == clashing
 
   // A second run changes no number. It only sets aside a full one that is also a local one.
   again = renumber(Batch { list: "list", first_line: 1, text: result.output }, directory)

@@ -4,11 +4,14 @@ import io
 import streams
 import system
 import ./batch { Batch, Tally }
+import ./clashes { Sightings }
 import ./directory { Directory }
 import ./entry
+import ./report { Kind }
 
 // A batch and its scratch lists fit in a core's cache.
 const batch_bytes = 1 << 17
+const clashes_per_write = 1024
 
 pub data Unreadable { message: Text }
 
@@ -18,7 +21,7 @@ pub fn renumber_lists(
   write_output: fn([u8]) fails io.Error,
   write_report: fn([u8]) fails io.Error,
 ) -> Tally {
-  var tally = Tally {}
+  var tally = Tally {}, seen = List<Sightings>()
   for position, list in lists {
     var source = Source.open(list)
     while source.next() is some(next) {
@@ -28,7 +31,16 @@ pub fn renumber_lists(
       write_output(done.output)
       write_report(done.report)
       tally.add(done.tally)
+      seen.push(done.sightings)
     }
+  }
+
+  found = clashes.find(seen, directory.routes)
+  tally.problems[Int(Kind.clash)] = found.size
+  for chunk in found.chunks(clashes_per_write) {
+    var rows = List<u8>()
+    for clash in chunk { report.add_clash(edit rows, clash, seen) }
+    write_report(rows)
   }
 
   tally

@@ -75,7 +75,7 @@ fn apply(plan_file: cli.File, lists: Lists, options: Options) -> u8 {
     }
   }
 
-  problems = Kind.all.map(kind => "{tally.problems[Int(kind)]} {kind.name}").join(", ")
+  problems = Kind.all.map(kind => "{tally.problems[Int(kind)]} {kind.label}").join(", ")
   say("{tally.written} written ({tally.changed} changed), {problems}")
   if tally.problems.all(count => count == 0) { 0 } else { 1 }
 }

@@ -37,7 +37,7 @@ const set_aside = """
 
   """
 
-const summary = "renumber: 2 written (2 changed), 1 ambiguous, 1 retired, 1 unplaced\n"
+const summary = "renumber: 2 written (2 changed), 1 ambiguous, 1 retired, 1 unplaced, 0 clashing\n"
 
 // Runs a test's commands on a machine that has the files `plan` and `list`.
 fn with_tool(scene: fn()) {
@@ -104,7 +104,7 @@ test "changes that are still to come are left out" with scenarios {
     expect run_command("apply plan -", input: input).stdout == "020 79460000,,2000-04-22\n"
     expect run_command("apply plan - --on 1999-12-31", input: input) == CommandResult {
       stdout: "0171 9460000,,1995-04-16\n",
-      stderr: "renumber: 1 written (1 changed), 0 ambiguous, 0 retired, 0 unplaced\n",
+      stderr: "renumber: 1 written (1 changed), 0 ambiguous, 0 retired, 0 unplaced, 0 clashing\n",
     }
   })
 }
@@ -119,6 +119,20 @@ test "several lists make one output, with one header" with scenarios {
     )
     expect result.stdout == current + "020 89460002,,2000-04-22\n"
     expect result.stderr.contains("\n-,2,unplaced,")
+  })
+}
+
+test "entries that become one number clash, across lists, and plain repeats don't" with scenarios {
+  with_tool(() => {
+    write_file("a", "071 946 0000,,1993-02-01\n496000,Leeds,1990-01-01\n0532 496000,,1991-01-01")
+    write_file("b,c", "number,area,recorded\n7946 0000,020,2020-01-01")
+    result = run_command("apply plan a b,c")
+    expect result.exit_code == 1 and result.stdout.lines().size == 4
+    expect result.stderr.lines() == [
+      `a,1,clash,"02079460000 was 0719460000 here and 02079460000 at b,c:2",`,
+      `"b,c",2,clash,02079460000 was 02079460000 here and 0719460000 at a:1,`,
+      "renumber: 4 written (3 changed), 0 ambiguous, 0 retired, 0 unplaced, 2 clashing",
+    ]
   })
 }
 

@@ -1,4 +1,5 @@
 // The report: a row of CSV for each entry that needs a person to look at it.
+import ./clashes { Clash, Sightings }
 import ./day
 import ./directory { Directory, Reading, unknown_area }
 import ./entry { Entry }
@@ -6,7 +7,13 @@ import ./number
 
 pub const header = "list,line,problem,detail,entry\n"
 
-pub type Kind = ambiguous | retired | unplaced
+// The label follows a count in the summary.
+pub table Kind | label: Str {
+  ambiguous    | "ambiguous"
+  retired      | "retired"
+  unplaced     | "unplaced"
+  clash        | "clashing"
+}
 
 pub data Problem { kind: Kind, detail: Text }
 
@@ -56,6 +63,15 @@ fn not_live(found: Entry, readings: [Reading], directory: Directory) -> Problem 
   } else {
     Problem { kind: :unplaced, detail: "changed on {day.text(last)} before it was recorded" }
   }
+}
+
+// A clashing entry is in the output too, so its row doesn't repeat it.
+pub fn add_clash(edit report: List<u8>, clash: Clash, batches: [Sightings]) {
+  (own, other) = (clash.own, clash.other)
+  here = "{number.digits_of(clash.number)} was {number.digits_of(own.was)} here"
+  there = "{number.digits_of(other.was)} at {batches[other.batch].list}:{other.line}"
+  problem = Problem { kind: :clash, detail: "{here} and {there}" }
+  add_row(edit report, batches[own.batch].list, own.line, problem, "")
 }
 
 pub fn add_row(edit report: List<u8>, list: Str, line_number: Int, problem: Problem, line: [u8]) {

@@ -5,6 +5,7 @@ import ./directory { Directory, Reading, Route }
 import ./entry { Entry }
 import ./plan { max_pattern_size }
 import ./report { Kind }
+import ./scan { Line }
 import ./shuffle { TextRow }
 
 pub data Batch { list: Text, first_line: Int, text: List<u8> }
@@ -20,11 +21,8 @@ pub fn Tally.add(edit self, more: Tally) {
 
 pub data Renumbered { output: List<u8>, report: List<u8>, sightings: Sightings, tally: Tally }
 
-// A line ends after its newline. It has no entry if it's blank or can't be read.
-data Line { start: Size, end: Size, entry: Entry? }
-
 pub fn renumber(batch: Batch, directory: Directory) -> Renumbered {
-  lines = scan(batch.text, directory)
+  lines = scan.lines(batch.text, directory)
   readings = lines.map(line => place(try line.entry, directory))
   numbers = rewrite_by_route(lines, readings, directory.routes)
 
@@ -52,17 +50,6 @@ pub fn renumber(batch: Batch, directory: Directory) -> Renumbered {
 
   sightings = Sightings.new(batch.list, batch.first_line, written)
   Renumbered { output, report: rows, sightings, tally }
-}
-
-fn scan(text: [u8], directory: Directory) -> List<Line> {
-  var lines = List<Line>(), start = 0
-  for line in text.split_inclusive('\n') {
-    found: Entry? = entry.parse(line, directory) catch _ { none }
-    lines.push(Line { start, end: start + line.size, entry: found })
-    start += line.size
-  }
-
-  lines
 }
 
 // Returns none if the entry has to be reported instead.

@@ -35,8 +35,8 @@ pub type Directory {
   pub readonly routes: List<Route>,
   full: Overlay<Reading>,
   local: List<Overlay<Reading>>,
-  // Each area is here by its name, and by each code that it has had.
-  pub readonly areas: Map<Text, Area>,
+  // Each area is here by its name, and by each code that it has had. So is a blank.
+  pub readonly areas: Map<List<u8>, Area>,
 }
 
 // Makes the directory for `today`, which leaves out the plan's later changes.
@@ -54,9 +54,10 @@ pub fn Directory.new(plan: Plan, today: Day) -> Directory {
     })
   }
 
-  var areas = Map<Text, Area>(), local = [Overlay<Reading>.of([])].list()
+  var areas = Map<List<u8>, Area>.of_pairs([([], unknown_area)])
+  var local = [Overlay<Reading>.of([])].list()
   for name, layers in draft.local {
-    areas[name] = Area(local.size)
+    areas[name.bytes] = Area(local.size)
     local.push(Overlay.of(layers))
   }
 
@@ -67,7 +68,7 @@ pub fn Directory.new(plan: Plan, today: Day) -> Directory {
 pub fn Directory.area(self, written: [u8]) -> Area {
   code = written.filter(byte => not number.punctuation.has(byte))
   key = if code.all(byte => byte.is_digit()) { code.utf8() } else { written.utf8() }
-  @areas.get(unicode.name_key(key else return unknown_area)) else unknown_area
+  @areas.get(unicode.name_key(key else return unknown_area).bytes) else unknown_area
 }
 
 pub fn Directory.route(self, reading: Reading) -> read Route { @routes[Int(reading.route)] }

@@ -136,6 +136,24 @@ test "entries that become one number clash, across lists, and plain repeats don'
   })
 }
 
+test "order and line numbers hold across batches, and past a line longer than one" with scenarios {
+  set_time_limit(120s)
+  note = "x".repeat(300_000)
+  var input = "", expected = ""
+  for n in 0..6000 {
+    rest = if n == 3000 { note } else { "{n}" }
+    input.add("071 946 {n.zero_pad(4)},London,1993-02-01,{rest}\n")
+    expected.add("020 7946{n.zero_pad(4)},London,2000-04-22,{rest}\n")
+  }
+
+  with_tool(() => {
+    result = run_command("apply plan -", input: input + "?\n02079460001,,2001-01-01")
+    expect result.stdout == expected + "020 79460001,,2001-01-01\n"
+    expect result.stderr.lines()[..3].map(row => row[..12])
+      == ["-,6001,unpla", "-,2,clash,02", "-,6002,clash"]
+  })
+}
+
 test "a refused plan or a missing list writes nothing" with scenarios {
   with_tool(() => {
     expect run_command("apply plan list x -o new -r todo")

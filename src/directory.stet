@@ -1,5 +1,5 @@
 // Finds the line that a number stood for on a given day, and the route to its current number.
-import unicode
+import ./areas { Area, AreaTable }
 import ./day { Day }
 import ./history
 import ./lineage { Lineage, Period }
@@ -24,19 +24,13 @@ pub data Reading { since: Day, until: Day, route: u32, shift: Int }
 
 pub fn Reading.holds_on(self, when: Day) -> Bool { @since <= when < @until }
 
-// The position of an area's local numbers in a Directory.
-pub type Area = u32
-
-// An area that the plan doesn't have, which has no local numbers.
-pub const unknown_area: Area = 0
-
 pub type Directory {
   pub readonly today: Day,
   pub readonly routes: List<Route>,
   full: Overlay<Reading>,
+  // Each area's local numbers, under its name and again under each code that it has had.
   local: List<Overlay<Reading>>,
-  // Each area is here by its name, and by each code that it has had. So is a blank.
-  pub readonly areas: Map<List<u8>, Area>,
+  pub readonly areas: AreaTable,
 }
 
 // Makes the directory for `today`, which leaves out the plan's later changes.
@@ -54,21 +48,10 @@ pub fn Directory.new(plan: Plan, today: Day) -> Directory {
     })
   }
 
-  var areas = Map<List<u8>, Area>.of_pairs([([], unknown_area)])
-  var local = [Overlay<Reading>.of([])].list()
-  for name, layers in draft.local {
-    areas[name.bytes] = Area(local.size)
-    local.push(Overlay.of(layers))
-  }
-
+  var local: List<Overlay<Reading>> = [Overlay.of([])]
+  for _, layers in draft.local { local.push(Overlay.of(layers)) }
+  areas = AreaTable.new(draft.local.keys())
   Directory { today, routes: draft.routes, full: Overlay.of(draft.full), local, areas }
-}
-
-// Finds an area by its name in any case, or by a code, which may have punctuation.
-pub fn Directory.area(self, written: [u8]) -> Area {
-  code = written.filter(byte => not number.punctuation.has(byte))
-  key = if code.all(byte => byte.is_digit()) { code.utf8() } else { written.utf8() }
-  @areas.get(unicode.name_key(key else return unknown_area).bytes) else unknown_area
 }
 
 pub fn Directory.route(self, reading: Reading) -> read Route { @routes[Int(reading.route)] }

@@ -12,7 +12,7 @@ const sample = """
 fn current(digits: Str, area: Str, recorded: Day) -> Text {
   directory = Directory.new(plan.parse(sample), 20270101) catch _ { panic("the sample is safe") }
   key = number.of(digits)
-  reading = directory.place(key, directory.area(area), recorded) else return "not placed"
+  reading = directory.place(key, directory.areas.find(area), recorded) else return "not placed"
   route = directory.routes[Int(reading.route)]
   text = route.shuffle.apply(shuffle.row_of(digits))[..Int(route.shuffle.size)].utf8_lossy()
   "{text} = {number.digits_of(key + reading.shift)}"

@@ -1,7 +1,8 @@
 // The plain reader for a line of a customer list, which is `number,area,recorded` and then any
 // other cells.
+import ./areas { Area }
 import ./day { Day }
-import ./directory { Area, Directory }
+import ./directory { Directory }
 import ./number { Number }
 import ./shuffle { DigitRow }
 
@@ -42,7 +43,7 @@ pub fn parse(line: [u8], directory: Directory) -> Entry {
   Entry {
     digits: shuffle.row_of(digits),
     number: number.of(digits),
-    area: directory.area(contents(area_cell)),
+    area: directory.areas.find(contents(area_cell)),
     recorded,
     number_end: number_cell.size,
     date_start: number_cell.size + 1 + area_cell.size + 1 + margin,

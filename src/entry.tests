@@ -8,7 +8,7 @@ fn sample() -> Directory {
 
 fn described(line: Str) -> Text {
   entry = parse(line, sample()) catch flaw { return flaw.name }
-  place = if entry.area == directory.unknown_area { "nowhere" } else { "Leeds" }
+  place = if entry.area == areas.unknown_area { "nowhere" } else { "Leeds" }
   digits = number.digits_of(entry.number)
   "{digits} {place} {entry.recorded} {entry.number_end} {entry.date_start}"
 }

@@ -30,6 +30,10 @@ pub fn Overlay.of<T: Plain>(layers: [(Block, T)]) -> Overlay<T> {
 
 // Returns the items of the blocks that have `number`, in the order that they were given.
 pub fn Overlay.at<T: Plain>(self, number: Int) -> [T] {
+  // This spares the search when a full number is looked up among local ones, or the other way
+  // round.
+  if number < @edges[1] or number >= @edges[@edges.size - 2] { return @items[..0] }
+
   segment = segment_of(@edges, number)
   @items[@firsts[segment]..@firsts[segment + 1]]
 }

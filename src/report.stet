@@ -1,7 +1,8 @@
 // The report: a row of CSV for each entry that needs a person to look at it.
+import ./areas { unknown_area }
 import ./clashes { Clash, Sightings }
 import ./day
-import ./directory { Directory, Reading, unknown_area }
+import ./directory { Directory, Reading }
 import ./entry { Entry }
 import ./number
 

@@ -4,7 +4,7 @@ import hint
 import masks
 import ./compact
 import ./day
-import ./directory { Area, Directory }
+import ./directory { Directory }
 import ./entry { Entry }
 
 // A line ends after its newline. It has no entry if it's blank or can't be read.
@@ -103,7 +103,7 @@ inline fn quick_entry(window: [u8], commas: u64, quotes: u64, directory: Directo
   Entry {
     digits: stripped.digits,
     number: stripped.number,
-    area: quick_area(window[area_start..area_start + 32], area_size, directory),
+    area: directory.areas.find_in_window(window[area_start..area_start + 32], area_size),
     recorded: try day.parse(window[date_start..date_start + day.text_size]),
     number_end,
     date_start,
@@ -111,15 +111,3 @@ inline fn quick_entry(window: [u8], commas: u64, quotes: u64, directory: Directo
 }
 
 fn is_quoted(cell: [u8]) -> Bool { cell is ['"', .., '"'] }
-
-// Most areas are written as the directory has them, apart from capitals.
-inline fn quick_area(window: [u8], size: Int, directory: Directory) -> Area {
-  require window.size == 32, 0 <= size <= 32
-
-  var folded = [u8(0); 32]
-  for k in 0..32 {
-    folded[k] = if window[k] -% 'A' < 26 { window[k] | 32 } else { window[k] }
-  }
-
-  directory.areas.get(folded[..size]) else directory.area(window[..size])
-}

@@ -1,0 +1,78 @@
+// Finds an area by its name or its code, as a list writes it.
+import masks
+import unicode
+import ./number
+
+// The areas of a table count from 1.
+pub type Area = u32
+
+// A blank, or an area that the plan doesn't have.
+pub const unknown_area: Area = 0
+
+// A key that fits in a vector, with zeros after it.
+type KeyRow = [u8; 32]
+
+data Slot { key: KeyRow, size: u8, area: Area }
+
+// `slots` is a hash table of the keys that fit in a row. It's at most a quarter full, so that most
+// lookups take one comparison.
+pub type AreaTable { by_key: Map<Text, Area>, slots: List<Slot?> }
+
+// Each key is a code, or a name as `unicode.name_key` gives it.
+pub fn AreaTable.new(keys: [Text]) -> AreaTable {
+  var by_key = Map.of_pairs([("".text(), unknown_area)])
+  for at, key in keys { by_key[key] = Area(at + 1) }
+
+  var slots = List<Slot?>.filled(4 << by_key.size.bit_width(), none)
+  for key, area in by_key {
+    if key.size > 32 { continue }
+
+    var row = [u8(0); 32]
+    row[..key.size].copy_from(key)
+    var at = first_slot(row, slots.size)
+    while slots[at] is not none { at = (at + 1) % slots.size }
+    slots[at] = Slot { key: row, size: u8(key.size), area }
+  }
+
+  AreaTable { by_key, slots }
+}
+
+// A name may be in any case, and a code may have punctuation.
+pub fn AreaTable.find(self, written: [u8]) -> Area {
+  code = written.filter(byte => not number.punctuation.has(byte))
+  key = if code.all(byte => byte.is_digit()) { code.utf8() } else { written.utf8() }
+  @by_key.get(unicode.name_key(key else return unknown_area)) else unknown_area
+}
+
+// Does the same for the first `size` of 32 bytes. It's quick if they're a key, apart from capitals.
+pub inline fn AreaTable.find_in_window(self, window: [u8], size: Int) -> Area {
+  require window.size == 32, 0 <= size <= 32
+
+  width = u8(size)
+  var row = [u8(0); 32]
+  for k in 0..32 {
+    row[k] = if window[k] -% 'A' < 26 { window[k] | 32 } else { window[k] }
+  }
+
+  for k in 0..32 {
+    row[k] = if u8(k) < width { row[k] } else { 0 }
+  }
+
+  var at = first_slot(row, @slots.size)
+  while @slots[at] is some(slot) {
+    differences = masks.bitmask_x32(k => slot.key[k] != row[k])
+    if differences == 0 and slot.size == width { return slot.area }
+    at = (at + 1) & (@slots.size - 1)
+  }
+
+  @find(window[..size])
+}
+
+inline fn first_slot(row: KeyRow, slot_count: Size) -> Int {
+  var hash: u64 = 0
+  for at in 0..32 by 8 {
+    hash = (hash.rotate_left(29) ^ row.load_le64(at)) *% 0x9e37_79b9_7f4a_7c15
+  }
+
+  Int(hash.mul_high(u64(slot_count)))
+}

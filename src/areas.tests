@@ -1,0 +1,37 @@
+// Enough keys that some share a slot. The last two are as long as a row, and longer.
+fn sample_keys() -> List<Text> {
+  List.filled_by(300, n => "0{n}") + ["ayr".text(), "zürich", "z".repeat(32), "z".repeat(33)]
+}
+
+fn found(written: Str) -> Area {
+  table = AreaTable.new(sample_keys())
+  area = table.find(written)
+  if written.size <= 32 {
+    expect table.find_in_window(written.pad_end(32, ',').bytes[..32], written.size) == area
+  }
+
+  area
+}
+
+test found {
+  ""         => 0
+  "00"       => 1
+  "(01) 2"   => 13
+  "12"       => 0
+  "AYR"      => 301
+  " Ayr "    => 301
+  "a-yr"     => 0
+  "ay"       => 0
+  "ayr\u{0}" => 0
+  "ZÜRICH"   => 302
+}
+
+expect found("Z".repeat(32)) == 303 and found("Z".repeat(33)) == 304
+
+test "every key is found in its slot" {
+  table = AreaTable.new(sample_keys())
+  for n in 0..300 {
+    key = "0{n}"
+    expect table.find_in_window(key.pad_end(32, '7'), key.size) == u32(n + 1)
+  }
+}

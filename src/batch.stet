@@ -88,8 +88,11 @@ simd fn rewrite_by_route(lines: [Line], readings: [Reading?], routes: [Route]) -
 // The date becomes that of the number's last change. With the old date, a later run would take the
 // new number for an old one, and change it again.
 fn write_entry(edit output: List<u8>, line: [u8], found: Entry, number: TextRow, route: Route) {
-  output.extend(number[..Int(route.shuffle.size)])
-  date_start = output.size + found.date_start - found.number_end
+  // Copying a whole row is one instruction, where copying part of one takes branches.
+  number_end = output.size + route.shuffle.size
+  output.extend(number)
+  output.truncate(number_end)
+  date_start = number_end + found.date_start - found.number_end
   output.extend(line[found.number_end..])
   if route.changed_on is some(date) {
     output[date_start..date_start + day.text_size].copy_from(date)

@@ -62,6 +62,11 @@ fn search(batches: [Sightings], bucket: Int, routes: [Route]) -> List<Clash> {
   var slots = List.filled(1 << slot_bits, 0), members = List<Member>()
   members.reserve(count)
   for position, batch in batches {
+    // Each batch's part of the bucket is somewhere else in memory.
+    if batches.get(position + 4) is some(later) {
+      for at in 0..later.bucket(bucket).size by 4 { later.bucket(bucket).prefetch(at) }
+    }
+
     for sighting in batch.bucket(bucket) {
       var slot = Int((hash(sighting.number) <<% bucket_bits) >> (64 - slot_bits))
       while slots[slot] != 0 and members[slots[slot] - 1].number != sighting.number {

@@ -75,6 +75,12 @@ fn Source.next(edit self) -> Batch? {
   if first_line == 1 {
     if text.starts_with(byte_order_mark) { text.remove_range(0, byte_order_mark.size) }
     (first, _) = text.cut('\n')
+
+    // Such a list would be one long entry, whose other numbers would be copied out unchanged.
+    if first.trim_end().has('\r') {
+      fail Unreadable { message: "{@name}: lines must end in LF or CR LF, and not in CR alone" }
+    }
+
     if entry.is_header(first) {
       @header = concat([first, "\n"])
       text.remove_range(0, min(first.size + 1, text.size))

@@ -154,6 +154,16 @@ test "order and line numbers hold across batches, and past a line longer than on
   })
 }
 
+test "a list whose lines end in CR alone is refused" with scenarios {
+  with_tool(() => {
+    write_file("list", customers.replace("\n", "\r"))
+    expect run_command("apply plan list") == CommandResult {
+      exit_code: 2,
+      stderr: "renumber: list: lines must end in LF or CR LF, and not in CR alone\n",
+    }
+  })
+}
+
 test "a refused plan or a missing list writes nothing" with scenarios {
   with_tool(() => {
     expect run_command("apply plan list x -o new -r todo")

@@ -54,6 +54,10 @@ pub fn renumber(batch: Batch, directory: Directory) -> Renumbered {
 
 // Returns none if the entry has to be reported instead.
 fn place(found: Entry, directory: Directory) -> Reading? {
+  // A retired line's number may be someone else's by now.
+  claim if result is some(chosen) { directory.routes[Int(chosen.route)].retired_on is none }
+  claim if result is some(chosen) { chosen.since <= found.recorded < chosen.until }
+
   if found.recorded > directory.today { return none }
   reading = try directory.place(found.number, found.area, found.recorded)
   if directory.route(reading).retired_on is none { reading } else { none }

@@ -67,6 +67,14 @@ pub fn Directory.place(self, digits: Number, area: Area, recorded: Day) -> Readi
 }
 
 fn only_reading(full: [Reading], local: [Reading], when: Day) -> Reading? {
+  // Nothing is guessed, and nothing that's clear is turned away.
+  claim (result is not none) == (count_on(full, when) + count_on(local, when) == 1)
+
+  // A number is never read as it was before a change that had already been made, or as it would be
+  // after one that hadn't.
+  claim if result is some(chosen) { chosen.since <= when < chosen.until }
+  claim if result is some(chosen) { full.has(chosen) or local.has(chosen) }
+
   var found: Reading? = none, count = 0
   for reading in full {
     if reading.holds_on(when) { (found, count) = (reading, count + 1) }
@@ -77,6 +85,10 @@ fn only_reading(full: [Reading], local: [Reading], when: Day) -> Reading? {
   }
 
   if count == 1 { found } else { none }
+}
+
+spec fn count_on(readings: [Reading], when: Day) -> Int {
+  readings.count(reading => reading.since <= when and when < reading.until)
 }
 
 type Draft {

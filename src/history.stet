@@ -14,6 +14,9 @@ pub type History {
 
 // Applies all that the plan does up to and including `last_day`.
 pub fn replay(plan: Plan, last_day: Day) -> History {
+  // No number belongs to two live lines. This holds for any `last_day`, and so on every day.
+  claim if succeeds { are_apart(result.live) }
+
   rules = plan.rules.group_by(rule => rule.day)
   ranges = plan.ranges.group_by(range => range.opened)
   var days = rules.keys() + ranges.keys()
@@ -23,6 +26,8 @@ pub fn replay(plan: Plan, last_day: Day) -> History {
 
   var history = History {}
   for when in days {
+    invariant are_apart(history.live)
+
     // Rules come first, so that a range can open in numbers that were freed on the same day.
     if rules.get(when) is some(todays) { history.apply(todays) }
     if ranges.get(when) is some(todays) { history.live.append(todays.map(Lineage.new)) }
@@ -64,11 +69,33 @@ fn History.apply(edit self, rules: [Rule]) {
 
 // Returns the position of a lineage whose first number also belongs to the one before it.
 fn find_overlap(sorted: [Lineage]) -> Int? {
+  claim if result is none and is_in_order(sorted) { are_apart(sorted) }
+  claim if result is some(at) { 1 <= at < sorted.size }
+  claim if result is some(at) and is_in_order(sorted) {
+    sorted[at - 1].latest.block.has(sorted[at].latest.block.start)
+  }
+
   for at in 1..sorted.size {
+    invariant every i in 1..at {
+      sorted[i - 1].latest.block.end <= sorted[i].latest.block.start
+    }
+
     if sorted[at].latest.block.start < sorted[at - 1].latest.block.end { return at }
   }
 
   none
+}
+
+pub spec fn are_apart(live: [Lineage]) -> Bool {
+  every j in 0..live.size {
+    every i in 0..j { live[i].latest.block.end <= live[j].latest.block.start }
+  }
+}
+
+spec fn is_in_order(live: [Lineage]) -> Bool {
+  every j in 0..live.size {
+    every i in 0..j { live[i].latest.block.start <= live[j].latest.block.start }
+  }
 }
 
 fn collision(first: Lineage, second: Lineage, when: Day) -> Refusal {

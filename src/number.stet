@@ -19,21 +19,39 @@ pub const punctuation = ascii_set(" \t-./()")
 
 pub fn of(digits: [u8]) -> Number {
   require digits.size <= max_digits, digits.all(byte => byte.is_digit())
+  claim spelling(result) == digits
 
   var value = 1
-  for digit in digits { value = value * 10 + (digit - '0') }
+  for at, digit in digits {
+    invariant value >= 1 and spelling(value) == digits[..at]
+
+    value = value * 10 + (digit - '0')
+  }
+
   value
 }
 
 pub fn digits_of(number: Number) -> Text {
+  claim result.bytes == spelling(number)
+
   var digits = List<u8>(), rest: Int = number
   while rest >= 10 {
+    invariant spelling(rest) + digits == spelling(number)
+
     digits.insert(0, '0' + u8(rest % 10))
     rest /= 10
   }
 
   digits.into_text() else panic("digits are ASCII")
 }
+
+// The digits after a number's first.
+pub spec fn spelling(number: Int) -> [u8] {
+  if number < 10 { [] } else { spelling(number / 10) + [u8(48 + number % 10)] }
+}
+
+// No digit is lost on the way in and out, so neither is a leading zero.
+pub proof fn reads_back(digits: Digits) { claim digits_of(of(digits)).bytes == digits.bytes }
 
 // Returns the numbers of `size` digits that begin with `prefix`.
 pub fn block(prefix: Digits, size: DigitCount) -> Block {

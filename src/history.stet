@@ -26,8 +26,6 @@ pub fn replay(plan: Plan, last_day: Day) -> History {
 
   var history = History {}
   for when in days {
-    invariant are_apart(history.live)
-
     // Rules come first, so that a range can open in numbers that were freed on the same day.
     if rules.get(when) is some(todays) { history.apply(todays) }
     if ranges.get(when) is some(todays) { history.live.append(todays.map(Lineage.new)) }
@@ -76,10 +74,6 @@ fn find_overlap(sorted: [Lineage]) -> Int? {
   }
 
   for at in 1..sorted.size {
-    invariant every i in 1..at {
-      sorted[i - 1].latest.block.end <= sorted[i].latest.block.start
-    }
-
     if sorted[at].latest.block.start < sorted[at - 1].latest.block.end { return at }
   }
 

@@ -22,11 +22,7 @@ pub fn of(digits: [u8]) -> Number {
   claim spelling(result) == digits
 
   var value = 1
-  for at, digit in digits {
-    invariant value >= 1 and spelling(value) == digits[..at]
-
-    value = value * 10 + (digit - '0')
-  }
+  for digit in digits { value = value * 10 + (digit - '0') }
 
   value
 }

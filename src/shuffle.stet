@@ -17,6 +17,9 @@ pub data Shuffle { picks: TextRow, template: TextRow, size: u8 } where size <= m
 
 // Makes the shuffle that writes `head`, and then a row's last `tail` digits, in a style's pattern.
 pub fn Shuffle.new(pattern: Str, head: Str, tail: DigitCount) -> Shuffle {
+  require pattern.size <= max_pattern_size
+  require pattern.bytes.count(byte => not number.punctuation.has(byte)) == head.size + tail
+
   var shuffle = Shuffle {
     picks: [no_lane; max_pattern_size],
     template: [0; max_pattern_size],
@@ -61,7 +64,7 @@ pub inline fn pick<n>(row: [u8; 16], picks: [u8; n]) -> [u8; n] {
 
 // The plain way to make a row.
 pub fn row_of(digits: [u8]) -> DigitRow {
-  require digits.size <= number.max_digits
+  require digits.size <= number.max_digits, digits.all(byte => byte.is_digit())
 
   var row = [u8(0); 16]
   for at, digit in digits { row[16 - digits.size + at] = digit - '0' }

@@ -142,8 +142,8 @@ fn parse_rule(keyword: Str, text: Str, date: Day?, line: Int) -> Rule {
 
 fn parse_destination(text: Str, line: Int) -> Destination {
   prefix = parse_prefix(text, line)
-  (code, rest) = split_word(text)
-  Destination { prefix, code_size: if rest.is_empty() { none } else { code.size } }
+  code_size: DigitCount? = if text.words().list() is [code, _, ..] { code.size } else { none }
+  Destination { prefix, code_size }
 }
 
 fn parse_prefix(text: Str, line: Int) -> Digits {

@@ -21,3 +21,19 @@ SPEC.md is a brief, so these were decided here.
 5. No entry vanishes. Each is in the output or in the report, with the rest of its line unchanged.
 6. Entries that the changes bring to one number are all reported.
 7. Running the output through the same plan again never changes a number twice.
+
+## Other rules
+- A rule that applies to no live number gets a warning, and the plan is still accepted.
+- A plan is refused if it has two rules for one prefix on one day, or two styles for the same numbers.
+- A range that opens on a day isn't touched by that day's rules.
+- An area's name stays with its lines when they move. Names match in any case.
+- A full number is placed whatever its area says, unless it's also a live local number there.
+- An entry in a form that had already been changed by its date is unplaced, and isn't converted.
+- A number with a `+`, an extension or any other stray character is unplaced.
+- A line with an unclosed quote is unplaced, so a cell can't span lines.
+- Blank lines and a byte-order mark are dropped. Only the first list's header is written.
+- A line keeps its LF or CR LF. A list whose first line ends in CR alone is refused, with exit code 2.
+- Today is the date in the machine's time zone.
+- The report is in the lists' order, followed by the clashes in order of their number. It has a header
+  only when it's saved by `--report`.
+- `--out` and `--report` may not name the plan, a list or each other. The report is saved first.

@@ -67,9 +67,10 @@ fn History.apply(edit self, rules: [Rule]) {
 
 // Returns the position of a lineage whose first number also belongs to the one before it.
 fn find_overlap(sorted: [Lineage]) -> Int? {
-  claim if result is none and is_in_order(sorted) { are_apart(sorted) }
+  proved require is_in_order(sorted)
+  claim if result is none { are_apart(sorted) }
   claim if result is some(at) { 1 <= at < sorted.size }
-  claim if result is some(at) and is_in_order(sorted) {
+  claim if result is some(at) {
     sorted[at - 1].latest.block.has(sorted[at].latest.block.start)
   }
 

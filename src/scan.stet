@@ -1,6 +1,5 @@
 // The fast reader for a batch of lines. It finds a line's commas and quotes 64 bytes at a time, and
 // leaves any line of an unusual shape to the plain reader.
-import hint
 import masks
 import ./compact
 import ./day
@@ -51,7 +50,6 @@ inline fn count_quotes(text: [u8]) -> Int {
 }
 
 fn plain_entry(line: [u8], directory: Directory) -> Entry? {
-  hint.no_inline()
   entry.parse(line, directory) catch _ { none }
 }
 

@@ -8,7 +8,9 @@ import ./report { Kind }
 import ./scan { Line }
 import ./shuffle { TextRow }
 
-pub data Batch { list: Text, first_line: Int, text: List<u8> }
+// Whole lines of a list, which are from `start` to `end` in a buffer. `header` goes before their
+// output.
+pub data Batch { list: Text, first_line: Int, start: Size, end: Size, header: List<u8> = [] }
 
 // `problems` has a count for each Kind.
 pub data Tally { written: Int = 0, changed: Int = 0, problems: [Int; 4] = [0; 4] }
@@ -21,15 +23,16 @@ pub fn Tally.add(edit self, more: Tally) {
 
 pub data Renumbered { output: List<u8>, report: List<u8>, sightings: Sightings, tally: Tally }
 
-pub fn renumber(batch: Batch, directory: Directory) -> Renumbered {
-  lines = scan.lines(batch.text, directory)
+pub fn renumber(batch: Batch, buffer: [u8], directory: Directory) -> Renumbered {
+  whole = buffer[batch.start..batch.end]
+  lines = scan.lines(whole, directory)
   readings = lines.map(line => place(try line.entry, directory))
   numbers = rewrite_by_route(lines, readings, directory.routes)
 
-  var output = List<u8>(), rows = List<u8>(), written = List<Sighting>(), tally = Tally {}
-  output.reserve(batch.text.size * 3 / 2)
+  var output = copy batch.header, rows = List<u8>(), written = List<Sighting>(), tally = Tally {}
+  output.reserve(whole.size * 3 / 2)
   for at, line in lines {
-    text = batch.text[line.start..line.end]
+    text = whole[line.start..line.end]
     if line.entry is some(found) and readings[at] is some(reading) {
       route = directory.route(reading)
       write_entry(edit output, text, found, numbers[at], route)

@@ -18,7 +18,11 @@ const sample = """
 
 fn run(text: Str) -> Renumbered {
   directory = Directory.new(plan.parse(sample), 20270101) catch _ { panic("the sample is safe") }
-  renumber(Batch { list: "list", first_line: 1, text: text.bytes }, directory)
+  renumber_text(text, directory)
+}
+
+fn renumber_text(text: [u8], directory: Directory) -> Renumbered {
+  renumber(Batch { list: "list", first_line: 1, start: 0, end: text.size }, text, directory)
 }
 
 fn output(text: Str) -> Text { run(text).output.utf8_lossy() }
@@ -99,7 +103,7 @@ test "any plan and list come out as in the plain version" (seed: u64) {
   }
 
   directory = Directory.new(parsed, u32((this_year + 1) * 10_000 + 614))
-  result = renumber(Batch { list: "list", first_line: 1, text: list.bytes }, directory)
+  result = renumber_text(list, directory)
   expect result.output.utf8_lossy() == expected
   expect problems(result.report) == expected_problems
 
@@ -112,7 +116,7 @@ test "any plan and list come out as in the plain version" (seed: u64) {
   expect found.sorted() == clashing
 
   // A second run changes no number. It only sets aside a full one that is also a local one.
-  again = renumber(Batch { list: "list", first_line: 1, text: result.output }, directory)
+  again = renumber_text(result.output, directory)
   expect again.tally.changed == 0
   expect again.output.utf8_lossy() == expected_again
 }

@@ -1,5 +1,6 @@
 // The renumber command: its arguments, files, messages and exit codes.
 import cli
+import cores
 import io
 import system
 import time
@@ -67,7 +68,15 @@ fn apply(plan_file: cli.File, lists: Lists, options: Options) -> u8 {
   checked = load_plan(plan_file)
   today = day.of(options.on else local_date())
   directory = Directory.new(checked, today) catch _ { panic("the whole plan has been checked") }
-  tally = write_results(plan_file, lists, directory, options) catch e {
+  tally = {
+    with desk.Jobs = desk.new_relay(), desk.Helpers = cores.Crew.new() {
+      cores.with_threads(
+        desk.Helpers,
+        () => write_results(plan_file, lists, directory, options),
+        _ => desk.help(directory),
+      )
+    }
+  } catch e {
     fail match e {
       desk.Unreadable(list) => Failure.bad_input(list.message)
       Overwrites(output) => Failure.bad_input("{output.name} would overwrite {output.victim}")

@@ -1,0 +1,158 @@
+// Reads the lists one after another, in batches of whole lines.
+import cli
+import io
+import masks
+import ./batch { Batch }
+import ./entry
+
+// A batch and its scratch lists fit in a core's cache, and its output is large enough to be saved
+// without being copied to a buffer first.
+const batch_bytes = 3 << 17
+
+pub type Lists {
+  waiting: Deque<cli.FileOrDash>,
+  current: Source? = none,
+  opened: Int = 0,
+  // Why the batches ended early, if they did.
+  pub readonly failure: Text? = none,
+}
+
+data Unreadable { message: Text }
+
+pub fn Lists.new(lists: [cli.FileOrDash]) -> Lists {
+  var waiting = Deque<cli.FileOrDash>()
+  for list in lists { waiting.push_back(list) }
+  Lists { waiting }
+}
+
+// Reads the next batch into `buffer`. Returns none at the end, or after a failure.
+pub fn Lists.next(edit self, edit buffer: List<u8>) -> Batch? {
+  @try_next(edit buffer) catch e {
+    @failure = match e {
+      Unreadable(list) => list.message
+      io.Error(failure) => failure.unquoted()
+    }
+
+    none
+  }
+}
+
+fn Lists.try_next(edit self, edit buffer: List<u8>) -> Batch? {
+  loop {
+    if edit @current is some(source) and source.next(edit buffer) is some(found) { return found }
+    @current = none
+    list = try @waiting.pop_front()
+    @current = Source { name: list.text(), input: Input.open(list), is_first: @opened == 0 }
+    @opened += 1
+  }
+}
+
+type Source { name: Text, input: Input, is_first: Bool, next_line: Int = 1 }
+
+fn Source.next(edit self, edit buffer: List<u8>) -> Batch? {
+  var end = @input.read_lines(edit buffer)
+  if end == 0 { return none }
+
+  if buffer[end - 1] != '\n' {
+    buffer.grow_to(end + 1, 0)
+    buffer[end] = '\n'
+    end += 1
+  }
+
+  line_count = count_newlines(buffer[..end])
+  var found = Batch { list: @name, first_line: @next_line, start: 0, end }
+  @next_line += line_count
+  if found.first_line == 1 { @find_header(buffer, edit found) }
+  found
+}
+
+fn Source.find_header(self, buffer: [u8], edit first: Batch) {
+  if buffer[..first.end].starts_with(byte_order_mark) { first.start = byte_order_mark.size }
+  (line, _) = buffer[first.start..first.end].cut('\n')
+
+  // Such a list would be one long entry, whose other numbers would be copied out unchanged.
+  if line.trim_end().has('\r') {
+    fail Unreadable { message: "{@name}: lines must end in LF or CR LF, and not in CR alone" }
+  }
+
+  if entry.is_header(line) {
+    // The lists make one output, so only the first one's header is kept.
+    if @is_first { first.header = concat([line, "\n"]) }
+    first.start += line.size + 1
+    first.first_line += 1
+  }
+}
+
+// A file is read straight into the batch's buffer, up to the size that it had when it was opened.
+type Input = file(io.File, at: Size, size: Size) | stream(io.Reader)
+
+fn Input.open(list: cli.FileOrDash) -> Input {
+  file = if list.path() is some(path) {
+    io.open(path)
+  } else {
+    io.open_stdin() else return :stream(io.stdin())
+  }
+
+  // The files in /proc say that they're empty.
+  stat = file.stat()
+  if stat.kind is :file and stat.size > 0 {
+    :file(file, 0, Size(stat.size))
+  } else {
+    :stream(file.into_reader())
+  }
+}
+
+// Reads about a batch's worth of whole lines into the start of `buffer`, and returns their size,
+// which is 0 at the end of the list.
+fn Input.read_lines(edit self, edit buffer: List<u8>) -> Size {
+  var wanted = batch_bytes
+  loop {
+    count = @peek(wanted, edit buffer)
+    size = if count < wanted {
+      count
+    } else {
+      buffer[..count].find_last('\n').map(at => at + 1) else 0
+    }
+
+    if count < wanted or size > 0 {
+      match edit self {
+        :file(_, at, _) => at += size
+        :stream(reader) => reader.skip(size)
+      }
+
+      return size
+    }
+
+    wanted *= 2
+  }
+}
+
+// Copies the next `wanted` bytes, or all that are left, and returns their number.
+fn Input.peek(edit self, wanted: Size, edit buffer: List<u8>) -> Size {
+  match edit self {
+    :file(file, at, size) => {
+      count = min(wanted, size - at)
+      buffer.grow_to(count, 0)
+      if file.read_at(at, edit buffer[..count]) < count { fail file.error(:busy) }
+      count
+    }
+    :stream(reader) => {
+      count = min(wanted, reader.fill(wanted))
+      buffer.grow_to(count, 0)
+      buffer[..count].copy_from(reader.buffered()[..count])
+      count
+    }
+  }
+}
+
+simd fn count_newlines(text: [u8]) -> Int {
+  var count = 0, at: Size = 0
+  while at + 64 <= text.size {
+    count += masks.bitmask_x64(k => text[at + k] == '\n').count_ones()
+    at += 64
+  }
+
+  count + text[at..].count(byte => byte == '\n')
+}
+
+const byte_order_mark = "\u{feff}"

@@ -38,7 +38,15 @@ pub fn AreaTable.new(keys: [Text]) -> AreaTable {
 }
 
 // A name may be in any case, and a code may have punctuation.
-pub fn AreaTable.find(self, written: [u8]) -> Area {
+pub simd fn AreaTable.find(self, written: [u8]) -> Area {
+  if written.size > 32 { return @find_plainly(written) }
+
+  var window = [u8(0); 32]
+  window[..written.size].copy_from(written)
+  @find_in_window(window, written.size)
+}
+
+pub fn AreaTable.find_plainly(self, written: [u8]) -> Area {
   code = written.filter(byte => not number.punctuation.has(byte))
   key = if code.all(byte => byte.is_digit()) { code.utf8() } else { written.utf8() }
   @by_key.get(unicode.name_key(key else return unknown_area)) else unknown_area
@@ -65,7 +73,7 @@ pub inline fn AreaTable.find_in_window(self, window: [u8], size: Int) -> Area {
     at = (at + 1) & (@slots.size - 1)
   }
 
-  @find(window[..size])
+  @find_plainly(window[..size])
 }
 
 inline fn first_slot(row: KeyRow, slot_count: Size) -> Int {

@@ -5,7 +5,8 @@ fn sample_keys() -> List<Text> {
 
 fn found(written: Str) -> Area {
   table = AreaTable.new(sample_keys())
-  area = table.find(written)
+  area = table.find_plainly(written)
+  expect table.find(written) == area
   if written.size <= 32 {
     expect table.find_in_window(written.pad_end(32, ',').bytes[..32], written.size) == area
   }

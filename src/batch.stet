@@ -4,7 +4,7 @@ import ./day
 import ./directory { Directory, Reading, Route }
 import ./entry { Entry }
 import ./plan { max_pattern_size }
-import ./report { Kind }
+import ./report { Kind, ListName }
 import ./scan { Line }
 import ./shuffle { TextRow }
 
@@ -30,6 +30,7 @@ pub fn renumber(batch: Batch, buffer: [u8], directory: Directory) -> Renumbered 
   numbers = rewrite_by_route(lines, readings, directory.routes)
 
   var output = copy batch.header, rows = List<u8>(), written = List<Sighting>(), tally = Tally {}
+  list = ListName.new(batch.list)
   output.reserve(whole.size * 3 / 2)
   for at, line in lines {
     text = whole[line.start..line.end]
@@ -45,9 +46,8 @@ pub fn renumber(batch: Batch, buffer: [u8], directory: Directory) -> Renumbered 
       tally.written += 1
       tally.changed += Int(route.changed_on is not none)
     } else if not text.trim().is_empty() {
-      problem = report.explain(text, directory)
-      report.add_row(edit rows, batch.list, batch.first_line + at, problem, text)
-      tally.problems[Int(problem.kind)] += 1
+      kind = report.add_problem(edit rows, list, batch.first_line + at, text, directory)
+      tally.problems[Int(kind)] += 1
     }
   }
 

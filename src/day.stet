@@ -14,9 +14,18 @@ pub fn of(date: time.Date) -> Day { u32(date.year * 10_000 + date.month * 100 + 
 
 pub fn parse(text: [u8]) -> Day? { of(try time.Date.parse(text)) }
 
-pub fn text(day: Day) -> Text {
-  "{(day / 10_000).zero_pad(4)}-{(day / 100 % 100).zero_pad(2)}-{(day % 100).zero_pad(2)}"
+// Returns the day as YYYY-MM-DD.
+pub fn bytes(day: Day) -> [u8; text_size] {
+  var written = [u8('-'); text_size], rest: u32 = day
+  for at in [9, 8, 6, 5, 3, 2, 1, 0] {
+    written[at] = '0' + u8(rest % 10)
+    rest /= 10
+  }
+
+  written
 }
+
+pub fn text(day: Day) -> Text { bytes(day).utf8_lossy() }
 
 test parse {
   "2000-04-22" => 20000422

@@ -8,7 +8,7 @@ import ./clashes { Sightings }
 import ./directory { Directory }
 import ./lists { Lists }
 import ./relay { Relay }
-import ./report { Kind }
+import ./report { Kind, ListName }
 
 const jobs_per_core = 3
 const clashes_per_write = 1024
@@ -58,9 +58,13 @@ pub fn renumber_lists(
 
   found = clashes.find(seen, directory.routes)
   tally.problems[Int(Kind.clash)] = found.size
+  list_names = seen.map(sightings => ListName.new(sightings.list))
   for chunk in found.chunks(clashes_per_write) {
     var rows = List<u8>()
-    for clash in chunk { report.add_clash(edit rows, clash, seen) }
+    for clash in chunk {
+      report.add_clash(edit rows, clash, list_names[clash.own.batch], list_names[clash.other.batch])
+    }
+
     write_report(rows)
   }
 

@@ -56,9 +56,10 @@ pub fn Directory.new(plan: Plan, today: Day) -> Directory {
 
 pub fn Directory.route(self, reading: Reading) -> read Route { @routes[Int(reading.route)] }
 
-// Returns every way that `digits` has ever been read, as a full number or as a local one in `area`.
-pub fn Directory.readings(self, digits: Number, area: Area) -> List<Reading> {
-  @full.at(digits) + @local[Int(area)].at(digits)
+// Visits every way that `digits` has ever been read, as a full number or as a local one in `area`.
+pub inline fn Directory.each_reading(self, digits: Number, area: Area, visit: fn(Reading)) {
+  for reading in @full.at(digits) { visit(reading) }
+  for reading in @local[Int(area)].at(digits) { visit(reading) }
 }
 
 // Returns the reading that held on the day `recorded`, if just one did.
@@ -102,8 +103,7 @@ fn Draft.add(edit self, lines: Lineage, pattern: Str) {
   head = number.digits_of(latest.block.start)[..latest.size - lines.tail]
   shuffle = Shuffle.new(pattern, head, lines.tail)
   retired_on: Day? = if lines.is_retired() { latest.until } else { none }
-  var date = [u8(0); day.text_size]
-  date.copy_from(day.text(latest.since))
+  date = day.bytes(latest.since)
   for period in lines.past { @add_period(lines, period, shuffle, date, retired_on) }
   @add_period(lines, latest, shuffle, none, retired_on)
 }

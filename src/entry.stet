@@ -1,4 +1,4 @@
-// The plain reader for a line of a customer list, which is `number,area,recorded` and then any
+// The general reader for a line of a customer list, which is `number,area,recorded` and then any
 // other cells.
 import ./areas { Area }
 import ./day { Day }
@@ -31,19 +31,27 @@ pub fn parse(line: [u8], directory: Directory) -> Entry {
   // would leave the output with half of the row.
   if line.count(byte => byte == '"') % 2 == 1 { fail Flaw.open_quote }
 
-  [number_cell, area_cell, date_cell] = first_cells(line) else fail Flaw.too_few_cells
-  digits = contents(number_cell).filter(byte => not number.punctuation.has(byte))
-  if not digits.all(byte => byte.is_digit()) { fail Flaw.stray_character }
-  if digits.is_empty() { fail Flaw.no_digits }
-  if digits.size > number.max_digits { fail Flaw.too_long }
+  (number_cell, area_cell, date_cell) = first_cells(line) else fail Flaw.too_few_cells
+  var digits = [u8(0); number.max_digits], count = 0
+  for byte in contents(number_cell) {
+    if byte.is_digit() {
+      if count < digits.size { digits[count] = byte }
+      count += 1
+    } else if not number.punctuation.has(byte) {
+      fail Flaw.stray_character
+    }
+  }
+
+  if count == 0 { fail Flaw.no_digits }
+  if count > number.max_digits { fail Flaw.too_long }
 
   date = contents(date_cell)
   recorded = day.parse(date) else fail Flaw.bad_date
-  margin = date_cell.find_bytes(date) else panic("a cell has its date")
+  margin = date_cell.find(date[0]) else panic("a cell has its date")
   Entry {
-    digits: shuffle.row_of(digits),
-    number: number.of(digits),
-    area: directory.areas.find(contents(area_cell)),
+    digits: shuffle.row_of(digits[..count]),
+    number: number.of(digits[..count]),
+    area: find_area(area_cell, directory),
     recorded,
     number_end: number_cell.size,
     date_start: number_cell.size + 1 + area_cell.size + 1 + margin,
@@ -51,28 +59,46 @@ pub fn parse(line: [u8], directory: Directory) -> Entry {
 }
 
 pub fn is_header(line: [u8]) -> Bool {
-  names = first_cells(line).map(cell => contents(cell).lower_ascii().utf8_lossy())
-  names == ["number", "area", "recorded"]
+  (first, second, third) = first_cells(line) else return false
+  contents(first).equals_no_case_ascii("number")
+    and contents(second).equals_no_case_ascii("area")
+    and contents(third).equals_no_case_ascii("recorded")
 }
 
-// Returns up to three cells as they're written, with any quotes and spaces.
-fn first_cells(line: [u8]) -> List<[u8]> {
-  var cells = List<[u8]>(), start = 0, is_quoted = false
-  for at, byte in line {
-    if byte == '"' { is_quoted = not is_quoted }
-    if byte == ',' and not is_quoted {
-      cells.push(line[start..at])
-      if cells.size == 3 { return cells }
-      start = at + 1
-    }
+// Only an area's name can have a quote in it, which a cell doubles if it's in quotes itself.
+fn find_area(cell: [u8], directory: Directory) -> Area {
+  name = contents(cell)
+  if is_quoted(cell.trim()) and name.has('"') {
+    directory.areas.find(name.replace(`""`, `"`))
+  } else {
+    directory.areas.find(name)
   }
-
-  cells.push(line[start..])
-  cells
 }
 
-fn contents(cell: [u8]) -> List<u8> {
+// Returns three cells as they're written, with any quotes and spaces.
+fn first_cells(line: [u8]) -> ([u8], [u8], [u8])? {
+  number_end = cell_end(line, 0)
+  if number_end == line.size { return none }
+  area_end = cell_end(line, number_end + 1)
+  if area_end == line.size { return none }
+  date_end = cell_end(line, area_end + 1)
+  (line[..number_end], line[number_end + 1..area_end], line[area_end + 1..date_end])
+}
+
+// Finds the next comma that isn't in quotes, or else the end of the line.
+inline fn cell_end(line: [u8], start: Size) -> Size {
+  var at = start
+  loop {
+    at += line[at..].find_in(ascii_set(",\"")) else return line.size
+    if line[at] == ',' { return at }
+    at += 2 + (line[at + 1..].find('"') else return line.size)
+  }
+}
+
+// Leaves out the spaces and quotes around a cell.
+fn contents(cell: [u8]) -> [u8] {
   bare = cell.trim()
-  ['"', .., '"'] = bare else return bare
-  bare[1..bare.size - 1].trim().replace(`""`, `"`)
+  if is_quoted(bare) { bare[1..bare.size - 1].trim() } else { bare }
 }
+
+pub fn is_quoted(cell: [u8]) -> Bool { cell is ['"', .., '"'] }

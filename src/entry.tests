@@ -1,3 +1,4 @@
+import random
 import ./plan
 
 fn sample() -> Directory {
@@ -34,3 +35,82 @@ test is_header {
   "number,recorded,area"          => false
   "007,,1990-01-02"               => false
 }
+
+// The plain version, which copies each cell.
+fn plain_parse(line: [u8], directory: Directory) -> Entry {
+  if line.count(byte => byte == '"') % 2 == 1 { fail Flaw.open_quote }
+
+  [number_cell, area_cell, date_cell] = plain_cells(line) else fail Flaw.too_few_cells
+  digits = plain_contents(number_cell).filter(byte => not number.punctuation.has(byte))
+  if not digits.all(byte => byte.is_digit()) { fail Flaw.stray_character }
+  if digits.is_empty() { fail Flaw.no_digits }
+  if digits.size > number.max_digits { fail Flaw.too_long }
+
+  date = plain_contents(date_cell)
+  recorded = day.parse(date) else fail Flaw.bad_date
+  margin = date_cell.find_bytes(date) else panic("a cell has its date")
+  Entry {
+    digits: shuffle.row_of(digits),
+    number: number.of(digits),
+    area: directory.areas.find_plainly(plain_contents(area_cell)),
+    recorded,
+    number_end: number_cell.size,
+    date_start: number_cell.size + 1 + area_cell.size + 1 + margin,
+  }
+}
+
+fn plain_is_header(line: [u8]) -> Bool {
+  names = plain_cells(line).map(cell => plain_contents(cell).lower_ascii().utf8_lossy())
+  names == ["number", "area", "recorded"]
+}
+
+// Returns up to three cells as they're written, with any quotes and spaces.
+fn plain_cells(line: [u8]) -> List<[u8]> {
+  var cells = List<[u8]>(), start = 0, is_quoted = false
+  for at, byte in line {
+    if byte == '"' { is_quoted = not is_quoted }
+    if byte == ',' and not is_quoted {
+      cells.push(line[start..at])
+      if cells.size == 3 { return cells }
+      start = at + 1
+    }
+  }
+
+  cells.push(line[start..])
+  cells
+}
+
+fn plain_contents(cell: [u8]) -> List<u8> {
+  bare = cell.trim()
+  ['"', .., '"'] = bare else return bare
+  bare[1..bare.size - 1].trim().replace(`""`, `"`)
+}
+
+const usual: List<Text> = [
+  "(0532) 123,0532,1990-01-02",
+  `" 123", "leeds, ""west""" ," 1990-01-02","Al, C"`,
+  `1234567890-12345,Leeds ""West"",1990-01-02 `,
+  `Number,"area", recorded`,
+]
+
+test "damaged lines are read as by the plain version" (seed: u64) {
+  var rng = random.new(seed)
+  ranges = ["Leeds, \"West\": 0532", "Leeds \"\"West\"\": 0533"]
+  text = ranges.map(range => "range {range} xxx").join("\n")
+  directory = Directory.new(plan.parse(text), 20270101) catch _ { panic("the sample is safe") }
+  for _ in 0..100 {
+    var line = copy usual[rng.below(usual.size)].bytes
+    for _ in 0..rng.below(4) {
+      at = rng.below(line.size)
+      byte = "\"\",,\r 0-x"[rng.below(9)]
+      if rng.chance(0.6) { line.insert(at, byte) } else { line.remove(at) }
+    }
+
+    expect is_header(line) == plain_is_header(line)
+    found = Parsed.entry(parse(line, directory)) catch flaw { Parsed.flaw(flaw) }
+    expected = Parsed.entry(plain_parse(line, directory)) catch flaw { Parsed.flaw(flaw) }
+    expect found == expected
+  }
+}
+
+type Parsed = entry(Entry) | flaw(Flaw)

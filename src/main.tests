@@ -136,6 +136,16 @@ test "entries that become one number clash, across lists, and plain repeats don'
   })
 }
 
+test "a list's name is quoted where it has to be, even inside a detail" with scenarios {
+  with_tool(() => {
+    write_file("a\"b", "071 946 0000,,1993-02-01\n?\n7946 0000,020,2020-01-01")
+    expect run_command(`apply plan 'a"b'`).stderr.lines()[..2] == [
+      `"a""b",2,unplaced,"expected number,area,recorded",?`,
+      `"a""b",1,clash,"02079460000 was 0719460000 here and 02079460000 at a""b:3",`,
+    ]
+  })
+}
+
 test "order and line numbers hold across batches, and past a line longer than one" with scenarios {
   set_time_limit(120s)
   note = "x".repeat(300_000)

@@ -49,6 +49,14 @@ pub spec fn spelling(number: Int) -> [u8] {
 // No digit is lost on the way in and out, so neither is a leading zero.
 pub proof fn reads_back(digits: Digits) { claim digits_of(of(digits)).bytes == digits.bytes }
 
+pub fn size_of(number: Number) -> DigitCount { u64(number).ilog10() }
+
+// A key that sorts numbers as their digits would be sorted as text.
+pub fn text_order(number: Number) -> (Int, Int) {
+  size = size_of(number)
+  (number * powers_of_ten[max_digits - size], size)
+}
+
 // Returns the numbers of `size` digits that begin with `prefix`.
 pub fn block(prefix: Digits, size: DigitCount) -> Block {
   require prefix.size <= size

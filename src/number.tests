@@ -21,3 +21,11 @@ test "a block has just the numbers of its size that begin with its prefix" {
     }
   }
 }
+
+test "numbers sort as their text does" (first: SomeDigits, second: SomeDigits) {
+  (a, b) = (text_of(first), text_of(second))
+  for other in [b, a.first_bytes(b.size), (a + "0").first_bytes(max_digits)] {
+    expect (text_order(of(a)) < text_order(of(other))) == (a < other)
+    expect (text_order(of(a)) > text_order(of(other))) == (a > other)
+  }
+}

@@ -1,10 +1,11 @@
-// The report: a row of CSV for each entry that needs a person to look at it.
+// The report: a row of CSV for each entry that needs a person to look at it. A large list has
+// millions of these, so they're written without making any text on the way.
 import ./areas { unknown_area }
-import ./clashes { Clash, Sightings }
-import ./day
-import ./directory { Directory, Reading }
-import ./entry { Entry }
-import ./number
+import ./clashes { Clash }
+import ./day { Day }
+import ./directory { Directory }
+import ./entry { Entry, Flaw }
+import ./number { Number }
 
 pub const header = "list,line,problem,detail,entry\n"
 
@@ -16,78 +17,151 @@ pub table Kind | label: Str {
   clash        | "clashing"
 }
 
-pub data Problem { kind: Kind, detail: Text }
+// A list's name, ready to go in rows. `inside` is for the inside of a cell.
+pub type ListName { cell: List<u8>, inside: List<u8>, needs_quotes: Bool }
 
-// Says why a line can't be rewritten.
-pub fn explain(line: [u8], directory: Directory) -> Problem {
-  found = entry.parse(line, directory) catch flaw {
-    return Problem { kind: :unplaced, detail: flaw.message }
+pub fn ListName.new(name: Str) -> ListName {
+  var cell = List<u8>()
+  add_cell(edit cell, name)
+  ListName { cell, inside: name.bytes.replace(`"`, `""`), needs_quotes: needs_quotes(name) }
+}
+
+// Adds the row that says why a line can't be rewritten, and returns the kind of its problem.
+pub fn add_problem(
+  edit report: List<u8>,
+  list: ListName,
+  line_number: Int,
+  line: [u8],
+  directory: Directory,
+) -> Kind {
+  add_place(edit report, list, line_number)
+  kind = explain(edit report, entry.parse(line, directory), directory) catch flaw {
+    add_flaw(edit report, flaw)
   }
 
+  report.push(',')
+  add_cell(edit report, line.trim_end_chars(ascii_set("\r\n")))
+  report.push('\n')
+  kind
+}
+
+inline fn add_place(edit report: List<u8>, list: ListName, line_number: Int) {
+  report.extend(list.cell)
+  report.push(',')
+  report.extend_number(line_number, 10)
+}
+
+fn add_flaw(edit report: List<u8>, flaw: Flaw) -> Kind {
+  report.extend(",unplaced,")
+  add_cell(edit report, flaw.message)
+  :unplaced
+}
+
+// Adds the cells for an entry's problem and its detail.
+fn explain(edit report: List<u8>, found: Entry, directory: Directory) -> Kind {
   if found.recorded > directory.today {
-    return Problem { kind: :unplaced, detail: "recorded after {day.text(directory.today)}" }
+    report.extend(",unplaced,recorded after ")
+    report.extend(day.bytes(directory.today))
+    return :unplaced
   }
 
-  readings = directory.readings(found.number, found.area)
-  match readings.filter(reading => reading.holds_on(found.recorded))[..] {
-    [] => not_live(found, readings, directory)
-    [only] => {
-      retired_on = directory.route(only).retired_on else panic("a live line is rewritten")
-      Problem { kind: :retired, detail: "retired on {day.text(retired_on)}" }
+  // `ended` is when the number last stopped being live, and whether that was by retiring.
+  var live_count = 0, retired_on: Day? = none, ended: (Day, Bool)? = none
+  directory.each_reading(found.number, found.area, reading => {
+    if reading.holds_on(found.recorded) {
+      live_count += 1
+      retired_on = directory.route(reading).retired_on
+    } else if reading.until <= found.recorded {
+      end = (reading.until, directory.route(reading).retired_on == reading.until)
+      ended = max(ended else end, end)
     }
-    several => {
-      numbers = several.map(reading => {
-        number.digits_of(found.number + reading.shift - directory.route(reading).shift)
-      })
+  })
 
-      Problem { kind: :ambiguous, detail: "could be {numbers.sorted().join(" or ")}" }
+  match live_count {
+    0 => not_live(edit report, ended, found.area != unknown_area)
+    1 => {
+      report.extend(",retired,retired on ")
+      report.extend(day.bytes(retired_on else panic("a live line is rewritten")))
+      :retired
     }
+    else => ambiguous(edit report, found, directory)
   }
 }
 
 // Explains a number that wasn't live when it was recorded, by what last happened to it before that.
-fn not_live(found: Entry, readings: [Reading], directory: Directory) -> Problem {
-  ended = readings.filter(reading => reading.until <= found.recorded)
-  last = ended.map(reading => reading.until).max() else {
-    is_area_known = found.area != unknown_area
-    detail = if is_area_known {
-      "no such number then"
+fn not_live(edit report: List<u8>, ended: (Day, Bool)?, is_area_known: Bool) -> Kind {
+  (when, was_retired) = ended else {
+    if is_area_known {
+      report.extend(",unplaced,no such number then")
     } else {
-      "no such full number then and no known area"
+      report.extend(",unplaced,no such full number then and no known area")
     }
 
-    return Problem { kind: :unplaced, detail }
+    return :unplaced
   }
 
-  if ended.any(reading => reading.until == last and directory.route(reading).retired_on == last) {
-    Problem { kind: :retired, detail: "retired on {day.text(last)} before it was recorded" }
-  } else {
-    Problem { kind: :unplaced, detail: "changed on {day.text(last)} before it was recorded" }
+  report.extend(if was_retired { ",retired,retired on " } else { ",unplaced,changed on " })
+  report.extend(day.bytes(when))
+  report.extend(" before it was recorded")
+  if was_retired { :retired } else { :unplaced }
+}
+
+fn ambiguous(edit report: List<u8>, found: Entry, directory: Directory) -> Kind {
+  var numbers = List<Number>()
+  directory.each_reading(found.number, found.area, reading => {
+    if reading.holds_on(found.recorded) {
+      numbers.push(found.number + reading.shift - directory.route(reading).shift)
+    }
+  })
+
+  numbers.sort_by(number.text_order)
+  report.extend(",ambiguous,could be")
+  for at, candidate in numbers {
+    if at > 0 { report.extend(" or") }
+    add_number(edit report, ' ', candidate)
   }
+
+  :ambiguous
 }
 
 // A clashing entry is in the output too, so its row doesn't repeat it.
-pub fn add_clash(edit report: List<u8>, clash: Clash, batches: [Sightings]) {
-  (own, other) = (clash.own, clash.other)
-  here = "{number.digits_of(clash.number)} was {number.digits_of(own.was)} here"
-  there = "{number.digits_of(other.was)} at {batches[other.batch].list}:{other.line}"
-  problem = Problem { kind: :clash, detail: "{here} and {there}" }
-  add_row(edit report, batches[own.batch].list, own.line, problem, "")
+pub fn add_clash(edit report: List<u8>, clash: Clash, own_list: ListName, other_list: ListName) {
+  add_place(edit report, own_list, clash.own.line)
+  report.extend(",clash")
+  if other_list.needs_quotes { report.push(',') }
+  add_number(edit report, if other_list.needs_quotes { '"' } else { ',' }, clash.number)
+  report.extend(" was")
+  add_number(edit report, ' ', clash.own.was)
+  report.extend(" here and")
+  add_number(edit report, ' ', clash.other.was)
+  report.extend(" at ")
+  report.extend(other_list.inside)
+  report.push(':')
+  report.extend_number(clash.other.line, 10)
+  if other_list.needs_quotes { report.push('"') }
+  report.extend(",\n")
 }
 
-pub fn add_row(edit report: List<u8>, list: Str, line_number: Int, problem: Problem, line: [u8]) {
-  add_cell(edit report, list)
-  report.extend(",{line_number},{problem.kind.name},")
-  add_cell(edit report, problem.detail)
-  report.push(',')
-  add_cell(edit report, line.trim_end_chars(ascii_set("\r\n")))
-  report.push('\n')
+// Adds a byte and then a number's digits. The byte takes the place of the 1 in front of them.
+inline fn add_number(edit report: List<u8>, before: u8, digits: Number) {
+  start = report.size
+  report.extend_number(digits, 10)
+  report[start] = before
 }
+
+fn needs_quotes(cell: [u8]) -> Bool { cell.find_in(ascii_set("\",\r\n")) is not none }
 
 fn add_cell(edit row: List<u8>, cell: [u8]) {
-  if cell.find_in(ascii_set("\",\r\n")) is none { return row.extend(cell) }
+  if not needs_quotes(cell) { return row.extend(cell) }
 
   row.push('"')
-  if cell.has('"') { row.extend(cell.replace(`"`, `""`)) } else { row.extend(cell) }
+  var rest = cell
+  while rest.find('"') is some(at) {
+    row.extend(rest[..at + 1])
+    row.push('"')
+    rest = rest[at + 1..]
+  }
+
+  row.extend(rest)
   row.push('"')
 }

@@ -4,7 +4,7 @@ import masks
 import ./compact
 import ./day
 import ./directory { Directory }
-import ./entry { Entry }
+import ./entry { Entry, is_quoted }
 
 // A line ends after its newline. It has no entry if it's blank or can't be read.
 pub data Line { start: Size, end: Size, entry: Entry? }
@@ -107,5 +107,3 @@ inline fn quick_entry(window: [u8], commas: u64, quotes: u64, directory: Directo
     date_start,
   }
 }
-
-fn is_quoted(cell: [u8]) -> Bool { cell is ['"', .., '"'] }

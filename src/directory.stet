@@ -1,5 +1,6 @@
 // Finds the line that a number stood for on a given day, and the route to its current number.
 import ./areas { Area, AreaTable }
+import ./atlas { Atlas }
 import ./day { Day }
 import ./history
 import ./lineage { Lineage, Period }
@@ -27,9 +28,10 @@ pub fn Reading.holds_on(self, when: Day) -> Bool { @since <= when < @until }
 pub type Directory {
   pub readonly today: Day,
   pub readonly routes: List<Route>,
-  full: Overlay<Reading>,
+  // This has just one overlay.
+  full: Atlas<Reading>,
   // Each area's local numbers, under its name and again under each code that it has had.
-  local: List<Overlay<Reading>>,
+  local: Atlas<Reading>,
   pub readonly areas: AreaTable,
 }
 
@@ -51,20 +53,21 @@ pub fn Directory.new(plan: Plan, today: Day) -> Directory {
   var local: List<Overlay<Reading>> = [Overlay.of([])]
   for _, layers in draft.local { local.push(Overlay.of(layers)) }
   areas = AreaTable.new(draft.local.keys())
-  Directory { today, routes: draft.routes, full: Overlay.of(draft.full), local, areas }
+  full = Atlas.of([Overlay.of(draft.full)])
+  Directory { today, routes: draft.routes, full, local: Atlas.of(local), areas }
 }
 
 pub fn Directory.route(self, reading: Reading) -> read Route { @routes[Int(reading.route)] }
 
 // Visits every way that `digits` has ever been read, as a full number or as a local one in `area`.
 pub inline fn Directory.each_reading(self, digits: Number, area: Area, visit: fn(Reading)) {
-  for reading in @full.at(digits) { visit(reading) }
-  for reading in @local[Int(area)].at(digits) { visit(reading) }
+  for reading in @full.at(0, digits) { visit(reading) }
+  for reading in @local.at(area, digits) { visit(reading) }
 }
 
 // Returns the reading that held on the day `recorded`, if just one did.
 pub fn Directory.place(self, digits: Number, area: Area, recorded: Day) -> Reading? {
-  only_reading(@full.at(digits), @local[Int(area)].at(digits), recorded)
+  only_reading(@full.at(0, digits), @local.at(area, digits), recorded)
 }
 
 fn only_reading(full: [Reading], local: [Reading], when: Day) -> Reading? {

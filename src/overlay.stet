@@ -4,7 +4,7 @@ import ./number { Block }
 
 // The blocks' ends cut the numbers into segments. Segment i runs from edges[i] to edges[i + 1], and
 // its items run from firsts[i] to firsts[i + 1].
-pub type Overlay<T> { edges: List<Int>, firsts: List<Size>, items: List<T> }
+pub type Overlay<T> { pub readonly edges: List<Int>, firsts: List<Size>, items: List<T> }
 
 pub fn Overlay.of<T: Plain>(layers: [(Block, T)]) -> Overlay<T> {
   var edges: List<Int> = [Int.min_value(), Int.max_value()]
@@ -29,14 +29,9 @@ pub fn Overlay.of<T: Plain>(layers: [(Block, T)]) -> Overlay<T> {
 }
 
 // Returns the items of the blocks that have `number`, in the order that they were given.
-pub fn Overlay.at<T: Plain>(self, number: Int) -> [T] {
-  // This spares the search when a full number is looked up among local ones, or the other way
-  // round.
-  if number < @edges[1] or number >= @edges[@edges.size - 2] { return @items[..0] }
+pub fn Overlay.at<T: Plain>(self, number: Int) -> [T] { @segment(segment_of(@edges, number)) }
 
-  segment = segment_of(@edges, number)
-  @items[@firsts[segment]..@firsts[segment + 1]]
-}
+pub fn Overlay.segment<T: Plain>(self, at: Int) -> [T] { @items[@firsts[at]..@firsts[at + 1]] }
 
 // Returns the next number at which a block starts or ends.
 pub fn Overlay.edge_after<T: Plain>(self, number: Int) -> Int {

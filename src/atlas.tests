@@ -1,0 +1,29 @@
+import random
+import ./number { Block }
+
+// Blocks of very different widths make some cells have many edges.
+fn any_block(edit rng: random.Rng) -> Block {
+  size = [1, 2, 4, 15][rng.below(4)]
+  count = rng.between(0, size)
+  number.block(List.filled_by(count, _ => "{"0019"[rng.below(4)] - '0'}").join(""), size)
+}
+
+test "an atlas finds what its overlays do" (seed: u64) {
+  var rng = random.new(seed), overlays = List<Overlay<Int>>(), numbers: List<Int> = [1, 100_000]
+  for _ in 0..3 {
+    count = rng.below(12)
+    layers = List.filled_by(count, at => (any_block(edit rng), at))
+    overlays.push(Overlay.of(layers))
+    for (block, _) in layers {
+      inside = rng.between(block.start, block.end - 1)
+      numbers.extend([block.start - 1, block.start, inside, block.end - 1, block.end])
+    }
+  }
+
+  atlas = Atlas.of(overlays)
+  for position, overlay in overlays {
+    for digits in numbers.filter_map(Number.of) {
+      expect atlas.at(position, digits) == overlay.at(digits)
+    }
+  }
+}

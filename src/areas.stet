@@ -25,7 +25,8 @@ pub fn AreaTable.new(keys: [Text]) -> AreaTable {
 
   var slots = List<Slot?>.filled(4 << by_key.size.bit_width(), none)
   for key, area in by_key {
-    if key.size > 32 { continue }
+    // Quotes are left out, since they may mean something else in a cell.
+    if key.size > 32 or key.has('"') { continue }
 
     var row = [u8(0); 32]
     row[..key.size].copy_from(key)
@@ -41,9 +42,18 @@ pub fn AreaTable.new(keys: [Text]) -> AreaTable {
 pub simd fn AreaTable.find(self, written: [u8]) -> Area {
   if written.size > 32 { return @find_plainly(written) }
 
-  var window = [u8(0); 32]
-  window[..written.size].copy_from(written)
-  @find_in_window(window, written.size)
+  var window = [u8(0); 32], size = 0
+  for byte in written {
+    if byte.is_digit() {
+      window[size] = byte
+      size += 1
+    } else if not number.punctuation.has(byte) {
+      window[..written.size].copy_from(written)
+      return @find_in_window(window, written.size) else @find_plainly(written)
+    }
+  }
+
+  @find_in_window(window, size) else unknown_area
 }
 
 pub fn AreaTable.find_plainly(self, written: [u8]) -> Area {
@@ -52,8 +62,8 @@ pub fn AreaTable.find_plainly(self, written: [u8]) -> Area {
   @by_key.get(unicode.name_key(key else return unknown_area)) else unknown_area
 }
 
-// Does the same for the first `size` of 32 bytes. It's quick if they're a key, apart from capitals.
-pub inline fn AreaTable.find_in_window(self, window: [u8], size: Int) -> Area {
+// Finds the area whose key is the first `size` of 32 bytes, apart from capitals.
+pub inline fn AreaTable.find_in_window(self, window: [u8], size: Int) -> Area? {
   require window.size == 32, 0 <= size <= 32
 
   width = u8(size)
@@ -73,7 +83,7 @@ pub inline fn AreaTable.find_in_window(self, window: [u8], size: Int) -> Area {
     at = (at + 1) & (@slots.size - 1)
   }
 
-  @find_plainly(window[..size])
+  none
 }
 
 inline fn first_slot(row: KeyRow, slot_count: Size) -> Int {

@@ -8,7 +8,8 @@ fn found(written: Str) -> Area {
   area = table.find_plainly(written)
   expect table.find(written) == area
   if written.size <= 32 {
-    expect table.find_in_window(written.pad_end(32, ',').bytes[..32], written.size) == area
+    quick = table.find_in_window(written.pad_end(32, ',').bytes[..32], written.size)
+    expect quick is none or quick == area
   }
 
   area

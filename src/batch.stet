@@ -8,9 +8,16 @@ import ./report { Kind, ListName }
 import ./scan { Line }
 import ./shuffle { TextRow }
 
-// Whole lines of a list, which are from `start` to `end` in a buffer. `header` goes before their
-// output.
-pub data Batch { list: Text, first_line: Int, start: Size, end: Size, header: List<u8> = [] }
+// Whole lines of a list, which are from `start` to `end` in a buffer, with `scan.margin` bytes
+// after them. The last has a newline too. `header` goes before their output.
+pub data Batch {
+  list: Text,
+  first_line: Int,
+  line_count: Size,
+  start: Size,
+  end: Size,
+  header: List<u8> = [],
+}
 
 // `problems` has a count for each Kind.
 pub data Tally { written: Int = 0, changed: Int = 0, problems: [Int; 4] = [0; 4] }
@@ -24,16 +31,16 @@ pub fn Tally.add(edit self, more: Tally) {
 pub data Renumbered { output: List<u8>, report: List<u8>, sightings: Sightings, tally: Tally }
 
 pub fn renumber(batch: Batch, buffer: [u8], directory: Directory) -> Renumbered {
-  whole = buffer[batch.start..batch.end]
-  lines = scan.lines(whole, directory)
-  readings = lines.map(line => place(try line.entry, directory))
+  var lines = List.filled(batch.line_count, scan.blank_line)
+  lines.truncate(scan.lines(buffer, batch.start, batch.end, edit lines))
+  readings = lines.map(line => place(try line.entry, buffer[line.start..], directory))
   numbers = rewrite_by_route(lines, readings, directory.routes)
 
   var output = copy batch.header, rows = List<u8>(), written = List<Sighting>(), tally = Tally {}
   list = ListName.new(batch.list)
-  output.reserve(whole.size * 3 / 2)
+  output.reserve((batch.end - batch.start) * 3 / 2)
   for at, line in lines {
-    text = whole[line.start..line.end]
+    text = buffer[line.start..line.end]
     if line.entry is some(found) and readings[at] is some(reading) {
       route = directory.route(reading)
       write_entry(edit output, text, found, numbers[at], route)
@@ -46,7 +53,7 @@ pub fn renumber(batch: Batch, buffer: [u8], directory: Directory) -> Renumbered 
       tally.written += 1
       tally.changed += Int(route.changed_on is not none)
     } else if not text.trim().is_empty() {
-      kind = report.add_problem(edit rows, list, batch.first_line + at, text, directory)
+      kind = report.add_problem(edit rows, list, batch.first_line + at, text, line.entry, directory)
       tally.problems[Int(kind)] += 1
     }
   }
@@ -56,13 +63,14 @@ pub fn renumber(batch: Batch, buffer: [u8], directory: Directory) -> Renumbered 
 }
 
 // Returns none if the entry has to be reported instead.
-fn place(found: Entry, directory: Directory) -> Reading? {
+fn place(found: Entry, text: [u8], directory: Directory) -> Reading? {
   // A retired line's number may be someone else's by now.
   claim if result is some(chosen) { directory.routes[Int(chosen.route)].retired_on is none }
   claim if result is some(chosen) { chosen.since <= found.recorded < chosen.until }
 
   if found.recorded > directory.today { return none }
-  reading = try directory.place(found.number, found.area, found.recorded)
+  area = if directory.local.has_size(found.size) { found.area(text, directory.areas) } else { 0 }
+  reading = try directory.place(found.number, area, found.recorded)
   if directory.route(reading).retired_on is none { reading } else { none }
 }
 
@@ -104,6 +112,4 @@ fn write_entry(edit output: List<u8>, line: [u8], found: Entry, number: TextRow,
   if route.changed_on is some(date) {
     output[date_start..date_start + day.text_size].copy_from(date)
   }
-
-  if line.last() != '\n' { output.push('\n') }
 }

@@ -22,7 +22,10 @@ fn run(text: Str) -> Renumbered {
 }
 
 fn renumber_text(text: [u8], directory: Directory) -> Renumbered {
-  renumber(Batch { list: "list", first_line: 1, start: 0, end: text.size }, text, directory)
+  buffer = concat([text, "\n", "?".repeat(scan.margin)])
+  line_count = buffer.count(byte => byte == '\n')
+  whole = Batch { list: "list", first_line: 1, line_count, start: 0, end: text.size + 1 }
+  renumber(whole, buffer, directory)
 }
 
 fn output(text: Str) -> Text { run(text).output.utf8_lossy() }

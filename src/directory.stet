@@ -31,7 +31,7 @@ pub type Directory {
   // This has just one overlay.
   full: Atlas<Reading>,
   // Each area's local numbers, under its name and again under each code that it has had.
-  local: Atlas<Reading>,
+  pub readonly local: Atlas<Reading>,
   pub readonly areas: AreaTable,
 }
 

@@ -1,18 +1,18 @@
 // The general reader for a line of a customer list, which is `number,area,recorded` and then any
 // other cells.
-import ./areas { Area }
+import ./areas { Area, AreaTable }
 import ./day { Day }
-import ./directory { Directory }
-import ./number { Number }
+import ./number { DigitCount, Number }
 import ./shuffle { DigitRow }
 
 pub data Entry {
   digits: DigitRow,
   number: Number,
-  area: Area,
+  size: DigitCount,
   recorded: Day,
   // These count from the start of the line.
   number_end: Size,
+  area_end: Size,
   date_start: Size,
 }
 
@@ -26,7 +26,7 @@ pub table Flaw    | message: Str {
 }
 
 // The line may have its ending.
-pub fn parse(line: [u8], directory: Directory) -> Entry {
+pub fn parse(line: [u8]) -> Entry {
   // This is most likely a part of a row whose cell has several lines. Rewriting that part alone
   // would leave the output with half of the row.
   if line.count(byte => byte == '"') % 2 == 1 { fail Flaw.open_quote }
@@ -47,14 +47,16 @@ pub fn parse(line: [u8], directory: Directory) -> Entry {
 
   date = contents(date_cell)
   recorded = day.parse(date) else fail Flaw.bad_date
+  area_end = number_cell.size + 1 + area_cell.size
   margin = date_cell.find(date[0]) else panic("a cell has its date")
   Entry {
     digits: shuffle.row_of(digits[..count]),
     number: number.of(digits[..count]),
-    area: find_area(area_cell, directory),
+    size: count,
     recorded,
     number_end: number_cell.size,
-    date_start: number_cell.size + 1 + area_cell.size + 1 + margin,
+    area_end,
+    date_start: area_end + 1 + margin,
   }
 }
 
@@ -65,13 +67,26 @@ pub fn is_header(line: [u8]) -> Bool {
     and contents(third).equals_no_case_ascii("recorded")
 }
 
+// Most numbers are too long to be local ones, so an area is only looked up on demand. `text` begins
+// with the entry's line, and this is quickest if it goes on past that.
+pub inline fn Entry.area(self, text: [u8], areas: AreaTable) -> Area {
+  (start, end) = (@number_end + 1, @area_end)
+  quotes = Int((text[start] == '"') & (text[end - 1] == '"') & (end - start >= 2))
+  size = end - start - 2 * quotes
+  if 0 <= size <= 32 and text.slice(start + quotes, start + quotes + 32) is some(window) {
+    if areas.find_in_window(window, size) is some(area) { return area }
+  }
+
+  find_area(text[start..end], areas)
+}
+
 // Only an area's name can have a quote in it, which a cell doubles if it's in quotes itself.
-fn find_area(cell: [u8], directory: Directory) -> Area {
+fn find_area(cell: [u8], areas: AreaTable) -> Area {
   name = contents(cell)
   if is_quoted(cell.trim()) and name.has('"') {
-    directory.areas.find(name.replace(`""`, `"`))
+    areas.find(name.replace(`""`, `"`))
   } else {
-    directory.areas.find(name)
+    areas.find(name)
   }
 }
 

@@ -1,4 +1,5 @@
 import random
+import ./directory { Directory }
 import ./plan
 
 fn sample() -> Directory {
@@ -8,8 +9,8 @@ fn sample() -> Directory {
 }
 
 fn described(line: Str) -> Text {
-  entry = parse(line, sample()) catch flaw { return flaw.name }
-  place = if entry.area == areas.unknown_area { "nowhere" } else { "Leeds" }
+  entry = parse(line) catch flaw { return flaw.name }
+  place = if entry.area(line, sample().areas) == areas.unknown_area { "nowhere" } else { "Leeds" }
   digits = number.digits_of(entry.number)
   "{digits} {place} {entry.recorded} {entry.number_end} {entry.date_start}"
 }
@@ -37,7 +38,7 @@ test is_header {
 }
 
 // The plain version, which copies each cell.
-fn plain_parse(line: [u8], directory: Directory) -> Entry {
+fn plain_parse(line: [u8]) -> Entry {
   if line.count(byte => byte == '"') % 2 == 1 { fail Flaw.open_quote }
 
   [number_cell, area_cell, date_cell] = plain_cells(line) else fail Flaw.too_few_cells
@@ -52,9 +53,10 @@ fn plain_parse(line: [u8], directory: Directory) -> Entry {
   Entry {
     digits: shuffle.row_of(digits),
     number: number.of(digits),
-    area: directory.areas.find_plainly(plain_contents(area_cell)),
+    size: digits.size,
     recorded,
     number_end: number_cell.size,
+    area_end: number_cell.size + 1 + area_cell.size,
     date_start: number_cell.size + 1 + area_cell.size + 1 + margin,
   }
 }
@@ -90,6 +92,8 @@ const usual: List<Text> = [
   "(0532) 123,0532,1990-01-02",
   `" 123", "leeds, ""west""" ," 1990-01-02","Al, C"`,
   `1234567890-12345,Leeds ""West"",1990-01-02 `,
+  `1,"Leeds ""West""",1990-01-02`,
+  `1,"(0532)",1990-01-02`,
   `Number,"area", recorded`,
 ]
 
@@ -107,9 +111,14 @@ test "damaged lines are read as by the plain version" (seed: u64) {
     }
 
     expect is_header(line) == plain_is_header(line)
-    found = Parsed.entry(parse(line, directory)) catch flaw { Parsed.flaw(flaw) }
-    expected = Parsed.entry(plain_parse(line, directory)) catch flaw { Parsed.flaw(flaw) }
+    found = Parsed.entry(parse(line)) catch flaw { Parsed.flaw(flaw) }
+    expected = Parsed.entry(plain_parse(line)) catch flaw { Parsed.flaw(flaw) }
     expect found == expected
+    if found is :entry(read) {
+      area = directory.areas.find_plainly(plain_contents(plain_cells(line)[1]))
+      expect read.area(line, directory.areas) == area
+      expect read.area(line + [u8(0); 32].list(), directory.areas) == area
+    }
   }
 }
 

@@ -4,6 +4,7 @@ import io
 import masks
 import ./batch { Batch }
 import ./entry
+import ./scan
 
 // A batch and its scratch lists fit in a core's cache, and its output is large enough to be saved
 // without being copied to a buffer first.
@@ -53,14 +54,14 @@ fn Source.next(edit self, edit buffer: List<u8>) -> Batch? {
   var end = @input.read_lines(edit buffer)
   if end == 0 { return none }
 
+  buffer.grow_to(end + 1 + scan.margin, 0)
   if buffer[end - 1] != '\n' {
-    buffer.grow_to(end + 1, 0)
     buffer[end] = '\n'
     end += 1
   }
 
   line_count = count_newlines(buffer[..end])
-  var found = Batch { list: @name, first_line: @next_line, start: 0, end }
+  var found = Batch { list: @name, first_line: @next_line, line_count, start: 0, end }
   @next_line += line_count
   if found.first_line == 1 { @find_header(buffer, edit found) }
   found
@@ -80,6 +81,7 @@ fn Source.find_header(self, buffer: [u8], edit first: Batch) {
     if @is_first { first.header = concat([line, "\n"]) }
     first.start += line.size + 1
     first.first_line += 1
+    first.line_count -= 1
   }
 }
 

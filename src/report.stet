@@ -1,6 +1,6 @@
 // The report: a row of CSV for each entry that needs a person to look at it. A large list has
 // millions of these, so they're written without making any text on the way.
-import ./areas { unknown_area }
+import ./areas { Area, unknown_area }
 import ./clashes { Clash }
 import ./day { Day }
 import ./directory { Directory }
@@ -32,10 +32,14 @@ pub fn add_problem(
   list: ListName,
   line_number: Int,
   line: [u8],
+  found: Entry?,
   directory: Directory,
 ) -> Kind {
   add_place(edit report, list, line_number)
-  kind = explain(edit report, entry.parse(line, directory), directory) catch flaw {
+  kind = {
+    read = found else entry.parse(line)
+    explain(edit report, read, read.area(line, directory.areas), directory)
+  } catch flaw {
     add_flaw(edit report, flaw)
   }
 
@@ -58,7 +62,7 @@ fn add_flaw(edit report: List<u8>, flaw: Flaw) -> Kind {
 }
 
 // Adds the cells for an entry's problem and its detail.
-fn explain(edit report: List<u8>, found: Entry, directory: Directory) -> Kind {
+fn explain(edit report: List<u8>, found: Entry, area: Area, directory: Directory) -> Kind {
   if found.recorded > directory.today {
     report.extend(",unplaced,recorded after ")
     report.extend(day.bytes(directory.today))
@@ -67,7 +71,7 @@ fn explain(edit report: List<u8>, found: Entry, directory: Directory) -> Kind {
 
   // `ended` is when the number last stopped being live, and whether that was by retiring.
   var live_count = 0, retired_on: Day? = none, ended: (Day, Bool)? = none
-  directory.each_reading(found.number, found.area, reading => {
+  directory.each_reading(found.number, area, reading => {
     if reading.holds_on(found.recorded) {
       live_count += 1
       retired_on = directory.route(reading).retired_on
@@ -78,13 +82,13 @@ fn explain(edit report: List<u8>, found: Entry, directory: Directory) -> Kind {
   })
 
   match live_count {
-    0 => not_live(edit report, ended, found.area != unknown_area)
+    0 => not_live(edit report, ended, area != unknown_area)
     1 => {
       report.extend(",retired,retired on ")
       report.extend(day.bytes(retired_on else panic("a live line is rewritten")))
       :retired
     }
-    else => ambiguous(edit report, found, directory)
+    else => ambiguous(edit report, found, area, directory)
   }
 }
 
@@ -106,9 +110,9 @@ fn not_live(edit report: List<u8>, ended: (Day, Bool)?, is_area_known: Bool) -> 
   if was_retired { :retired } else { :unplaced }
 }
 
-fn ambiguous(edit report: List<u8>, found: Entry, directory: Directory) -> Kind {
+fn ambiguous(edit report: List<u8>, found: Entry, area: Area, directory: Directory) -> Kind {
   var numbers = List<Number>()
-  directory.each_reading(found.number, found.area, reading => {
+  directory.each_reading(found.number, area, reading => {
     if reading.holds_on(found.recorded) {
       numbers.push(found.number + reading.shift - directory.route(reading).shift)
     }

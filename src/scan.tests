@@ -1,16 +1,21 @@
 import random
-import ./plan
 
-fn sample() -> Directory {
-  text = "range Ayr: 01 xx\nrange Zürich: 02 xx\nrange {"z".repeat(32)}: 03 xx"
-  Directory.new(plan.parse(text), 20270101) catch _ { panic("the sample is safe") }
+// Scans a few lines at a time. The bytes after them would mislead a reader that looked there.
+fn scanned(text: [u8]) -> List<Line> {
+  buffer = text + "\",1\n".repeat(margin / 4).bytes
+  var all = List<Line>(), some_lines = [blank_line; 7]
+  loop {
+    count = lines(buffer, all.last()?.end else 0, text.size, edit some_lines)
+    all.extend(some_lines[..count])
+    if count < some_lines.size { return all }
+  }
 }
 
-fn plain_lines(text: [u8], directory: Directory) -> List<Line> {
+fn plain_lines(text: [u8]) -> List<Line> {
   var start = 0
   text.split_inclusive('\n').map(line => {
     start += line.size
-    Line { start: start - line.size, end: start, entry: plain_entry(line, directory) }
+    Line { start: start - line.size, end: start, entry: general_entry(line) }
   })
 }
 
@@ -20,19 +25,19 @@ const usual: List<Text> = [
   "\"0171 1234 567890\",\"01\",\"1999-12-31\",\"a, \"\"b\"\"\"\n",
   "1,{"Z".repeat(32)},1999-12-31,{"long ".repeat(9)}\"a\"\n",
   "12,Zürich,0000-01-01,\n",
+  "(0171) - 123 - 456 - 789 - 0 - 1,,1999-12-31,\"{"long ".repeat(16)}\"\n",
 ]
 
-test "the usual lines don't need the plain reader" {
+test "the usual lines don't need the general reader" {
   line = each(usual)
-  window = (line + "\n".repeat(window_size)).bytes[..window_size].list()
-  mask = up_to_first(positions(window, '\n'))
-  quick =
-    quick_entry(window, positions(window, ',') & mask, positions(window, '"') & mask, sample())
-  expect quick is not none and quick == plain_entry(line, sample())
+  window = (line + "\n".repeat(margin)).bytes[..margin].list()
+  mask = up_to_first(positions(window[..64], '\n'))
+  commas = positions(window[..64], ',') & mask
+  quick = quick_entry(window, commas, positions(window[..64], '"') & mask)
+  expect quick is not none and quick == general_entry(line)
 }
 
 test "any one byte of a usual line can be changed, added or removed" {
-  directory = sample()
   line = each(usual)
   for at in 0..line.size {
     for byte in "\",\n\r 09-/:xA".bytes + [0, 255] {
@@ -44,7 +49,7 @@ test "any one byte of a usual line can be changed, added or removed" {
           usual[3],
           usual[3],
         ])
-        expect lines(text, directory) == plain_lines(text, directory)
+        expect scanned(text) == plain_lines(text)
       }
     }
   }
@@ -60,5 +65,6 @@ test "badly damaged lists are read as by the plain reader" (seed: u64) {
   }
 
   text.truncate(text.size - rng.below(50))
-  expect lines(text, sample()) == plain_lines(text, sample())
+  text.push('\n')
+  expect scanned(text) == plain_lines(text)
 }

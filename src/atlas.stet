@@ -95,6 +95,13 @@ fn Atlas.search<T: Plain>(self, cell: Int, digits: Int) -> Int {
   first + @segments[first..last].partition_point(segment => segment.end <= digits)
 }
 
+// A segment that has no items.
+pub const nowhere: u32 = 0
+
+pub inline fn Atlas.prefetch_items<T: Plain>(self, segment: u32) {
+  @items.prefetch(@segments[Int(segment)].first_item)
+}
+
 pub inline fn Atlas.items_of<T: Plain>(self, segment: u32) -> [T] {
   @items[@segments[Int(segment)].first_item..@segments[Int(segment) + 1].first_item]
 }

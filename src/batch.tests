@@ -25,10 +25,12 @@ fn renumber_text(text: [u8], directory: Directory) -> Renumbered {
   buffer = concat([text, "\n", "?".repeat(scan.margin)])
   line_count = buffer.count(byte => byte == '\n')
   whole = Batch { list: "list", first_line: 1, line_count, start: 0, end: text.size + 1 }
-  renumber(whole, buffer, directory)
+  var scratch = Scratch.new(), result = Renumbered {}
+  renumber(whole, buffer, directory, Buckets.new(directory), edit scratch, edit result)
+  result
 }
 
-fn output(text: Str) -> Text { run(text).output.utf8_lossy() }
+fn output(text: Str) -> Text { run(text).output().utf8_lossy() }
 
 test output {
   "071-003,,1990-01-01"             => "(020) 70-03,,1995-04-16\n"
@@ -40,7 +42,7 @@ expect output(`"003","071"," 1990-01-01","A, B"`) == `(020) 70-03,"071"," 1995-0
 
 fn reported(text: Str) -> Text {
   result = run(text)
-  expect result.output.is_empty()
+  expect result.output().is_empty()
   result.report.utf8_lossy().trim_prefix("list,1,").trim_end()
 }
 
@@ -58,7 +60,7 @@ test reported {
 test "entries keep their order and their line numbers, though they're grouped by route" {
   result =
     run("071001,,1990-01-01\n081002,,1990-01-01\n\n?\n071003,,1990-01-01\n0207004,,1999-01-01")
-  expect result.output.utf8_lossy().lines().map(line => line[..11])
+  expect result.output().utf8_lossy().lines().map(line => line[..11])
     == ["(020) 70-01", "(020) 80-02", "(020) 70-03", "(020) 70-04"]
   expect result.report.starts_with("list,4,unplaced")
   expect result.tally == Tally { written: 4, changed: 3, problems: [0, 0, 1, 0] }
@@ -107,19 +109,23 @@ test "any plan and list come out as in the plain version" (seed: u64) {
 
   directory = Directory.new(parsed, u32((this_year + 1) * 10_000 + 614))
   result = renumber_text(list, directory)
-  expect result.output.utf8_lossy() == expected
+  expect result.output().utf8_lossy() == expected
   expect problems(result.report) == expected_problems
 
   clashing =
     placed.filter(((_, was, now)) => placed.any(other => other.2 == now and other.1 != was))
-  found = clashes.find([result.sightings], directory.routes).map(clash => {
-    (clash.own.line, number.digits_of(clash.own.was), number.digits_of(clash.number))
-  })
+  var found = List<(Int, Text, Text)>(), scratch = clashes.Scratch.new()
+  batches = [result.sightings else panic("a batch has sightings")]
+  for bucket in 0..Buckets.new(directory).count {
+    clashes.search(batches, bucket, directory, edit scratch, clash => {
+      found.push((clash.own.line, number.digits_of(clash.own.was), number.digits_of(clash.number)))
+    })
+  }
 
   expect found.sorted() == clashing
 
   // A second run changes no number. It only sets aside a full one that is also a local one.
-  again = renumber_text(result.output, directory)
+  again = renumber_text(result.output(), directory)
   expect again.tally.changed == 0
-  expect again.output.utf8_lossy() == expected_again
+  expect again.output().utf8_lossy() == expected_again
 }

@@ -1,40 +1,105 @@
 // Finds entries that were recorded as different numbers and now have the same one.
 //
-// Each batch sorts its entries into buckets by a hash of the current number. A bucket can then be
-// searched by itself, on any core, with a table that's small enough for the cache.
-import parallel
-import ./directory { Route }
+// The live lines are divided into buckets by their serials. Each batch keeps a few bits for each of
+// its entries, bucket by bucket. A bucket can then be searched by itself, on any core, with a table
+// that's small enough for the cache, and the buckets' clashes are in order.
+import ./directory { Directory }
 import ./number { Number }
 
-const bucket_bits = 8
-const bucket_count = 1 << bucket_bits
+const most_bucket_bits = 9
 
-// An entry that was written, by its current number and its line within its batch. One is kept for
-// every entry until the end, so it's small.
-pub data Sighting { number: Number, route: u32, line: u32 }
+// A field has to fit in a word wherever it starts in a byte.
+type BitCount = Int where 0 <= it <= 56
 
-// One batch's sightings. Bucket b is from starts[b] to starts[b + 1].
+// A line's bucket is its serial without the low `serial_bits`. Entries are in the same group if
+// they have the same route and the same bucket, so one sort serves for both.
+pub type Buckets {
+  pub readonly count: Size,
+  pub readonly group_count: Size,
+  serial_bits: BitCount,
+  age_bits: BitCount,
+  first_groups: List<Int>,
+}
+
+pub fn Buckets.new(directory: Directory) -> Buckets {
+  serial_bits = max(directory.live_lines.bit_width() - most_bucket_bits, 0)
+  count = directory.live_lines.ceil_div(1 << serial_bits)
+  Buckets {
+    count,
+    group_count: directory.live_routes + count,
+    serial_bits,
+    age_bits: directory.highest_age.bit_width(),
+    first_groups: List.filled_by(count, at => directory.route_of(at << serial_bits) + at),
+  }
+}
+
+// A later serial is never in an earlier route or bucket, so their sum changes whenever either does.
+pub inline fn Buckets.group_of(self, route: u32, serial: Int) -> Int {
+  Int(route) + (serial >> @serial_bits)
+}
+
+// An entry that was written. `line` counts from the start of its batch, and `age` is its reading's.
+pub data Sighting { serial: Int, line: u32, age: u32 }
+
+// One batch's sightings, of which bucket b has those from starts[b] to starts[b + 1]. They're kept
+// until the end, so each is packed: the low bits of its serial, and then a tag of its age and line.
 pub type Sightings {
   pub readonly list: Text,
   first_line: Int,
-  items: List<Sighting>,
-  starts: [u32; bucket_count + 1],
+  serial_bits: BitCount,
+  age_bits: BitCount,
+  tag_bits: BitCount,
+  packed: List<u8> = [],
+  starts: List<u16>,
 }
 
-pub fn Sightings.new(list: Str, first_line: Int, found: [Sighting]) -> Sightings {
-  var starts = [u32(0); bucket_count + 1]
-  for sighting in found { starts[bucket_of(sighting.number) + 1] += 1 }
-  for bucket in 0..bucket_count { starts[bucket + 1] += starts[bucket] }
+// Takes the position at which each group's sightings will end.
+pub fn Sightings.new(
+  list: Str,
+  first_line: Int,
+  line_count: Size,
+  buckets: Buckets,
+  group_ends: [u32],
+) -> Sightings {
+  starts = List.filled_by(buckets.count + 1, bucket => {
+    first_group = buckets.first_groups.get(bucket) else group_ends.size
+    if first_group == 0 { u16(0) } else { u16(group_ends[first_group - 1]) }
+  })
 
-  var items = copy found, next = copy starts
-  for sighting in found {
-    edit at = next[bucket_of(sighting.number)]
-    items[Int(at)] = sighting
-    at += 1
+  (serial_bits, age_bits) = (buckets.serial_bits, buckets.age_bits)
+  tag_bits = age_bits + line_count.bit_width()
+  Sightings { list, first_line, serial_bits, age_bits, tag_bits, starts }
+}
+
+// Asks for each sighting in turn. They have to come by group, and by line within a group.
+pub inline fn Sightings.fill(edit self, count: Size, sighting_at: fn(Int) -> Sighting) {
+  (serial_bits, age_bits, tag_bits) = (@serial_bits, @age_bits, @tag_bits)
+  var packed = List.filled(count * (serial_bits + tag_bits) / 8 + 8, u8(0)), cursor = Cursor {}
+  for at in 0..count {
+    sighting = sighting_at(at)
+    cursor.put(edit packed, u64(sighting.serial) & low_bits(serial_bits), serial_bits)
+    cursor.put(edit packed, (u64(sighting.line) << age_bits) | sighting.age, tag_bits)
   }
 
-  Sightings { list, first_line, items, starts }
+  @packed = packed
 }
+
+// `last` has the bits that have been put in the byte that `position` is in.
+data Cursor { position: Size = 0, last: u64 = 0 }
+
+inline fn Cursor.put(edit self, edit packed: [u8], value: u64, bits: BitCount) {
+  used = @position & 7
+  word = @last | (value << used)
+  packed.store_le64(@position >> 3, word)
+  @last = word >> ((used + bits) & 56)
+  @position += bits
+}
+
+inline fn field(packed: [u8], position: Int, bits: BitCount) -> u64 {
+  (packed.load_le64(position >> 3) >> (position & 7)) & low_bits(bits)
+}
+
+inline fn low_bits(count: BitCount) -> u64 { (u64(1) << count) - 1 }
 
 // Where an entry is, and the full number that it stood for when it was recorded.
 pub data Origin { batch: Size, line: Int, was: Number }
@@ -42,61 +107,140 @@ pub data Origin { batch: Size, line: Int, was: Number }
 // `other` is the first entry with the same current number that was recorded as a different one.
 pub data Clash { number: Number, own: Origin, other: Origin }
 
-// Returns every entry that's in a clash, by current number and then in the lists' order.
-pub fn find(batches: [Sightings], routes: [Route]) -> List<Clash> {
-  var clashes =
-    parallel.filled_by(bucket_count, bucket => search(batches, bucket, routes)).flatten()
-  parallel.sort_by_int(edit clashes, clash => clash.number)
-  clashes
+// The lists that a core uses again for each bucket.
+pub type Scratch {
+  slots: List<u32> = [],
+  marks: List<u64> = [],
+  picked: List<Size> = [],
+  suspects: List<Suspect> = [],
 }
 
-// An entry, with the position of the first one that has its number. That first one also has the
-// position of the first that differs from it.
-data Member { number: Number, origin: Origin, first: Size, rival: Size? = none }
+pub fn Scratch.new() -> Scratch { Scratch {} }
 
-fn search(batches: [Sightings], bucket: Int, routes: [Route]) -> List<Clash> {
-  count = batches.sum(batch => batch.bucket(bucket).size)
-  slot_bits = count.bit_width() + 1
+// An entry that may have the same line as another.
+data Suspect { serial: Int, age: Int, batch: Size, line: Int }
 
-  // A slot has a member's position plus 1, or 0 if it's free.
-  var slots = List.filled(1 << slot_bits, 0), members = List<Member>()
-  members.reserve(count)
+// Visits each of a bucket's entries that's in a clash, by current number and then in the lists'
+// order.
+pub inline fn search(
+  batches: [Sightings],
+  bucket: Int,
+  directory: Directory,
+  edit scratch: Scratch,
+  visit: fn(Clash),
+) {
+  scratch.find_suspects(batches, bucket)
+  scratch.suspects.sort_by_int(suspect => suspect.serial)
+  var rest = scratch.suspects[..]
+  while rest.first() is some(leader) {
+    count = rest.find_where(suspect => suspect.serial != leader.serial) else rest.size
+    same_line = rest[..count]
+    rest = rest[count..]
+    if same_line.all(suspect => suspect.age == leader.age) { continue }
+
+    // A line can get its old number back, so different ages needn't mean different numbers.
+    route = directory.route_of(leader.serial)
+    first = leader.origin(route, directory)
+    rival = same_line.first_where(suspect => suspect.origin(route, directory).was != first.was)
+      else continue
+
+    number = directory.number_of(route, leader.serial, 0)
+    for suspect in same_line {
+      own = suspect.origin(route, directory)
+      other = if own.was == first.was { rival.origin(route, directory) } else { first }
+      visit(Clash { number, own, other })
+    }
+  }
+}
+
+fn Suspect.origin(self, route: Int, directory: Directory) -> Origin {
+  Origin { batch: @batch, line: @line, was: directory.number_of(route, @serial, @age) }
+}
+
+// With this many slots for each entry, few share one by chance.
+const slots_per_entry = 32
+
+// Gives each entry a slot by its serial, and lists those that share one, in the lists' order.
+simd fn Scratch.find_suspects(edit self, batches: [Sightings], bucket: Int) {
+  @suspects.clear()
+  count = batches.sum(batch => batch.count_in(bucket))
+  if count < 2 { return }
+
+  // If there aren't too many serials, each has its own slot. Otherwise they're hashed.
+  serial_bits = batches[0].serial_bits
+  slot_bits = min(serial_bits, (count * slots_per_entry).bit_width()).clamp(6, 32)
+  factor = if slot_bits >= serial_bits { u64(1) << (64 - slot_bits) } else { golden_ratio }
+  @slots.grow_to(count, 0)
+  @picked.grow_to(count, 0)
+  @marks.grow_to(1 << (slot_bits - 6), 0)
+  edit slots = @slots[..count]
+  edit picked = @picked[..count]
+  edit marks = @marks[..1 << (slot_bits - 6)]
+
+  var next = 0
   for position, batch in batches {
     // Each batch's part of the bucket is somewhere else in memory.
-    if batches.get(position + 4) is some(later) {
-      for at in 0..later.bucket(bucket).size by 4 { later.bucket(bucket).prefetch(at) }
-    }
-
-    for sighting in batch.bucket(bucket) {
-      var slot = Int((hash(sighting.number) <<% bucket_bits) >> (64 - slot_bits))
-      while slots[slot] != 0 and members[slots[slot] - 1].number != sighting.number {
-        slot = (slot + 1) & (slots.size - 1)
-      }
-
-      if slots[slot] == 0 { slots[slot] = members.size + 1 }
-      first = slots[slot] - 1
-      was = sighting.number - routes[Int(sighting.route)].shift
-      origin = Origin { batch: position, line: batch.first_line + sighting.line, was }
-      members.push(Member { number: sighting.number, origin, first })
-      if members[first].origin.was != was and members[first].rival is none {
-        members[first].rival = members.size - 1
-      }
+    if batches.get(position + 16) is some(later) { later.prefetch(bucket) }
+    (packed, width) = (batch.packed[..], serial_bits + batch.tag_bits)
+    for at in Int(batch.starts[bucket])..Int(batch.starts[bucket + 1]) {
+      slots[next] = u32((field(packed, at * width, serial_bits) *% factor) >> (64 - slot_bits))
+      next += 1
     }
   }
 
-  members.filter_map(member => {
-    first = members[member.first]
-    rival = members[try first.rival]
-    other = if member.origin.was == first.origin.was { rival.origin } else { first.origin }
-    Clash { number: member.number, own: member.origin, other }
-  })
-}
+  // These loops store each position, and only keep it by counting it, which takes no branch.
+  marks.fill(0)
+  var repeats = 0
+  for at, slot in slots {
+    picked[repeats] = at
+    repeats += mark_of(marks, slot)
+    mark(edit marks, slot)
+  }
 
-fn Sightings.bucket(self, bucket: Int) -> [Sighting] {
-  @items[Int(@starts[bucket])..Int(@starts[bucket + 1])]
-}
+  marks.fill(0)
+  for at in picked[..repeats] { mark(edit marks, slots[at]) }
+  var sharing = 0
+  for at, slot in slots {
+    picked[sharing] = at
+    sharing += mark_of(marks, slot)
+  }
 
-fn bucket_of(number: Number) -> Int { Int(hash(number) >> (64 - bucket_bits)) }
+  var position = 0, before = 0
+  for at in picked[..sharing] {
+    while at >= before + batches[position].count_in(bucket) {
+      before += batches[position].count_in(bucket)
+      position += 1
+    }
+
+    @suspects.push(batches[position].suspect(position, bucket, at - before))
+  }
+}
 
 // Multiplying by 2^64 over the golden ratio spreads a run of numbers evenly over the top bits.
-fn hash(number: Number) -> u64 { u64(number) *% 0x9e37_79b9_7f4a_7c15 }
+const golden_ratio: u64 = 0x9e37_79b9_7f4a_7c15
+
+inline fn mark(edit marks: [u64], slot: u32) { marks[Int(slot >> 6)] |= u64(1) << (slot & 63) }
+
+inline fn mark_of(marks: [u64], slot: u32) -> Int {
+  Int((marks[Int(slot >> 6)] >> (slot & 63)) & 1)
+}
+
+inline fn Sightings.count_in(self, bucket: Int) -> Int {
+  Int(@starts[bucket + 1]) - @starts[bucket]
+}
+
+inline fn Sightings.prefetch(self, bucket: Int) {
+  start = Int(@starts[bucket]) * (@serial_bits + @tag_bits) / 8
+  for at in 0..192 by 64 { @packed.prefetch(start + at) }
+}
+
+fn Sightings.suspect(self, batch: Size, bucket: Int, position: Int) -> Suspect {
+  start = (@starts[bucket] + position) * (@serial_bits + @tag_bits)
+  tag = field(@packed, start + @serial_bits, @tag_bits)
+  Suspect {
+    serial: (bucket << @serial_bits) + Int(field(@packed, start, @serial_bits)),
+    age: Int(tag & low_bits(@age_bits)),
+    batch,
+    line: @first_line + Int(tag >> @age_bits),
+  }
+}

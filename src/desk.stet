@@ -1,31 +1,44 @@
-// Streams the lists through the renumbering. Every core reads and renumbers batches, and the first
-// one also saves the results.
+// Streams the lists through the renumbering, and then searches for clashes. Every core takes jobs
+// of both kinds, and the first one also saves the results.
 import cli
 import cores
 import io
 import ./batch { Batch, Renumbered, Tally }
-import ./clashes { Sightings }
+import ./clashes { Buckets, Sightings }
 import ./directory { Directory }
 import ./lists { Lists }
 import ./relay { Relay }
 import ./report { Kind, ListName }
 
 const jobs_per_core = 3
-const clashes_per_write = 1024
 
 pub data Unreadable { message: Text }
 
-pub locked port Jobs = Relay<Lists, Renumbered>
+// What the batches have left for the search. `names` has each batch's list.
+pub type Seen { batches: List<Sightings>, names: List<ListName> }
 
-pub locked port Helpers = cores.Crew<Int>
+pub type Work = reading(Lists) | searching(Frozen<Seen>, next: Int, count: Int)
 
-pub fn new_relay() -> Relay<Lists, Renumbered> { relay.new(cores.count() * jobs_per_core) }
+type Job = renumber(Batch) | search(Frozen<Seen>, bucket: Int)
+
+// A core's own memory.
+type Bench {
+  buffer: List<u8> = [],
+  for_batches: batch.Scratch = batch.Scratch.new(),
+  for_buckets: clashes.Scratch = clashes.Scratch.new(),
+}
+
+pub locked port Jobs = Relay<Work, Renumbered>
+
+pub locked port Helpers = cores.Crew<Buckets>
+
+pub fn new_relay() -> Relay<Work, Renumbered> { relay.new(cores.count() * jobs_per_core) }
 
 // What each of the `Helpers` does.
-pub fn help(directory: Directory) {
-  var buffer = List<u8>()
-  relay.help(Jobs, edit buffer, Lists.next, (take job, edit text, take _) => {
-    batch.renumber(job, text, directory)
+pub fn help(directory: Directory, buckets: Buckets) {
+  var bench = Bench {}
+  relay.help(Jobs, edit bench, draw, (take job, edit own, take spare) => {
+    work(job, directory, buckets, edit own, spare)
   })
 }
 
@@ -35,38 +48,84 @@ pub fn renumber_lists(
   write_output: fn([u8]) fails io.Error,
   write_report: fn([u8]) fails io.Error,
 ) -> Tally {
-  var tally = Tally {}, seen = List<Sightings>(), buffer = List<u8>()
+  buckets = Buckets.new(directory)
 
   // If the system refuses a thread, the others do its share.
-  for helper in 1..cores.count() { _ = Helpers.start(helper) }
-  spent = relay.lead(
-    Jobs,
-    Lists.new(names),
-    edit buffer,
-    Lists.next,
-    (take job, edit text, take _) => batch.renumber(job, text, directory),
-    (edit done) => {
-      write_output(done.output)
-      write_report(done.report)
-      tally.add(done.tally)
-      seen.push(replace(edit done.sightings, Sightings.new("", 0, [])))
-    },
-  )
+  for _ in 1..cores.count() { _ = Helpers.start(buckets) }
+
+  var tally = Tally {}, batches = List<Sightings>(), bench = Bench {}
+  spent = lead(:reading(Lists.new(names)), directory, buckets, edit bench, (edit done) => {
+    write_output(done.output())
+    write_report(done.report)
+    tally.add(done.tally)
+    if done.sightings.take() is some(sightings) { batches.push(sightings) }
+  })
+
+  if spent is :reading(read) and read.failure is some(message) { fail Unreadable { message } }
+
+  list_names = batches.map(sightings => ListName.new(sightings.list))
+  seen = Frozen.of(Seen { batches, names: list_names })
+  _ = lead(:searching(seen, 0, buckets.count), directory, buckets, edit bench, (edit done) => {
+    write_report(done.report)
+    tally.add(done.tally)
+  })
 
   Jobs.close()
-  if spent.failure is some(message) { fail Unreadable { message } }
+  tally
+}
 
-  found = clashes.find(seen, directory.routes)
-  tally.problems[Int(Kind.clash)] = found.size
-  list_names = seen.map(sightings => ListName.new(sightings.list))
-  for chunk in found.chunks(clashes_per_write) {
-    var rows = List<u8>()
-    for clash in chunk {
-      report.add_clash(edit rows, clash, list_names[clash.own.batch], list_names[clash.other.batch])
+fn lead(
+  take source: Work,
+  directory: Directory,
+  buckets: Buckets,
+  edit bench: Bench,
+  collect: fn(edit Renumbered) fails io.Error,
+) -> Work {
+  relay.lead(
+    Jobs,
+    source,
+    edit bench,
+    draw,
+    (take job, edit own, take spare) => work(job, directory, buckets, edit own, spare),
+    collect,
+  )
+}
+
+fn draw(edit source: Work, edit bench: Bench) -> Job? {
+  match edit source {
+    :reading(remaining) => :renumber(try remaining.next(edit bench.buffer))
+    :searching(seen, next, count) => {
+      if next == count { return none }
+      next += 1
+      :search(seen, next - 1)
     }
+  }
+}
 
-    write_report(rows)
+fn work(
+  job: Job,
+  directory: Directory,
+  buckets: Buckets,
+  edit bench: Bench,
+  take spare: Renumbered?,
+) -> Renumbered {
+  var result = spare else Renumbered {}
+  result.clear()
+  match job {
+    :renumber(lines) =>
+      batch.renumber(lines, bench.buffer, directory, buckets, edit bench.for_batches, edit result)
+    :search(seen, bucket) => clashes.search(
+      seen.batches,
+      bucket,
+      directory,
+      edit bench.for_buckets,
+      clash => {
+        (own, other) = (seen.names[clash.own.batch], seen.names[clash.other.batch])
+        report.add_clash(edit result.report, clash, own, other)
+        result.tally.problems[Int(Kind.clash)] += 1
+      },
+    )
   }
 
-  tally
+  result
 }

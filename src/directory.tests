@@ -12,10 +12,12 @@ const sample = """
 fn current(digits: Str, area: Str, recorded: Day) -> Text {
   directory = Directory.new(plan.parse(sample), 20270101) catch _ { panic("the sample is safe") }
   key = number.of(digits)
-  reading = directory.place(key, directory.areas.find(area), recorded) else return "not placed"
-  route = directory.routes[Int(reading.route)]
-  text = route.shuffle.apply(shuffle.row_of(digits))[..Int(route.shuffle.size)].utf8_lossy()
-  "{text} = {number.digits_of(key + reading.shift)}"
+  full = directory.full.find(0, key, digits.size)
+  local = directory.local.find(directory.areas.find(area), key, digits.size)
+  reading = directory.place(full, local, recorded) else return "not placed"
+  rewrite = directory.shuffles[Int(reading.route)]
+  text = rewrite.apply(shuffle.row_of(digits))[..Int(rewrite.size)].utf8_lossy()
+  "{text} = {number.digits_of(directory.number_of(reading.route, key + reading.shift, 0))}"
 }
 
 test current {

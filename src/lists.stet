@@ -104,19 +104,16 @@ fn Input.open(list: cli.FileOrDash) -> Input {
   }
 }
 
-// Reads about a batch's worth of whole lines into the start of `buffer`, and returns their size,
-// which is 0 at the end of the list.
+// Reads whole lines into the start of `buffer`, and returns their size, which is 0 at the end of
+// the list. They fit in `batch_bytes`, unless there's just one.
 fn Input.read_lines(edit self, edit buffer: List<u8>) -> Size {
   var wanted = batch_bytes
   loop {
     count = @peek(wanted, edit buffer)
-    size = if count < wanted {
-      count
-    } else {
-      buffer[..count].find_last('\n').map(at => at + 1) else 0
-    }
-
-    if count < wanted or size > 0 {
+    ahead = buffer[..count]
+    newline = if wanted == batch_bytes { ahead.find_last('\n') } else { ahead.find('\n') }
+    if newline is not none or count < wanted {
+      size = newline.map(at => at + 1) else count
       match edit self {
         :file(_, at, _) => at += size
         :stream(reader) => reader.skip(size)

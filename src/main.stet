@@ -73,7 +73,7 @@ fn apply(plan_file: cli.File, lists: Lists, options: Options) -> u8 {
       cores.with_threads(
         desk.Helpers,
         () => write_results(plan_file, lists, directory, options),
-        _ => desk.help(directory),
+        buckets => desk.help(directory, buckets),
       )
     }
   } catch e {

@@ -74,9 +74,9 @@ fn explain(edit report: List<u8>, found: Entry, area: Area, directory: Directory
   directory.each_reading(found.number, area, reading => {
     if reading.holds_on(found.recorded) {
       live_count += 1
-      retired_on = directory.route(reading).retired_on
+      retired_on = directory.retired_on(reading)
     } else if reading.until <= found.recorded {
-      end = (reading.until, directory.route(reading).retired_on == reading.until)
+      end = (reading.until, directory.retired_on(reading) == reading.until)
       ended = max(ended else end, end)
     }
   })
@@ -114,7 +114,7 @@ fn ambiguous(edit report: List<u8>, found: Entry, area: Area, directory: Directo
   var numbers = List<Number>()
   directory.each_reading(found.number, area, reading => {
     if reading.holds_on(found.recorded) {
-      numbers.push(found.number + reading.shift - directory.route(reading).shift)
+      numbers.push(directory.number_of(reading.route, found.number + reading.shift, reading.age))
     }
   })
 

@@ -52,6 +52,16 @@ pub inline fn Shuffle.apply(self, digits: DigitRow) -> TextRow {
   text
 }
 
+// Writes the number at the start of `place`, and leaves the bytes after it as they are.
+pub inline fn Shuffle.write(self, digits: DigitRow, edit place: [u8]) {
+  require place.size == max_pattern_size
+
+  text = @apply(digits)
+  for k in 0..max_pattern_size {
+    place[k] = if u8(k) < @size { text[k] } else { place[k] }
+  }
+}
+
 // In a `simd fn`, this is one shuffle instruction.
 pub inline fn pick<n>(row: [u8; 16], picks: [u8; n]) -> [u8; n] {
   var picked = [u8(0); n]

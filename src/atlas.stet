@@ -1,111 +1,153 @@
-// Overlays of numbers, indexed so that a lookup usually takes no search and no branch.
+// Overlays of numbers, indexed so that a lookup takes no search and very little of the cache.
 //
-// The numbers of one size in one overlay make a shelf. A shelf is divided into equal cells, which
-// are narrow enough that most have at most one edge between segments.
+// The numbers of one size in one overlay make a shelf. A shelf is divided into cells by the digits
+// that its blocks' prefixes usually have, so nearly every cell lies within one segment. A bit marks
+// each cell that differs from the one before, and counting those bits finds the cell's leaf.
 import ./number { DigitCount, Number }
 import ./overlay { Overlay }
 
-// This limits the cells where a few small blocks lie among large ones, or far apart.
-const cells_per_segment = 64
+// This limits the cells where a few small blocks lie far apart.
+const cells_per_edge = 512
 
-// A number is in cell `(number - start) >> shift`. The cell `outside` is for any other number.
-data Shelf { start: Int, first_cell: u32, outside: u32, shift: Shift }
+// A segment's items, as a range of the caller's list.
+pub data Span { first: u32, count: u32 }
 
-type Shift = u8 where it < 64
+pub const no_items = Span { first: 0, count: 0 }
 
-// Its items run from `first_item` to the next segment's.
-data Segment { end: Int, first_item: Size }
+// A span, with its count in the low bits. Or it's `crowded`, if the cell has several segments or
+// its span doesn't fit.
+type Leaf = u32
 
-pub type Atlas<T> {
+const count_bits = 4
+const crowded: Leaf = (1 << count_bits) - 1
+
+fn leaf_of(span: Span) -> Leaf {
+  fits = span.count < crowded and span.first < 1 << (32 - count_bits)
+  if fits { (span.first << count_bits) | span.count } else { crowded }
+}
+
+// Without its last `dropped` digits, a number is `lowest` plus its cell's position on the shelf.
+// The cell at the position `outside` is for any other number.
+data Shelf { lowest: Int, first_cell: Size, outside: u32, dropped: u8 }
+
+const empty_shelf = Shelf { lowest: 0, first_cell: 0, outside: 0, dropped: 0 }
+
+// The marks of 32 cells, and the position of the last leaf before them.
+data Word { marks: u32, last_leaf: u32 }
+
+pub type Atlas {
   // Bit n is set if any block has numbers of n digits.
   sizes: u16 = 0,
   // Where each size's shelves begin, with one for each overlay.
-  first_shelves: [u32; number.max_digits + 1] = [0; number.max_digits + 1],
-  shelves: List<Shelf> = [],
-  // The segment in which each cell starts.
-  cells: List<u32> = [0],
-  segments: List<Segment> = [Segment { end: Int.max_value(), first_item: 0 }],
-  items: List<T> = [],
+  first_shelves: [Size; number.max_digits + 1] = [0; number.max_digits + 1],
+  shelves: List<Shelf>,
+  // The first cell has the first leaf without a mark, and is empty.
+  words: List<Word> = [Word { marks: 0, last_leaf: 0 }],
+  leaves: List<Leaf> = [0],
+  last_cell: Size = 0,
+  // Each overlay's edges and its segments' spans, to search in a crowded cell.
+  segments: List<(List<Int>, List<Span>)> = [],
 }
 
-const empty_shelf = Shelf { start: 0, first_cell: 0, outside: 0, shift: 0 }
-
-pub fn Atlas.of<T: Plain>(overlays: [Overlay<T>]) -> Atlas<T> {
-  var atlas = Atlas<T> { shelves: List.filled(overlays.size, empty_shelf) }
+// `span_of` says where a segment's items are.
+pub fn Atlas.of<T: Plain>(overlays: [Overlay<T>], span_of: fn([T]) -> Span) -> Atlas {
+  var atlas = Atlas { shelves: List.filled(overlays.size, empty_shelf) }
   for position, overlay in overlays {
+    edges = overlay.edges
+    spans = List.filled_by(edges.size - 1, at => span_of(overlay.segment(at)))
     var first = 1
-    while first < overlay.edges.size - 1 {
-      size = number.size_of(overlay.edges[first])
+    while first < edges.size - 1 {
+      size = number.size_of(edges[first])
       if not atlas.has_size(size) {
         atlas.sizes |= 1 << size
-        atlas.first_shelves[size] = u32(atlas.shelves.size)
+        atlas.first_shelves[size] = atlas.shelves.size
         atlas.shelves.grow_by(overlays.size, empty_shelf)
       }
 
-      end = overlay.edges.partition_point(edge => edge <= 2 * number.powers_of_ten[size])
-      shelf = atlas.add_shelf(overlay, first, end - 1)
+      end = edges.partition_point(edge => edge <= 2 * number.powers_of_ten[size])
+      shelf = atlas.add_shelf(edges[first..end], spans[first..end])
       atlas.shelves[atlas.first_shelves[size] + position] = shelf
       first = end
     }
+
+    atlas.segments.push((edges, spans))
   }
 
-  atlas.segments.push(Segment { end: Int.max_value(), first_item: atlas.items.size })
   atlas
 }
 
-// Adds the overlay's segments from edge `first` to edge `last`, and an empty one to end them.
-fn Atlas.add_shelf<T: Plain>(edit self, overlay: Overlay<T>, first: Int, last: Int) -> Shelf {
-  edges = overlay.edges[first..last + 1]
-  (start, span) = (edges[0], edges[edges.size - 1] - edges[0])
-  var narrowest = span
-  for at in 1..edges.size { narrowest = min(narrowest, edges[at] - edges[at - 1]) }
-  shift = max(narrowest.bit_width() - 1, (span / (edges.size * cells_per_segment)).bit_width())
-
-  first_cell = @cells.size
-  for at in first..last {
-    end = overlay.edges[at + 1]
-    @cells.grow_to(first_cell + ((end - 1 - start) >> shift) + 1, u32(@segments.size))
-    @segments.push(Segment { end, first_item: @items.size })
-    @items.extend(overlay.segment(at))
+// Takes the edges of one size, and the span that follows each. The last of those is empty.
+fn Atlas.add_shelf(edit self, edges: [Int], spans: [Span]) -> Shelf {
+  dropped = digits_to_drop(edges)
+  lowest = number.without_last(edges[0], dropped)
+  first_cell = @last_cell + 1
+  for at, edge in edges {
+    prefix = number.without_last(edge, dropped)
+    cell = first_cell + (prefix - lowest)
+    if prefix * number.powers_of_ten[dropped] == edge {
+      @mark(cell, leaf_of(spans[at]))
+    } else {
+      // An earlier edge in this cell has already marked the next one.
+      if cell >= @last_cell { @mark(cell, crowded) }
+      @mark(cell + 1, leaf_of(spans[at]))
+    }
   }
 
-  outside = @cells.size - first_cell
-  @cells.push(u32(@segments.size))
-  @segments.push(Segment { end: Int.max_value(), first_item: @items.size })
-  Shelf { start, first_cell: u32(first_cell), outside: u32(outside), shift: Shift(shift) }
+  Shelf { lowest, first_cell, outside: u32(@last_cell - first_cell), dropped: u8(dropped) }
 }
 
-pub inline fn Atlas.has_size<T: Plain>(self, size: DigitCount) -> Bool { (@sizes >> size) & 1 == 1 }
+// Makes the cells as wide as they can be while only a few of the edges fall inside one.
+fn digits_to_drop(edges: [Int]) -> DigitCount {
+  (first, last) = (edges[0], edges[edges.size - 1])
+  for dropped in 0..number.max_digits {
+    cells = number.without_last(last - first, dropped)
+    if cells > edges.size * cells_per_edge { continue }
 
-// Returns the segment that has a number of `size` digits in one of the overlays.
-pub inline fn Atlas.find<T: Plain>(self, overlay: Int, digits: Int, size: DigitCount) -> u32 {
+    inside_wider = edges.count(edge => number.last_digits(edge, dropped + 1) != 0)
+    if inside_wider > edges.size / 32 { return dropped }
+  }
+
+  number.max_digits
+}
+
+// Gives a leaf to the cells from `cell` on.
+fn Atlas.mark(edit self, cell: Size, leaf: Leaf) {
+  require cell >= @last_cell
+
+  if cell == @last_cell { @leaves.pop() }
+  @words.grow_to(cell / 32 + 1, Word { marks: 0, last_leaf: u32(@leaves.size - 1) })
+  @words[cell / 32].marks |= u32(1) << (cell % 32)
+  @leaves.push(leaf)
+  @last_cell = cell
+}
+
+pub inline fn Atlas.has_size(self, size: DigitCount) -> Bool { (@sizes >> size) & 1 == 1 }
+
+// Starts to fetch the leaf for a number of `size` digits in one of the overlays, and returns its
+// position.
+pub inline fn Atlas.find_leaf(self, overlay: Int, digits: Number, size: DigitCount) -> u32 {
   shelf = @shelves[@first_shelves[size] + overlay]
 
   // The difference wraps for a number before the shelf, which puts that outside too.
-  offset = u64.wrap(digits) -% u64.wrap(shelf.start)
-  cell = Int(shelf.first_cell) + Int(min(offset >> shelf.shift, u64(shelf.outside)))
-  var segment = Int(@cells[cell])
-  segment += Int(digits >= @segments[segment].end)
-  if digits >= @segments[segment].end { segment = @search(cell, digits) }
-  u32(segment)
+  position = u64.wrap(number.without_last(digits, shelf.dropped) - shelf.lowest)
+  cell = shelf.first_cell + Int(min(position, u64(shelf.outside)))
+  word = @words[cell >> 5]
+  leaf = word.last_leaf + u32((word.marks <<% (31 - (cell & 31))).count_ones())
+  @leaves.prefetch(leaf)
+  leaf
 }
 
-fn Atlas.search<T: Plain>(self, cell: Int, digits: Int) -> Int {
-  (first, last) = (Int(@cells[cell]), Int(@cells[cell + 1]))
-  first + @segments[first..last].partition_point(segment => segment.end <= digits)
+pub inline fn Atlas.span_at(self, position: u32, overlay: Int, digits: Number) -> Span {
+  leaf = @leaves[Int(position)]
+  if leaf == crowded { return @search(overlay, digits) }
+  Span { first: leaf >> count_bits, count: leaf & crowded }
 }
 
-// A segment that has no items.
-pub const nowhere: u32 = 0
-
-pub inline fn Atlas.prefetch_items<T: Plain>(self, segment: u32) {
-  @items.prefetch(@segments[Int(segment)].first_item)
+fn Atlas.search(self, overlay: Int, digits: Number) -> Span {
+  (edges, spans) = @segments[overlay]
+  spans[edges.partition_point(edge => edge <= digits) - 1]
 }
 
-pub inline fn Atlas.items_of<T: Plain>(self, segment: u32) -> [T] {
-  @items[@segments[Int(segment)].first_item..@segments[Int(segment) + 1].first_item]
-}
-
-pub fn Atlas.at<T: Plain>(self, overlay: Int, digits: Number) -> [T] {
-  @items_of(@find(overlay, digits, number.size_of(digits)))
+pub fn Atlas.find(self, overlay: Int, digits: Number) -> Span {
+  @span_at(@find_leaf(overlay, digits, number.size_of(digits)), overlay, digits)
 }

@@ -11,7 +11,7 @@ fn any_block(edit rng: random.Rng) -> Block {
 test "an atlas finds what its overlays do" (seed: u64) {
   var rng = random.new(seed), overlays = List<Overlay<Int>>(), numbers: List<Int> = [1, 100_000]
   for _ in 0..3 {
-    count = rng.below(12)
+    count = rng.below(if rng.chance(0.7) { 12 } else { 200 })
     layers = List.filled_by(count, at => (any_block(edit rng), at))
     overlays.push(Overlay.of(layers))
     for (block, _) in layers {
@@ -20,10 +20,16 @@ test "an atlas finds what its overlays do" (seed: u64) {
     }
   }
 
-  atlas = Atlas.of(overlays)
+  var items = List<Int>()
+  atlas = Atlas.of(overlays, covering => {
+    items.extend(covering)
+    Span { first: u32(items.size - covering.size), count: u32(covering.size) }
+  })
+
   for position, overlay in overlays {
     for digits in numbers.filter_map(Number.of) {
-      expect atlas.at(position, digits) == overlay.at(digits)
+      span = atlas.find(position, digits)
+      expect items[Int(span.first)..Int(span.first + span.count)] == overlay.at(digits)
     }
   }
 }

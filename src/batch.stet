@@ -138,7 +138,7 @@ simd fn copy_lines(
 
     route = routes[Int(reading.route)]
     sighting = Sighting {
-      serial: found.number + reading.shift,
+      serial: route.serial_of(found.number),
       line: u32(lines_before + at),
       age: reading.age,
     }

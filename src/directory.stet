@@ -1,6 +1,6 @@
 // Finds the line that a number stood for on a given day, and the route to its current number.
 import ./areas { Area, AreaTable }
-import ./atlas { Atlas }
+import ./atlas { Atlas, Span }
 import ./day { Day }
 import ./history
 import ./lineage { Lineage, Period }
@@ -11,19 +11,27 @@ import ./shuffle { Shuffle }
 
 // All the rules that a run of lines has been through, folded into one.
 pub data Route {
-  // The date of the last of those rules as YYYY-MM-DD.
-  changed_on: [u8; day.text_size],
+  // No rule has touched a number's last `tail` digits. Adding `shift` to those gives the line's
+  // serial, which is its position among all live lines by current number.
+  shift: Int,
+  tail: u8,
   // The size of the numbers that its shuffle writes.
   size: u8,
+  // The date of the last of those rules as YYYY-MM-DD.
+  changed_on: [u8; day.text_size],
+}
+
+// Takes any full or local number that one of the route's lines has had.
+pub inline fn Route.serial_of(self, digits: Number) -> Int {
+  number.last_digits(digits, @tail) + @shift
 }
 
 // What a route's lines have been. This is kept apart, since only the report needs it.
 data Past { first_serial: Int, retired_on: Day?, first_period: Size }
 
 // One way to read a block of full or local numbers, which holds from `since` up to, but not
-// including, `until`. The lines have been changed `age` times since then. Adding `shift` to such a
-// number gives its line's serial, which is its position among all live lines by current number.
-pub data Reading { since: Day, until: Day, route: u32, age: u32, shift: Int }
+// including, `until`. The lines have been changed `age` times since then.
+pub data Reading { since: Day, until: Day, route: u32, age: u32 }
 
 pub fn Reading.holds_on(self, when: Day) -> Bool { @since <= when < @until }
 
@@ -38,10 +46,12 @@ pub type Directory {
   pasts: List<Past>,
   // Each route's first number in each of its periods, from the latest back.
   first_numbers: List<Int>,
+  // The atlases' spans are in this list. It begins with those periods, in the same order.
+  pub readonly readings: List<Reading>,
   // This has just one overlay.
-  pub readonly full: Atlas<Reading>,
+  pub readonly full: Atlas,
   // Each area's local numbers, under its name and again under each code that it has had.
-  pub readonly local: Atlas<Reading>,
+  pub readonly local: Atlas,
   pub readonly areas: AreaTable,
 }
 
@@ -60,8 +70,10 @@ pub fn Directory.new(plan: Plan, today: Day) -> Directory {
     })
   }
 
-  var local: List<Overlay<Reading>> = [Overlay.of([])]
-  for _, layers in draft.local { local.push(Overlay.of(layers)) }
+  var overlays: List<Overlay<u32>> = [Overlay.of([])]
+  for _, layers in draft.local { overlays.push(Overlay.of(layers)) }
+  full = Atlas.of([Overlay.of(draft.full)], periods => span_of(periods, edit draft.readings))
+  local = Atlas.of(overlays, periods => span_of(periods, edit draft.readings))
   Directory {
     today,
     routes: draft.routes,
@@ -71,10 +83,25 @@ pub fn Directory.new(plan: Plan, today: Day) -> Directory {
     highest_age: draft.highest_age,
     pasts: draft.pasts,
     first_numbers: draft.first_numbers,
-    full: Atlas.of([Overlay.of(draft.full)]),
-    local: Atlas.of(local),
+    readings: draft.readings,
+    full,
+    local,
     areas: AreaTable.new(draft.local.keys()),
   }
+}
+
+// A segment usually has one period, or a few of one route. Any other has its readings copied.
+fn span_of(periods: [u32], edit readings: List<Reading>) -> Span {
+  first = periods.first() else return atlas.no_items
+  count = u32(periods.size)
+  if periods[periods.size - 1] - first == count - 1 { return Span { first, count } }
+
+  for period in periods { readings.push(readings[Int(period)]) }
+  Span { first: u32(readings.size) - count, count }
+}
+
+pub inline fn Directory.readings_in(self, span: Span) -> [Reading] {
+  @readings[Int(span.first)..Int(span.first) + span.count]
 }
 
 pub fn Directory.retired_on(self, reading: Reading) -> Day? {
@@ -86,6 +113,11 @@ pub fn Directory.route_of(self, serial: Int) -> Int {
   @pasts[..@live_routes].partition_point(past => past.first_serial <= serial) - 1
 }
 
+// Returns the full number that an entry's digits stood for, if they're read that way.
+pub fn Directory.meaning(self, digits: Number, reading: Reading) -> Number {
+  @number_of(reading.route, @routes[Int(reading.route)].serial_of(digits), reading.age)
+}
+
 // Returns the full number that a line had `age` changes ago.
 pub fn Directory.number_of(self, route: Int, serial: Int, age: Int) -> Number {
   past = @pasts[route]
@@ -94,18 +126,18 @@ pub fn Directory.number_of(self, route: Int, serial: Int, age: Int) -> Number {
 
 // Visits every way that `digits` has ever been read, as a full number or as a local one in `area`.
 pub inline fn Directory.each_reading(self, digits: Number, area: Area, visit: fn(Reading)) {
-  for reading in @full.at(0, digits) { visit(reading) }
-  for reading in @local.at(area, digits) { visit(reading) }
+  for reading in @readings_in(@full.find(0, digits)) { visit(reading) }
+  for reading in @readings_in(@local.find(area, digits)) { visit(reading) }
 }
 
-// Takes the segments that an entry's digits are in, as a full number and as a local one. Returns
+// Takes the readings of an entry's digits, as a full number and as a local one. Returns
 // none if the entry has to be reported instead.
-pub inline fn Directory.place(self, full: u32, local: u32, recorded: Day) -> Reading? {
+pub inline fn Directory.place(self, full: Span, local: Span, recorded: Day) -> Reading? {
   // A retired line's number may be someone else's by now.
   claim if result is some(chosen) { chosen.route < @live_routes }
   claim if result is some(chosen) { chosen.since <= recorded < chosen.until }
 
-  reading = try only_reading(@full.items_of(full), @local.items_of(local), recorded)
+  reading = try only_reading(@readings_in(full), @readings_in(local), recorded)
   if recorded <= @today and reading.route < @live_routes { reading } else { none }
 }
 
@@ -142,8 +174,10 @@ type Draft {
   highest_age: Int = 0,
   pasts: List<Past> = [],
   first_numbers: List<Int> = [],
-  full: List<(Block, Reading)> = [],
-  local: Map<Text, List<(Block, Reading)>> = Map(),
+  readings: List<Reading> = [],
+  // Each block has the position of its period's reading.
+  full: List<(Block, u32)> = [],
+  local: Map<Text, List<(Block, u32)>> = Map(),
 }
 
 fn Draft.add(edit self, lines: Lineage, pattern: Str) {
@@ -155,21 +189,27 @@ fn Draft.add(edit self, lines: Lineage, pattern: Str) {
 
   head = number.digits_of(latest.block.start)[..latest.size - lines.tail]
   @shuffles.push(Shuffle.new(pattern, head, lines.tail))
-  @routes.push(Route { changed_on: day.bytes(latest.since), size: u8(pattern.size) })
+  @routes.push(Route {
+    shift: @live_lines - number.last_digits(latest.block.start, lines.tail),
+    tail: u8(lines.tail),
+    size: u8(pattern.size),
+    changed_on: day.bytes(latest.since),
+  })
+
   @highest_age = max(@highest_age, lines.past.size)
   if retired_on is none { @live_lines += latest.block.end - latest.block.start }
 }
 
 fn Draft.add_period(edit self, area: Str, period: Period, age: Int) {
-  shift = @live_lines - period.block.start
+  position = u32(@readings.size)
   route = u32(@routes.size)
-  full = Reading { since: period.since, until: period.until, route, age: u32(age), shift }
+  @readings.push(Reading { since: period.since, until: period.until, route, age: u32(age) })
   @first_numbers.push(period.block.start)
-  @full.push((period.block, full))
+  @full.push((period.block, position))
 
   digits = number.digits_of(period.block.start)
   code_value = period.block.start - number.of(digits[period.code_size..])
-  local = (period.block.shifted(-code_value), Reading { ..full, shift: shift + code_value })
+  local = (period.block.shifted(-code_value), position)
   @local.get_or_insert(area, []).push(local)
   @local.get_or_insert(digits[..period.code_size], []).push(local)
 }

@@ -12,12 +12,13 @@ const sample = """
 fn current(digits: Str, area: Str, recorded: Day) -> Text {
   directory = Directory.new(plan.parse(sample), 20270101) catch _ { panic("the sample is safe") }
   key = number.of(digits)
-  full = directory.full.find(0, key, digits.size)
-  local = directory.local.find(directory.areas.find(area), key, digits.size)
+  full = directory.full.find(0, key)
+  local = directory.local.find(directory.areas.find(area), key)
   reading = directory.place(full, local, recorded) else return "not placed"
-  rewrite = directory.shuffles[Int(reading.route)]
-  text = rewrite.apply(shuffle.row_of(digits))[..Int(rewrite.size)].utf8_lossy()
-  "{text} = {number.digits_of(directory.number_of(reading.route, key + reading.shift, 0))}"
+  route = directory.routes[Int(reading.route)]
+  row = directory.shuffles[Int(reading.route)].apply(shuffle.row_of(digits))
+  text = row[..Int(route.size)].utf8_lossy()
+  "{text} = {number.digits_of(directory.number_of(reading.route, route.serial_of(key), 0))}"
 }
 
 test current {

@@ -51,6 +51,30 @@ pub proof fn reads_back(digits: Digits) { claim digits_of(of(digits)).bytes == d
 
 pub fn size_of(number: Number) -> DigitCount { u64(number).ilog10() }
 
+// Dividing by 2 × 10^n is multiplying by `factor`, and then dropping 64 + `shift` bits. That's
+// exact for anything below 2^63, and many times faster. The 2 is so that 10^0 has a factor too.
+data Reciprocal { factor: u64, shift: u8 } where shift < 64
+
+const reciprocals: List<Reciprocal> = powers_of_ten.map(power => {
+  shift = (2 * power - 1).bit_width() - 1
+  (quotient, remainder) = (u64(1) << shift).div_wide(0, u64(2 * power))
+  Reciprocal { factor: quotient + u64(Int(remainder != 0)), shift: u8(shift) }
+})
+
+// A number, or the end of a block.
+type Magnitude = Int where 0 <= it <= 2_000_000_000_000_000
+
+pub inline fn without_last(value: Magnitude, count: DigitCount) -> Int {
+  tested claim result == value / powers_of_ten[count]
+
+  reciprocal = reciprocals[count]
+  Int(u64(2 * value).mul_high(reciprocal.factor) >> reciprocal.shift)
+}
+
+pub inline fn last_digits(value: Magnitude, count: DigitCount) -> Int {
+  value - without_last(value, count) * powers_of_ten[count]
+}
+
 // A key that sorts numbers as their digits would be sorted as text.
 pub fn text_order(number: Number) -> (Int, Int) {
   size = size_of(number)

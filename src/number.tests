@@ -29,3 +29,13 @@ test "numbers sort as their text does" (first: SomeDigits, second: SomeDigits) {
     expect (text_order(of(a)) > text_order(of(other))) == (a > other)
   }
 }
+
+test "digits are dropped as by dividing, on both sides of each step" (value: Number) {
+  for count in 0..=max_digits {
+    power = powers_of_ten[count]
+    step = value.round_down(power)
+    for near in [value, step, max(step - 1, 0), 1_999_999_999_999_999, 2_000_000_000_000_000] {
+      expect without_last(near, count) == near / power and last_digits(near, count) == near % power
+    }
+  }
+}

@@ -12,17 +12,22 @@ pub fn Overlay.of<T: Plain>(layers: [(Block, T)]) -> Overlay<T> {
   edges.sort()
   edges.dedup()
 
-  var segments = List.filled(edges.size - 1, List<T>())
-  for (block, item) in layers {
-    for at in segment_of(edges, block.start)..segment_of(edges, block.end) {
-      segments[at].push(item)
-    }
+  // Each segment's items are counted first, so that they can then go straight to their places.
+  var firsts = List<Size>.filled(edges.size, 0)
+  ranges =
+    layers.map(((block, _)) => (segment_of(edges, block.start), segment_of(edges, block.end)))
+  for (first, end) in ranges {
+    for at in first..end { firsts[at] += 1 }
   }
 
-  var firsts: List<Size> = [0], items = List<T>()
-  for segment in segments {
-    items.extend(segment)
-    firsts.push(items.size)
+  for at in 1..firsts.size { firsts[at] += firsts[at - 1] }
+  var items = List<T>()
+  if layers.first() is some((_, filler)) { items.grow_to(firsts[firsts.size - 1], filler) }
+  for position, (first, end) in reverse ranges {
+    for at in first..end {
+      firsts[at] -= 1
+      items[firsts[at]] = layers[position].1
+    }
   }
 
   Overlay { edges, firsts, items }

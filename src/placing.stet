@@ -3,7 +3,7 @@
 // The directory is larger than a core's cache. So each step is a short loop of its own, with
 // branches that are easy to predict, and the processor fetches for many lines at once.
 import ./areas { Area }
-import ./atlas { nowhere }
+import ./atlas { no_items }
 import ./directory { Directory, Reading }
 import ./scan { Line }
 
@@ -15,12 +15,11 @@ pub simd fn place(lines: [Line], buffer: [u8], directory: Directory, edit readin
 
   // These list the entries that can only be full numbers, and those that might be local.
   var certain = [u8(0); handful], certain_count = 0, doubtful = [u8(0); handful], doubtful_count = 0
-  var full_segments = [nowhere; handful]
+  var leaves = [u32(0); handful], full = [no_items; handful]
   for at, line in lines {
     readings[at] = none
     found = line.entry else continue
-    full_segments[at] = directory.full.find(0, found.number, found.size)
-    directory.full.prefetch_items(full_segments[at])
+    leaves[at] = directory.full.find_leaf(0, found.number, found.size)
 
     may_be_local = Int(directory.local.has_size(found.size))
     (certain[certain_count], doubtful[doubtful_count]) = (u8(at), u8(at))
@@ -28,27 +27,38 @@ pub simd fn place(lines: [Line], buffer: [u8], directory: Directory, edit readin
     doubtful_count += may_be_local
   }
 
-  var areas = [Area(0); handful], local_segments = [nowhere; handful]
+  var areas = [Area(0); handful], local = [no_items; handful]
   for k, at in doubtful[..doubtful_count] {
     line = lines[Int(at)]
     if line.entry is some(found) { areas[k] = found.area(buffer[line.start..], directory.areas) }
   }
 
+  for at, line in lines {
+    found = line.entry else continue
+    full[at] = directory.full.span_at(leaves[at], 0, found.number)
+    directory.readings.prefetch(full[at].first)
+  }
+
   for k, at in doubtful[..doubtful_count] {
     found = lines[Int(at)].entry else continue
-    local_segments[k] = directory.local.find(areas[k], found.number, found.size)
-    directory.local.prefetch_items(local_segments[k])
+    leaves[k] = directory.local.find_leaf(areas[k], found.number, found.size)
+  }
+
+  for k, at in doubtful[..doubtful_count] {
+    found = lines[Int(at)].entry else continue
+    local[k] = directory.local.span_at(leaves[k], areas[k], found.number)
+    directory.readings.prefetch(local[k].first)
   }
 
   for at in certain[..certain_count] {
     found = lines[Int(at)].entry else continue
-    readings[Int(at)] = directory.place(full_segments[Int(at)], nowhere, found.recorded)
+    readings[Int(at)] = directory.place(full[Int(at)], no_items, found.recorded)
     if readings[Int(at)] is some(reading) { directory.routes.prefetch(reading.route) }
   }
 
   for k, at in doubtful[..doubtful_count] {
     found = lines[Int(at)].entry else continue
-    readings[Int(at)] = directory.place(full_segments[Int(at)], local_segments[k], found.recorded)
+    readings[Int(at)] = directory.place(full[Int(at)], local[k], found.recorded)
     if readings[Int(at)] is some(reading) { directory.routes.prefetch(reading.route) }
   }
 }

@@ -113,9 +113,7 @@ fn not_live(edit report: List<u8>, ended: (Day, Bool)?, is_area_known: Bool) -> 
 fn ambiguous(edit report: List<u8>, found: Entry, area: Area, directory: Directory) -> Kind {
   var numbers = List<Number>()
   directory.each_reading(found.number, area, reading => {
-    if reading.holds_on(found.recorded) {
-      numbers.push(directory.number_of(reading.route, found.number + reading.shift, reading.age))
-    }
+    if reading.holds_on(found.recorded) { numbers.push(directory.meaning(found.number, reading)) }
   })
 
   numbers.sort_by(number.text_order)

@@ -11,44 +11,35 @@ pub type TextRow = [u8; max_pattern_size]
 // A pick that gives 0 instead of a lane.
 pub const no_lane: u8 = 0x80
 
-// The text is the digits that `picks` chooses, added to `template`. That has the punctuation and
-// the new prefix, and a '0' wherever a digit is picked.
-pub data Shuffle { picks: TextRow, template: TextRow, size: u8 } where size <= max_pattern_size
+// Each pick is the lane of a digit, or else `no_lane` plus a byte of punctuation or of the new
+// prefix. Those after the number's end are just `no_lane`.
+pub data Shuffle { picks: TextRow }
 
 // Makes the shuffle that writes `head`, and then a row's last `tail` digits, in a style's pattern.
 pub fn Shuffle.new(pattern: Str, head: Str, tail: DigitCount) -> Shuffle {
   require pattern.size <= max_pattern_size
   require pattern.bytes.count(byte => not number.punctuation.has(byte)) == head.size + tail
 
-  var shuffle = Shuffle {
-    picks: [no_lane; max_pattern_size],
-    template: [0; max_pattern_size],
-    size: u8(pattern.size),
-  }
-
-  var written = 0
+  var picks = [no_lane; max_pattern_size], written = 0
   for at, byte in pattern.bytes {
     if number.punctuation.has(byte) {
-      shuffle.template[at] = byte
-      continue
-    }
-
-    if written < head.size {
-      shuffle.template[at] = head[written]
+      picks[at] = no_lane + byte
     } else {
-      shuffle.template[at] = '0'
-      shuffle.picks[at] = u8(16 - tail + (written - head.size))
+      is_new = written < head.size
+      picks[at] = if is_new { no_lane + head[written] } else { u8(16 - tail + written - head.size) }
+      written += 1
     }
-
-    written += 1
   }
 
-  shuffle
+  Shuffle { picks }
 }
 
+// Returns the number's text, with zeros after it.
 pub inline fn Shuffle.apply(self, digits: DigitRow) -> TextRow {
-  var text = pick(digits, @picks)
-  for k in 0..max_pattern_size { text[k] = text[k] | @template[k] }
+  var characters = [u8(0); 16]
+  for k in 0..16 { characters[k] = digits[k] | '0' }
+  var text = pick(characters, @picks)
+  for k in 0..max_pattern_size { text[k] = text[k] | @picks[k].saturating_sub(no_lane) }
   text
 }
 
@@ -58,7 +49,7 @@ pub inline fn Shuffle.write(self, digits: DigitRow, edit place: [u8]) {
 
   text = @apply(digits)
   for k in 0..max_pattern_size {
-    place[k] = if u8(k) < @size { text[k] } else { place[k] }
+    place[k] = if text[k] == 0 { place[k] } else { text[k] }
   }
 }
 

@@ -1,6 +1,8 @@
 fn rewritten(digits: Str, pattern: Str, head: Str, tail: DigitCount) -> Text {
   shuffle = Shuffle.new(pattern, head, tail)
-  shuffle.apply(row_of(digits))[..Int(shuffle.size)].utf8_lossy()
+  var place = [u8('?'); max_pattern_size]
+  shuffle.write(row_of(digits), edit place)
+  place.utf8_lossy().trim_end_chars("?")
 }
 
 test rewritten {

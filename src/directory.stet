@@ -2,7 +2,7 @@
 import ./areas { Area, AreaTable }
 import ./atlas { Atlas, Span }
 import ./day { Day }
-import ./history
+import ./history { History }
 import ./lineage { Lineage, Period }
 import ./number { Block, Number }
 import ./overlay { Overlay }
@@ -57,11 +57,15 @@ pub type Directory {
 
 // Makes the directory for `today`, which leaves out the plan's later changes.
 pub fn Directory.new(plan: Plan, today: Day) -> Directory {
+  Directory.of(plan, history.replay(plan, today), today)
+}
+
+// Takes the plan's history up to `today`.
+pub fn Directory.of(plan: Plan, replayed: History, today: Day) -> Directory {
   styles = Overlay.of(List.filled_by(plan.styles.size, at => {
     (number.block(plan.styles[at].prefix, plan.styles[at].size), at)
   }))
 
-  replayed = history.replay(plan, today)
   var draft = Draft {}
   for whole in replayed.live + replayed.retired {
     lineage.carve(whole, styles, (take lines, matching) => {

@@ -8,6 +8,8 @@ import ./plan { Plan, Refusal, Rule }
 pub type History {
   pub readonly live: List<Lineage> = [],
   pub readonly retired: List<Lineage> = [],
+  // The last day on which the plan did anything.
+  pub readonly last_change: Day = day.dawn_of_time,
   // The lines of the plan whose rules decided what became of some number.
   pub readonly rules_used: Set<Int> = Set(),
 }
@@ -15,7 +17,7 @@ pub type History {
 // Applies all that the plan does up to and including `last_day`.
 pub fn replay(plan: Plan, last_day: Day) -> History {
   // No number belongs to two live lines. This holds for any `last_day`, and so on every day.
-  claim if succeeds { are_apart(result.live) }
+  tested claim if succeeds { are_apart(result.live) }
 
   rules = plan.rules.group_by(rule => rule.day)
   ranges = plan.ranges.group_by(range => range.opened)
@@ -24,35 +26,78 @@ pub fn replay(plan: Plan, last_day: Day) -> History {
   days.sort()
   days.dedup()
 
-  var history = History {}
+  var history = History { last_change: days.last() else day.dawn_of_time }, stage = Stage {}
   for when in days {
     // Rules come first, so that a range can open in numbers that were freed on the same day.
-    if rules.get(when) is some(todays) { history.apply(todays) }
-    if ranges.get(when) is some(todays) { history.live.append(todays.map(Lineage.new)) }
-    history.live.sort_by_int(lines => lines.latest.block.start)
-    if find_overlap(history.live) is some(at) {
-      fail collision(history.live[at - 1], history.live[at], when)
+    var arrivals = List<Arrival>()
+    if rules.get(when) is some(todays) { arrivals = stage.apply(todays, edit history) }
+    if ranges.get(when) is some(todays) {
+      for range in todays { arrivals.push(stage.add(Lineage.new(range))) }
+    }
+
+    stage.admit(arrivals)
+    if find_overlap(stage.live) is some(at) {
+      fail collision(stage.lineage_at(at - 1), stage.lineage_at(at), when)
     }
   }
 
+  for run in stage.live.take() { history.live.push(stage.remove(run)) }
   history
 }
 
-// Applies one day's rules all at once, so that no number gets two of them.
-fn History.apply(edit self, rules: [Rule]) {
-  var layers = List<(Block, Int)>()
+// A day's rules usually touch few of the lineages. So those stay where they are, and the list
+// that's kept in order has just their blocks.
+type Stage { lineages: List<Lineage?> = [], live: List<Run> = [], spare: List<Run> = [] }
+
+data Run { block: Block, lineage: Size }
+
+// A run that has yet to be put in order. `rank` is how many of the others were before it, which
+// settles a tie, and so which lineages a refusal names.
+data Arrival { run: Run, rank: Size }
+
+fn Stage.add(edit self, take lines: Lineage) -> Arrival {
+  run = Run { block: lines.latest.block, lineage: @lineages.size }
+  @lineages.push(lines)
+  Arrival { run, rank: @live.size }
+}
+
+fn Stage.remove(edit self, run: Run) -> Lineage {
+  @lineages[run.lineage].take() else panic("each run has its own lineage")
+}
+
+fn Stage.lineage_at(self, at: Int) -> Lineage {
+  @lineages[@live[at].lineage] else panic("each run has its own lineage")
+}
+
+// Applies one day's rules all at once, so that no number gets two of them. Takes the runs that they
+// touch out of `live`, and returns what has become of them.
+fn Stage.apply(edit self, rules: [Rule], edit history: History) -> List<Arrival> {
+  var layers = List<(Block, Int)>(), touched = List<Int>()
   for at, rule in rules {
     for size in rule.prefix.size..=number.max_digits {
-      layers.push((number.block(rule.prefix, size), at))
+      block = number.block(rule.prefix, size)
+      if @live.last() is some(last) and block.start >= last.block.end { break }
+
+      first = @live.partition_point(run => run.block.end <= block.start)
+      count =
+        @live[first..].find_where(run => run.block.start >= block.end) else (@live.size - first)
+      if count > 0 { layers.push((block, at)) }
+      for position in first..first + count { touched.push(position) }
     }
   }
 
+  touched.sort()
+  touched.dedup()
   overlay = Overlay.of(layers)
-  for whole in @live.take() {
-    lineage.carve(whole, overlay, (take lines, matching) => {
+  var arrivals = List<Arrival>(), passed = 0
+  before = @start_again()
+  for position in touched {
+    @live.extend(before[passed..position])
+    passed = position + 1
+    lineage.carve(@remove(before[position]), overlay, (take lines, matching) => {
       if matching.max_by(at => rules[at].prefix.size) is some(winner) {
         rule = rules[winner]
-        @rules_used.add(rule.line)
+        history.rules_used.add(rule.line)
         match rule.action {
           :move(to) => lines.move(rule, to)
           :retire => lines.retire(rule.day)
@@ -60,22 +105,45 @@ fn History.apply(edit self, rules: [Rule]) {
         }
       }
 
-      if lines.is_retired() { @retired.push(lines) } else { @live.push(lines) }
+      if lines.is_retired() { history.retired.push(lines) } else { arrivals.push(@add(lines)) }
     })
   }
+
+  @live.extend(before[passed..])
+  @spare = before
+  arrivals
 }
 
-// Returns the position of a lineage whose first number also belongs to the one before it.
-fn find_overlap(sorted: [Lineage]) -> Int? {
-  proved require is_in_order(sorted)
-  claim if result is none { are_apart(sorted) }
-  claim if result is some(at) { 1 <= at < sorted.size }
-  claim if result is some(at) {
-    sorted[at - 1].latest.block.has(sorted[at].latest.block.start)
+// Merges the arrivals into `live`.
+fn Stage.admit(edit self, take arrivals: List<Arrival>) {
+  var passed = 0
+  before = @start_again()
+  for arrival in arrivals.sorted_by(arrival => arrival.run.block.start) {
+    start = arrival.run.block.start
+    var position = before.partition_point(run => run.block.start < start)
+    if position < arrival.rank and before[position].block.start == start { position += 1 }
+    @live.extend(before[passed..position])
+    @live.push(arrival.run)
+    passed = position
   }
 
+  @live.extend(before[passed..])
+  @spare = before
+}
+
+// Empties `live`, and returns what it had.
+fn Stage.start_again(edit self) -> List<Run> {
+  @spare.clear()
+  replace(edit @live, @spare.take())
+}
+
+// Returns the position of a run whose first number also belongs to the one before it.
+fn find_overlap(sorted: [Run]) -> Int? {
+  claim if result is some(at) { 1 <= at < sorted.size }
+  claim if result is some(at) { sorted[at].block.start < sorted[at - 1].block.end }
+
   for at in 1..sorted.size {
-    if sorted[at].latest.block.start < sorted[at - 1].latest.block.end { return at }
+    if sorted[at].block.start < sorted[at - 1].block.end { return at }
   }
 
   none
@@ -84,12 +152,6 @@ fn find_overlap(sorted: [Lineage]) -> Int? {
 pub spec fn are_apart(live: [Lineage]) -> Bool {
   every j in 0..live.size {
     every i in 0..j { live[i].latest.block.end <= live[j].latest.block.start }
-  }
-}
-
-spec fn is_in_order(live: [Lineage]) -> Bool {
-  every j in 0..live.size {
-    every i in 0..j { live[i].latest.block.start <= live[j].latest.block.start }
   }
 }
 

@@ -1,3 +1,6 @@
+import random
+import ./samples
+
 // Lists each run of lines by its first number in each period, with a space after the code.
 fn story(lines: [Str], last_day: Day = day.end_of_time) -> Text {
   history = replay(plan.parse(lines.join("\n")), last_day) catch refusal {
@@ -64,3 +67,83 @@ test "a collision is refused even if a later day would undo it" {
 
 expect story(["range A: 0 xxxxxxxxxxxxxx", "2000-01-01 move 05 -> 055"])
   == "2: 050000000000000 would grow to more than 15 digits"
+
+// The plain version carves and sorts every lineage on every day.
+fn plain_replay(plan: Plan, last_day: Day) -> History {
+  rules = plan.rules.group_by(rule => rule.day)
+  ranges = plan.ranges.group_by(range => range.opened)
+  var days = rules.keys() + ranges.keys()
+  days.retain(when => when <= last_day)
+  days.sort()
+  days.dedup()
+
+  var history = History { last_change: days.last() else day.dawn_of_time }
+  for when in days {
+    // Rules come first, so that a range can open in numbers that were freed on the same day.
+    if rules.get(when) is some(todays) { history.apply_plainly(todays) }
+    if ranges.get(when) is some(todays) { history.live.append(todays.map(Lineage.new)) }
+    history.live.sort_by_int(lines => lines.latest.block.start)
+    for at in 1..history.live.size {
+      (first, second) = (history.live[at - 1], history.live[at])
+      if first.latest.block.has(second.latest.block.start) { fail collision(first, second, when) }
+    }
+  }
+
+  history
+}
+
+// Applies one day's rules all at once, so that no number gets two of them.
+fn History.apply_plainly(edit self, rules: [Rule]) {
+  var layers = List<(Block, Int)>()
+  for at, rule in rules {
+    for size in rule.prefix.size..=number.max_digits {
+      layers.push((number.block(rule.prefix, size), at))
+    }
+  }
+
+  overlay = Overlay.of(layers)
+  for whole in @live.take() {
+    lineage.carve(whole, overlay, (take lines, matching) => {
+      if matching.max_by(at => rules[at].prefix.size) is some(winner) {
+        rule = rules[winner]
+        @rules_used.add(rule.line)
+        match rule.action {
+          :move(to) => lines.move(rule, to)
+          :retire => lines.retire(rule.day)
+          :keep => {}
+        }
+      }
+
+      if lines.is_retired() { @retired.push(lines) } else { @live.push(lines) }
+    })
+  }
+}
+
+type Verdict = accepted(History) | refused(Refusal)
+
+fn expect_plain_verdict(text: Str) {
+  parsed = plan.parse(text)
+  found = Verdict.accepted(replay(parsed, day.end_of_time)) catch e { Verdict.refused(e) }
+  expected = Verdict.accepted(plain_replay(parsed, day.end_of_time)) catch e { Verdict.refused(e) }
+  expect found == expected
+}
+
+test "any plan has the plain version's history, or its refusal" (seed: u64) {
+  set_time_limit(120s)
+  var rng = random.new(seed)
+  model = samples.any_plan(edit rng)
+  expect_plain_verdict(samples.plan_text(edit rng, model))
+}
+
+test "when several runs land on one number, the refusal names the same two" {
+  ranges = List.filled_by(4, at => "range A: 0{at} x")
+  for choice in 0..5 * 5 * 5 * 5 {
+    targets = [choice % 5, choice / 5 % 5, choice / 25 % 5, choice / 125]
+    moves = List.filled_by(4, at => {
+      if targets[at] == at { "" } else { "2000-01-01 move 0{at} -> 0{targets[at]}" }
+    })
+
+    expect_plain_verdict((ranges + moves + ["2000-01-01 range B: 04 x"]).join("\n"))
+    expect_plain_verdict((ranges + moves).join("\n"))
+  }
+}

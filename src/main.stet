@@ -9,7 +9,7 @@ import ./batch { Tally }
 import ./day { Day }
 import ./desk
 import ./directory { Directory }
-import ./history
+import ./history { History }
 import ./plan { Plan, Refusal }
 import ./report { Kind }
 
@@ -38,7 +38,7 @@ type Failure = bad_input(Text) | write_failed(Text) | plan_refused(Text)
 fn say(message: Str) { io.print_error("renumber: {message}") }
 
 // Reads a plan and checks all of it, including any changes that are still to come.
-fn load_plan(file: cli.File) -> Plan {
+fn load_plan(file: cli.File) -> (Plan, History) {
   text = io.read_text(file.path()) catch e { fail Failure.bad_input(e.unquoted()) }
   (parsed, whole) = {
     read = plan.parse(text)
@@ -53,11 +53,11 @@ fn load_plan(file: cli.File) -> Plan {
     }
   }
 
-  parsed
+  (parsed, whole)
 }
 
 fn check(file: cli.File) {
-  checked = load_plan(file)
+  (checked, _) = load_plan(file)
   ranges = checked.ranges.size.with_noun("range", "ranges")
   rules = checked.rules.size.with_noun("rule", "rules")
   Console.print("{file.text()}: {ranges}, {rules}, no collisions")
@@ -65,9 +65,7 @@ fn check(file: cli.File) {
 
 // Returns the exit code, which is 1 if the report has any rows.
 fn apply(plan_file: cli.File, lists: Lists, options: Options) -> u8 {
-  checked = load_plan(plan_file)
-  today = day.of(options.on else local_date())
-  directory = Directory.new(checked, today) catch _ { panic("the whole plan has been checked") }
+  directory = load_directory(plan_file, options.on)
   tally = {
     with desk.Jobs = desk.new_relay(), desk.Helpers = cores.Crew.new() {
       cores.with_threads(
@@ -87,6 +85,14 @@ fn apply(plan_file: cli.File, lists: Lists, options: Options) -> u8 {
   problems = Kind.all.map(kind => "{tally.problems[Int(kind)]} {kind.label}").join(", ")
   say("{tally.written} written ({tally.changed} changed), {problems}")
   if tally.problems.all(count => count == 0) { 0 } else { 1 }
+}
+
+fn load_directory(file: cli.File, on: time.Date?) -> Directory {
+  (checked, whole) = load_plan(file)
+  today = day.of(on else local_date())
+  if whole.last_change <= today { return Directory.of(checked, whole, today) }
+
+  Directory.new(checked, today) catch _ { panic("the whole plan has been checked") }
 }
 
 fn local_date() -> time.Date {

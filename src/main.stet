@@ -12,6 +12,7 @@ import ./directory { Directory }
 import ./history { History }
 import ./plan { Plan, Refusal }
 import ./report { Kind }
+import ./saving
 
 // Applies a telephone company's numbering changes to customer lists.
 type Command =
@@ -125,9 +126,9 @@ fn write_results(
 
   protect(options.report, options.out)
   var tally = Tally {}
-  io.save_or_print(options.out?.path(), write_output => {
+  saving.save_or_print(options.out?.path(), write_output => {
     if options.report is some(file) {
-      io.save_or_print(file.path(), write_report => {
+      saving.save_or_print(file.path(), write_report => {
         write_report(report.header)
         tally = desk.renumber_lists(lists, directory, write_output, write_report)
       })

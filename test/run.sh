@@ -31,3 +31,14 @@ expect_text err 'no such file or folder'
 
 expect_exit 0 "$PROGRAM" --help
 expect_text out usage
+
+# An output needn't be a regular file.
+echo '0100,,1999-01-01' > list
+expect_exit 0 "$PROGRAM" apply plan list --out /dev/stdout --report /dev/null
+expect_text out '03 00,,2000-01-01'
+
+mkfifo pipe
+timeout 60 cat pipe > piped &
+expect_exit 0 "$PROGRAM" apply plan list --out pipe
+wait
+expect_text piped '03 00,,2000-01-01'

@@ -1,0 +1,49 @@
+// Saves a large file while the disk keeps up, so that little is left for the sync at its end.
+import file_changes { Writer }
+import io
+import tasks
+
+// Does what `io.save_or_print` does. That leaves all of the disk's work to the end in a program
+// that runs on several cores, where this starts a sync after every `sync_bytes`.
+pub fn save_or_print<E>(
+  out: Path?,
+  sync_bytes: Size = 16 << 20,
+  fill: fn(fn([u8]) fails io.Error) fails E | io.Error,
+) {
+  path = out else return io.save_or_print(none, fill)
+  var has_begun = false
+  file_changes.save_by_writer(path, (edit writer) => {
+    has_begun = true
+    var synced = 0
+    fill(bytes => {
+      write(edit writer, bytes)
+      if writer.position() - synced >= sync_bytes {
+        start_sync(edit writer)
+        synced = writer.position()
+      }
+    })
+  }) catch io.Error(failure) {
+    if has_begun { fail failure }
+
+    // It may be a pipe or a device. If not, this fails in the same way.
+    io.save_or_print(path, fill)
+  }
+}
+
+// A writer takes this much at a time, and only writes it without a copy if its buffer is empty.
+const block_bytes = 1 << 18
+
+fn write(edit writer: Writer, bytes: [u8]) {
+  if bytes.size >= block_bytes { writer.flush() }
+  writer.add(bytes)
+}
+
+// A sync goes on when the wait for it is canceled, which this does at once. If the sync then fails,
+// so does the save's last one.
+fn start_sync(edit writer: Writer) {
+  writer.flush()
+  tasks.cancel_when(() => writer.sync(), () => { _ = tasks.sleep(0s) }) catch io.Error {
+    reason: :busy | :canceled,
+    ..,
+  } {}
+}

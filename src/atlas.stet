@@ -3,7 +3,7 @@
 // The numbers of one size in one overlay make a shelf. A shelf is divided into cells by the digits
 // that its blocks' prefixes usually have, so nearly every cell lies within one segment. A bit marks
 // each cell that differs from the one before, and counting those bits finds the cell's leaf.
-import ./number { DigitCount, Number }
+import ./number { DigitCount, Number, Reciprocal }
 import ./overlay { Overlay }
 
 // This limits the cells where a few small blocks lie far apart.
@@ -26,19 +26,18 @@ fn leaf_of(span: Span) -> Leaf {
   if fits { (span.first << count_bits) | span.count } else { crowded }
 }
 
-// Without its last `dropped` digits, a number is `lowest` plus its cell's position on the shelf.
-// The cell at the position `outside` is for any other number.
-data Shelf { lowest: Int, first_cell: Size, outside: u32, dropped: u8 }
+// Divided by the cells' width, a number is `lowest` plus its cell's position on the shelf. The cell
+// at the position `outside` is for any other number.
+data Shelf { width: Reciprocal, lowest: Size, first_cell: u32, outside: u32 }
 
-const empty_shelf = Shelf { lowest: 0, first_cell: 0, outside: 0, dropped: 0 }
+const empty_shelf = Shelf { width: number.reciprocals[0], lowest: 0, first_cell: 0, outside: 0 }
 
 // The marks of 32 cells, and the position of the last leaf before them.
 data Word { marks: u32, last_leaf: u32 }
 
 pub type Atlas {
-  // Bit n is set if any block has numbers of n digits.
-  sizes: u16 = 0,
-  // Where each size's shelves begin, with one for each overlay.
+  // Where each size's shelves begin, with one for each overlay. Sizes with no numbers share the
+  // first.
   first_shelves: [Size; number.max_digits + 1] = [0; number.max_digits + 1],
   shelves: List<Shelf>,
   // The first cell has the first leaf without a mark, and is empty.
@@ -58,8 +57,7 @@ pub fn Atlas.of<T: Plain>(overlays: [Overlay<T>], span_of: fn([T]) -> Span) -> A
     var first = 1
     while first < edges.size - 1 {
       size = number.size_of(edges[first])
-      if not atlas.has_size(size) {
-        atlas.sizes |= 1 << size
+      if atlas.first_shelves[size] == 0 {
         atlas.first_shelves[size] = atlas.shelves.size
         atlas.shelves.grow_by(overlays.size, empty_shelf)
       }
@@ -93,7 +91,8 @@ fn Atlas.add_shelf(edit self, edges: [Int], spans: [Span]) -> Shelf {
     }
   }
 
-  Shelf { lowest, first_cell, outside: u32(@last_cell - first_cell), dropped: u8(dropped) }
+  width = number.reciprocals[dropped]
+  Shelf { width, lowest, first_cell: u32(first_cell), outside: u32(@last_cell - first_cell) }
 }
 
 // Makes the cells as wide as they can be while only a few of the edges fall inside one.
@@ -121,33 +120,31 @@ fn Atlas.mark(edit self, cell: Size, leaf: Leaf) {
   @last_cell = cell
 }
 
-pub inline fn Atlas.has_size(self, size: DigitCount) -> Bool { (@sizes >> size) & 1 == 1 }
-
 // Starts to fetch the leaf for a number of `size` digits in one of the overlays, and returns its
 // position.
-pub inline fn Atlas.find_leaf(self, overlay: Int, digits: Number, size: DigitCount) -> u32 {
+pub inline fn Atlas.find_leaf(self, overlay: u32, digits: Number, size: DigitCount) -> u32 {
   shelf = @shelves[@first_shelves[size] + overlay]
 
   // The difference wraps for a number before the shelf, which puts that outside too.
-  position = u64.wrap(number.without_last(digits, shelf.dropped) - shelf.lowest)
-  cell = shelf.first_cell + Int(min(position, u64(shelf.outside)))
+  position = u64.wrap(shelf.width.divide(digits) - shelf.lowest)
+  cell = Int(shelf.first_cell) + Int(min(position, u64(shelf.outside)))
   word = @words[cell >> 5]
   leaf = word.last_leaf + u32((word.marks <<% (31 - (cell & 31))).count_ones())
   @leaves.prefetch(leaf)
   leaf
 }
 
-pub inline fn Atlas.span_at(self, position: u32, overlay: Int, digits: Number) -> Span {
+pub inline fn Atlas.span_at(self, position: u32, overlay: u32, digits: Number) -> Span {
   leaf = @leaves[Int(position)]
   if leaf == crowded { return @search(overlay, digits) }
   Span { first: leaf >> count_bits, count: leaf & crowded }
 }
 
-fn Atlas.search(self, overlay: Int, digits: Number) -> Span {
-  (edges, spans) = @segments[overlay]
+fn Atlas.search(self, overlay: u32, digits: Number) -> Span {
+  (edges, spans) = @segments[Int(overlay)]
   spans[edges.partition_point(edge => edge <= digits) - 1]
 }
 
-pub fn Atlas.find(self, overlay: Int, digits: Number) -> Span {
+pub fn Atlas.find(self, overlay: u32, digits: Number) -> Span {
   @span_at(@find_leaf(overlay, digits, number.size_of(digits)), overlay, digits)
 }

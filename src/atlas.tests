@@ -28,7 +28,7 @@ test "an atlas finds what its overlays do" (seed: u64) {
 
   for position, overlay in overlays {
     for digits in numbers.filter_map(Number.of) {
-      span = atlas.find(position, digits)
+      span = atlas.find(u32(position), digits)
       expect items[Int(span.first)..Int(span.first + span.count)] == overlay.at(digits)
     }
   }

@@ -2,13 +2,12 @@
 // each number. It then groups the entries by route, and fills the gaps with each route's shuffle.
 import ./clashes { Buckets, Sighting, Sightings }
 import ./day
-import ./directory { Directory, Reading }
-import ./entry { Entry }
-import ./placing { handful }
+import ./directory { Directory, Route }
+import ./placing { Placed }
 import ./plan { max_pattern_size }
 import ./report { Kind, ListName }
-import ./scan { Line }
-import ./shuffle { DigitRow }
+import ./scan { Lines, Some, handful }
+import ./shuffle { DigitRow, Shuffle }
 
 // Whole lines of a list, which are from `start` to `end` in a buffer, with `scan.margin` bytes
 // after them. The last has a newline too. `header` goes before their output.
@@ -47,10 +46,24 @@ pub fn Renumbered.clear(edit self) {
 }
 
 // An entry whose number has yet to be written at `gap`.
-data Pending { digits: DigitRow, sighting: Sighting, gap: u32, route: u32 }
+data Pending { digits: DigitRow, sighting: Sighting, gap: u32, group: u32 }
 
-// The lists that a core uses again for each batch.
-pub type Scratch { pending: List<Pending> = [], order: List<u32> = [], group_ends: List<u32> = [] }
+const no_entry = Pending {
+  digits: [0; 16],
+  sighting: Sighting { serial: 0, line: 0, age: 0 },
+  gap: 0,
+  group: 0,
+}
+
+// The memory that a core uses again for each batch.
+pub type Scratch {
+  lines: Lines = Lines.new(),
+  placed: Placed = Placed.new(),
+  pending: List<Pending> = [],
+  // This first has each group's size, and then where it ends in `order`.
+  groups: List<u32> = [],
+  order: List<u32> = [],
+}
 
 pub fn Scratch.new() -> Scratch { Scratch {} }
 
@@ -66,142 +79,156 @@ pub fn renumber(
   result.space.grow_to(batch.header.size, 0)
   result.space[..batch.header.size].copy_from(batch.header)
   result.output_size = batch.header.size
-  sighting = Sighting { serial: 0, line: 0, age: 0 }
-  scratch.pending.grow_to(batch.line_count, Pending { digits: [0; 16], sighting, gap: 0, route: 0 })
+  scratch.pending.grow_to(batch.line_count, no_entry)
+  scratch.groups.clear()
+  scratch.groups.grow_to(buckets.group_count, 0)
 
   list = ListName.new(batch.list)
-  var lines = [scan.blank_line; handful], readings: [Reading?; handful] = [none; handful]
-  var start = batch.start, line_count = 0
+  var start = batch.start, lines_before = 0
   while start < batch.end {
-    count = scan.lines(buffer, start, batch.end, edit lines)
-    end = lines[count - 1].end
-    placing.place(lines[..count], buffer, directory, edit readings)
-    result.space.grow_to(result.output_size + (end - start) + count * max_pattern_size + overrun, 0)
-    unplaced = copy_lines(
-      lines[..count],
-      readings,
-      line_count,
-      buffer,
-      directory,
-      edit scratch.pending,
-      edit result,
-    )
-    for at in unplaced.positions[..unplaced.count] {
-      line = lines[Int(at)]
-      text = buffer[line.start..line.end]
-      if line.entry is none and text.trim().is_empty() { continue }
+    scratch.lines.read(buffer, start, batch.end)
+    scratch.placed.place(scratch.lines, buffer, directory)
+    lines = scratch.lines
+    end = lines.starts[lines.count]
+    most_output = (end - start) + lines.count * max_pattern_size
+    result.space.grow_to(result.output_size + most_output + overrun, 0)
 
-      line_number = batch.first_line + line_count + at
-      kind = report.add_problem(edit result.report, list, line_number, text, line.entry, directory)
+    var gaps = [Size(0); handful]
+    copy_lines(lines, scratch.placed, buffer, directory.routes, edit gaps, edit result)
+    unplaced = list_entries(
+      lines,
+      scratch.placed,
+      gaps,
+      u32(lines_before),
+      directory.routes,
+      buckets,
+      edit scratch.pending[result.tally.written..],
+      edit scratch.groups,
+    )
+
+    result.tally.written += lines.count - unplaced.all().size
+    for at in unplaced.all() {
+      (text, found) = (buffer[lines.starts[at]..lines.starts[at + 1]], lines.entry(at))
+      if found is none and text.trim().is_empty() { continue }
+
+      line_number = batch.first_line + lines_before + at
+      kind = report.add_problem(edit result.report, list, line_number, text, found, directory)
       result.tally.problems[Int(kind)] += 1
     }
 
-    (start, line_count) = (end, line_count + count)
+    (start, lines_before) = (end, lines_before + lines.count)
   }
 
   pending = scratch.pending[..result.tally.written]
   scratch.order.grow_to(pending.size, 0)
-  group(pending, buckets, edit scratch.order[..pending.size], edit scratch.group_ends)
+  group(pending, edit scratch.order, edit scratch.groups)
   var sightings =
-    Sightings.new(batch.list, batch.first_line, batch.line_count, buckets, scratch.group_ends)
-  fill_gaps(pending, scratch.order[..pending.size], directory, edit result.space, edit sightings)
+    Sightings.new(batch.list, batch.first_line, batch.line_count, buckets, scratch.groups)
+  order = scratch.order[..pending.size]
+  fill_gaps(pending, order, directory.shuffles, buckets, edit result.space, edit sightings)
   result.sightings = sightings
 }
 
 // The rest of a line is copied as a row of this size, where copying just its bytes takes branches.
 const overrun = 64
 
-data Unplaced { positions: [u8; handful], count: Size }
-
-// Copies the lines that have a reading to the output, and returns the others.
+// Copies the lines that have a route to the output, and says where their gaps are.
 simd fn copy_lines(
-  lines: [Line],
-  readings: [Reading?],
-  lines_before: Int,
+  lines: Lines,
+  placed: Placed,
   buffer: [u8],
-  directory: Directory,
-  edit pending: [Pending],
+  routes: [Route],
+  edit gaps: [Size; handful],
   edit result: Renumbered,
-) -> Unplaced {
-  require lines.size <= handful, readings.size == handful
-
+) {
   edit space = result.space[..]
-  routes = directory.routes[..]
-  var unplaced = Unplaced { positions: [0; handful], count: 0 }
-  var size = result.output_size, written = result.tally.written, changed = 0
-  for at, line in lines {
-    (some(found), some(reading)) = (line.entry, readings[at]) else {
-      unplaced.positions[unplaced.count] = u8(at)
-      unplaced.count += 1
-      continue
-    }
-
-    route = routes[Int(reading.route)]
-    sighting = Sighting {
-      serial: route.serial_of(found.number),
-      line: u32(lines_before + at),
-      age: reading.age,
-    }
-
-    pending[written] = Pending {
-      digits: found.digits,
-      sighting,
-      gap: u32(size),
-      route: reading.route,
-    }
-
-    written += 1
-
-    (from, to) = (line.start + found.number_end, size + route.size)
-    rest_size = line.end - from
+  var size = result.output_size, changed = 0
+  for at in 0..lines.count {
+    route = routes.get(placed.routes[at]) else continue
+    gaps[at] = size
+    (from, end) = (lines.starts[at] + lines.number_ends[at], lines.starts[at + 1])
+    to = size + route.size
     space[to..to + overrun].copy_from(buffer[from..from + overrun])
-    if rest_size > overrun { space[to..to + rest_size].copy_from(buffer[from..line.end]) }
-    size = to + rest_size
+    size = to + (end - from)
+    if end - from > overrun { space[to..size].copy_from(buffer[from..end]) }
 
     // The date becomes that of the number's last change. With the old date, a later run would take
     // the new number for an old one, and change it again. If there's been no change, it's written
     // past the line instead, which spares a branch.
-    is_changed = Int(reading.age != 0)
-    date_start = size + is_changed * (line.start + found.date_start - line.end)
+    is_changed = Int(placed.ages[at] != 0)
+    date_start = size + (-is_changed & (lines.starts[at] + lines.date_starts[at] - end))
     space[date_start..date_start + day.text_size].copy_from(route.changed_on)
     changed += is_changed
   }
 
-  (result.output_size, result.tally.written) = (size, written)
+  result.output_size = size
   result.tally.changed += changed
+}
+
+// Lists the lines that have a route, and counts them in their groups. Returns the others.
+simd fn list_entries(
+  lines: Lines,
+  placed: Placed,
+  gaps: [Size; handful],
+  lines_before: u32,
+  routes: [Route],
+  buckets: Buckets,
+  edit pending: [Pending],
+  edit group_sizes: [u32],
+) -> Some {
+  var unplaced = Some.new(), count = 0
+  for at in 0..lines.count {
+    route = routes.get(placed.routes[at]) else {
+      unplaced.add(at)
+      continue
+    }
+
+    serial = Size(route.serial_of(lines.numbers[at]))
+    group = buckets.group_of(placed.routes[at], serial)
+    group_sizes[group] += 1
+    sighting = Sighting { serial, line: lines_before + u32(at), age: placed.ages[at] }
+    pending[count] = Pending {
+      digits: lines.digits[at],
+      sighting,
+      gap: u32(gaps[at]),
+      group: u32(group),
+    }
+
+    count += 1
+  }
+
   unplaced
 }
 
-// Sorts the entries' positions by their group, and finds where each group ends.
-fn group(pending: [Pending], buckets: Buckets, edit order: [u32], edit ends: List<u32>) {
-  ends.clear()
-  ends.grow_to(buckets.group_count, 0)
-  edit next = ends[..]
-  for item in pending {
-    next[buckets.group_of(item.route, item.sighting.serial)] += 1
-  }
-
+// Sorts the entries' positions by their group, and turns each group's size into its end.
+fn group(pending: [Pending], edit order: [u32], edit groups: [u32]) {
   var total: u32 = 0
-  for edit start in next { total += replace(edit start, total) }
+  for edit start in groups { total += replace(edit start, total) }
   for position, item in pending {
-    edit at = next[buckets.group_of(item.route, item.sighting.serial)]
+    edit at = groups[Int(item.group)]
     order[Int(at)] = u32(position)
     at += 1
   }
 }
 
+// How many entries ahead a gap is fetched.
+const lookahead = 16
+
 simd fn fill_gaps(
   pending: [Pending],
   order: [u32],
-  directory: Directory,
+  shuffles: [Shuffle],
+  buckets: Buckets,
   edit output: [u8],
   edit sightings: Sightings,
 ) {
-  shuffles = directory.shuffles[..]
-  sightings.fill(order.size, at => {
-    item = pending[Int(order[at])]
+  for at, position in order {
+    if order.get(at + lookahead) is some(later) { output.prefetch(pending[Int(later)].gap) }
+    item = pending[Int(position)]
     gap = Int(item.gap)
-    shuffles[Int(item.route)].write(item.digits, edit output[gap..gap + max_pattern_size])
-    item.sighting
-  })
+    shuffle = shuffles[buckets.route_of(item.group, item.sighting.serial)]
+    shuffle.write(item.digits, edit output[gap..gap + max_pattern_size])
+  }
+
+  sightings.fill(order.size, at => pending[Int(order[at])].sighting)
 }

@@ -34,12 +34,16 @@ pub fn Buckets.new(directory: Directory) -> Buckets {
 }
 
 // A later serial is never in an earlier route or bucket, so their sum changes whenever either does.
-pub inline fn Buckets.group_of(self, route: u32, serial: Int) -> Int {
+pub inline fn Buckets.group_of(self, route: u32, serial: Size) -> Int {
   Int(route) + (serial >> @serial_bits)
 }
 
+pub inline fn Buckets.route_of(self, group: u32, serial: Size) -> Int {
+  Int(group) - (serial >> @serial_bits)
+}
+
 // An entry that was written. `line` counts from the start of its batch, and `age` is its reading's.
-pub data Sighting { serial: Int, line: u32, age: u32 }
+pub data Sighting { serial: Size, line: u32, age: u32 }
 
 // One batch's sightings, of which bucket b has those from starts[b] to starts[b + 1]. They're kept
 // until the end, so each is packed: the low bits of its serial, and then a tag of its age and line.

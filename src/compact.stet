@@ -1,6 +1,5 @@
 // Strips the punctuation from a number or a date with vector instructions.
 import masks
-import ./day { Day }
 import ./number { DigitCount, Number }
 import ./shuffle { DigitRow, no_lane, pick }
 
@@ -95,25 +94,27 @@ inline fn in_fours(row: DigitRow) -> [i32; 4] {
   fours
 }
 
-// Does what `day.parse` does, for the first 10 of 16 bytes.
-pub inline fn date(window: [u8]) -> Day? {
-  require window.size == 16
-
-  var values = [u8(0); 16]
-  for k in 0..16 { values[k] = window[k] -% lowest_date[k] }
-  if masks.bitmask_x16(k => values[k] > date_spans[k]) != 0 { return none }
-
-  [year, month_and_day, _, _] = in_fours(pick(values, date_digits))
-  if not is_in_every_year[Int(month_and_day)] { return day.parse(window[..day.text_size]) }
-  Day(Int(year) * 10_000 + month_and_day)
+// Reads a date from its bytes `YYYY`, `-MM-` and `DD`, with no branch, so that a loop can do many
+// at once. Returns 0 unless it's a date that every year has.
+pub inline fn date(year_bytes: u32, month_bytes: u32, day_bytes: u32) -> u32 {
+  year_digits = year_bytes ^ 0x3030_3030
+  other_digits = (((month_bytes >> 8) & 0xffff) | (day_bytes <<% 16)) ^ 0x3030_3030
+  (years, others) = (in_pairs(year_digits), in_pairs(other_digits))
+  (month, of_month) = (others & 0xff, others >> 16)
+  last_day = 28 + ((days_past_28 >> ((month & 15) * 2)) & 3)
+  is_real = (non_digits(year_digits) | non_digits(other_digits) == 0)
+    & (month_bytes & 0xff00_00ff == 0x2d00_002d)
+    & (month -% 1 < 12)
+    & (of_month -% 1 < last_day)
+  value = (((years & 0xff) * 100 + (years >> 16)) * 100 + month) * 100 + of_month
+  if is_real { value } else { 0 }
 }
 
-// The least that each byte of a date can be, and how much more.
-const lowest_date: [u8; 16] = ['0', '0', '0', '0', '-', '0', '0', '-', '0', '0', 0, 0, 0, 0, 0, 0]
-const date_spans: [u8; 16] = [9, 9, 9, 9, 0, 1, 9, 0, 3, 9, 255, 255, 255, 255, 255, 255]
+// Two bits for each month, from the lowest, which has none.
+const days_past_28: u32 = 0b11_10_11_10_11_11_10_11_10_11_00_11_00
 
-const date_digits: [u8; 16] = [0, 1, 2, 3, 5, 6, 8, 9, 0, 0, 0, 0, 0, 0, 0, 0]
+// Joins four digits into two numbers, in the low byte of each half. Other bytes would wrap.
+inline fn in_pairs(digits: u32) -> u32 { (digits *% 10 +% (digits >> 8)) & 0x00ff_00ff }
 
-const is_in_every_year: List<Bool> = List.filled_by(1940, month_and_day => {
-  day.parse(day.bytes(u32(2001_0000 + month_and_day))) is not none
-})
+// Returns 0 if each of the four bytes is at most 9.
+inline fn non_digits(digits: u32) -> u32 { ((digits +% 0x7676_7676) | digits) & 0x8080_8080 }

@@ -1,3 +1,5 @@
+import ./day
+
 fn plain_strip(cell: [u8]) -> Compacted? {
   digits = cell.filter(byte => not number.punctuation.has(byte))
   if not 1 <= digits.size <= 15 or not digits.all(byte => byte.is_digit()) { return none }
@@ -32,22 +34,27 @@ test "every byte in every lane, inside the cell and after it" {
 
 expect strip("999999999999999".pad_end(32, ','), 15)?.number == 1_999_999_999_999_999
 
+// The leap day is left to the general reader.
+fn expect_plain_date(text: [u8]) {
+  found = date(text.load_le32(0), text.load_le32(4), text.load_le16(8))
+  expect found == if text.ends_with("02-29") { 0 } else { day.parse(text) else 0 }
+}
+
 test "every month and day is read as by the plain reader" {
   year = each("0000", "1900", "2000", "2023", "2024", "9999")
-  for month in 0..=20 {
-    for of_month in 0..=40 {
-      text = "{year}-{month.zero_pad(2)}-{of_month.zero_pad(2)}"
-      expect date(text + ",1234,") == day.parse(text)
+  for month in 0..=99 {
+    for of_month in 0..=99 {
+      expect_plain_date("{year}-{month.zero_pad(2)}-{of_month.zero_pad(2)}")
     }
   }
 }
 
 test "every byte in every lane of a date" {
-  for lane in 0..16 {
+  for lane in 0..day.text_size {
     for byte in 0..256 {
-      var window = copy "1999-10-21,1234,".bytes
-      window[lane] = u8(byte)
-      expect date(window) == day.parse(window[..day.text_size])
+      var text = copy "1999-10-21".bytes
+      text[lane] = u8(byte)
+      expect_plain_date(text)
     }
   }
 }

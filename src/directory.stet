@@ -1,10 +1,10 @@
 // Finds the line that a number stood for on a given day, and the route to its current number.
-import ./areas { Area, AreaTable }
-import ./atlas { Atlas, Span }
+import ./areas { Area, AreaTable, unknown_area }
+import ./atlas { Atlas, Span, no_items }
 import ./day { Day }
 import ./history { History }
 import ./lineage { Lineage, Period }
-import ./number { Block, Number }
+import ./number { Block, Number, SmallCount }
 import ./overlay { Overlay }
 import ./plan { Plan, Style }
 import ./shuffle { Shuffle }
@@ -13,8 +13,8 @@ import ./shuffle { Shuffle }
 pub data Route {
   // No rule has touched a number's last `tail` digits. Adding `shift` to those gives the line's
   // serial, which is its position among all live lines by current number.
-  shift: Int,
-  tail: u8,
+  shift: Int where -(1 << 56) <= it <= 1 << 56,
+  tail: SmallCount,
   // The size of the numbers that its shuffle writes.
   size: u8,
   // The date of the last of those rules as YYYY-MM-DD.
@@ -33,7 +33,10 @@ data Past { first_serial: Int, retired_on: Day?, first_period: Size }
 // including, `until`. The lines have been changed `age` times since then.
 pub data Reading { since: Day, until: Day, route: u32, age: u32 }
 
-pub fn Reading.holds_on(self, when: Day) -> Bool { @since <= when < @until }
+pub fn Reading.holds_on(self, when: u32) -> Bool { @since <= when < @until }
+
+// An entry with no known area can only be a full number, so this is also that area's overlay.
+pub const full_numbers: Area = unknown_area
 
 pub type Directory {
   pub readonly today: Day,
@@ -46,12 +49,14 @@ pub type Directory {
   pasts: List<Past>,
   // Each route's first number in each of its periods, from the latest back.
   first_numbers: List<Int>,
-  // The atlases' spans are in this list. It begins with those periods, in the same order.
+  // The atlas's spans are in this list. It begins with those periods, in the same order.
   pub readonly readings: List<Reading>,
-  // This has just one overlay.
-  pub readonly full: Atlas,
-  // Each area's local numbers, under its name and again under each code that it has had.
-  pub readonly local: Atlas,
+  // After the `full_numbers`, this has an overlay of each area's local numbers, under its name and
+  // again under each code that it has had.
+  pub readonly atlas: Atlas,
+  // Bit n is set if any of those numbers has n digits.
+  pub readonly full_sizes: u32,
+  pub readonly local_sizes: u32,
   pub readonly areas: AreaTable,
 }
 
@@ -74,10 +79,9 @@ pub fn Directory.of(plan: Plan, replayed: History, today: Day) -> Directory {
     })
   }
 
-  var overlays: List<Overlay<u32>> = [Overlay.of([])]
+  var overlays: List<Overlay<u32>> = [Overlay.of(draft.full)]
   for _, layers in draft.local { overlays.push(Overlay.of(layers)) }
-  full = Atlas.of([Overlay.of(draft.full)], periods => span_of(periods, edit draft.readings))
-  local = Atlas.of(overlays, periods => span_of(periods, edit draft.readings))
+  atlas = Atlas.of(overlays, periods => span_of(periods, edit draft.readings))
   Directory {
     today,
     routes: draft.routes,
@@ -88,15 +92,16 @@ pub fn Directory.of(plan: Plan, replayed: History, today: Day) -> Directory {
     pasts: draft.pasts,
     first_numbers: draft.first_numbers,
     readings: draft.readings,
-    full,
-    local,
+    atlas,
+    full_sizes: draft.full_sizes,
+    local_sizes: draft.local_sizes & ~1,
     areas: AreaTable.new(draft.local.keys()),
   }
 }
 
 // A segment usually has one period, or a few of one route. Any other has its readings copied.
 fn span_of(periods: [u32], edit readings: List<Reading>) -> Span {
-  first = periods.first() else return atlas.no_items
+  first = periods.first() else return no_items
   count = u32(periods.size)
   if periods[periods.size - 1] - first == count - 1 { return Span { first, count } }
 
@@ -130,23 +135,32 @@ pub fn Directory.number_of(self, route: Int, serial: Int, age: Int) -> Number {
 
 // Visits every way that `digits` has ever been read, as a full number or as a local one in `area`.
 pub inline fn Directory.each_reading(self, digits: Number, area: Area, visit: fn(Reading)) {
-  for reading in @readings_in(@full.find(0, digits)) { visit(reading) }
-  for reading in @readings_in(@local.find(area, digits)) { visit(reading) }
+  for reading in @readings_in(@atlas.find(full_numbers, digits)) { visit(reading) }
+  if area == unknown_area { return }
+  for reading in @readings_in(@atlas.find(area, digits)) { visit(reading) }
 }
 
 // Takes the readings of an entry's digits, as a full number and as a local one. Returns
 // none if the entry has to be reported instead.
-pub inline fn Directory.place(self, full: Span, local: Span, recorded: Day) -> Reading? {
+pub inline fn Directory.place(self, full: Span, local: Span, recorded: u32) -> Reading? {
   // A retired line's number may be someone else's by now.
   claim if result is some(chosen) { chosen.route < @live_routes }
   claim if result is some(chosen) { chosen.since <= recorded < chosen.until }
 
   reading = try only_reading(@readings_in(full), @readings_in(local), recorded)
-  if recorded <= @today and reading.route < @live_routes { reading } else { none }
+  if @allows(reading, recorded) { reading } else { none }
+}
+
+// Whether an entry can be rewritten, if this is its only reading on its day.
+pub inline fn Directory.allows(self, reading: Reading, recorded: u32) -> Bool {
+  (reading.since <= recorded)
+    & (recorded < reading.until)
+    & (recorded <= @today)
+    & (reading.route < @live_routes)
 }
 
 // Returns the reading that held on the day `when`, if just one did.
-inline fn only_reading(full: [Reading], local: [Reading], when: Day) -> Reading? {
+inline fn only_reading(full: [Reading], local: [Reading], when: u32) -> Reading? {
   // Nothing is guessed, and nothing that's clear is turned away.
   claim (result is not none) == (count_on(full, when) + count_on(local, when) == 1)
 
@@ -167,7 +181,7 @@ inline fn only_reading(full: [Reading], local: [Reading], when: Day) -> Reading?
   if count == 1 { found } else { none }
 }
 
-spec fn count_on(readings: [Reading], when: Day) -> Int {
+spec fn count_on(readings: [Reading], when: u32) -> Int {
   readings.count(reading => reading.since <= when and when < reading.until)
 }
 
@@ -179,6 +193,8 @@ type Draft {
   pasts: List<Past> = [],
   first_numbers: List<Int> = [],
   readings: List<Reading> = [],
+  full_sizes: u32 = 0,
+  local_sizes: u32 = 0,
   // Each block has the position of its period's reading.
   full: List<(Block, u32)> = [],
   local: Map<Text, List<(Block, u32)>> = Map(),
@@ -210,6 +226,8 @@ fn Draft.add_period(edit self, area: Str, period: Period, age: Int) {
   @readings.push(Reading { since: period.since, until: period.until, route, age: u32(age) })
   @first_numbers.push(period.block.start)
   @full.push((period.block, position))
+  @full_sizes |= u32(1) << period.size
+  @local_sizes |= u32(1) << (period.size - period.code_size)
 
   digits = number.digits_of(period.block.start)
   code_value = period.block.start - number.of(digits[period.code_size..])

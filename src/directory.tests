@@ -12,8 +12,9 @@ const sample = """
 fn current(digits: Str, area: Str, recorded: Day) -> Text {
   directory = Directory.new(plan.parse(sample), 20270101) catch _ { panic("the sample is safe") }
   key = number.of(digits)
-  full = directory.full.find(0, key)
-  local = directory.local.find(directory.areas.find(area), key)
+  full = directory.atlas.find(full_numbers, key)
+  known = directory.areas.find(area)
+  local = if known == unknown_area { no_items } else { directory.atlas.find(known, key) }
   reading = directory.place(full, local, recorded) else return "not placed"
   route = directory.routes[Int(reading.route)]
   row = directory.shuffles[Int(reading.route)].apply(shuffle.row_of(digits))

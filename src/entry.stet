@@ -67,10 +67,13 @@ pub fn is_header(line: [u8]) -> Bool {
     and contents(third).equals_no_case_ascii("recorded")
 }
 
-// Most numbers are too long to be local ones, so an area is only looked up on demand. `text` begins
-// with the entry's line, and this is quickest if it goes on past that.
-pub inline fn Entry.area(self, text: [u8], areas: AreaTable) -> Area {
-  (start, end) = (@number_end + 1, @area_end)
+// Most numbers are too long to be local ones, so an area is only looked up on demand.
+pub fn Entry.area(self, line: [u8], areas: AreaTable) -> Area {
+  find_area(line[@number_end + 1..@area_end], areas)
+}
+
+// Does the same for the cell from `start` to `end`. It's quickest if `text` goes on past that.
+pub inline fn area_in(text: [u8], start: Size, end: Size, areas: AreaTable) -> Area {
   quotes = Int((text[start] == '"') & (text[end - 1] == '"') & (end - start >= 2))
   size = end - start - 2 * quotes
   if 0 <= size <= 32 and text.slice(start + quotes, start + quotes + 32) is some(window) {

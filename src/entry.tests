@@ -117,7 +117,8 @@ test "damaged lines are read as by the plain version" (seed: u64) {
     if found is :entry(read) {
       area = directory.areas.find_plainly(plain_contents(plain_cells(line)[1]))
       expect read.area(line, directory.areas) == area
-      expect read.area(line + [u8(0); 32].list(), directory.areas) == area
+      expect area_in(line + [u8(0); 32].list(), read.number_end + 1, read.area_end, directory.areas)
+        == area
     }
   }
 }

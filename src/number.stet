@@ -1,9 +1,9 @@
 // Telephone numbers as integers, so that the numbers which share a prefix are one interval.
-
 // No telephone number is longer than this (ITU-T E.164).
 pub const max_digits = 15
 
 pub type DigitCount = Int where 0 <= it <= max_digits
+pub type SmallCount = u8 where it <= max_digits
 pub type Digits = Text where it.size <= max_digits and it.bytes.all(byte => byte.is_digit())
 
 // A number's digits with a 1 in front, which keeps its leading zeros: 0171 is 10171.
@@ -12,7 +12,13 @@ pub type Number = Int where 1 <= it < 2_000_000_000_000_000
 // The numbers from `start` up to, but not including, `end`.
 pub data Block { start: Int, end: Int }
 
-pub const powers_of_ten: List<Int> = List.filled_by(max_digits + 1, n => Int(10).pow(n))
+type Power = Int where 1 <= it <= 1_000_000_000_000_000
+
+pub const powers_of_ten: [Power; max_digits + 1] = {
+  var powers = [Power(1); max_digits + 1]
+  for n in 1..=max_digits { powers[n] = powers[n - 1] * 10 }
+  powers
+}
 
 // The bytes that people write between digits.
 pub const punctuation = ascii_set(" \t-./()")
@@ -53,13 +59,19 @@ pub fn size_of(number: Number) -> DigitCount { u64(number).ilog10() }
 
 // Dividing by 2 × 10^n is multiplying by `factor`, and then dropping 64 + `shift` bits. That's
 // exact for anything below 2^63, and many times faster. The 2 is so that 10^0 has a factor too.
-data Reciprocal { factor: u64, shift: u8 } where shift < 64
+pub data Reciprocal { factor: u64, shift: Int where 0 <= it < 64 }
 
-const reciprocals: List<Reciprocal> = powers_of_ten.map(power => {
+fn Reciprocal.of(power: Power) -> Reciprocal {
   shift = (2 * power - 1).bit_width() - 1
   (quotient, remainder) = (u64(1) << shift).div_wide(0, u64(2 * power))
-  Reciprocal { factor: quotient + u64(Int(remainder != 0)), shift: u8(shift) }
-})
+  Reciprocal { factor: quotient + u64(Int(remainder != 0)), shift }
+}
+
+pub const reciprocals: [Reciprocal; max_digits + 1] = {
+  var all = [Reciprocal.of(1); max_digits + 1]
+  for n, power in powers_of_ten { all[n] = Reciprocal.of(power) }
+  all
+}
 
 // A number, or the end of a block.
 type Magnitude = Int where 0 <= it <= 2_000_000_000_000_000
@@ -67,8 +79,11 @@ type Magnitude = Int where 0 <= it <= 2_000_000_000_000_000
 pub inline fn without_last(value: Magnitude, count: DigitCount) -> Int {
   tested claim result == value / powers_of_ten[count]
 
-  reciprocal = reciprocals[count]
-  Int(u64(2 * value).mul_high(reciprocal.factor) >> reciprocal.shift)
+  reciprocals[count].divide(value)
+}
+
+pub inline fn Reciprocal.divide(self, value: Magnitude) -> Int {
+  Int(u64(2 * value).mul_high(@factor) >> @shift)
 }
 
 pub inline fn last_digits(value: Magnitude, count: DigitCount) -> Int {

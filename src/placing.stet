@@ -1,64 +1,100 @@
 // Finds the reading of each of a handful of lines.
 //
-// The directory is larger than a core's cache. So each step is a short loop of its own, with
-// branches that are easy to predict, and the processor fetches for many lines at once.
-import ./areas { Area }
-import ./atlas { no_items }
-import ./directory { Directory, Reading }
-import ./scan { Line }
+// The directory is larger than a core's cache. So each step is a short loop of its own, with no
+// branch that's hard to predict, and starts to fetch what the next one needs.
+import ./areas { Area, unknown_area }
+import ./atlas { Span, no_items }
+import ./directory { Directory, full_numbers }
+import ./entry
+import ./scan { Lines, Some, handful }
 
-// This many lines and their scratch space fit in the nearest cache.
-pub const handful = 128
+// Each line's reading, by its route and its age. A line that has to be reported has `no_route`.
+pub type Placed {
+  pub readonly routes: [u32; handful] = [0; handful],
+  pub readonly ages: [u32; handful] = [0; handful],
+  areas: [Area; handful] = [0; handful],
+  leaves: [u32; handful] = [0; handful],
+  // The readings of a line's digits, and more of them if it could be either full or local.
+  spans: [Span; handful] = [no_items; handful],
+  more: [Span; handful] = [no_items; handful],
+}
 
-pub simd fn place(lines: [Line], buffer: [u8], directory: Directory, edit readings: [Reading?]) {
-  require lines.size <= handful, readings.size == handful
+pub const no_route: u32 = 0xffff_ffff
 
-  // These list the entries that can only be full numbers, and those that might be local.
-  var certain = [u8(0); handful], certain_count = 0, doubtful = [u8(0); handful], doubtful_count = 0
-  var leaves = [u32(0); handful], full = [no_items; handful]
-  for at, line in lines {
-    readings[at] = none
-    found = line.entry else continue
-    leaves[at] = directory.full.find_leaf(0, found.number, found.size)
+pub fn Placed.new() -> Placed { Placed {} }
 
-    may_be_local = Int(directory.local.has_size(found.size))
-    (certain[certain_count], doubtful[doubtful_count]) = (u8(at), u8(at))
-    certain_count += 1 - may_be_local
-    doubtful_count += may_be_local
+pub fn Placed.place(edit self, lines: Lines, buffer: [u8], directory: Directory) {
+  either = @find_areas(lines, buffer, directory)
+  @find_spans(lines, directory)
+  @add_full_spans(either, lines, directory)
+  for at in @place_plain_cases(lines, directory).all() {
+    reading = directory.place(@spans[at], @more[at], lines.recorded[at])
+    (@routes[at], @ages[at]) = (reading?.route else no_route, reading?.age else 0)
+  }
+}
+
+// Most numbers' sizes say whether they're full or local. This finds the area of those that may be
+// local, and returns the ones that may be full too.
+simd fn Placed.find_areas(edit self, lines: Lines, buffer: [u8], directory: Directory) -> Some {
+  var local = Some.new(), either = Some.new()
+  (full_sizes, local_sizes) = (directory.full_sizes, directory.local_sizes)
+  for at in 0..lines.count { local.add_if(at, (local_sizes >> lines.sizes[at]) & 1 == 1) }
+
+  @areas.fill(full_numbers)
+  @more.fill(no_items)
+  for at in local.all() {
+    start = lines.starts[at]
+    (first, end) = (start + lines.number_ends[at] + 1, start + lines.area_ends[at])
+    area = entry.area_in(buffer, first, end, directory.areas)
+    @areas[at] = area
+    either.add_if(at, ((full_sizes >> lines.sizes[at]) & 1 == 1) & (area != unknown_area))
   }
 
-  var areas = [Area(0); handful], local = [no_items; handful]
-  for k, at in doubtful[..doubtful_count] {
-    line = lines[Int(at)]
-    if line.entry is some(found) { areas[k] = found.area(buffer[line.start..], directory.areas) }
+  either
+}
+
+simd fn Placed.find_spans(edit self, lines: Lines, directory: Directory) {
+  atlas = directory.atlas
+  for at in 0..lines.count {
+    @leaves[at] = atlas.find_leaf(@areas[at], lines.numbers[at], lines.sizes[at])
   }
 
-  for at, line in lines {
-    found = line.entry else continue
-    full[at] = directory.full.span_at(leaves[at], 0, found.number)
-    directory.readings.prefetch(full[at].first)
+  for at in 0..lines.count {
+    span = atlas.span_at(@leaves[at], @areas[at], lines.numbers[at])
+    directory.readings.prefetch(span.first)
+    @spans[at] = span
+  }
+}
+
+simd fn Placed.add_full_spans(edit self, either: Some, lines: Lines, directory: Directory) {
+  atlas = directory.atlas
+  for at in either.all() {
+    @leaves[at] = atlas.find_leaf(full_numbers, lines.numbers[at], lines.sizes[at])
   }
 
-  for k, at in doubtful[..doubtful_count] {
-    found = lines[Int(at)].entry else continue
-    leaves[k] = directory.local.find_leaf(areas[k], found.number, found.size)
+  for at in either.all() {
+    span = atlas.span_at(@leaves[at], full_numbers, lines.numbers[at])
+    directory.readings.prefetch(span.first)
+    if @spans[at].count == 0 { @spans[at] = span } else { @more[at] = span }
+  }
+}
+
+// Places each line whose digits have only ever had one reading, if that's good. Returns the others.
+simd fn Placed.place_plain_cases(edit self, lines: Lines, directory: Directory) -> Some {
+  var others = Some.new()
+  (readings, routes) = (directory.readings[..], directory.routes[..])
+  for at in 0..lines.count {
+    span = @spans[at]
+    reading = readings.get(span.first) else {
+      others.add(at)
+      continue
+    }
+
+    routes.prefetch(reading.route)
+    (@routes[at], @ages[at]) = (reading.route, reading.age)
+    is_alone = (span.count == 1) & (@more[at].count == 0)
+    others.add_if(at, not (is_alone & directory.allows(reading, lines.recorded[at])))
   }
 
-  for k, at in doubtful[..doubtful_count] {
-    found = lines[Int(at)].entry else continue
-    local[k] = directory.local.span_at(leaves[k], areas[k], found.number)
-    directory.readings.prefetch(local[k].first)
-  }
-
-  for at in certain[..certain_count] {
-    found = lines[Int(at)].entry else continue
-    readings[Int(at)] = directory.place(full[Int(at)], no_items, found.recorded)
-    if readings[Int(at)] is some(reading) { directory.routes.prefetch(reading.route) }
-  }
-
-  for k, at in doubtful[..doubtful_count] {
-    found = lines[Int(at)].entry else continue
-    readings[Int(at)] = directory.place(full[Int(at)], local[k], found.recorded)
-    if readings[Int(at)] is some(reading) { directory.routes.prefetch(reading.route) }
-  }
+  others
 }

@@ -1,13 +1,23 @@
 import random
 
-// Scans a few lines at a time. The bytes after them would mislead a reader that looked there.
+data Line { start: Size, end: Size, entry: Entry? }
+
+fn general_entry(line: [u8]) -> Entry? {
+  entry.parse(line) catch _ { none }
+}
+
+// The bytes after the lines would mislead a reader that looked there.
+fn padded(text: [u8]) -> List<u8> { text + "\",1\n".repeat(margin / 4).bytes }
+
 fn scanned(text: [u8]) -> List<Line> {
-  buffer = text + "\",1\n".repeat(margin / 4).bytes
-  var all = List<Line>(), some_lines = [blank_line; 7]
+  var all = List<Line>(), lines = Lines.new()
   loop {
-    count = lines(buffer, all.last()?.end else 0, text.size, edit some_lines)
-    all.extend(some_lines[..count])
-    if count < some_lines.size { return all }
+    lines.read(padded(text), all.last()?.end else 0, text.size)
+    for at in 0..lines.count {
+      all.push(Line { start: lines.starts[at], end: lines.starts[at + 1], entry: lines.entry(at) })
+    }
+
+    if lines.count < handful { return all }
   }
 }
 
@@ -22,6 +32,7 @@ fn plain_lines(text: [u8]) -> List<Line> {
 const usual: List<Text> = [
   "(0171) 123-4567,AYR,1999-12-31\n",
   "007,,2000-02-29\r\n",
+  "007,,2000-02-28\r\n",
   "\"0171 1234 567890\",\"01\",\"1999-12-31\",\"a, \"\"b\"\"\"\n",
   "1,{"Z".repeat(32)},1999-12-31,{"long ".repeat(9)}\"a\"\n",
   "12,Zürich,0000-01-01,\n",
@@ -30,11 +41,12 @@ const usual: List<Text> = [
 
 test "the usual lines don't need the general reader" {
   line = each(usual)
-  window = (line + "\n".repeat(margin)).bytes[..margin].list()
-  mask = up_to_first(positions(window[..64], '\n'))
-  commas = positions(window[..64], ',') & mask
-  quick = quick_entry(window, commas, positions(window[..64], '"') & mask)
-  expect quick is not none and quick == general_entry(line)
+  var lines = Lines.new()
+  lines.find_cells(padded(line), 0, line.size)
+  lines.read_dates()
+  is_leap_day = line.contains("02-29")
+  expect lines.read_numbers(padded(line)).all().size == Int(is_leap_day)
+  expect is_leap_day or (lines.entry(0) is not none and lines.entry(0) == general_entry(line))
 }
 
 test "any one byte of a usual line can be changed, added or removed" {
@@ -46,8 +58,8 @@ test "any one byte of a usual line can be changed, added or removed" {
           line.bytes[..at],
           [byte][..added],
           line.bytes[at + skipped..],
-          usual[3],
-          usual[3],
+          usual[4],
+          usual[4],
         ])
         expect scanned(text) == plain_lines(text)
       }
@@ -57,7 +69,7 @@ test "any one byte of a usual line can be changed, added or removed" {
 
 test "badly damaged lists are read as by the plain reader" (seed: u64) {
   var rng = random.new(seed), text = List<u8>()
-  for _ in 0..30 { text.extend(usual[rng.below(usual.size)]) }
+  for _ in 0..rng.between(30, 150) { text.extend(usual[rng.below(usual.size)]) }
   for _ in 0..rng.below(80) {
     at = rng.below(text.size)
     byte = "\"\",,\n 0-"[rng.below(8)]

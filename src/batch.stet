@@ -1,5 +1,6 @@
 // Renumbers a batch of whole lines. It first copies them out, a handful at a time, with a gap for
 // each number. It then groups the entries by route, and fills the gaps with each route's shuffle.
+import ./areas { unknown_area }
 import ./clashes { Buckets, Sighting, Sightings }
 import ./day
 import ./directory { Directory, Route }
@@ -107,15 +108,8 @@ pub fn renumber(
     )
 
     result.tally.written += lines.count - unplaced.all().size
-    for at in unplaced.all() {
-      (text, found) = (buffer[lines.starts[at]..lines.starts[at + 1]], lines.entry(at))
-      if found is none and text.trim().is_empty() { continue }
-
-      line_number = batch.first_line + lines_before + at
-      kind = report.add_problem(edit result.report, list, line_number, text, found, directory)
-      result.tally.problems[Int(kind)] += 1
-    }
-
+    first_line = batch.first_line + lines_before
+    report_lines(unplaced, lines, scratch.placed, buffer, list, first_line, directory, edit result)
     (start, lines_before) = (end, lines_before + lines.count)
   }
 
@@ -198,6 +192,39 @@ simd fn list_entries(
   }
 
   unplaced
+}
+
+simd fn report_lines(
+  unplaced: Some,
+  lines: Lines,
+  placed: Placed,
+  buffer: [u8],
+  list: ListName,
+  first_line: Int,
+  directory: Directory,
+  edit result: Renumbered,
+) {
+  for at in unplaced.all() {
+    (text, line_number) = (buffer[lines.starts[at]..lines.starts[at + 1]], first_line + at)
+    if lines.entry(at) is some(found) {
+      spans = placed.spans_of(at)
+      kind = report.add_problem(
+        edit result.report,
+        list,
+        line_number,
+        text,
+        found,
+        spans,
+        directory,
+        () => { lines.area(at, buffer, directory.areas) != unknown_area },
+      )
+
+      result.tally.problems[Int(kind)] += 1
+    } else if not text.trim().is_empty() {
+      report.add_flawed(edit result.report, list, line_number, text, lines.flaws[at])
+      result.tally.problems[Int(Kind.unplaced)] += 1
+    }
+  }
 }
 
 // Sorts the entries' positions by their group, and turns each group's size into its end.

@@ -21,18 +21,27 @@ pub type Work = reading(Lists) | searching(Frozen<Seen>, next: Int, count: Int)
 
 type Job = renumber(Batch) | search(Frozen<Seen>, bucket: Int)
 
+// A job's results, on their way to the leader.
+pub type Done {
+  output: List<u8> = [],
+  report: List<u8> = [],
+  sightings: Sightings? = none,
+  tally: Tally = Tally {},
+}
+
 // A core's own memory.
 type Bench {
   buffer: List<u8> = [],
+  draft: Renumbered = Renumbered {},
   for_batches: batch.Scratch = batch.Scratch.new(),
   for_buckets: clashes.Scratch = clashes.Scratch.new(),
 }
 
-pub locked port Jobs = Relay<Work, Renumbered>
+pub locked port Jobs = Relay<Work, Done>
 
 pub locked port Helpers = cores.Crew<Buckets>
 
-pub fn new_relay() -> Relay<Work, Renumbered> { relay.new(cores.count() * jobs_per_core) }
+pub fn new_relay() -> Relay<Work, Done> { relay.new(cores.count() * jobs_per_core) }
 
 // What each of the `Helpers` does.
 pub fn help(directory: Directory, buckets: Buckets) {
@@ -55,7 +64,7 @@ pub fn renumber_lists(
 
   var tally = Tally {}, batches = List<Sightings>(), bench = Bench {}
   spent = lead(:reading(Lists.new(names)), directory, buckets, edit bench, (edit done) => {
-    write_output(done.output())
+    write_output(done.output)
     write_report(done.report)
     tally.add(done.tally)
     if done.sightings.take() is some(sightings) { batches.push(sightings) }
@@ -79,7 +88,7 @@ fn lead(
   directory: Directory,
   buckets: Buckets,
   edit bench: Bench,
-  collect: fn(edit Renumbered) fails io.Error,
+  collect: fn(edit Done) fails io.Error,
 ) -> Work {
   relay.lead(
     Jobs,
@@ -107,9 +116,9 @@ fn work(
   directory: Directory,
   buckets: Buckets,
   edit bench: Bench,
-  take spare: Renumbered?,
-) -> Renumbered {
-  var result = spare else Renumbered {}
+  take spare: Done?,
+) -> Done {
+  edit result = bench.draft
   result.clear()
   match job {
     :renumber(lines) =>
@@ -127,5 +136,12 @@ fn work(
     )
   }
 
-  result
+  // The leader's cache has the spare's memory, so each small write there would wait for the leader.
+  var done = spare else Done {}
+  done.output.clear()
+  done.output.extend(result.output())
+  done.report.clear()
+  done.report.extend(result.report)
+  (done.sightings, done.tally) = (result.sightings.take(), result.tally)
+  done
 }

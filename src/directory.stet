@@ -133,11 +133,10 @@ pub fn Directory.number_of(self, route: Int, serial: Int, age: Int) -> Number {
   @first_numbers[past.first_period + age] + (serial - past.first_serial)
 }
 
-// Visits every way that `digits` has ever been read, as a full number or as a local one in `area`.
-pub inline fn Directory.each_reading(self, digits: Number, area: Area, visit: fn(Reading)) {
-  for reading in @readings_in(@atlas.find(full_numbers, digits)) { visit(reading) }
-  if area == unknown_area { return }
-  for reading in @readings_in(@atlas.find(area, digits)) { visit(reading) }
+pub inline fn Directory.each_reading(self, spans: [Span; 2], visit: fn(Reading)) {
+  for span in spans {
+    for reading in @readings_in(span) { visit(reading) }
+  }
 }
 
 // Takes the readings of an entry's digits, as a full number and as a local one. Returns

@@ -67,12 +67,7 @@ pub fn is_header(line: [u8]) -> Bool {
     and contents(third).equals_no_case_ascii("recorded")
 }
 
-// Most numbers are too long to be local ones, so an area is only looked up on demand.
-pub fn Entry.area(self, line: [u8], areas: AreaTable) -> Area {
-  find_area(line[@number_end + 1..@area_end], areas)
-}
-
-// Does the same for the cell from `start` to `end`. It's quickest if `text` goes on past that.
+// Finds the area in the cell from `start` to `end`. It's quickest if `text` goes on past that.
 pub inline fn area_in(text: [u8], start: Size, end: Size, areas: AreaTable) -> Area {
   quotes = Int((text[start] == '"') & (text[end - 1] == '"') & (end - start >= 2))
   size = end - start - 2 * quotes

@@ -10,7 +10,13 @@ fn sample() -> Directory {
 
 fn described(line: Str) -> Text {
   entry = parse(line) catch flaw { return flaw.name }
-  place = if entry.area(line, sample().areas) == areas.unknown_area { "nowhere" } else { "Leeds" }
+  place = if area_in(line, entry.number_end + 1, entry.area_end, sample().areas)
+      == areas.unknown_area {
+    "nowhere"
+  } else {
+    "Leeds"
+  }
+
   digits = number.digits_of(entry.number)
   "{digits} {place} {entry.recorded} {entry.number_end} {entry.date_start}"
 }
@@ -116,7 +122,7 @@ test "damaged lines are read as by the plain version" (seed: u64) {
     expect found == expected
     if found is :entry(read) {
       area = directory.areas.find_plainly(plain_contents(plain_cells(line)[1]))
-      expect read.area(line, directory.areas) == area
+      expect area_in(line, read.number_end + 1, read.area_end, directory.areas) == area
       expect area_in(line + [u8(0); 32].list(), read.number_end + 1, read.area_end, directory.areas)
         == area
     }

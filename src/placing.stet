@@ -5,7 +5,6 @@
 import ./areas { Area, unknown_area }
 import ./atlas { Span, no_items }
 import ./directory { Directory, full_numbers }
-import ./entry
 import ./scan { Lines, Some, handful }
 
 // Each line's reading, by its route and its age. A line that has to be reported has `no_route`.
@@ -33,6 +32,8 @@ pub fn Placed.place(edit self, lines: Lines, buffer: [u8], directory: Directory)
   }
 }
 
+pub fn Placed.spans_of(self, at: Int) -> [Span; 2] { [@spans[at], @more[at]] }
+
 // Most numbers' sizes say whether they're full or local. This finds the area of those that may be
 // local, and returns the ones that may be full too.
 simd fn Placed.find_areas(edit self, lines: Lines, buffer: [u8], directory: Directory) -> Some {
@@ -43,9 +44,7 @@ simd fn Placed.find_areas(edit self, lines: Lines, buffer: [u8], directory: Dire
   @areas.fill(full_numbers)
   @more.fill(no_items)
   for at in local.all() {
-    start = lines.starts[at]
-    (first, end) = (start + lines.number_ends[at] + 1, start + lines.area_ends[at])
-    area = entry.area_in(buffer, first, end, directory.areas)
+    area = lines.area(at, buffer, directory.areas)
     @areas[at] = area
     either.add_if(at, ((full_sizes >> lines.sizes[at]) & 1 == 1) & (area != unknown_area))
   }

@@ -1,6 +1,6 @@
 // The report: a row of CSV for each entry that needs a person to look at it. A large list has
 // millions of these, so they're written without making any text on the way.
-import ./areas { Area, unknown_area }
+import ./atlas { Span }
 import ./clashes { Clash }
 import ./day { Day }
 import ./directory { Directory }
@@ -26,27 +26,43 @@ pub fn ListName.new(name: Str) -> ListName {
   ListName { cell, inside: name.bytes.replace(`"`, `""`), needs_quotes: needs_quotes(name) }
 }
 
-// Adds the row that says why a line can't be rewritten, and returns the kind of its problem.
-pub fn add_problem(
+// Adds the row for a line that can't be read.
+pub fn add_flawed(edit report: List<u8>, list: ListName, line_number: Int, line: [u8], flaw: Flaw) {
+  add_place(edit report, list, line_number)
+  report.extend(flaw_cells[Int(flaw)])
+  add_line(edit report, line)
+}
+
+const flaw_cells: List<List<u8>> = Flaw.all.map(flaw => {
+  var cells = copy ",unplaced,".bytes
+  add_cell(edit cells, flaw.message)
+  cells
+})
+
+// Adds the row that says why an entry can't be rewritten, and returns the kind of its problem.
+// `spans` have all the readings of its digits.
+pub inline fn add_problem(
   edit report: List<u8>,
   list: ListName,
   line_number: Int,
   line: [u8],
-  found: Entry?,
+  found: Entry,
+  spans: [Span; 2],
   directory: Directory,
+  is_area_known: fn() -> Bool,
 ) -> Kind {
   add_place(edit report, list, line_number)
-  kind = {
-    read = found else entry.parse(line)
-    explain(edit report, read, read.area(line, directory.areas), directory)
-  } catch flaw {
-    add_flaw(edit report, flaw)
-  }
-
-  report.push(',')
-  add_cell(edit report, line.trim_end_chars(ascii_set("\r\n")))
-  report.push('\n')
+  kind = explain(edit report, found, spans, directory, is_area_known)
+  add_line(edit report, line)
   kind
+}
+
+inline fn add_line(edit report: List<u8>, line: [u8]) {
+  var end = line.size
+  while end > 0 and line[end - 1] is '\r' | '\n' { end -= 1 }
+  report.push(',')
+  add_cell(edit report, line[..end])
+  report.push('\n')
 }
 
 inline fn add_place(edit report: List<u8>, list: ListName, line_number: Int) {
@@ -55,14 +71,14 @@ inline fn add_place(edit report: List<u8>, list: ListName, line_number: Int) {
   report.extend_number(line_number, 10)
 }
 
-fn add_flaw(edit report: List<u8>, flaw: Flaw) -> Kind {
-  report.extend(",unplaced,")
-  add_cell(edit report, flaw.message)
-  :unplaced
-}
-
 // Adds the cells for an entry's problem and its detail.
-fn explain(edit report: List<u8>, found: Entry, area: Area, directory: Directory) -> Kind {
+inline fn explain(
+  edit report: List<u8>,
+  found: Entry,
+  spans: [Span; 2],
+  directory: Directory,
+  is_area_known: fn() -> Bool,
+) -> Kind {
   if found.recorded > directory.today {
     report.extend(",unplaced,recorded after ")
     report.extend(day.bytes(directory.today))
@@ -71,7 +87,7 @@ fn explain(edit report: List<u8>, found: Entry, area: Area, directory: Directory
 
   // `ended` is when the number last stopped being live, and whether that was by retiring.
   var live_count = 0, retired_on: Day? = none, ended: (Day, Bool)? = none
-  directory.each_reading(found.number, area, reading => {
+  directory.each_reading(spans, reading => {
     if reading.holds_on(found.recorded) {
       live_count += 1
       retired_on = directory.retired_on(reading)
@@ -82,20 +98,24 @@ fn explain(edit report: List<u8>, found: Entry, area: Area, directory: Directory
   })
 
   match live_count {
-    0 => not_live(edit report, ended, area != unknown_area)
+    0 => not_live(edit report, ended, is_area_known)
     1 => {
       report.extend(",retired,retired on ")
       report.extend(day.bytes(retired_on else panic("a live line is rewritten")))
       :retired
     }
-    else => ambiguous(edit report, found, area, directory)
+    else => ambiguous(edit report, found, spans, directory)
   }
 }
 
 // Explains a number that wasn't live when it was recorded, by what last happened to it before that.
-fn not_live(edit report: List<u8>, ended: (Day, Bool)?, is_area_known: Bool) -> Kind {
+inline fn not_live(
+  edit report: List<u8>,
+  ended: (Day, Bool)?,
+  is_area_known: fn() -> Bool,
+) -> Kind {
   (when, was_retired) = ended else {
-    if is_area_known {
+    if is_area_known() {
       report.extend(",unplaced,no such number then")
     } else {
       report.extend(",unplaced,no such full number then and no known area")
@@ -110,9 +130,9 @@ fn not_live(edit report: List<u8>, ended: (Day, Bool)?, is_area_known: Bool) -> 
   if was_retired { :retired } else { :unplaced }
 }
 
-fn ambiguous(edit report: List<u8>, found: Entry, area: Area, directory: Directory) -> Kind {
+fn ambiguous(edit report: List<u8>, found: Entry, spans: [Span; 2], directory: Directory) -> Kind {
   var numbers = List<Number>()
-  directory.each_reading(found.number, area, reading => {
+  directory.each_reading(spans, reading => {
     if reading.holds_on(found.recorded) { numbers.push(directory.meaning(found.number, reading)) }
   })
 
@@ -151,7 +171,10 @@ inline fn add_number(edit report: List<u8>, before: u8, digits: Number) {
   report[start] = before
 }
 
-fn needs_quotes(cell: [u8]) -> Bool { cell.find_in(ascii_set("\",\r\n")) is not none }
+// An entry nearly always has a comma near its start, which is quicker to look for.
+fn needs_quotes(cell: [u8]) -> Bool {
+  cell.has(',') or cell.find_in(ascii_set("\"\r\n")) is not none
+}
 
 fn add_cell(edit row: List<u8>, cell: [u8]) {
   if not needs_quotes(cell) { return row.extend(cell) }

@@ -2,9 +2,10 @@
 // by vector, then reads all the dates side by side, and then the numbers. It leaves any line of an
 // unusual shape to the general reader.
 import masks
+import ./areas { Area, AreaTable }
 import ./compact
 import ./day
-import ./entry { Entry, is_quoted }
+import ./entry { Entry, Flaw, is_quoted }
 import ./number { Number, SmallCount }
 import ./shuffle { DigitRow }
 
@@ -16,11 +17,12 @@ pub type Count = Int where 0 <= it <= handful
 // How many bytes a buffer needs after its last line, whatever they are, since loads reach there.
 pub const margin = 128
 
-// These are the fields of each line's Entry. A line that's blank or can't be read has a size of 0.
+// These are the fields of each line's Entry. A line that's blank or can't be read has a size of 0,
+// and a flaw.
 pub type Lines {
   pub readonly count: Count = 0,
   // Each line ends after its newline, where the next one starts.
-  pub readonly starts: [Size; handful + 1] = [0; handful + 1],
+  pub readonly starts: [Size; most_found] = [0; most_found],
   pub readonly digits: [DigitRow; handful] = [[0; 16]; handful],
   pub readonly numbers: [Number; handful] = [1; handful],
   pub readonly sizes: [SmallCount; handful] = [0; handful],
@@ -28,13 +30,18 @@ pub type Lines {
   pub readonly number_ends: [Size; handful] = [0; handful],
   pub readonly area_ends: [Size; handful] = [0; handful],
   pub readonly date_starts: [Size; handful] = [0; handful],
+  pub readonly flaws: [Flaw; handful] = [:no_digits; handful],
   // The rest pass from step to step. A line whose shape is unusual has a width of 0.
+  quotes_before: [u8; most_found] = [0; most_found],
   widths: [Width; handful] = [0; handful],
   number_quotes: [u8; handful] = [0; handful],
   years: [u32; handful] = [0; handful],
   months: [u32; handful] = [0; handful],
   days: [u32; handful] = [0; handful],
 }
+
+// The block that ends a handful may end 63 more lines.
+const most_found = handful + 64 + 2
 
 type Width = u8 where it <= 32
 
@@ -54,15 +61,21 @@ pub fn Lines.entry(self, at: Int) -> Entry? {
   }
 }
 
+// Most numbers are too long to be local ones, so an area is only looked up on demand.
+pub inline fn Lines.area(self, at: Position, buffer: [u8], areas: AreaTable) -> Area {
+  entry.area_in(buffer, @starts[at] + @number_ends[at] + 1, @starts[at] + @area_ends[at], areas)
+}
+
 // Reads the lines from `from` on. There are fewer than a handful only if they reach `to`.
 pub fn Lines.read(edit self, buffer: [u8], from: Size, to: Size) {
   require to + margin <= buffer.size
 
-  @find_cells(buffer, from, to)
+  @find_lines(buffer, from, to)
+  @find_cells(buffer)
   @read_dates()
   for at in @read_numbers(buffer).all() {
-    found = entry.parse(buffer[@starts[at]..@starts[at + 1]]) catch _ {
-      (@sizes[at], @numbers[at]) = (0, 1)
+    found = entry.parse(buffer[@starts[at]..@starts[at + 1]]) catch flaw {
+      (@sizes[at], @numbers[at], @flaws[at]) = (0, 1, flaw)
       continue
     }
 
@@ -89,40 +102,53 @@ pub inline fn Some.add_if(edit self, at: Position, is_wanted: Bool) {
 
 pub inline fn Some.all(self) -> [Position] { @positions[..@count] }
 
-simd fn Lines.find_cells(edit self, buffer: [u8], from: Size, to: Size) {
-  var start = from, count: Count = 0
-  while count < handful and start < to {
-    window = buffer[start..start + margin]
-    var near = [u8(0); 64], far = [u8(0); 64]
-    for k in 0..64 { near[k] = window[k] }
-    for k in 0..64 { far[k] = window[64 + k] }
-    (newlines, far_newlines) = (positions(near, '\n'), positions(far, '\n'))
+// Finds where each line starts, and how many quotes come before that.
+simd fn Lines.find_lines(edit self, buffer: [u8], from: Size, to: Size) {
+  var count: Int = 0, block = from, quotes_before: u8 = 0
+  (@starts[0], @quotes_before[0]) = (from, 0)
+  while count < handful and block < to {
+    window = buffer[block..block + 64]
 
-    // Lines of about 64 bytes are common, so there's no branch on whether one goes past that.
-    if_longer = u64(0) -% u64(Int(newlines == 0))
-    size = masks.first_set_bit(newlines) + Int(u64(masks.first_set_bit(far_newlines)) & if_longer)
-    quotes = positions(near, '"') & up_to_first(newlines)
-    var all_quotes = quotes ^ (positions(far, '"') & up_to_first(far_newlines) & if_longer)
-    var newline = start + size
-    while buffer[newline] != '\n' {
-      more = buffer[newline..newline + 64]
-      for k in 0..64 { far[k] = more[k] }
-      all_quotes ^= positions(far, '"') & up_to_first(positions(far, '\n'))
-      newline += masks.first_set_bit(positions(far, '\n'))
+    // With a row of 64 bytes in its own body, a function gets a version for AVX-512.
+    var row = [u8(0); 64]
+    for k in 0..64 { row[k] = window[k] }
+    quotes = positions(row, '"')
+    var newlines = positions(row, '\n'), next = count + 1
+    count += newlines.count_ones()
+
+    // Most blocks end one line or two. So this always notes two, and those that aren't real are
+    // overwritten.
+    loop {
+      for _ in 0..2 {
+        @starts[next] = block + masks.first_set_bit(newlines) + 1
+        @quotes_before[next] =
+          quotes_before +% u8.wrap((quotes & up_to_first(newlines)).count_ones())
+        newlines = masks.clear_first_set_bit(newlines)
+        next += 1
+      }
+
+      if newlines == 0 { break }
     }
 
-    @starts[count] = start
-    @widths[count] = 0
-    if all_quotes.count_ones() % 2 == 0 {
-      @find_head(count, window, positions(near, ',') & up_to_first(newlines), quotes)
-    }
-
-    start = newline + 1
-    count += 1
+    quotes_before +%= u8.wrap(quotes.count_ones())
+    block += 64
   }
 
-  @starts[count] = start
-  @count = count
+  @count = min(count, handful)
+  while @starts[@count] > to { @count -= 1 }
+}
+
+simd fn Lines.find_cells(edit self, buffer: [u8]) {
+  for at in 0..@count {
+    window = buffer[@starts[at]..@starts[at] + margin]
+    var row = [u8(0); 64]
+    for k in 0..64 { row[k] = window[k] }
+    @widths[at] = 0
+    if (@quotes_before[at] ^ @quotes_before[at + 1]) & 1 == 0 {
+      commas = positions(row, ',') & up_to_first(positions(row, '\n'))
+      @find_head(at, window, commas, positions(row, '"'))
+    }
+  }
 }
 
 inline fn positions(row: [u8; 64], wanted: u8) -> u64 { masks.bitmask_x64(k => row[k] == wanted) }

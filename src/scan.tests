@@ -42,7 +42,8 @@ const usual: List<Text> = [
 test "the usual lines don't need the general reader" {
   line = each(usual)
   var lines = Lines.new()
-  lines.find_cells(padded(line), 0, line.size)
+  lines.find_lines(padded(line), 0, line.size)
+  lines.find_cells(padded(line))
   lines.read_dates()
   is_leap_day = line.contains("02-29")
   expect lines.read_numbers(padded(line)).all().size == Int(is_leap_day)
@@ -64,6 +65,14 @@ test "any one byte of a usual line can be changed, added or removed" {
         expect scanned(text) == plain_lines(text)
       }
     }
+  }
+}
+
+test "blocks may end any number of lines, or none" {
+  short = each("\n", "\"\n", "1,,1999-12-31\n")
+  for count in 100..200 by 9 {
+    text = short.repeat(count) + "1,,1999-12-31,\"{"x".repeat(count)}\"\n" + short.repeat(70)
+    expect scanned(text) == plain_lines(text)
   }
 }
 

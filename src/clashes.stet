@@ -11,13 +11,16 @@ const most_bucket_bits = 9
 // A field has to fit in a word wherever it starts in a byte.
 type BitCount = Int where 0 <= it <= 56
 
+// A line can be changed once a day, and there are fewer than 2^22 dates.
+type AgeBits = Int where 0 <= it <= 22
+
 // A line's bucket is its serial without the low `serial_bits`. Entries are in the same group if
 // they have the same route and the same bucket, so one sort serves for both.
 pub type Buckets {
   pub readonly count: Size,
   pub readonly group_count: Size,
   serial_bits: BitCount,
-  age_bits: BitCount,
+  age_bits: AgeBits,
   first_groups: List<Int>,
 }
 
@@ -51,7 +54,7 @@ pub type Sightings {
   pub readonly list: Text,
   first_line: Int,
   serial_bits: BitCount,
-  age_bits: BitCount,
+  age_bits: AgeBits,
   tag_bits: BitCount,
   packed: List<u8> = [],
   starts: List<u16>,
@@ -78,11 +81,18 @@ pub fn Sightings.new(
 // Asks for each sighting in turn. They have to come by group, and by line within a group.
 pub inline fn Sightings.fill(edit self, count: Size, sighting_at: fn(Int) -> Sighting) {
   (serial_bits, age_bits, tag_bits) = (@serial_bits, @age_bits, @tag_bits)
-  var packed = List.filled(count * (serial_bits + tag_bits) / 8 + 8, u8(0)), cursor = Cursor {}
+  width = serial_bits + tag_bits
+  var packed = List.filled(count * width / 8 + 8, u8(0)), cursor = Cursor {}
   for at in 0..count {
     sighting = sighting_at(at)
-    cursor.put(edit packed, u64(sighting.serial) & low_bits(serial_bits), serial_bits)
-    cursor.put(edit packed, (u64(sighting.line) << age_bits) | sighting.age, tag_bits)
+    serial = u64(sighting.serial) & low_bits(serial_bits)
+    tag = (u64(sighting.line) << age_bits) | sighting.age
+    if width <= 56 {
+      cursor.put(edit packed, serial | (tag << serial_bits), width)
+    } else {
+      cursor.put(edit packed, serial, serial_bits)
+      cursor.put(edit packed, tag, tag_bits)
+    }
   }
 
   @packed = packed
@@ -92,6 +102,8 @@ pub inline fn Sightings.fill(edit self, count: Size, sighting_at: fn(Int) -> Sig
 data Cursor { position: Size = 0, last: u64 = 0 }
 
 inline fn Cursor.put(edit self, edit packed: [u8], value: u64, bits: BitCount) {
+  require value < 1 << 56
+
   used = @position & 7
   word = @last | (value << used)
   packed.store_le64(@position >> 3, word)
@@ -113,13 +125,18 @@ pub data Clash { number: Number, own: Origin, other: Origin }
 
 // The lists that a core uses again for each bucket.
 pub type Scratch {
+  parts: List<Part> = [],
   slots: List<u32> = [],
   marks: List<u64> = [],
   picked: List<Size> = [],
+  places: List<(Size, Size)> = [],
   suspects: List<Suspect> = [],
 }
 
 pub fn Scratch.new() -> Scratch { Scratch {} }
+
+// The positions of a batch's sightings that are in the bucket.
+data Part { start: u16, end: u16 }
 
 // An entry that may have the same line as another.
 data Suspect { serial: Int, age: Int, batch: Size, line: Int }
@@ -135,7 +152,7 @@ pub inline fn search(
 ) {
   scratch.find_suspects(batches, bucket)
   scratch.suspects.sort_by_int(suspect => suspect.serial)
-  var rest = scratch.suspects[..]
+  var rest = scratch.suspects[..], route = 0
   while rest.first() is some(leader) {
     count = rest.find_where(suspect => suspect.serial != leader.serial) else rest.size
     same_line = rest[..count]
@@ -143,7 +160,7 @@ pub inline fn search(
     if same_line.all(suspect => suspect.age == leader.age) { continue }
 
     // A line can get its old number back, so different ages needn't mean different numbers.
-    route = directory.route_of(leader.serial)
+    route = directory.route_of(leader.serial, from: route)
     first = leader.origin(route, directory)
     rival = same_line.first_where(suspect => suspect.origin(route, directory).was != first.was)
       else continue
@@ -167,7 +184,13 @@ const slots_per_entry = 32
 // Gives each entry a slot by its serial, and lists those that share one, in the lists' order.
 simd fn Scratch.find_suspects(edit self, batches: [Sightings], bucket: Int) {
   @suspects.clear()
-  count = batches.sum(batch => batch.count_in(bucket))
+  @parts.clear()
+  for batch in batches {
+    @parts.push(Part { start: batch.starts[bucket], end: batch.starts[bucket + 1] })
+  }
+
+  parts = @parts[..]
+  count = parts.sum(part => part.size())
   if count < 2 { return }
 
   // If there aren't too many serials, each has its own slot. Otherwise they're hashed.
@@ -184,9 +207,9 @@ simd fn Scratch.find_suspects(edit self, batches: [Sightings], bucket: Int) {
   var next = 0
   for position, batch in batches {
     // Each batch's part of the bucket is somewhere else in memory.
-    if batches.get(position + 16) is some(later) { later.prefetch(bucket) }
+    if parts.get(position + 16) is some(later) { batches[position + 16].prefetch(later) }
     (packed, width) = (batch.packed[..], serial_bits + batch.tag_bits)
-    for at in Int(batch.starts[bucket])..Int(batch.starts[bucket + 1]) {
+    for at in Int(parts[position].start)..Int(parts[position].end) {
       slots[next] = u32((field(packed, at * width, serial_bits) *% factor) >> (64 - slot_bits))
       next += 1
     }
@@ -209,14 +232,20 @@ simd fn Scratch.find_suspects(edit self, batches: [Sightings], bucket: Int) {
     sharing += mark_of(marks, slot)
   }
 
-  var position = 0, before = 0
+  @places.clear()
+  var batch = 0, before = 0
   for at in picked[..sharing] {
-    while at >= before + batches[position].count_in(bucket) {
-      before += batches[position].count_in(bucket)
-      position += 1
+    while at >= before + parts[batch].size() {
+      before += parts[batch].size()
+      batch += 1
     }
 
-    @suspects.push(batches[position].suspect(position, bucket, at - before))
+    @places.push((batch, parts[batch].start + (at - before)))
+  }
+
+  for at, (index, position) in @places {
+    if @places.get(at + 16) is some((later, ahead)) { batches[later].prefetch_one(ahead) }
+    @suspects.push(batches[index].suspect(index, bucket, position))
   }
 }
 
@@ -229,17 +258,19 @@ inline fn mark_of(marks: [u64], slot: u32) -> Int {
   Int((marks[Int(slot >> 6)] >> (slot & 63)) & 1)
 }
 
-inline fn Sightings.count_in(self, bucket: Int) -> Int {
-  Int(@starts[bucket + 1]) - @starts[bucket]
-}
+inline fn Part.size(self) -> Int { Int(@end) - @start }
 
-inline fn Sightings.prefetch(self, bucket: Int) {
-  start = Int(@starts[bucket]) * (@serial_bits + @tag_bits) / 8
+inline fn Sightings.prefetch(self, part: Part) {
+  start = Int(part.start) * (@serial_bits + @tag_bits) / 8
   for at in 0..192 by 64 { @packed.prefetch(start + at) }
 }
 
+inline fn Sightings.prefetch_one(self, position: Size) {
+  @packed.prefetch(position * (@serial_bits + @tag_bits) / 8)
+}
+
 fn Sightings.suspect(self, batch: Size, bucket: Int, position: Int) -> Suspect {
-  start = (@starts[bucket] + position) * (@serial_bits + @tag_bits)
+  start = position * (@serial_bits + @tag_bits)
   tag = field(@packed, start + @serial_bits, @tag_bits)
   Suspect {
     serial: (bucket << @serial_bits) + Int(field(@packed, start, @serial_bits)),

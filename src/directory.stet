@@ -117,9 +117,12 @@ pub fn Directory.retired_on(self, reading: Reading) -> Day? {
   @pasts[Int(reading.route)].retired_on
 }
 
-// Returns the live route that has a serial.
-pub fn Directory.route_of(self, serial: Int) -> Int {
-  @pasts[..@live_routes].partition_point(past => past.first_serial <= serial) - 1
+// Returns the live route that has a serial. It's quickest if that's the route `from`, which can't
+// be a later one.
+pub fn Directory.route_of(self, serial: Int, from: Int = 0) -> Int {
+  later = @pasts[from + 1..@live_routes]
+  if later.is_empty() or later[0].first_serial > serial { return from }
+  from + later.partition_point(past => past.first_serial <= serial)
 }
 
 // Returns the full number that an entry's digits stood for, if they're read that way.

@@ -108,12 +108,8 @@ simd fn Lines.find_lines(edit self, buffer: [u8], from: Size, to: Size) {
   (@starts[0], @quotes_before[0]) = (from, 0)
   while count < handful and block < to {
     window = buffer[block..block + 64]
-
-    // With a row of 64 bytes in its own body, a function gets a version for AVX-512.
-    var row = [u8(0); 64]
-    for k in 0..64 { row[k] = window[k] }
-    quotes = positions(row, '"')
-    var newlines = positions(row, '\n'), next = count + 1
+    quotes = positions(window, '"')
+    var newlines = positions(window, '\n'), next = count + 1
     count += newlines.count_ones()
 
     // Most blocks end one line or two. So this always notes two, and those that aren't real are
@@ -141,17 +137,20 @@ simd fn Lines.find_lines(edit self, buffer: [u8], from: Size, to: Size) {
 simd fn Lines.find_cells(edit self, buffer: [u8]) {
   for at in 0..@count {
     window = buffer[@starts[at]..@starts[at] + margin]
-    var row = [u8(0); 64]
-    for k in 0..64 { row[k] = window[k] }
     @widths[at] = 0
     if (@quotes_before[at] ^ @quotes_before[at + 1]) & 1 == 0 {
-      commas = positions(row, ',') & up_to_first(positions(row, '\n'))
-      @find_head(at, window, commas, positions(row, '"'))
+      commas = positions(window, ',') & up_to_first(positions(window, '\n'))
+      @find_head(at, window, commas, positions(window, '"'))
     }
   }
 }
 
-inline fn positions(row: [u8; 64], wanted: u8) -> u64 { masks.bitmask_x64(k => row[k] == wanted) }
+// Finds a byte in the first 64.
+inline fn positions(window: [u8], wanted: u8) -> u64 {
+  require window.size >= 64
+
+  masks.bitmask_x64(k => window[k] == wanted)
+}
 
 // Returns the bits below the lowest one that's set, or all of them if none is.
 inline fn up_to_first(mask: u64) -> u64 { ~mask & (mask -% 1) }

@@ -118,6 +118,14 @@ fn work(
   edit bench: Bench,
   take spare: Done?,
 ) -> Done {
+  var done = spare else Done {}
+
+  // The search is when the most memory is in use, so what only batches need is let go first.
+  if job is :search(_, _) {
+    done.output = []
+    if not bench.buffer.is_empty() { bench = Bench {} }
+  }
+
   edit result = bench.draft
   result.clear()
   match job {
@@ -137,7 +145,6 @@ fn work(
   }
 
   // The leader's cache has the spare's memory, so each small write there would wait for the leader.
-  var done = spare else Done {}
   done.output.clear()
   done.output.extend(result.output())
   done.report.clear()

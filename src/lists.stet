@@ -8,7 +8,7 @@ import ./scan
 
 // A batch and its scratch lists fit in a core's cache, and its output is large enough to be saved
 // without being copied to a buffer first.
-const batch_bytes = 3 << 17
+const batch_bytes = 25 << 15
 
 pub type Lists {
   waiting: Deque<cli.FileOrDash>,

@@ -66,6 +66,16 @@ pub fn AreaTable.find_plainly(self, written: [u8]) -> Area {
 pub inline fn AreaTable.find_in_window(self, window: [u8], size: Int) -> Area? {
   require window.size == 32, 0 <= size <= 32
 
+  @finish(@start(window, size))
+}
+
+// A lookup that's under way.
+pub type Query { key: KeyRow, size: u8, slot: Size }
+
+// Starts to fetch the slot for `find_in_window`, so that several lookups can wait together.
+pub inline fn AreaTable.start(self, window: [u8], size: Int) -> Query {
+  require window.size == 32, 0 <= size <= 32
+
   width = u8(size)
   var row = [u8(0); 32]
   for k in 0..32 {
@@ -76,10 +86,16 @@ pub inline fn AreaTable.find_in_window(self, window: [u8], size: Int) -> Area? {
     row[k] = if u8(k) < width { row[k] } else { 0 }
   }
 
-  var at = first_slot(row, @slots.size)
+  slot = first_slot(row, @slots.size)
+  @slots.prefetch(slot)
+  Query { key: row, size: width, slot }
+}
+
+pub inline fn AreaTable.finish(self, query: Query) -> Area? {
+  var at: Int = query.slot
   while @slots[at] is some(slot) {
-    differences = masks.bitmask_x32(k => slot.key[k] != row[k])
-    if differences == 0 and slot.size == width { return slot.area }
+    differences = masks.bitmask_x32(k => slot.key[k] != query.key[k])
+    if differences == 0 and slot.size == query.size { return slot.area }
     at = (at + 1) & (@slots.size - 1)
   }
 

@@ -120,6 +120,10 @@ fn Atlas.mark(edit self, cell: Size, leaf: Leaf) {
   @last_cell = cell
 }
 
+pub inline fn Atlas.prefetch_shelf(self, overlay: u32, size: DigitCount) {
+  @shelves.prefetch(@first_shelves[size] + overlay)
+}
+
 // Starts to fetch the leaf for a number of `size` digits in one of the overlays, and returns its
 // position.
 pub inline fn Atlas.find_leaf(self, overlay: u32, digits: Number, size: DigitCount) -> u32 {

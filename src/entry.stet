@@ -1,6 +1,6 @@
 // The general reader for a line of a customer list, which is `number,area,recorded` and then any
 // other cells.
-import ./areas { Area, AreaTable }
+import ./areas { Area, AreaTable, Query }
 import ./day { Day }
 import ./number { DigitCount, Number }
 import ./shuffle { DigitRow }
@@ -69,13 +69,19 @@ pub fn is_header(line: [u8]) -> Bool {
 
 // Finds the area in the cell from `start` to `end`. It's quickest if `text` goes on past that.
 pub inline fn area_in(text: [u8], start: Size, end: Size, areas: AreaTable) -> Area {
-  quotes = Int((text[start] == '"') & (text[end - 1] == '"') & (end - start >= 2))
-  size = end - start - 2 * quotes
-  if 0 <= size <= 32 and text.slice(start + quotes, start + quotes + 32) is some(window) {
-    if areas.find_in_window(window, size) is some(area) { return area }
+  if start_area(text, start, end, areas) is some(query) and areas.finish(query) is some(area) {
+    return area
   }
 
   find_area(text[start..end], areas)
+}
+
+// Starts the quick lookup, which finds an area that's bare or simply quoted.
+pub inline fn start_area(text: [u8], start: Size, end: Size, areas: AreaTable) -> Query? {
+  quotes = Int((text[start] == '"') & (text[end - 1] == '"') & (end - start >= 2))
+  size = end - start - 2 * quotes
+  if not 0 <= size <= 32 { return none }
+  areas.start(try text.slice(start + quotes, start + quotes + 32), size)
 }
 
 // Only an area's name can have a quote in it, which a cell doubles if it's in quotes itself.

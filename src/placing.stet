@@ -2,7 +2,7 @@
 //
 // The directory is larger than a core's cache. So each step is a short loop of its own, with no
 // branch that's hard to predict, and starts to fetch what the next one needs.
-import ./areas { Area, unknown_area }
+import ./areas { Area, Query, unknown_area }
 import ./atlas { Span, no_items }
 import ./directory { Directory, full_numbers }
 import ./scan { Lines, Some, handful }
@@ -11,6 +11,7 @@ import ./scan { Lines, Some, handful }
 pub type Placed {
   pub readonly routes: [u32; handful] = [0; handful],
   pub readonly ages: [u32; handful] = [0; handful],
+  queries: [Query?; handful] = [none; handful],
   areas: [Area; handful] = [0; handful],
   leaves: [u32; handful] = [0; handful],
   // The readings of a line's digits, and more of them if it could be either full or local.
@@ -43,8 +44,12 @@ simd fn Placed.find_areas(edit self, lines: Lines, buffer: [u8], directory: Dire
 
   @areas.fill(full_numbers)
   @more.fill(no_items)
-  for at in local.all() {
-    area = lines.area(at, buffer, directory.areas)
+  areas = directory.areas
+  for k, at in local.all() { @queries[k] = lines.start_area(at, buffer, areas) }
+  for k, at in local.all() {
+    quick = if @queries[k] is some(query) { areas.finish(query) } else { none }
+    area = quick else lines.area(at, buffer, areas)
+    directory.atlas.prefetch_shelf(area, lines.sizes[at])
     @areas[at] = area
     either.add_if(at, ((full_sizes >> lines.sizes[at]) & 1 == 1) & (area != unknown_area))
   }

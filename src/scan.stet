@@ -2,7 +2,7 @@
 // by vector, then reads all the dates side by side, and then the numbers. It leaves any line of an
 // unusual shape to the general reader.
 import masks
-import ./areas { Area, AreaTable }
+import ./areas { Area, AreaTable, Query }
 import ./compact
 import ./day
 import ./entry { Entry, Flaw, is_quoted }
@@ -33,6 +33,8 @@ pub type Lines {
   pub readonly flaws: [Flaw; handful] = [:no_digits; handful],
   // The rest pass from step to step. A line whose shape is unusual has a width of 0.
   quotes_before: [u8; most_found] = [0; most_found],
+  commas: [u64; handful] = [0; handful],
+  quotes: [u64; handful] = [0; handful],
   widths: [Width; handful] = [0; handful],
   number_quotes: [u8; handful] = [0; handful],
   years: [u32; handful] = [0; handful],
@@ -66,11 +68,16 @@ pub inline fn Lines.area(self, at: Position, buffer: [u8], areas: AreaTable) -> 
   entry.area_in(buffer, @starts[at] + @number_ends[at] + 1, @starts[at] + @area_ends[at], areas)
 }
 
+pub inline fn Lines.start_area(self, at: Position, buffer: [u8], areas: AreaTable) -> Query? {
+  entry.start_area(buffer, @starts[at] + @number_ends[at] + 1, @starts[at] + @area_ends[at], areas)
+}
+
 // Reads the lines from `from` on. There are fewer than a handful only if they reach `to`.
 pub fn Lines.read(edit self, buffer: [u8], from: Size, to: Size) {
   require to + margin <= buffer.size
 
   @find_lines(buffer, from, to)
+  @find_marks(buffer)
   @find_cells(buffer)
   @read_dates()
   for at in @read_numbers(buffer).all() {
@@ -86,9 +93,11 @@ pub fn Lines.read(edit self, buffer: [u8], from: Size, to: Size) {
 }
 
 // Some of a handful's lines, by position.
-pub type Some { positions: [Position; handful] = [0; handful], count: Count = 0 }
+pub type Some { positions: [SmallPosition; handful] = [0; handful], count: Count = 0 }
 
 pub type Position = Int where 0 <= it < handful
+
+pub type SmallPosition = u8 where it < handful
 
 pub fn Some.new() -> Some { Some {} }
 
@@ -96,11 +105,11 @@ pub inline fn Some.add(edit self, at: Position) { @add_if(at, true) }
 
 // This takes no branch.
 pub inline fn Some.add_if(edit self, at: Position, is_wanted: Bool) {
-  @positions[@count] = at
+  @positions[@count] = u8(at)
   @count += Int(is_wanted)
 }
 
-pub inline fn Some.all(self) -> [Position] { @positions[..@count] }
+pub inline fn Some.all(self) -> [SmallPosition] { @positions[..@count] }
 
 // Finds where each line starts, and how many quotes come before that.
 simd fn Lines.find_lines(edit self, buffer: [u8], from: Size, to: Size) {
@@ -134,13 +143,20 @@ simd fn Lines.find_lines(edit self, buffer: [u8], from: Size, to: Size) {
   while @starts[@count] > to { @count -= 1 }
 }
 
+// With nothing else in it, this loop gets a version for AVX-512.
+simd fn Lines.find_marks(edit self, buffer: [u8]) {
+  for at in 0..@count {
+    window = buffer[@starts[at]..@starts[at] + 64]
+    @commas[at] = positions(window, ',') & up_to_first(positions(window, '\n'))
+    @quotes[at] = positions(window, '"')
+  }
+}
+
 simd fn Lines.find_cells(edit self, buffer: [u8]) {
   for at in 0..@count {
-    window = buffer[@starts[at]..@starts[at] + margin]
     @widths[at] = 0
     if (@quotes_before[at] ^ @quotes_before[at + 1]) & 1 == 0 {
-      commas = positions(window, ',') & up_to_first(positions(window, '\n'))
-      @find_head(at, window, commas, positions(window, '"'))
+      @find_head(at, buffer[@starts[at]..@starts[at] + margin], @commas[at], @quotes[at])
     }
   }
 }

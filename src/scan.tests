@@ -43,6 +43,7 @@ test "the usual lines don't need the general reader" {
   line = each(usual)
   var lines = Lines.new()
   lines.find_lines(padded(line), 0, line.size)
+  lines.find_marks(padded(line))
   lines.find_cells(padded(line))
   lines.read_dates()
   is_leap_day = line.contains("02-29")

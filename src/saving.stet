@@ -1,5 +1,6 @@
 // Saves a large file while the disk keeps up, so that little is left for the sync at its end.
 import file_changes { Writer }
+import file_details
 import io
 import tasks
 
@@ -11,6 +12,8 @@ pub fn save_or_print<E>(
   fill: fn(fn([u8]) fails io.Error) fails E | io.Error,
 ) {
   path = out else return io.save_or_print(none, fill)
+  if not is_ordinary(path) { return io.save_or_print(path, fill) }
+
   var has_begun = false
   file_changes.save_by_writer(path, (edit writer) => {
     has_begun = true
@@ -25,9 +28,15 @@ pub fn save_or_print<E>(
   }) catch io.Error(failure) {
     if has_begun { fail failure }
 
-    // It may be a pipe or a device. If not, this fails in the same way.
+    // It may be in /dev or /sys, and so be written directly. If not, this fails in the same way.
     io.save_or_print(path, fill)
   }
+}
+
+// A link may lead to standard output, and trying to replace that prints a complaint.
+fn is_ordinary(path: Path) -> Bool {
+  found = file_details.metadata(path, false) catch _ { return false }
+  found is none or found?.kind == :file
 }
 
 // A writer takes this much at a time, and only writes it without a copy if its buffer is empty.

@@ -37,6 +37,11 @@ echo '0100,,1999-01-01' > list
 expect_exit 0 "$PROGRAM" apply plan list --out /dev/stdout --report /dev/null
 expect_text out '03 00,,2000-01-01'
 
+ln -s /dev/stdout link
+expect_exit 0 "$PROGRAM" apply plan list --out link
+expect_text out '03 00,,2000-01-01'
+[ "$(wc -l < err)" = 1 ]
+
 mkfifo pipe
 timeout 60 cat pipe > piped &
 expect_exit 0 "$PROGRAM" apply plan list --out pipe

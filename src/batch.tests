@@ -40,6 +40,9 @@ test output {
 
 expect output(`"003","071"," 1990-01-01","A, B"`) == `(020) 70-03,"071"," 1995-04-16","A, B"` + "\n"
 
+// The vector reader once kept the CR that the general one trims, and the two then disagreed.
+expect output("003,\r(071),1990-01-01" + "\n".repeat(200)) == "(020) 70-03,\r(071),1995-04-16\n"
+
 fn reported(text: Str) -> Text {
   result = run(text)
   expect result.output().is_empty()

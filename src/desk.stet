@@ -12,6 +12,13 @@ import ./report { Kind, ListName }
 
 const jobs_per_core = 3
 
+// Less input than this takes less time than starting the other cores does.
+const most_bytes_alone = 1 << 16
+
+// A larger report, as when millions of entries have one number, is moved so that it isn't held
+// twice.
+const most_bytes_copied = 1 << 22
+
 pub data Unreadable { message: Text }
 
 // What the batches have left for the search. `names` has each batch's list.
@@ -58,10 +65,6 @@ pub fn renumber_lists(
   write_report: fn([u8]) fails io.Error,
 ) -> Tally {
   buckets = Buckets.new(directory)
-
-  // If the system refuses a thread, the others do its share.
-  for _ in 1..cores.count() { _ = Helpers.start(buckets) }
-
   var tally = Tally {}, batches = List<Sightings>(), bench = Bench {}
   spent = lead(:reading(Lists.new(names)), directory, buckets, edit bench, (edit done) => {
     write_output(done.output)
@@ -90,14 +93,20 @@ fn lead(
   edit bench: Bench,
   collect: fn(edit Done) fails io.Error,
 ) -> Work {
-  relay.lead(
-    Jobs,
-    source,
-    edit bench,
-    draw,
-    (take job, edit own, take spare) => work(job, directory, buckets, edit own, spare),
-    collect,
-  )
+  var bytes_alone = 0
+  relay.lead(Jobs, source, edit bench, draw, (take job, edit own, take spare) => {
+    if job is :renumber(lines) and bytes_alone <= most_bytes_alone {
+      bytes_alone += lines.end
+      if bytes_alone > most_bytes_alone { start_helpers(buckets) }
+    }
+
+    work(job, directory, buckets, edit own, spare)
+  }, collect)
+}
+
+// If the system refuses a thread, the others do its share.
+fn start_helpers(buckets: Buckets) {
+  for _ in 1..cores.count() { _ = Helpers.start(buckets) }
 }
 
 fn draw(edit source: Work, edit bench: Bench) -> Job? {
@@ -148,7 +157,12 @@ fn work(
   done.output.clear()
   done.output.extend(result.output())
   done.report.clear()
-  done.report.extend(result.report)
+  if result.report.size > most_bytes_copied {
+    done.report = result.report.take()
+  } else {
+    done.report.extend(result.report)
+  }
+
   (done.sightings, done.tally) = (result.sightings.take(), result.tally)
   done
 }

@@ -148,7 +148,7 @@ test "a list's name is quoted where it has to be, even inside a detail" with sce
 
 test "order and line numbers hold across batches, and past a line longer than one" with scenarios {
   set_time_limit(120s)
-  note = "x".repeat(300_000)
+  note = "x".repeat(900_000)
   var input = "", expected = ""
   for n in 0..6000 {
     rest = if n == 3000 { note } else { "{n}" }

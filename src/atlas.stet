@@ -6,8 +6,10 @@
 import ./number { DigitCount, Number, Reciprocal }
 import ./overlay { Overlay }
 
-// This limits the cells where a few small blocks lie far apart.
+// These limit the cells where small blocks lie far apart. Past them, cells get wider, and more
+// lookups take a search.
 const cells_per_edge = 512
+const cells_in_all = 1 << 28
 
 // A segment's items, as a range of the caller's list.
 pub data Span { first: u32, count: u32 }
@@ -76,7 +78,7 @@ pub fn Atlas.of<T: Plain>(overlays: [Overlay<T>], span_of: fn([T]) -> Span) -> A
 
 // Takes the edges of one size, and the span that follows each. The last of those is empty.
 fn Atlas.add_shelf(edit self, edges: [Int], spans: [Span]) -> Shelf {
-  dropped = digits_to_drop(edges)
+  dropped = digits_to_drop(edges, min(edges.size * cells_per_edge, cells_in_all - @last_cell))
   lowest = number.without_last(edges[0], dropped)
   first_cell = @last_cell + 1
   for at, edge in edges {
@@ -96,11 +98,11 @@ fn Atlas.add_shelf(edit self, edges: [Int], spans: [Span]) -> Shelf {
 }
 
 // Makes the cells as wide as they can be while only a few of the edges fall inside one.
-fn digits_to_drop(edges: [Int]) -> DigitCount {
+fn digits_to_drop(edges: [Int], most_cells: Int) -> DigitCount {
   (first, last) = (edges[0], edges[edges.size - 1])
   for dropped in 0..number.max_digits {
     cells = number.without_last(last - first, dropped)
-    if cells > edges.size * cells_per_edge { continue }
+    if cells > most_cells { continue }
 
     inside_wider = edges.count(edge => number.last_digits(edge, dropped + 1) != 0)
     if inside_wider > edges.size / 32 { return dropped }

@@ -8,6 +8,12 @@ fn any_block(edit rng: random.Rng) -> Block {
   number.block(List.filled_by(count, _ => "{"0019"[rng.below(4)] - '0'}").join(""), size)
 }
 
+test "cells are as wide as the blocks, unless there would be too many" {
+  expect digits_to_drop([1200, 1300, 1900], 100) == 2
+  expect digits_to_drop([1200, 1201, 1900], 100) == 1
+  expect digits_to_drop([1200, 1201, 1900], -1) == number.max_digits
+}
+
 test "an atlas finds what its overlays do" (seed: u64) {
   var rng = random.new(seed), overlays = List<Overlay<Int>>(), numbers: List<Int> = [1, 100_000]
   for _ in 0..3 {

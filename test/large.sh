@@ -55,3 +55,12 @@ code=0
 [ "$code" = 1 ]
 cmp current expected
 tail -n +2 report | cut -d, -f2,3 | cmp - expected-problems
+
+# The shortest entries there can be put the most in a batch.
+printf 'range A: 1\n2000-01-01 move 1 -> 2\n' > plan
+{ yes 2,,2001-01-01 | head -n 200000; echo 1,,1999-01-01; } > list
+code=0
+"$PROGRAM" apply plan list --out current --report report || code=$?
+[ "$code" = 1 ]
+[ "$(grep -c '^2,,200' current)" = 200001 ]
+[ "$(grep -c ',clash,2 was 2 here and 1 at list:200001,$' report)" = 200000 ]

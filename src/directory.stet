@@ -94,7 +94,7 @@ pub fn Directory.of(plan: Plan, replayed: History, today: Day) -> Directory {
     readings: draft.readings,
     atlas,
     full_sizes: draft.full_sizes,
-    local_sizes: draft.local_sizes & ~1,
+    local_sizes: draft.local_sizes & ~1,  // A size of 0 is for a line that can't be read.
     areas: AreaTable.new(draft.local.keys()),
   }
 }
@@ -142,8 +142,8 @@ pub inline fn Directory.each_reading(self, spans: [Span; 2], visit: fn(Reading))
   }
 }
 
-// Takes the readings of an entry's digits, as a full number and as a local one. Returns
-// none if the entry has to be reported instead.
+// Takes the readings of an entry's digits, as a full number and as a local one. Returns none if
+// the entry has to be reported instead.
 pub inline fn Directory.place(self, full: Span, local: Span, recorded: u32) -> Reading? {
   // A retired line's number may be someone else's by now.
   claim if result is some(chosen) { chosen.route < @live_routes }
@@ -155,6 +155,10 @@ pub inline fn Directory.place(self, full: Span, local: Span, recorded: u32) -> R
 
 // Whether an entry can be rewritten, if this is its only reading on its day.
 pub inline fn Directory.allows(self, reading: Reading, recorded: u32) -> Bool {
+  claim if result {
+    reading.since <= recorded < reading.until and reading.route < @live_routes
+  }
+
   (reading.since <= recorded)
     & (recorded < reading.until)
     & (recorded <= @today)

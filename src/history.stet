@@ -116,6 +116,8 @@ fn Stage.apply(edit self, rules: [Rule], edit history: History) -> List<Arrival>
 
 // Merges the arrivals into `live`.
 fn Stage.admit(edit self, take arrivals: List<Arrival>) {
+  tested claim if old is_in_order(@live) { is_in_order(@live) }
+
   var passed = 0
   before = @start_again()
   for arrival in arrivals.sorted_by(arrival => arrival.run.block.start) {
@@ -140,7 +142,15 @@ fn Stage.start_again(edit self) -> List<Run> {
 // Returns the position of a run whose first number also belongs to the one before it.
 fn find_overlap(sorted: [Run]) -> Int? {
   claim if result is some(at) { 1 <= at < sorted.size }
-  claim if result is some(at) { sorted[at].block.start < sorted[at - 1].block.end }
+  claim if is_in_order(sorted) and result is some(at) {
+    sorted[at - 1].block.has(sorted[at].block.start)
+  }
+
+  claim if is_in_order(sorted) and result is none {
+    every j in 0..sorted.size {
+      every i in 0..j { sorted[i].block.end <= sorted[j].block.start }
+    }
+  }
 
   for at in 1..sorted.size {
     if sorted[at].block.start < sorted[at - 1].block.end { return at }
@@ -152,6 +162,12 @@ fn find_overlap(sorted: [Run]) -> Int? {
 pub spec fn are_apart(live: [Lineage]) -> Bool {
   every j in 0..live.size {
     every i in 0..j { live[i].latest.block.end <= live[j].latest.block.start }
+  }
+}
+
+spec fn is_in_order(runs: [Run]) -> Bool {
+  every j in 0..runs.size {
+    every i in 0..j { runs[i].block.start <= runs[j].block.start }
   }
 }
 

@@ -6,8 +6,8 @@ import ./batch { Batch }
 import ./entry
 import ./scan
 
-// A batch and its scratch lists fit in a core's cache, and its output is large enough to be saved
-// without being copied to a buffer first.
+// Most of a batch's output is then saved without being copied to a buffer first. An entry takes at
+// least 14 bytes, so a batch has fewer than 2^16, as its Sightings need.
 const batch_bytes = 25 << 15
 
 pub type Lists {

@@ -77,7 +77,7 @@ pub const reciprocals: [Reciprocal; max_digits + 1] = {
 type Magnitude = Int where 0 <= it <= 2_000_000_000_000_000
 
 pub inline fn without_last(value: Magnitude, count: DigitCount) -> Int {
-  tested claim result == value / powers_of_ten[count]
+  claim result == value / powers_of_ten[count]
 
   reciprocals[count].divide(value)
 }

@@ -73,30 +73,33 @@ The report is CSV too: `list,line,problem,detail,entry`.
 
 ## Speed
 The plan is played forward once over whole ranges, and all that happens to a run of lines is folded
-into one byte shuffle. Batches of entries are then compacted with SIMD, grouped by their shuffle and
-rewritten on all cores.
+into one byte shuffle. Every core reads batches of entries, compacts their numbers with SIMD, groups
+them by their shuffle and rewrites them, while one core saves the results. About 4.5 bytes are kept
+for each entry, to find the clashes at the end.
 
-On four cores of an AMD EPYC, with test/large.sh's plan of 600 areas, 10 million entries (475 MB) take
-about 0.5 s and 220 MB, plus the time to save the output, and 100 million take 5 s and 2 GB. A plan
-with 20,000 rules on 3,000 dates adds 3 s.
+`slow/load.sh` makes a customer base of 30 million entries (1.7 GB), under a plan of 6,000 rules, and
+times `$PROGRAM` on it. On four cores of an AMD EPYC that takes about 0.7 s and 175 MB, which
+includes saving and syncing both files. A plan with 20,000 rules on 3,000 dates adds 0.15 s.
 
 ## What's proved, and what's tested
 Proved:
-- When a plan is accepted, no two of the live runs of lines that the command follows share a number,
-  on any day. When it's refused for a collision, two of those runs do share one. Following the runs
-  through the rules is only tested.
-- Of the meanings that were found for an entry's digits, one is used only if it held on the day that
-  the entry was recorded and no other did. It's never one that's marked as retired. Finding and
-  marking those meanings is only tested.
+- Given the live runs of lines in order, the check for collisions passes them only if no two share a
+  number, and otherwise names two that do. Following the runs through the rules, keeping them in
+  order and running that check on each day are only tested.
+- Where several meanings were found for an entry's digits, one is used only if it held on the day
+  that the entry was recorded and no other did. It's never one that's marked as retired. Finding and
+  marking those meanings is only tested, and so is the shortcut for digits that have just one.
 - The integer that stands for a number gives back exactly its digits, with any leading zeros. That the
-  vector code makes the same integer, and writes the same digits, is only tested.
+  vector code makes the same integer, and that the output and the report have the same digits, is
+  only tested.
 
 Only tested:
 - Generated plans and lists give the same refusals, output, kinds of problem and clashes as a plain
   version (src/plain.tests), which lists every phone and applies the rules to one number at a time.
   That covers the dates, the longest prefix, the styles, and a second run of the output.
 - The compaction agrees with a plain filter on every arrangement of digits and punctuation in 16
-  bytes, and the vector reader agrees with the plain one on damaged lists.
+  bytes, and the vector reader agrees with a plain one on damaged lists.
+- The cores' results are saved once each and in order, however they take turns.
 - The command's messages, exit codes and saving, and two million entries through the built program.
 
 Indexes and arithmetic that the compiler can't prove safe are checked at run time.

@@ -17,7 +17,7 @@ pub type History {
 // Applies all that the plan does up to and including `last_day`.
 pub fn replay(plan: Plan, last_day: Day) -> History {
   // No number belongs to two live lines. This holds for any `last_day`, and so on every day.
-  tested claim if succeeds { are_apart(result.live) }
+  claim if succeeds { are_apart(result.live) }
 
   rules = plan.rules.group_by(rule => rule.day)
   ranges = plan.ranges.group_by(range => range.opened)
@@ -28,11 +28,20 @@ pub fn replay(plan: Plan, last_day: Day) -> History {
 
   var history = History { last_change: days.last() else day.dawn_of_time }, stage = Stage {}
   for when in days {
+    invariant history.live.is_empty()
+    invariant is_in_order(stage.live) and runs_are_apart(stage.live) and stage.describes(stage.live)
+
     // Rules come first, so that a range can open in numbers that were freed on the same day.
     var arrivals = List<Arrival>()
     if rules.get(when) is some(todays) { arrivals = stage.apply(todays, edit history) }
     if ranges.get(when) is some(todays) {
-      for range in todays { arrivals.push(stage.add(Lineage.new(range))) }
+      for range in todays {
+        invariant is_in_order(stage.live)
+          and stage.describes(stage.live)
+          and stage.expects(arrivals)
+
+        arrivals.push(stage.add(Lineage.new(range)))
+      }
     }
 
     stage.admit(arrivals)
@@ -41,7 +50,14 @@ pub fn replay(plan: Plan, last_day: Day) -> History {
     }
   }
 
-  for run in stage.live.take() { history.live.push(stage.remove(run)) }
+  runs = stage.live.take()
+  for at, run in runs {
+    invariant stage.describes(runs) and history.live.size == at
+    invariant every i in 0..at { history.live[i].latest.block == runs[i].block }
+
+    history.live.push(stage.remove(run))
+  }
+
   history
 }
 
@@ -54,6 +70,20 @@ data Run { block: Block, lineage: Size }
 // A run that has yet to be put in order. `rank` is how many of the others were before it, which
 // settles a tie, and so which lineages a refusal names.
 data Arrival { run: Run, rank: Size }
+
+// Whether a run has its lineage's block, unless that lineage has been removed.
+spec fn is_current(run: Run, lineages: [Lineage?]) -> Bool {
+  run.lineage < lineages.size
+    and if lineages[run.lineage] is some(lines) { lines.latest.block == run.block }
+}
+
+spec fn Stage.describes(self, runs: [Run]) -> Bool {
+  every run in runs { is_current(run, @lineages) }
+}
+
+spec fn Stage.expects(self, arrivals: [Arrival]) -> Bool {
+  every arrival in arrivals { is_current(arrival.run, @lineages) }
+}
 
 fn Stage.add(edit self, take lines: Lineage) -> Arrival {
   run = Run { block: lines.latest.block, lineage: @lineages.size }
@@ -72,6 +102,13 @@ fn Stage.lineage_at(self, at: Int) -> Lineage {
 // Applies one day's rules all at once, so that no number gets two of them. Takes the runs that they
 // touch out of `live`, and returns what has become of them.
 fn Stage.apply(edit self, rules: [Rule], edit history: History) -> List<Arrival> {
+  proved require is_in_order(@live) and @describes(@live)
+  claim if succeeds {
+    is_in_order(@live) and @describes(@live) and @expects(result)
+  }
+
+  claim history.live == old history.live
+
   var layers = List<(Block, Int)>(), touched = List<Int>()
   for at, rule in rules {
     for size in rule.prefix.size..=number.max_digits {
@@ -92,9 +129,16 @@ fn Stage.apply(edit self, rules: [Rule], edit history: History) -> List<Arrival>
   var arrivals = List<Arrival>(), passed = 0
   before = @start_again()
   for position in touched {
+    invariant 0 <= passed <= before.size and history.live == old history.live
+    invariant is_in_order(@live) and comes_before(@live, before[passed..])
+    invariant @describes(before) and @describes(@live) and @expects(arrivals)
+
     @live.extend(before[passed..position])
     passed = position + 1
     lineage.carve(@remove(before[position]), overlay, (take lines, matching) => {
+      invariant history.live == old history.live
+      invariant @describes(before) and @describes(@live) and @expects(arrivals)
+
       if matching.max_by(at => rules[at].prefix.size) is some(winner) {
         rule = rules[winner]
         history.rules_used.add(rule.line)
@@ -116,11 +160,19 @@ fn Stage.apply(edit self, rules: [Rule], edit history: History) -> List<Arrival>
 
 // Merges the arrivals into `live`.
 fn Stage.admit(edit self, take arrivals: List<Arrival>) {
-  tested claim if old is_in_order(@live) { is_in_order(@live) }
+  proved require is_in_order(@live) and @describes(@live) and @expects(arrivals)
+  claim is_in_order(@live) and @describes(@live)
+  claim @live.size == old @live.size + arrivals.size
 
   var passed = 0
   before = @start_again()
-  for arrival in arrivals.sorted_by(arrival => arrival.run.block.start) {
+  sorted = arrivals.sorted_by(arrival => arrival.run.block.start)
+  for at, arrival in sorted {
+    invariant 0 <= passed <= before.size and @live.size == passed + at
+    invariant is_in_order(@live) and comes_before(@live, before[passed..]) and @describes(@live)
+    invariant at == sorted.size
+      or every run in @live { run.block.start <= sorted[at].run.block.start }
+
     start = arrival.run.block.start
     var position = before.partition_point(run => run.block.start < start)
     if position < arrival.rank and before[position].block.start == start { position += 1 }
@@ -141,16 +193,12 @@ fn Stage.start_again(edit self) -> List<Run> {
 
 // Returns the position of a run whose first number also belongs to the one before it.
 fn find_overlap(sorted: [Run]) -> Int? {
-  claim if result is some(at) { 1 <= at < sorted.size }
-  claim if is_in_order(sorted) and result is some(at) {
-    sorted[at - 1].block.has(sorted[at].block.start)
+  proved require is_in_order(sorted)
+  claim if result is some(at) {
+    1 <= at < sorted.size and sorted[at - 1].block.has(sorted[at].block.start)
   }
 
-  claim if is_in_order(sorted) and result is none {
-    every j in 0..sorted.size {
-      every i in 0..j { sorted[i].block.end <= sorted[j].block.start }
-    }
-  }
+  claim if result is none { runs_are_apart(sorted) }
 
   for at in 1..sorted.size {
     if sorted[at].block.start < sorted[at - 1].block.end { return at }
@@ -162,6 +210,18 @@ fn find_overlap(sorted: [Run]) -> Int? {
 pub spec fn are_apart(live: [Lineage]) -> Bool {
   every j in 0..live.size {
     every i in 0..j { live[i].latest.block.end <= live[j].latest.block.start }
+  }
+}
+
+spec fn runs_are_apart(runs: [Run]) -> Bool {
+  every j in 0..runs.size {
+    every i in 0..j { runs[i].block.end <= runs[j].block.start }
+  }
+}
+
+spec fn comes_before(earlier: [Run], later: [Run]) -> Bool {
+  every first in earlier {
+    every second in later { first.block.start <= second.block.start }
   }
 }
 

@@ -36,4 +36,6 @@ SPEC.md is a brief, so these were decided here.
 - Today is the date in the machine's time zone.
 - The report is in the lists' order, followed by the clashes in order of their number. It has a header
   only when it's saved by `--report`.
+- On a terminal, the report's control characters and invalid UTF-8 are made safe to show. Anywhere
+  else, it has an entry's own bytes.
 - `--out` and `--report` may not name the plan, a list or each other. The report is saved first.

@@ -143,8 +143,16 @@ fn write_results(
   tally
 }
 
+// These rows are the only copy of their entries, so they're only escaped for a terminal, and a
+// write that fails ends the run.
 fn print_rows(rows: [u8]) {
-  if not rows.is_empty() { io.print_error(rows.utf8_lossy().trim_suffix("\n")) }
+  if rows.is_empty() { return }
+
+  if Terminal.is_terminal(:error) {
+    io.print_error(rows.utf8_lossy().trim_suffix("\n"))
+  } else if Stderr.write(rows) is :failed(reason) {
+    fail io.Error { path: "standard error", reason }
+  }
 }
 
 fn run(command: Command) -> u8 {

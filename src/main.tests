@@ -164,6 +164,15 @@ test "order and line numbers hold across batches, and past a line longer than on
   })
 }
 
+test "a report's control characters are escaped only for a terminal" with scenarios {
+  with_tool(() => {
+    write_file("list", "?\u{7}")
+    row = `list,1,unplaced,"expected number,area,recorded",?`
+    expect run_command("apply plan list").stderr.lines()[0] == row + "\u{7}"
+    expect run_command("apply plan list", has_terminal: true).stderr.lines()[0] == row + `\x07`
+  })
+}
+
 test "a list whose lines end in CR alone is refused" with scenarios {
   with_tool(() => {
     write_file("list", customers.replace("\n", "\r"))

@@ -32,6 +32,15 @@ expect_text err 'no such file or folder'
 expect_exit 0 "$PROGRAM" --help
 expect_text out usage
 
+# A report that's redirected keeps an entry's bytes, even if they aren't UTF-8.
+printf '0999,,1999-01-01,M\374ller\a\n' > latin
+expect_exit 1 "$PROGRAM" apply plan latin
+head -n 1 err | cut -d '"' -f 2 | cmp - latin
+
+# If the report is lost, no output is saved without the entries that were in it.
+expect_exit 3 sh -c '"$0" apply plan latin --out new 2> /dev/full' "$PROGRAM"
+[ ! -e new ]
+
 # An output needn't be a regular file.
 echo '0100,,1999-01-01' > list
 expect_exit 0 "$PROGRAM" apply plan list --out /dev/stdout --report /dev/null

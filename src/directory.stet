@@ -59,6 +59,9 @@ pub type Directory {
   pub readonly local_sizes: u32,
   pub readonly areas: AreaTable,
 }
+  // The live routes are just those whose lines weren't retired.
+  claim @live_routes <= @pasts.size == @routes.size
+  claim every route, past in @pasts { (route < @live_routes) == (past.retired_on is none) }
 
 // Makes the directory for `today`, which leaves out the plan's later changes.
 pub fn Directory.new(plan: Plan, today: Day) -> Directory {
@@ -72,11 +75,20 @@ pub fn Directory.of(plan: Plan, replayed: History, today: Day) -> Directory {
   }))
 
   var draft = Draft {}
-  for whole in replayed.live + replayed.retired {
-    lineage.carve(whole, styles, (take lines, matching) => {
-      style = matching.map(at => plan.styles[at]).max_by(style => style.prefix.size)
-      draft.add(lines, style?.pattern else default_pattern(lines.latest))
-    })
+  for whole in replayed.live {
+    invariant every past in draft.pasts { past.retired_on is none }
+
+    draft.add_by_style(whole, plan.styles, styles)
+  }
+
+  live_routes = draft.routes.size
+  for whole in replayed.retired {
+    invariant live_routes <= draft.pasts.size
+    invariant every route, past in draft.pasts {
+      (route < live_routes) == (past.retired_on is none)
+    }
+
+    draft.add_by_style(whole, plan.styles, styles)
   }
 
   var overlays: List<Overlay<u32>> = [Overlay.of(draft.full)]
@@ -86,7 +98,7 @@ pub fn Directory.of(plan: Plan, replayed: History, today: Day) -> Directory {
     today,
     routes: draft.routes,
     shuffles: draft.shuffles,
-    live_routes: draft.pasts.count(past => past.retired_on is none),
+    live_routes,
     live_lines: draft.live_lines,
     highest_age: draft.highest_age,
     pasts: draft.pasts,
@@ -145,12 +157,31 @@ pub inline fn Directory.each_reading(self, spans: [Span; 2], visit: fn(Reading))
 // Takes the readings of an entry's digits, as a full number and as a local one. Returns none if
 // the entry has to be reported instead.
 pub inline fn Directory.place(self, full: Span, local: Span, recorded: u32) -> Reading? {
+  claim result == @verdict(full, local, recorded)
+
   // A retired line's number may be someone else's by now.
-  claim if result is some(chosen) { chosen.route < @live_routes }
+  claim if result is some(chosen) { @retired_on(chosen) is none }
   claim if result is some(chosen) { chosen.since <= recorded < chosen.until }
 
   reading = try only_reading(@readings_in(full), @readings_in(local), recorded)
   if @allows(reading, recorded) { reading } else { none }
+}
+
+// An entry is rewritten if just one reading of its digits held on the day that it was recorded,
+// that day has come, and the line hasn't been retired.
+pub spec fn Directory.verdict(self, full: Span, local: Span, recorded: u32) -> Reading? {
+  held = (@spanned(full) + @spanned(local)).filter(
+    reading => reading.since <= recorded and recorded < reading.until
+  )
+  if held.size != 1 or recorded > @today { return none }
+
+  past = try @pasts.get(held[0].route)
+  if past.retired_on is none { held[0] } else { none }
+}
+
+spec fn Directory.spanned(self, span: Span) -> [Reading] {
+  end = Int(span.first) + span.count
+  if end <= @readings.size { @readings[span.first..end] } else { [] }
 }
 
 // Whether an entry can be rewritten, if this is its only reading on its day.
@@ -204,6 +235,20 @@ type Draft {
   // Each block has the position of its period's reading.
   full: List<(Block, u32)> = [],
   local: Map<Text, List<(Block, u32)>> = Map(),
+}
+
+// Adds a route for each part of `whole` that has a style of its own.
+fn Draft.add_by_style(edit self, whole: Lineage, styles: [Style], by_number: Overlay<Int>) {
+  claim (old @pasts).is_prefix_of(@pasts)
+    and @routes.size - @pasts.size == old @routes.size - old @pasts.size
+  claim every route in old @pasts.size..@pasts.size {
+    (@pasts[route].retired_on is not none) == whole.is_retired()
+  }
+
+  lineage.carve(whole, by_number, (take lines, matching) => {
+    style = matching.map(at => styles[at]).max_by(style => style.prefix.size)
+    @add(lines, style?.pattern else default_pattern(lines.latest))
+  })
 }
 
 fn Draft.add(edit self, lines: Lineage, pattern: Str) {

@@ -13,6 +13,8 @@ pub type History {
   // The lines of the plan whose rules decided what became of some number.
   pub readonly rules_used: Set<Int> = Set(),
 }
+  claim every lines in @live { not lines.is_retired() }
+  claim every lines in @retired { lines.is_retired() }
 
 // Applies all that the plan does up to and including `last_day`.
 pub fn replay(plan: Plan, last_day: Day) -> History {
@@ -71,10 +73,12 @@ data Run { block: Block, lineage: Size }
 // settles a tie, and so which lineages a refusal names.
 data Arrival { run: Run, rank: Size }
 
-// Whether a run has its lineage's block, unless that lineage has been removed.
+// Whether a run has the block of a live lineage, unless that lineage has been removed.
 spec fn is_current(run: Run, lineages: [Lineage?]) -> Bool {
   run.lineage < lineages.size
-    and if lineages[run.lineage] is some(lines) { lines.latest.block == run.block }
+    and if lineages[run.lineage] is some(lines) {
+      lines.latest.block == run.block and not lines.is_retired()
+    }
 }
 
 spec fn Stage.describes(self, runs: [Run]) -> Bool {

@@ -5,7 +5,7 @@
 import ./areas { Area, Query, unknown_area }
 import ./atlas { Span, no_items }
 import ./directory { Directory, full_numbers }
-import ./scan { Lines, Some, handful }
+import ./scan { Lines, Position, Some, handful }
 
 // Each line's reading, by its route and its age. A line that has to be reported has `no_route`.
 pub type Placed {
@@ -24,12 +24,27 @@ pub const no_route: u32 = 0xffff_ffff
 pub fn Placed.new() -> Placed { Placed {} }
 
 pub fn Placed.place(edit self, lines: Lines, buffer: [u8], directory: Directory) {
+  // Nobody's number is guessed, whether or not its line took the shortcut.
+  claim every at in 0..lines.count { @has_verdict(at, lines, directory) }
+
   either = @find_areas(lines, buffer, directory)
   @find_spans(lines, directory)
   @add_full_spans(either, lines, directory)
-  for at in @place_plain_cases(lines, directory).all() {
+  others = @place_plain_cases(lines, directory)
+  for done, at in others.all() {
+    invariant every line in 0..lines.count {
+      @has_verdict(line, lines, directory) or others.all()[done..].has(u8(line))
+    }
+
     reading = directory.place(@spans[at], @more[at], lines.recorded[at])
     (@routes[at], @ages[at]) = (reading?.route else no_route, reading?.age else 0)
+  }
+}
+
+pub spec fn Placed.has_verdict(self, at: Position, lines: Lines, directory: Directory) -> Bool {
+  match directory.verdict(@spans[at], @more[at], lines.recorded[at]) {
+    some(reading) => @routes[at] == reading.route and @ages[at] == reading.age
+    none => @routes[at] == no_route
   }
 }
 
@@ -85,9 +100,17 @@ simd fn Placed.add_full_spans(edit self, either: Some, lines: Lines, directory: 
 
 // Places each line whose digits have only ever had one reading, if that's good. Returns the others.
 simd fn Placed.place_plain_cases(edit self, lines: Lines, directory: Directory) -> Some {
+  claim every at in 0..lines.count {
+    @has_verdict(at, lines, directory) or result.all().has(u8(at))
+  }
+
   var others = Some.new()
   (readings, routes) = (directory.readings[..], directory.routes[..])
   for at in 0..lines.count {
+    invariant every line in 0..at {
+      @has_verdict(line, lines, directory) or others.all().has(u8(line))
+    }
+
     span = @spans[at]
     reading = readings.get(span.first) else {
       others.add(at)

@@ -77,6 +77,8 @@ pub fn renumber(
   edit scratch: Scratch,
   edit result: Renumbered,
 ) {
+  require result.tally.written == 0, buckets.has_room_for(directory.highest_age)
+
   result.space.grow_to(batch.header.size, 0)
   result.space[..batch.header.size].copy_from(batch.header)
   result.output_size = batch.header.size
@@ -87,9 +89,17 @@ pub fn renumber(
   list = ListName.new(batch.list)
   var start = batch.start, lines_before = 0
   while start < batch.end {
+    invariant 0 <= result.tally.written <= scratch.pending.size
+    invariant every at in 0..result.tally.written {
+      scratch.pending[at].sighting.age <= directory.highest_age
+        and scratch.pending[at].sighting.line < batch.line_count
+    }
+
     scratch.lines.read(buffer, start, batch.end)
     scratch.placed.place(scratch.lines, buffer, directory)
     lines = scratch.lines
+    if lines_before + lines.count > batch.line_count { panic("a batch's lines have been counted") }
+
     end = lines.starts[lines.count]
     most_output = (end - start) + lines.count * max_pattern_size
     result.space.grow_to(result.output_size + most_output + overrun, 0)
@@ -170,8 +180,26 @@ simd fn list_entries(
   edit pending: [Pending],
   edit group_sizes: [u32],
 ) -> Some {
+  claim lines.count - result.all().size <= pending.size
+  claim every k in 0..lines.count - result.all().size {
+    any at in 0..lines.count {
+      placed.routes[at] < routes.size
+        and pending[k].sighting.age == placed.ages[at]
+        and pending[k].sighting.line == lines_before + at
+    }
+  }
+
   var unplaced = Some.new(), count = 0
   for at in 0..lines.count {
+    invariant count + unplaced.all().size == at and 0 <= count <= pending.size
+    invariant every k in 0..count {
+      any line in 0..at {
+        placed.routes[line] < routes.size
+          and pending[k].sighting.age == placed.ages[line]
+          and pending[k].sighting.line == lines_before + line
+      }
+    }
+
     route = routes.get(placed.routes[at]) else {
       unplaced.add(at)
       continue
@@ -249,6 +277,8 @@ simd fn fill_gaps(
   edit output: [u8],
   edit sightings: Sightings,
 ) {
+  proved require every item in pending { sightings.fits(item.sighting) }
+
   for at, position in order {
     if order.get(at + lookahead) is some(later) { output.prefetch(pending[Int(later)].gap) }
     item = pending[Int(position)]

@@ -3,6 +3,9 @@
 // The live lines are divided into buckets by their serials. Each batch keeps a few bits for each of
 // its entries, bucket by bucket. A bucket can then be searched by itself, on any core, with a table
 // that's small enough for the cache, and the buckets' clashes are in order.
+part proofs/clashes
+
+import cursor/low_bits as stream
 import ./directory { Directory }
 import ./number { Number }
 
@@ -25,6 +28,8 @@ pub type Buckets {
 }
 
 pub fn Buckets.new(directory: Directory) -> Buckets {
+  claim result.has_room_for(directory.highest_age)
+
   serial_bits = max(directory.live_lines.bit_width() - most_bucket_bits, 0)
   count = directory.live_lines.ceil_div(1 << serial_bits)
   Buckets {
@@ -35,6 +40,8 @@ pub fn Buckets.new(directory: Directory) -> Buckets {
     first_groups: List.filled_by(count, at => directory.route_of(at << serial_bits) + at),
   }
 }
+
+pub fn Buckets.has_room_for(self, age: Int) -> Bool { age < 1 << @age_bits }
 
 // A later serial is never in an earlier route or bucket, so their sum changes whenever either does.
 pub inline fn Buckets.group_of(self, route: u32, serial: Size) -> Int {
@@ -59,6 +66,7 @@ pub type Sightings {
   packed: List<u8> = [],
   starts: List<u16>,
 }
+  claim @age_bits <= @tag_bits
 
 // Takes the position at which each group's sightings will end.
 pub fn Sightings.new(
@@ -68,6 +76,10 @@ pub fn Sightings.new(
   buckets: Buckets,
   group_ends: [u32],
 ) -> Sightings {
+  claim every sighting: Sighting {
+    if buckets.has_room_for(sighting.age) and sighting.line < line_count { result.fits(sighting) }
+  }
+
   starts = List.filled_by(buckets.count + 1, bucket => {
     first_group = buckets.first_groups.get(bucket) else group_ends.size
     if first_group == 0 { u16(0) } else { u16(group_ends[first_group - 1]) }
@@ -78,17 +90,67 @@ pub fn Sightings.new(
   Sightings { list, first_line, serial_bits, age_bits, tag_bits, starts }
 }
 
+pub spec fn Sightings.fits(self, sighting: Sighting) -> Bool {
+  sighting.age < 1 << @age_bits and sighting.line < 1 << (@tag_bits - @age_bits)
+}
+
+// Whether the fields at a position are those of `sighting`.
+pub spec fn Sightings.has_at(self, position: Int, sighting: Sighting) -> Bool {
+  is_packed(
+    @packed,
+    position * (@serial_bits + @tag_bits),
+    @serial_bits,
+    @age_bits,
+    @tag_bits,
+    sighting,
+  )
+}
+
+spec fn is_packed(
+  packed: [u8],
+  start: Int,
+  serial_bits: BitCount,
+  age_bits: AgeBits,
+  tag_bits: BitCount,
+  sighting: Sighting,
+) -> Bool {
+  stream.number_at(packed, start, serial_bits) == sighting.serial % (1 << serial_bits)
+    and stream.number_at(packed, start + serial_bits, tag_bits)
+      == (Int(sighting.line) << age_bits) + sighting.age
+}
+
 // Asks for each sighting in turn. They have to come by group, and by line within a group.
 pub inline fn Sightings.fill(edit self, count: Size, sighting_at: fn(Int) -> Sighting) {
+  proved require every at in 0..count {
+    if sighting_at(at) returns sighting { @fits(sighting) }
+  }
+
+  claim every at in 0..count {
+    if sighting_at(at) returns sighting { @has_at(at, sighting) }
+  }
+
   (serial_bits, age_bits, tag_bits) = (@serial_bits, @age_bits, @tag_bits)
   width = serial_bits + tag_bits
   var packed = List.filled(count * width / 8 + 8, u8(0)), cursor = Cursor {}
   for at in 0..count {
+    invariant cursor.position == at * width and cursor.is_in(packed)
+    invariant every k in 0..at {
+      if sighting_at(k) returns done {
+        is_packed(packed, k * width, serial_bits, age_bits, tag_bits, done)
+      }
+    }
+
     sighting = sighting_at(at)
     serial = u64(sighting.serial) & low_bits(serial_bits)
     tag = (u64(sighting.line) << age_bits) | sighting.age
+    prove serial == sighting.serial % (1 << serial_bits)
+    prove tag == (Int(sighting.line) << age_bits) + sighting.age and tag < 1 << tag_bits
+    prove every k in 0..at { (k + 1) * width <= at * width }
     if width <= 56 {
+      prove serial | (tag << serial_bits) == serial + (tag << serial_bits)
+      prove serial + (tag << serial_bits) < 1 << width
       cursor.put(edit packed, serial | (tag << serial_bits), width)
+      proof splits_in_two(packed, at * width, serial, serial_bits, tag, tag_bits)
     } else {
       cursor.put(edit packed, serial, serial_bits)
       cursor.put(edit packed, tag, tag_bits)
@@ -101,18 +163,44 @@ pub inline fn Sightings.fill(edit self, count: Size, sighting_at: fn(Int) -> Sig
 // `last` has the bits that have been put in the byte that `position` is in.
 data Cursor { position: Size = 0, last: u64 = 0 }
 
+spec fn Cursor.is_in(self, packed: [u8]) -> Bool {
+  used = @position % 8
+  @last >> used == 0 and stream.word_matches(@last, packed, @position - used, 0, used)
+}
+
+// Whether every field that ends by the bit `end` is as it was.
+spec fn keeps_fields(before: [u8], after: [u8], end: Int) -> Bool {
+  every start: Size {
+    every size: BitCount {
+      if start + size <= end {
+        stream.number_at(after, start, size) == stream.number_at(before, start, size)
+      }
+    }
+  }
+}
+
 inline fn Cursor.put(edit self, edit packed: [u8], value: u64, bits: BitCount) {
   require value < 1 << 56
+  proved require @is_in(packed) and value < 1 << bits
+  claim @position == old @position + bits and @is_in(packed)
+  claim stream.number_at(packed, old @position, bits) == value
+  claim keeps_fields(old packed, packed, old @position)
 
   used = @position & 7
   word = @last | (value << used)
   packed.store_le64(@position >> 3, word)
+  proof store_appends(old packed, packed, self, value, bits)
   @last = word >> ((used + bits) & 56)
   @position += bits
 }
 
 inline fn field(packed: [u8], position: Int, bits: BitCount) -> u64 {
-  (packed.load_le64(position >> 3) >> (position & 7)) & low_bits(bits)
+  claim result == stream.number_at(packed, position, bits)
+
+  word = packed.load_le64(position >> 3) >> (position & 7)
+  proof stream.shifted_load_matches(packed, position)
+  proof stream.field_is_number(word, packed, position, 0, bits)
+  word & low_bits(bits)
 }
 
 inline fn low_bits(count: BitCount) -> u64 { (u64(1) << count) - 1 }
@@ -277,5 +365,15 @@ fn Sightings.suspect(self, batch: Size, bucket: Int, position: Int) -> Suspect {
     age: Int(tag & low_bits(@age_bits)),
     batch,
     line: @first_line + Int(tag >> @age_bits),
+  }
+}
+
+// The search reads back just what was packed.
+pub proof fn reads_back(sightings: Sightings, batch: Size, position: Size, put: Sighting) {
+  require sightings.fits(put), sightings.has_at(position, put)
+  claim if sightings.suspect(batch, put.serial >> sightings.serial_bits, position) returns found {
+    found.serial == put.serial
+      and found.age == put.age
+      and found.line == sightings.first_line + put.line
   }
 }

@@ -28,6 +28,37 @@ fn packed(found: [Sighting], first_line: Int, directory: Directory) -> Sightings
   sightings
 }
 
+// One range that's moved between 0 and 1 once a year, from 1901.
+fn restless(free_digits: Int, moves: Int) -> Directory {
+  rules = List.filled_by(moves, at => "{1901 + at}-01-01 move {at % 2} -> {1 - at % 2}")
+  text = "range A: 0 {"x".repeat(free_digits)}\n{rules.join("\n")}"
+  Directory.new(plan.parse(text), 99990101) catch _ { panic("the sample is safe") }
+}
+
+// The widths go from 1 bit to 71, with both 56 and 57 among them.
+test "sightings of every width read back, with all of their bits set or clear" {
+  directory = restless(each(0, 3, 13, 14), each(0, 1, 7, 8, 70, 4096))
+  buckets = Buckets.new(directory)
+  for line_bits in 1..=20 {
+    line_count = (1 << line_bits) - 1
+    highest = Sighting {
+      serial: directory.live_lines - 1,
+      line: u32(line_count - 1),
+      age: u32(directory.highest_age),
+    }
+
+    lowest = Sighting { serial: 0, line: 0, age: 0 }
+    put = List.filled_by(24, at => if at % 3 == 1 { lowest } else { highest })
+    var sightings =
+      Sightings.new("list", 5, line_count, buckets, List.filled(buckets.group_count, u32(0)))
+    sightings.fill(put.size, at => put[at])
+    for at, item in put {
+      expect sightings.suspect(0, item.serial >> buckets.serial_bits, at)
+        == Suspect { serial: item.serial, age: item.age, batch: 0, line: 5 + item.line }
+    }
+  }
+}
+
 // Enough numbers that some share a slot, and few enough that many are seen more than once.
 test "clashes are found as by comparing every pair" (seed: u64, size: u8) {
   var rng = random.new(seed)

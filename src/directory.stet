@@ -58,10 +58,11 @@ pub type Directory {
   pub readonly full_sizes: u32,
   pub readonly local_sizes: u32,
   pub readonly areas: AreaTable,
-}
+} where routes.size <= u32.max_value()  // That leaves a u32 to stand for no route.
   // The live routes are just those whose lines weren't retired.
   claim @live_routes <= @pasts.size == @routes.size
   claim every route, past in @pasts { (route < @live_routes) == (past.retired_on is none) }
+  claim every reading in @readings { reading.age <= @highest_age }
 
 // Makes the directory for `today`, which leaves out the plan's later changes.
 pub fn Directory.new(plan: Plan, today: Day) -> Directory {
@@ -77,6 +78,7 @@ pub fn Directory.of(plan: Plan, replayed: History, today: Day) -> Directory {
   var draft = Draft {}
   for whole in replayed.live {
     invariant every past in draft.pasts { past.retired_on is none }
+    invariant every reading in draft.readings { reading.age <= draft.highest_age }
 
     draft.add_by_style(whole, plan.styles, styles)
   }
@@ -84,6 +86,7 @@ pub fn Directory.of(plan: Plan, replayed: History, today: Day) -> Directory {
   live_routes = draft.routes.size
   for whole in replayed.retired {
     invariant live_routes <= draft.pasts.size
+    invariant every reading in draft.readings { reading.age <= draft.highest_age }
     invariant every route, past in draft.pasts {
       (route < live_routes) == (past.retired_on is none)
     }
@@ -93,7 +96,12 @@ pub fn Directory.of(plan: Plan, replayed: History, today: Day) -> Directory {
 
   var overlays: List<Overlay<u32>> = [Overlay.of(draft.full)]
   for _, layers in draft.local { overlays.push(Overlay.of(layers)) }
-  atlas = Atlas.of(overlays, periods => span_of(periods, edit draft.readings))
+  atlas = Atlas.of(overlays, periods => {
+    invariant every reading in draft.readings { reading.age <= draft.highest_age }
+
+    span_of(periods, edit draft.readings)
+  })
+
   Directory {
     today,
     routes: draft.routes,

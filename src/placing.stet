@@ -26,6 +26,9 @@ pub fn Placed.new() -> Placed { Placed {} }
 pub fn Placed.place(edit self, lines: Lines, buffer: [u8], directory: Directory) {
   // Nobody's number is guessed, whether or not its line took the shortcut.
   claim every at in 0..lines.count { @has_verdict(at, lines, directory) }
+  claim every at in 0..lines.count {
+    @routes[at] == no_route or @ages[at] <= directory.highest_age
+  }
 
   either = @find_areas(lines, buffer, directory)
   @find_spans(lines, directory)

@@ -64,3 +64,37 @@ code=0
 [ "$code" = 1 ]
 [ "$(grep -c '^2,,200' current)" = 200001 ]
 [ "$(grep -c ',clash,2 was 2 here and 1 at list:200001,$' report)" = 200000 ]
+
+# The longest numbers, moved back and forth seventy times, make the widest records of an entry. Each
+# phone is here twice, from different years, and clashes if it had a different number in each.
+awk 'function first_digit(year) { return (year - 1950) % 2 }
+
+BEGIN {
+  print "range A: 0 xxxxxxxxxxxxxx" > "plan"
+  for (year = 1951; year <= 2020; year++) {
+    print year "-01-01 move " first_digit(year - 1) " -> " first_digit(year) > "plan"
+  }
+
+  print "list,line,problem,detail,entry" > "expected-report"
+  for (pair = 0; pair < 15000; pair++) {
+    rest = sprintf("%07d%07d", pair * 666, pair * 7919 % 10000000)
+    years[0] = 1950 + pair % 71
+    years[1] = 1950 + int(pair / 71) % 71
+    for (side = 0; side < 2; side++) {
+      own = first_digit(years[side]) rest
+      other = first_digit(years[1 - side]) rest
+      print own ",," years[side] "-07-01" > "list"
+      print "0 " rest ",," (years[side] < 2020 ? "2020-01-01" : "2020-07-01") > "expected"
+      if (own == other) continue
+
+      detail = "0" rest " was " own " here and " other " at list:" (2 * pair + 2 - side)
+      print "list," (2 * pair + 1 + side) ",clash," detail "," > "expected-report"
+    }
+  }
+}'
+
+code=0
+"$PROGRAM" apply plan list --on 2026-01-01 --out current --report report || code=$?
+[ "$code" = 1 ]
+cmp current expected
+cmp report expected-report

@@ -1,7 +1,9 @@
 // Strips the punctuation from a number or a date with vector instructions.
+part proofs/compact
+
 import masks
-import ./number { DigitCount, Number }
-import ./shuffle { DigitRow, no_lane, pick }
+import ./number { DigitCount, Number, digits_in }
+import ./shuffle { DigitRow, is_row_of, no_lane, pick }
 
 pub data Compacted { digits: DigitRow, size: DigitCount, number: Number }
 
@@ -39,22 +41,50 @@ const shifts: List<[u8; 16]> = List.filled_by(17, count => {
 // and punctuation, or if they have no digits or too many.
 pub inline fn strip(window: [u8], width: Int) -> Compacted? {
   require window.size == 32, 0 <= width <= 32
+  claim (result is not none) == number.is_number(window[..width])
+
+  // Every digit is kept in its place, and so is every leading zero.
+  spec digits = digits_in(window[..width])
+  claim if result is some(found) {
+    found.size == digits.size
+      and is_row_of(found.digits, digits)
+      and number.spelling(found.number) == digits
+  }
 
   var (row, size) = try strip_half(window[..16], min(width, 16))
   if width > 16 {
     (more, count) = try strip_half(window[16..], width - 16)
+    spec front = row
+    prove window[..width] == window[..16] + window[16..][..width - 16]
+    prove digits == digits_in(window[..16]) + digits_in(window[16..][..width - 16])
+    proof shifts_move(count)
     row = pick(row, shifts[count])
+    prove every k in 0..16 {
+      row[k] == if k + count < 16 { front[k + count] } else { 0 }
+    }
+
     for k in 0..16 { row[k] |= more[k] }
+    prove every k in 0..16 {
+      row[k] == if k + count < 16 { front[k + count] } else { more[k] }
+    }
+
     size += count
   }
 
   if size == 0 or size > number.max_digits { return none }
+  prove is_row_of(row, digits)
+  proof row_spells(row, digits, size)
   Compacted { digits: row, size, number: number.powers_of_ten[size] + value_of(row) }
 }
 
 // Returns the digits in the first `width` of 16 bytes, at the end of a row, and their count.
 inline fn strip_half(window: [u8], width: Int) -> (DigitRow, Int)? {
   require window.size == 16, 0 <= width <= 16
+  claim (result is not none)
+    == every byte in window[..width] { byte.is_digit() or number.punctuation.has(byte) }
+  claim if result is some((packed, count)) {
+    count == digits_in(window[..width]).size and is_row_of(packed, digits_in(window[..width]))
+  }
 
   var bytes = [u8(0); 16], values = [u8(0); 16]
   for k in 0..16 { bytes[k] = window[k] }
@@ -63,6 +93,20 @@ inline fn strip_half(window: [u8], width: Int) -> (DigitRow, Int)? {
   in_cell = (1 << width) - 1
   digits = Int(masks.bitmask_x16(k => values[k] < 10)) & in_cell
   others = Int(masks.bitmask_x16(k => (marks[k] == bytes[k]) | (bytes[k] == '\t'))) & in_cell
+  prove every k in 0..16 { (values[k] < 10) == window[k].is_digit() }
+  prove every k in 0..16 {
+    ((marks[k] == bytes[k]) | (bytes[k] == '\t')) == number.punctuation.has(window[k])
+  } by {
+    marks_are_punctuation(window[k])
+  }
+
+  prove 0 <= digits < 1 << 16 and 0 <= others < 1 << 16
+  prove every k in 0..16 { is_set(digits, k) == (k < width and window[k].is_digit()) }
+  prove every k in 0..16 {
+    is_set(others, k) == (k < width and number.punctuation.has(window[k]))
+  }
+
+  proof fills_cell(digits, others, width)
   if (digits | others) != in_cell { return none }
 
   (low, high) = (digits & 255, digits >> 8)
@@ -70,6 +114,7 @@ inline fn strip_half(window: [u8], width: Int) -> (DigitRow, Int)? {
   for k in 0..8 { picks[k] = packings[low][k] }
   for k in 0..8 { picks[8 + k] = packings[high][k] | 8 }
   row = pick(pick(values, picks), joins[low.count_ones() * 9 + high.count_ones()])
+  proof packs_digits(window[..width], digits, values, picks, row)
   (row, digits.count_ones())
 }
 
@@ -77,6 +122,8 @@ inline fn strip_half(window: [u8], width: Int) -> (DigitRow, Int)? {
 const marks_by_low_bits: [u8; 16] = [' ', 0, 0, 0, 0, 0, 0, 0, '(', ')', 0, 0, 0, '-', '.', '/']
 
 inline fn value_of(row: DigitRow) -> Int {
+  claim if every lane in row { lane <= 9 } { result == value_before(row, 16) }
+
   fours = in_fours(row)
   var eights = [u64(0); 2]
   for k in 0..2 {

@@ -52,6 +52,15 @@ pub spec fn spelling(number: Int) -> [u8] {
   if number < 10 { [] } else { spelling(number / 10) + [u8(48 + number % 10)] }
 }
 
+// All the digits of a number as it's written, in order.
+pub spec fn digits_in(written: [u8]) -> [u8] { written.filter(byte => byte.is_digit()) }
+
+// Whether a cell has from 1 to 15 digits, and nothing else but punctuation.
+pub spec fn is_number(written: [u8]) -> Bool {
+  1 <= digits_in(written).size <= max_digits
+    and every byte in written { byte.is_digit() or punctuation.has(byte) }
+}
+
 // No digit is lost on the way in and out, so neither is a leading zero.
 pub proof fn reads_back(digits: Digits) { claim digits_of(of(digits)).bytes == digits.bytes }
 

@@ -6,6 +6,13 @@ import ./plan { max_pattern_size }
 // a digit is in the same lane whether or not the area code was written.
 pub type DigitRow = [u8; 16]
 
+pub spec fn is_row_of(row: DigitRow, digits: [u8]) -> Bool {
+  zeros = 16 - digits.size
+  zeros >= 0
+    and (every k in 0..zeros { row[k] == 0 })
+    and every k in zeros..16 { row[k] <= 9 and row[k] + '0' == digits[k - zeros] }
+}
+
 pub type TextRow = [u8; max_pattern_size]
 
 // A pick that gives 0 instead of a lane.
@@ -55,6 +62,10 @@ pub inline fn Shuffle.write(self, digits: DigitRow, edit place: [u8]) {
 
 // In a `simd fn`, this is one shuffle instruction.
 pub inline fn pick<n>(row: [u8; 16], picks: [u8; n]) -> [u8; n] {
+  claim every k in 0..n {
+    result[k] == if picks[k] >= no_lane { 0 } else { row[picks[k] % 16] }
+  }
+
   var picked = [u8(0); n]
   for k in 0..n {
     picked[k] = if picks[k] >= no_lane { 0 } else { row[Int(picks[k] & 15)] }
@@ -66,6 +77,7 @@ pub inline fn pick<n>(row: [u8; 16], picks: [u8; n]) -> [u8; n] {
 // The plain way to make a row.
 pub fn row_of(digits: [u8]) -> DigitRow {
   require digits.size <= number.max_digits, digits.all(byte => byte.is_digit())
+  claim is_row_of(result, digits)
 
   var row = [u8(0); 16]
   for at, digit in digits { row[16 - digits.size + at] = digit - '0' }

@@ -2,8 +2,8 @@
 // other cells.
 import ./areas { Area, AreaTable, Query }
 import ./day { Day }
-import ./number { DigitCount, Number }
-import ./shuffle { DigitRow }
+import ./number { DigitCount, Number, digits_in }
+import ./shuffle { DigitRow, is_row_of }
 
 pub data Entry {
   digits: DigitRow,
@@ -25,15 +25,32 @@ pub table Flaw    | message: Str {
   bad_date        | "the date isn't a real one as YYYY-MM-DD"
 }
 
+// Whether all three forms of a number have just the digits of a cell, with any leading zeros.
+pub spec fn has_digits_of(cell: [u8], row: DigitRow, whole: Number, size: Int) -> Bool {
+  digits = digits_in(cell)
+  size == digits.size and is_row_of(row, digits) and number.spelling(whole) == digits
+}
+
 // The line may have its ending.
 pub fn parse(line: [u8]) -> Entry {
+  claim if succeeds {
+    result.size > 0
+      and result.number_end < line.size
+      and line[result.number_end] == ','
+      and has_digits_of(line[..result.number_end], result.digits, result.number, result.size)
+  }
+
   // This is most likely a part of a row whose cell has several lines. Rewriting that part alone
   // would leave the output with half of the row.
   if line.count(byte => byte == '"') % 2 == 1 { fail Flaw.open_quote }
 
   (number_cell, area_cell, date_cell) = first_cells(line) else fail Flaw.too_few_cells
   var digits = [u8(0); number.max_digits], count = 0
-  for byte in contents(number_cell) {
+  written = contents(number_cell)
+  for at, byte in written {
+    invariant count == digits_in(written[..at]).size
+    invariant count > digits.size or digits[..count] == digits_in(written[..at])
+
     if byte.is_digit() {
       if count < digits.size { digits[count] = byte }
       count += 1
@@ -96,6 +113,10 @@ fn find_area(cell: [u8], areas: AreaTable) -> Area {
 
 // Returns three cells as they're written, with any quotes and spaces.
 fn first_cells(line: [u8]) -> ([u8], [u8], [u8])? {
+  claim if result is some((first, _, _)) {
+    first.is_prefix_of(line) and line.get(first.size) == ','
+  }
+
   number_end = cell_end(line, 0)
   if number_end == line.size { return none }
   area_end = cell_end(line, number_end + 1)
@@ -116,8 +137,22 @@ inline fn cell_end(line: [u8], start: Size) -> Size {
 
 // Leaves out the spaces and quotes around a cell.
 fn contents(cell: [u8]) -> [u8] {
+  claim digits_in(result) == digits_in(cell)
+
   bare = cell.trim()
-  if is_quoted(bare) { bare[1..bare.size - 1].trim() } else { bare }
+  proof trim_keeps_digits(cell)
+  if not is_quoted(bare) { return bare }
+
+  proof number.has_digits_of_part(bare, 1, bare.size - 1)
+  proof trim_keeps_digits(bare[1..bare.size - 1])
+  bare[1..bare.size - 1].trim()
+}
+
+proof fn trim_keeps_digits(cell: [u8]) {
+  claim digits_in(cell.trim()) == digits_in(cell)
+
+  start = spaces_from(cell, 0)
+  number.has_digits_of_part(cell, start, start + cell.trim().size)
 }
 
 pub fn is_quoted(cell: [u8]) -> Bool { cell is ['"', .., '"'] }

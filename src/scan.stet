@@ -76,11 +76,19 @@ pub inline fn Lines.start_area(self, at: Position, buffer: [u8], areas: AreaTabl
 pub fn Lines.read(edit self, buffer: [u8], from: Size, to: Size) {
   require to + margin <= buffer.size
 
+  // Whichever reader takes a line, its number has all the digits of its first cell.
+  claim every at in 0..@count { @sizes[at] == 0 or @has_digits(at, buffer) }
+
   @find_lines(buffer, from, to)
   @find_marks(buffer)
   @find_cells(buffer)
   @read_dates()
-  for at in @read_numbers(buffer).all() {
+  unread = @read_numbers(buffer)
+  for done, at in unread.all() {
+    invariant every line in 0..@count {
+      @sizes[line] == 0 or @has_digits(line, buffer) or unread.all()[done..].has(u8(line))
+    }
+
     found = entry.parse(buffer[@starts[at]..@starts[at + 1]]) catch flaw {
       (@sizes[at], @numbers[at], @flaws[at]) = (0, 1, flaw)
       continue
@@ -90,6 +98,12 @@ pub fn Lines.read(edit self, buffer: [u8], from: Size, to: Size) {
     (@number_ends[at], @area_ends[at]) = (found.number_end, found.area_end)
     (@date_starts[at], @recorded[at]) = (found.date_start, found.recorded)
   }
+}
+
+pub spec fn Lines.has_digits(self, at: Position, buffer: [u8]) -> Bool {
+  (start, end) = (@starts[at], @starts[at] + @number_ends[at])
+  end <= buffer.size
+    and entry.has_digits_of(buffer[start..end], @digits[at], @numbers[at], @sizes[at])
 }
 
 // Some of a handful's lines, by position.
@@ -152,8 +166,21 @@ simd fn Lines.find_marks(edit self, buffer: [u8]) {
   }
 }
 
+// Whether the bytes that the vector reader takes are the line's first cell, apart from its quotes.
+spec fn Lines.has_width(self, at: Position, buffer: [u8]) -> Bool {
+  (start, end) = (@starts[at], @starts[at] + @number_ends[at])
+  end <= buffer.size
+    and @widths[at] + 2 * @number_quotes[at] == @number_ends[at]
+    and (@number_quotes[at] == 0
+      or (@number_quotes[at] == 1 and buffer[start] == '"' and buffer[end - 1] == '"'))
+}
+
 simd fn Lines.find_cells(edit self, buffer: [u8]) {
+  claim every at in 0..@count { @widths[at] == 0 or @has_width(at, buffer) }
+
   for at in 0..@count {
+    invariant every line in 0..at { @widths[line] == 0 or @has_width(line, buffer) }
+
     @widths[at] = 0
     if (@quotes_before[at] ^ @quotes_before[at + 1]) & 1 == 0 {
       @find_head(at, buffer[@starts[at]..@starts[at] + margin], @commas[at], @quotes[at])
@@ -227,10 +254,24 @@ simd fn Lines.read_dates(edit self) {
 
 // Returns the lines that need the general reader.
 simd fn Lines.read_numbers(edit self, buffer: [u8]) -> Some {
+  proved require every at in 0..@count { @widths[at] == 0 or @has_width(at, buffer) }
+  claim every at in 0..@count { @has_digits(at, buffer) or result.all().has(u8(at)) }
+
   var unread = Some {}
   for at in 0..@count {
+    invariant every line in 0..at { @has_digits(line, buffer) or unread.all().has(u8(line)) }
+
     start = @starts[at] + @number_quotes[at]
     if @recorded[at] != 0 and compact.strip(buffer[start..start + 32], @widths[at]) is some(found) {
+      proof number.has_digits_of_part(
+        buffer[@starts[at]..@starts[at] + @number_ends[at]],
+        @number_quotes[at],
+        @number_quotes[at] + @widths[at],
+      )
+      prove buffer[start..start + 32][..@widths[at]]
+        == buffer[@starts[at]..@starts[at] + @number_ends[at]][
+          @number_quotes[at]..@number_quotes[at] + @widths[at]
+        ]
       (@digits[at], @numbers[at], @sizes[at]) = (found.digits, found.number, u8(found.size))
     } else {
       unread.add(at)

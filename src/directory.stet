@@ -6,7 +6,7 @@ import ./history { History }
 import ./lineage { Lineage, Period }
 import ./number { Block, Number, SmallCount }
 import ./overlay { Overlay }
-import ./plan { Plan, Style }
+import ./plan { Plan, Style, max_pattern_size }
 import ./shuffle { Shuffle }
 
 // All the rules that a run of lines has been through, folded into one.
@@ -16,7 +16,7 @@ pub data Route {
   shift: Int where -(1 << 56) <= it <= 1 << 56,
   tail: SmallCount,
   // The size of the numbers that its shuffle writes.
-  size: u8,
+  size: u8 where it <= max_pattern_size,
   // The date of the last of those rules as YYYY-MM-DD.
   changed_on: [u8; day.text_size],
 }

@@ -1,5 +1,5 @@
 // Rewrites a number with one byte shuffle, however many changes it has been through.
-import ./number { DigitCount }
+import ./number { DigitCount, Digits }
 import ./plan { max_pattern_size }
 
 // A number's digits as the values 0 to 9. They end in the last lane, and have zeros before them, so
@@ -22,13 +22,89 @@ pub const no_lane: u8 = 0x80
 // prefix. Those after the number's end are just `no_lane`.
 pub data Shuffle { picks: TextRow }
 
+// The plain version: each place in a pattern that isn't punctuation gets the next digit.
+pub spec fn styled(pattern: [u8], digits: [u8]) -> [u8] {
+  claim result.size == pattern.size
+  claim every at, byte in pattern {
+    result[at]
+      == if number.punctuation.has(byte) {
+        byte
+      } else {
+        digits.get(places_in(pattern[..at])) else '?'
+      }
+  }
+
+  last = pattern.last() else return []
+  before = pattern[..pattern.size - 1]
+  styled(before, digits)
+    + [if number.punctuation.has(last) { last } else { digits.get(places_in(before)) else '?' }]
+}
+
+pub spec fn places_in(pattern: [u8]) -> Int {
+  pattern.count(byte => not number.punctuation.has(byte))
+}
+
+// A style adds nothing but punctuation, so it can't lose a leading zero.
+pub proof fn style_keeps_digits(pattern: [u8], digits: [u8]) {
+  require places_in(pattern) <= digits.size, every digit in digits { digit.is_digit() }
+  claim number.digits_in(styled(pattern, digits)) == digits[..places_in(pattern)]
+
+  if pattern.size > 0 { style_keeps_digits(pattern[..pattern.size - 1], digits) }
+}
+
+pub spec fn Shuffle.is_for(self, pattern: [u8], head: [u8], tail: Int) -> Bool {
+  pattern.size <= max_pattern_size
+    and places_in(pattern) == head.size + tail
+    and (every digit in head { digit.is_digit() })
+    and every at in 0..max_pattern_size { @picks[at] == pick_for(pattern, head, tail, at) }
+}
+
+spec fn pick_for(pattern: [u8], head: [u8], tail: Int, at: Int) -> Int {
+  byte = pattern.get(at) else return no_lane
+  if number.punctuation.has(byte) { return no_lane + byte }
+
+  place = places_in(pattern[..at])
+  if place < head.size { no_lane + head[place] } else { 16 - tail + place - head.size }
+}
+
+// A shuffle writes its head and the last digits of the number in its pattern, and nothing after it.
+pub proof fn writes_in_style(
+  shuffle: Shuffle,
+  pattern: [u8],
+  head: [u8],
+  tail: DigitCount,
+  row: DigitRow,
+  digits: [u8],
+) {
+  require shuffle.is_for(pattern, head, tail), is_row_of(row, digits), tail <= digits.size
+  claim shuffle.apply(row)[..pattern.size] == styled(pattern, head + digits[digits.size - tail..])
+  claim every at in 0..max_pattern_size { (shuffle.apply(row)[at] != 0) == (at < pattern.size) }
+
+  prove every at, byte in pattern {
+    number.punctuation.has(byte) or places_in(pattern[..at]) < head.size + tail
+  } by {
+    prove pattern == pattern[..at] + [byte] + pattern[at + 1..]
+  }
+
+  prove every at in 0..pattern.size {
+    shuffle.apply(row)[at] == styled(pattern, head + digits[digits.size - tail..])[at]
+      and shuffle.apply(row)[at] != 0
+  }
+}
+
 // Makes the shuffle that writes `head`, and then a row's last `tail` digits, in a style's pattern.
-pub fn Shuffle.new(pattern: Str, head: Str, tail: DigitCount) -> Shuffle {
+pub fn Shuffle.new(pattern: Str, head: Digits, tail: DigitCount) -> Shuffle {
   require pattern.size <= max_pattern_size
   require pattern.bytes.count(byte => not number.punctuation.has(byte)) == head.size + tail
+  claim result.is_for(pattern, head, tail)
 
   var picks = [no_lane; max_pattern_size], written = 0
   for at, byte in pattern.bytes {
+    invariant written == places_in(pattern.bytes[..at])
+    invariant every k in 0..max_pattern_size {
+      picks[k] == if k < at { pick_for(pattern, head, tail, k) } else { no_lane }
+    }
+
     if number.punctuation.has(byte) {
       picks[at] = no_lane + byte
     } else {
@@ -43,6 +119,10 @@ pub fn Shuffle.new(pattern: Str, head: Str, tail: DigitCount) -> Shuffle {
 
 // Returns the number's text, with zeros after it.
 pub inline fn Shuffle.apply(self, digits: DigitRow) -> TextRow {
+  claim every k, lane in @picks {
+    result[k] == if lane >= no_lane { lane - no_lane } else { digits[lane % 16] | '0' }
+  }
+
   var characters = [u8(0); 16]
   for k in 0..16 { characters[k] = digits[k] | '0' }
   var text = pick(characters, @picks)
@@ -53,6 +133,9 @@ pub inline fn Shuffle.apply(self, digits: DigitRow) -> TextRow {
 // Writes the number at the start of `place`, and leaves the bytes after it as they are.
 pub inline fn Shuffle.write(self, digits: DigitRow, edit place: [u8]) {
   require place.size == max_pattern_size
+  claim every k, byte in @apply(digits) {
+    place[k] == if byte == 0 { (old place)[k] } else { byte }
+  }
 
   text = @apply(digits)
   for k in 0..max_pattern_size {

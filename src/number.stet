@@ -1,4 +1,6 @@
 // Telephone numbers as integers, so that the numbers which share a prefix are one interval.
+part proofs/number
+
 // No telephone number is longer than this (ITU-T E.164).
 pub const max_digits = 15
 
@@ -25,10 +27,15 @@ pub const punctuation = ascii_set(" \t-./()")
 
 pub fn of(digits: [u8]) -> Number {
   require digits.size <= max_digits, digits.all(byte => byte.is_digit())
-  claim spelling(result) == digits
+  claim spelling(result) == digits and has_size(result, digits.size)
 
   var value = 1
-  for digit in digits { value = value * 10 + (digit - '0') }
+  for at, digit in digits {
+    invariant spelling(value) == digits[..at] and has_size(value, at)
+
+    proof next_power(at)
+    value = value * 10 + (digit - '0')
+  }
 
   value
 }
@@ -50,6 +57,22 @@ pub fn digits_of(number: Number) -> Text {
 // The digits after a number's first.
 pub spec fn spelling(number: Int) -> [u8] {
   if number < 10 { [] } else { spelling(number / 10) + [u8(48 + number % 10)] }
+}
+
+// Whether an integer is a 1 and then `size` digits.
+pub spec fn has_size(number: Int, size: Int) -> Bool {
+  0 <= size <= max_digits and powers_of_ten[size] <= number < 2 * powers_of_ten[size]
+}
+
+// The last `count` digits of a value, with zeros in front if it's short.
+pub spec fn padded(value: Int, count: Int) -> [u8] {
+  claim result.size == max(count, 0)
+
+  if count <= 0 {
+    []
+  } else {
+    padded(value / 10, count - 1) + [u8(48 + value.floor_mod(10))]
+  }
 }
 
 // All the digits of a number as it's written, in order.
@@ -120,9 +143,19 @@ pub fn text_order(number: Number) -> (Int, Int) {
 // Returns the numbers of `size` digits that begin with `prefix`.
 pub fn block(prefix: Digits, size: DigitCount) -> Block {
   require prefix.size <= size
+  claim result.end == result.start + powers_of_ten[size - prefix.size]
+  claim has_size(result.start, size) and has_size(result.end - 1, size)
+  claim every n in result.start..result.end {
+    spelling(n) == prefix.bytes + padded(n - result.start, size - prefix.size)
+  }
+
+  claim every n: Number {
+    if has_size(n, size) and prefix.bytes.is_prefix_of(spelling(n)) { result.has(n) }
+  }
 
   count = powers_of_ten[size - prefix.size]
   start = of(prefix) * count
+  proof fills_block(of(prefix), prefix.size, size - prefix.size)
   Block { start, end: start + count }
 }
 

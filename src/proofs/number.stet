@@ -1,0 +1,97 @@
+// Why the numbers that share a prefix are one interval.
+part of number
+
+proof fn next_power(n: Int) {
+  require 0 <= n < max_digits
+  claim powers_of_ten[n + 1] == 10 * powers_of_ten[n]
+}
+
+proof fn powers_multiply(m: Int, n: Int) {
+  require 0 <= m, 0 <= n, m + n <= max_digits
+  claim powers_of_ten[m + n] == powers_of_ten[m] * powers_of_ten[n]
+
+  if n > 0 {
+    powers_multiply(m, n - 1)
+    next_power(n - 1)
+    next_power(m + n - 1)
+  }
+}
+
+pub proof fn spells_its_size(number: Int, size: Int) {
+  require has_size(number, size)
+  claim spelling(number).size == size
+  claim every digit in spelling(number) { digit.is_digit() }
+
+  if size > 0 {
+    next_power(size - 1)
+    spells_its_size(number / 10, size - 1)
+  }
+}
+
+proof fn one_number_for_each_spelling(a: Int, b: Int, size: Int) {
+  require has_size(a, size), has_size(b, size), spelling(a) == spelling(b)
+  claim a == b
+
+  if size > 0 {
+    next_power(size - 1)
+    spells_its_size(a / 10, size - 1)
+    spells_its_size(b / 10, size - 1)
+    prove spelling(a / 10) == spelling(a)[..size - 1]
+      and spelling(b / 10) == spelling(b)[..size - 1]
+    prove spelling(a)[size - 1] == 48 + a % 10 and spelling(b)[size - 1] == 48 + b % 10
+    one_number_for_each_spelling(a / 10, b / 10, size - 1)
+  }
+}
+
+proof fn spells_in_two(head: Int, rest: Int, count: Int) {
+  require head >= 1, 0 <= count <= max_digits, 0 <= rest < powers_of_ten[count]
+  decreases count
+  claim spelling(head * powers_of_ten[count] + rest) == spelling(head) + padded(rest, count)
+
+  if count > 0 {
+    next_power(count - 1)
+    shorter = head * powers_of_ten[count - 1]
+    prove head * powers_of_ten[count] == 10 * shorter and shorter >= 1
+    spells_in_two(head, rest / 10, count - 1)
+    prove (10 * shorter + rest) / 10 == shorter + rest / 10
+      and (10 * shorter + rest) % 10 == rest % 10
+  }
+}
+
+proof fn fills_block(head: Int, size: Int, count: Int) {
+  require has_size(head, size), 0 <= count, size + count <= max_digits
+
+  power = powers_of_ten[count]
+  start = head * power
+  claim has_size(start, size + count) and has_size(start + power - 1, size + count)
+  claim every n in start..start + power { spelling(n) == spelling(head) + padded(n - start, count) }
+  claim every n: Number {
+    if has_size(n, size + count) and spelling(head).is_prefix_of(spelling(n)) {
+      start <= n < start + power
+    }
+  }
+
+  powers_multiply(size, count)
+  spells_its_size(head, size)
+  prove powers_of_ten[size] * power <= start
+    and (head + 1) * power <= 2 * powers_of_ten[size] * power
+  prove every n in start..start + power {
+    spelling(n) == spelling(head) + padded(n - start, count)
+  } by {
+    spells_in_two(head, n - start, count)
+  }
+
+  prove every n: Number {
+    if has_size(n, size + count) and spelling(head).is_prefix_of(spelling(n)) {
+      start <= n < start + power
+    }
+  } by {
+    quotient_bound(n, power, powers_of_ten[size])
+    quotient_bound(n, power, 2 * powers_of_ten[size])
+    prove has_size(n / power, size) and n == n / power * power + n % power
+    spells_in_two(n / power, n % power, count)
+    spells_its_size(n / power, size)
+    prove spelling(n / power) == spelling(n)[..size]
+    one_number_for_each_spelling(n / power, head, size)
+  }
+}

@@ -253,10 +253,11 @@ fn Draft.add_by_style(edit self, whole: Lineage, styles: [Style], by_number: Ove
     (@pasts[route].retired_on is not none) == whole.is_retired()
   }
 
-  lineage.carve(whole, by_number, (take lines, matching) => {
+  for lines in lineage.carve(whole, by_number) {
+    matching = by_number.at(lines.latest.block.start)
     style = matching.map(at => styles[at]).max_by(style => style.prefix.size)
     @add(lines, style?.pattern else default_pattern(lines.latest))
-  })
+  }
 }
 
 fn Draft.add(edit self, lines: Lineage, pattern: Str) {

@@ -115,7 +115,11 @@ fn Stage.apply(edit self, rules: [Rule], edit history: History) -> List<Arrival>
 
   var layers = List<(Block, Int)>(), touched = List<Int>()
   for at, rule in rules {
+    invariant are_blocks_of(layers, rules)
+
     for size in rule.prefix.size..=number.max_digits {
+      invariant are_blocks_of(layers, rules)
+
       block = number.block(rule.prefix, size)
       if @live.last() is some(last) and block.start >= last.block.end { break }
 
@@ -139,11 +143,12 @@ fn Stage.apply(edit self, rules: [Rule], edit history: History) -> List<Arrival>
 
     @live.extend(before[passed..position])
     passed = position + 1
-    lineage.carve(@remove(before[position]), overlay, (take lines, matching) => {
+    for piece in take lineage.carve(@remove(before[position]), overlay) {
       invariant history.live == old history.live
       invariant @describes(before) and @describes(@live) and @expects(arrivals)
 
-      if matching.max_by(at => rules[at].prefix.size) is some(winner) {
+      var lines = piece
+      if overlay.at(lines.latest.block.start).max_by(at => rules[at].prefix.size) is some(winner) {
         rule = rules[winner]
         history.rules_used.add(rule.line)
         match rule.action {
@@ -154,12 +159,19 @@ fn Stage.apply(edit self, rules: [Rule], edit history: History) -> List<Arrival>
       }
 
       if lines.is_retired() { history.retired.push(lines) } else { arrivals.push(@add(lines)) }
-    })
+    }
   }
 
   @live.extend(before[passed..])
   @spare = before
   arrivals
+}
+
+spec fn are_blocks_of(layers: [(Block, Int)], rules: [Rule]) -> Bool {
+  every layer in layers {
+    0 <= layer.1 < rules.size
+      and every n in layer.0.start..layer.0.end { rules[layer.1].matches(n) }
+  }
 }
 
 // Merges the arrivals into `live`.

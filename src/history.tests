@@ -103,8 +103,9 @@ fn History.apply_plainly(edit self, rules: [Rule]) {
 
   overlay = Overlay.of(layers)
   for whole in @live.take() {
-    lineage.carve(whole, overlay, (take lines, matching) => {
-      if matching.max_by(at => rules[at].prefix.size) is some(winner) {
+    for piece in take lineage.carve(whole, overlay) {
+      var lines = piece
+      if overlay.at(lines.latest.block.start).max_by(at => rules[at].prefix.size) is some(winner) {
         rule = rules[winner]
         @rules_used.add(rule.line)
         match rule.action {
@@ -115,7 +116,7 @@ fn History.apply_plainly(edit self, rules: [Rule]) {
       }
 
       if lines.is_retired() { @retired.push(lines) } else { @live.push(lines) }
-    })
+    }
   }
 }
 

@@ -1,6 +1,8 @@
 // A run of lines that have all been through the same changes.
+part proofs/lineage
+
 import ./day { Day }
-import ./number { Block, DigitCount }
+import ./number { Block, DigitCount, has_size, powers_of_ten, spelling, tail_of }
 import ./overlay { Overlay }
 import ./plan { Destination, Range, Refusal, Rule }
 
@@ -14,10 +16,32 @@ pub data Period {
   line: Int,  // The line of the plan that gave them these numbers.
 }
 
+pub spec fn Period.count(self) -> Int { @block.end - @block.start }
+
+// Whether the numbers are of the period's size, and their last `tail` digits are outside the area
+// code, and count up from `first` without running over.
+pub spec fn Period.has_tails(self, tail: DigitCount, first: Int) -> Bool {
+  has_size(@block.start, @size)
+    and has_size(@block.end - 1, @size)
+    and @code_size + tail <= @size
+    and tail_of(@block.start, tail) == first
+    and 0 < @count() <= powers_of_ten[tail] - first
+}
+
 // A rule replaces a prefix, so it moves a block as a whole: the nth number of each period is the
 // same line. No rule has touched the last `tail` digits, and the lines share all the digits before
 // those.
-pub data Lineage { area: Text, tail: DigitCount, past: List<Period> = [], latest: Period }
+pub type Lineage {
+  pub readonly area: Text,
+  pub readonly tail: DigitCount,
+  pub readonly past: List<Period> = [],
+  pub readonly latest: Period,
+}
+  claim @latest.has_tails(@tail, tail_of(@latest.block.start, @tail))
+  claim every period in @past {
+    period.has_tails(@tail, tail_of(@latest.block.start, @tail))
+      and period.count() == @latest.count()
+  }
 
 pub fn Lineage.new(range: Range) -> Lineage {
   latest = Period {
@@ -35,8 +59,26 @@ pub fn Lineage.is_retired(self) -> Bool { @latest.until != day.end_of_time }
 
 pub fn Lineage.retire(edit self, when: Day) { @latest.until = when }
 
+// Whether each line has the same digits in `next`, but with `to` in place of the prefix `from`.
+pub spec fn Period.becomes(self, next: Period, from: Str, to: Str) -> Bool {
+  next.count() == @count() and every n in @block.start..@block.end {
+    from.bytes.is_prefix_of(spelling(n))
+      and spelling(n + (next.block.start - @block.start)) == to.bytes + spelling(n)[from.size..]
+  }
+}
+
 // Replaces the prefix of `rule`, which all of these lines have, with that of `to`.
 pub fn Lineage.move(edit self, rule: Rule, to: Destination) {
+  proved require every n in @latest.block.start..@latest.block.end { rule.matches(n) }
+  claim fails == (old @latest.size - rule.prefix.size + to.prefix.size > number.max_digits)
+  claim if succeeds {
+    @past == old @past + [Period { ..old @latest, until: rule.day }]
+      and @latest.since == rule.day
+      and not @is_retired()
+      and (old @latest).becomes(@latest, rule.prefix, to.prefix)
+  }
+
+  proof number.spells_its_size(@latest.block.start, @latest.size)
   kept = @latest.size - rule.prefix.size
   size = DigitCount.of(to.prefix.size + kept) else {
     example = number.digits_of(@latest.block.start)
@@ -44,7 +86,17 @@ pub fn Lineage.move(edit self, rule: Rule, to: Destination) {
     fail Refusal { line: rule.line, reason }
   }
 
-  shift = number.block(to.prefix, size).start - number.block(rule.prefix, @latest.size).start
+  (source, target) = (number.block(rule.prefix, @latest.size), number.block(to.prefix, size))
+  prove source.has(@latest.block.start) and source.has(@latest.block.end - 1)
+  proof moves_tails(@latest.block, source.start, target.start, @tail, kept)
+  prove every period in @past {
+    tail_of(period.block.start, min(@tail, kept)) == tail_of(@latest.block.start, min(@tail, kept))
+  } by {
+    number.shorter_tail(period.block.start, @tail, min(@tail, kept))
+    number.shorter_tail(@latest.block.start, @tail, min(@tail, kept))
+  }
+
+  shift = target.start - source.start
   rest_of_code = max(@latest.code_size - rule.prefix.size, 0)
   @past.push(Period { ..@latest, until: rule.day })
   @tail = min(@tail, kept)
@@ -57,24 +109,76 @@ pub fn Lineage.move(edit self, rule: Rule, to: Destination) {
   }
 }
 
-// Cuts `whole` wherever one of the overlay's blocks starts or ends, and passes on each part with
-// the items that cover it.
-pub fn carve<T: Plain, E>(
-  take whole: Lineage,
-  overlay: Overlay<T>,
-  handle: fn(take Lineage, [T]) fails E,
-) {
-  var rest = whole
+// Cuts `whole` wherever one of the overlay's blocks starts or ends, so that the same blocks cover
+// all of a part's lines.
+pub fn carve<T: Plain>(take whole: Lineage, overlay: Overlay<T>) -> List<Lineage> {
+  claim every lines in result {
+    lines.is_part_of(old whole) and is_uncut(lines.latest.block, overlay.layers)
+  }
+
+  // No line is lost.
+  claim every n in old whole.latest.block.start..old whole.latest.block.end {
+    any lines in result { lines.latest.block.has(n) }
+  }
+
+  var parts = List<Lineage>(), rest = whole
   loop {
+    invariant rest.is_part_of(old whole) and rest.latest.block.end == old whole.latest.block.end
+    invariant every lines in parts {
+      lines.is_part_of(old whole) and is_uncut(lines.latest.block, overlay.layers)
+    }
+
+    invariant every n in old whole.latest.block.start..rest.latest.block.start {
+      any lines in parts { lines.latest.block.has(n) }
+    }
+
     start = rest.latest.block.start
     edge = overlay.edge_after(start)
-    if edge >= rest.latest.block.end { return handle(rest, overlay.at(start)) }
-    handle(rest.split_front(edge - start), overlay.at(start))
+    if edge >= rest.latest.block.end { break }
+    parts.push(rest.split_front(edge - start))
   }
+
+  parts.push(rest)
+  parts
+}
+
+pub spec fn is_uncut<T: Exact>(block: Block, layers: [(Block, T)]) -> Bool {
+  every layer in layers {
+    not block.start < layer.0.start < block.end and not block.start < layer.0.end < block.end
+  }
+}
+
+// Whether these are some of the lines of `whole`, with the same past.
+pub spec fn Lineage.is_part_of(self, whole: Lineage) -> Bool {
+  skipped = @latest.block.start - whole.latest.block.start
+  @tail == whole.tail
+    and @latest.is_part_of(whole.latest, skipped)
+    and @past.size == whole.past.size
+    and every at, period in @past { period.is_part_of(whole.past[at], skipped) }
+}
+
+pub spec fn Period.is_part_of(self, whole: Period, skipped: Int) -> Bool {
+  skipped >= 0
+    and @block.start == whole.block.start + skipped
+    and @block.end <= whole.block.end
+    and self == Period { ..whole, block: @block }
 }
 
 // Removes the first `count` lines, and returns them.
 fn Lineage.split_front(edit self, count: Int) -> Lineage {
+  proved require 0 < count < @latest.count()
+  claim result.is_part_of(old self) and @is_part_of(old self)
+  claim result.latest.block == Block { start: old @latest.block.start, end: @latest.block.start }
+  claim @latest.block.start == old @latest.block.start + count
+    and @latest.block.end == old @latest.block.end
+
+  proof number.tail_counts_on(@latest.block.start, @tail, count)
+  prove every period in @past {
+    tail_of(period.block.start + count, @tail) == tail_of(period.block.start, @tail) + count
+  } by {
+    number.tail_counts_on(period.block.start, @tail, count)
+  }
+
   Lineage {
     area: @area,
     tail: @tail,

@@ -64,6 +64,9 @@ pub spec fn has_size(number: Int, size: Int) -> Bool {
   0 <= size <= max_digits and powers_of_ten[size] <= number < 2 * powers_of_ten[size]
 }
 
+// The value of a number's last `count` digits.
+pub spec fn tail_of(number: Int, count: DigitCount) -> Int { number % powers_of_ten[count] }
+
 // The last `count` digits of a value, with zeros in front if it's short.
 pub spec fn padded(value: Int, count: Int) -> [u8] {
   claim result.size == max(count, 0)
@@ -131,6 +134,8 @@ pub inline fn Reciprocal.divide(self, value: Magnitude) -> Int {
 }
 
 pub inline fn last_digits(value: Magnitude, count: DigitCount) -> Int {
+  claim result == tail_of(value, count)
+
   value - without_last(value, count) * powers_of_ten[count]
 }
 
@@ -144,6 +149,7 @@ pub fn text_order(number: Number) -> (Int, Int) {
 pub fn block(prefix: Digits, size: DigitCount) -> Block {
   require prefix.size <= size
   claim result.end == result.start + powers_of_ten[size - prefix.size]
+  claim tail_of(result.start, size - prefix.size) == 0
   claim has_size(result.start, size) and has_size(result.end - 1, size)
   claim every n in result.start..result.end {
     spelling(n) == prefix.bytes + padded(n - result.start, size - prefix.size)
@@ -156,6 +162,7 @@ pub fn block(prefix: Digits, size: DigitCount) -> Block {
   count = powers_of_ten[size - prefix.size]
   start = of(prefix) * count
   proof fills_block(of(prefix), prefix.size, size - prefix.size)
+  proof index_splits(of(prefix), 0, count)
   Block { start, end: start + count }
 }
 

@@ -18,11 +18,16 @@ pub data Range {
 
 pub data Rule { line: Int, day: Day, prefix: Digits, action: Action }
 
+pub spec fn Rule.matches(self, digits: Int) -> Bool {
+  @prefix.bytes.is_prefix_of(number.spelling(digits))
+}
+
 // `keep` shields its numbers from a rule with a shorter prefix.
 pub type Action = move(Destination) | keep | retire
 
 // In `020 7`, the space says where the new area code ends.
 pub data Destination { prefix: Digits, code_size: DigitCount? }
+  where (code_size else 0) <= prefix.size
 
 // `style (020) xxxx-xxxx`. Each digit or x in the pattern stands for one digit of the number.
 pub data Style { prefix: Digits, size: DigitCount, pattern: Text } where prefix.size <= size

@@ -95,3 +95,29 @@ proof fn fills_block(head: Int, size: Int, count: Int) {
     one_number_for_each_spelling(n / power, head, size)
   }
 }
+
+// Counting on changes only a number's tail, until that runs over.
+pub proof fn tail_counts_on(number: Int, count: DigitCount, step: Int) {
+  require number >= 0, 0 <= step, tail_of(number, count) + step < powers_of_ten[count]
+  claim tail_of(number + step, count) == tail_of(number, count) + step
+  claim (number + step) / powers_of_ten[count] == number / powers_of_ten[count]
+
+  division_is_unique(
+    number + step,
+    powers_of_ten[count],
+    number / powers_of_ten[count],
+    tail_of(number, count) + step,
+  )
+}
+
+// Numbers that have the same tail have the same shorter ones.
+pub proof fn shorter_tail(number: Int, count: DigitCount, fewer: DigitCount) {
+  require number >= 0, fewer <= count
+  claim tail_of(number, fewer) == tail_of(tail_of(number, count), fewer)
+
+  powers_multiply(count - fewer, fewer)
+  (power, tail) = (powers_of_ten[fewer], tail_of(number, count))
+  above = number / powers_of_ten[count] * powers_of_ten[count - fewer]
+  prove number == above * power + tail
+  division_is_unique(number, power, above + tail / power, tail % power)
+}

@@ -1,9 +1,12 @@
 // Plays a plan forward over whole ranges of numbers, to find what becomes of every line.
+part proofs/history
+
 import ./day { Day }
 import ./lineage { Lineage }
 import ./number { Block }
 import ./overlay { Overlay }
 import ./plan { Plan, Refusal, Rule }
+import ./rulings { are_blocks_of, follows, is_laid_out, rules_on }
 
 pub type History {
   pub readonly live: List<Lineage> = [],
@@ -21,6 +24,11 @@ pub fn replay(plan: Plan, last_day: Day) -> History {
   // No number belongs to two live lines. This holds for any `last_day`, and so on every day.
   claim if succeeds { are_apart(result.live) }
 
+  // Each line has had every change that was made while it was live, in order, and no other.
+  claim if succeeds {
+    every lines in result.live + result.retired { follows(lines, plan, last_day) }
+  }
+
   rules = plan.rules.group_by(rule => rule.day)
   ranges = plan.ranges.group_by(range => range.opened)
   var days = rules.keys() + ranges.keys()
@@ -29,20 +37,29 @@ pub fn replay(plan: Plan, last_day: Day) -> History {
   days.dedup()
 
   var history = History { last_change: days.last() else day.dawn_of_time }, stage = Stage {}
-  for when in days {
+  prove every rule in plan.rules { rule.day > last_day or days.has(rule.day) }
+  for next, when in days {
     invariant history.live.is_empty()
-    invariant is_in_order(stage.live) and runs_are_apart(stage.live) and stage.describes(stage.live)
+      and all_follow(history.retired, plan, eve(days, next, last_day))
+    invariant is_in_order(stage.live) and runs_are_apart(stage.live)
+    invariant stage.describes(stage.live, plan, eve(days, next, last_day))
 
     // Rules come first, so that a range can open in numbers that were freed on the same day.
     var arrivals = List<Arrival>()
-    if rules.get(when) is some(todays) { arrivals = stage.apply(todays, edit history) }
+    proof all_wait(history.retired, plan, when - 1, when)
+    if rules.get(when) is some(todays) {
+      arrivals = stage.apply(todays, proof_only(plan), when, edit history)
+    } else {
+      proof runs_wait(stage, plan, when - 1, when)
+    }
+
     if ranges.get(when) is some(todays) {
       for range in todays {
-        invariant is_in_order(stage.live)
-          and stage.describes(stage.live)
-          and stage.expects(arrivals)
+        invariant stage.describes(stage.live, plan, when) and stage.expects(arrivals, plan, when)
 
-        arrivals.push(stage.add(Lineage.new(range)))
+        opened = Lineage.new(range)
+        proof rulings.opens(opened, plan)
+        arrivals.push(stage.add(opened))
       }
     }
 
@@ -50,11 +67,15 @@ pub fn replay(plan: Plan, last_day: Day) -> History {
     if find_overlap(stage.live) is some(at) {
       fail collision(stage.lineage_at(at - 1), stage.lineage_at(at), when)
     }
+
+    proof all_wait(history.retired, plan, when, eve(days, next + 1, last_day))
+    proof runs_wait(stage, plan, when, eve(days, next + 1, last_day))
   }
 
   runs = stage.live.take()
   for at, run in runs {
-    invariant stage.describes(runs) and history.live.size == at
+    invariant stage.describes(runs, plan, last_day) and history.live.size == at
+    invariant all_follow(history.live, plan, last_day)
     invariant every i in 0..at { history.live[i].latest.block == runs[i].block }
 
     history.live.push(stage.remove(run))
@@ -73,22 +94,6 @@ data Run { block: Block, lineage: Size }
 // settles a tie, and so which lineages a refusal names.
 data Arrival { run: Run, rank: Size }
 
-// Whether a run has the block of a live lineage, unless that lineage has been removed.
-spec fn is_current(run: Run, lineages: [Lineage?]) -> Bool {
-  run.lineage < lineages.size
-    and if lineages[run.lineage] is some(lines) {
-      lines.latest.block == run.block and not lines.is_retired()
-    }
-}
-
-spec fn Stage.describes(self, runs: [Run]) -> Bool {
-  every run in runs { is_current(run, @lineages) }
-}
-
-spec fn Stage.expects(self, arrivals: [Arrival]) -> Bool {
-  every arrival in arrivals { is_current(arrival.run, @lineages) }
-}
-
 fn Stage.add(edit self, take lines: Lineage) -> Arrival {
   run = Run { block: lines.latest.block, lineage: @lineages.size }
   @lineages.push(lines)
@@ -105,87 +110,155 @@ fn Stage.lineage_at(self, at: Int) -> Lineage {
 
 // Applies one day's rules all at once, so that no number gets two of them. Takes the runs that they
 // touch out of `live`, and returns what has become of them.
-fn Stage.apply(edit self, rules: [Rule], edit history: History) -> List<Arrival> {
-  proved require is_in_order(@live) and @describes(@live)
+fn Stage.apply(
+  edit self,
+  rules: [Rule],
+  plan: ProofOnly<Plan>,
+  when: Day,
+  edit history: History,
+) -> List<Arrival> {
+  proved require rules == rules_on(plan, when) and all_follow(history.retired, plan, when)
+  proved require runs_are_apart(@live) and @describes(@live, plan, when - 1)
   claim if succeeds {
-    is_in_order(@live) and @describes(@live) and @expects(result)
+    is_in_order(@live)
+      and @describes(@live, plan, when)
+      and @expects(result, plan, when)
+      and all_follow(history.retired, plan, when)
   }
 
   claim history.live == old history.live
 
-  var layers = List<(Block, Int)>(), touched = List<Int>()
-  for at, rule in rules {
-    invariant are_blocks_of(layers, rules)
-
-    for size in rule.prefix.size..=number.max_digits {
-      invariant are_blocks_of(layers, rules)
-
-      block = number.block(rule.prefix, size)
-      if @live.last() is some(last) and block.start >= last.block.end { break }
-
-      first = @live.partition_point(run => run.block.end <= block.start)
-      count =
-        @live[first..].find_where(run => run.block.start >= block.end) else (@live.size - first)
-      if count > 0 { layers.push((block, at)) }
-      for position in first..first + count { touched.push(position) }
-    }
-  }
-
-  touched.sort()
-  touched.dedup()
+  (layers, touched) = find_touched(@live, rules)
   overlay = Overlay.of(layers)
   var arrivals = List<Arrival>(), passed = 0
   before = @start_again()
-  for position in touched {
-    invariant 0 <= passed <= before.size and history.live == old history.live
+  for done, position in touched {
+    invariant passed == (if done == 0 { 0 } else { touched[done - 1] + 1 })
+      and history.live == old history.live
     invariant is_in_order(@live) and comes_before(@live, before[passed..])
-    invariant @describes(before) and @describes(@live) and @expects(arrivals)
+    invariant @describes(before, plan, when - 1)
+      and @describes(@live, plan, when)
+      and @expects(arrivals, plan, when)
+    invariant all_follow(history.retired, plan, when)
 
+    proof runs_are_missed(self, before, passed, position, plan, when)
     @live.extend(before[passed..position])
     passed = position + 1
-    for piece in take lineage.carve(@remove(before[position]), overlay) {
-      invariant history.live == old history.live
-      invariant @describes(before) and @describes(@live) and @expects(arrivals)
+    whole = @remove(before[position])
+    spec was = whole
+    for piece in take lineage.carve(whole, overlay) {
+      invariant history.live == old history.live and all_follow(history.retired, plan, when)
+      invariant @describes(before, plan, when - 1)
+        and @describes(@live, plan, when)
+        and @expects(arrivals, plan, when)
 
       var lines = piece
-      if overlay.at(lines.latest.block.start).max_by(at => rules[at].prefix.size) is some(winner) {
-        rule = rules[winner]
-        history.rules_used.add(rule.line)
-        match rule.action {
-          :move(to) => lines.move(rule, to)
-          :retire => lines.retire(rule.day)
-          :keep => {}
-        }
+      proof rulings.part_follows(lines, was, plan, when - 1)
+      if rulings.obey(edit lines, rules, overlay, plan, when) is some(line) {
+        history.rules_used.add(line)
       }
 
       if lines.is_retired() { history.retired.push(lines) } else { arrivals.push(@add(lines)) }
     }
   }
 
+  proof runs_are_missed(self, before, passed, before.size, plan, when)
   @live.extend(before[passed..])
   @spare = before
   arrivals
 }
 
-spec fn are_blocks_of(layers: [(Block, Int)], rules: [Rule]) -> Bool {
-  every layer in layers {
-    0 <= layer.1 < rules.size
-      and every n in layer.0.start..layer.0.end { rules[layer.1].matches(n) }
+// Returns the rules' blocks that have live numbers, and the positions of those runs in order.
+fn find_touched(live: [Run], rules: [Rule]) -> (List<(Block, Int)>, List<Int>) {
+  proved require runs_are_apart(live) and every run in live { is_of_one_size(run.block) }
+  claim are_blocks_of(result.0, rules) and lays_out(result.0, live, rules)
+  claim every j in 0..result.1.size {
+    0 <= result.1[j] < live.size and every i in 0..j { result.1[i] < result.1[j] }
   }
+
+  claim every position, run in live { result.1.has(position) or rulings.misses(rules, run.block) }
+
+  var layers = List<(Block, Int)>(), touched = List<Int>()
+  for at, rule in rules {
+    invariant are_blocks_of(layers, rules) and lays_out(layers, live, rules[..at])
+    invariant lists_overlaps(touched, live, layers)
+
+    spec earlier = layers
+    blocks = live_blocks(live, rule, edit touched)
+    layers.append(blocks.map(block => (block, at)))
+    proof adds_layers(earlier, layers, blocks, live, rules, at)
+  }
+
+  touched.sort()
+  touched.dedup()
+  (layers, touched)
+}
+
+// Returns a rule's block of each size that has live numbers, and adds those runs' positions.
+fn live_blocks(live: [Run], rule: Rule, edit touched: List<Int>) -> List<Block> {
+  proved require runs_are_apart(live) and every run in live { is_of_one_size(run.block) }
+  claim have_matches(result, live, rule, number.max_digits + 1)
+  claim adds_overlaps(old touched, touched, live, result)
+
+  var blocks = List<Block>()
+  for size in rule.prefix.size..number.max_digits + 1 {
+    invariant have_matches(blocks, live, rule, size)
+      and adds_overlaps(old touched, touched, live, blocks)
+
+    block = number.block(rule.prefix, size)
+    if live.last() is some(last) and block.start >= last.block.end {
+      proof has_no_later_match(blocks, live, rule, size, block)
+      break
+    }
+
+    (first, end) = find_overlapping(live, block)
+    spec (earlier, listed) = (blocks, touched)
+    if first < end { blocks.push(block) }
+    for position in first..end {
+      invariant touched == listed + range_list(first, position)
+
+      touched.push(position)
+    }
+
+    prove every position in first..end { touched[listed.size + (position - first)] == position }
+    proof adds_block(earlier, blocks, live, rule, size, block)
+  }
+
+  blocks
+}
+
+// Returns the range of positions of the runs that have some of a block's numbers.
+fn find_overlapping(live: [Run], block: Block) -> (Int, Int) {
+  proved require runs_are_apart(live) and every run in live { run.block.start < run.block.end }
+  claim 0 <= result.0 <= result.1 <= live.size
+  claim every position, run in live {
+    (result.0 <= position < result.1) == overlap(run.block, block)
+  }
+
+  first = live.partition_point(run => run.block.end <= block.start)
+  count = live[first..].find_where(run => run.block.start >= block.end) else (live.size - first)
+  (first, first + count)
 }
 
 // Merges the arrivals into `live`.
 fn Stage.admit(edit self, take arrivals: List<Arrival>) {
-  proved require is_in_order(@live) and @describes(@live) and @expects(arrivals)
-  claim is_in_order(@live) and @describes(@live)
+  proved require is_in_order(@live)
+  claim is_in_order(@live)
   claim @live.size == old @live.size + arrivals.size
+  claim every run in @live {
+    (old @live).has(run) or any arrival in old arrivals { arrival.run == run }
+  }
 
   var passed = 0
   before = @start_again()
   sorted = arrivals.sorted_by(arrival => arrival.run.block.start)
   for at, arrival in sorted {
     invariant 0 <= passed <= before.size and @live.size == passed + at
-    invariant is_in_order(@live) and comes_before(@live, before[passed..]) and @describes(@live)
+    invariant is_in_order(@live) and comes_before(@live, before[passed..])
+    invariant every run in @live {
+      before.has(run) or any other in old arrivals { other.run == run }
+    }
+
     invariant at == sorted.size
       or every run in @live { run.block.start <= sorted[at].run.block.start }
 
@@ -226,24 +299,6 @@ fn find_overlap(sorted: [Run]) -> Int? {
 pub spec fn are_apart(live: [Lineage]) -> Bool {
   every j in 0..live.size {
     every i in 0..j { live[i].latest.block.end <= live[j].latest.block.start }
-  }
-}
-
-spec fn runs_are_apart(runs: [Run]) -> Bool {
-  every j in 0..runs.size {
-    every i in 0..j { runs[i].block.end <= runs[j].block.start }
-  }
-}
-
-spec fn comes_before(earlier: [Run], later: [Run]) -> Bool {
-  every first in earlier {
-    every second in later { first.block.start <= second.block.start }
-  }
-}
-
-spec fn is_in_order(runs: [Run]) -> Bool {
-  every j in 0..runs.size {
-    every i in 0..j { runs[i].block.start <= runs[j].block.start }
   }
 }
 

@@ -18,7 +18,10 @@ proof fn powers_multiply(m: Int, n: Int) {
 }
 
 pub proof fn spells_its_size(number: Int, size: Int) {
+  about has_size(number, size), spelling(number)
+
   require has_size(number, size)
+
   claim spelling(number).size == size
   claim every digit in spelling(number) { digit.is_digit() }
 

@@ -3,9 +3,9 @@ part proofs/history
 
 import ./day { Day }
 import ./lineage { Lineage }
-import ./number { Block }
+import ./number { Block, Number }
 import ./overlay { Overlay }
-import ./plan { Plan, Refusal, Rule }
+import ./plan { Plan, Range, Refusal, Rule }
 import ./rulings { are_blocks_of, follows, is_laid_out, rules_on }
 
 pub type History {
@@ -29,6 +29,15 @@ pub fn replay(plan: Plan, last_day: Day) -> History {
     every lines in result.live + result.retired { follows(lines, plan, last_day) }
   }
 
+  // Those claims are about every line that has opened, since none is left out.
+  claim every range in plan.ranges {
+    every n: Number {
+      if succeeds and range.opened <= last_day and range.has(n) {
+        any lines in result.live + result.retired { lines.has_line(range, n) }
+      }
+    }
+  }
+
   rules = plan.rules.group_by(rule => rule.day)
   ranges = plan.ranges.group_by(range => range.opened)
   var days = rules.keys() + ranges.keys()
@@ -38,7 +47,10 @@ pub fn replay(plan: Plan, last_day: Day) -> History {
 
   var history = History { last_change: days.last() else day.dawn_of_time }, stage = Stage {}
   prove every rule in plan.rules { rule.day > last_day or days.has(rule.day) }
+  prove every range in plan.ranges { range.opened > last_day or days.has(range.opened) }
   for next, when in days {
+    invariant stage.keeps(history.retired, plan, eve(days, next, last_day))
+      and stage.lists(stage.live, [])
     invariant history.live.is_empty()
       and all_follow(history.retired, plan, eve(days, next, last_day))
     invariant is_in_order(stage.live) and runs_are_apart(stage.live)
@@ -54,7 +66,9 @@ pub fn replay(plan: Plan, last_day: Day) -> History {
     }
 
     if ranges.get(when) is some(todays) {
-      for range in todays {
+      for done, range in todays {
+        invariant stage.keeps(history.retired, plan, when - 1) and stage.lists(stage.live, arrivals)
+        invariant every earlier in todays[..done] { stage.keeps_range(history.retired, earlier) }
         invariant stage.describes(stage.live, plan, when) and stage.expects(arrivals, plan, when)
 
         opened = Lineage.new(range)
@@ -63,6 +77,7 @@ pub fn replay(plan: Plan, last_day: Day) -> History {
       }
     }
 
+    prove stage.keeps(history.retired, plan, when)
     stage.admit(arrivals)
     if find_overlap(stage.live) is some(at) {
       fail collision(stage.lineage_at(at - 1), stage.lineage_at(at), when)
@@ -76,6 +91,8 @@ pub fn replay(plan: Plan, last_day: Day) -> History {
   for at, run in runs {
     invariant stage.describes(runs, plan, last_day) and history.live.size == at
     invariant all_follow(history.live, plan, last_day)
+    invariant stage.keeps(history.live + history.retired, plan, last_day)
+      and stage.lists(runs[at..], [])
     invariant every i in 0..at { history.live[i].latest.block == runs[i].block }
 
     history.live.push(stage.remove(run))
@@ -119,6 +136,7 @@ fn Stage.apply(
 ) -> List<Arrival> {
   proved require rules == rules_on(plan, when) and all_follow(history.retired, plan, when)
   proved require runs_are_apart(@live) and @describes(@live, plan, when - 1)
+  proved require @keeps(history.retired, plan, when - 1) and @lists(@live, [])
   claim if succeeds {
     is_in_order(@live)
       and @describes(@live, plan, when)
@@ -127,6 +145,9 @@ fn Stage.apply(
   }
 
   claim history.live == old history.live
+  claim if succeeds {
+    @keeps(history.retired, plan, when - 1) and @lists(@live, result)
+  }
 
   (layers, touched) = find_touched(@live, rules)
   overlay = Overlay.of(layers)
@@ -140,13 +161,28 @@ fn Stage.apply(
       and @describes(@live, plan, when)
       and @expects(arrivals, plan, when)
     invariant all_follow(history.retired, plan, when)
+    invariant @keeps(history.retired, plan, when - 1) and @lists(@live + before[passed..], arrivals)
 
     proof runs_are_missed(self, before, passed, position, plan, when)
     @live.extend(before[passed..position])
     passed = position + 1
     whole = @remove(before[position])
     spec was = whole
-    for piece in take lineage.carve(whole, overlay) {
+    pieces = lineage.carve(whole, overlay)
+    spec all = pieces
+    prove every range in plan.ranges {
+      every n: Number {
+        if was.has_line(range, n) {
+          any lines in all { lines.has_line(range, n) }
+        }
+      }
+    } by {
+      lineage.parts_have_its_lines(was, all, range, n)
+    }
+
+    for at, piece in take pieces {
+      invariant @keeps(history.retired + all[at..], plan, when - 1)
+        and @lists(@live + before[passed..], arrivals)
       invariant history.live == old history.live and all_follow(history.retired, plan, when)
       invariant @describes(before, plan, when - 1)
         and @describes(@live, plan, when)
@@ -245,6 +281,8 @@ fn Stage.admit(edit self, take arrivals: List<Arrival>) {
   proved require is_in_order(@live)
   claim is_in_order(@live)
   claim @live.size == old @live.size + arrivals.size
+  claim (every run in old @live { @live.has(run) })
+    and every arrival in old arrivals { @live.has(arrival.run) }
   claim every run in @live {
     (old @live).has(run) or any arrival in old arrivals { arrival.run == run }
   }
@@ -259,6 +297,8 @@ fn Stage.admit(edit self, take arrivals: List<Arrival>) {
       before.has(run) or any other in old arrivals { other.run == run }
     }
 
+    invariant (every run in before[..passed] { @live.has(run) })
+      and every other in sorted[..at] { @live.has(other.run) }
     invariant at == sorted.size
       or every run in @live { run.block.start <= sorted[at].run.block.start }
 

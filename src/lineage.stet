@@ -2,7 +2,7 @@
 part proofs/lineage
 
 import ./day { Day }
-import ./number { Block, DigitCount, has_size, powers_of_ten, spelling, tail_of }
+import ./number { Block, DigitCount, Number, has_size, powers_of_ten, spelling, tail_of }
 import ./overlay { Overlay }
 import ./plan { Destination, Range, Refusal, Rule }
 
@@ -43,7 +43,15 @@ pub type Lineage {
       and period.count() == @latest.count()
   }
 
+// Whether one of the lines is the one that a range opened with the number `n`.
+pub spec fn Lineage.has_line(self, range: Range, n: Int) -> Bool {
+  first = @past.first() else @latest
+  first.line == range.line and first.since == range.opened and first.block.has(n)
+}
+
 pub fn Lineage.new(range: Range) -> Lineage {
+  claim every n: Number { result.has_line(range, n) == range.has(n) }
+
   latest = Period {
     block: number.block(range.prefix, range.size),
     size: range.size,

@@ -16,6 +16,10 @@ pub data Range {
   size: DigitCount,
 } where 1 <= code_size <= prefix.size <= size
 
+pub spec fn Range.has(self, digits: Int) -> Bool {
+  number.has_size(digits, @size) and @prefix.bytes.is_prefix_of(number.spelling(digits))
+}
+
 pub data Rule { line: Int, day: Day, prefix: Digits, action: Action }
 
 pub spec fn Rule.matches(self, digits: Int) -> Bool {

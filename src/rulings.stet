@@ -3,7 +3,7 @@ part proofs/rulings
 
 import ./day { Day }
 import ./lineage { Lineage, Period }
-import ./number { Block }
+import ./number { Block, Number }
 import ./overlay { Overlay, covering }
 import ./plan { Plan, Rule }
 
@@ -116,6 +116,11 @@ pub fn obey(
 
   proved require follows(lines, plan, when - 1) and not lines.is_retired()
   claim if succeeds { follows(lines, plan, when) }
+  claim every range in plan.ranges {
+    every n: Number {
+      fails or lines.has_line(range, n) == (old lines).has_line(range, n)
+    }
+  }
 
   winner = find_winner(lines.latest.block, rules, overlay) else {
     proof stays_a_day(lines, plan, when)

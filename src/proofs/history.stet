@@ -44,6 +44,28 @@ spec fn Stage.expects(self, arrivals: [Arrival], plan: Plan, when: Int) -> Bool 
   every arrival in arrivals { is_current(arrival.run, @lineages, plan, when) }
 }
 
+// Whether each line that has opened by a day is on the stage or among the `others`.
+spec fn Stage.keeps(self, others: [Lineage], plan: Plan, when: Int) -> Bool {
+  every range in plan.ranges { range.opened > when or @keeps_range(others, range) }
+}
+
+spec fn Stage.keeps_range(self, others: [Lineage], range: Range) -> Bool {
+  every n: Number {
+    not range.has(n)
+      or (any slot in @lineages { slot is some(lines) and lines.has_line(range, n) })
+      or any lines in others { lines.has_line(range, n) }
+  }
+}
+
+// Whether each lineage on the stage has a run.
+spec fn Stage.lists(self, runs: [Run], arrivals: [Arrival]) -> Bool {
+  every at, slot in @lineages {
+    slot is none
+      or (any run in runs { run.lineage == at })
+      or any arrival in arrivals { arrival.run.lineage == at }
+  }
+}
+
 spec fn all_follow(lineages: [Lineage], plan: Plan, when: Int) -> Bool {
   every lines in lineages { follows(lines, plan, when) }
 }

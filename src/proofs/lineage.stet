@@ -16,3 +16,18 @@ proof fn moves_tails(block: Block, source: Int, target: Int, tail: DigitCount, k
   number.shorter_tail(block.start, kept, left)
   number.shorter_tail(block.start + (target - source), kept, left)
 }
+
+pub proof fn parts_have_its_lines(whole: Lineage, parts: [Lineage], range: Range, n: Int) {
+  require whole.has_line(range, n), every lines in parts { lines.is_part_of(whole) }
+  require every now in whole.latest.block.start..whole.latest.block.end {
+    any lines in parts { lines.latest.block.has(now) }
+  }
+
+  claim any lines in parts { lines.has_line(range, n) }
+
+  now = n - (whole.past.first() else whole.latest).block.start + whole.latest.block.start
+  prove whole.latest.block.has(now)
+  prove every lines in parts {
+    if lines.latest.block.has(now) { lines.has_line(range, n) }
+  }
+}

@@ -1,13 +1,16 @@
 // Finds the line that a number stood for on a given day, and the route to its current number.
+part proofs/directory
+
 import ./areas { Area, AreaTable, unknown_area }
 import ./atlas { Atlas, Span, no_items }
 import ./day { Day }
 import ./history { History }
 import ./lineage { Lineage, Period }
-import ./number { Block, Number, SmallCount }
+import ./number { Block, Number, SmallCount, digits_in, spelling, tail_of }
 import ./overlay { Overlay }
-import ./plan { Plan, Style, max_pattern_size }
-import ./shuffle { Shuffle }
+import ./plan { Plan, max_pattern_size }
+import ./rulings { follows }
+import ./shuffle { DigitRow, Shuffle }
 
 // All the rules that a run of lines has been through, folded into one.
 pub data Route {
@@ -58,11 +61,19 @@ pub type Directory {
   pub readonly full_sizes: u32,
   pub readonly local_sizes: u32,
   pub readonly areas: AreaTable,
+  plan: ProofOnly<Plan>,
+  // The lines that each route stands for.
+  stories: ProofOnly<List<Story>>,
 } where routes.size <= u32.max_value()  // That leaves a u32 to stand for no route.
   // The live routes are just those whose lines weren't retired.
   claim @live_routes <= @pasts.size == @routes.size
   claim every route, past in @pasts { (route < @live_routes) == (past.retired_on is none) }
-  claim every reading in @readings { reading.age <= @highest_age }
+  // Each route and reading is right for its lines, and they've had just the changes up to today.
+  claim are_routes_of(@stories, @routes, @shuffles, @pasts, @first_numbers)
+  claim are_readings_of(@stories, @readings, @highest_age)
+  claim every story in @stories { follows(story.lines, @plan, @today) }
+
+data Story { lines: Lineage, pattern: Text }
 
 // Makes the directory for `today`, which leaves out the plan's later changes.
 pub fn Directory.new(plan: Plan, today: Day) -> Directory {
@@ -71,6 +82,9 @@ pub fn Directory.new(plan: Plan, today: Day) -> Directory {
 
 // Takes the plan's history up to `today`.
 pub fn Directory.of(plan: Plan, replayed: History, today: Day) -> Directory {
+  proved require replayed.follows(plan, today)
+  claim result.today == today and result.plan == plan
+
   styles = Overlay.of(List.filled_by(plan.styles.size, at => {
     (number.block(plan.styles[at].prefix, plan.styles[at].size), at)
   }))
@@ -78,26 +92,26 @@ pub fn Directory.of(plan: Plan, replayed: History, today: Day) -> Directory {
   var draft = Draft {}
   for whole in replayed.live {
     invariant every past in draft.pasts { past.retired_on is none }
-    invariant every reading in draft.readings { reading.age <= draft.highest_age }
+    invariant draft.is_sound(plan, today)
 
-    draft.add_by_style(whole, plan.styles, styles)
+    draft.add_by_style(whole, plan, styles, today)
   }
 
   live_routes = draft.routes.size
   for whole in replayed.retired {
     invariant live_routes <= draft.pasts.size
-    invariant every reading in draft.readings { reading.age <= draft.highest_age }
+    invariant draft.is_sound(plan, today)
     invariant every route, past in draft.pasts {
       (route < live_routes) == (past.retired_on is none)
     }
 
-    draft.add_by_style(whole, plan.styles, styles)
+    draft.add_by_style(whole, plan, styles, today)
   }
 
   var overlays: List<Overlay<u32>> = [Overlay.of(draft.full)]
   for _, layers in draft.local { overlays.push(Overlay.of(layers)) }
   atlas = Atlas.of(overlays, periods => {
-    invariant every reading in draft.readings { reading.age <= draft.highest_age }
+    invariant are_readings_of(draft.stories, draft.readings, draft.highest_age)
 
     span_of(periods, edit draft.readings)
   })
@@ -116,6 +130,8 @@ pub fn Directory.of(plan: Plan, replayed: History, today: Day) -> Directory {
     full_sizes: draft.full_sizes,
     local_sizes: draft.local_sizes & ~1,  // A size of 0 is for a line that can't be read.
     areas: AreaTable.new(draft.local.keys()),
+    plan: proof_only(plan),
+    stories: draft.stories,
   }
 }
 
@@ -243,30 +259,53 @@ type Draft {
   // Each block has the position of its period's reading.
   full: List<(Block, u32)> = [],
   local: Map<Text, List<(Block, u32)>> = Map(),
+  stories: ProofOnly<List<Story>> = proof_only([]),
 }
 
 // Adds a route for each part of `whole` that has a style of its own.
-fn Draft.add_by_style(edit self, whole: Lineage, styles: [Style], by_number: Overlay<Int>) {
-  claim (old @pasts).is_prefix_of(@pasts)
-    and @routes.size - @pasts.size == old @routes.size - old @pasts.size
+fn Draft.add_by_style(edit self, whole: Lineage, plan: Plan, styles: Overlay<Int>, today: Day) {
+  proved require @is_sound(plan, today) and follows(whole, plan, today)
+  claim @is_sound(plan, today) and (old @pasts).is_prefix_of(@pasts)
   claim every route in old @pasts.size..@pasts.size {
     (@pasts[route].retired_on is not none) == whole.is_retired()
   }
 
-  for lines in lineage.carve(whole, by_number) {
-    matching = by_number.at(lines.latest.block.start)
-    style = matching.map(at => styles[at]).max_by(style => style.prefix.size)
+  for lines in lineage.carve(whole, styles) {
+    invariant @is_sound(plan, today) and (old @pasts).is_prefix_of(@pasts)
+    invariant every route in old @pasts.size..@pasts.size {
+      (@pasts[route].retired_on is not none) == whole.is_retired()
+    }
+
+    proof rulings.part_follows(lines, whole, plan, today)
+    matching = styles.at(lines.latest.block.start)
+    style = matching.map(at => plan.styles[at]).max_by(style => style.prefix.size)
     @add(lines, style?.pattern else default_pattern(lines.latest))
   }
 }
 
 fn Draft.add(edit self, lines: Lineage, pattern: Str) {
+  proved require @is_consistent()
+  claim @is_consistent() and @stories == old @stories + [Story { lines, pattern }]
+  claim (old @pasts).is_prefix_of(@pasts)
+
   latest = lines.latest
+  @stories = proof_only(@stories + [Story { lines, pattern }])
+  @highest_age = max(@highest_age, lines.past.size)
   retired_on: Day? = if lines.is_retired() { latest.until } else { none }
   @pasts.push(Past { first_serial: @live_lines, retired_on, first_period: @first_numbers.size })
   @add_period(lines.area, latest, 0)
-  for at, period in reverse lines.past { @add_period(lines.area, period, lines.past.size - at) }
+  for at, period in reverse lines.past {
+    invariant are_readings_of(@stories, @readings, @highest_age)
+    invariant (old @first_numbers).is_prefix_of(@first_numbers)
+      and @first_numbers.size == old @first_numbers.size + lines.past.size - at + 1
+    invariant every age in 0..lines.past.size - at + 1 {
+      @first_numbers[old @first_numbers.size + age] == lines.period(age).block.start
+    }
 
+    @add_period(lines.area, period, lines.past.size - at)
+  }
+
+  proof lineage.splits_at_tail(lines, 0, latest.block.start)
   head = number.digits_of(latest.block.start)[..latest.size - lines.tail]
   @shuffles.push(Shuffle.new(pattern, head, lines.tail))
   @routes.push(Route {
@@ -276,7 +315,6 @@ fn Draft.add(edit self, lines: Lineage, pattern: Str) {
     changed_on: day.bytes(latest.since),
   })
 
-  @highest_age = max(@highest_age, lines.past.size)
   if retired_on is none { @live_lines += latest.block.end - latest.block.start }
 }
 
@@ -299,4 +337,41 @@ fn Draft.add_period(edit self, area: Str, period: Period, age: Int) {
 // A number that has no style is written as its area code, a space and the rest.
 fn default_pattern(period: Period) -> Text {
   "{"x".repeat(period.code_size)} {"x".repeat(period.size - period.code_size)}".trim_end()
+}
+
+// Rules 1 and 3. Say that an entry has the number `was`, in full or without its code, and that it's
+// given a reading whose lines had that number. Then the route's one shuffle writes that line's
+// latest number in its style, with every digit, and writes nothing past the route's size.
+pub proof fn writes_latest_number(
+  directory: Directory,
+  reading: Reading,
+  was: Number,
+  digits: [u8],
+  row: DigitRow,
+) {
+  require directory.readings.has(reading)
+
+  (story, route) = (directory.stories[reading.route], directory.routes[reading.route])
+  period = story.lines.period(reading.age)
+  now = spelling(was + (story.lines.latest.block.start - period.block.start))
+  text = directory.shuffles[reading.route].apply(row)
+
+  require period.block.has(was), shuffle.is_row_of(row, digits)
+  require digits == spelling(was) or digits == spelling(was)[period.code_size..]
+
+  claim text[..route.size] == shuffle.styled(story.pattern, now)
+  claim digits_in(text[..route.size]) == now
+  claim every at in 0..max_pattern_size { (text[at] != 0) == (at < route.size) }
+
+  lineage.splits_at_tail(story.lines, reading.age, was)
+  prove digits[digits.size - route.tail..] == spelling(was)[period.size - route.tail..]
+  shuffle.writes_in_style(
+    directory.shuffles[reading.route],
+    story.pattern,
+    story.lines.head(),
+    route.tail,
+    row,
+    digits,
+  )
+  shuffle.style_keeps_digits(story.pattern, now)
 }

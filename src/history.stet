@@ -19,6 +19,10 @@ pub type History {
   claim every lines in @live { not lines.is_retired() }
   claim every lines in @retired { lines.is_retired() }
 
+pub spec fn History.follows(self, plan: Plan, when: Int) -> Bool {
+  all_follow(@live, plan, when) and all_follow(@retired, plan, when)
+}
+
 // Applies all that the plan does up to and including `last_day`.
 pub fn replay(plan: Plan, last_day: Day) -> History {
   // No number belongs to two live lines. This holds for any `last_day`, and so on every day.
@@ -26,7 +30,8 @@ pub fn replay(plan: Plan, last_day: Day) -> History {
 
   // Each line has had every change that was made while it was live, in order, and no other.
   claim if succeeds {
-    every lines in result.live + result.retired { follows(lines, plan, last_day) }
+    result.last_change <= last_day
+      and every when in result.last_change..Int(last_day) + 1 { result.follows(plan, when) }
   }
 
   // Those claims are about every line that has opened, since none is left out.
@@ -49,16 +54,14 @@ pub fn replay(plan: Plan, last_day: Day) -> History {
   prove every rule in plan.rules { rule.day > last_day or days.has(rule.day) }
   prove every range in plan.ranges { range.opened > last_day or days.has(range.opened) }
   for next, when in days {
-    invariant stage.keeps(history.retired, plan, eve(days, next, last_day))
-      and stage.lists(stage.live, [])
     invariant history.live.is_empty()
-      and all_follow(history.retired, plan, eve(days, next, last_day))
-    invariant is_in_order(stage.live) and runs_are_apart(stage.live)
-    invariant stage.describes(stage.live, plan, eve(days, next, last_day))
+      and stage.has_played(history.retired, plan, day_before(days, next))
+
+    proof all_wait(history.retired, plan, day_before(days, next), when)
+    proof runs_wait(stage, plan, day_before(days, next), when - 1)
 
     // Rules come first, so that a range can open in numbers that were freed on the same day.
     var arrivals = List<Arrival>()
-    proof all_wait(history.retired, plan, when - 1, when)
     if rules.get(when) is some(todays) {
       arrivals = stage.apply(todays, proof_only(plan), when, edit history)
     } else {
@@ -82,20 +85,23 @@ pub fn replay(plan: Plan, last_day: Day) -> History {
     if find_overlap(stage.live) is some(at) {
       fail collision(stage.lineage_at(at - 1), stage.lineage_at(at), when)
     }
-
-    proof all_wait(history.retired, plan, when, eve(days, next + 1, last_day))
-    proof runs_wait(stage, plan, when, eve(days, next + 1, last_day))
   }
 
+  spec last = day_before(days, days.size)
   runs = stage.live.take()
   for at, run in runs {
-    invariant stage.describes(runs, plan, last_day) and history.live.size == at
-    invariant all_follow(history.live, plan, last_day)
+    invariant stage.describes(runs, plan, last) and history.live.size == at
+    invariant all_follow(history.live, plan, last)
     invariant stage.keeps(history.live + history.retired, plan, last_day)
       and stage.lists(runs[at..], [])
     invariant every i in 0..at { history.live[i].latest.block == runs[i].block }
 
     history.live.push(stage.remove(run))
+  }
+
+  prove every when in history.last_change..Int(last_day) + 1 { history.follows(plan, when) } by {
+    all_wait(history.live, plan, last, when)
+    all_wait(history.retired, plan, last, when)
   }
 
   history

@@ -63,6 +63,12 @@ pub fn Lineage.new(range: Range) -> Lineage {
   Lineage { area: range.area, tail: range.size - range.prefix.size, latest }
 }
 
+// The numbers that the lines had `age` changes ago.
+pub spec fn Lineage.period(self, age: Int) -> Period { @past.get(@past.size - age) else @latest }
+
+// The digits that the lines' latest numbers all begin with.
+pub spec fn Lineage.head(self) -> [u8] { spelling(@latest.block.start / powers_of_ten[@tail]) }
+
 pub fn Lineage.is_retired(self) -> Bool { @latest.until != day.end_of_time }
 
 pub fn Lineage.retire(edit self, when: Day) { @latest.until = when }

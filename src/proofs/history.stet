@@ -70,18 +70,27 @@ spec fn all_follow(lineages: [Lineage], plan: Plan, when: Int) -> Bool {
   every lines in lineages { follows(lines, plan, when) }
 }
 
-// The last day before the one at `next`.
-spec fn eve(days: [Day], next: Int, last_day: Day) -> Int {
-  if days.get(next) is some(when) { Int(when) - 1 } else { last_day }
+// What's true at the end of each day.
+spec fn Stage.has_played(self, retired: [Lineage], plan: Plan, when: Int) -> Bool {
+  is_in_order(@live)
+    and runs_are_apart(@live)
+    and @describes(@live, plan, when)
+    and all_follow(retired, plan, when)
+    and @keeps(retired, plan, when)
+    and @lists(@live, [])
 }
 
-proof fn all_wait(retired: [Lineage], plan: Plan, when: Int, later: Int) {
-  require all_follow(retired, plan, when),
-    when <= later,
-    every lines in retired { lines.is_retired() }
-  claim all_follow(retired, plan, later)
+spec fn day_before(days: [Day], next: Int) -> Int {
+  if days.get(next - 1) is some(when) { when } else { -1 }
+}
 
-  prove every lines in retired { follows(lines, plan, later) } by {
+proof fn all_wait(lineages: [Lineage], plan: Plan, when: Int, later: Int) {
+  require all_follow(lineages, plan, when), when <= later
+  require (every lines in lineages { lines.is_retired() })
+    or every rule in plan.rules { not when < rule.day <= later }
+  claim all_follow(lineages, plan, later)
+
+  prove every lines in lineages { follows(lines, plan, later) } by {
     rulings.waits(lines, plan, when, later)
   }
 }

@@ -31,3 +31,24 @@ pub proof fn parts_have_its_lines(whole: Lineage, parts: [Lineage], range: Range
     if lines.latest.block.has(now) { lines.has_line(range, n) }
   }
 }
+
+// A line's latest number is the head, and then the tail of any number that it has had.
+pub proof fn splits_at_tail(lines: Lineage, age: Int, was: Int) {
+  period = lines.period(age)
+  now = was + (lines.latest.block.start - period.block.start)
+
+  require period.block.has(was)
+
+  claim spelling(was).size == period.size >= period.code_size + lines.tail
+  claim spelling(now) == lines.head() + spelling(was)[period.size - lines.tail..]
+  claim lines.head().size == lines.latest.size - lines.tail
+  claim tail_of(was, lines.tail)
+    == tail_of(lines.latest.block.start, lines.tail) + (was - period.block.start)
+
+  prove period.has_tails(lines.tail, tail_of(lines.latest.block.start, lines.tail))
+    and period.count() == lines.latest.count()
+  number.tail_counts_on(period.block.start, lines.tail, was - period.block.start)
+  number.tail_counts_on(lines.latest.block.start, lines.tail, was - period.block.start)
+  number.spells_head_and_tail(was, period.size, lines.tail)
+  number.spells_head_and_tail(now, lines.latest.size, lines.tail)
+}

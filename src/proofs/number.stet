@@ -124,3 +124,13 @@ pub proof fn shorter_tail(number: Int, count: DigitCount, fewer: DigitCount) {
   prove number == above * power + tail
   division_is_unique(number, power, above + tail / power, tail % power)
 }
+
+pub proof fn spells_head_and_tail(number: Int, size: Int, count: DigitCount) {
+  require has_size(number, size), count <= size
+  claim spelling(number).size == size
+  claim spelling(number)
+    == spelling(number / powers_of_ten[count]) + padded(tail_of(number, count), count)
+
+  quotient_bound(number, powers_of_ten[count], 1)
+  spells_in_two(number / powers_of_ten[count], tail_of(number, count), count)
+}

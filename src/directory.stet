@@ -375,3 +375,54 @@ pub proof fn writes_latest_number(
   )
   shuffle.style_keeps_digits(story.pattern, now)
 }
+
+// Rule 7. An entry that's rewritten gets the date of its line's last change, if it has had one
+// since it was recorded. On that date it can only be read as the number that it now has, or else
+// reported, provided that this reading is among those that are found for it.
+pub proof fn never_changes_twice(
+  directory: Directory,
+  first: Reading,
+  recorded: u32,
+  again: Reading,
+  full: Span,
+  local: Span,
+) {
+  require directory.readings.has(first),
+    directory.allows(first, recorded),
+    directory.today < day.end_of_time
+  require (directory.spanned(full) + directory.spanned(local)).has(again),
+    again.route == first.route,
+    again.age == 0
+
+  last_change = directory.stories[first.route].lines.latest.since
+  dated = if first.age == 0 { recorded } else { last_change }
+  claim directory.routes[first.route].changed_on == day.bytes(last_change)
+  claim if directory.verdict(full, local, dated) is some(chosen) { chosen == again }
+
+  prove directory.readings.has(again)
+  prove again.since <= dated < again.until
+}
+
+// Rule 6. However an entry gives a line's number, and from whichever date, it has that line's
+// serial, and the report gets back the number that it stood for.
+pub proof fn has_its_lines_serial(
+  directory: Directory,
+  reading: Reading,
+  was: Number,
+  given: Number,
+) {
+  require directory.readings.has(reading)
+
+  lines = directory.stories[reading.route].lines
+  period = lines.period(reading.age)
+
+  require period.block.has(was)
+  require spelling(given) == spelling(was) or spelling(given) == spelling(was)[period.code_size..]
+
+  claim directory.routes[reading.route].serial_of(given)
+    == directory.pasts[reading.route].first_serial + (was - period.block.start)
+  claim if directory.meaning(given, reading) returns meant { meant == was }
+
+  lineage.splits_at_tail(lines, reading.age, was)
+  number.same_last_digits(given, was, lines.tail)
+}

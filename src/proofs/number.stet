@@ -134,3 +134,36 @@ pub proof fn spells_head_and_tail(number: Int, size: Int, count: DigitCount) {
   quotient_bound(number, powers_of_ten[count], 1)
   spells_in_two(number / powers_of_ten[count], tail_of(number, count), count)
 }
+
+pub proof fn same_last_digits(a: Int, b: Int, count: DigitCount) {
+  (first, second) = (spelling(a), spelling(b))
+
+  require count <= first.size,
+    count <= second.size,
+    first[first.size - count..] == second[second.size - count..]
+  decreases count
+
+  claim tail_of(a, count) == tail_of(b, count)
+
+  if count > 0 {
+    prove first[first.size - 1] == second[second.size - 1] and a % 10 == b % 10
+    prove spelling(a / 10)[first.size - count..] == first[first.size - count..][..count - 1]
+    prove spelling(b / 10)[second.size - count..] == second[second.size - count..][..count - 1]
+    same_last_digits(a / 10, b / 10, count - 1)
+    next_tail(a, count - 1)
+    next_tail(b, count - 1)
+  }
+}
+
+proof fn next_tail(number: Int, count: DigitCount) {
+  require number >= 0, count < max_digits
+  claim tail_of(number, count + 1) == 10 * tail_of(number / 10, count) + number % 10
+
+  next_power(count)
+  division_is_unique(
+    number,
+    powers_of_ten[count + 1],
+    number / 10 / powers_of_ten[count],
+    10 * tail_of(number / 10, count) + number % 10,
+  )
+}

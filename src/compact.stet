@@ -2,6 +2,7 @@
 part proofs/compact
 
 import masks
+import ./day
 import ./number { DigitCount, Number, digits_in }
 import ./shuffle { DigitRow, is_row_of, no_lane, pick }
 

@@ -1,5 +1,3 @@
-import ./day
-
 fn plain_strip(cell: [u8]) -> Compacted? {
   digits = cell.filter(byte => not number.punctuation.has(byte))
   if not 1 <= digits.size <= 15 or not digits.all(byte => byte.is_digit()) { return none }

@@ -31,6 +31,12 @@ pub spec fn has_digits_of(cell: [u8], row: DigitRow, whole: Number, size: Int) -
   size == digits.size and is_row_of(row, digits) and number.spelling(whole) == digits
 }
 
+// Whether a line has the date `recorded` at `start`, somewhere after its first cell.
+pub spec fn has_date(line: [u8], number_end: Int, start: Int, recorded: Int) -> Bool {
+  0 <= number_end < start <= line.size - day.text_size
+    and day.is_written(line[start..start + day.text_size], recorded)
+}
+
 // The line may have its ending.
 pub fn parse(line: [u8]) -> Entry {
   claim if succeeds {
@@ -38,6 +44,10 @@ pub fn parse(line: [u8]) -> Entry {
       and result.number_end < line.size
       and line[result.number_end] == ','
       and has_digits_of(line[..result.number_end], result.digits, result.number, result.size)
+  }
+
+  claim if succeeds {
+    has_date(line, result.number_end, result.date_start, result.recorded)
   }
 
   // This is most likely a part of a row whose cell has several lines. Rewriting that part alone
@@ -113,8 +123,10 @@ fn find_area(cell: [u8], areas: AreaTable) -> Area {
 
 // Returns three cells as they're written, with any quotes and spaces.
 fn first_cells(line: [u8]) -> ([u8], [u8], [u8])? {
-  claim if result is some((first, _, _)) {
-    first.is_prefix_of(line) and line.get(first.size) == ','
+  claim if result is some((first, second, third)) {
+    first.is_prefix_of(line)
+      and line.get(first.size) == ','
+      and appears_at(line, third, first.size + second.size + 2)
   }
 
   number_end = cell_end(line, 0)
@@ -138,6 +150,8 @@ inline fn cell_end(line: [u8], start: Size) -> Size {
 // Leaves out the spaces and quotes around a cell.
 fn contents(cell: [u8]) -> [u8] {
   claim digits_in(result) == digits_in(cell)
+  claim appears_at(cell, result, contents_start(cell))
+    and every at in 0..contents_start(cell) { not cell[at].is_digit() }
 
   bare = cell.trim()
   proof trim_keeps_digits(cell)
@@ -146,6 +160,16 @@ fn contents(cell: [u8]) -> [u8] {
   proof number.has_digits_of_part(bare, 1, bare.size - 1)
   proof trim_keeps_digits(bare[1..bare.size - 1])
   bare[1..bare.size - 1].trim()
+}
+
+spec fn contents_start(cell: [u8]) -> Int {
+  bare = cell.trim()
+  spaces_from(cell, 0)
+    + if bare.size >= 2 and bare[0] == '"' and bare[bare.size - 1] == '"' {
+      1 + spaces_from(bare[1..bare.size - 1], 0)
+    } else {
+      0
+    }
 }
 
 proof fn trim_keeps_digits(cell: [u8]) {

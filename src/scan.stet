@@ -1,6 +1,8 @@
 // The fast reader, which takes a handful of lines at a time. It finds each line's commas and quotes
 // by vector, then reads all the dates side by side, and then the numbers. It leaves any line of an
 // unusual shape to the general reader.
+part proofs/scan
+
 import masks
 import ./areas { Area, AreaTable, Query }
 import ./compact
@@ -76,8 +78,12 @@ pub inline fn Lines.start_area(self, at: Position, buffer: [u8], areas: AreaTabl
 pub fn Lines.read(edit self, buffer: [u8], from: Size, to: Size) {
   require to + margin <= buffer.size
 
-  // Whichever reader takes a line, its number has all the digits of its first cell.
-  claim every at in 0..@count { @sizes[at] == 0 or @has_digits(at, buffer) }
+  // No line is skipped, split or joined to another.
+  claim @starts[0] == from and @starts[@count] <= to and are_lines(buffer, @starts, @count)
+
+  // Whichever reader takes a line, its number has all the digits of its first cell, and its date is
+  // the one that's written where it says.
+  claim every at in 0..@count { @sizes[at] == 0 or @is_read(at, buffer) }
 
   @find_lines(buffer, from, to)
   @find_marks(buffer)
@@ -86,7 +92,7 @@ pub fn Lines.read(edit self, buffer: [u8], from: Size, to: Size) {
   unread = @read_numbers(buffer)
   for done, at in unread.all() {
     invariant every line in 0..@count {
-      @sizes[line] == 0 or @has_digits(line, buffer) or unread.all()[done..].has(u8(line))
+      @sizes[line] == 0 or @is_read(line, buffer) or unread.all()[done..].has(u8(line))
     }
 
     found = entry.parse(buffer[@starts[at]..@starts[at + 1]]) catch flaw {
@@ -100,10 +106,24 @@ pub fn Lines.read(edit self, buffer: [u8], from: Size, to: Size) {
   }
 }
 
-pub spec fn Lines.has_digits(self, at: Position, buffer: [u8]) -> Bool {
-  (start, end) = (@starts[at], @starts[at] + @number_ends[at])
-  end <= buffer.size
-    and entry.has_digits_of(buffer[start..end], @digits[at], @numbers[at], @sizes[at])
+// Whether each of the first `count` starts is followed by just one line, with its newline.
+pub spec fn are_lines(buffer: [u8], starts: [Size], count: Int) -> Bool {
+  0 <= count < starts.size and every at in 0..count {
+    starts[at] < starts[at + 1]
+      and buffer.get(starts[at + 1] - 1) == '\n'
+      and has_no_newline(buffer, starts[at], starts[at + 1] - 1)
+  }
+}
+
+spec fn has_no_newline(buffer: [u8], from: Int, to: Int) -> Bool {
+  every at in from..to { buffer.get(at) != '\n' }
+}
+
+pub spec fn Lines.is_read(self, at: Position, buffer: [u8]) -> Bool {
+  line = buffer.slice(@starts[at], @starts[at + 1]) else return false
+  entry.has_date(line, @number_ends[at], @date_starts[at], @recorded[at])
+    and line[@number_ends[at]] == ','
+    and entry.has_digits_of(line[..@number_ends[at]], @digits[at], @numbers[at], @sizes[at])
 }
 
 // Some of a handful's lines, by position.
@@ -127,9 +147,14 @@ pub inline fn Some.all(self) -> [SmallPosition] { @positions[..@count] }
 
 // Finds where each line starts, and how many quotes come before that.
 simd fn Lines.find_lines(edit self, buffer: [u8], from: Size, to: Size) {
+  claim @starts[0] == from and @starts[@count] <= to and are_lines(buffer, @starts, @count)
+
   var count: Int = 0, block = from, quotes_before: u8 = 0
   (@starts[0], @quotes_before[0]) = (from, 0)
   while count < handful and block < to {
+    invariant @starts[0] == from and are_lines(buffer, @starts, count)
+    invariant @starts[count] <= block and has_no_newline(buffer, @starts[count], block)
+
     window = buffer[block..block + 64]
     quotes = positions(window, '"')
     var newlines = positions(window, '\n'), next = count + 1
@@ -138,7 +163,12 @@ simd fn Lines.find_lines(edit self, buffer: [u8], from: Size, to: Size) {
     // Most blocks end one line or two. So this always notes two, and those that aren't real are
     // overwritten.
     loop {
+      invariant @starts[0] == from and has_noted(buffer, @starts, count, block, newlines, next)
+
       for _ in 0..2 {
+        invariant @starts[0] == from and has_noted(buffer, @starts, count, block, newlines, next)
+
+        proof clears_one_bit(newlines)
         @starts[next] = block + masks.first_set_bit(newlines) + 1
         @quotes_before[next] =
           quotes_before +% u8.wrap((quotes & up_to_first(newlines)).count_ones())
@@ -159,27 +189,24 @@ simd fn Lines.find_lines(edit self, buffer: [u8], from: Size, to: Size) {
 
 // With nothing else in it, this loop gets a version for AVX-512.
 simd fn Lines.find_marks(edit self, buffer: [u8]) {
+  claim every at in 0..@count { @has_marks(at, buffer) }
+
   for at in 0..@count {
+    invariant every line in 0..at { @has_marks(line, buffer) }
+
     window = buffer[@starts[at]..@starts[at] + 64]
     @commas[at] = positions(window, ',') & up_to_first(positions(window, '\n'))
+    proof masks_before_first(positions(window, ','), positions(window, '\n'))
     @quotes[at] = positions(window, '"')
   }
 }
 
-// Whether the bytes that the vector reader takes are the line's first cell, apart from its quotes.
-spec fn Lines.has_width(self, at: Position, buffer: [u8]) -> Bool {
-  (start, end) = (@starts[at], @starts[at] + @number_ends[at])
-  end <= buffer.size
-    and @widths[at] + 2 * @number_quotes[at] == @number_ends[at]
-    and (@number_quotes[at] == 0
-      or (@number_quotes[at] == 1 and buffer[start] == '"' and buffer[end - 1] == '"'))
-}
-
 simd fn Lines.find_cells(edit self, buffer: [u8]) {
-  claim every at in 0..@count { @widths[at] == 0 or @has_width(at, buffer) }
+  proved require every at in 0..@count { @has_marks(at, buffer) }
+  claim every at in 0..@count { @widths[at] == 0 or @has_head(at, buffer) }
 
   for at in 0..@count {
-    invariant every line in 0..at { @widths[line] == 0 or @has_width(line, buffer) }
+    invariant every line in 0..at { @widths[line] == 0 or @has_head(line, buffer) }
 
     @widths[at] = 0
     if (@quotes_before[at] ^ @quotes_before[at + 1]) & 1 == 0 {
@@ -202,6 +229,9 @@ inline fn up_to_first(mask: u64) -> u64 { ~mask & (mask -% 1) }
 // date, each of which is bare or simply quoted, and all of which are in the first 64 bytes.
 inline fn Lines.find_head(edit self, at: Position, window: [u8], commas: u64, quotes: u64) {
   require window.size == margin
+  proved require @widths[at] == 0
+  claim @widths[at] == 0 or @head(at).is_in(window, commas, quotes)
+  claim every other: Position { other == at or @head(other) == (old self).head(other) }
 
   number_end = masks.first_set_bit(commas)
   area_end = masks.first_set_bit(masks.clear_first_set_bit(commas))
@@ -247,6 +277,10 @@ inline fn Lines.set_head(
 }
 
 simd fn Lines.read_dates(edit self) {
+  claim every at in 0..handful {
+    @recorded[at] == compact.date(@years[at], @months[at], @days[at])
+  }
+
   for at in 0..handful {
     @recorded[at] = compact.date(@years[at], @months[at], @days[at])
   }
@@ -254,24 +288,21 @@ simd fn Lines.read_dates(edit self) {
 
 // Returns the lines that need the general reader.
 simd fn Lines.read_numbers(edit self, buffer: [u8]) -> Some {
-  proved require every at in 0..@count { @widths[at] == 0 or @has_width(at, buffer) }
-  claim every at in 0..@count { @has_digits(at, buffer) or result.all().has(u8(at)) }
+  proved require every at in 0..@count { @widths[at] == 0 or @has_head(at, buffer) }
+  proved require are_lines(buffer, @starts, @count)
+  proved require every at in 0..handful {
+    @recorded[at] == compact.date(@years[at], @months[at], @days[at])
+  }
+
+  claim every at in 0..@count { @is_read(at, buffer) or result.all().has(u8(at)) }
 
   var unread = Some {}
   for at in 0..@count {
-    invariant every line in 0..at { @has_digits(line, buffer) or unread.all().has(u8(line)) }
+    invariant every line in 0..at { @is_read(line, buffer) or unread.all().has(u8(line)) }
 
     start = @starts[at] + @number_quotes[at]
     if @recorded[at] != 0 and compact.strip(buffer[start..start + 32], @widths[at]) is some(found) {
-      proof number.has_digits_of_part(
-        buffer[@starts[at]..@starts[at] + @number_ends[at]],
-        @number_quotes[at],
-        @number_quotes[at] + @widths[at],
-      )
-      prove buffer[start..start + 32][..@widths[at]]
-        == buffer[@starts[at]..@starts[at] + @number_ends[at]][
-          @number_quotes[at]..@number_quotes[at] + @widths[at]
-        ]
+      proof reads_head(self, at, buffer)
       (@digits[at], @numbers[at], @sizes[at]) = (found.digits, found.number, u8(found.size))
     } else {
       unread.add(at)

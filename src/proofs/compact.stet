@@ -152,3 +152,60 @@ proof fn row_spells(row: DigitRow, digits: [u8], count: Int) {
     prove every lane in 0..17 - digits.size { value_before(row, lane) == 0 }
   }
 }
+
+pub proof fn reads_date(text: [u8]) {
+  require text.size == day.text_size
+
+  found = date(text.load_le32(0), text.load_le32(4), text.load_le16(8))
+  claim found == 0 or day.is_written(text, found)
+
+  reads_bytes(
+    text[0],
+    text[1],
+    text[2],
+    text[3],
+    text[4],
+    text[5],
+    text[6],
+    text[7],
+    text[8],
+    text[9],
+  )
+}
+
+spec fn word(a: u8, b: u8, c: u8, d: u8) -> u32 {
+  u32(a) | (u32(b) << 8) | (u32(c) << 16) | (u32(d) << 24)
+}
+
+proof fn reads_pairs(a: u8, b: u8, c: u8, d: u8) {
+  digits = word(a, b, c, d) ^ 0x3030_3030
+  claim (non_digits(digits) == 0)
+    == (a.is_digit() and b.is_digit() and c.is_digit() and d.is_digit()) by bits
+  claim if non_digits(digits) == 0 {
+    in_pairs(digits) & 0xff == 10 * (a - '0') + (b - '0')
+      and in_pairs(digits) >> 16 == 10 * (c - '0') + (d - '0')
+  } by bits
+}
+
+proof fn reads_bytes(
+  y0: u8,
+  y1: u8,
+  y2: u8,
+  y3: u8,
+  dash: u8,
+  m0: u8,
+  m1: u8,
+  second_dash: u8,
+  d0: u8,
+  d1: u8,
+) {
+  found = date(word(y0, y1, y2, y3), word(dash, m0, m1, second_dash), word(d0, d1, 0, 0))
+  claim found == 0 or day.is_written([y0, y1, y2, y3, dash, m0, m1, second_dash, d0, d1], found)
+
+  reads_pairs(y0, y1, y2, y3)
+  reads_pairs(m0, m1, d0, d1)
+  prove ((word(dash, m0, m1, second_dash) >> 8) & 0xffff) | (word(d0, d1, 0, 0) <<% 16)
+    == word(m0, m1, d0, d1) by bits
+  prove (word(dash, m0, m1, second_dash) & 0xff00_00ff == 0x2d00_002d)
+    == (dash == '-' and second_dash == '-') by bits
+}

@@ -1,5 +1,7 @@
 // Renumbers a batch of whole lines. It first copies them out, a handful at a time, with a gap for
 // each number. It then groups the entries by route, and fills the gaps with each route's shuffle.
+part proofs/batch
+
 import ./areas { unknown_area }
 import ./clashes { Buckets, Sighting, Sightings }
 import ./day
@@ -7,7 +9,7 @@ import ./directory { Directory, Route }
 import ./placing { Placed }
 import ./plan { max_pattern_size }
 import ./report { Kind, ListName }
-import ./scan { Lines, Some, handful }
+import ./scan { Lines, Position, Some, handful }
 import ./shuffle { DigitRow, Shuffle }
 
 // Whole lines of a list, which are from `start` to `end` in a buffer, with `scan.margin` bytes
@@ -60,6 +62,7 @@ const no_entry = Pending {
 pub type Scratch {
   lines: Lines = Lines.new(),
   placed: Placed = Placed.new(),
+  gaps: [Size; handful] = [0; handful],
   pending: List<Pending> = [],
   // This first has each group's size, and then where it ends in `order`.
   groups: List<u32> = [],
@@ -89,38 +92,11 @@ pub fn renumber(
   list = ListName.new(batch.list)
   var start = batch.start, lines_before = 0
   while start < batch.end {
-    invariant 0 <= result.tally.written <= scratch.pending.size
-    invariant every at in 0..result.tally.written {
-      scratch.pending[at].sighting.age <= directory.highest_age
-        and scratch.pending[at].sighting.line < batch.line_count
-    }
+    invariant are_within(scratch.pending, result.tally.written, directory, batch)
 
-    scratch.lines.read(buffer, start, batch.end)
-    scratch.placed.place(scratch.lines, buffer, directory)
-    lines = scratch.lines
-    if lines_before + lines.count > batch.line_count { panic("a batch's lines have been counted") }
-
-    end = lines.starts[lines.count]
-    most_output = (end - start) + lines.count * max_pattern_size
-    result.space.grow_to(result.output_size + most_output + overrun, 0)
-
-    var gaps = [Size(0); handful]
-    copy_lines(lines, scratch.placed, buffer, directory.routes, edit gaps, edit result)
-    unplaced = list_entries(
-      lines,
-      scratch.placed,
-      gaps,
-      u32(lines_before),
-      directory.routes,
-      buckets,
-      edit scratch.pending[result.tally.written..],
-      edit scratch.groups,
-    )
-
-    result.tally.written += lines.count - unplaced.all().size
-    first_line = batch.first_line + lines_before
-    report_lines(unplaced, lines, scratch.placed, buffer, list, first_line, directory, edit result)
-    (start, lines_before) = (end, lines_before + lines.count)
+    scratch.add_handful(batch, buffer, start, lines_before, list, directory, buckets, edit result)
+    start = scratch.lines.starts[scratch.lines.count]
+    lines_before += scratch.lines.count
   }
 
   pending = scratch.pending[..result.tally.written]
@@ -133,8 +109,86 @@ pub fn renumber(
   result.sightings = sightings
 }
 
+// Takes the lines from `start` on, and puts each one in the output or in the report.
+inline fn Scratch.add_handful(
+  edit self,
+  batch: Batch,
+  buffer: [u8],
+  start: Size,
+  lines_before: Size,
+  list: ListName,
+  directory: Directory,
+  buckets: Buckets,
+  edit renumbered: Renumbered,
+) {
+  proved require are_within(@pending, renumbered.tally.written, directory, batch)
+  claim are_within(@pending, renumbered.tally.written, directory, batch)
+
+  // No entry vanishes. Each is in the output or in the report, with the rest of its line.
+  claim @lines.starts[0] == start and scan.are_lines(buffer, @lines.starts, @lines.count)
+  claim every at in 0..@lines.count {
+    @placed.has_verdict(at, @lines, directory) and match directory.routes.get(@placed.routes[at]) {
+      some(route) => appears_at(
+        renumbered.space.first_items(renumbered.output_size),
+        rest_of(@lines, at, buffer, @placed, route),
+        @gaps[at] + route.size,
+      )
+      none => is_reported(@lines, at, buffer, renumbered.report, old renumbered.report.size)
+    }
+  }
+
+  // Earlier entries stay as they were.
+  claim (old renumbered.report).is_prefix_of(renumbered.report)
+    and old renumbered.output_size <= renumbered.output_size
+  claim every at in 0..min(old renumbered.output_size, old renumbered.space.size) {
+    renumbered.space.get(at) == (old renumbered.space)[at]
+  }
+
+  @lines.read(buffer, start, batch.end)
+  @placed.place(@lines, buffer, directory)
+  if lines_before + @lines.count > batch.line_count { panic("a batch's lines have been counted") }
+
+  most_output = (@lines.starts[@lines.count] - start) + @lines.count * max_pattern_size
+  renumbered.space.grow_to(renumbered.output_size + most_output + overrun, 0)
+  copy_lines(@lines, @placed, buffer, directory.routes, edit @gaps, edit renumbered)
+  unplaced = list_entries(
+    @lines,
+    @placed,
+    @gaps,
+    u32(lines_before),
+    directory.routes,
+    buckets,
+    edit @pending[renumbered.tally.written..],
+    edit @groups,
+  )
+
+  renumbered.tally.written += @lines.count - unplaced.all().size
+  first_line = batch.first_line + lines_before
+  report_lines(unplaced, @lines, @placed, buffer, list, first_line, directory, edit renumbered)
+}
+
 // The rest of a line is copied as a row of this size, where copying just its bytes takes branches.
 const overrun = 64
+
+// What follows a line's number in the output. Only the date of a changed number is different.
+spec fn rest_of(lines: Lines, at: Position, buffer: [u8], placed: Placed, route: Route) -> [u8] {
+  line = line_at(lines, at, buffer)
+  (from, date) = (lines.number_ends[at], lines.date_starts[at])
+  if not from < date <= line.size - day.text_size { return [] }
+  if placed.ages[at] == 0 { return line[from..] }
+  line[from..date] + route.changed_on[..] + line[date + day.text_size..]
+}
+
+spec fn line_at(lines: Lines, at: Position, buffer: [u8]) -> [u8] {
+  buffer.slice(lines.starts[at], lines.starts[at + 1]) else []
+}
+
+// Whether a line is blank, or has a row in the report after `start`.
+spec fn is_reported(lines: Lines, at: Position, buffer: [u8], rows: [u8], start: Int) -> Bool {
+  line = line_at(lines, at, buffer)
+  line.trim().is_empty()
+    or any end in start..rows.size + 1 { report.ends_row(rows, end, start, line) }
+}
 
 // Copies the lines that have a route to the output, and says where their gaps are.
 simd fn copy_lines(
@@ -143,11 +197,50 @@ simd fn copy_lines(
   buffer: [u8],
   routes: [Route],
   edit gaps: [Size; handful],
-  edit result: Renumbered,
+  edit renumbered: Renumbered,
 ) {
-  edit space = result.space[..]
-  var size = result.output_size, changed = 0
+  proved require every at in 0..lines.count {
+    placed.routes[at] >= routes.size or lines.is_read(at, buffer)
+  }
+
+  claim old renumbered.output_size <= renumbered.output_size
+  claim renumbered.tally.written == old renumbered.tally.written
+  claim every at in 0..old renumbered.output_size {
+    renumbered.space.get(at) == (old renumbered.space).get(at)
+  }
+
+  claim are_copied(
+    lines,
+    lines.count,
+    placed,
+    buffer,
+    routes,
+    gaps,
+    renumbered.space,
+    old renumbered.output_size,
+    renumbered.output_size,
+  )
+
+  edit space = renumbered.space[..]
+  var size = renumbered.output_size, changed = 0
   for at in 0..lines.count {
+    invariant old renumbered.output_size <= size
+    invariant every k in 0..old renumbered.output_size {
+      space.get(k) == (old renumbered.space).get(k)
+    }
+
+    invariant are_copied(
+      lines,
+      at,
+      placed,
+      buffer,
+      routes,
+      gaps,
+      space,
+      old renumbered.output_size,
+      size,
+    )
+
     route = routes.get(placed.routes[at]) else continue
     gaps[at] = size
     (from, end) = (lines.starts[at] + lines.number_ends[at], lines.starts[at + 1])
@@ -165,8 +258,8 @@ simd fn copy_lines(
     changed += is_changed
   }
 
-  result.output_size = size
-  result.tally.changed += changed
+  renumbered.output_size = size
+  renumbered.tally.changed += changed
 }
 
 // Lists the lines that have a route, and counts them in their groups. Returns the others.
@@ -180,7 +273,7 @@ simd fn list_entries(
   edit pending: [Pending],
   edit group_sizes: [u32],
 ) -> Some {
-  claim lines.count - result.all().size <= pending.size
+  claim 0 <= lines.count - result.all().size <= pending.size
   claim every k in 0..lines.count - result.all().size {
     any at in 0..lines.count {
       placed.routes[at] < routes.size
@@ -189,8 +282,16 @@ simd fn list_entries(
     }
   }
 
+  claim every at in 0..lines.count {
+    result.all().has(u8(at)) == (placed.routes[at] >= routes.size)
+  }
+
   var unplaced = Some.new(), count = 0
   for at in 0..lines.count {
+    invariant every line in 0..handful {
+      unplaced.all().has(u8(line)) == (line < at and placed.routes[line] >= routes.size)
+    }
+
     invariant count + unplaced.all().size == at and 0 <= count <= pending.size
     invariant every k in 0..count {
       any line in 0..at {
@@ -230,14 +331,25 @@ simd fn report_lines(
   list: ListName,
   first_line: Int,
   directory: Directory,
-  edit result: Renumbered,
+  edit renumbered: Renumbered,
 ) {
-  for at in unplaced.all() {
+  claim (old renumbered.report).is_prefix_of(renumbered.report)
+  claim renumbered.tally.written == old renumbered.tally.written
+  claim every at in unplaced.all() {
+    is_reported(lines, at, buffer, renumbered.report, old renumbered.report.size)
+  }
+
+  for done, at in unplaced.all() {
+    invariant (old renumbered.report).is_prefix_of(renumbered.report)
+    invariant every line in unplaced.all()[..done] {
+      is_reported(lines, line, buffer, renumbered.report, old renumbered.report.size)
+    }
+
     (text, line_number) = (buffer[lines.starts[at]..lines.starts[at + 1]], first_line + at)
     if lines.entry(at) is some(found) {
       spans = placed.spans_of(at)
       kind = report.add_problem(
-        edit result.report,
+        edit renumbered.report,
         list,
         line_number,
         text,
@@ -247,10 +359,10 @@ simd fn report_lines(
         () => { lines.area(at, buffer, directory.areas) != unknown_area },
       )
 
-      result.tally.problems[Int(kind)] += 1
+      renumbered.tally.problems[Int(kind)] += 1
     } else if not text.trim().is_empty() {
-      report.add_flawed(edit result.report, list, line_number, text, lines.flaws[at])
-      result.tally.problems[Int(Kind.unplaced)] += 1
+      report.add_flawed(edit renumbered.report, list, line_number, text, lines.flaws[at])
+      renumbered.tally.problems[Int(Kind.unplaced)] += 1
     }
   }
 }

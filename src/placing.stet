@@ -39,12 +39,19 @@ pub fn Placed.place(edit self, lines: Lines, buffer: [u8], directory: Directory)
       @has_verdict(line, lines, directory) or others.all()[done..].has(u8(line))
     }
 
-    reading = directory.place(@spans[at], @more[at], lines.recorded[at])
+    reading = if lines.sizes[at] == 0 {
+      none
+    } else {
+      directory.place(@spans[at], @more[at], lines.recorded[at])
+    }
+
     (@routes[at], @ages[at]) = (reading?.route else no_route, reading?.age else 0)
   }
 }
 
 pub spec fn Placed.has_verdict(self, at: Position, lines: Lines, directory: Directory) -> Bool {
+  if lines.sizes[at] == 0 { return @routes[at] == no_route }
+
   match directory.verdict(@spans[at], @more[at], lines.recorded[at]) {
     some(reading) => @routes[at] == reading.route and @ages[at] == reading.age
     none => @routes[at] == no_route
@@ -122,7 +129,7 @@ simd fn Placed.place_plain_cases(edit self, lines: Lines, directory: Directory) 
 
     routes.prefetch(reading.route)
     (@routes[at], @ages[at]) = (reading.route, reading.age)
-    is_alone = (span.count == 1) & (@more[at].count == 0)
+    is_alone = (span.count == 1) & (@more[at].count == 0) & (lines.sizes[at] != 0)
     others.add_if(at, not (is_alone & directory.allows(reading, lines.recorded[at])))
   }
 

@@ -26,8 +26,38 @@ pub fn ListName.new(name: Str) -> ListName {
   ListName { cell, inside: name.bytes.replace(`"`, `""`), needs_quotes: needs_quotes(name) }
 }
 
+// Whether a report has grown by a row whose last cell is the line, apart from its ending.
+pub spec fn adds_row(before: [u8], after: [u8], line: [u8]) -> Bool {
+  before.is_prefix_of(after) and ends_row(after, after.size, before.size, line)
+}
+
+// Whether the bytes from `start` to `end` finish with a line's cell.
+pub spec fn ends_row(report: [u8], end: Int, start: Int, line: [u8]) -> Bool {
+  last_cell = ",".bytes + as_cell(without_ending(line)) + "\n".bytes
+  end - last_cell.size >= start and appears_at(report, last_cell, end - last_cell.size)
+}
+
+spec fn without_ending(line: [u8]) -> [u8] {
+  if line.last() is some('\r' | '\n') { without_ending(line[..line.size - 1]) } else { line }
+}
+
+// The plain version of a CSV cell.
+spec fn as_cell(text: [u8]) -> [u8] {
+  if text.any(byte => byte is ',' | '"' | '\r' | '\n') {
+    ['"'] + doubled(text) + ['"']
+  } else {
+    text
+  }
+}
+
+spec fn doubled(text: [u8]) -> [u8] {
+  text.flat_map(byte => if byte == '"' { [byte, byte] } else { [byte] })
+}
+
 // Adds the row for a line that can't be read.
 pub fn add_flawed(edit report: List<u8>, list: ListName, line_number: Int, line: [u8], flaw: Flaw) {
+  claim adds_row(old report, report, line)
+
   add_place(edit report, list, line_number)
   report.extend(flaw_cells[Int(flaw)])
   add_line(edit report, line)
@@ -51,6 +81,8 @@ pub inline fn add_problem(
   directory: Directory,
   is_area_known: fn() -> Bool,
 ) -> Kind {
+  claim adds_row(old report, report, line)
+
   add_place(edit report, list, line_number)
   kind = explain(edit report, found, spans, directory, is_area_known)
   add_line(edit report, line)
@@ -58,8 +90,15 @@ pub inline fn add_problem(
 }
 
 inline fn add_line(edit report: List<u8>, line: [u8]) {
+  claim report == old report + ",".bytes + as_cell(without_ending(line)) + "\n".bytes
+
   var end = line.size
-  while end > 0 and line[end - 1] is '\r' | '\n' { end -= 1 }
+  while end > 0 and line[end - 1] is '\r' | '\n' {
+    invariant without_ending(line[..end]) == without_ending(line)
+
+    end -= 1
+  }
+
   report.push(',')
   add_cell(edit report, line[..end])
   report.push('\n')
@@ -79,6 +118,8 @@ inline fn explain(
   directory: Directory,
   is_area_known: fn() -> Bool,
 ) -> Kind {
+  claim (old report).is_prefix_of(report)
+
   if found.recorded > directory.today {
     report.extend(",unplaced,recorded after ")
     report.extend(day.bytes(directory.today))
@@ -177,16 +218,28 @@ fn needs_quotes(cell: [u8]) -> Bool {
 }
 
 fn add_cell(edit row: List<u8>, cell: [u8]) {
+  claim row == old row + as_cell(cell)
+
   if not needs_quotes(cell) { return row.extend(cell) }
 
   row.push('"')
   var rest = cell
   while rest.find('"') is some(at) {
+    invariant row + doubled(rest) == old row + ['"'] + doubled(cell)
+
+    proof has_no_quote(rest[..at])
+    prove rest == rest[..at] + ['"'] + rest[at + 1..]
     row.extend(rest[..at + 1])
     row.push('"')
     rest = rest[at + 1..]
   }
 
+  proof has_no_quote(rest)
   row.extend(rest)
   row.push('"')
+}
+
+proof fn has_no_quote(text: [u8]) {
+  require not text.has('"')
+  claim doubled(text) == text
 }

@@ -30,6 +30,20 @@ test found {
 
 expect found("Z".repeat(32)) == 303 and found("Z".repeat(33)) == 304
 
+expect AreaTable.new(sample_keys()).find(['a', 'y', 'r', 0xff]) == unknown_area
+
+// With one key in a small table, many of these land in its slot.
+test "a name that differs from a key in any one byte isn't that area" {
+  table = AreaTable.new(["z".repeat(32)])
+  for at in 0..32 {
+    for letter in u8('a')..u8('z') {
+      var name = [u8('z'); 32]
+      name[at] = letter
+      expect table.find(name) == unknown_area
+    }
+  }
+}
+
 test "every key is found in its slot" {
   table = AreaTable.new(sample_keys())
   for n in 0..300 {

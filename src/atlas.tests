@@ -14,6 +14,18 @@ test "cells are as wide as the blocks, unless there would be too many" {
   expect digits_to_drop([1200, 1201, 1900], -1) == number.max_digits
 }
 
+// A span that doesn't fit in a leaf has to be searched for.
+test "spans of any place and length are found" {
+  span = Span {
+    first: each(0, (1 << 28) - 1, 1 << 28, 0xffff_ffff),
+    count: each(1, 14, 15, 16, 1000),
+  }
+
+  overlay = Overlay.of([(number.block("01", 4), 0)])
+  atlas = Atlas.of([overlay], covering => if covering.is_empty() { no_items } else { span })
+  expect atlas.find(0, 10123) == span and atlas.find(0, 10200) == no_items
+}
+
 test "an atlas finds what its overlays do" (seed: u64) {
   var rng = random.new(seed), overlays = List<Overlay<Int>>(), numbers: List<Int> = [1, 100_000]
   for _ in 0..3 {

@@ -60,6 +60,69 @@ test reported {
   "say \"hi\"\r\n"          => `unplaced,"expected number,area,recorded","say ""hi"""`
 }
 
+fn run_under(lines: [Str], text: Str) -> Renumbered {
+  renumber_text(text, Directory.new(plan.parse(lines.join("\n")), 20270101)) catch _ {
+    panic("the plan is safe")
+  }
+}
+
+test "a local number is placed by an area's name of any length" {
+  name = "A".repeat(each(1, 31, 32, 33, 70))
+  cell = each(name, "\"{name}\"")
+  result = run_under(["range {name}: 01 xx", "range {name}B: 02 xx"], "07,{cell},2000-01-01")
+  expect result.output().utf8_lossy() == "01 07,{cell},2000-01-01\n"
+}
+
+test "an ambiguous entry's meanings are listed as text would be sorted" {
+  result = run_under(["range A: 2 xx", "range A: 011 xx"], "07,A,2000-01-01")
+  expect result.report.contains("could be 01107 or 207,")
+}
+
+// Returns the entry that a row of the report has as its last cell.
+fn entry_in(row: [u8]) -> List<u8> {
+  var start = 0, is_quoted = false
+  for at, byte in row {
+    if byte == '"' { is_quoted = not is_quoted }
+    if byte == ',' and not is_quoted { start = at + 1 }
+  }
+
+  if row[start] != '"' { return row[start..] }
+  row[start + 1..row.size - 1].replace(`""`, `"`)
+}
+
+test "however a list is damaged, each line is in the output or the report, just once" (seed: u64) {
+  var rng = random.new(seed), lines = List<List<u8>>()
+  starts = [
+    "071-003,,1990-01-01",
+    `"003",london,"1995-04-16"`,
+    "0207003,,2001-01-01",
+    "050011,,2017-06-02",
+  ]
+  strays: List<u8> = ['"', ',', ' ', '0', '\r', 0, 0xfc]
+  for at in 0..rng.between(1, 300) {
+    var line = copy starts[rng.below(starts.size)].bytes
+    for _ in 0..rng.below(3) { line[rng.below(line.size)] = strays[rng.below(strays.size)] }
+    lines.push(concat([line, ",#{at}", "x".repeat(rng.below(90))]))
+  }
+
+  directory = Directory.new(plan.parse(sample), 20270101) catch _ { panic("the sample is safe") }
+  result = renumber_text(lines.join("\n".bytes), directory)
+  (written, rows) = (result.output().lines(), result.report.lines())
+  expect written.size + rows.size == lines.size
+  expect result.tally.written == written.size and result.tally.problems.sum() == rows.size
+
+  var next_written = 0, next_row = 0
+  for at, line in lines {
+    if rows.get(next_row) is some(row) and row.starts_with("list,{at + 1},") {
+      expect entry_in(row) == line
+      next_row += 1
+    } else {
+      expect written[next_written].cut('#').1 == line.cut('#').1
+      next_written += 1
+    }
+  }
+}
+
 test "entries keep their order and their line numbers, though they're grouped by route" {
   result =
     run("071001,,1990-01-01\n081002,,1990-01-01\n\n?\n071003,,1990-01-01\n0207004,,1999-01-01")

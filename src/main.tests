@@ -109,6 +109,27 @@ test "changes that are still to come are left out" with scenarios {
   })
 }
 
+test "a change is made on its day, and not the day before" with scenarios {
+  with_tool(() => {
+    today = time.date(Clock.now())
+    tomorrow = time.date(Clock.now() + 24h)
+    write_file("plan", "range A: 01 x\n{today} move 01 -> 02\n{tomorrow} move 02 -> 03")
+    expect run_command("apply plan -", input: "017,,2000-01-01").stdout == "02 7,,{today}\n"
+  })
+}
+
+test "each kind of problem is enough for exit code 1" with scenarios {
+  with_tool(() => {
+    input = each(
+      "946 0001,London,1996-05-05",
+      "0500 123456,,2010-01-01",
+      "?",
+      "0719460000,,1993-02-01\n02079460000,,2020-01-01",
+    )
+    expect run_command("apply plan -", input: input).exit_code == 1
+  })
+}
+
 test "several lists make one output, with one header" with scenarios {
   with_tool(() => {
     write_file("empty", "")

@@ -98,3 +98,17 @@ code=0
 [ "$code" = 1 ]
 cmp current expected
 cmp report expected-report
+
+# 1,023 lines fill as many buckets as there can be, and every line has a clash.
+awk 'BEGIN {
+  print "2000-01-01 move 1 -> 2" > "plan"
+  for (n = 0; n < 1023; n++) {
+    printf "range A: 1 %04d\n", n > "plan"
+    printf "1%04d,,1999-01-01\n2%04d,,2001-01-01\n", n, n > "list"
+  }
+}'
+
+code=0
+"$PROGRAM" apply plan list --out current --report report || code=$?
+[ "$code" = 1 ]
+[ "$(tail -n +2 report | cut -d, -f2,3)" = "$(seq 2046 | sed 's/$/,clash/')" ]

@@ -41,8 +41,15 @@ head -n 1 err | cut -d '"' -f 2 | cmp - latin
 expect_exit 3 sh -c '"$0" apply plan latin --out new 2> /dev/full' "$PROGRAM"
 [ ! -e new ]
 
-# An output needn't be a regular file.
+# Today is the date in the local time zone, and these two are always on different dates.
+printf 'range A: 01 xx\n%s move 01 -> 03\n' "$(TZ=EAST-14 date +%F)" > dated
 echo '0100,,1999-01-01' > list
+expect_exit 0 env TZ=EAST-14 "$PROGRAM" apply dated list
+expect_text out '03 00,'
+expect_exit 0 env TZ=WEST+12 "$PROGRAM" apply dated list
+expect_text out '01 00,'
+
+# An output needn't be a regular file.
 expect_exit 0 "$PROGRAM" apply plan list --out /dev/stdout --report /dev/null
 expect_text out '03 00,,2000-01-01'
 

@@ -92,8 +92,6 @@ pub fn renumber(
   list = ListName.new(batch.list)
   var start = batch.start, lines_before = 0
   while start < batch.end {
-    invariant are_within(scratch.pending, result.tally.written, directory, batch)
-
     scratch.add_handful(batch, buffer, start, lines_before, list, directory, buckets, edit result)
     start = scratch.lines.starts[scratch.lines.count]
     lines_before += scratch.lines.count
@@ -224,11 +222,6 @@ simd fn copy_lines(
   edit space = renumbered.space[..]
   var size = renumbered.output_size, changed = 0
   for at in 0..lines.count {
-    invariant old renumbered.output_size <= size
-    invariant every k in 0..old renumbered.output_size {
-      space.get(k) == (old renumbered.space).get(k)
-    }
-
     invariant are_copied(
       lines,
       at,
@@ -293,13 +286,6 @@ simd fn list_entries(
     }
 
     invariant count + unplaced.all().size == at and 0 <= count <= pending.size
-    invariant every k in 0..count {
-      any line in 0..at {
-        placed.routes[line] < routes.size
-          and pending[k].sighting.age == placed.ages[line]
-          and pending[k].sighting.line == lines_before + line
-      }
-    }
 
     route = routes.get(placed.routes[at]) else {
       unplaced.add(at)

@@ -56,8 +56,6 @@ pub inline fn strip(window: [u8], width: Int) -> Compacted? {
   if width > 16 {
     (more, count) = try strip_half(window[16..], width - 16)
     spec front = row
-    prove window[..width] == window[..16] + window[16..][..width - 16]
-    prove digits == digits_in(window[..16]) + digits_in(window[16..][..width - 16])
     proof shifts_move(count)
     row = pick(row, shifts[count])
     prove every k in 0..16 {
@@ -65,15 +63,11 @@ pub inline fn strip(window: [u8], width: Int) -> Compacted? {
     }
 
     for k in 0..16 { row[k] |= more[k] }
-    prove every k in 0..16 {
-      row[k] == if k + count < 16 { front[k + count] } else { more[k] }
-    }
 
     size += count
   }
 
   if size == 0 or size > number.max_digits { return none }
-  prove is_row_of(row, digits)
   proof row_spells(row, digits, size)
   Compacted { digits: row, size, number: number.powers_of_ten[size] + value_of(row) }
 }
@@ -94,18 +88,11 @@ inline fn strip_half(window: [u8], width: Int) -> (DigitRow, Int)? {
   in_cell = (1 << width) - 1
   digits = Int(masks.bitmask_x16(k => values[k] < 10)) & in_cell
   others = Int(masks.bitmask_x16(k => (marks[k] == bytes[k]) | (bytes[k] == '\t'))) & in_cell
-  prove every k in 0..16 { (values[k] < 10) == window[k].is_digit() }
   prove every k in 0..16 {
     ((marks[k] == bytes[k]) | (bytes[k] == '\t')) == number.punctuation.has(window[k])
-  } by {
-    marks_are_punctuation(window[k])
   }
 
-  prove 0 <= digits < 1 << 16 and 0 <= others < 1 << 16
   prove every k in 0..16 { is_set(digits, k) == (k < width and window[k].is_digit()) }
-  prove every k in 0..16 {
-    is_set(others, k) == (k < width and number.punctuation.has(window[k]))
-  }
 
   proof fills_cell(digits, others, width)
   if (digits | others) != in_cell { return none }

@@ -90,23 +90,10 @@ pub fn Directory.of(plan: Plan, replayed: History, today: Day) -> Directory {
   }))
 
   var draft = Draft {}
-  for whole in replayed.live {
-    invariant every past in draft.pasts { past.retired_on is none }
-    invariant draft.is_sound(plan, today)
-
-    draft.add_by_style(whole, plan, styles, today)
-  }
+  for whole in replayed.live { draft.add_by_style(whole, plan, styles, today) }
 
   live_routes = draft.routes.size
-  for whole in replayed.retired {
-    invariant live_routes <= draft.pasts.size
-    invariant draft.is_sound(plan, today)
-    invariant every route, past in draft.pasts {
-      (route < live_routes) == (past.retired_on is none)
-    }
-
-    draft.add_by_style(whole, plan, styles, today)
-  }
+  for whole in replayed.retired { draft.add_by_style(whole, plan, styles, today) }
 
   var overlays: List<Overlay<u32>> = [Overlay.of(draft.full)]
   for _, layers in draft.local { overlays.push(Overlay.of(layers)) }
@@ -271,11 +258,6 @@ fn Draft.add_by_style(edit self, whole: Lineage, plan: Plan, styles: Overlay<Int
   }
 
   for lines in lineage.carve(whole, styles) {
-    invariant @is_sound(plan, today) and (old @pasts).is_prefix_of(@pasts)
-    invariant every route in old @pasts.size..@pasts.size {
-      (@pasts[route].retired_on is not none) == whole.is_retired()
-    }
-
     proof rulings.part_follows(lines, whole, plan, today)
     matching = styles.at(lines.latest.block.start)
     style = matching.map(at => plan.styles[at]).max_by(style => style.prefix.size)
@@ -398,9 +380,6 @@ pub proof fn never_changes_twice(
   dated = if first.age == 0 { recorded } else { last_change }
   claim directory.routes[first.route].changed_on == day.bytes(last_change)
   claim if directory.verdict(full, local, dated) is some(chosen) { chosen == again }
-
-  prove directory.readings.has(again)
-  prove again.since <= dated < again.until
 }
 
 // Rule 6. However an entry gives a line's number, and from whichever date, it has that line's

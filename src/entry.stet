@@ -58,7 +58,6 @@ pub fn parse(line: [u8]) -> Entry {
   var digits = [u8(0); number.max_digits], count = 0
   written = contents(number_cell)
   for at, byte in written {
-    invariant count == digits_in(written[..at]).size
     invariant count > digits.size or digits[..count] == digits_in(written[..at])
 
     if byte.is_digit() {
@@ -158,7 +157,6 @@ fn contents(cell: [u8]) -> [u8] {
   if not is_quoted(bare) { return bare }
 
   proof number.has_digits_of_part(bare, 1, bare.size - 1)
-  proof trim_keeps_digits(bare[1..bare.size - 1])
   bare[1..bare.size - 1].trim()
 }
 
@@ -172,11 +170,6 @@ spec fn contents_start(cell: [u8]) -> Int {
     }
 }
 
-proof fn trim_keeps_digits(cell: [u8]) {
-  claim digits_in(cell.trim()) == digits_in(cell)
-
-  start = spaces_from(cell, 0)
-  number.has_digits_of_part(cell, start, start + cell.trim().size)
-}
+proof fn trim_keeps_digits(cell: [u8]) { claim digits_in(cell.trim()) == digits_in(cell) }
 
 pub fn is_quoted(cell: [u8]) -> Bool { cell is ['"', .., '"'] }

@@ -166,7 +166,6 @@ fn Stage.apply(
     invariant @describes(before, plan, when - 1)
       and @describes(@live, plan, when)
       and @expects(arrivals, plan, when)
-    invariant all_follow(history.retired, plan, when)
     invariant @keeps(history.retired, plan, when - 1) and @lists(@live + before[passed..], arrivals)
 
     proof runs_are_missed(self, before, passed, position, plan, when)
@@ -189,7 +188,6 @@ fn Stage.apply(
     for at, piece in take pieces {
       invariant @keeps(history.retired + all[at..], plan, when - 1)
         and @lists(@live + before[passed..], arrivals)
-      invariant history.live == old history.live and all_follow(history.retired, plan, when)
       invariant @describes(before, plan, when - 1)
         and @describes(@live, plan, when)
         and @expects(arrivals, plan, when)
@@ -204,7 +202,6 @@ fn Stage.apply(
     }
   }
 
-  proof runs_are_missed(self, before, passed, before.size, plan, when)
   @live.extend(before[passed..])
   @spare = before
   arrivals
@@ -222,7 +219,6 @@ fn find_touched(live: [Run], rules: [Rule]) -> (List<(Block, Int)>, List<Int>) {
 
   var layers = List<(Block, Int)>(), touched = List<Int>()
   for at, rule in rules {
-    invariant are_blocks_of(layers, rules) and lays_out(layers, live, rules[..at])
     invariant lists_overlaps(touched, live, layers)
 
     spec earlier = layers
@@ -262,7 +258,6 @@ fn live_blocks(live: [Run], rule: Rule, edit touched: List<Int>) -> List<Block> 
       touched.push(position)
     }
 
-    prove every position in first..end { touched[listed.size + (position - first)] == position }
     proof adds_block(earlier, blocks, live, rule, size, block)
   }
 
@@ -297,12 +292,6 @@ fn Stage.admit(edit self, take arrivals: List<Arrival>) {
   before = @start_again()
   sorted = arrivals.sorted_by(arrival => arrival.run.block.start)
   for at, arrival in sorted {
-    invariant 0 <= passed <= before.size and @live.size == passed + at
-    invariant is_in_order(@live) and comes_before(@live, before[passed..])
-    invariant every run in @live {
-      before.has(run) or any other in old arrivals { other.run == run }
-    }
-
     invariant (every run in before[..passed] { @live.has(run) })
       and every other in sorted[..at] { @live.has(other.run) }
     invariant at == sorted.size

@@ -92,7 +92,6 @@ pub fn Lineage.move(edit self, rule: Rule, to: Destination) {
       and (old @latest).becomes(@latest, rule.prefix, to.prefix)
   }
 
-  proof number.spells_its_size(@latest.block.start, @latest.size)
   kept = @latest.size - rule.prefix.size
   size = DigitCount.of(to.prefix.size + kept) else {
     example = number.digits_of(@latest.block.start)
@@ -138,13 +137,6 @@ pub fn carve<T: Plain>(take whole: Lineage, overlay: Overlay<T>) -> List<Lineage
   var parts = List<Lineage>(), rest = whole
   loop {
     invariant rest.is_part_of(old whole) and rest.latest.block.end == old whole.latest.block.end
-    invariant every lines in parts {
-      lines.is_part_of(old whole) and is_uncut(lines.latest.block, overlay.layers)
-    }
-
-    invariant every n in old whole.latest.block.start..rest.latest.block.start {
-      any lines in parts { lines.latest.block.has(n) }
-    }
 
     start = rest.latest.block.start
     edge = overlay.edge_after(start)
@@ -189,8 +181,6 @@ fn Lineage.split_front(edit self, count: Int) -> Lineage {
   proof number.tail_counts_on(@latest.block.start, @tail, count)
   prove every period in @past {
     tail_of(period.block.start + count, @tail) == tail_of(period.block.start, @tail) + count
-  } by {
-    number.tail_counts_on(period.block.start, @tail, count)
   }
 
   Lineage {

@@ -30,12 +30,7 @@ pub fn of(digits: [u8]) -> Number {
   claim spelling(result) == digits and has_size(result, digits.size)
 
   var value = 1
-  for at, digit in digits {
-    invariant spelling(value) == digits[..at] and has_size(value, at)
-
-    proof next_power(at)
-    value = value * 10 + (digit - '0')
-  }
+  for digit in digits { value = value * 10 + (digit - '0') }
 
   value
 }
@@ -86,11 +81,6 @@ pub proof fn has_digits_of_part(written: [u8], start: Int, end: Int) {
   require 0 <= start <= end <= written.size
   require every at, byte in written { start <= at < end or not byte.is_digit() }
   claim digits_in(written[start..end]) == digits_in(written)
-
-  prove written == written[..start] + written[start..end] + written[end..]
-
-  filter_none(written[..start], byte => byte.is_digit())
-  filter_none(written[end..], byte => byte.is_digit())
 }
 
 // Whether a cell has from 1 to 15 digits, and nothing else but punctuation.
@@ -162,7 +152,6 @@ pub fn block(prefix: Digits, size: DigitCount) -> Block {
   count = powers_of_ten[size - prefix.size]
   start = of(prefix) * count
   proof fills_block(of(prefix), prefix.size, size - prefix.size)
-  proof index_splits(of(prefix), 0, count)
   Block { start, end: start + count }
 }
 

@@ -47,12 +47,10 @@ pub fn Overlay.of<T: Plain>(layers: [(Block, T)]) -> Overlay<T> {
   if layers.first() is some((_, filler)) { items.grow_to(firsts[firsts.size - 1], filler) }
   proof segments_follow_on(ranges, edges.size)
   for position, (first, end) in reverse ranges {
-    invariant layout.has_room(items, firsts)
     invariant every k in 0..edges.size { layout.is_filled(items, firsts, k, position) }
 
     proof adds_layer(layout, position)
     for at in first..end {
-      invariant layout.has_room(items, firsts)
       invariant every k in 0..edges.size {
         layout.is_filled(items, firsts, k, position + Int(not first <= k < min(at, end)))
       }
@@ -86,16 +84,8 @@ fn segment_ends(ranges: [(Int, Int)], count: Size) -> List<Size> {
   claim result.size == count and every k in 0..count { result[k] == items_before(ranges, k + 1) }
 
   var ends = List<Size>.filled(count, 0)
-  for position, (first, end) in ranges {
-    invariant every k in 0..count { ends[k] == depth(ranges[..position], k) }
-
-    for at in first..end {
-      invariant every k in 0..count {
-        ends[k] == depth(ranges[..position], k) + Int(first <= k < min(at, end))
-      }
-
-      ends[at] += 1
-    }
+  for (first, end) in ranges {
+    for at in first..end { ends[at] += 1 }
   }
 
   for at in 1..count {

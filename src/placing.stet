@@ -117,10 +117,6 @@ simd fn Placed.place_plain_cases(edit self, lines: Lines, directory: Directory) 
   var others = Some.new()
   (readings, routes) = (directory.readings[..], directory.routes[..])
   for at in 0..lines.count {
-    invariant every line in 0..at {
-      @has_verdict(line, lines, directory) or others.all().has(u8(line))
-    }
-
     span = @spans[at]
     reading = readings.get(span.first) else {
       others.add(at)

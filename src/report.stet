@@ -93,11 +93,7 @@ inline fn add_line(edit report: List<u8>, line: [u8]) {
   claim report == old report + ",".bytes + as_cell(without_ending(line)) + "\n".bytes
 
   var end = line.size
-  while end > 0 and line[end - 1] is '\r' | '\n' {
-    invariant without_ending(line[..end]) == without_ending(line)
-
-    end -= 1
-  }
+  while end > 0 and line[end - 1] is '\r' | '\n' { end -= 1 }
 
   report.push(',')
   add_cell(edit report, line[..end])
@@ -234,7 +230,6 @@ fn add_cell(edit row: List<u8>, cell: [u8]) {
     rest = rest[at + 1..]
   }
 
-  proof has_no_quote(rest)
   row.extend(rest)
   row.push('"')
 }

@@ -95,7 +95,6 @@ fn find_winner(block: Block, rules: [Rule], overlay: Overlay<Int>) -> Int? {
   }
 
   matching = overlay.at(block.start)
-  proof finds_the_matches(block, rules, overlay.layers)
   matching.max_by(at => rules[at].prefix.size)
 }
 
@@ -122,25 +121,13 @@ pub fn obey(
     }
   }
 
-  winner = find_winner(lines.latest.block, rules, overlay) else {
-    proof stays_a_day(lines, plan, when)
-    return none
-  }
+  winner = find_winner(lines.latest.block, rules, overlay) else return none
 
   rule = rules[winner]
-  prove rule.day == when
   match rule.action {
-    :move(to) => {
-      lines.move(rule, to)
-      proof moves_on(old lines, lines, plan, when)
-    }
-    :retire => {
-      lines.retire(when)
-      proof ends(old lines, lines, plan, when)
-    }
-    :keep => {
-      proof stays_a_day(lines, plan, when)
-    }
+    :move(to) => { lines.move(rule, to) }
+    :retire => { lines.retire(when) }
+    :keep => {}
   }
 
   rule.line

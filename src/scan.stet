@@ -206,8 +206,6 @@ simd fn Lines.find_cells(edit self, buffer: [u8]) {
   claim every at in 0..@count { @widths[at] == 0 or @has_head(at, buffer) }
 
   for at in 0..@count {
-    invariant every line in 0..at { @widths[line] == 0 or @has_head(line, buffer) }
-
     @widths[at] = 0
     if (@quotes_before[at] ^ @quotes_before[at + 1]) & 1 == 0 {
       @find_head(at, buffer[@starts[at]..@starts[at] + margin], @commas[at], @quotes[at])

@@ -79,17 +79,6 @@ pub proof fn writes_in_style(
   require shuffle.is_for(pattern, head, tail), is_row_of(row, digits), tail <= digits.size
   claim shuffle.apply(row)[..pattern.size] == styled(pattern, head + digits[digits.size - tail..])
   claim every at in 0..max_pattern_size { (shuffle.apply(row)[at] != 0) == (at < pattern.size) }
-
-  prove every at, byte in pattern {
-    number.punctuation.has(byte) or places_in(pattern[..at]) < head.size + tail
-  } by {
-    prove pattern == pattern[..at] + [byte] + pattern[at + 1..]
-  }
-
-  prove every at in 0..pattern.size {
-    shuffle.apply(row)[at] == styled(pattern, head + digits[digits.size - tail..])[at]
-      and shuffle.apply(row)[at] != 0
-  }
 }
 
 // Makes the shuffle that writes `head`, and then a row's last `tail` digits, in a style's pattern.

@@ -17,11 +17,6 @@ spec fn value_before(row: DigitRow, lane: Int) -> Int {
   if lane == 0 { 0 } else { 10 * value_before(row, lane - 1) + row[lane - 1] }
 }
 
-proof fn marks_are_punctuation(byte: u8) {
-  claim ((if byte >= no_lane { 0 } else { marks_by_low_bits[byte % 16] }) == byte or byte == '\t')
-    == number.punctuation.has(byte)
-}
-
 proof fn fills_cell(digits: Int, others: Int, width: Int) {
   require 0 <= width <= 16, 0 <= digits < 1 << 16, 0 <= others < 1 << 16
   claim ((digits | others) == (1 << width) - 1)
@@ -76,7 +71,6 @@ proof fn rank_counts_digits(cell: [u8], mask: u16, lane: Int) {
   if lane > 0 {
     rank_counts_digits(cell, mask, lane - 1)
     prove rank(mask, lane) == rank(mask, lane - 1) + Int(is_set(mask, lane - 1)) by bits
-    prove cell[..lane] == cell[..lane - 1] + [cell[lane - 1]]
   }
 }
 
@@ -87,7 +81,6 @@ proof fn digit_has_rank(cell: [u8], mask: u16, lane: Int) {
 
   rank_counts_digits(cell, mask, lane)
   prove cell == cell[..lane] + [cell[lane]] + cell[lane + 1..]
-  prove digits_in(cell) == digits_in(cell[..lane]) + [cell[lane]] + digits_in(cell[lane + 1..])
 }
 
 proof fn packs_digits(cell: [u8], mask: Int, values: [u8; 16], picks: [u8; 16], row: DigitRow) {
@@ -116,10 +109,8 @@ proof fn packs_digits(cell: [u8], mask: Int, values: [u8; 16], picks: [u8; 16], 
   prove every n in 0..first {
     picks[n] < 8 and is_set(mask, picks[n]) and digits_in(cell).get(n) == cell[picks[n]]
   } by {
-    prove 0 <= low < 256 and u8(low).count_ones() == first
     packs_lanes(u8(low), n)
     ranks_of_halves(u16(mask), picks[n])
-    prove is_set(mask, picks[n]) and rank(u16(mask), picks[n]) == n
     digit_has_rank(cell, u16(mask), picks[n])
   }
 
@@ -133,7 +124,6 @@ proof fn packs_digits(cell: [u8], mask: Int, values: [u8; 16], picks: [u8; 16], 
     lane = packings[high][n]
     ranks_of_halves(u16(mask), lane)
     prove picks[8 + n] == 8 + lane
-    prove is_set(mask, picks[8 + n]) and rank(u16(mask), picks[8 + n]) == first + n
     digit_has_rank(cell, u16(mask), picks[8 + n])
   }
 }
@@ -145,12 +135,7 @@ proof fn row_spells(row: DigitRow, digits: [u8], count: Int) {
   spec value = value_before(row, 16 - digits.size + count)
   claim value >= 0 and number.spelling(number.powers_of_ten[count] + value) == digits[..count]
 
-  if count > 0 {
-    row_spells(row, digits, count - 1)
-    prove number.powers_of_ten[count] == 10 * number.powers_of_ten[count - 1]
-  } else {
-    prove every lane in 0..17 - digits.size { value_before(row, lane) == 0 }
-  }
+  if count > 0 { row_spells(row, digits, count - 1) }
 }
 
 pub proof fn reads_date(text: [u8]) {

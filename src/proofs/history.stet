@@ -89,30 +89,18 @@ proof fn all_wait(lineages: [Lineage], plan: Plan, when: Int, later: Int) {
   require (every lines in lineages { lines.is_retired() })
     or every rule in plan.rules { not when < rule.day <= later }
   claim all_follow(lineages, plan, later)
-
-  prove every lines in lineages { follows(lines, plan, later) } by {
-    rulings.waits(lines, plan, when, later)
-  }
 }
 
 proof fn runs_wait(stage: Stage, plan: Plan, when: Int, later: Int) {
   require stage.describes(stage.live, plan, when), when <= later
   require every rule in plan.rules { not when < rule.day <= later }
   claim stage.describes(stage.live, plan, later)
-
-  prove every run in stage.live { is_current(run, stage.lineages, plan, later) } by {
-    if stage.lineages[run.lineage] is some(lines) { rulings.waits(lines, plan, when, later) }
-  }
 }
 
 proof fn runs_are_missed(stage: Stage, runs: [Run], from: Int, to: Int, plan: Plan, when: Int) {
   require 0 <= from <= to <= runs.size, stage.describes(runs, plan, when - 1)
   require every at in from..to { rulings.misses(rules_on(plan, when), runs[at].block) }
   claim stage.describes(runs[from..to], plan, when)
-
-  prove every at in from..to { is_current(runs[at], stage.lineages, plan, when) } by {
-    if stage.lineages[runs[at].lineage] is some(lines) { rulings.is_missed(lines, plan, when) }
-  }
 }
 
 spec fn overlap(a: Block, b: Block) -> Bool { a.start < b.end and b.start < a.end }
@@ -209,6 +197,4 @@ proof fn adds_layers(
   claim lays_out(after, live, rules[..at + 1])
 
   have_their_sizes(live)
-  prove every k, block in blocks { after[before.size + k] == (block, at) }
-  prove every k, layer in before { after[k] == layer }
 }

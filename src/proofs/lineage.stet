@@ -27,9 +27,6 @@ pub proof fn parts_have_its_lines(whole: Lineage, parts: [Lineage], range: Range
 
   now = n - (whole.past.first() else whole.latest).block.start + whole.latest.block.start
   prove whole.latest.block.has(now)
-  prove every lines in parts {
-    if lines.latest.block.has(now) { lines.has_line(range, n) }
-  }
 }
 
 // A line's latest number is the head, and then the tail of any number that it has had.

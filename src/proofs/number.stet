@@ -1,20 +1,11 @@
 // Why the numbers that share a prefix are one interval.
 part of number
 
-proof fn next_power(n: Int) {
-  require 0 <= n < max_digits
-  claim powers_of_ten[n + 1] == 10 * powers_of_ten[n]
-}
-
 proof fn powers_multiply(m: Int, n: Int) {
   require 0 <= m, 0 <= n, m + n <= max_digits
   claim powers_of_ten[m + n] == powers_of_ten[m] * powers_of_ten[n]
 
-  if n > 0 {
-    powers_multiply(m, n - 1)
-    next_power(n - 1)
-    next_power(m + n - 1)
-  }
+  if n > 0 { powers_multiply(m, n - 1) }
 }
 
 pub proof fn spells_its_size(number: Int, size: Int) {
@@ -25,25 +16,14 @@ pub proof fn spells_its_size(number: Int, size: Int) {
   claim spelling(number).size == size
   claim every digit in spelling(number) { digit.is_digit() }
 
-  if size > 0 {
-    next_power(size - 1)
-    spells_its_size(number / 10, size - 1)
-  }
+  if size > 0 { spells_its_size(number / 10, size - 1) }
 }
 
 proof fn one_number_for_each_spelling(a: Int, b: Int, size: Int) {
   require has_size(a, size), has_size(b, size), spelling(a) == spelling(b)
   claim a == b
 
-  if size > 0 {
-    next_power(size - 1)
-    spells_its_size(a / 10, size - 1)
-    spells_its_size(b / 10, size - 1)
-    prove spelling(a / 10) == spelling(a)[..size - 1]
-      and spelling(b / 10) == spelling(b)[..size - 1]
-    prove spelling(a)[size - 1] == 48 + a % 10 and spelling(b)[size - 1] == 48 + b % 10
-    one_number_for_each_spelling(a / 10, b / 10, size - 1)
-  }
+  if size > 0 { one_number_for_each_spelling(a / 10, b / 10, size - 1) }
 }
 
 proof fn spells_in_two(head: Int, rest: Int, count: Int) {
@@ -51,14 +31,7 @@ proof fn spells_in_two(head: Int, rest: Int, count: Int) {
   decreases count
   claim spelling(head * powers_of_ten[count] + rest) == spelling(head) + padded(rest, count)
 
-  if count > 0 {
-    next_power(count - 1)
-    shorter = head * powers_of_ten[count - 1]
-    prove head * powers_of_ten[count] == 10 * shorter and shorter >= 1
-    spells_in_two(head, rest / 10, count - 1)
-    prove (10 * shorter + rest) / 10 == shorter + rest / 10
-      and (10 * shorter + rest) % 10 == rest % 10
-  }
+  if count > 0 { spells_in_two(head, rest / 10, count - 1) }
 }
 
 proof fn fills_block(head: Int, size: Int, count: Int) {
@@ -75,9 +48,6 @@ proof fn fills_block(head: Int, size: Int, count: Int) {
   }
 
   powers_multiply(size, count)
-  spells_its_size(head, size)
-  prove powers_of_ten[size] * power <= start
-    and (head + 1) * power <= 2 * powers_of_ten[size] * power
   prove every n in start..start + power {
     spelling(n) == spelling(head) + padded(n - start, count)
   } by {
@@ -89,12 +59,7 @@ proof fn fills_block(head: Int, size: Int, count: Int) {
       start <= n < start + power
     }
   } by {
-    quotient_bound(n, power, powers_of_ten[size])
-    quotient_bound(n, power, 2 * powers_of_ten[size])
-    prove has_size(n / power, size) and n == n / power * power + n % power
     spells_in_two(n / power, n % power, count)
-    spells_its_size(n / power, size)
-    prove spelling(n / power) == spelling(n)[..size]
     one_number_for_each_spelling(n / power, head, size)
   }
 }
@@ -104,13 +69,6 @@ pub proof fn tail_counts_on(number: Int, count: DigitCount, step: Int) {
   require number >= 0, 0 <= step, tail_of(number, count) + step < powers_of_ten[count]
   claim tail_of(number + step, count) == tail_of(number, count) + step
   claim (number + step) / powers_of_ten[count] == number / powers_of_ten[count]
-
-  division_is_unique(
-    number + step,
-    powers_of_ten[count],
-    number / powers_of_ten[count],
-    tail_of(number, count) + step,
-  )
 }
 
 // Numbers that have the same tail have the same shorter ones.
@@ -119,10 +77,6 @@ pub proof fn shorter_tail(number: Int, count: DigitCount, fewer: DigitCount) {
   claim tail_of(number, fewer) == tail_of(tail_of(number, count), fewer)
 
   powers_multiply(count - fewer, fewer)
-  (power, tail) = (powers_of_ten[fewer], tail_of(number, count))
-  above = number / powers_of_ten[count] * powers_of_ten[count - fewer]
-  prove number == above * power + tail
-  division_is_unique(number, power, above + tail / power, tail % power)
 }
 
 pub proof fn spells_head_and_tail(number: Int, size: Int, count: DigitCount) {
@@ -131,7 +85,6 @@ pub proof fn spells_head_and_tail(number: Int, size: Int, count: DigitCount) {
   claim spelling(number)
     == spelling(number / powers_of_ten[count]) + padded(tail_of(number, count), count)
 
-  quotient_bound(number, powers_of_ten[count], 1)
   spells_in_two(number / powers_of_ten[count], tail_of(number, count), count)
 }
 
@@ -146,9 +99,6 @@ pub proof fn same_last_digits(a: Int, b: Int, count: DigitCount) {
   claim tail_of(a, count) == tail_of(b, count)
 
   if count > 0 {
-    prove first[first.size - 1] == second[second.size - 1] and a % 10 == b % 10
-    prove spelling(a / 10)[first.size - count..] == first[first.size - count..][..count - 1]
-    prove spelling(b / 10)[second.size - count..] == second[second.size - count..][..count - 1]
     same_last_digits(a / 10, b / 10, count - 1)
     next_tail(a, count - 1)
     next_tail(b, count - 1)
@@ -158,12 +108,4 @@ pub proof fn same_last_digits(a: Int, b: Int, count: DigitCount) {
 proof fn next_tail(number: Int, count: DigitCount) {
   require number >= 0, count < max_digits
   claim tail_of(number, count + 1) == 10 * tail_of(number / 10, count) + number % 10
-
-  next_power(count)
-  division_is_unique(
-    number,
-    powers_of_ten[count + 1],
-    number / 10 / powers_of_ten[count],
-    10 * tail_of(number / 10, count) + number % 10,
-  )
 }

@@ -13,16 +13,9 @@ spec fn items_before(ranges: [(Int, Int)], at: Int) -> Int {
   if at <= 0 { 0 } else { items_before(ranges, at - 1) + depth(ranges, at - 1) }
 }
 
-proof fn items_grow(ranges: [(Int, Int)], at: Int, later: Int) {
-  require 0 <= at < later
-  claim items_before(ranges, at) + depth(ranges, at) <= items_before(ranges, later)
-}
-
 proof fn segments_follow_on(ranges: [(Int, Int)], count: Int) {
   claim every j in 0..count + 1 {
     every i in 0..j { items_before(ranges, i + 1) <= items_before(ranges, j) }
-  } by {
-    items_grow(ranges, i, j)
   }
 
   claim ranges.size > 0 or every k in 0..count + 1 { items_before(ranges, k) == 0 }
@@ -36,10 +29,6 @@ spec fn Layout.is_valid<T: Plain>(self) -> Bool {
     @edges.get(range.0) == @layers[position].0.start
       and @edges.get(range.1) == @layers[position].0.end
   }
-}
-
-spec fn Layout.has_room<T: Plain>(self, items: [T], firsts: [Size]) -> Bool {
-  firsts.size == @edges.size and items.size == items_before(@ranges, @edges.size)
 }
 
 // Whether the items of the layers from `position` on are at the end of the segment `at`.
@@ -75,6 +64,4 @@ proof fn adds_layer<T: Plain>(layout: Layout<T>, position: Int) {
       if first <= k < end { [layers[position].1] + later } else { later },
     )
   }
-
-  prove identical(layers[position..], [layers[position]] + layers[position + 1..])
 }

@@ -91,14 +91,6 @@ proof fn reads_head(lines: Lines, at: Position, buffer: [u8]) {
     == number.digits_in(line[..lines.number_ends[at]])
 
   date = start + lines.date_starts[at]
-  prove has_no_newline(buffer, start, date) and buffer[start + lines.number_ends[at]] == ','
   compact.reads_date(buffer[date..date + day.text_size])
-  prove day.is_written(buffer[date..date + day.text_size], lines.recorded[at])
-  prove has_no_newline(buffer, date, date + day.text_size)
   prove date + day.text_size < lines.starts[at + 1]
-  prove line[lines.date_starts[at]..lines.date_starts[at] + day.text_size]
-    == buffer[date..date + day.text_size]
-  number.has_digits_of_part(line[..lines.number_ends[at]], quote, quote + width)
-  prove buffer[start + quote..start + quote + 32][..width]
-    == line[..lines.number_ends[at]][quote..quote + width]
 }

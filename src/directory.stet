@@ -73,6 +73,7 @@ pub type Directory {
   claim are_readings_of(@stories, @readings, @highest_age)
   claim every story in @stories { follows(story.lines, @plan, @today) }
 
+// A route's lines, and the pattern of their style.
 data Story { lines: Lineage, pattern: Text }
 
 // Makes the directory for `today`, which leaves out the plan's later changes.

@@ -25,7 +25,8 @@ pub spec fn History.follows(self, plan: Plan, when: Int) -> Bool {
 
 // Applies all that the plan does up to and including `last_day`.
 pub fn replay(plan: Plan, last_day: Day) -> History {
-  // No number belongs to two live lines. This holds for any `last_day`, and so on every day.
+  // No number belongs to two live lines. `Stage.apply` needs the same before each day's rules, so a
+  // later day can't hide a collision.
   claim if succeeds { are_apart(result.live) }
 
   // Each line has had every change that was made while it was live, in order, and no other.

@@ -36,8 +36,8 @@ Options is cli.Cli {
 // The ways that a run can fail. Each one holds the message for the user.
 type Failure = bad_input(Text) | write_failed(Text) | plan_refused(Text)
 
-// No list is read until the whole plan has been accepted, with any changes that are still to come.
-claim before write_results(_, _, _, _) {
+// Nothing is renumbered until the whole plan has been accepted, with any changes still to come.
+claim before desk.renumber_lists(_, _, _, _) {
   any history.replay(_, last_day) returned _ { last_day == day.end_of_time }
 }
 

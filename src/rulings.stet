@@ -122,11 +122,10 @@ pub fn obey(
   }
 
   winner = find_winner(lines.latest.block, rules, overlay) else return none
-
   rule = rules[winner]
   match rule.action {
-    :move(to) => { lines.move(rule, to) }
-    :retire => { lines.retire(when) }
+    :move(to) => lines.move(rule, to)
+    :retire => lines.retire(when)
     :keep => {}
   }
 

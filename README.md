@@ -82,24 +82,30 @@ times `$PROGRAM` on it. On four cores of an AMD EPYC that takes about 0.7 s and 
 includes saving and syncing both files. A plan with 20,000 rules on 3,000 dates adds 0.15 s.
 
 ## What's proved, and what's tested
-Proved:
-- Given the live runs of lines in order, the check for collisions passes them only if no two share a
-  number, and otherwise names two that do. Following the runs through the rules, keeping them in
-  order and running that check on each day are only tested.
-- Where several meanings were found for an entry's digits, one is used only if it held on the day
-  that the entry was recorded and no other did. It's never one that's marked as retired. Finding and
-  marking those meanings is only tested, and so is the shortcut for digits that have just one.
-- The integer that stands for a number gives back exactly its digits, with any leading zeros. That the
-  vector code makes the same integer, and that the output and the report have the same digits, is
-  only tested.
+The numbers are those of the rules in [NOTES.md](NOTES.md). Each proof is about one stage, and about
+calls that return. That the stages add up to the right output is only tested.
 
-Only tested:
+| Rule | Proved | Only tested |
+|-|-|-|
+| 1. Every later change, longest prefix first | Each line that a plan opens gets every move or retirement up to today, in date order, and no other. On each date the longest matching prefix wins, and a move replaces just that prefix. An entry's date is read as it's written. Given an entry's line, one shuffle writes the number that all those changes give | Reading the plan's text, where a new area code ends, choosing the style, finding the entry's line, and handing each entry its own shuffle |
+| 2. No collisions | In an accepted plan, no two live lines share a number at the end of any day, and no line is left out of that check. The lists aren't renumbered until the whole plan has passed. Two runs that the check names do share a number | That a safe plan is accepted, and the wording of a refusal |
+| 3. Leading zeros | The vector compaction accepts just the cells that a plain filter does, and gives its digits. Either reader keeps every digit of the number's cell. A move changes only the prefix that it names, and a shuffle writes every digit, with only punctuation added | Where a line's cells end, and the digits in the report's details |
+| 4. No guesses | An entry is rewritten exactly when it can be read, just one of the meanings found for it held on its date, that date has come, and that line hasn't been retired. This covers the shortcut for digits with one meaning | Finding those meanings, by the entry's area and digits, and which kind of problem is reported |
+| 5. No entry vanishes | One step takes up to 128 whole lines in a row. Each of those that isn't blank is either copied to the output with the rest of its line, apart from a changed number's date, or gets a row in the report that ends with the line. A shuffle writes nothing past its number | Cutting the lists into batches and steps, putting each number in its own gap, and saving each batch once and in order |
+| 6. Every clash | A line has the same serial, whichever of its numbers an entry gives. What's packed for an entry has room for its line number and its count of changes, and reads back as it was put in | That different lines have different serials, grouping the entries, and the search among them |
+| 7. Never changed twice | A changed number gets the date of its line's last change. On that date it's left as it is or reported, provided that its own meaning is among those found | Finding that meaning, and reading the output back |
+
+The tests:
 - Generated plans and lists give the same refusals, output, kinds of problem and clashes as a plain
   version (src/plain.tests), which lists every phone and applies the rules to one number at a time.
   That covers the dates, the longest prefix, the styles, and a second run of the output.
-- The compaction agrees with a plain filter on every arrangement of digits and punctuation in 16
-  bytes, and the vector reader agrees with a plain one on damaged lists.
+- The vector reader agrees with a plain one on damaged lists, and each of their lines comes out once.
+- The clash search agrees with comparing every pair.
 - The cores' results are saved once each and in order, however they take turns.
-- The command's messages, exit codes and saving, and two million entries through the built program.
+- The command's messages, exit codes and saving. The built program gets two million entries, the
+  fullest batch, a clash in every bucket, and the longest numbers after seventy changes.
 
-Indexes and arithmetic that the compiler can't prove safe are checked at run time.
+Checked at run time, where a failure stops the program:
+- Indexes and arithmetic that the compiler can't prove safe. Nothing proves that these never fail.
+- A batch has no more lines than were counted, and fewer than 65,536 entries.
+- A style has a place for each of its number's digits, and at most 32 characters.

@@ -204,6 +204,32 @@ test "a list whose lines end in CR alone is refused" with scenarios {
   })
 }
 
+test "entries that end in CR alone after the first line aren't taken for one entry" with scenarios {
+  with_tool(() => {
+    joined = "0719460000,,1993-02-01,Ann\r0719460001,,1993-02-01,Bo"
+    result = run_command("apply plan -", input: "number,area,recorded,name\n{joined}\r")
+    expect result.exit_code == 1 and result.stdout == "number,area,recorded,name\n"
+    expect result.stderr.starts_with("-,2,unplaced,the line has a CR in the middle,\"{joined}\"\n")
+  })
+}
+
+test "a CR in quotes is part of its cell, even on the first line" with scenarios {
+  with_tool(() => {
+    rest = ",\"1 High St\rLeeds\"\n"
+    result = run_command("apply plan -", input: "0719460000,,1993-02-01{rest}")
+    expect result.exit_code == 0 and result.stdout == "020 79460000,,2000-04-22{rest}"
+  })
+}
+
+test "half of a header doesn't open a quote in the output" with scenarios {
+  with_tool(() => {
+    input = "number,area,recorded,\"full\nname\"\n0719460000,,1993-02-01,Ann\n"
+    result = run_command("apply plan -", input: input)
+    expect result.stdout == "020 79460000,,2000-04-22,Ann\n"
+    expect result.stderr.starts_with("-,1,unplaced,a quote isn't closed on this line,")
+  })
+}
+
 test "a refused plan or a missing list writes nothing" with scenarios {
   with_tool(() => {
     expect run_command("apply plan list x -o new -r todo")

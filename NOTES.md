@@ -30,7 +30,8 @@ SPEC.md is a brief, so these were decided here.
 - A full number is placed whatever its area says, unless it's also a live local number there.
 - An entry in a form that had already been changed by its date is unplaced, and isn't converted.
 - A number with a `+`, an extension or any other stray character is unplaced.
-- A line with an unclosed quote is unplaced, so a cell can't span lines.
+- A line with an unclosed quote is unplaced, even a header, so a cell can't span lines.
+- A line with a CR in the middle is unplaced, unless the CR is in quotes.
 - Blank lines and a byte-order mark are dropped. Only the first list's header is written.
 - A line keeps its LF or CR LF. A list whose first line ends in CR alone is refused, with exit code 2.
 - Today is the date in the machine's time zone.

@@ -41,7 +41,11 @@ test output {
 expect output(`"003","071"," 1990-01-01","A, B"`) == `(020) 70-03,"071"," 1995-04-16","A, B"` + "\n"
 
 // The vector reader once kept the CR that the general one trims, and the two then disagreed.
-expect output("003,\r(071),1990-01-01" + "\n".repeat(200)) == "(020) 70-03,\r(071),1995-04-16\n"
+expect output("003,\"\r(071)\",1990-01-01" + "\n".repeat(200))
+  == "(020) 70-03,\"\r(071)\",1995-04-16\n"
+
+expect reported("003,\r(071),1990-01-01" + "\n".repeat(200))
+  .starts_with("unplaced,the line has a CR")
 
 fn reported(text: Str) -> Text {
   result = run(text)

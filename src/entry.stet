@@ -18,6 +18,7 @@ pub data Entry {
 
 pub table Flaw    | message: Str {
   open_quote      | "a quote isn't closed on this line"
+  lone_cr         | "the line has a CR in the middle"
   too_few_cells   | "expected number,area,recorded"
   no_digits       | "the number has no digits"
   stray_character | "the number has more than digits and punctuation"
@@ -50,9 +51,8 @@ pub fn parse(line: [u8]) -> Entry {
     has_date(line, result.number_end, result.date_start, result.recorded)
   }
 
-  // This is most likely a part of a row whose cell has several lines. Rewriting that part alone
-  // would leave the output with half of the row.
-  if line.count(byte => byte == '"') % 2 == 1 { fail Flaw.open_quote }
+  if has_open_quote(line) { fail Flaw.open_quote }
+  if has_lone_cr(line) { fail Flaw.lone_cr }
 
   (number_cell, area_cell, date_cell) = first_cells(line) else fail Flaw.too_few_cells
   var digits = [u8(0); number.max_digits], count = 0
@@ -86,7 +86,26 @@ pub fn parse(line: [u8]) -> Entry {
   }
 }
 
+// Such a line is most likely a part of a row whose cell has several lines. Copying that part alone
+// would leave the output with half of the row.
+fn has_open_quote(line: [u8]) -> Bool { line.count(byte => byte == '"') % 2 == 1 }
+
+// Whether a CR that isn't in quotes divides a line. Such a line is several rows to other programs,
+// and all but its first number would be copied out unchanged.
+pub fn has_lone_cr(line: [u8]) -> Bool {
+  var rest = line.trim()
+  while rest.find_in(ascii_set("\r\"")) is some(at) {
+    if rest[at] == '\r' { return true }
+    rest = rest[at + 1..]
+    if rest.find('"') is some(end) { rest = rest[end + 1..] }
+  }
+
+  false
+}
+
 pub fn is_header(line: [u8]) -> Bool {
+  if has_open_quote(line) or has_lone_cr(line) { return false }
+
   (first, second, third) = first_cells(line) else return false
   contents(first).equals_no_case_ascii("number")
     and contents(second).equals_no_case_ascii("area")

@@ -28,6 +28,7 @@ test described {
   "000000000000000,,1990-01-02"                         => "000000000000000 nowhere 19900102 15 17"
   "0000000000000000,,1990-01-02"                        => "too_long"
   `007,,1990-01-02,"1 High St`                          => "open_quote"
+  "007,,1990-01-02,\r008,,1990-01-02"                   => "lone_cr"
   "007,1990-01-02"                                      => "too_few_cells"
   "(),,1990-01-02"                                      => "no_digits"
   "+44 532 123,,1990-01-02"                             => "stray_character"
@@ -46,6 +47,7 @@ test is_header {
 // The plain version, which copies each cell.
 fn plain_parse(line: [u8]) -> Entry {
   if line.count(byte => byte == '"') % 2 == 1 { fail Flaw.open_quote }
+  if not is_one_row(line) { fail Flaw.lone_cr }
 
   [number_cell, area_cell, date_cell] = plain_cells(line) else fail Flaw.too_few_cells
   digits = plain_contents(number_cell).filter(byte => not number.punctuation.has(byte))
@@ -67,9 +69,19 @@ fn plain_parse(line: [u8]) -> Entry {
   }
 }
 
+// Splitting at the quotes leaves what's outside them at the even positions.
+fn is_one_row(line: [u8]) -> Bool {
+  parts = line.trim().split('"').list()
+  for at in 0..parts.size by 2 {
+    if parts[at].has('\r') { return false }
+  }
+
+  parts.size % 2 == 1
+}
+
 fn plain_is_header(line: [u8]) -> Bool {
   names = plain_cells(line).map(cell => plain_contents(cell).lower_ascii().utf8_lossy())
-  names == ["number", "area", "recorded"]
+  names == ["number", "area", "recorded"] and is_one_row(line)
 }
 
 // Returns up to three cells as they're written, with any quotes and spaces.

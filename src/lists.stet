@@ -71,8 +71,8 @@ fn Source.find_header(self, buffer: [u8], edit first: Batch) {
   if buffer[..first.end].starts_with(byte_order_mark) { first.start = byte_order_mark.size }
   (line, _) = buffer[first.start..first.end].cut('\n')
 
-  // Such a list would be one long entry, whose other numbers would be copied out unchanged.
-  if line.trim_end().has('\r') {
+  // Such a list is most likely all one line, which would make one huge row of the report.
+  if entry.has_lone_cr(line) {
     fail Unreadable { message: "{@name}: lines must end in LF or CR LF, and not in CR alone" }
   }
 

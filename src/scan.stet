@@ -35,6 +35,8 @@ pub type Lines {
   pub readonly flaws: [Flaw; handful] = [:no_digits; handful],
   // The rest pass from step to step. A line whose shape is unusual has a width of 0.
   quotes_before: [u8; most_found] = [0; most_found],
+  // A CR with no LF after it is rare, so the general reader then takes the whole handful.
+  has_bare_cr: Bool = false,
   commas: [u64; handful] = [0; handful],
   quotes: [u64; handful] = [0; handful],
   widths: [Width; handful] = [0; handful],
@@ -145,11 +147,12 @@ pub inline fn Some.add_if(edit self, at: Position, is_wanted: Bool) {
 
 pub inline fn Some.all(self) -> [SmallPosition] { @positions[..@count] }
 
-// Finds where each line starts, and how many quotes come before that.
+// Finds where each line starts, how many quotes come before that, and whether there's a bare CR.
 simd fn Lines.find_lines(edit self, buffer: [u8], from: Size, to: Size) {
   claim @starts[0] == from and @starts[@count] <= to and are_lines(buffer, @starts, @count)
 
   var count: Int = 0, block = from, quotes_before: u8 = 0
+  var earlier_crs: u64 = 0, bare_crs: u64 = 0
   (@starts[0], @quotes_before[0]) = (from, 0)
   while count < handful and block < to {
     invariant @starts[0] == from and are_lines(buffer, @starts, count)
@@ -159,6 +162,10 @@ simd fn Lines.find_lines(edit self, buffer: [u8], from: Size, to: Size) {
     quotes = positions(window, '"')
     var newlines = positions(window, '\n'), next = count + 1
     count += newlines.count_ones()
+
+    crs = positions(window, '\r')
+    bare_crs |= ((crs <<% 1) | (earlier_crs >> 63)) & ~newlines
+    earlier_crs = crs
 
     // Most blocks end one line or two. So this always notes two, and those that aren't real are
     // overwritten.
@@ -183,6 +190,7 @@ simd fn Lines.find_lines(edit self, buffer: [u8], from: Size, to: Size) {
     block += 64
   }
 
+  @has_bare_cr = bare_crs != 0
   @count = min(count, handful)
   while @starts[@count] > to { @count -= 1 }
 }
@@ -207,7 +215,7 @@ simd fn Lines.find_cells(edit self, buffer: [u8]) {
 
   for at in 0..@count {
     @widths[at] = 0
-    if (@quotes_before[at] ^ @quotes_before[at + 1]) & 1 == 0 {
+    if (@quotes_before[at] ^ @quotes_before[at + 1]) & 1 == 0 and not @has_bare_cr {
       @find_head(at, buffer[@starts[at]..@starts[at] + margin], @commas[at], @quotes[at])
     }
   }

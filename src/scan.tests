@@ -69,6 +69,18 @@ test "any one byte of a usual line can be changed, added or removed" {
   }
 }
 
+test "a CR is told from a CR LF wherever it falls in a block" {
+  after = each("\n", "2,,1999-12-31\n")
+  for size in 0..130 {
+    text = "1,,1999-12-31,{"x".repeat(size)}\r{after}"
+    expect scanned(text) == plain_lines(text)
+
+    var lines = Lines.new()
+    lines.find_lines(padded(text), 0, text.size)
+    expect lines.has_bare_cr == (after != "\n")
+  }
+}
+
 test "blocks may end any number of lines, or none" {
   short = each("\n", "\"\n", "1,,1999-12-31\n")
   for count in 100..200 by 9 {

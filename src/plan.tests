@@ -60,3 +60,9 @@ test "a destination's code ends at any white space" {
   expect parse("2000-01-01 move 01 -> 0\r\r\r2 3").rules[0].action
     == :move(Destination { prefix: "023", code_size: 1 })
 }
+
+test "a line that ends in CR alone doesn't hide the next one" {
+  first = each("# London", "range A: 01 xx")
+  expect complaint("\n{first}\rrange B: 01 xx")
+    == "2: lines must end in LF or CR LF, and not in CR alone"
+}

@@ -1,3 +1,5 @@
+import random
+
 test "every kind of line is read" {
   text = """
     \u{feff}# London
@@ -65,4 +67,32 @@ test "a line that ends in CR alone doesn't hide the next one" {
   first = each("# London", "range A: 01 xx")
   expect complaint("\n{first}\rrange B: 01 xx")
     == "2: lines must end in LF or CR LF, and not in CR alone"
+}
+
+test "however its lines end, a plan is read in full or refused" (seed: u64) {
+  var rng = random.new(seed), with_lf = "", mixed = "", has_cr_alone = false
+  for n in 0..rng.between(1, 6) {
+    statements = ["", "range A: 0{n} xx", "2000-01-01 move 0{n} -> 1{n}", "style 0{n} xx"]
+    line = statements[rng.below(statements.size)] + ["", " # a note"][rng.below(2)]
+    ending = ["\n", "\r\n", "\r"][rng.below(3)]
+    with_lf.add(line + "\n")
+    mixed.add(line + ending)
+    if ending == "\r" { has_cr_alone = true }
+  }
+
+  found = parse(mixed) catch _ {
+    expect has_cr_alone
+    return
+  }
+
+  expect contents(found) == contents(parse(with_lf))
+}
+
+// What a plan says, without its line numbers.
+fn contents(plan: Plan) -> Plan {
+  Plan {
+    ranges: plan.ranges.map(range => Range { ..range, line: 0 }),
+    rules: plan.rules.map(rule => Rule { ..rule, line: 0 }),
+    styles: plan.styles,
+  }
 }

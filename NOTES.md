@@ -25,6 +25,7 @@ SPEC.md is a brief, so these were decided here.
 ## Other rules
 - A rule that applies to no live number gets a warning, and the plan is still accepted.
 - A plan is refused if it has two rules for one prefix on one day, or two styles for the same numbers.
+- A plan is refused if a line ends in CR alone and more follows it.
 - A range that opens on a day isn't touched by that day's rules.
 - An area's name stays with its lines when they move. Names match in any case.
 - A full number is placed whatever its area says, unless it's also a live local number there.

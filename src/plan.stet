@@ -46,6 +46,12 @@ pub fn parse(text: Str) -> Plan {
   var plan = Plan {}, first_lines = Map<Text, Int>()
   for index, whole in text.trim_prefix("\u{feff}").lines() {
     line = index + 1
+
+    // A comment or an area's name would swallow what follows.
+    if whole.trim().has('\r') {
+      fail Refusal { line, reason: "lines must end in LF or CR LF, and not in CR alone" }
+    }
+
     (statement, _comment) = whole.cut('#')
     if statement.is_blank() { continue }
 

@@ -59,7 +59,8 @@ expect complaint("2000-01-01 keep 01\n2000-01-02 keep 01\n2000-01-01 retire 0 1"
   == "3: line 1 already has a rule for 01 on 2000-01-01"
 
 test "a destination's code ends at any white space" {
-  expect parse("2000-01-01 move 01 -> 0\r\r\r2 3").rules[0].action
+  expect complaint("2000-01-01 move 01 -> 0\r\r\r2 3").contains("CR alone")
+  expect parse("2000-01-01 move 01 -> 0\u{c}\u{c}\u{c}2 3").rules[0].action
     == :move(Destination { prefix: "023", code_size: 1 })
 }
 

@@ -64,6 +64,10 @@ test "a destination's code ends at any white space" {
     == :move(Destination { prefix: "023", code_size: 1 })
 }
 
+test "a range's code may be in brackets, as a style's is" {
+  expect parse("range London: (020) 7xxx xxxx") == parse("range London: 020 7xxx xxxx")
+}
+
 test "a line that ends in CR alone doesn't hide the next one" {
   first = each("# London", "range A: 01 xx")
   expect complaint("\n{first}\rrange B: 01 xx")

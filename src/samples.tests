@@ -84,7 +84,10 @@ pub fn plan_text(edit rng: Rng, plan: Plan) -> Text {
   var lines = plan.styles.map(style => "style {style.pattern}")
   for range in plan.ranges {
     date = if range.year == first_year { "" } else { "{range.year}-06-15 " }
-    lines.push("{date}range {range.area}: {range.code} {range.start}{"x".repeat(range.free)}")
+    (before, after) =
+      (one_of(edit rng, ["", "", "(", "( "]), one_of(edit rng, [" ", ") ", "-", "/"]))
+    local = punctuated(edit rng, range.start + "x".repeat(range.free))
+    lines.push("{date}range {range.area}: {before}{range.code}{after}{local}")
   }
 
   for rule in plan.rules {

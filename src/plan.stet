@@ -109,7 +109,7 @@ fn parse_range(text: Str, opened: Day, line: Int) -> Range {
   }
 
   (prefix, size) = parse_pattern(numbers, line)
-  code = numbers.trim().span(ascii_set("0123456789"))
+  code = numbers.trim_chars(number.punctuation).span(ascii_set("0123456789"))
   if code.is_empty() {
     fail Refusal { line, reason: "a range begins with its area code" }
   }

@@ -44,6 +44,7 @@ test complaint {
   "range 01 xxx"                     => "1: expected a range such as 'range London: 020 7xxx xxxx'"
   "range (01): 01 xxx"               => "1: an area's name needs a letter"
   "range A: xxx"                     => "1: a range begins with its area code"
+  "range A: (xx) xxx"                => "1: a range begins with its area code"
   "range A: 01 x2x"                  => "1: expected digits and then x's, such as 020 7xxx xxxx"
   "range A: 0 xxxxxxx xxxxxxx"       => "accepted"
   "range A: 01 xxxxxxx xxxxxxx"      => "1: a number can't have more than 15 digits"

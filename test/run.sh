@@ -63,3 +63,14 @@ timeout 60 cat pipe > piped &
 expect_exit 0 "$PROGRAM" apply plan list --out pipe
 wait
 expect_text piped '03 00,,2000-01-01'
+
+# A saved file doesn't replace a list that comes by standard input, or the result that's printed.
+cp list kept
+expect_exit 2 "$PROGRAM" apply plan - --report list < list
+cmp list kept
+expect_exit 2 "$PROGRAM" apply plan list --report out
+expect_exit 2 "$PROGRAM" apply plan latin --out err
+
+# Two names for one new file are refused before anything is saved.
+expect_exit 2 "$PROGRAM" apply plan list --out both --report ./both
+[ ! -e both ]

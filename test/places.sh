@@ -1,0 +1,64 @@
+#!/bin/sh
+# Tries every way to give a list and to place the two results, among a few files and their other
+# names. If the three are different files, each result has to be in its own. Otherwise the run has
+# to be refused, with nothing saved. It runs in an empty folder.
+set -eu
+
+printf 'range A: 01 xx\n2000-01-01 move 01 -> 03\n' > plan
+printf '0100,,1999-01-01\n?\n' > original
+ln -s a link-a
+ln -s list link-list
+
+file_of() { basename "$1" | sed 's/^link-//'; }
+
+wrong() { echo "$command: $1"; exit 1; }
+
+# Takes how the list is given, how the output and the report are placed, and their names.
+try() {
+  rm -f a b
+  cp original list
+  case "$3 $5" in *link-a*) : > a ;; esac
+
+  command="apply plan $1 $2 $3 $4 $5"
+  code=0
+  sh -c "\"\$0\" $command" "$PROGRAM" > /dev/null 2>&1 || code=$?
+  cmp -s list original || wrong 'the list has changed'
+
+  output=$(file_of "$3")
+  report=$(file_of "$5")
+  if [ "$output" = "$report" ] || [ "$output" = list ] || [ "$report" = list ]; then
+    [ "$code" = 2 ] || wrong "the exit code is $code"
+    if grep -qs -e '^03 00,' -e ',unplaced,' a b; then wrong 'a result was written'; fi
+  else
+    [ "$code" = 1 ] || wrong "the exit code is $code"
+    grep -q '^03 00,' "$output" || wrong 'the output is lost'
+    grep -q ',2,unplaced,' "$report" || wrong 'the report is lost'
+  fi
+}
+
+# The shell would empty a list before the program began, so only an option names one.
+for input in list '- < list' '/dev/stdin < list'; do
+  for saved in a ./a link-a b list link-list; do
+    for other in a link-a b; do
+      try "$input" --out "$saved" --report "$other"
+      try "$input" --out "$other" --report "$saved"
+      try "$input" --out "$saved" '2>' "$other"
+      try "$input" '>' "$other" --report "$saved"
+    done
+  done
+done
+
+# What isn't replaced can be shared, and so can a stream that has no result.
+for options in '--out /dev/stdout > a 2>&1' '--report /dev/stderr > a 2>&1' '--out a > a' \
+  '--out a --report b 2> b' '--out a --report /dev/null < a' '--report /dev/stdout > a'; do
+  command="apply plan list $options"
+  code=0
+  sh -c "\"\$0\" $command" "$PROGRAM" > /dev/null 2>&1 || code=$?
+  [ "$code" = 1 ] && grep -q '^03 00,' a || wrong 'the output is lost'
+done
+
+ln -s /dev/null nowhere
+for name in /dev/null nowhere; do
+  command="apply plan - --out $name"
+  "$PROGRAM" $command < /dev/null 2> /dev/null || wrong 'it was refused'
+done

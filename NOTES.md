@@ -40,4 +40,5 @@ SPEC.md is a brief, so these were decided here.
   only when it's saved by `--report`.
 - On a terminal, the report's control characters and invalid UTF-8 are made safe to show. Anywhere
   else, it has an entry's own bytes.
-- `--out` and `--report` may not name the plan, a list or each other. The report is saved first.
+- `--out` and `--report` may not name the plan, a list or each other. That includes a list on standard
+  input, and the file that a printed result is redirected to. The report is saved first.

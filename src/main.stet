@@ -110,10 +110,35 @@ data Overwrites { name: Text, victim: Text }
 
 fn protect(victim: cli.File?, output: cli.File?) {
   if victim is some(kept) and output is some(written) {
-    if io.is_same_file(kept.path(), written.path()) {
+    if saving.is_same_place(kept.path(), written.path()) {
       fail Overwrites { name: written.text(), victim: kept.text() }
     }
   }
+}
+
+// A stream has no name on the command line, but it may have been redirected to a file that has.
+fn protect_stream(stream: Path, name: Str, output: cli.File?) {
+  written = output else return
+  if saving.replaces_file(written.path()) and io.is_same_file(stream, written.path()) {
+    fail Overwrites { name: written.text(), victim: name }
+  }
+}
+
+// Refuses to save a result over an input or the other result.
+fn check_outputs(plan_file: cli.File, lists: Lists, options: Options) {
+  for output in [options.out, options.report] {
+    for input in lists.filter_map(list => list.file()) + [plan_file] { protect(input, output) }
+    if lists.any(list => list.file() is none) {
+      protect_stream("/dev/stdin", "standard input", output)
+    }
+  }
+
+  protect(options.report, options.out)
+  if options.out is none {
+    protect_stream("/dev/stdout", "standard output", options.report)
+  }
+
+  if options.report is none { protect_stream("/dev/stderr", "standard error", options.out) }
 }
 
 // Each file is saved whole or not at all. The report is saved first, so that there's never a new
@@ -124,12 +149,9 @@ fn write_results(
   directory: Directory,
   options: Options,
 ) -> Tally {
-  for input in lists.filter_map(list => list.file()) + [plan_file] {
-    protect(input, options.out)
-    protect(input, options.report)
-  }
+  claim before saving.save_or_print(_, _, _) { check_outputs returned _ }
 
-  protect(options.report, options.out)
+  check_outputs(plan_file, lists, options)
   var tally = Tally {}
   saving.save_or_print(options.out?.path(), write_output => {
     if options.report is some(file) {
@@ -138,7 +160,7 @@ fn write_results(
         tally = desk.renumber_lists(lists, directory, write_output, write_report)
       })
 
-      // Two names for a new file can only be compared once it exists.
+      // Some names for one new file, such as a link to it, can only be compared once it exists.
       protect(file, options.out)
     } else {
       tally = desk.renumber_lists(lists, directory, write_output, print_rows)

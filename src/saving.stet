@@ -2,6 +2,7 @@
 import file_changes { Writer }
 import file_details
 import io
+import system { Disk }
 import tasks
 
 // Does what `io.save_or_print` does. That leaves all of the disk's work to the end in a program
@@ -37,6 +38,18 @@ pub fn save_or_print<E>(
 fn is_ordinary(path: Path) -> Bool {
   found = file_details.metadata(path, false) catch _ { return false }
   found is none or found?.kind == :file
+}
+
+// Whether a save would put a new file in an old one's place. A device or a pipe is written to
+// instead, and so is a link to a standard stream.
+pub fn replaces_file(path: Path) -> Bool {
+  io.stat(path)?.kind == :file and (is_ordinary(path) or Disk.save_target(path) is :other(_))
+}
+
+// Whether two paths lead to one file, which needn't exist yet.
+pub fn is_same_place(first: Path, second: Path) -> Bool {
+  if io.exists(first) or io.exists(second) { return io.is_same_file(first, second) }
+  io.is_within(first, second) and io.is_within(second, first)
 }
 
 // A writer takes this much at a time, and only writes it without a copy if its buffer is empty.

@@ -74,3 +74,8 @@ expect_exit 2 "$PROGRAM" apply plan latin --out err
 # Two names for one new file are refused before anything is saved.
 expect_exit 2 "$PROGRAM" apply plan list --out both --report ./both
 [ ! -e both ]
+
+# The exit code says whether it was the reading or the writing that failed.
+ln -s loop loop
+expect_exit 2 "$PROGRAM" apply plan loop --out new
+expect_exit 3 sh -c '"$0" check plan > /dev/full' "$PROGRAM"

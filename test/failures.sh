@@ -1,0 +1,37 @@
+#!/bin/sh
+# Makes each file of each command fail in each way that needs no other user. Whatever else is on the
+# command line, a failed read has to exit with 2, and a failed write with 3. It runs in an empty
+# folder.
+set -eu
+
+expect_exit() {
+  code=0
+  sh -c "\"\$0\" $2" "$PROGRAM" > /dev/null 2> err || code=$?
+  [ "$code" = "$1" ] || { echo "$2: expected exit code $1, but got $code: $(cat err)"; exit 1; }
+  [ ! -e new ] || { echo "$2: an output was saved"; exit 1; }
+}
+
+printf 'range A: 01 xx\n' > plan
+printf '0100,,1999-01-01\n?\n' > list
+mkdir folder
+ln -s loop loop
+: > old
+
+for bad in missing/file folder loop list/file "$(printf '%0300d' 0)"; do
+  expect_exit 2 "check $bad"
+  for options in '' '--out new' '--out old' '--report new' '--out new --report old'; do
+    expect_exit 2 "apply $bad list $options"
+    expect_exit 2 "apply plan $bad $options"
+    expect_exit 2 "apply plan list $bad $options"
+  done
+
+  expect_exit 3 "apply plan list --out $bad"
+  expect_exit 3 "apply plan - --out new --report $bad < list"
+done
+
+for lost in '> /dev/full' '>&-'; do
+  expect_exit 3 "check plan $lost"
+  expect_exit 3 "apply plan list $lost"
+  expect_exit 3 "apply plan list --report old $lost"
+  expect_exit 3 "apply plan list --out new 2$lost"
+done

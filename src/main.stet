@@ -66,7 +66,9 @@ fn check(file: cli.File) {
   (checked, _) = load_plan(file)
   ranges = checked.ranges.size.with_noun("range", "ranges")
   rules = checked.rules.size.with_noun("rule", "rules")
-  Console.print("{file.text()}: {ranges}, {rules}, no collisions")
+  io.write_stdout("{file.text()}: {ranges}, {rules}, no collisions\n") catch e {
+    fail Failure.write_failed(e.unquoted())
+  }
 }
 
 // Returns the exit code, which is 1 if the report has any rows.
@@ -126,8 +128,13 @@ fn protect_stream(stream: Path, name: Str, output: cli.File?) {
 
 // Refuses to save a result over an input or the other result.
 fn check_outputs(plan_file: cli.File, lists: Lists, options: Options) {
+  inputs = lists.filter_map(list => list.file()) + [plan_file]
+  existing = inputs.filter(input => io.stat(input.path()) is not none) catch e {
+    fail desk.Unreadable { message: e.unquoted() }
+  }
+
   for output in [options.out, options.report] {
-    for input in lists.filter_map(list => list.file()) + [plan_file] { protect(input, output) }
+    for input in existing { protect(input, output) }
     if lists.any(list => list.file() is none) {
       protect_stream("/dev/stdin", "standard input", output)
     }

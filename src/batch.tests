@@ -136,6 +136,13 @@ test "entries keep their order and their line numbers, though they're grouped by
   expect result.tally == Tally { written: 4, changed: 3, problems: [0, 0, 1, 0] }
 }
 
+// The claim about the report would let one row stand for all the lines that have the same text.
+test "a line that's repeated is reported each time" {
+  line = each("?", "050011,,2017-06-02", "003,London,1990-01-01")
+  rows = run("{line}\n".repeat(3)).report.utf8_lossy().lines().map(row => row[..7].text())
+  expect rows == ["list,1,", "list,2,", "list,3,"]
+}
+
 // Returns the line and the problem of each row of a report.
 fn problems(report: [u8]) -> List<Text> {
   report.lines().map(row => row.utf8_lossy().split(',').list()[1..3].join(" "))

@@ -61,7 +61,7 @@ pub type Directory {
   pub readonly full_sizes: u32,
   pub readonly local_sizes: u32,
   pub readonly areas: AreaTable,
-  plan: ProofOnly<Plan>,
+  pub readonly plan: ProofOnly<Plan>,
   // The lines that each route stands for.
   stories: ProofOnly<List<Story>>,
 } where routes.size <= u32.max_value()  // That leaves a u32 to stand for no route.
@@ -78,6 +78,8 @@ data Story { lines: Lineage, pattern: Text }
 
 // Makes the directory for `today`, which leaves out the plan's later changes.
 pub fn Directory.new(plan: Plan, today: Day) -> Directory {
+  claim if succeeds { result.today == today and result.plan == plan }
+
   Directory.of(plan, history.replay(plan, today), today)
 }
 

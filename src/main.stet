@@ -36,9 +36,12 @@ Options is cli.Cli {
 // The ways that a run can fail. Each one holds the message for the user.
 type Failure = bad_input(Text) | write_failed(Text) | plan_refused(Text)
 
-// Nothing is renumbered until the whole plan has been accepted, with any changes still to come.
-claim before desk.renumber_lists(_, _, _, _) {
-  any history.replay(_, last_day) returned _ { last_day == day.end_of_time }
+// Nothing is renumbered by a plan until all of it has been accepted, with any changes still to
+// come.
+claim before desk.renumber_lists(_, directory, _, _) {
+  any history.replay(accepted, last_day) returned _ {
+    last_day == day.end_of_time and plan.parse returned accepted and accepted == directory.plan
+  }
 }
 
 fn say(message: Str) { io.print_error("renumber: {message}") }
@@ -63,6 +66,13 @@ fn load_plan(file: cli.File) -> (Plan, History) {
 }
 
 fn check(file: cli.File) {
+  // A plan is only called safe if what was read has passed.
+  claim before io.write_stdout(_) {
+    any history.replay(accepted, last_day) returned _ {
+      last_day == day.end_of_time and plan.parse returned accepted
+    }
+  }
+
   (checked, _) = load_plan(file)
   ranges = checked.ranges.size.with_noun("range", "ranges")
   rules = checked.rules.size.with_noun("rule", "rules")

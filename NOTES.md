@@ -10,6 +10,15 @@ SPEC.md is a brief, so these were decided here.
   numbers and are now one number. Entries that had the same number all along aren't reported.
 - **May a rule take a leading zero away?** Yes, if it says so, as `move 01 -> 21` does, since real
   plans have done that. The command never drops one by itself, or adds one that it thinks is missing.
+- **Should lists with different headers be refused?** They're joined under the first list's header, so
+  if their later columns are in another order, the output's are mixed, and nothing says so.
+- **Should a quoted cell be able to span lines?** It can't. The row's first and last lines are
+  reported, and a line between them that looks like an entry is rewritten as one. Reading such cells
+  would let one stray quote swallow the entries after it.
+- **Should a full number have to agree with its area?** It needn't, since areas are often blank or out
+  of date. So a mistyped local number that happens to be a full one elsewhere is placed there.
+- **Do two live numbers collide if one begins with the other?** No. 0123 and 01234 may both be live,
+  though an exchange might not be able to tell them apart.
 
 ## Rules that must always hold
 1. A number gets every change made after it was recorded, in date order, and no other. On each date
@@ -28,7 +37,7 @@ SPEC.md is a brief, so these were decided here.
 - A plan is refused if a line ends in CR alone and more follows it.
 - A range that opens on a day isn't touched by that day's rules.
 - An area's name stays with its lines when they move. Names match in any case.
-- A full number is placed whatever its area says, unless it's also a live local number there.
+- A full number that's also a live local number in its entry's area is ambiguous.
 - An entry in a form that had already been changed by its date is unplaced, and isn't converted.
 - A number with a `+`, an extension or any other stray character is unplaced.
 - A line with an unclosed quote is unplaced, even a header, so a cell can't span lines.
@@ -38,7 +47,7 @@ SPEC.md is a brief, so these were decided here.
 - Today is the date in the machine's time zone.
 - The report is in the lists' order, followed by the clashes in order of their number. It has a header
   only when it's saved by `--report`.
-- On a terminal, the report's control characters and invalid UTF-8 are made safe to show. Anywhere
-  else, it has an entry's own bytes.
+- When the report goes to a terminal without `--report`, its control characters and invalid UTF-8 are
+  made safe to show. Anywhere else, it has an entry's own bytes.
 - `--out` and `--report` may not name the plan, a list or each other. That includes a list on standard
   input, and the file that a printed result is redirected to. The report is saved first.

@@ -35,6 +35,7 @@ instead of up to today.
 | 2 | A bad command line, or a file that can't be read |
 | 3 | The results couldn't be written |
 | 4 | The plan is refused, and nothing was written |
+| 141 | Standard output's reader has gone, as with `\| head`, and `apply` stopped |
 
 ## The plan
 Lines can come in any order, and `#` starts a comment. See [example/plan.txt](example/plan.txt).
@@ -81,17 +82,21 @@ for each entry, to find the clashes at the end.
 times `$PROGRAM` on it. On four cores of an AMD EPYC that takes about 0.7 s and 175 MB, which
 includes saving and syncing both files. A plan with 20,000 rules on 3,000 dates adds 0.15 s.
 
+A plan that picks out single numbers costs more. Moving 200,000 of them adds about 5 s and 330 MB.
+If one area's name has many codes, the memory grows as its codes times its rules: 1,000 codes with
+ten such rules each take 400 MB, and 2,000 take 1.6 GB.
+
 ## What's proved, and what's tested
 The numbers are those of the rules in [NOTES.md](NOTES.md). Each proof is about one stage, and about
 calls that return. That the stages add up to the right output is only tested.
 
 | Rule | Proved | Only tested |
 |-|-|-|
-| 1. Every later change, longest prefix first | Each line that a plan opens gets every move or retirement up to today, in date order, and no other. On each date the longest matching prefix wins, and a move replaces just that prefix. An entry's date is read as it's written. Given an entry's line, one shuffle writes the number that all those changes give | Reading the plan's text, where a new area code ends, choosing the style, finding the entry's line, and handing each entry its own shuffle |
-| 2. No collisions | In an accepted plan, no two live lines share a number at the end of any day, and no line is left out of that check. The lists aren't renumbered until the whole plan has passed. Two runs that the check names do share a number | That a safe plan is accepted, and the wording of a refusal |
+| 1. Every later change, longest prefix first | Each line that a plan opens gets every move or retirement up to today, in date order, and no other. On each date the longest matching prefix wins, and a move replaces just that prefix. An entry's date is read as it's written. Given an entry's line, one shuffle writes the number that all those changes give | Reading the plan's text, which day is today, where a new area code ends, choosing the style, finding the entry's line, and handing each entry its own shuffle |
+| 2. No collisions | In an accepted plan, no two live lines share a number at the end of any day, and no line is left out of that check. The lists aren't renumbered by a plan, and `check` doesn't call it safe, until all of it has passed. Two runs that the check names do share a number | That a safe plan is accepted, and the wording of a refusal |
 | 3. Leading zeros | The vector compaction accepts just the cells that a plain filter does, and gives its digits. Either reader keeps every digit of the number's cell. A move changes only the prefix that it names, and a shuffle writes every digit, with only punctuation added | Where a line's cells end, and the digits in the report's details |
-| 4. No guesses | An entry is rewritten exactly when it can be read, just one of the meanings found for it held on its date, that date has come, and that line hasn't been retired. This covers the shortcut for digits with one meaning | Finding those meanings, by the entry's area and digits, and which kind of problem is reported |
-| 5. No entry vanishes | One step takes up to 128 whole lines in a row. Each of those that isn't blank is either copied to the output with the rest of its line, apart from a changed number's date, or gets a row in the report that ends with the line. A shuffle writes nothing past its number | Cutting the lists into batches and steps, putting each number in its own gap, and saving each batch once and in order |
+| 4. No guesses | An entry is rewritten exactly when the reader has accepted it, just one of the meanings found for it held on its date, that date has come, and that line hasn't been retired. This covers the shortcut for digits with one meaning | Which lines the reader accepts, finding those meanings by the entry's area and digits, and which kind of problem is reported |
+| 5. No entry vanishes | One step takes up to 128 whole lines in a row. Each of those that isn't blank is either copied to the output with the rest of its line, apart from a changed number's date, or gets a row in the report that ends with the line. A shuffle writes nothing past its number | That lines with the same text get a row each, the header, cutting the lists into batches and steps, putting each number in its own gap, saving each batch once and in order, and that no result is saved over a list or the other result |
 | 6. Every clash | A line has the same serial, whichever of its numbers an entry gives. What's packed for an entry has room for its line number and its count of changes, and reads back as it was put in | That different lines have different serials, grouping the entries, and the search among them |
 | 7. Never changed twice | A changed number gets the date of its line's last change. On that date it's left as it is or reported, provided that its own meaning is among those found | Finding that meaning, and reading the output back |
 
@@ -100,10 +105,12 @@ The tests:
   version (src/plain.tests), which lists every phone and applies the rules to one number at a time.
   That covers the dates, the longest prefix, the styles, and a second run of the output.
 - The vector reader agrees with a plain one on damaged lists, and each of their lines comes out once.
+- The output of damaged lists reads as CSV, with a current number in every row.
 - The clash search agrees with comparing every pair.
 - The cores' results are saved once each and in order, however they take turns.
-- The command's messages, exit codes and saving. The built program gets two million entries, the
-  fullest batch, a clash in every bucket, and the longest numbers after seventy changes.
+- The command's messages, exit codes and saving, with results placed by options or by redirection.
+  The built program gets two million entries, the fullest batch, a clash in every bucket, and the
+  longest numbers after seventy changes.
 
 Checked at run time, where a failure stops the program:
 - Indexes and arithmetic that the compiler can't prove safe. Nothing proves that these never fail.

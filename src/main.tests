@@ -308,6 +308,7 @@ test "an output that can't be saved exits with 3" with scenarios {
 }
 
 test "whatever fails, the output is the old one or the new one" with scenarios {
+  set_time_limit(120s)
   with_tool(() => {
     write_file("list", current)
     write_file("new", "yesterday's")

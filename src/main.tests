@@ -144,6 +144,87 @@ test "several lists make one output, with one header" with scenarios {
   })
 }
 
+const one_exchange = """
+  range London: 0171 946 00xx
+  2000-04-22 move 0171 -> 020 7
+  style (020) xxxx xxxx
+
+  """
+
+// Runs a test's commands on a machine whose lists have their later columns in two orders.
+fn with_departments(scene: fn()) {
+  with_tool(() => {
+    write_file("plan", one_exchange)
+    write_file(
+      "billing.csv",
+      "number,area,recorded,name,balance\n020 7946 0001,,2010-01-01,Ann,12.50\n",
+    )
+    write_file(
+      "sales.csv",
+      "number,area,recorded,balance,name\n0171 946 0002,,1998-01-01,7.00,Bo\n",
+    )
+    write_file("bare.csv", "0171 946 0003,,1998-01-01,Cy,1.00\n")
+    scene()
+  })
+}
+
+fn headers_differ(first: Str, other: Str) -> CommandResult {
+  CommandResult { exit_code: 2, stderr: "renumber: the headers differ in {first} and {other}\n" }
+}
+
+test "lists whose headers differ are refused, and nothing is saved" with scenarios {
+  with_departments(() => {
+    before = "number,area,recorded,name\n(020) 7946 0099,,2020-01-01,Zed\n"
+    write_file("current.csv", before)
+    lists = each("billing.csv sales.csv", "bare.csv billing.csv sales.csv")
+    expect run_command("apply plan {lists} --out current.csv --report todo.csv --on 2026-01-01")
+      == headers_differ("billing.csv", "sales.csv")
+    expect read_file("current.csv") == before and read_file("todo.csv") is none
+  })
+}
+
+test "one more cell is a difference, even an empty one with no entries under it" with scenarios {
+  with_departments(() => {
+    input = "number,area,recorded,name,balance,\n"
+    expect run_command("apply plan billing.csv - --out current.csv --on 2026-01-01", input: input)
+      == headers_differ("billing.csv", "-")
+  })
+}
+
+test "a comma in quotes is part of a header's cell" with scenarios {
+  with_departments(() => {
+    write_file(
+      "north.csv",
+      "number,area,recorded,\"name,town\"\n0171 946 0005,,1998-01-01,\"Ed,Bow\"\n",
+    )
+    write_file("south.csv", "number,area,recorded,name,town\n0171 946 0006,,1998-01-01,Flo,Kew\n")
+    expect run_command("apply plan north.csv south.csv --out current.csv --on 2026-01-01")
+      == headers_differ("north.csv", "south.csv")
+  })
+}
+
+test "a list is joined if its header is only written another way, or it has none" with scenarios {
+  with_departments(() => {
+    header = "\u{feff}\"Number\", AREA ,Recorded,\"Name\", \"Balance\"\r\n"
+    write_file("web.csv", header + "946 0004,London,1999-03-01,Di,0.00\r\n")
+    result = run_command("apply plan billing.csv bare.csv web.csv --on 2026-01-01")
+    expect result.exit_code == 0
+    expect result.stdout
+      == "number,area,recorded,name,balance\n"
+        + "(020) 7946 0001,,2010-01-01,Ann,12.50\n"
+        + "(020) 7946 0003,,2000-04-22,Cy,1.00\n"
+        + "(020) 7946 0004,London,2000-04-22,Di,0.00\r\n"
+  })
+}
+
+test "a plan is refused before any headers are compared" with scenarios {
+  with_departments(() => {
+    write_file("plan", one_exchange + "range London: 020 7946 000x\n")
+    result = run_command("apply plan billing.csv sales.csv --on 2026-01-01")
+    expect result.exit_code == 4 and result.stdout == "" and result.stderr.contains("refused")
+  })
+}
+
 test "entries that become one number clash, across lists, and plain repeats don't" with scenarios {
   with_tool(() => {
     write_file("a", "071 946 0000,,1993-02-01\n496000,Leeds,1990-01-01\n0532 496000,,1991-01-01")

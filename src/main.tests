@@ -217,6 +217,102 @@ test "a list is joined if its header is only written another way, or it has none
   })
 }
 
+// No two of these are the same column, though they're alike.
+const column_names: List<Text> = [
+  "name",
+  "town",
+  "name,town",
+  "name, town",
+  "na me",
+  "names",
+  "",
+  "\u{e9}",
+  "\u{c9}",
+  "[",
+  "\{",
+  `"name" in full`,
+  "name in full",
+]
+
+// Adds, removes or moves a column. That may happen to leave them as they were.
+fn altered(edit rng: random.Rng, columns: [Text]) -> List<Text> {
+  var result = copy columns
+  var column = column_names[rng.below(column_names.size)]
+  if not result.is_empty() and rng.chance(0.7) {
+    removed = result.remove(rng.below(result.size))
+    if rng.chance(0.3) { return result }
+    if rng.chance(0.5) { column = removed }
+  }
+
+  result.insert(rng.below(result.size + 1), column)
+  result
+}
+
+// Writes the header that has these later columns, in any of its ways.
+fn any_header(edit rng: random.Rng, columns: [Text]) -> Text {
+  names: List<Text> = ["number", "area", "recorded"]
+  cells = (names + columns).map(name => {
+    var cell = if rng.chance(0.3) { name.upper_ascii() } else { name.text() }
+    if name.has(',') or name.has('"') or rng.chance(0.3) {
+      cell = "\"{" ".repeat(rng.below(2))}{cell.replace(`"`, `""`)}\""
+    }
+
+    " ".repeat(rng.below(3)) + cell + " ".repeat(rng.below(3))
+  })
+
+  cells.join(",") + ["\n", "\r\n"][rng.below(2)]
+}
+
+test "lists are joined just when all their headers have the same columns" (seed: u64)
+    with scenarios {
+  set_time_limit(120s)
+  var rng = random.new(seed)
+  usual = List.filled_by(rng.below(4), _ => column_names[rng.below(column_names.size)])
+  count = rng.between(2, 5)
+  piped = rng.below(count + 1)
+  var names = List<Text>(), files = List<(Text, Text)>(), input = ""
+
+  // `output` has what comes before any list that has to be refused.
+  var first: (Text, List<Text>)? = none, refusal: CommandResult? = none, output = ""
+  for at in 0..count {
+    name = if at == piped { "-".text() } else { "./list{at}" }
+    var header = "", entries = "", rewritten = ""
+    if rng.chance(0.8) {
+      columns = if rng.chance(0.3) { altered(edit rng, usual) } else { usual }
+      header = any_header(edit rng, columns)
+      (first_name, first_columns) = first else (name, columns)
+      if refusal is none and columns != first_columns { refusal = headers_differ(first_name, name) }
+      first = (first_name, first_columns)
+    }
+
+    for n in 0..rng.below(3) {
+      entries.add("071946000{n},,1993-02-01,{at}\n")
+      rewritten.add("020 7946000{n},,2000-04-22,{at}\n")
+    }
+
+    if at == 0 { output.add(header) }
+    if refusal is none { output.add(rewritten) }
+    text = ["", "\u{feff}"][rng.below(2)] + header + entries
+    if at == piped { input = text } else { files.push((name, text)) }
+    names.push(name)
+  }
+
+  with_tool(() => {
+    for (name, text) in files { write_file(name, text) }
+    write_file("new", "yesterday's")
+    command = "apply plan {names.join(" ")}"
+    printed = run_command(command, input: input)
+    saved = run_command("{command} -o new -r todo", input: input)
+    if refusal is some(expected) {
+      expect saved == expected and printed == CommandResult { ..expected, stdout: output }
+      expect read_file("new") == "yesterday's" and read_file("todo") is none
+    } else {
+      expect saved.exit_code == 0 and printed.exit_code == 0
+      expect printed.stdout == output and read_file("new") == output
+    }
+  })
+}
+
 test "a plan is refused before any headers are compared" with scenarios {
   with_departments(() => {
     write_file("plan", one_exchange + "range London: 020 7946 000x\n")

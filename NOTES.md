@@ -10,8 +10,6 @@ SPEC.md is a brief, so these were decided here.
   numbers and are now one number. Entries that had the same number all along aren't reported.
 - **May a rule take a leading zero away?** Yes, if it says so, as `move 01 -> 21` does, since real
   plans have done that. The command never drops one by itself, or adds one that it thinks is missing.
-- **Should lists with different headers be refused?** They're joined under the first list's header, so
-  if their later columns are in another order, the output's are mixed, and nothing says so.
 - **Should a quoted cell be able to span lines?** It can't. The row's first and last lines are
   reported, and a line between them that looks like an entry is rewritten as one. Reading such cells
   would let one stray quote swallow the entries after it.
@@ -30,6 +28,8 @@ SPEC.md is a brief, so these were decided here.
 5. No entry vanishes. Each is in the output or in the report, with the rest of its line unchanged.
 6. Entries that the changes bring to one number are all reported.
 7. Running the output through the same plan again never changes a number twice.
+8. Lists whose headers differ are never joined in one output.
+9. A run that's refused for its headers changes no saved file.
 
 ## Other rules
 - A rule that applies to no live number gets a warning, and the plan is still accepted.
@@ -43,6 +43,8 @@ SPEC.md is a brief, so these were decided here.
 - A line with an unclosed quote is unplaced, even a header, so a cell can't span lines.
 - A line with a CR in the middle is unplaced, unless the CR is in quotes.
 - Blank lines and a byte-order mark are dropped. Only the first list's header is written.
+- In a header, a tab around a cell counts as a space, and so do spaces just inside its quotes. A
+  doubled quote in a quoted cell is one quote.
 - A line keeps its LF or CR LF. A list whose first line ends in CR alone is refused, with exit code 2.
 - Today is the date in the machine's time zone.
 - The report is in the lists' order, followed by the clashes in order of their number. It has a header

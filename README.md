@@ -32,7 +32,7 @@ instead of up to today.
 |-|-|
 | 0 | There's nothing to report |
 | 1 | The work is done, and the report has rows |
-| 2 | A bad command line, or a file that can't be read |
+| 2 | A bad command line, a file that can't be read, or lists whose headers differ |
 | 3 | The results couldn't be written |
 | 4 | The plan is refused, and nothing was written |
 | 141 | Standard output's reader has gone, as with `\| head`, and `apply` stopped |
@@ -59,6 +59,16 @@ have a header that begins with those three words.
 - The number is full or local, and may have spaces and any of `-./()`.
 - The area is a name from the plan, or the area code at the time. Only a local number needs one.
 - The date is YYYY-MM-DD.
+
+The lists make one output, which has only the first list's header. So every header in a run must have
+the same cells in the same order as the run's first, whichever list has that. One cell more or fewer
+is a difference, even an empty one. The case of A to Z, the spaces and quotes around a cell, a
+byte-order mark and the line's ending aren't. At the first header that differs, `apply` names both
+lists, saves neither result and exits with 2. It may already have printed rows from earlier lists.
+
+**A list with no header is taken as it is,** since nothing says what its columns are. If they're in
+another order, the output's are mixed, and nothing says so. Only a list's first line can be its
+header, and only if it begins with those three words.
 
 In the output, the number is the current one. If it was changed, the date is that of its last change,
 so the output can go through the plan again. The rest of the line is as it was.

@@ -112,6 +112,19 @@ pub fn is_header(line: [u8]) -> Bool {
     and contents(third).equals_no_case_ascii("recorded")
 }
 
+// Returns a header's cells in a form that's the same however they were written.
+pub fn columns(header: [u8]) -> List<List<u8>> {
+  var names = List<List<u8>>(), start = 0
+  while start <= header.size {
+    cell = header[start..cell_end(header, start)]
+    name = contents(cell).lower_ascii()
+    names.push(if is_quoted(cell.trim()) { name.replace(`""`, `"`) } else { name })
+    start += cell.size + 1
+  }
+
+  names
+}
+
 // Finds the area in the cell from `start` to `end`. It's quickest if `text` goes on past that.
 pub inline fn area_in(text: [u8], start: Size, end: Size, areas: AreaTable) -> Area {
   if start_area(text, start, end, areas) is some(query) and areas.finish(query) is some(area) {
@@ -129,7 +142,7 @@ pub inline fn start_area(text: [u8], start: Size, end: Size, areas: AreaTable) -
   areas.start(try text.slice(start + quotes, start + quotes + 32), size)
 }
 
-// Only an area's name can have a quote in it, which a cell doubles if it's in quotes itself.
+// An area's name can have a quote in it, which a cell doubles if it's in quotes itself.
 fn find_area(cell: [u8], areas: AreaTable) -> Area {
   name = contents(cell)
   if is_quoted(cell.trim()) and name.has('"') {

@@ -44,6 +44,15 @@ test is_header {
   "007,,1990-01-02"               => false
 }
 
+fn column_names(header: Str) -> Text { columns(header).join("|".bytes).utf8_lossy() }
+
+test column_names {
+  "Number,\tAREA ,recorded\r"     => "number|area|recorded"
+  "number,area,recorded,,\"\",\r" => "number|area|recorded|||"
+  ` " Name, Town " ,É`            => "name, town|É"
+  `"a ""b""",a "b",a ""b""`       => `a "b"|a "b"|a ""b""`
+}
+
 // The plain version, which copies each cell.
 fn plain_parse(line: [u8]) -> Entry {
   if line.count(byte => byte == '"') % 2 == 1 { fail Flaw.open_quote }

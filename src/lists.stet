@@ -14,9 +14,12 @@ pub type Lists {
   waiting: Deque<cli.FileOrDash>,
   current: Source? = none,
   opened: Int = 0,
+  first_header: Header? = none,
   // Why the batches ended early, if they did.
   pub readonly failure: Text? = none,
 }
+
+data Header { list: Text, columns: List<List<u8>> }
 
 data Unreadable { message: Text }
 
@@ -40,7 +43,11 @@ pub fn Lists.next(edit self, edit buffer: List<u8>) -> Batch? {
 
 fn Lists.try_next(edit self, edit buffer: List<u8>) -> Batch? {
   loop {
-    if edit @current is some(source) and source.next(edit buffer) is some(found) { return found }
+    if edit @current is some(source)
+        and source.next(edit buffer, edit @first_header) is some(found) {
+      return found
+    }
+
     @current = none
     list = try @waiting.pop_front()
     @current = Source { name: list.text(), input: Input.open(list), is_first: @opened == 0 }
@@ -50,7 +57,7 @@ fn Lists.try_next(edit self, edit buffer: List<u8>) -> Batch? {
 
 type Source { name: Text, input: Input, is_first: Bool, next_line: Int = 1 }
 
-fn Source.next(edit self, edit buffer: List<u8>) -> Batch? {
+fn Source.next(edit self, edit buffer: List<u8>, edit first_header: Header?) -> Batch? {
   var end = @input.read_lines(edit buffer)
   if end == 0 { return none }
 
@@ -63,11 +70,11 @@ fn Source.next(edit self, edit buffer: List<u8>) -> Batch? {
   line_count = count_newlines(buffer[..end])
   var found = Batch { list: @name, first_line: @next_line, line_count, start: 0, end }
   @next_line += line_count
-  if found.first_line == 1 { @find_header(buffer, edit found) }
+  if found.first_line == 1 { @find_header(buffer, edit found, edit first_header) }
   found
 }
 
-fn Source.find_header(self, buffer: [u8], edit first: Batch) {
+fn Source.find_header(self, buffer: [u8], edit first: Batch, edit first_header: Header?) {
   if buffer[..first.end].starts_with(byte_order_mark) { first.start = byte_order_mark.size }
   (line, _) = buffer[first.start..first.end].cut('\n')
 
@@ -77,11 +84,23 @@ fn Source.find_header(self, buffer: [u8], edit first: Batch) {
   }
 
   if entry.is_header(line) {
-    // The lists make one output, so only the first one's header is kept.
+    // The lists make one output, so their headers have to agree, and only the first list's is kept.
+    check_header(Header { list: @name, columns: entry.columns(line) }, edit first_header)
     if @is_first { first.header = concat([line, "\n"]) }
     first.start += line.size + 1
     first.first_line += 1
     first.line_count -= 1
+  }
+}
+
+// The first header of a run, whichever list has it, is the one that the others are compared with.
+fn check_header(take header: Header, edit first_header: Header?) {
+  if first_header is some(first) {
+    if header.columns != first.columns {
+      fail Unreadable { message: "the headers differ in {first.list} and {header.list}" }
+    }
+  } else {
+    first_header = header
   }
 }
 

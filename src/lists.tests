@@ -7,8 +7,8 @@ with Fs, Disk, FileInfo, FileControl = FakeDisk.new()
 fn batches(text: Str, size: Size) -> List<(Batch, Text)> {
   io.save("list", text)
   var source = Source { name: "list", input: :file(io.open("list"), 0, size), is_first: true }
-  var buffer = List<u8>(), found = List<(Batch, Text)>()
-  while source.next(edit buffer) is some(next) {
+  var buffer = List<u8>(), found = List<(Batch, Text)>(), first_header: Header? = none
+  while source.next(edit buffer, edit first_header) is some(next) {
     found.push((next, buffer[next.start..next.end].utf8_lossy()))
   }
 

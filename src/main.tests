@@ -134,10 +134,10 @@ test "each kind of problem is enough for exit code 1" with scenarios {
 test "several lists make one output, with one header" with scenarios {
   with_tool(() => {
     write_file("empty", "")
-    write_file("bare", "number,area,recorded")
+    write_file("bare", "number,area,recorded,name")
     result = run_command(
       "apply plan list empty bare -",
-      input: "Number,Area,Recorded\n?\n081 946 0002,,1993-02-01",
+      input: "Number,Area,Recorded,Name\n?\n081 946 0002,,1993-02-01",
     )
     expect result.stdout == current + "020 89460002,,2000-04-22\n"
     expect result.stderr.contains("\n-,2,unplaced,")

@@ -79,3 +79,10 @@ expect_exit 2 "$PROGRAM" apply plan list --out both --report ./both
 ln -s loop loop
 expect_exit 2 "$PROGRAM" apply plan loop --out new
 expect_exit 3 sh -c '"$0" check plan > /dev/full' "$PROGRAM"
+
+# When both results go to standard error, the report doesn't cut the output's lines in two.
+printf 'range A: 01 xxxxxx\n2000-01-01 move 01 -> 0345\n' > plan
+seq 200000 | awk '{ printf "0%d%06d,,1999-01-01,Ann %d\n", $1 % 12 ? 1 : 9, $1, $1 }' > list
+expect_exit 1 "$PROGRAM" apply plan list --out apart
+expect_exit 1 "$PROGRAM" apply plan list --out /dev/stderr
+grep '^0345 ' err | cmp - apart

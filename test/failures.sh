@@ -35,3 +35,18 @@ for lost in '> /dev/full' '>&-'; do
   expect_exit 3 "apply plan list --report old $lost"
   expect_exit 3 "apply plan list --out new 2$lost"
 done
+
+# These can't take a result, whichever way a stream is written to, and the file stays as it was.
+ln -s /dev/null link-null
+echo kept > old
+for option in --out --report; do
+  for bad in link-null /dev/zero '/dev/fd/3 3>> old'; do
+    expect_exit 3 "apply plan list $option $bad"
+  done
+done
+
+[ "$(cat old)" = kept ]
+
+# Two options can't name one stream.
+expect_exit 2 'apply plan list --out /dev/stderr --report /dev/stderr'
+expect_exit 2 'apply plan list --out /dev/stdout --report /dev/stderr > old 2>&1'

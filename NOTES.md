@@ -30,6 +30,7 @@ SPEC.md is a brief, so these were decided here.
 7. Running the output through the same plan again never changes a number twice.
 8. Lists whose headers differ are never joined in one output.
 9. A run that's refused for its headers changes no saved file.
+10. Neither result is ever written into the middle of the other's line.
 
 ## Other rules
 - A rule that applies to no live number gets a warning, and the plan is still accepted.

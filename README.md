@@ -26,7 +26,8 @@ and on standard error, the report and a summary:
 
 `apply` takes any number of lists, or `-` for standard input. `--out FILE` and `--report FILE` save
 the two results, each whole or not at all. `--on 2030-01-01` applies the changes up to that date
-instead of up to today.
+instead of up to today. If both results go to one stream, as with `> all 2>&1` or `--out /dev/stderr`,
+each line arrives whole, and each result keeps its own order.
 
 | Exit code | Meaning |
 |-|-|

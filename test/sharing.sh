@@ -67,3 +67,10 @@ try '--out /dev/tty --report /dev/stderr' "$to_terminal"
 try '--out /dev/stderr' 'sh -c "$run" > /dev/null 2> all'
 try '--report link-stdout' 'sh -c "$run" > all 2> err; cat err >> all'
 try '--report link-stdout' 'sh -c "$run" 2> err | cat > all; cat err >> all'
+
+# A file that a stream adds to keeps what it had.
+for name in /dev/stdout /dev/./stdout /dev/fd/1 /dev/stderr link-stdout link-all; do
+  echo kept > all
+  "$PROGRAM" apply plan list10 --out $name >> all 2>&1 || [ $? = 1 ]
+  [ "$(head -n 1 all)" = kept ] || { echo "--out $name emptied the file"; exit 1; }
+done

@@ -1,22 +1,9 @@
 # Notes
 
 ## Open questions
-SPEC.md is a brief, so these were decided here.
-- **Which numbers are live?** Those in the ranges that the plan declares, whether or not a list has
-  them. So a plan is refused before any list is read, and the verdict doesn't depend on the lists.
-- **What about an entry recorded on the day of a change?** The change wasn't made after it, so the
-  entry is taken to be in the new form already.
-- **What is a clash, if colliding plans are refused?** Entries that were recorded as different
-  numbers and are now one number. Entries that had the same number all along aren't reported.
-- **May a rule take a leading zero away?** Yes, if it says so, as `move 01 -> 21` does, since real
-  plans have done that. The command never drops one by itself, or adds one that it thinks is missing.
-- **Should a quoted cell be able to span lines?** It can't. The row's first and last lines are
-  reported, and a line between them that looks like an entry is rewritten as one. Reading such cells
-  would let one stray quote swallow the entries after it.
-- **Should a full number have to agree with its area?** It needn't, since areas are often blank or out
-  of date. So a mistyped local number that happens to be a full one elsewhere is placed there.
-- **Do two live numbers collide if one begins with the other?** No. 0123 and 01234 may both be live,
-  though an exchange might not be able to tell them apart.
+- **Should a list be refused if it seems to have a header that can't be read as one?** That's a header
+  after a blank line, with an unclosed quote, or with other words in its first three cells. The line
+  is reported as unplaced, so the exit code is 1, and the list is joined as one with no header.
 
 ## Rules that must always hold
 1. A number gets every change made after it was recorded, in date order, and no other. On each date
@@ -33,6 +20,19 @@ SPEC.md is a brief, so these were decided here.
 10. Neither result is ever written into the middle of the other's line.
 
 ## Other rules
+- The live numbers are those in the ranges that the plan declares, whether or not a list has them. So
+  a plan is refused before any list is read, and the verdict doesn't depend on the lists.
+- An entry that was recorded on the day of a change is taken to be in the new form already.
+- Entries clash if they were recorded as different numbers and are now one number. Entries that had
+  the same number all along aren't reported.
+- A rule may take a leading zero away if it says so, as `move 01 -> 21` does. The command never drops
+  one by itself, or adds one that it thinks is missing.
+- A full number needn't agree with its area. So a mistyped local number that happens to be a full one
+  elsewhere is placed there.
+- Two live numbers don't collide just because one begins with the other, as 0123 and 01234 do.
+- An entry is one line, so a quoted cell can't span lines. A line with an unclosed quote is unplaced,
+  even a header.
+- An area's name with thousands of codes may take as much memory as README.md gives.
 - A rule that applies to no live number gets a warning, and the plan is still accepted.
 - A plan is refused if it has two rules for one prefix on one day, or two styles for the same numbers.
 - A plan is refused if a line ends in CR alone and more follows it.
@@ -41,7 +41,6 @@ SPEC.md is a brief, so these were decided here.
 - A full number that's also a live local number in its entry's area is ambiguous.
 - An entry in a form that had already been changed by its date is unplaced, and isn't converted.
 - A number with a `+`, an extension or any other stray character is unplaced.
-- A line with an unclosed quote is unplaced, even a header, so a cell can't span lines.
 - A line with a CR in the middle is unplaced, unless the CR is in quotes.
 - Blank lines and a byte-order mark are dropped. Only the first list's header is written.
 - In a header, a tab around a cell counts as a space, and so do spaces just inside its quotes. A
@@ -54,3 +53,5 @@ SPEC.md is a brief, so these were decided here.
   made safe to show. Anywhere else, it has an entry's own bytes.
 - `--out` and `--report` may not name the plan, a list or each other. That includes a list on standard
   input, and the file that a printed result is redirected to. The report is saved first.
+- A pipe, a terminal or a descriptor such as /dev/fd/3 is printed to, and not saved, even if an option
+  names it. So a run that fails may have left rows there.

@@ -38,6 +38,11 @@ each line arrives whole, and each result keeps its own order.
 | 4 | The plan is refused, and nothing was written |
 | 141 | Standard output's reader has gone, as with `\| head`, and `apply` stopped |
 
+A run that's stopped, as by Ctrl-C, a kill or `| head`, can leave a hidden file of customers' data
+beside each result that it was saving, with a name like `.current.csv.897e36e9d4471a1b.saving~`. The
+next run that saves a result of the same name in that folder removes it. Saving under another name
+doesn't, so then delete it by hand, when no run is under way.
+
 ## The plan
 Lines can come in any order, and `#` starts a comment. See [example/plan.txt](example/plan.txt).
 
@@ -60,6 +65,9 @@ have a header that begins with those three words.
 - The number is full or local, and may have spaces and any of `-./()`.
 - The area is a name from the plan, or the area code at the time. Only a local number needs one.
 - The date is YYYY-MM-DD.
+
+**A quoted cell can't span lines.** The first and last lines of such a row are reported, but a line
+inside the cell is taken for an entry if it looks like one, and is rewritten into the output.
 
 The lists make one output, which has only the first list's header. So every header in a run must have
 the same cells in the same order as the run's first, whichever list has that. One cell more or fewer
@@ -110,6 +118,8 @@ calls that return. That the stages add up to the right output is only tested.
 | 5. No entry vanishes | One step takes up to 128 whole lines in a row. Each of those that isn't blank is either copied to the output with the rest of its line, apart from a changed number's date, or gets a row in the report that ends with the line. A shuffle writes nothing past its number | That lines with the same text get a row each, the header, cutting the lists into batches and steps, putting each number in its own gap, saving each batch once and in order, and that no result is saved over a list or the other result |
 | 6. Every clash | A line has the same serial, whichever of its numbers an entry gives. What's packed for an entry has room for its line number and its count of changes, and reads back as it was put in | That different lines have different serials, grouping the entries, and the search among them |
 | 7. Never changed twice | A changed number gets the date of its line's last change. On that date it's left as it is or reported, provided that its own meaning is among those found | Finding that meaning, and reading the output back |
+| 8, 9. Headers agree | Nothing | Which runs are refused, and that they save nothing |
+| 10. Whole lines | Nothing | That results which share a stream keep their lines and their order |
 
 The tests:
 - Generated plans and lists give the same refusals, output, kinds of problem and clashes as a plain
@@ -117,6 +127,8 @@ The tests:
   That covers the dates, the longest prefix, the styles, and a second run of the output.
 - The vector reader agrees with a plain one on damaged lists, and each of their lines comes out once.
 - The output of damaged lists reads as CSV, with a current number in every row.
+- Generated lists are joined just when their headers have the same columns, however they're written.
+- Results that share a file, a pipe or a terminal have the same lines as when they're saved apart.
 - The clash search agrees with comparing every pair.
 - The cores' results are saved once each and in order, however they take turns.
 - The command's messages, exit codes and saving, with results placed by options or by redirection.

@@ -98,6 +98,25 @@ test "apply saves its output and its report" with scenarios {
   })
 }
 
+test "a number may begin with another, and a full one needn't agree with its area" with scenarios {
+  with_tool(() => {
+    write_file("plan", "range Ayr: 012 3\nrange Bath: 012 34\n")
+    write_file("list", "0123,Bath,2001-01-01\n01234,Ayr,2001-01-01\n")
+    result = run_command("apply plan list --on 2026-01-01")
+    expect result.exit_code == 0
+    expect result.stdout == "012 3,Bath,2001-01-01\n012 34,Ayr,2001-01-01\n"
+  })
+}
+
+test "a line inside a quoted cell is an entry if it looks like one" with scenarios {
+  with_tool(() => {
+    input = "0719460000,,1993-02-01,\"was\n0719460001,,1993-02-01\nuntil May\"\n"
+    result = run_command("apply plan -", input: input)
+    expect result.exit_code == 1 and result.stdout == "020 79460001,,2000-04-22\n"
+    expect result.stderr.lines()[..2].map(row => row[..12]) == ["-,1,unplaced", "-,3,unplaced"]
+  })
+}
+
 test "changes that are still to come are left out" with scenarios {
   with_tool(() => {
     write_file("plan", london + "\n2999-01-01 move 020 -> 030")

@@ -1,9 +1,9 @@
 # Notes
 
 ## Open questions
-- **Should a list be refused if it seems to have a header that can't be read as one?** That's a header
-  after a blank line, with an unclosed quote, or with other words in its first three cells. The line
-  is reported as unplaced, so the exit code is 1, and the list is joined as one with no header.
+- **Should `+0044 171 946 0000`, with both a `+` and the exit prefix, be a home number?** It's taken
+  to be in neither international form, so it's unplaced. If the exit prefix doesn't begin with 0, as
+  in `+810 7`, such a number is foreign.
 
 ## Rules that must always hold
 1. A number gets every change made after it was recorded, in date order, and no other. On each date
@@ -18,6 +18,10 @@
 8. Lists whose headers differ are never joined in one output.
 9. A run that's refused for its headers changes no saved file.
 10. Neither result is ever written into the middle of the other's line.
+11. A live home number gets the same answer in international and national form, unless either is
+    reported as ambiguous.
+12. A foreign number's line is never changed.
+13. An extension's digits are never lost, or taken for part of the number.
 
 ## Other rules
 - The live numbers are those in the ranges that the plan declares, whether or not a list has them. So
@@ -40,9 +44,15 @@
 - An area's name stays with its lines when they move. Names match in any case.
 - A full number that's also a live local number in its entry's area is ambiguous.
 - An entry in a form that had already been changed by its date is unplaced, and isn't converted.
-- A number with a `+`, an extension or any other stray character is unplaced.
+- A number with a stray character is unplaced. That includes a `+` that makes it neither a home number
+  nor a foreign one, and an ending that isn't an extension.
+- Meanings of an international number that turn out to be the same full number aren't ambiguous.
+- If none of its meanings was live, it's reported by the one that last stopped being live.
+- A tab before or after an extension's word counts as a space.
 - A line with a CR in the middle is unplaced, unless the CR is in quotes.
 - Blank lines and a byte-order mark are dropped. Only the first list's header is written.
+- A header after a blank line, with an unclosed quote, or with other words in its first three cells
+  isn't taken for one. The line is reported as unplaced, and the list is joined as one with no header.
 - In a header, a tab around a cell counts as a space, and so do spaces just inside its quotes. A
   doubled quote in a quoted cell is one quote.
 - A line keeps its LF or CR LF. A list whose first line ends in CR alone is refused, with exit code 2.

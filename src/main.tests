@@ -73,6 +73,21 @@ test "check warns of a rule that does nothing" with scenarios {
   })
 }
 
+test "check doesn't count the country as a rule, and refuses a second one" with scenarios {
+  with_tool(() => {
+    country = "country 44 trunk 0 exit 00"
+    write_file("plan", "{country}\n{london}")
+    expect run_command("check plan")
+      == CommandResult { stdout: "plan: 4 ranges, 6 rules, no collisions\n" }
+
+    write_file("plan", "{country}\n{london}\n{country}")
+    expect run_command("check plan") == CommandResult {
+      exit_code: 4,
+      stderr: "renumber: plan:12: plan refused: line 1 already has a country\n",
+    }
+  })
+}
+
 test "a missing plan, and help" with scenarios {
   with_tool(() => {
     expect run_command("check x")

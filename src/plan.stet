@@ -4,7 +4,12 @@ import unicode
 import ./day { Day }
 import ./number { DigitCount, Digits }
 
-pub data Plan { ranges: List<Range> = [], rules: List<Rule> = [], styles: List<Style> = [] }
+pub data Plan {
+  ranges: List<Range> = [],
+  rules: List<Rule> = [],
+  styles: List<Style> = [],
+  country: Country? = none,
+}
 
 // `range London: 020 7xxx xxxx`, whose prefix is 0207 and whose code is its first 3 digits.
 pub data Range {
@@ -39,6 +44,10 @@ pub data Style { prefix: Digits, size: DigitCount, pattern: Text } where prefix.
 // A styled number has to fit in one vector.
 pub const max_pattern_size = 32
 
+// `country 44 trunk 0 exit 00`. A prefix that's left out is empty.
+pub data Country { code: Digits, trunk: Digits, exit: Digits }
+  where 1 <= code.size <= 3 and trunk.size <= 4 and exit.size <= 4
+
 // Why a plan can't be used.
 pub data Refusal { line: Int, reason: Text }
 
@@ -65,6 +74,11 @@ pub fn parse(text: Str) -> Plan {
         subject = "a style for {style.prefix.pad_end(style.size, 'x')}"
         forbid_repeat(edit first_lines, subject, line)
         plan.styles.push(style)
+      }
+      "country" => {
+        if date is not none { fail Refusal { line, reason: "a country has no date" } }
+        plan.country = parse_country(rest) else fail bad_country(line)
+        forbid_repeat(edit first_lines, "a country", line)
       }
       else => {
         rule = parse_rule(keyword, rest, date, line)
@@ -126,6 +140,27 @@ fn parse_style(pattern: Str, line: Int) -> Style {
   Style { prefix, size, pattern }
 }
 
+fn parse_country(text: Str) -> Country? {
+  (code, trunk, exit) = match text.words().list() {
+    [code] => (code, "", "")
+    [code, "trunk", trunk] => (code, trunk, "")
+    [code, "exit", exit] => (code, "", exit)
+    [code, "trunk", trunk, "exit", exit] => (code, trunk, exit)
+    else => return none
+  }
+
+  if code.starts_with("0") or code.size > 3 or trunk.size > 4 or exit.size > 4 { return none }
+  Country { code: try Digits.of(code), trunk: try Digits.of(trunk), exit: try Digits.of(exit) }
+}
+
+fn bad_country(line: Int) -> Refusal {
+  Refusal {
+    line,
+    reason: "expected a country such as 'country 44 trunk 0 exit 00', with a code from 1 to 999 and "
+      + "prefixes of 1 to 4 digits",
+  }
+}
+
 // Returns the prefix and the size of the numbers that a pattern such as `020 7xxx xxxx` stands for.
 fn parse_pattern(text: Str, line: Int) -> (Digits, DigitCount) {
   pattern = text.bytes.filter(byte => not number.punctuation.has(byte))
@@ -148,7 +183,10 @@ fn parse_rule(keyword: Str, text: Str, date: Day?, line: Int) -> Rule {
     }
     "keep" => (text, Action.keep)
     "retire" => (text, Action.retire)
-    else => fail Refusal { line, reason: "expected range, style, move, keep or retire" }
+    else => fail Refusal {
+      line,
+      reason: "expected range, style, move, keep or retire, or a country",
+    }
   }
 
   when = date else fail Refusal { line, reason: "a rule begins with its date" }

@@ -33,8 +33,8 @@ fn complaint(text: Str) -> Text {
 
 test complaint {
   ""                                 => "accepted"
-  "\nshift 01"                       => "2: expected range, style, move, keep or retire"
-  "2000-01-01"                       => "1: expected range, style, move, keep or retire"
+  "\nshift 01"                       => "2: expected range, style, move, keep or retire, or a country"
+  "2000-01-01"                       => "1: expected range, style, move, keep or retire, or a country"
   "2001-02-29 keep 01"               => "1: 2001-02-29 isn't a date as YYYY-MM-DD"
   "keep 01"                          => "1: a rule begins with its date"
   "2000-01-01 move 01 02"            => "1: expected a move such as 'move 0171 -> 020 7'"
@@ -58,6 +58,43 @@ expect complaint("style 0{"-".repeat(31)}x") == "1: a style can't have more than
 
 expect complaint("2000-01-01 keep 01\n2000-01-02 keep 01\n2000-01-01 retire 0 1")
   == "3: line 1 already has a rule for 01 on 2000-01-01"
+
+fn country(text: Str) -> Text {
+  found = parse(text).country catch refusal {
+    expect refusal == bad_country(1)
+    return "refused"
+  }
+
+  "{found?.code else "none"}|{found?.trunk else ""}|{found?.exit else ""}"
+}
+
+test country {
+  "range A: 01 xx"                     => "none||"
+  "country 44 trunk 0 exit 00"         => "44|0|00"
+  " country\t1  trunk 1 exit 011 # US" => "1|1|011"
+  "country 999 trunk 0000 exit 9999"   => "999|0000|9999"
+  "country 39 exit 00"                 => "39||00"
+  "country 36 trunk 06"                => "36|06|"
+  "country 7"                          => "7||"
+  "country"                            => "refused"
+  "country 044"                        => "refused"
+  "country 1000"                       => "refused"
+  "country +44"                        => "refused"
+  "country 4 4"                        => "refused"
+  "country trunk 0"                    => "refused"
+  "country 44 trunk"                   => "refused"
+  "country 44 trunk exit 00"           => "refused"
+  "country 44 trunk (0)"               => "refused"
+  "country 44 trunk 00000"             => "refused"
+  "country 44 exit 00000"              => "refused"
+  "country 44 exit +"                  => "refused"
+  "country 44 exit 00 trunk 0"         => "refused"
+  "country 44 trunk 0 trunk 0"         => "refused"
+  "country 44 trunk 0 exit 00 0"       => "refused"
+}
+
+expect complaint("2000-01-01 country 44") == "1: a country has no date"
+expect complaint("country 44\n\ncountry 44") == "3: line 1 already has a country"
 
 test "a destination's code ends at any white space" {
   expect complaint("2000-01-01 move 01 -> 0\r\r\r2 3").contains("CR alone")

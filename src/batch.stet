@@ -5,6 +5,7 @@ part proofs/batch
 import ./areas { unknown_area }
 import ./clashes { Buckets, Sighting, Sightings }
 import ./day
+import ./dialing { Extension, extension_mark }
 import ./directory { Directory, Route }
 import ./placing { Placed }
 import ./plan { max_pattern_size }
@@ -168,13 +169,16 @@ inline fn Scratch.add_handful(
 // The rest of a line is copied as a row of this size, where copying just its bytes takes branches.
 const overrun = 64
 
-// What follows a line's number in the output. Only the date of a changed number is different.
+// What follows a line's number in the output: its extension, and then the rest of the line, in
+// which only the date of a changed number is different.
 spec fn rest_of(lines: Lines, at: Position, buffer: [u8], placed: Placed, route: Route) -> [u8] {
   line = line_at(lines, at, buffer)
   (from, date) = (lines.number_ends[at], lines.date_starts[at])
   if not from < date <= line.size - day.text_size { return [] }
-  if placed.ages[at] == 0 { return line[from..] }
-  line[from..date] + route.changed_on[..] + line[date + day.text_size..]
+
+  extension = lines.extensions[at].styled()
+  if placed.ages[at] == 0 { return extension + line[from..] }
+  extension + line[from..date] + route.changed_on[..] + line[date + day.text_size..]
 }
 
 spec fn line_at(lines: Lines, at: Position, buffer: [u8]) -> [u8] {
@@ -237,7 +241,7 @@ simd fn copy_lines(
     route = routes.get(placed.routes[at]) else continue
     gaps[at] = size
     (from, end) = (lines.starts[at] + lines.number_ends[at], lines.starts[at + 1])
-    to = size + route.size
+    to = add_extension(edit space, size + route.size, lines.extensions[at])
     space[to..to + overrun].copy_from(buffer[from..from + overrun])
     size = to + (end - from)
     if end - from > overrun { space[to..size].copy_from(buffer[from..end]) }
@@ -253,6 +257,16 @@ simd fn copy_lines(
 
   renumbered.output_size = size
   renumbered.tally.changed += changed
+}
+
+// Writes any extension at `start`, and returns where it ends. It may write a little past that.
+inline fn add_extension(edit space: [u8], start: Size, extension: Extension) -> Size {
+  if extension.size == 0 { return start }
+
+  first = start + extension_mark.size
+  space[start..first].copy_from(extension_mark)
+  space[first..first + extension.digits.size].copy_from(extension.digits)
+  first + extension.size
 }
 
 // Lists the lines that have a route, and counts them in their groups. Returns the others.

@@ -40,6 +40,8 @@ test output {
 
 expect output(`"003","071"," 1990-01-01","A, B"`) == `(020) 70-03,"071"," 1995-04-16","A, B"` + "\n"
 
+expect output("071003 ext. 012,,1990-01-01,Ann") == "(020) 70-03 x012,,1995-04-16,Ann\n"
+
 // The vector reader once kept the CR that the general one trims, and the two then disagreed.
 expect output("003,\"\r(071)\",1990-01-01" + "\n".repeat(200))
   == "(020) 70-03,\"\r(071)\",1995-04-16\n"
@@ -171,7 +173,7 @@ test "any plan and list come out as in the plain version" (seed: u64) {
       :current(was, phone, year) => {
         placed.push((line, was, phone.digits()))
         date = if year == record.year { row.date } else { "{year}-06-15" }
-        rewritten = samples.Row { ..row, number: model.styled(phone), date }.text()
+        rewritten = samples.Row { ..row, number: model.styled(phone, row.extension), date }.text()
         expected.add(rewritten)
         reread = plain.Entry { digits: phone.digits(), area: record.area, year }
         if model.outcome(books, reread, this_year) is not :ambiguous {

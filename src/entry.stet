@@ -2,6 +2,7 @@
 // other cells.
 import ./areas { Area, AreaTable, Query }
 import ./day { Day }
+import ./dialing { Extension }
 import ./number { DigitCount, Number, digits_in }
 import ./shuffle { DigitRow, is_row_of }
 
@@ -9,6 +10,7 @@ pub data Entry {
   digits: DigitRow,
   number: Number,
   size: DigitCount,
+  extension: Extension,
   recorded: Day,
   // These count from the start of the line.
   number_end: Size,
@@ -57,7 +59,8 @@ pub fn parse(line: [u8]) -> Entry {
   (number_cell, area_cell, date_cell) = first_cells(line) else fail Flaw.too_few_cells
   var digits = [u8(0); number.max_digits], count = 0
   written = contents(number_cell)
-  for at, byte in written {
+  (end, extension) = dialing.cut_extension(written)
+  for at, byte in written[..end] {
     invariant count > digits.size or digits[..count] == digits_in(written[..at])
 
     if byte.is_digit() {
@@ -79,6 +82,7 @@ pub fn parse(line: [u8]) -> Entry {
     digits: shuffle.row_of(digits[..count]),
     number: number.of(digits[..count]),
     size: count,
+    extension,
     recorded,
     number_end: number_cell.size,
     area_end,

@@ -32,9 +32,37 @@ test described {
   "007,1990-01-02"                                      => "too_few_cells"
   "(),,1990-01-02"                                      => "no_digits"
   "+44 532 123,,1990-01-02"                             => "stray_character"
-  "0532 123 x4,,1990-01-02"                             => "stray_character"
+  "0532 123 x4,,1990-01-02"                             => "0532123 nowhere 19900102 11 13"
   "007,,1990-02-30"                                     => "bad_date"
   "007,,1990-01-021"                                    => "bad_date"
+}
+
+fn number_and_extension(cell: Str) -> Text {
+  entry = parse("{cell},,1990-01-02") catch flaw { return flaw.name }
+  extension = entry.extension.digits[..entry.extension.size].utf8_lossy()
+  "{number.digits_of(entry.number)}|{extension}"
+}
+
+test number_and_extension {
+  "012"                     => "012|"
+  "012x3"                   => "012|3"
+  "012 X 000120"            => "012|000120"
+  "012 - EXT 0"             => "012|0"
+  "012eXt.34"               => "012|34"
+  "\" 012\text.\t 34 \""    => "012|34"
+  "123456789012345 x123456" => "123456789012345|123456"
+  "1234567890123456 x1"     => "too_long"
+  "x12"                     => "no_digits"
+  "012 x"                   => "stray_character"
+  "012 x1234567"            => "stray_character"
+  "012 x1-2"                => "stray_character"
+  "012 x1 2"                => "stray_character"
+  "012 x.1"                 => "stray_character"
+  "012 ext .1"              => "stray_character"
+  "012 (ext 1)"             => "stray_character"
+  "012 ex 1"                => "stray_character"
+  "012 xt 1"                => "stray_character"
+  "012 x1 x2"               => "stray_character"
 }
 
 test is_header {
@@ -59,7 +87,8 @@ fn plain_parse(line: [u8]) -> Entry {
   if not is_one_row(line) { fail Flaw.lone_cr }
 
   [number_cell, area_cell, date_cell] = plain_cells(line) else fail Flaw.too_few_cells
-  digits = plain_contents(number_cell).filter(byte => not number.punctuation.has(byte))
+  (written, extension) = plain_extension(plain_contents(number_cell).lower_ascii())
+  digits = written.filter(byte => not number.punctuation.has(byte))
   if not digits.all(byte => byte.is_digit()) { fail Flaw.stray_character }
   if digits.is_empty() { fail Flaw.no_digits }
   if digits.size > number.max_digits { fail Flaw.too_long }
@@ -71,11 +100,26 @@ fn plain_parse(line: [u8]) -> Entry {
     digits: shuffle.row_of(digits),
     number: number.of(digits),
     size: digits.size,
+    extension,
     recorded,
     number_end: number_cell.size,
     area_end: number_cell.size + 1 + area_cell.size,
     date_start: number_cell.size + 1 + area_cell.size + 1 + margin,
   }
+}
+
+fn plain_extension(written: [u8]) -> (List<u8>, Extension) {
+  for word in ["ext.", "ext", "x"] {
+    (before, some(after)) = written.cut_bytes(word) else continue
+    digits = after.trim_chars(ascii_set(" \t"))
+    if not 1 <= digits.size <= 6 or not digits.all(byte => byte.is_digit()) { break }
+
+    var extension = Extension { digits: [0; 6], size: u8(digits.size) }
+    extension.digits[..digits.size].copy_from(digits)
+    return (copy before, extension)
+  }
+
+  (copy written, dialing.no_extension)
 }
 
 // Splitting at the quotes leaves what's outside them at the even positions.
@@ -121,6 +165,8 @@ const usual: List<Text> = [
   `1234567890-12345,Leeds ""West"",1990-01-02 `,
   `1,"Leeds ""West""",1990-01-02`,
   `1,"(0532)",1990-01-02`,
+  `"123 Ext. 012345",0532,1990-01-02`,
+  "123x4,,1990-01-02",
   `Number,"area", recorded`,
 ]
 

@@ -153,6 +153,45 @@ test "a change is made on its day, and not the day before" with scenarios {
   })
 }
 
+const national = """
+  range London: 0171 946 00xx
+  range Freephone: 0500 1234xx
+  2000-04-22 move 0171 -> 020 7
+  2017-06-03 retire 0500
+  style (020) xxxx xxxx
+  """
+
+fn apply_to(plan_text: Str, entries: [Str]) -> CommandResult {
+  write_file("plan", plan_text)
+  write_file("list", text_of(entries))
+  run_command("apply plan list --on 2026-01-01")
+}
+
+fn text_of(lines: [Str]) -> Text { lines.join("\n") + "\n" }
+
+test "any plan takes extensions, but a + needs a country" with scenarios {
+  with_tool(() => {
+    result = apply_to(national, [
+      "946 0001 ext. 7,London,1996-01-01,Ann",
+      "02079460002X000120,,2010-01-01,Bo",
+      "0171 946 0003 - EXT 0,,1996-01-01,Cy",
+      "0171 946 000 x4,,1996-01-01,Di",
+      "0171 946 0005 x,,1996-01-01,Ed",
+      "0171 946 0006 x1234567,,1996-01-01,Flo",
+      "0171 946 0007 x1-2,,1996-01-01,Guy",
+      "+44 171 946 0008,,1996-01-01,Hal",
+      "+33 1 42 68 53 00,,1996-01-01,Ida",
+    ])
+    expect result.exit_code == 1
+    expect result.stdout == text_of([
+      "(020) 7946 0001 x7,London,2000-04-22,Ann",
+      "(020) 7946 0002 x000120,,2010-01-01,Bo",
+      "(020) 7946 0003 x0,,2000-04-22,Cy",
+    ])
+    expect result.stderr.contains("3 written (2 changed), 0 ambiguous, 0 retired, 6 unplaced")
+  })
+}
+
 test "each kind of problem is enough for exit code 1" with scenarios {
   with_tool(() => {
     input = each(

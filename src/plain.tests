@@ -107,7 +107,11 @@ fn Plan.outcome_of_dead(self, books: Map<Int, List<Phone>>, entry: Entry) -> Out
   :unplaced
 }
 
-pub fn Plan.styled(self, phone: Phone) -> Text {
+pub fn Plan.styled(self, phone: Phone, extension: Str) -> Text {
+  @house_style(phone) + if extension.is_empty() { "" } else { " x{extension}" }
+}
+
+fn Plan.house_style(self, phone: Phone) -> Text {
   digits = phone.digits()
   fitting = @styles.filter(style => style.size == digits.size and digits.starts_with(style.prefix))
   style =

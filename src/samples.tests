@@ -114,12 +114,20 @@ pub fn any_entry(edit rng: Rng, books: Map<Int, List<Phone>>) -> Entry {
   Entry { digits: if is_local { phone.local } else { phone.digits() }, area, year }
 }
 
-pub data Row { number: Text, area: Text, date: Text, rest: Text }
+// `extension` is just its digits, which are in `number` too.
+pub data Row { number: Text, extension: Text, area: Text, date: Text, rest: Text }
 
 // A year's changes are on 15 June, so its entries are from that day up to the next 14 June.
 pub fn written(edit rng: Rng, entry: Entry) -> Row {
-  number = punctuated(edit rng, entry.digits)
+  var number = punctuated(edit rng, entry.digits), extension = ""
+  if rng.chance(0.2) {
+    size = rng.between(1, 6)
+    extension = digits(edit rng, size)
+    number.add(one_of(edit rng, ["x", " X ", " ext", "EXT.", "  Ext.  "]) + extension)
+  }
+
   Row {
+    extension,
     number: if rng.chance(0.1) { "\"{number}\"" } else { number },
     area: one_of(edit rng, [entry.area, entry.area, entry.area.upper_ascii(), " \"{entry.area}\""]),
     date: one_of(edit rng, ["{entry.year}-06-15", "{entry.year}-12-31", "{entry.year + 1}-06-14"]),

@@ -7,6 +7,7 @@ import masks
 import ./areas { Area, AreaTable, Query }
 import ./compact
 import ./day
+import ./dialing { Extension, no_extension }
 import ./entry { Entry, Flaw, is_quoted }
 import ./number { Number, SmallCount }
 import ./shuffle { DigitRow }
@@ -28,6 +29,7 @@ pub type Lines {
   pub readonly digits: [DigitRow; handful] = [[0; 16]; handful],
   pub readonly numbers: [Number; handful] = [1; handful],
   pub readonly sizes: [SmallCount; handful] = [0; handful],
+  pub readonly extensions: [Extension; handful] = [no_extension; handful],
   pub readonly recorded: [u32; handful] = [0; handful],
   pub readonly number_ends: [Size; handful] = [0; handful],
   pub readonly area_ends: [Size; handful] = [0; handful],
@@ -60,6 +62,7 @@ pub fn Lines.entry(self, at: Int) -> Entry? {
     digits: @digits[at],
     number: @numbers[at],
     size: @sizes[at],
+    extension: @extensions[at],
     recorded: @recorded[at],
     number_end: @number_ends[at],
     area_end: @area_ends[at],
@@ -91,6 +94,7 @@ pub fn Lines.read(edit self, buffer: [u8], from: Size, to: Size) {
   @find_marks(buffer)
   @find_cells(buffer)
   @read_dates()
+  @extensions.fill(no_extension)
   unread = @read_numbers(buffer)
   for done, at in unread.all() {
     invariant every line in 0..@count {
@@ -105,6 +109,7 @@ pub fn Lines.read(edit self, buffer: [u8], from: Size, to: Size) {
     (@digits[at], @numbers[at], @sizes[at]) = (found.digits, found.number, u8(found.size))
     (@number_ends[at], @area_ends[at]) = (found.number_end, found.area_end)
     (@date_starts[at], @recorded[at]) = (found.date_start, found.recorded)
+    @extensions[at] = found.extension
   }
 }
 

@@ -143,7 +143,7 @@ inline fn Scratch.add_handful(
     renumbered.space.get(at) == (old renumbered.space)[at]
   }
 
-  @lines.read(buffer, start, batch.end)
+  @lines.read(buffer, start, batch.end, directory.country)
   @placed.place(@lines, buffer, directory)
   if lines_before + @lines.count > batch.line_count { panic("a batch's lines have been counted") }
 
@@ -306,17 +306,12 @@ simd fn list_entries(
       continue
     }
 
-    serial = Size(route.serial_of(lines.numbers[at]))
+    (digits, meant) = placed.digits_of(at, lines)
+    serial = Size(route.serial_of(meant))
     group = buckets.group_of(placed.routes[at], serial)
     group_sizes[group] += 1
     sighting = Sighting { serial, line: lines_before + u32(at), age: placed.ages[at] }
-    pending[count] = Pending {
-      digits: lines.digits[at],
-      sighting,
-      gap: u32(gaps[at]),
-      group: u32(group),
-    }
-
+    pending[count] = Pending { digits, sighting, gap: u32(gaps[at]), group: u32(group) }
     count += 1
   }
 
@@ -346,15 +341,14 @@ simd fn report_lines(
     }
 
     (text, line_number) = (buffer[lines.starts[at]..lines.starts[at + 1]], first_line + at)
-    if lines.entry(at) is some(found) {
-      spans = placed.spans_of(at)
+    if lines.forms[at] is not none {
       kind = report.add_problem(
         edit renumbered.report,
         list,
         line_number,
         text,
-        found,
-        spans,
+        lines.recorded[at],
+        placed.candidates_of(at, lines),
         directory,
         () => { lines.area(at, buffer, directory.areas) != unknown_area },
       )

@@ -84,6 +84,59 @@ test "an ambiguous entry's meanings are listed as text would be sorted" {
   expect result.report.contains("could be 01107 or 207,")
 }
 
+// With this trunk prefix, both 0155 in area 2 and the 55 after the country code mean 20155.
+test "two meanings that are one number aren't ambiguous" {
+  (trunk, range, styled) = each(("201", "2 01xx", "2 0155"), ("01", "0 1xx", "0 155"))
+  lines = ["country 1 trunk {trunk} exit 0", "range A: {range}"]
+  expect run_under(lines, "0155,A,2000-01-01").output().utf8_lossy() == "{styled},A,2000-01-01\n"
+  expect run_under(lines + ["2010-01-01 retire {trunk}"], "0155,A,2000-01-01").report
+    .starts_with("list,1,retired,retired on 2010-01-01,")
+}
+
+test "all four meanings of a number are found" {
+  lines = [
+    "country 44 trunk 0 exit 00",
+    "range A: 00 1x",
+    "range B: 0 1x",
+    "range C: 0044 01x",
+    "range D: 9 004401x",
+  ]
+  expect run_under(lines, "0044 012,D,2000-01-01").report
+    .contains("could be 0012 or 0044012 or 012 or 90044012,")
+  expect run_under(lines, "+44 012,D,2000-01-01").report.contains("could be 0012 or 012,")
+}
+
+// This asks nothing of the plain version but which numbers are live.
+test "a live number gets the same answer in international and national form" (seed: u64) {
+  set_time_limit(120s)
+  var rng = random.new(seed)
+  model = samples.any_plan(edit rng)
+  country = model.country else return
+  books = model.books()
+  if not plain.is_safe(books) { return }
+
+  directory = Directory.new(plan.parse(samples.plan_text(edit rng, model)), 20070101)
+  for _ in 0..10 {
+    year = rng.between(plain.first_year, plain.last_year)
+    phone =
+      rng.choice(books[year].filter(live => live.digits().starts_with(country.trunk))) else continue
+    (digits, rest) = (phone.digits(), ",{phone.area},{year}-12-31")
+    expected = answer(digits + rest, directory)
+    for lead in ["+", country.exit[..]].filter(lead => not lead.is_empty()) {
+      for own in [digits[..], digits[country.trunk.size..]] {
+        found = answer("{lead}{country.code} {own}{rest}", directory)
+        expect found == expected or found.contains("ambiguous") or expected.contains("ambiguous")
+      }
+    }
+  }
+}
+
+// Returns an entry's line of output, or else its problem and the detail.
+fn answer(line: Str, directory: Directory) -> Text {
+  result = renumber_text(line, directory)
+  result.output().utf8_lossy() + result.report.cut('"').0.utf8_lossy()
+}
+
 // Returns the entry that a row of the report has as its last cell.
 fn entry_in(row: [u8]) -> List<u8> {
   var start = 0, is_quoted = false
@@ -166,7 +219,11 @@ test "any plan and list come out as in the plain version" (seed: u64) {
   var list = "", expected = "", expected_again = "", expected_problems = List<Text>()
   var placed = List<(Int, Text, Text)>()
   for line in 1..=150 {
-    record = samples.any_entry(edit rng, books)
+    var record = samples.any_entry(edit rng, books)
+    if model.country is some(country) and rng.chance(0.4) {
+      record = samples.international(edit rng, record, country)
+    }
+
     row = samples.written(edit rng, record)
     list.add(row.text())
     match model.outcome(books, record, this_year) {

@@ -1,4 +1,91 @@
-// What a number may be written with, besides its own digits: an extension after it.
+// What a number may be written with, besides its own digits: a country code before it, and an
+// extension after it.
+import ./number { DigitCount, Digits, Number, Prefix }
+import ./plan { Country }
+
+// How a number begins. An entry's own digits are those after any country code.
+pub type Form =
+  | national
+  | plus  // +44
+  | exit  // 0044
+
+// The plan's country, ready for use.
+pub type Home {
+  pub readonly code: Digits,
+  pub readonly trunk: Prefix,
+  // The exit prefix and then the code.
+  pub readonly exit: Prefix?,
+}
+
+pub fn Home.of(country: Country) -> Home {
+  exit: Prefix? = if country.exit.is_empty() {
+    none
+  } else {
+    Prefix.of(country.exit + country.code)
+  }
+
+  Home { code: country.code, trunk: Prefix.of(country.trunk), exit }
+}
+
+// The digits that an international number may stand for. Each is none if it's too long.
+pub data Meanings {
+  // These two are full numbers.
+  with_trunk: Number?,
+  bare: Number?,
+  // All that was written, which is a full number or a local one.
+  whole: Number?,
+}
+
+pub inline fn Home.meanings(self, form: Form, own: Number, size: DigitCount) -> Meanings {
+  has_trunk = @trunk.digits.size > 0 and @trunk.begins(own, size)
+  Meanings {
+    with_trunk: @trunk.before(own, size),
+    bare: if has_trunk { own } else { none },
+    whole: if form is :exit and @exit is some(exit) { exit.before(own, size) } else { none },
+  }
+}
+
+// Whether an international number has a meaning of at most 15 digits.
+pub inline fn Home.fits(self, form: Form, own: Number, size: DigitCount) -> Bool {
+  @meanings(form, own, size) != Meanings { with_trunk: none, bare: none, whole: none }
+}
+
+// Returns a number's form, and where its own digits start. Any other `+` is left with the number,
+// which then has a stray character.
+pub inline fn cut_lead(written: [u8], country: Home?) -> (Form, Size) {
+  home = country else return (:national, 0)
+  first = skip_punctuation(written, 0)
+  if written.get(first) == '+' {
+    if skip_digits(written, first + 1, home.code) is some(end) { return (:plus, end) }
+  } else if home.exit is some(exit) and skip_digits(written, first, exit.digits) is some(end) {
+    return (:exit, end)
+  }
+
+  (:national, 0)
+}
+
+// Whether a number that has no `+` is in international form.
+pub inline fn has_exit(digits: Number, size: DigitCount, country: Home?) -> Bool {
+  country is some(home) and home.exit is some(exit) and exit.begins(digits, size)
+}
+
+// Returns where the digits end, if they're the next ones.
+inline fn skip_digits(written: [u8], from: Size, digits: [u8]) -> Size? {
+  var at = from
+  for digit in digits {
+    at = skip_punctuation(written, at)
+    if written.get(at) != digit { return none }
+    at += 1
+  }
+
+  at
+}
+
+inline fn skip_punctuation(written: [u8], from: Size) -> Size {
+  var at = from
+  while at < written.size and number.punctuation.has(written[at]) { at += 1 }
+  at
+}
 
 const max_extension_digits = 6
 

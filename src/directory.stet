@@ -4,6 +4,7 @@ part proofs/directory
 import ./areas { Area, AreaTable, unknown_area }
 import ./atlas { Atlas, Span, no_items }
 import ./day { Day }
+import ./dialing { Home }
 import ./history { History }
 import ./lineage { Lineage, Period }
 import ./number { Block, Number, SmallCount, digits_in, spelling, tail_of }
@@ -38,11 +39,20 @@ pub data Reading { since: Day, until: Day, route: u32, age: u32 }
 
 pub fn Reading.holds_on(self, when: u32) -> Bool { @since <= when < @until }
 
+// Digits that an entry may stand for, and their readings as a full number or as a local one.
+pub data Candidate { digits: Number, span: Span }
+
+pub const no_candidate = Candidate { digits: 1, span: no_items }
+
+// An international number has up to this many.
+pub type Candidates = [Candidate; 4]
+
 // An entry with no known area can only be a full number, so this is also that area's overlay.
 pub const full_numbers: Area = unknown_area
 
 pub type Directory {
   pub readonly today: Day,
+  pub readonly country: Home?,
   // The live routes come first, in the order of their current numbers.
   pub readonly routes: List<Route>,
   pub readonly shuffles: List<Shuffle>,
@@ -108,6 +118,7 @@ pub fn Directory.of(plan: Plan, replayed: History, today: Day) -> Directory {
 
   Directory {
     today,
+    country: plan.country.map(Home.of),
     routes: draft.routes,
     shuffles: draft.shuffles,
     live_routes,
@@ -162,9 +173,9 @@ pub fn Directory.number_of(self, route: Int, serial: Int, age: Int) -> Number {
   @first_numbers[past.first_period + age] + (serial - past.first_serial)
 }
 
-pub inline fn Directory.each_reading(self, spans: [Span; 2], visit: fn(Reading)) {
-  for span in spans {
-    for reading in @readings_in(span) { visit(reading) }
+pub inline fn Directory.each_reading(self, candidates: Candidates, visit: fn(Number, Reading)) {
+  for candidate in candidates {
+    for reading in @readings_in(candidate.span) { visit(candidate.digits, reading) }
   }
 }
 
@@ -196,6 +207,35 @@ pub spec fn Directory.verdict(self, full: Span, local: Span, recorded: u32) -> R
 spec fn Directory.spanned(self, span: Span) -> [Reading] {
   end = Int(span.first) + span.count
   if end <= @readings.size { @readings[span.first..end] } else { [] }
+}
+
+// The digits that an entry stands for, and how they're read.
+pub data Choice { digits: Number, reading: Reading }
+
+// Does for an international number what `place` does for a national one. Two of its candidates may
+// be one line, if the trunk prefix ends with the exit prefix and the country code.
+pub inline fn Directory.choose(self, candidates: Candidates, recorded: u32) -> Choice? {
+  var found: Choice? = none
+  for candidate in candidates {
+    for reading in @readings_in(candidate.span) {
+      if not reading.holds_on(recorded) { continue }
+
+      choice = Choice { digits: candidate.digits, reading }
+      if found is some(first) {
+        if @line_of(choice) != @line_of(first) { return none }
+      } else {
+        found = choice
+      }
+    }
+  }
+
+  chosen = try found
+  if @allows(chosen.reading, recorded) { chosen } else { none }
+}
+
+// A retired line has no serial of its own, so this has the route too.
+fn Directory.line_of(self, choice: Choice) -> (u32, Int) {
+  (choice.reading.route, @routes[Int(choice.reading.route)].serial_of(choice.digits))
 }
 
 // Whether an entry can be rewritten, if this is its only reading on its day.

@@ -2,11 +2,12 @@
 // other cells.
 import ./areas { Area, AreaTable, Query }
 import ./day { Day }
-import ./dialing { Extension }
+import ./dialing { Extension, Form, Home }
 import ./number { DigitCount, Number, digits_in }
 import ./shuffle { DigitRow, is_row_of }
 
 pub data Entry {
+  form: Form,
   digits: DigitRow,
   number: Number,
   size: DigitCount,
@@ -41,9 +42,9 @@ pub spec fn has_date(line: [u8], number_end: Int, start: Int, recorded: Int) -> 
 }
 
 // The line may have its ending.
-pub fn parse(line: [u8]) -> Entry {
+pub fn parse(line: [u8], country: Home?) -> Entry {
   claim if succeeds {
-    result.size > 0
+    (result.size > 0 or result.form is not :national)
       and result.number_end < line.size
       and line[result.number_end] == ','
       and has_digits_of(line[..result.number_end], result.digits, result.number, result.size)
@@ -60,8 +61,10 @@ pub fn parse(line: [u8]) -> Entry {
   var digits = [u8(0); number.max_digits], count = 0
   written = contents(number_cell)
   (end, extension) = dialing.cut_extension(written)
-  for at, byte in written[..end] {
-    invariant count > digits.size or digits[..count] == digits_in(written[..at])
+  (form, start) = dialing.cut_lead(written[..end], country)
+  own = written[start..end]
+  for at, byte in own {
+    invariant count > digits.size or digits[..count] == digits_in(own[..at])
 
     if byte.is_digit() {
       if count < digits.size { digits[count] = byte }
@@ -71,16 +74,21 @@ pub fn parse(line: [u8]) -> Entry {
     }
   }
 
-  if count == 0 { fail Flaw.no_digits }
+  if count == 0 and form is :national { fail Flaw.no_digits }
   if count > number.max_digits { fail Flaw.too_long }
+  value = number.of(digits[..count])
+  if form is not :national and country is some(home) and not home.fits(form, value, count) {
+    fail Flaw.too_long
+  }
 
   date = contents(date_cell)
   recorded = day.parse(date) else fail Flaw.bad_date
   area_end = number_cell.size + 1 + area_cell.size
   margin = date_cell.find(date[0]) else panic("a cell has its date")
   Entry {
+    form,
     digits: shuffle.row_of(digits[..count]),
-    number: number.of(digits[..count]),
+    number: value,
     size: count,
     extension,
     recorded,

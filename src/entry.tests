@@ -1,6 +1,8 @@
 import random
 import ./directory { Directory }
-import ./plan
+import ./plan { Country }
+
+const home = Home.of(Country { code: "44", trunk: "0", exit: "00" })
 
 fn sample() -> Directory {
   Directory.new(plan.parse("range Leeds, West: 0532 xxx"), 20270101) catch _ {
@@ -9,7 +11,7 @@ fn sample() -> Directory {
 }
 
 fn described(line: Str) -> Text {
-  entry = parse(line) catch flaw { return flaw.name }
+  entry = parse(line, none) catch flaw { return flaw.name }
   place = if area_in(line, entry.number_end + 1, entry.area_end, sample().areas)
       == areas.unknown_area {
     "nowhere"
@@ -38,7 +40,7 @@ test described {
 }
 
 fn number_and_extension(cell: Str) -> Text {
-  entry = parse("{cell},,1990-01-02") catch flaw { return flaw.name }
+  entry = parse("{cell},,1990-01-02", none) catch flaw { return flaw.name }
   extension = entry.extension.digits[..entry.extension.size].utf8_lossy()
   "{number.digits_of(entry.number)}|{extension}"
 }
@@ -65,6 +67,33 @@ test number_and_extension {
   "012 x1 x2"               => "stray_character"
 }
 
+fn form_and_digits(cell: Str) -> Text {
+  entry = parse("{cell},,1990-01-02", home) catch flaw { return flaw.name }
+  "{entry.form} {number.digits_of(entry.number)}"
+}
+
+test form_and_digits {
+  "44 171"                => "national 44171"
+  "+44 171"               => "plus 171"
+  "( + 4-4 ) (0)171 x2"   => "plus 0171"
+  "+44"                   => "plus "
+  "(0) 0.4/4 171"         => "exit 171"
+  "0044"                  => "exit "
+  "004 x4"                => "national 004"
+  "0033 1"                => "national 00331"
+  "+44 12345678901234"    => "plus 12345678901234"
+  "+44 123456789012345"   => "too_long"
+  "0044 012345678901234"  => "exit 012345678901234"
+  "0044 0123456789012345" => "too_long"
+  "++44 171"              => "stray_character"
+  "+44 +171"              => "stray_character"
+  "4+4 171"               => "stray_character"
+  "00+44 171"             => "stray_character"
+  "+0044 171 946"         => "stray_character"
+  "+4 x4"                 => "stray_character"
+  "+"                     => "stray_character"
+}
+
 test is_header {
   "number,area,recorded\r\n"      => true
   `"Number", Area ,RECORDED,name` => true
@@ -88,15 +117,17 @@ fn plain_parse(line: [u8]) -> Entry {
 
   [number_cell, area_cell, date_cell] = plain_cells(line) else fail Flaw.too_few_cells
   (written, extension) = plain_extension(plain_contents(number_cell).lower_ascii())
-  digits = written.filter(byte => not number.punctuation.has(byte))
+  (form, digits) = plain_form(written.filter(byte => not number.punctuation.has(byte)))
   if not digits.all(byte => byte.is_digit()) { fail Flaw.stray_character }
-  if digits.is_empty() { fail Flaw.no_digits }
-  if digits.size > number.max_digits { fail Flaw.too_long }
+  if digits.is_empty() and form is :national { fail Flaw.no_digits }
+  needs_trunk = form is :plus | :exit and not digits.starts_with("0")
+  if digits.size + Int(needs_trunk) > number.max_digits { fail Flaw.too_long }
 
   date = plain_contents(date_cell)
   recorded = day.parse(date) else fail Flaw.bad_date
   margin = date_cell.find_bytes(date) else panic("a cell has its date")
   Entry {
+    form,
     digits: shuffle.row_of(digits),
     number: number.of(digits),
     size: digits.size,
@@ -106,6 +137,12 @@ fn plain_parse(line: [u8]) -> Entry {
     area_end: number_cell.size + 1 + area_cell.size,
     date_start: number_cell.size + 1 + area_cell.size + 1 + margin,
   }
+}
+
+fn plain_form(bare: [u8]) -> (Form, List<u8>) {
+  if bare.strip_prefix("+44") is some(own) { return (:plus, copy own) }
+  if bare.strip_prefix("0044") is some(own) { return (:exit, copy own) }
+  (:national, copy bare)
 }
 
 fn plain_extension(written: [u8]) -> (List<u8>, Extension) {
@@ -167,6 +204,8 @@ const usual: List<Text> = [
   `1,"(0532)",1990-01-02`,
   `"123 Ext. 012345",0532,1990-01-02`,
   "123x4,,1990-01-02",
+  "(+44) 532 123 x4,,1990-01-02",
+  "0044 (0)12345678901234,,1990-01-02",
   `Number,"area", recorded`,
 ]
 
@@ -179,12 +218,12 @@ test "damaged lines are read as by the plain version" (seed: u64) {
     var line = copy usual[rng.below(usual.size)].bytes
     for _ in 0..rng.below(4) {
       at = rng.below(line.size)
-      byte = "\"\",,\r 0-x"[rng.below(9)]
+      byte = "\"\",,\r 0-x+"[rng.below(10)]
       if rng.chance(0.6) { line.insert(at, byte) } else { line.remove(at) }
     }
 
     expect is_header(line) == plain_is_header(line)
-    found = Parsed.entry(parse(line)) catch flaw { Parsed.flaw(flaw) }
+    found = Parsed.entry(parse(line, home)) catch flaw { Parsed.flaw(flaw) }
     expected = Parsed.entry(plain_parse(line)) catch flaw { Parsed.flaw(flaw) }
     expect found == expected
     if found is :entry(read) {

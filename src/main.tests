@@ -192,6 +192,73 @@ test "any plan takes extensions, but a + needs a country" with scenarios {
   })
 }
 
+const international = "country 44 trunk 0 exit 00\n" + national
+
+test "a home number in international form is written in the house style" with scenarios {
+  with_tool(() => {
+    result = apply_to(international, [
+      "number,area,recorded,name",
+      "+44 171 946 0001,,1996-01-01,Ann",
+      "+44 (0)171 946 0002,,1996-01-01,Bo",
+      "0044 171-946 0003,London,1996-01-01,Cy",
+      "(+44) 20 7946 0004,,2010-01-01,Di",
+      `"0044 020 7946 0005",,2010-01-01,Ed`,
+      "+441719460006 Ext.012,,1999-12-31,Flo",
+    ])
+    expect result.exit_code == 0
+    expect result.stdout == text_of([
+      "number,area,recorded,name",
+      "(020) 7946 0001,,2000-04-22,Ann",
+      "(020) 7946 0002,,2000-04-22,Bo",
+      "(020) 7946 0003,London,2000-04-22,Cy",
+      "(020) 7946 0004,,2010-01-01,Di",
+      "(020) 7946 0005,,2010-01-01,Ed",
+      "(020) 7946 0006 x012,,2000-04-22,Flo",
+    ])
+  })
+}
+
+test "an international number with two live meanings is ambiguous" with scenarios {
+  with_tool(() => {
+    ranges = "range Ayr: 0292 0044 12x\nrange Bath: 01 2x\nrange Cork: 001 25"
+    result = apply_to("country 44 trunk 0 exit 00\n{ranges}", [
+      "0044 123,Ayr,2001-01-01,Ann",
+      "0044 123,,2001-01-01,Bo",
+      "+44 123,Ayr,2001-01-01,Cy",
+      "+44 (0)124,,2001-01-01,Di",
+      "+44 (0)125,,2001-01-01,Ed",
+      "+44 125,,2001-01-01,Flo",
+    ])
+    expect result.exit_code == 1
+    expect result.stdout == text_of([
+      "01 23,,2001-01-01,Bo",
+      "01 23,Ayr,2001-01-01,Cy",
+      "01 24,,2001-01-01,Di",
+      "01 25,,2001-01-01,Flo",
+    ])
+    expect result.stderr.lines()[..2] == [
+      `list,1,ambiguous,could be 0123 or 02920044123,"0044 123,Ayr,2001-01-01,Ann"`,
+      `list,5,ambiguous,could be 00125 or 0125,"+44 (0)125,,2001-01-01,Ed"`,
+    ]
+  })
+}
+
+test "with no trunk prefix a zero is kept, and only the full number has a limit" with scenarios {
+  with_tool(() => {
+    result = apply_to(
+      "country 39 exit 00\nrange Rome: 06 698 123xx\nrange Long: 0800 1234567890x",
+      [
+        "+39 06 698 12345,,2001-01-01,Ann",
+        "+39 6 698 12346,,2001-01-01,Bo",
+        "0039 0800 12345678901 x000001,,2001-01-01,Cy",
+      ],
+    )
+    expect result.exit_code == 1 and result.stderr.contains("1 unplaced")
+    expect result.stdout
+      == text_of(["06 69812345,,2001-01-01,Ann", "0800 12345678901 x000001,,2001-01-01,Cy"])
+  })
+}
+
 test "each kind of problem is enough for exit code 1" with scenarios {
   with_tool(() => {
     input = each(

@@ -129,6 +129,22 @@ pub inline fn last_digits(value: Magnitude, count: DigitCount) -> Int {
   value - without_last(value, count) * powers_of_ten[count]
 }
 
+// Digits that other numbers may begin with.
+pub type Prefix { pub readonly digits: Digits, value: Number }
+  claim spelling(@value) == @digits.bytes and has_size(@value, @digits.size)
+
+pub fn Prefix.of(digits: Digits) -> Prefix { Prefix { digits, value: of(digits) } }
+
+pub inline fn Prefix.begins(self, number: Number, size: DigitCount) -> Bool {
+  size >= @digits.size and without_last(number, size - @digits.size) == @value
+}
+
+// Puts the prefix in front of a number. Returns none if that's too long.
+pub inline fn Prefix.before(self, number: Number, size: DigitCount) -> Number? {
+  if @digits.size + size > max_digits { return none }
+  (@value - 1) * powers_of_ten[size] + number
+}
+
 // A key that sorts numbers as their digits would be sorted as text.
 pub fn text_order(number: Number) -> (Int, Int) {
   size = size_of(number)

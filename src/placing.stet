@@ -4,8 +4,10 @@
 // branch that's hard to predict, and starts to fetch what the next one needs.
 import ./areas { Area, Query, unknown_area }
 import ./atlas { Span, no_items }
-import ./directory { Directory, full_numbers }
+import ./directory { Candidate, Candidates, Directory, Reading, full_numbers, no_candidate }
+import ./number { Number }
 import ./scan { Lines, Position, Some, handful }
+import ./shuffle { DigitRow }
 
 // Each line's reading, by its route and its age. A line that has to be reported has `no_route`.
 pub type Placed {
@@ -17,6 +19,10 @@ pub type Placed {
   // The readings of a line's digits, and more of them if it could be either full or local.
   spans: [Span; handful] = [no_items; handful],
   more: [Span; handful] = [no_items; handful],
+  // An international number has these instead, and then the digits of the one that's chosen.
+  candidates: [Candidates; handful] = [[no_candidate; 4]; handful],
+  digits: [DigitRow; handful] = [[0; 16]; handful],
+  numbers: [Number; handful] = [1; handful],
 }
 
 pub const no_route: u32 = 0xffff_ffff
@@ -39,10 +45,10 @@ pub fn Placed.place(edit self, lines: Lines, buffer: [u8], directory: Directory)
       @has_verdict(line, lines, directory) or others.all()[done..].has(u8(line))
     }
 
-    reading = if lines.sizes[at] == 0 {
-      none
-    } else {
-      directory.place(@spans[at], @more[at], lines.recorded[at])
+    reading = match lines.forms[at] {
+      none => none
+      some(:national) => directory.place(@spans[at], @more[at], lines.recorded[at])
+      some(:plus | :exit) => @place_international(at, lines, buffer, directory)
     }
 
     (@routes[at], @ages[at]) = (reading?.route else no_route, reading?.age else 0)
@@ -50,7 +56,7 @@ pub fn Placed.place(edit self, lines: Lines, buffer: [u8], directory: Directory)
 }
 
 pub spec fn Placed.has_verdict(self, at: Position, lines: Lines, directory: Directory) -> Bool {
-  if lines.sizes[at] == 0 { return @routes[at] == no_route }
+  if lines.forms[at] is none { return @routes[at] == no_route }
 
   match directory.verdict(@spans[at], @more[at], lines.recorded[at]) {
     some(reading) => @routes[at] == reading.route and @ages[at] == reading.age
@@ -58,7 +64,65 @@ pub spec fn Placed.has_verdict(self, at: Position, lines: Lines, directory: Dire
   }
 }
 
-pub fn Placed.spans_of(self, at: Int) -> [Span; 2] { [@spans[at], @more[at]] }
+pub inline fn Placed.candidates_of(self, at: Position, lines: Lines) -> Candidates {
+  if lines.forms[at] != :national { return @candidates[at] }
+
+  digits = lines.numbers[at]
+  [
+    Candidate { digits, span: @spans[at] },
+    Candidate { digits, span: @more[at] },
+    no_candidate,
+    no_candidate,
+  ]
+}
+
+// Returns the digits that a line's reading is for, if it has a route.
+pub inline fn Placed.digits_of(self, at: Position, lines: Lines) -> (DigitRow, Number) {
+  if lines.forms[at] == :national { return (lines.digits[at], lines.numbers[at]) }
+  (@digits[at], @numbers[at])
+}
+
+inline fn Placed.place_international(
+  edit self,
+  at: Position,
+  lines: Lines,
+  buffer: [u8],
+  directory: Directory,
+) -> Reading? {
+  @candidates[at] = find_candidates(at, lines, buffer, directory)
+  choice = try directory.choose(@candidates[at], lines.recorded[at])
+  @digits[at] = shuffle.completed(lines.digits[at], lines.sizes[at], choice.digits)
+  @numbers[at] = choice.digits
+  choice.reading
+}
+
+inline fn find_candidates(
+  at: Position,
+  lines: Lines,
+  buffer: [u8],
+  directory: Directory,
+) -> Candidates {
+  (some(form), some(home)) =
+    (lines.forms[at], directory.country) else panic("it has a country code")
+  meanings = home.meanings(form, lines.numbers[at], lines.sizes[at])
+  var local = no_candidate
+  if meanings.whole is some(whole) and (directory.local_sizes >> number.size_of(whole)) & 1 == 1 {
+    area = lines.area(at, buffer, directory.areas)
+    if area != unknown_area { local = look_up(whole, area, directory) }
+  }
+
+  [
+    look_up(meanings.with_trunk, full_numbers, directory),
+    look_up(meanings.bare, full_numbers, directory),
+    look_up(meanings.whole, full_numbers, directory),
+    local,
+  ]
+}
+
+inline fn look_up(meaning: Number?, area: Area, directory: Directory) -> Candidate {
+  digits = meaning else return no_candidate
+  Candidate { digits, span: directory.atlas.find(area, digits) }
+}
 
 // Most numbers' sizes say whether they're full or local. This finds the area of those that may be
 // local, and returns the ones that may be full too.
@@ -125,7 +189,7 @@ simd fn Placed.place_plain_cases(edit self, lines: Lines, directory: Directory) 
 
     routes.prefetch(reading.route)
     (@routes[at], @ages[at]) = (reading.route, reading.age)
-    is_alone = (span.count == 1) & (@more[at].count == 0) & (lines.sizes[at] != 0)
+    is_alone = (span.count == 1) & (@more[at].count == 0) & (lines.forms[at] == :national)
     others.add_if(at, not (is_alone & directory.allows(reading, lines.recorded[at])))
   }
 

@@ -11,11 +11,18 @@ pub type Action = move(code: Text, start: Text) | keep | retire
 
 pub data Style { prefix: Text, size: Int, pattern: Text }
 
-pub data Plan { ranges: List<Range> = [], rules: List<Rule> = [], styles: List<Style> = [] }
+pub data Country { code: Text, trunk: Text, exit: Text }
+
+pub data Plan {
+  ranges: List<Range> = [],
+  rules: List<Rule> = [],
+  styles: List<Style> = [],
+  country: Country? = none,
+}
 
 pub data Phone { area: Text, code: Text, local: Text }
 
-pub data Entry { digits: Text, area: Text, year: Int }
+pub data Entry { digits: Text, area: Text, year: Int, has_plus: Bool = false }
 
 pub type Outcome = current(was: Text, now: Phone, year: Int) | ambiguous | retired | unplaced
 
@@ -80,10 +87,32 @@ fn Entry.could_be(self, phone: Phone) -> Bool {
   is_local or (@digits.strip_prefix(phone.code) == phone.local[..])
 }
 
+// Returns the full numbers that an entry stands for, if it's in international form.
+fn Plan.meanings(self, entry: Entry) -> List<Text> {
+  country = @country else return []
+  if not entry.has_plus and country.exit.is_empty() { return [] }
+
+  lead = if entry.has_plus { country.code } else { country.exit + country.code }
+  rest = entry.digits.strip_prefix(lead) else return []
+  if rest.starts_with(country.trunk) {
+    [country.trunk + rest, rest]
+  } else {
+    [country.trunk + rest]
+  }
+}
+
+fn Plan.candidates(self, phones: [Phone], entry: Entry) -> List<Phone> {
+  meanings = @meanings(entry)
+  phones.filter(phone => {
+    meanings.any(digits => digits == phone.digits())
+      or (not entry.has_plus and entry.could_be(phone))
+  })
+}
+
 pub fn Plan.outcome(self, books: Map<Int, List<Phone>>, entry: Entry, today: Int) -> Outcome {
   if entry.year > today { return :unplaced }
 
-  candidates = books[entry.year].filter(phone => entry.could_be(phone))
+  candidates = @candidates(books[entry.year], entry)
   if candidates.size > 1 { return :ambiguous }
   was = candidates.first() else return @outcome_of_dead(books, entry)
 
@@ -99,7 +128,7 @@ pub fn Plan.outcome(self, books: Map<Int, List<Phone>>, entry: Entry, today: Int
 // A number that wasn't live counts as retired if that's how it last stopped being live.
 fn Plan.outcome_of_dead(self, books: Map<Int, List<Phone>>, entry: Entry) -> Outcome {
   for year in reverse first_year..entry.year {
-    candidates = books[year].filter(phone => entry.could_be(phone))
+    candidates = @candidates(books[year], entry)
     if candidates.any(phone => @step(phone, year + 1) is none) { return :retired }
     if not candidates.is_empty() { break }
   }

@@ -1,10 +1,9 @@
 // The report: a row of CSV for each entry that needs a person to look at it. A large list has
 // millions of these, so they're written without making any text on the way.
-import ./atlas { Span }
 import ./clashes { Clash }
 import ./day { Day }
-import ./directory { Directory }
-import ./entry { Entry, Flaw }
+import ./directory { Candidates, Directory }
+import ./entry { Flaw }
 import ./number { Number }
 
 pub const header = "list,line,problem,detail,entry\n"
@@ -70,21 +69,20 @@ const flaw_cells: List<List<u8>> = Flaw.all.map(flaw => {
 })
 
 // Adds the row that says why an entry can't be rewritten, and returns the kind of its problem.
-// `spans` have all the readings of its digits.
 pub inline fn add_problem(
   edit report: List<u8>,
   list: ListName,
   line_number: Int,
   line: [u8],
-  found: Entry,
-  spans: [Span; 2],
+  recorded: Day,
+  candidates: Candidates,
   directory: Directory,
   is_area_known: fn() -> Bool,
 ) -> Kind {
   claim adds_row(old report, report, line)
 
   add_place(edit report, list, line_number)
-  kind = explain(edit report, found, spans, directory, is_area_known)
+  kind = explain(edit report, recorded, candidates, directory, is_area_known)
   add_line(edit report, line)
   kind
 }
@@ -109,14 +107,14 @@ inline fn add_place(edit report: List<u8>, list: ListName, line_number: Int) {
 // Adds the cells for an entry's problem and its detail.
 inline fn explain(
   edit report: List<u8>,
-  found: Entry,
-  spans: [Span; 2],
+  recorded: Day,
+  candidates: Candidates,
   directory: Directory,
   is_area_known: fn() -> Bool,
 ) -> Kind {
   claim (old report).is_prefix_of(report)
 
-  if found.recorded > directory.today {
+  if recorded > directory.today {
     report.extend(",unplaced,recorded after ")
     report.extend(day.bytes(directory.today))
     return :unplaced
@@ -124,25 +122,25 @@ inline fn explain(
 
   // `ended` is when the number last stopped being live, and whether that was by retiring.
   var live_count = 0, retired_on: Day? = none, ended: (Day, Bool)? = none
-  directory.each_reading(spans, reading => {
-    if reading.holds_on(found.recorded) {
+  directory.each_reading(candidates, (_, reading) => {
+    if reading.holds_on(recorded) {
       live_count += 1
       retired_on = directory.retired_on(reading)
-    } else if reading.until <= found.recorded {
+    } else if reading.until <= recorded {
       end = (reading.until, directory.retired_on(reading) == reading.until)
       ended = max(ended else end, end)
     }
   })
 
-  match live_count {
-    0 => not_live(edit report, ended, is_area_known)
-    1 => {
-      report.extend(",retired,retired on ")
-      report.extend(day.bytes(retired_on else panic("a live line is rewritten")))
-      :retired
-    }
-    else => ambiguous(edit report, found, spans, directory)
+  if live_count == 0 { return not_live(edit report, ended, is_area_known) }
+  if live_count > 1 {
+    numbers = live_numbers(recorded, candidates, directory)
+    if numbers.size > 1 { return ambiguous(edit report, numbers) }
   }
+
+  report.extend(",retired,retired on ")
+  report.extend(day.bytes(retired_on else panic("a live line is rewritten")))
+  :retired
 }
 
 // Explains a number that wasn't live when it was recorded, by what last happened to it before that.
@@ -167,13 +165,19 @@ inline fn not_live(
   if was_retired { :retired } else { :unplaced }
 }
 
-fn ambiguous(edit report: List<u8>, found: Entry, spans: [Span; 2], directory: Directory) -> Kind {
+// Returns the different full numbers that an entry could have been, in order.
+fn live_numbers(recorded: Day, candidates: Candidates, directory: Directory) -> List<Number> {
   var numbers = List<Number>()
-  directory.each_reading(spans, reading => {
-    if reading.holds_on(found.recorded) { numbers.push(directory.meaning(found.number, reading)) }
+  directory.each_reading(candidates, (digits, reading) => {
+    if reading.holds_on(recorded) { numbers.push(directory.meaning(digits, reading)) }
   })
 
   numbers.sort_by(number.text_order)
+  numbers.dedup()
+  numbers
+}
+
+fn ambiguous(edit report: List<u8>, numbers: [Number]) -> Kind {
   report.extend(",ambiguous,could be")
   for at, candidate in numbers {
     if at > 0 { report.extend(" or") }

@@ -1,6 +1,6 @@
 // Makes up plans and lists. Their prefixes use few digits, so that they often overlap.
 import random { Rng }
-import ./plain { Action, Entry, Phone, Plan, Range, Rule, Style, first_year, last_year }
+import ./plain { Action, Country, Entry, Phone, Plan, Range, Rule, Style, first_year, last_year }
 
 const areas: List<Text> = ["Ayr", "Bath", "Kingston upon Hull"]
 
@@ -24,6 +24,7 @@ fn prefix(edit rng: Rng, plan: Plan, year: Int) -> Text {
 // Adds ranges and rules one at a time. It nearly always leaves out one that isn't safe.
 pub fn any_plan(edit rng: Rng) -> Plan {
   var plan = Plan {}
+  if rng.chance(0.7) { plan.country = any_country(edit rng) }
   for step in 0..16 {
     var next = copy plan
     year = if step < 4 { first_year } else { first_year + 1 + (step - 4) / 2 }
@@ -57,6 +58,14 @@ pub fn any_plan(edit rng: Rng) -> Plan {
   plan
 }
 
+fn any_country(edit rng: Rng) -> Country {
+  Country {
+    code: one_of(edit rng, ["1", "1", "9", "10", "901"]),
+    trunk: one_of(edit rng, ["", "0", "0", "0", "1", "00", "01", "001", "0019"]),
+    exit: one_of(edit rng, ["", "0", "0", "00", "9", "0011"]),
+  }
+}
+
 fn any_action(edit rng: Rng) -> Action {
   start_size = rng.below(3)
   match rng.below(7) {
@@ -82,6 +91,12 @@ fn punctuated(edit rng: Rng, number: Str) -> Text {
 // Writes the plan's lines in any order.
 pub fn plan_text(edit rng: Rng, plan: Plan) -> Text {
   var lines = plan.styles.map(style => "style {style.pattern}")
+  if plan.country is some(country) {
+    trunk = if country.trunk.is_empty() { "" } else { " trunk {country.trunk}" }
+    exit = if country.exit.is_empty() { "" } else { " exit {country.exit}" }
+    lines.push("country {country.code}{trunk}{exit}")
+  }
+
   for range in plan.ranges {
     date = if range.year == first_year { "" } else { "{range.year}-06-15 " }
     (before, after) =
@@ -114,12 +129,24 @@ pub fn any_entry(edit rng: Rng, books: Map<Int, List<Phone>>) -> Entry {
   Entry { digits: if is_local { phone.local } else { phone.digits() }, area, year }
 }
 
+// Puts an entry in one of the international forms, whether or not it's a full number.
+pub fn international(edit rng: Rng, entry: Entry, country: Country) -> Entry {
+  own = if rng.chance(0.7) { entry.digits.trim_prefix(country.trunk) } else { entry.digits[..] }
+  has_plus = rng.chance(0.5) or country.exit.is_empty()
+  Entry {
+    ..entry,
+    digits: "{if has_plus { "" } else { country.exit }}{country.code}{own}",
+    has_plus,
+  }
+}
+
 // `extension` is just its digits, which are in `number` too.
 pub data Row { number: Text, extension: Text, area: Text, date: Text, rest: Text }
 
 // A year's changes are on 15 June, so its entries are from that day up to the next 14 June.
 pub fn written(edit rng: Rng, entry: Entry) -> Row {
-  var number = punctuated(edit rng, entry.digits), extension = ""
+  signs = if entry.has_plus { "+{entry.digits}" } else { entry.digits }
+  var number = punctuated(edit rng, signs), extension = ""
   if rng.chance(0.2) {
     size = rng.between(1, 6)
     extension = digits(edit rng, size)

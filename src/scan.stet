@@ -7,8 +7,8 @@ import masks
 import ./areas { Area, AreaTable, Query }
 import ./compact
 import ./day
-import ./dialing { Extension, no_extension }
-import ./entry { Entry, Flaw, is_quoted }
+import ./dialing { Extension, Form, Home, no_extension }
+import ./entry { Flaw, is_quoted }
 import ./number { Number, SmallCount }
 import ./shuffle { DigitRow }
 
@@ -20,12 +20,13 @@ pub type Count = Int where 0 <= it <= handful
 // How many bytes a buffer needs after its last line, whatever they are, since loads reach there.
 pub const margin = 128
 
-// These are the fields of each line's Entry. A line that's blank or can't be read has a size of 0,
-// and a flaw.
+// These are the fields of each line's Entry. A line that's blank or can't be read has no form, a
+// size of 0 and a flaw.
 pub type Lines {
   pub readonly count: Count = 0,
   // Each line ends after its newline, where the next one starts.
   pub readonly starts: [Size; most_found] = [0; most_found],
+  pub readonly forms: [Form?; handful] = [none; handful],
   pub readonly digits: [DigitRow; handful] = [[0; 16]; handful],
   pub readonly numbers: [Number; handful] = [1; handful],
   pub readonly sizes: [SmallCount; handful] = [0; handful],
@@ -55,21 +56,6 @@ type Width = u8 where it <= 32
 
 pub fn Lines.new() -> Lines { Lines {} }
 
-pub fn Lines.entry(self, at: Int) -> Entry? {
-  if @sizes[at] == 0 { return none }
-
-  Entry {
-    digits: @digits[at],
-    number: @numbers[at],
-    size: @sizes[at],
-    extension: @extensions[at],
-    recorded: @recorded[at],
-    number_end: @number_ends[at],
-    area_end: @area_ends[at],
-    date_start: @date_starts[at],
-  }
-}
-
 // Most numbers are too long to be local ones, so an area is only looked up on demand.
 pub inline fn Lines.area(self, at: Position, buffer: [u8], areas: AreaTable) -> Area {
   entry.area_in(buffer, @starts[at] + @number_ends[at] + 1, @starts[at] + @area_ends[at], areas)
@@ -80,7 +66,7 @@ pub inline fn Lines.start_area(self, at: Position, buffer: [u8], areas: AreaTabl
 }
 
 // Reads the lines from `from` on. There are fewer than a handful only if they reach `to`.
-pub fn Lines.read(edit self, buffer: [u8], from: Size, to: Size) {
+pub fn Lines.read(edit self, buffer: [u8], from: Size, to: Size, country: Home?) {
   require to + margin <= buffer.size
 
   // No line is skipped, split or joined to another.
@@ -88,28 +74,27 @@ pub fn Lines.read(edit self, buffer: [u8], from: Size, to: Size) {
 
   // Whichever reader takes a line, its number has all the digits of its first cell, and its date is
   // the one that's written where it says.
-  claim every at in 0..@count { @sizes[at] == 0 or @is_read(at, buffer) }
+  claim every at in 0..@count { @forms[at] is none or @is_read(at, buffer) }
 
   @find_lines(buffer, from, to)
   @find_marks(buffer)
   @find_cells(buffer)
   @read_dates()
-  @extensions.fill(no_extension)
-  unread = @read_numbers(buffer)
+  unread = @read_numbers(buffer, country)
   for done, at in unread.all() {
     invariant every line in 0..@count {
-      @sizes[line] == 0 or @is_read(line, buffer) or unread.all()[done..].has(u8(line))
+      @forms[line] is none or @is_read(line, buffer) or unread.all()[done..].has(u8(line))
     }
 
-    found = entry.parse(buffer[@starts[at]..@starts[at + 1]]) catch flaw {
-      (@sizes[at], @numbers[at], @flaws[at]) = (0, 1, flaw)
+    found = entry.parse(buffer[@starts[at]..@starts[at + 1]], country) catch flaw {
+      (@forms[at], @sizes[at], @numbers[at], @flaws[at]) = (none, 0, 1, flaw)
       continue
     }
 
     (@digits[at], @numbers[at], @sizes[at]) = (found.digits, found.number, u8(found.size))
     (@number_ends[at], @area_ends[at]) = (found.number_end, found.area_end)
     (@date_starts[at], @recorded[at]) = (found.date_start, found.recorded)
-    @extensions[at] = found.extension
+    (@forms[at], @extensions[at]) = (found.form, found.extension)
   }
 }
 
@@ -298,7 +283,7 @@ simd fn Lines.read_dates(edit self) {
 }
 
 // Returns the lines that need the general reader.
-simd fn Lines.read_numbers(edit self, buffer: [u8]) -> Some {
+simd fn Lines.read_numbers(edit self, buffer: [u8], country: Home?) -> Some {
   proved require every at in 0..@count { @widths[at] == 0 or @has_head(at, buffer) }
   proved require are_lines(buffer, @starts, @count)
   proved require every at in 0..handful {
@@ -312,9 +297,12 @@ simd fn Lines.read_numbers(edit self, buffer: [u8]) -> Some {
     invariant every line in 0..at { @is_read(line, buffer) or unread.all().has(u8(line)) }
 
     start = @starts[at] + @number_quotes[at]
-    if @recorded[at] != 0 and compact.strip(buffer[start..start + 32], @widths[at]) is some(found) {
+    if @recorded[at] != 0
+        and compact.strip(buffer[start..start + 32], @widths[at]) is some(found)
+        and not dialing.has_exit(found.number, found.size, country) {
       proof reads_head(self, at, buffer)
       (@digits[at], @numbers[at], @sizes[at]) = (found.digits, found.number, u8(found.size))
+      (@forms[at], @extensions[at]) = (:national, no_extension)
     } else {
       unread.add(at)
     }

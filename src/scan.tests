@@ -1,9 +1,27 @@
 import random
+import ./entry { Entry }
+import ./plan { Country }
 
 data Line { start: Size, end: Size, entry: Entry? }
 
+const home = Home.of(Country { code: "44", trunk: "0", exit: "00" })
+
+fn Lines.entry(self, at: Int) -> Entry? {
+  Entry {
+    form: try @forms[at],
+    digits: @digits[at],
+    number: @numbers[at],
+    size: @sizes[at],
+    extension: @extensions[at],
+    recorded: @recorded[at],
+    number_end: @number_ends[at],
+    area_end: @area_ends[at],
+    date_start: @date_starts[at],
+  }
+}
+
 fn general_entry(line: [u8]) -> Entry? {
-  entry.parse(line) catch _ { none }
+  entry.parse(line, home) catch _ { none }
 }
 
 // The bytes after the lines would mislead a reader that looked there.
@@ -12,7 +30,7 @@ fn padded(text: [u8]) -> List<u8> { text + "\",1\n".repeat(margin / 4).bytes }
 fn scanned(text: [u8]) -> List<Line> {
   var all = List<Line>(), lines = Lines.new()
   loop {
-    lines.read(padded(text), all.last()?.end else 0, text.size)
+    lines.read(padded(text), all.last()?.end else 0, text.size, home)
     for at in 0..lines.count {
       all.push(Line { start: lines.starts[at], end: lines.starts[at + 1], entry: lines.entry(at) })
     }
@@ -47,7 +65,7 @@ test "the usual lines don't need the general reader" {
   lines.find_cells(padded(line))
   lines.read_dates()
   is_leap_day = line.contains("02-29")
-  expect lines.read_numbers(padded(line)).all().size == Int(is_leap_day)
+  expect lines.read_numbers(padded(line), home).all().size == Int(is_leap_day)
   expect is_leap_day or (lines.entry(0) is not none and lines.entry(0) == general_entry(line))
 }
 

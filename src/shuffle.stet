@@ -1,5 +1,5 @@
 // Rewrites a number with one byte shuffle, however many changes it has been through.
-import ./number { DigitCount, Digits }
+import ./number { DigitCount, Digits, Number }
 import ./plan { max_pattern_size }
 
 // A number's digits as the values 0 to 9. They end in the last lane, and have zeros before them, so
@@ -154,4 +154,16 @@ pub fn row_of(digits: [u8]) -> DigitRow {
   var row = [u8(0); 16]
   for at, digit in digits { row[16 - digits.size + at] = digit - '0' }
   row
+}
+
+// Takes the row of a number's last `size` digits, and puts the others in front.
+pub inline fn completed(row: DigitRow, size: DigitCount, whole: Number) -> DigitRow {
+  var full = row, lane = 16 - size, head = number.without_last(whole, size)
+  while head >= 10 {
+    lane -= 1
+    full[lane] = u8(head % 10)
+    head /= 10
+  }
+
+  full
 }

@@ -4,7 +4,7 @@ part proofs/batch
 
 import ./areas { unknown_area }
 import ./clashes { Buckets, Sighting, Sightings }
-import ./day
+import ./day { Day }
 import ./dialing { Extension, extension_mark }
 import ./directory { Directory, Route }
 import ./placing { Placed }
@@ -25,11 +25,19 @@ pub data Batch {
 }
 
 // `problems` has a count for each Kind.
-pub data Tally { written: Int = 0, changed: Int = 0, problems: [Int; 4] = [0; 4] }
+pub data Tally {
+  rewritten: Int = 0,
+  changed: Int = 0,
+  foreign: Int = 0,
+  problems: [Int; 4] = [0; 4],
+}
+
+pub fn Tally.written(self) -> Int { @rewritten + @foreign }
 
 pub fn Tally.add(edit self, more: Tally) {
-  @written += more.written
+  @rewritten += more.rewritten
   @changed += more.changed
+  @foreign += more.foreign
   for kind, count in more.problems { @problems[kind] += count }
 }
 
@@ -81,7 +89,7 @@ pub fn renumber(
   edit scratch: Scratch,
   edit result: Renumbered,
 ) {
-  require result.tally.written == 0, buckets.has_room_for(directory.highest_age)
+  require result.tally.rewritten == 0, buckets.has_room_for(directory.highest_age)
 
   result.space.grow_to(batch.header.size, 0)
   result.space[..batch.header.size].copy_from(batch.header)
@@ -98,7 +106,7 @@ pub fn renumber(
     lines_before += scratch.lines.count
   }
 
-  pending = scratch.pending[..result.tally.written]
+  pending = scratch.pending[..result.tally.rewritten]
   scratch.order.grow_to(pending.size, 0)
   group(pending, edit scratch.order, edit scratch.groups)
   var sightings =
@@ -120,8 +128,8 @@ inline fn Scratch.add_handful(
   buckets: Buckets,
   edit renumbered: Renumbered,
 ) {
-  proved require are_within(@pending, renumbered.tally.written, directory, batch)
-  claim are_within(@pending, renumbered.tally.written, directory, batch)
+  proved require are_within(@pending, renumbered.tally.rewritten, directory, batch)
+  claim are_within(@pending, renumbered.tally.rewritten, directory, batch)
 
   // No entry vanishes. Each is in the output or in the report, with the rest of its line.
   claim @lines.starts[0] == start and scan.are_lines(buffer, @lines.starts, @lines.count)
@@ -149,7 +157,15 @@ inline fn Scratch.add_handful(
 
   most_output = (@lines.starts[@lines.count] - start) + @lines.count * max_pattern_size
   renumbered.space.grow_to(renumbered.output_size + most_output + overrun, 0)
-  copy_lines(@lines, @placed, buffer, directory.routes, edit @gaps, edit renumbered)
+  copy_lines(
+    @lines,
+    @placed,
+    buffer,
+    directory.routes,
+    directory.today,
+    edit @gaps,
+    edit renumbered,
+  )
   unplaced = list_entries(
     @lines,
     @placed,
@@ -157,11 +173,11 @@ inline fn Scratch.add_handful(
     u32(lines_before),
     directory.routes,
     buckets,
-    edit @pending[renumbered.tally.written..],
+    edit @pending[renumbered.tally.rewritten..],
     edit @groups,
   )
 
-  renumbered.tally.written += @lines.count - unplaced.all().size
+  renumbered.tally.rewritten += @lines.count - unplaced.all().size
   first_line = batch.first_line + lines_before
   report_lines(unplaced, @lines, @placed, buffer, list, first_line, directory, edit renumbered)
 }
@@ -192,12 +208,14 @@ spec fn is_reported(lines: Lines, at: Position, buffer: [u8], rows: [u8], start:
     or any end in start..rows.size + 1 { report.ends_row(rows, end, start, line) }
 }
 
-// Copies the lines that have a route to the output, and says where their gaps are.
+// Copies the lines that have a route to the output, and says where their gaps are. A foreign
+// number's line is copied whole, with no gap.
 simd fn copy_lines(
   lines: Lines,
   placed: Placed,
   buffer: [u8],
   routes: [Route],
+  today: Day,
   edit gaps: [Size; handful],
   edit renumbered: Renumbered,
 ) {
@@ -206,7 +224,7 @@ simd fn copy_lines(
   }
 
   claim old renumbered.output_size <= renumbered.output_size
-  claim renumbered.tally.written == old renumbered.tally.written
+  claim renumbered.tally.rewritten == old renumbered.tally.rewritten
   claim every at in 0..old renumbered.output_size {
     renumbered.space.get(at) == (old renumbered.space).get(at)
   }
@@ -224,7 +242,7 @@ simd fn copy_lines(
   )
 
   edit space = renumbered.space[..]
-  var size = renumbered.output_size, changed = 0
+  var size = renumbered.output_size, changed = 0, foreign = 0
   for at in 0..lines.count {
     invariant are_copied(
       lines,
@@ -238,8 +256,18 @@ simd fn copy_lines(
       size,
     )
 
-    route = routes.get(placed.routes[at]) else continue
     gaps[at] = size
+    route = routes.get(placed.routes[at]) else {
+      if lines.is_copied(at, today) {
+        line = buffer[lines.starts[at]..lines.starts[at + 1]]
+        space[size..size + line.size].copy_from(line)
+        size += line.size
+        foreign += 1
+      }
+
+      continue
+    }
+
     (from, end) = (lines.starts[at] + lines.number_ends[at], lines.starts[at + 1])
     to = add_extension(edit space, size + route.size, lines.extensions[at])
     space[to..to + overrun].copy_from(buffer[from..from + overrun])
@@ -257,6 +285,7 @@ simd fn copy_lines(
 
   renumbered.output_size = size
   renumbered.tally.changed += changed
+  renumbered.tally.foreign += foreign
 }
 
 // Writes any extension at `start`, and returns where it ends. It may write a little past that.
@@ -329,7 +358,7 @@ simd fn report_lines(
   edit renumbered: Renumbered,
 ) {
   claim (old renumbered.report).is_prefix_of(renumbered.report)
-  claim renumbered.tally.written == old renumbered.tally.written
+  claim renumbered.tally.rewritten == old renumbered.tally.rewritten
   claim every at in unplaced.all() {
     is_reported(lines, at, buffer, renumbered.report, old renumbered.report.size)
   }
@@ -339,6 +368,8 @@ simd fn report_lines(
     invariant every line in unplaced.all()[..done] {
       is_reported(lines, line, buffer, renumbered.report, old renumbered.report.size)
     }
+
+    if lines.is_copied(at, directory.today) { continue }
 
     (text, line_number) = (buffer[lines.starts[at]..lines.starts[at + 1]], first_line + at)
     if lines.forms[at] is not none {

@@ -6,6 +6,7 @@ import ./plan
 import ./samples
 
 const sample = """
+  country 44 trunk 0 exit 00
   range London: 071 xxx
   range London: 081 xxx
   range Freephone: 0500 xx
@@ -42,6 +43,8 @@ expect output(`"003","071"," 1990-01-01","A, B"`) == `(020) 70-03,"071"," 1995-0
 
 expect output("071003 ext. 012,,1990-01-01,Ann") == "(020) 70-03 x012,,1995-04-16,Ann\n"
 
+expect output("+6834002,,2027-01-01") == "+6834002,,2027-01-01\n"
+
 // The vector reader once kept the CR that the general one trims, and the two then disagreed.
 expect output("003,\"\r(071)\",1990-01-01" + "\n".repeat(200))
   == "(020) 70-03,\"\r(071)\",1995-04-16\n"
@@ -63,6 +66,9 @@ test reported {
   "71003,London,1990-01-01" => `unplaced,no such number then,"71003,London,1990-01-01"`
   "003,Lndon,1990-01-01"    => `unplaced,no such full number then and no known area,"003,Lndon,1990-01-01"`
   "0207003,,2027-01-02"     => `unplaced,recorded after 2027-01-01,"0207003,,2027-01-02"`
+  "+6834002,,2027-01-02"    => `unplaced,recorded after 2027-01-01,"+6834002,,2027-01-02"`
+  "+6834002,,2001-02-29"    => `unplaced,the date isn't a real one as YYYY-MM-DD,"+6834002,,2001-02-29"`
+  "+6834002,,2001-01-01,\"" => `unplaced,a quote isn't closed on this line,"+6834002,,2001-01-01,"""`
   "say \"hi\"\r\n"          => `unplaced,"expected number,area,recorded","say ""hi"""`
 }
 
@@ -156,6 +162,8 @@ test "however a list is damaged, each line is in the output or the report, just 
     `"003",london,"1995-04-16"`,
     "0207003,,2001-01-01",
     "050011,,2017-06-02",
+    "+44 71 003 x1,,1990-01-01",
+    "+33 1 42 68 53 00,,1990-01-01",
   ]
   strays: List<u8> = ['"', ',', ' ', '0', '\r', 0, 0xfc]
   for at in 0..rng.between(1, 300) {
@@ -168,7 +176,7 @@ test "however a list is damaged, each line is in the output or the report, just 
   result = renumber_text(lines.join("\n".bytes), directory)
   (written, rows) = (result.output().lines(), result.report.lines())
   expect written.size + rows.size == lines.size
-  expect result.tally.written == written.size and result.tally.problems.sum() == rows.size
+  expect result.tally.written() == written.size and result.tally.problems.sum() == rows.size
 
   var next_written = 0, next_row = 0
   for at, line in lines {
@@ -188,7 +196,7 @@ test "entries keep their order and their line numbers, though they're grouped by
   expect result.output().utf8_lossy().lines().map(line => line[..11])
     == ["(020) 70-01", "(020) 80-02", "(020) 70-03", "(020) 70-04"]
   expect result.report.starts_with("list,4,unplaced")
-  expect result.tally == Tally { written: 4, changed: 3, problems: [0, 0, 1, 0] }
+  expect result.tally == Tally { rewritten: 4, changed: 3, problems: [0, 0, 1, 0] }
 }
 
 // The claim about the report would let one row stand for all the lines that have the same text.
@@ -220,7 +228,9 @@ test "any plan and list come out as in the plain version" (seed: u64) {
   var placed = List<(Int, Text, Text)>()
   for line in 1..=150 {
     var record = samples.any_entry(edit rng, books)
-    if model.country is some(country) and rng.chance(0.4) {
+    if rng.chance(0.1) {
+      record = samples.with_plus(edit rng, record)
+    } else if model.country is some(country) and rng.chance(0.4) {
       record = samples.international(edit rng, record, country)
     }
 
@@ -236,6 +246,10 @@ test "any plan and list come out as in the plain version" (seed: u64) {
         if model.outcome(books, reread, this_year) is not :ambiguous {
           expected_again.add(rewritten)
         }
+      }
+      :foreign => {
+        expected.add(row.text())
+        expected_again.add(row.text())
       }
       :ambiguous => expected_problems.push("{line} ambiguous")
       :retired => expected_problems.push("{line} retired")

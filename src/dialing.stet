@@ -3,11 +3,16 @@
 import ./number { DigitCount, Digits, Number, Prefix }
 import ./plan { Country }
 
-// How a number begins. An entry's own digits are those after any country code.
+// How a number begins. An entry's own digits are those after the home country's code, if it has
+// that.
 pub type Form =
   | national
-  | plus  // +44
-  | exit  // 0044
+  | plus     // +44
+  | exit     // 0044
+  | foreign  // +33
+
+// A foreign number has at least this many digits, with its country code.
+pub const min_foreign_digits = 7
 
 // The plan's country, ready for use.
 pub type Home {
@@ -57,6 +62,7 @@ pub inline fn cut_lead(written: [u8], country: Home?) -> (Form, Size) {
   first = skip_punctuation(written, 0)
   if written.get(first) == '+' {
     if skip_digits(written, first + 1, home.code) is some(end) { return (:plus, end) }
+    if skip_digits(written, first + 1, "0") is none { return (:foreign, first + 1) }
   } else if home.exit is some(exit) and skip_digits(written, first, exit.digits) is some(end) {
     return (:exit, end)
   }

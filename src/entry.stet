@@ -74,10 +74,14 @@ pub fn parse(line: [u8], country: Home?) -> Entry {
     }
   }
 
+  if form is :foreign and not dialing.min_foreign_digits <= count <= number.max_digits {
+    fail Flaw.stray_character
+  }
+
   if count == 0 and form is :national { fail Flaw.no_digits }
   if count > number.max_digits { fail Flaw.too_long }
   value = number.of(digits[..count])
-  if form is not :national and country is some(home) and not home.fits(form, value, count) {
+  if form is :plus | :exit and country is some(home) and not home.fits(form, value, count) {
     fail Flaw.too_long
   }
 

@@ -73,25 +73,30 @@ fn form_and_digits(cell: Str) -> Text {
 }
 
 test form_and_digits {
-  "44 171"                => "national 44171"
-  "+44 171"               => "plus 171"
-  "( + 4-4 ) (0)171 x2"   => "plus 0171"
-  "+44"                   => "plus "
-  "(0) 0.4/4 171"         => "exit 171"
-  "0044"                  => "exit "
-  "004 x4"                => "national 004"
-  "0033 1"                => "national 00331"
-  "+44 12345678901234"    => "plus 12345678901234"
-  "+44 123456789012345"   => "too_long"
-  "0044 012345678901234"  => "exit 012345678901234"
-  "0044 0123456789012345" => "too_long"
-  "++44 171"              => "stray_character"
-  "+44 +171"              => "stray_character"
-  "4+4 171"               => "stray_character"
-  "00+44 171"             => "stray_character"
-  "+0044 171 946"         => "stray_character"
-  "+4 x4"                 => "stray_character"
-  "+"                     => "stray_character"
+  "44 171"                  => "national 44171"
+  "+44 171"                 => "plus 171"
+  "( + 4-4 ) (0)171 x2"     => "plus 0171"
+  "+44"                     => "plus "
+  "(0) 0.4/4 171"           => "exit 171"
+  "0044"                    => "exit "
+  "004 x4"                  => "national 004"
+  "0033 1"                  => "national 00331"
+  "+44 12345678901234"      => "plus 12345678901234"
+  "+44 123456789012345"     => "too_long"
+  "0044 012345678901234"    => "exit 012345678901234"
+  "0044 0123456789012345"   => "too_long"
+  "+683 4002"               => "foreign 6834002"
+  "(+4) 3 1234567890123 x9" => "foreign 431234567890123"
+  "+683 400 x2"             => "stray_character"
+  "+33 12345678901234"      => "stray_character"
+  "+ (0)171 946 0002"       => "stray_character"
+  "++44 171"                => "stray_character"
+  "+44 +171"                => "stray_character"
+  "4+4 171"                 => "stray_character"
+  "00+44 171"               => "stray_character"
+  "+0044 171 946"           => "stray_character"
+  "+4 x4"                   => "stray_character"
+  "+"                       => "stray_character"
 }
 
 test is_header {
@@ -142,6 +147,7 @@ fn plain_parse(line: [u8]) -> Entry {
 fn plain_form(bare: [u8]) -> (Form, List<u8>) {
   if bare.strip_prefix("+44") is some(own) { return (:plus, copy own) }
   if bare.strip_prefix("0044") is some(own) { return (:exit, copy own) }
+  if bare is ['+', '1'..='9', ..] and 7 <= bare.size - 1 <= 15 { return (:foreign, copy bare[1..]) }
   (:national, copy bare)
 }
 
@@ -204,6 +210,7 @@ const usual: List<Text> = [
   `1,"(0532)",1990-01-02`,
   `"123 Ext. 012345",0532,1990-01-02`,
   "123x4,,1990-01-02",
+  "+683 4002,,1990-01-02",
   "(+44) 532 123 x4,,1990-01-02",
   "0044 (0)12345678901234,,1990-01-02",
   `Number,"area", recorded`,

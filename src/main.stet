@@ -101,7 +101,8 @@ fn apply(plan_file: cli.File, lists: Lists, options: Options) -> u8 {
   }
 
   problems = Kind.all.map(kind => "{tally.problems[Int(kind)]} {kind.label}").join(", ")
-  say("{tally.written} written ({tally.changed} changed), {problems}")
+  foreign = if directory.country is none { "" } else { ", {tally.foreign} foreign" }
+  say("{tally.written()} written ({tally.changed} changed{foreign}), {problems}")
   if tally.problems.all(count => count == 0) { 0 } else { 1 }
 }
 

@@ -215,6 +215,70 @@ test "a home number in international form is written in the house style" with sc
       "(020) 7946 0005,,2010-01-01,Ed",
       "(020) 7946 0006 x012,,2000-04-22,Flo",
     ])
+    expect result.stderr.starts_with("renumber: 6 written (4 changed, 0 foreign), 0 ambiguous,")
+  })
+}
+
+test "a foreign number's line is copied as it is" with scenarios {
+  with_tool(() => {
+    foreign = [
+      "+33 1 42 68 53 00,,1996-01-01,Ann",
+      "\"+33.1.42.68.53.00 EXT. 09\",London,2010-01-01,Bo\r",
+      "+171 946 0001,London,1996-01-01,Cy",
+      "+683 4002,,2010-01-01,Di",
+    ]
+    result = apply_to(
+      international,
+      foreign + [
+        "+683 400,,2010-01-01,Ed",
+        "+33 1234 5678 9012 34,,2010-01-01,Flo",
+        "0033 1 42 68 53 00,,2010-01-01,Guy",
+        "+0171 946 0002,,1996-01-01,Hal",
+        "+33 1 42 68 53 00,,2026-01-02,Ida",
+        "+44 946 0003,London,1996-01-01,Jo",
+        "0171 946 0001,,1996-01-01,Kit",
+      ],
+    )
+    expect result.exit_code == 1
+    expect result.stdout == text_of(foreign + ["(020) 7946 0001,,2000-04-22,Kit"])
+    expect result.stderr.ends_with(
+      "5 written (1 changed, 4 foreign), 0 ambiguous, 0 retired, 6 unplaced, 0 clashing\n"
+    )
+  })
+}
+
+test "a number's form and its extension play no part in its problems" with scenarios {
+  with_tool(() => {
+    write_file("plan", international)
+    write_file("list", text_of([
+      "number,area,recorded,name",
+      "+44 171 946 0001 x1,,1996-01-01,Ann",
+      "020 7946 0001 x2,,2010-01-01,Bo",
+      "+44 20 7946 0002,,2010-01-01,Cy",
+      "020 7946 0002 x3,,2011-01-01,Di",
+      "+44 500 123456,,2010-01-01,Ed",
+      "0044 171 946 0003,,2005-01-01,Flo",
+      "+1 212 555 0100,,1996-01-01,Guy",
+    ]))
+    expect run_command("apply plan list --on 2026-01-01 --out new --report todo").exit_code == 1
+    expect read_file("todo")
+      == report.header + text_of([
+        `list,6,retired,retired on 2017-06-03,"+44 500 123456,,2010-01-01,Ed"`,
+        `list,7,unplaced,changed on 2000-04-22 before it was recorded,"0044 171 946 0003,,2005-01-01,Flo"`,
+        "list,2,clash,02079460001 was 01719460001 here and 02079460001 at list:3,",
+        "list,3,clash,02079460001 was 02079460001 here and 01719460001 at list:2,",
+      ])
+
+    again = run_command("apply plan new --on 2026-01-01")
+    expect again.exit_code == 0 and read_file("new") == again.stdout
+    expect again.stdout == text_of([
+      "number,area,recorded,name",
+      "(020) 7946 0001 x1,,2000-04-22,Ann",
+      "(020) 7946 0001 x2,,2010-01-01,Bo",
+      "(020) 7946 0002,,2010-01-01,Cy",
+      "(020) 7946 0002 x3,,2011-01-01,Di",
+      "+1 212 555 0100,,1996-01-01,Guy",
+    ])
   })
 }
 

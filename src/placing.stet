@@ -9,7 +9,7 @@ import ./number { Number }
 import ./scan { Lines, Position, Some, handful }
 import ./shuffle { DigitRow }
 
-// Each line's reading, by its route and its age. A line that has to be reported has `no_route`.
+// Each line's reading, by its route and its age. A line that isn't rewritten has `no_route`.
 pub type Placed {
   pub readonly routes: [u32; handful] = [0; handful],
   pub readonly ages: [u32; handful] = [0; handful],
@@ -46,7 +46,7 @@ pub fn Placed.place(edit self, lines: Lines, buffer: [u8], directory: Directory)
     }
 
     reading = match lines.forms[at] {
-      none => none
+      none | some(:foreign) => none
       some(:national) => directory.place(@spans[at], @more[at], lines.recorded[at])
       some(:plus | :exit) => @place_international(at, lines, buffer, directory)
     }
@@ -65,7 +65,7 @@ pub spec fn Placed.has_verdict(self, at: Position, lines: Lines, directory: Dire
 }
 
 pub inline fn Placed.candidates_of(self, at: Position, lines: Lines) -> Candidates {
-  if lines.forms[at] != :national { return @candidates[at] }
+  if lines.forms[at] is some(:plus | :exit) { return @candidates[at] }
 
   digits = lines.numbers[at]
   [

@@ -24,7 +24,12 @@ pub data Phone { area: Text, code: Text, local: Text }
 
 pub data Entry { digits: Text, area: Text, year: Int, has_plus: Bool = false }
 
-pub type Outcome = current(was: Text, now: Phone, year: Int) | ambiguous | retired | unplaced
+pub type Outcome =
+  | current(was: Text, now: Phone, year: Int)
+  | foreign
+  | ambiguous
+  | retired
+  | unplaced
 
 pub const first_year = 2000
 pub const last_year = 2006
@@ -101,6 +106,14 @@ fn Plan.meanings(self, entry: Entry) -> List<Text> {
   }
 }
 
+fn Plan.is_foreign(self, entry: Entry) -> Bool {
+  country = @country else return false
+  entry.has_plus
+    and 7 <= entry.digits.size <= 15
+    and not entry.digits.starts_with(country.code)
+    and not entry.digits.starts_with("0")
+}
+
 fn Plan.candidates(self, phones: [Phone], entry: Entry) -> List<Phone> {
   meanings = @meanings(entry)
   phones.filter(phone => {
@@ -111,6 +124,7 @@ fn Plan.candidates(self, phones: [Phone], entry: Entry) -> List<Phone> {
 
 pub fn Plan.outcome(self, books: Map<Int, List<Phone>>, entry: Entry, today: Int) -> Outcome {
   if entry.year > today { return :unplaced }
+  if @is_foreign(entry) { return :foreign }
 
   candidates = @candidates(books[entry.year], entry)
   if candidates.size > 1 { return :ambiguous }

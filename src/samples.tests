@@ -140,6 +140,12 @@ pub fn international(edit rng: Rng, entry: Entry, country: Country) -> Entry {
   }
 }
 
+// Most of these are foreign numbers, but some are too short or too long, or begin the wrong way.
+pub fn with_plus(edit rng: Rng, entry: Entry) -> Entry {
+  size = rng.between(6, 16)
+  Entry { ..entry, digits: digits(edit rng, size), has_plus: true }
+}
+
 // `extension` is just its digits, which are in `number` too.
 pub data Row { number: Text, extension: Text, area: Text, date: Text, rest: Text }
 

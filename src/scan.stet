@@ -6,7 +6,7 @@ part proofs/scan
 import masks
 import ./areas { Area, AreaTable, Query }
 import ./compact
-import ./day
+import ./day { Day }
 import ./dialing { Extension, Form, Home, no_extension }
 import ./entry { Flaw, is_quoted }
 import ./number { Number, SmallCount }
@@ -55,6 +55,11 @@ const most_found = handful + 64 + 2
 type Width = u8 where it <= 32
 
 pub fn Lines.new() -> Lines { Lines {} }
+
+// A foreign number's line is copied as it is, unless its date has yet to come.
+pub inline fn Lines.is_copied(self, at: Position, today: Day) -> Bool {
+  @forms[at] == :foreign and @recorded[at] <= today
+}
 
 // Most numbers are too long to be local ones, so an area is only looked up on demand.
 pub inline fn Lines.area(self, at: Position, buffer: [u8], areas: AreaTable) -> Area {

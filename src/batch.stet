@@ -166,6 +166,7 @@ inline fn Scratch.add_handful(
     edit @gaps,
     edit renumbered,
   )
+  @placed.complete(edit @lines)
   unplaced = list_entries(
     @lines,
     @placed,
@@ -335,12 +336,17 @@ simd fn list_entries(
       continue
     }
 
-    (digits, meant) = placed.digits_of(at, lines)
-    serial = Size(route.serial_of(meant))
+    serial = Size(route.serial_of(lines.numbers[at]))
     group = buckets.group_of(placed.routes[at], serial)
     group_sizes[group] += 1
     sighting = Sighting { serial, line: lines_before + u32(at), age: placed.ages[at] }
-    pending[count] = Pending { digits, sighting, gap: u32(gaps[at]), group: u32(group) }
+    pending[count] = Pending {
+      digits: lines.digits[at],
+      sighting,
+      gap: u32(gaps[at]),
+      group: u32(group),
+    }
+
     count += 1
   }
 

@@ -12,7 +12,7 @@ pub type Form =
   | foreign  // +33
 
 // A foreign number has at least this many digits, with its country code.
-pub const min_foreign_digits = 7
+const min_foreign_digits = 7
 
 // The plan's country, ready for use.
 pub type Home {
@@ -50,9 +50,17 @@ pub inline fn Home.meanings(self, form: Form, own: Number, size: DigitCount) -> 
   }
 }
 
-// Whether an international number has a meaning of at most 15 digits.
-pub inline fn Home.fits(self, form: Form, own: Number, size: DigitCount) -> Bool {
-  @meanings(form, own, size) != Meanings { with_trunk: none, bare: none, whole: none }
+// Whether a number has as many digits as its form allows. For an international one, the limit is on
+// what it means.
+pub inline fn fits(form: Form, own: Number, size: DigitCount, country: Home?) -> Bool {
+  match form {
+    :national => size > 0
+    :foreign => size >= min_foreign_digits
+    :plus | :exit => country is some(home)
+      and (home.trunk.digits.size + size <= number.max_digits
+        or home.trunk.begins(own, size)
+        or (form is :exit and home.exit?.before(own, size) is not none))
+  }
 }
 
 // Returns a number's form, and where its own digits start. Any other `+` is left with the number,
@@ -68,11 +76,6 @@ pub inline fn cut_lead(written: [u8], country: Home?) -> (Form, Size) {
   }
 
   (:national, 0)
-}
-
-// Whether a number that has no `+` is in international form.
-pub inline fn has_exit(digits: Number, size: DigitCount, country: Home?) -> Bool {
-  country is some(home) and home.exit is some(exit) and exit.begins(digits, size)
 }
 
 // Returns where the digits end, if they're the next ones.
@@ -110,15 +113,14 @@ pub spec fn Extension.styled(self) -> [u8] {
 // Returns where the number ends, and the extension after it. Any other ending is left with the
 // number, which then has a stray character.
 pub inline fn cut_extension(written: [u8]) -> (Size, Extension) {
-  var first = written.size
+  last = blanks_start(written, written.size)
+  var first = last
   while first > 0 and written[first - 1].is_digit() { first -= 1 }
 
-  size = written.size - first
+  size = last - first
   if not 1 <= size <= max_extension_digits { return (written.size, no_extension) }
 
-  var word_end = first
-  while word_end > 0 and written[word_end - 1] is ' ' | '\t' { word_end -= 1 }
-
+  word_end = blanks_start(written, first)
   word_size = extension_word_size(written[..word_end]) else return (written.size, no_extension)
   var digits = no_extension.digits
   for k in 0..max_extension_digits {
@@ -126,6 +128,13 @@ pub inline fn cut_extension(written: [u8]) -> (Size, Extension) {
   }
 
   (word_end - word_size, Extension { digits, size: u8(size) })
+}
+
+// Returns where the spaces and tabs before `end` start.
+inline fn blanks_start(written: [u8], end: Size) -> Size {
+  var at = end
+  while at > 0 and written[at - 1] is ' ' | '\t' { at -= 1 }
+  at
 }
 
 table extension_word_size(before: [u8]) -> Size? {

@@ -74,15 +74,10 @@ pub fn parse(line: [u8], country: Home?) -> Entry {
     }
   }
 
-  if form is :foreign and not dialing.min_foreign_digits <= count <= number.max_digits {
-    fail Flaw.stray_character
-  }
-
-  if count == 0 and form is :national { fail Flaw.no_digits }
-  if count > number.max_digits { fail Flaw.too_long }
+  if count > number.max_digits { fail wrong_size(form) }
   value = number.of(digits[..count])
-  if form is :plus | :exit and country is some(home) and not home.fits(form, value, count) {
-    fail Flaw.too_long
+  if not dialing.fits(form, value, count, country) {
+    fail if form is :national { Flaw.no_digits } else { wrong_size(form) }
   }
 
   date = contents(date_cell)
@@ -100,6 +95,11 @@ pub fn parse(line: [u8], country: Home?) -> Entry {
     area_end,
     date_start: area_end + 1 + margin,
   }
+}
+
+// A number with too few or too many digits isn't a foreign one, so its `+` is a stray.
+fn wrong_size(form: Form) -> Flaw {
+  if form is :foreign { :stray_character } else { :too_long }
 }
 
 // Such a line is most likely a part of a row whose cell has several lines. Copying that part alone

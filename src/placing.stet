@@ -7,7 +7,6 @@ import ./atlas { Span, no_items }
 import ./directory { Candidate, Candidates, Directory, Reading, full_numbers, no_candidate }
 import ./number { Number }
 import ./scan { Lines, Position, Some, handful }
-import ./shuffle { DigitRow }
 
 // Each line's reading, by its route and its age. A line that isn't rewritten has `no_route`.
 pub type Placed {
@@ -19,10 +18,10 @@ pub type Placed {
   // The readings of a line's digits, and more of them if it could be either full or local.
   spans: [Span; handful] = [no_items; handful],
   more: [Span; handful] = [no_items; handful],
-  // An international number has these instead, and then the digits of the one that's chosen.
+  // An international number has these instead. If one is chosen, `meant` has its digits.
   candidates: [Candidates; handful] = [[no_candidate; 4]; handful],
-  digits: [DigitRow; handful] = [[0; 16]; handful],
-  numbers: [Number; handful] = [1; handful],
+  chosen: Some = Some.new(),
+  meant: [Number; handful] = [1; handful],
 }
 
 pub const no_route: u32 = 0xffff_ffff
@@ -40,6 +39,7 @@ pub fn Placed.place(edit self, lines: Lines, buffer: [u8], directory: Directory)
   @find_spans(lines, directory)
   @add_full_spans(either, lines, directory)
   others = @place_plain_cases(lines, directory)
+  @chosen = Some.new()
   for done, at in others.all() {
     invariant every line in 0..lines.count {
       @has_verdict(line, lines, directory) or others.all()[done..].has(u8(line))
@@ -76,10 +76,9 @@ pub inline fn Placed.candidates_of(self, at: Position, lines: Lines) -> Candidat
   ]
 }
 
-// Returns the digits that a line's reading is for, if it has a route.
-pub inline fn Placed.digits_of(self, at: Position, lines: Lines) -> (DigitRow, Number) {
-  if lines.forms[at] == :national { return (lines.digits[at], lines.numbers[at]) }
-  (@digits[at], @numbers[at])
+// Gives each international number that has a route all the digits that it was found to mean.
+pub inline fn Placed.complete(self, edit lines: Lines) {
+  for at in @chosen.all() { lines.complete(at, @meant[at]) }
 }
 
 inline fn Placed.place_international(
@@ -91,8 +90,8 @@ inline fn Placed.place_international(
 ) -> Reading? {
   @candidates[at] = find_candidates(at, lines, buffer, directory)
   choice = try directory.choose(@candidates[at], lines.recorded[at])
-  @digits[at] = shuffle.completed(lines.digits[at], lines.sizes[at], choice.digits)
-  @numbers[at] = choice.digits
+  @chosen.add(at)
+  @meant[at] = choice.digits
   choice.reading
 }
 

@@ -5,7 +5,7 @@ part proofs/scan
 
 import masks
 import ./areas { Area, AreaTable, Query }
-import ./compact
+import ./compact { Compacted }
 import ./day { Day }
 import ./dialing { Extension, Form, Home, no_extension }
 import ./entry { Flaw, is_quoted }
@@ -52,13 +52,19 @@ pub type Lines {
 // The block that ends a handful may end 63 more lines.
 const most_found = handful + 64 + 2
 
-type Width = u8 where it <= 32
+type Width = u8 where it <= 64
 
 pub fn Lines.new() -> Lines { Lines {} }
 
 // A foreign number's line is copied as it is, unless its date has yet to come.
 pub inline fn Lines.is_copied(self, at: Position, today: Day) -> Bool {
   @forms[at] == :foreign and @recorded[at] <= today
+}
+
+// Replaces the digits after a country code by the number that they stand for, which ends with them.
+pub inline fn Lines.complete(edit self, at: Position, meant: Number) {
+  @digits[at] = shuffle.completed(@digits[at], @sizes[at], meant)
+  (@numbers[at], @sizes[at]) = (meant, u8(number.size_of(meant)))
 }
 
 // Most numbers are too long to be local ones, so an area is only looked up on demand.
@@ -85,7 +91,8 @@ pub fn Lines.read(edit self, buffer: [u8], from: Size, to: Size, country: Home?)
   @find_marks(buffer)
   @find_cells(buffer)
   @read_dates()
-  unread = @read_numbers(buffer, country)
+  others = @read_numbers(buffer, country)
+  unread = @read_other_forms(others, buffer, country)
   for done, at in unread.all() {
     invariant every line in 0..@count {
       @forms[line] is none or @is_read(line, buffer) or unread.all()[done..].has(u8(line))
@@ -226,7 +233,7 @@ inline fn positions(window: [u8], wanted: u8) -> u64 {
 // Returns the bits below the lowest one that's set, or all of them if none is.
 inline fn up_to_first(mask: u64) -> u64 { ~mask & (mask -% 1) }
 
-// Gives the line a width if it's of the usual shape: a number of up to 32 bytes, an area and a
+// Gives the line a width if it's of the usual shape: a number, an area and a
 // date, each of which is bare or simply quoted, and all of which are in the first 64 bytes.
 inline fn Lines.find_head(edit self, at: Position, window: [u8], commas: u64, quotes: u64) {
   require window.size == margin
@@ -236,7 +243,7 @@ inline fn Lines.find_head(edit self, at: Position, window: [u8], commas: u64, qu
 
   number_end = masks.first_set_bit(commas)
   area_end = masks.first_set_bit(masks.clear_first_set_bit(commas))
-  if area_end > 64 - 14 or number_end > 32 { return }
+  if area_end > 64 - 14 { return }
   if masks.first_set_bit(quotes) > area_end + day.text_size {
     return @set_head(at, window, number_end, area_end, 0, 0)
   }
@@ -287,7 +294,7 @@ simd fn Lines.read_dates(edit self) {
   }
 }
 
-// Returns the lines that need the general reader.
+// Reads the numbers that are in national form and have no extension. Returns the other lines.
 simd fn Lines.read_numbers(edit self, buffer: [u8], country: Home?) -> Some {
   proved require every at in 0..@count { @widths[at] == 0 or @has_head(at, buffer) }
   proved require are_lines(buffer, @starts, @count)
@@ -297,21 +304,53 @@ simd fn Lines.read_numbers(edit self, buffer: [u8], country: Home?) -> Some {
 
   claim every at in 0..@count { @is_read(at, buffer) or result.all().has(u8(at)) }
 
-  var unread = Some {}
+  @forms.fill(:national)
+  @extensions.fill(no_extension)
+  var others = Some {}
   for at in 0..@count {
-    invariant every line in 0..at { @is_read(line, buffer) or unread.all().has(u8(line)) }
+    invariant every line in 0..at { @is_read(line, buffer) or others.all().has(u8(line)) }
 
     start = @starts[at] + @number_quotes[at]
-    if @recorded[at] != 0
-        and compact.strip(buffer[start..start + 32], @widths[at]) is some(found)
-        and not dialing.has_exit(found.number, found.size, country) {
+    if @recorded[at] != 0 and strip(buffer, start, @widths[at]) is some(found) {
       proof reads_head(self, at, buffer)
       (@digits[at], @numbers[at], @sizes[at]) = (found.digits, found.number, u8(found.size))
-      (@forms[at], @extensions[at]) = (:national, no_extension)
+    } else {
+      @sizes[at] = 0
+      others.add(at)
+    }
+  }
+
+  if country is some(home) and home.exit is some(exit) {
+    for at in 0..@count {
+      if exit.begins(@numbers[at], @sizes[at]) { others.add(at) }
+    }
+  }
+
+  others
+}
+
+// Reads the numbers that have a country code or an extension, by cutting those off first. Returns
+// the lines that need the general reader.
+simd fn Lines.read_other_forms(edit self, others: Some, buffer: [u8], country: Home?) -> Some {
+  var unread = Some {}
+  for at in others.all() {
+    start = @starts[at] + @number_quotes[at]
+    written = buffer[start..start + @widths[at]]
+    (end, extension) = dialing.cut_extension(written)
+    (form, first) = dialing.cut_lead(written[..end], country)
+    if @recorded[at] != 0
+        and strip(buffer, start + first, end - first) is some(found)
+        and dialing.fits(form, found.number, found.size, country) {
+      (@digits[at], @numbers[at], @sizes[at]) = (found.digits, found.number, u8(found.size))
+      (@forms[at], @extensions[at]) = (form, extension)
     } else {
       unread.add(at)
     }
   }
 
   unread
+}
+
+inline fn strip(buffer: [u8], start: Size, width: Size) -> Compacted? {
+  if width > 32 { none } else { compact.strip(buffer[start..start + 32], width) }
 }

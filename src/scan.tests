@@ -54,6 +54,12 @@ const usual: List<Text> = [
   "\"0171 1234 567890\",\"01\",\"1999-12-31\",\"a, \"\"b\"\"\"\n",
   "1,{"Z".repeat(32)},1999-12-31,{"long ".repeat(9)}\"a\"\n",
   "12,Zürich,0000-01-01,\n",
+  "(+44) 171 123,,1999-12-31\n",
+  "0044 171 123,,1999-12-31\n",
+  "0044 (0)12345678901234,,1999-12-31\n",
+  "+44 12345678901234 x1,,1999-12-31\n",
+  "+683 4002,,1999-12-31\n",
+  "\"0044 (0)171 946 0000 Ext. 123456 \",,1999-12-31\n",
   "(0171) - 123 - 456 - 789 - 0 - 1,,1999-12-31,\"{"long ".repeat(16)}\"\n",
 ]
 
@@ -65,14 +71,16 @@ test "the usual lines don't need the general reader" {
   lines.find_cells(padded(line))
   lines.read_dates()
   is_leap_day = line.contains("02-29")
-  expect lines.read_numbers(padded(line), home).all().size == Int(is_leap_day)
+  others = lines.read_numbers(padded(line), home)
+  expect lines.read_other_forms(others, padded(line), home).all().size == Int(is_leap_day)
   expect is_leap_day or (lines.entry(0) is not none and lines.entry(0) == general_entry(line))
 }
 
 test "any one byte of a usual line can be changed, added or removed" {
+  set_time_limit(120s)
   line = each(usual)
   for at in 0..line.size {
-    for byte in "\",\n\r 09-/:xA".bytes + [0, 255] {
+    for byte in "\",\n\r 09-/:xA+\t".bytes + [0, 255] {
       for (skipped, added) in [(0, 1), (1, 1), (1, 0)] {
         text = concat([
           line.bytes[..at],
@@ -85,6 +93,20 @@ test "any one byte of a usual line can be changed, added or removed" {
       }
     }
   }
+}
+
+test "a number's cell may be of any width" {
+  (before, after) = each(("1", "2"), ("+44 1", "2"), ("0044 1", "2 x3"), ("+44", "1"), ("1 x", "2"))
+  for size in 0..70 {
+    text = "{before}{" ".repeat(size)}{after},,1999-12-31\n"
+    expect scanned(text) == plain_lines(text) and scanned(text)[0].entry is not none
+  }
+}
+
+test "a whole handful may begin with the exit prefix" {
+  text =
+    "0044 1,,1999-12-31\n".repeat(handful) + each("0044 1 x2,,1999-12-31\n", "?\n").repeat(handful)
+  expect scanned(text) == plain_lines(text)
 }
 
 test "a CR is told from a CR LF wherever it falls in a block" {

@@ -221,7 +221,7 @@ simd fn copy_lines(
   edit renumbered: Renumbered,
 ) {
   proved require every at in 0..lines.count {
-    placed.routes[at] >= routes.size or lines.is_read(at, buffer)
+    placed.routes[at] >= routes.size or lines.has_date(at, buffer)
   }
 
   claim old renumbered.output_size <= renumbered.output_size

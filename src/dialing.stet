@@ -1,6 +1,8 @@
 // What a number may be written with, besides its own digits: a country code before it, and an
 // extension after it.
-import ./number { DigitCount, Digits, Number, Prefix }
+part proofs/dialing
+
+import ./number { DigitCount, Digits, Number, Prefix, digits_in, has_size, spelling }
 import ./plan { Country }
 
 // How a number begins. An entry's own digits are those after the home country's code, if it has
@@ -10,6 +12,32 @@ pub type Form =
   | plus     // +44
   | exit     // 0044
   | foreign  // +33
+
+// The bytes of a cell that mean something, in order: its digits, any `+`, and the x of an
+// extension.
+pub spec fn signs_in(cell: [u8]) -> [u8] { cell.filter(byte => is_sign(byte)) }
+
+pub spec fn is_sign(byte: u8) -> Bool { byte.is_digit() or byte is '+' | 'x' | 'X' }
+
+// Whether a cell has a form's lead, a number's own digits and an extension, with no other signs.
+pub spec fn is_written(
+  cell: [u8],
+  form: Form,
+  own: [u8],
+  extension: Extension,
+  country: Home?,
+) -> Bool {
+  extension.ends(signs_in(cell), lead_of(form, country) + own)
+}
+
+spec fn lead_of(form: Form, country: Home?) -> [u8] {
+  match form {
+    :national => []
+    :plus => "+".bytes + if country is some(home) { home.code.bytes } else { [] }
+    :exit => if country is some(home) and home.exit is some(exit) { exit.digits.bytes } else { [] }
+    :foreign => "+".bytes
+  }
+}
 
 // A foreign number has at least this many digits, with its country code.
 const min_foreign_digits = 7
@@ -66,6 +94,8 @@ pub inline fn fits(form: Form, own: Number, size: DigitCount, country: Home?) ->
 // Returns a number's form, and where its own digits start. Any other `+` is left with the number,
 // which then has a stray character.
 pub inline fn cut_lead(written: [u8], country: Home?) -> (Form, Size) {
+  claim result.1 <= written.size and signs_in(written[..result.1]) == lead_of(result.0, country)
+
   home = country else return (:national, 0)
   first = skip_punctuation(written, 0)
   if written.get(first) == '+' {
@@ -80,8 +110,16 @@ pub inline fn cut_lead(written: [u8], country: Home?) -> (Form, Size) {
 
 // Returns where the digits end, if they're the next ones.
 inline fn skip_digits(written: [u8], from: Size, digits: [u8]) -> Size? {
+  proved require from <= written.size and every digit in digits { digit.is_digit() }
+  claim if result is some(end) {
+    end <= written.size and signs_in(written[..end]) == signs_in(written[..from]) + digits
+  }
+
   var at = from
-  for digit in digits {
+  for done, digit in digits {
+    invariant at <= written.size
+      and signs_in(written[..at]) == signs_in(written[..from]) + digits[..done]
+
     at = skip_punctuation(written, at)
     if written.get(at) != digit { return none }
     at += 1
@@ -91,8 +129,16 @@ inline fn skip_digits(written: [u8], from: Size, digits: [u8]) -> Size? {
 }
 
 inline fn skip_punctuation(written: [u8], from: Size) -> Size {
+  proved require from <= written.size
+  claim result <= written.size and signs_in(written[..result]) == signs_in(written[..from])
+
   var at = from
-  while at < written.size and number.punctuation.has(written[at]) { at += 1 }
+  while at < written.size and number.punctuation.has(written[at]) {
+    invariant at <= written.size and signs_in(written[..at]) == signs_in(written[..from])
+
+    at += 1
+  }
+
   at
 }
 
@@ -110,12 +156,24 @@ pub spec fn Extension.styled(self) -> [u8] {
   if @size == 0 { [] } else { extension_mark.bytes + @digits[..@size] }
 }
 
+// Whether the signs are those of a number, and then of this extension, if it's one.
+spec fn Extension.ends(self, signs: [u8], head: [u8]) -> Bool {
+  if @size == 0 { return signs == head }
+  signs == head + "x".bytes + @digits[..@size] or signs == head + "X".bytes + @digits[..@size]
+}
+
 // Returns where the number ends, and the extension after it. Any other ending is left with the
 // number, which then has a stray character.
 pub inline fn cut_extension(written: [u8]) -> (Size, Extension) {
+  claim result.0 <= written.size and result.1.ends(signs_in(written), signs_in(written[..result.0]))
+
   last = blanks_start(written, written.size)
   var first = last
-  while first > 0 and written[first - 1].is_digit() { first -= 1 }
+  while first > 0 and written[first - 1].is_digit() {
+    invariant first <= last and every at in first..last { written[at].is_digit() }
+
+    first -= 1
+  }
 
   size = last - first
   if not 1 <= size <= max_extension_digits { return (written.size, no_extension) }
@@ -127,11 +185,15 @@ pub inline fn cut_extension(written: [u8]) -> (Size, Extension) {
     if k < size { digits[k] = written[first + k] }
   }
 
+  prove digits[..size] == written[first..last]
+  proof has_ending(written, word_end - word_size, word_end, first, last)
   (word_end - word_size, Extension { digits, size: u8(size) })
 }
 
 // Returns where the spaces and tabs before `end` start.
 inline fn blanks_start(written: [u8], end: Size) -> Size {
+  claim result <= end and every at in result..end { written.get(at) is some(' ' | '\t') }
+
   var at = end
   while at > 0 and written[at - 1] is ' ' | '\t' { at -= 1 }
   at

@@ -2,8 +2,8 @@
 // other cells.
 import ./areas { Area, AreaTable, Query }
 import ./day { Day }
-import ./dialing { Extension, Form, Home }
-import ./number { DigitCount, Number, digits_in }
+import ./dialing { Extension, Form, Home, signs_in }
+import ./number { DigitCount, Number, digits_in, spelling }
 import ./shuffle { DigitRow, is_row_of }
 
 pub data Entry {
@@ -29,10 +29,9 @@ pub table Flaw    | message: Str {
   bad_date        | "the date isn't a real one as YYYY-MM-DD"
 }
 
-// Whether all three forms of a number have just the digits of a cell, with any leading zeros.
-pub spec fn has_digits_of(cell: [u8], row: DigitRow, whole: Number, size: Int) -> Bool {
-  digits = digits_in(cell)
-  size == digits.size and is_row_of(row, digits) and number.spelling(whole) == digits
+// Whether a number's row and its size agree with its digits, with any leading zeros.
+pub spec fn has_digits_of(whole: Number, row: DigitRow, size: Int) -> Bool {
+  size == spelling(whole).size and is_row_of(row, spelling(whole))
 }
 
 // Whether a line has the date `recorded` at `start`, somewhere after its first cell.
@@ -47,7 +46,14 @@ pub fn parse(line: [u8], country: Home?) -> Entry {
     (result.size > 0 or result.form is not :national)
       and result.number_end < line.size
       and line[result.number_end] == ','
-      and has_digits_of(line[..result.number_end], result.digits, result.number, result.size)
+      and has_digits_of(result.number, result.digits, result.size)
+      and dialing.is_written(
+        line[..result.number_end],
+        result.form,
+        spelling(result.number),
+        result.extension,
+        country,
+      )
   }
 
   claim if succeeds {
@@ -65,6 +71,7 @@ pub fn parse(line: [u8], country: Home?) -> Entry {
   own = written[start..end]
   for at, byte in own {
     invariant count > digits.size or digits[..count] == digits_in(own[..at])
+    invariant every k in 0..at { own[k].is_digit() or number.punctuation.has(own[k]) }
 
     if byte.is_digit() {
       if count < digits.size { digits[count] = byte }
@@ -80,6 +87,7 @@ pub fn parse(line: [u8], country: Home?) -> Entry {
     fail if form is :national { Flaw.no_digits } else { wrong_size(form) }
   }
 
+  proof dialing.joins_parts(written, start, end, form, extension, country)
   date = contents(date_cell)
   recorded = day.parse(date) else fail Flaw.bad_date
   area_end = number_cell.size + 1 + area_cell.size
@@ -196,15 +204,15 @@ inline fn cell_end(line: [u8], start: Size) -> Size {
 
 // Leaves out the spaces and quotes around a cell.
 fn contents(cell: [u8]) -> [u8] {
-  claim digits_in(result) == digits_in(cell)
+  claim signs_in(result) == signs_in(cell)
   claim appears_at(cell, result, contents_start(cell))
     and every at in 0..contents_start(cell) { not cell[at].is_digit() }
 
   bare = cell.trim()
-  proof trim_keeps_digits(cell)
+  proof trim_keeps_signs(cell)
   if not is_quoted(bare) { return bare }
 
-  proof number.has_digits_of_part(bare, 1, bare.size - 1)
+  proof dialing.has_signs_of_part(bare, 1, bare.size - 1)
   bare[1..bare.size - 1].trim()
 }
 
@@ -218,6 +226,6 @@ spec fn contents_start(cell: [u8]) -> Int {
     }
 }
 
-proof fn trim_keeps_digits(cell: [u8]) { claim digits_in(cell.trim()) == digits_in(cell) }
+proof fn trim_keeps_signs(cell: [u8]) { claim signs_in(cell.trim()) == signs_in(cell) }
 
 pub fn is_quoted(cell: [u8]) -> Bool { cell is ['"', .., '"'] }

@@ -76,13 +76,6 @@ pub spec fn padded(value: Int, count: Int) -> [u8] {
 // All the digits of a number as it's written, in order.
 pub spec fn digits_in(written: [u8]) -> [u8] { written.filter(byte => byte.is_digit()) }
 
-// Leaving out quotes or spaces at either end loses no digit.
-pub proof fn has_digits_of_part(written: [u8], start: Int, end: Int) {
-  require 0 <= start <= end <= written.size
-  require every at, byte in written { start <= at < end or not byte.is_digit() }
-  claim digits_in(written[start..end]) == digits_in(written)
-}
-
 // Whether a cell has from 1 to 15 digits, and nothing else but punctuation.
 pub spec fn is_number(written: [u8]) -> Bool {
   1 <= digits_in(written).size <= max_digits

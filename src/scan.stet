@@ -83,9 +83,9 @@ pub fn Lines.read(edit self, buffer: [u8], from: Size, to: Size, country: Home?)
   // No line is skipped, split or joined to another.
   claim @starts[0] == from and @starts[@count] <= to and are_lines(buffer, @starts, @count)
 
-  // Whichever reader takes a line, its number has all the digits of its first cell, and its date is
-  // the one that's written where it says.
-  claim every at in 0..@count { @forms[at] is none or @is_read(at, buffer) }
+  // Whichever reader takes a line, each digit of its first cell is in its form's lead, its number
+  // or its extension, and its date is the one that's written where it says.
+  claim every at in 0..@count { @forms[at] is none or @is_read(at, buffer, country) }
 
   @find_lines(buffer, from, to)
   @find_marks(buffer)
@@ -95,7 +95,7 @@ pub fn Lines.read(edit self, buffer: [u8], from: Size, to: Size, country: Home?)
   unread = @read_other_forms(others, buffer, country)
   for done, at in unread.all() {
     invariant every line in 0..@count {
-      @forms[line] is none or @is_read(line, buffer) or unread.all()[done..].has(u8(line))
+      @forms[line] is none or @is_read(line, buffer, country) or unread.all()[done..].has(u8(line))
     }
 
     found = entry.parse(buffer[@starts[at]..@starts[at + 1]], country) catch flaw {
@@ -123,11 +123,24 @@ spec fn has_no_newline(buffer: [u8], from: Int, to: Int) -> Bool {
   every at in from..to { buffer.get(at) != '\n' }
 }
 
-pub spec fn Lines.is_read(self, at: Position, buffer: [u8]) -> Bool {
+pub spec fn Lines.is_read(self, at: Position, buffer: [u8], country: Home?) -> Bool {
+  line = buffer.slice(@starts[at], @starts[at + 1]) else return false
+  form = @forms[at] else return false
+  @has_date(at, buffer)
+    and line[@number_ends[at]] == ','
+    and entry.has_digits_of(@numbers[at], @digits[at], @sizes[at])
+    and dialing.is_written(
+      line[..@number_ends[at]],
+      form,
+      number.spelling(@numbers[at]),
+      @extensions[at],
+      country,
+    )
+}
+
+pub spec fn Lines.has_date(self, at: Position, buffer: [u8]) -> Bool {
   line = buffer.slice(@starts[at], @starts[at + 1]) else return false
   entry.has_date(line, @number_ends[at], @date_starts[at], @recorded[at])
-    and line[@number_ends[at]] == ','
-    and entry.has_digits_of(line[..@number_ends[at]], @digits[at], @numbers[at], @sizes[at])
 }
 
 // Some of a handful's lines, by position.
@@ -296,23 +309,21 @@ simd fn Lines.read_dates(edit self) {
 
 // Reads the numbers that are in national form and have no extension. Returns the other lines.
 simd fn Lines.read_numbers(edit self, buffer: [u8], country: Home?) -> Some {
-  proved require every at in 0..@count { @widths[at] == 0 or @has_head(at, buffer) }
-  proved require are_lines(buffer, @starts, @count)
-  proved require every at in 0..handful {
-    @recorded[at] == compact.date(@years[at], @months[at], @days[at])
-  }
-
-  claim every at in 0..@count { @is_read(at, buffer) or result.all().has(u8(at)) }
+  proved require @has_heads(buffer)
+  claim every at in 0..@count { @is_read(at, buffer, country) or result.all().has(u8(at)) }
 
   @forms.fill(:national)
   @extensions.fill(no_extension)
   var others = Some {}
   for at in 0..@count {
-    invariant every line in 0..at { @is_read(line, buffer) or others.all().has(u8(line)) }
+    invariant every line in 0..at {
+      @is_read(line, buffer, country) or others.all().has(u8(line))
+    }
 
     start = @starts[at] + @number_quotes[at]
     if @recorded[at] != 0 and strip(buffer, start, @widths[at]) is some(found) {
       proof reads_head(self, at, buffer)
+      proof dialing.has_only_digits(buffer[start..start + @widths[at]])
       (@digits[at], @numbers[at], @sizes[at]) = (found.digits, found.number, u8(found.size))
     } else {
       @sizes[at] = 0
@@ -322,6 +333,10 @@ simd fn Lines.read_numbers(edit self, buffer: [u8], country: Home?) -> Some {
 
   if country is some(home) and home.exit is some(exit) {
     for at in 0..@count {
+      invariant every line in 0..@count {
+        @is_read(line, buffer, country) or others.all().has(u8(line))
+      }
+
       if exit.begins(@numbers[at], @sizes[at]) { others.add(at) }
     }
   }
@@ -332,8 +347,18 @@ simd fn Lines.read_numbers(edit self, buffer: [u8], country: Home?) -> Some {
 // Reads the numbers that have a country code or an extension, by cutting those off first. Returns
 // the lines that need the general reader.
 simd fn Lines.read_other_forms(edit self, others: Some, buffer: [u8], country: Home?) -> Some {
+  proved require @has_heads(buffer)
+  proved require every at in 0..@count { @is_read(at, buffer, country) or others.all().has(u8(at)) }
+  claim every at in 0..@count { @is_read(at, buffer, country) or result.all().has(u8(at)) }
+
   var unread = Some {}
-  for at in others.all() {
+  for done, at in others.all() {
+    invariant every line in 0..@count {
+      @is_read(line, buffer, country)
+        or unread.all().has(u8(line))
+        or others.all()[done..].has(u8(line))
+    }
+
     start = @starts[at] + @number_quotes[at]
     written = buffer[start..start + @widths[at]]
     (end, extension) = dialing.cut_extension(written)
@@ -341,6 +366,9 @@ simd fn Lines.read_other_forms(edit self, others: Some, buffer: [u8], country: H
     if @recorded[at] != 0
         and strip(buffer, start + first, end - first) is some(found)
         and dialing.fits(form, found.number, found.size, country) {
+      proof if at < @count { reads_head(self, at, buffer) }
+      prove written[first..end] == buffer[start + first..start + first + (end - first)]
+      proof dialing.joins_parts(written, first, end, form, extension, country)
       (@digits[at], @numbers[at], @sizes[at]) = (found.digits, found.number, u8(found.size))
       (@forms[at], @extensions[at]) = (form, extension)
     } else {
@@ -352,5 +380,12 @@ simd fn Lines.read_other_forms(edit self, others: Some, buffer: [u8], country: H
 }
 
 inline fn strip(buffer: [u8], start: Size, width: Size) -> Compacted? {
+  claim if result is some(found) {
+    start + width <= buffer.size
+      and number.is_number(buffer[start..start + width])
+      and number.spelling(found.number) == number.digits_in(buffer[start..start + width])
+      and entry.has_digits_of(found.number, found.digits, found.size)
+  }
+
   if width > 32 { none } else { compact.strip(buffer[start..start + 32], width) }
 }

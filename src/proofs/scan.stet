@@ -77,18 +77,26 @@ spec fn Lines.has_head(self, at: Position, buffer: [u8]) -> Bool {
   @head(at).is_in(window, @commas[at], @quotes[at]) and @has_marks(at, buffer)
 }
 
+// Whether each line that has a width has had its cells found and its date read.
+spec fn Lines.has_heads(self, buffer: [u8]) -> Bool {
+  are_lines(buffer, @starts, @count)
+    and (every at in 0..@count { @widths[at] == 0 or @has_head(at, buffer) })
+    and every at in 0..handful {
+      @recorded[at] == compact.date(@years[at], @months[at], @days[at])
+    }
+}
+
 proof fn reads_head(lines: Lines, at: Position, buffer: [u8]) {
   (start, quote, width) = (lines.starts[at], lines.number_quotes[at], lines.widths[at])
 
   require at < lines.count, are_lines(buffer, lines.starts, lines.count), lines.has_head(at, buffer)
   require lines.recorded[at] == compact.date(lines.years[at], lines.months[at], lines.days[at]),
     lines.recorded[at] != 0
-  require start + quote + 32 <= buffer.size
 
   line = buffer[start..lines.starts[at + 1]]
   claim entry.has_date(line, lines.number_ends[at], lines.date_starts[at], lines.recorded[at])
-  claim number.digits_in(buffer[start + quote..start + quote + 32][..width])
-    == number.digits_in(line[..lines.number_ends[at]])
+  claim dialing.signs_in(buffer[start + quote..start + quote + width])
+    == dialing.signs_in(line[..lines.number_ends[at]])
 
   date = start + lines.date_starts[at]
   compact.reads_date(buffer[date..date + day.text_size])

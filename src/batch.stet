@@ -140,7 +140,20 @@ inline fn Scratch.add_handful(
         rest_of(@lines, at, buffer, @placed, route),
         @gaps[at] + route.size,
       )
-      none => is_reported(@lines, at, buffer, renumbered.report, old renumbered.report.size)
+      none => @lines.is_copied(at, directory.today)
+        or is_reported(@lines, at, buffer, renumbered.report, old renumbered.report.size)
+    }
+  }
+
+  // A foreign number's line is never changed.
+  claim every at in 0..@lines.count {
+    if @lines.is_copied(at, directory.today) {
+      @placed.routes[at] == placing.no_route
+        and appears_at(
+          renumbered.space.first_items(renumbered.output_size),
+          line_at(@lines, at, buffer),
+          @gaps[at],
+        )
     }
   }
 
@@ -236,6 +249,7 @@ simd fn copy_lines(
     placed,
     buffer,
     routes,
+    today,
     gaps,
     renumbered.space,
     old renumbered.output_size,
@@ -251,6 +265,7 @@ simd fn copy_lines(
       placed,
       buffer,
       routes,
+      today,
       gaps,
       space,
       old renumbered.output_size,
@@ -291,6 +306,10 @@ simd fn copy_lines(
 
 // Writes any extension at `start`, and returns where it ends. It may write a little past that.
 inline fn add_extension(edit space: [u8], start: Size, extension: Extension) -> Size {
+  claim result == start + extension.styled().size
+  claim extension.size == 0 or appears_at(space, extension.styled(), start)
+  claim every at in 0..start { space.get(at) == (old space).get(at) }
+
   if extension.size == 0 { return start }
 
   first = start + extension_mark.size
@@ -366,13 +385,15 @@ simd fn report_lines(
   claim (old renumbered.report).is_prefix_of(renumbered.report)
   claim renumbered.tally.rewritten == old renumbered.tally.rewritten
   claim every at in unplaced.all() {
-    is_reported(lines, at, buffer, renumbered.report, old renumbered.report.size)
+    lines.is_copied(at, directory.today)
+      or is_reported(lines, at, buffer, renumbered.report, old renumbered.report.size)
   }
 
   for done, at in unplaced.all() {
     invariant (old renumbered.report).is_prefix_of(renumbered.report)
     invariant every line in unplaced.all()[..done] {
-      is_reported(lines, line, buffer, renumbered.report, old renumbered.report.size)
+      lines.is_copied(line, directory.today)
+        or is_reported(lines, line, buffer, renumbered.report, old renumbered.report.size)
     }
 
     if lines.is_copied(at, directory.today) { continue }

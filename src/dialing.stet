@@ -70,12 +70,28 @@ pub data Meanings {
 }
 
 pub inline fn Home.meanings(self, form: Form, own: Number, size: DigitCount) -> Meanings {
+  spec digits = spelling(own)
+  spec trunk = @trunk.digits.bytes
+  claim if has_size(own, size) {
+    stands_for(result.with_trunk, trunk + digits)
+      and result.bare == (if trunk.size > 0 and trunk.is_prefix_of(digits) { own } else { none })
+      and if form is :exit and @exit is some(exit) {
+        stands_for(result.whole, exit.digits.bytes + digits)
+      } else {
+        result.whole is none
+      }
+  }
+
   has_trunk = @trunk.digits.size > 0 and @trunk.begins(own, size)
   Meanings {
     with_trunk: @trunk.before(own, size),
     bare: if has_trunk { own } else { none },
     whole: if form is :exit and @exit is some(exit) { exit.before(own, size) } else { none },
   }
+}
+
+spec fn stands_for(meaning: Number?, digits: [u8]) -> Bool {
+  if meaning is some(meant) { spelling(meant) == digits } else { digits.size > number.max_digits }
 }
 
 // Whether a number has as many digits as its form allows. For an international one, the limit is on

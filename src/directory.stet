@@ -215,14 +215,29 @@ pub data Choice { digits: Number, reading: Reading }
 // Does for an international number what `place` does for a national one. Two of its candidates may
 // be one line, if the trunk prefix ends with the exit prefix and the country code.
 pub inline fn Directory.choose(self, candidates: Candidates, recorded: u32) -> Choice? {
+  claim @is_verdict(candidates, recorded, result)
+
   var found: Choice? = none
-  for candidate in candidates {
-    for reading in @readings_in(candidate.span) {
+  for done, candidate in candidates {
+    invariant if found is some(first) { @is_held(first, candidates, recorded) }
+    invariant every k in 0..done {
+      @are_all(found, candidates[k].digits, @spanned(candidates[k].span), recorded)
+    }
+
+    readings = @readings_in(candidate.span)
+    for at, reading in readings {
+      invariant if found is some(first) { @is_held(first, candidates, recorded) }
+      invariant every k in 0..done {
+        @are_all(found, candidates[k].digits, @spanned(candidates[k].span), recorded)
+      }
+
+      invariant @are_all(found, candidate.digits, readings[..at], recorded)
+
       if not reading.holds_on(recorded) { continue }
 
       choice = Choice { digits: candidate.digits, reading }
       if found is some(first) {
-        if @line_of(choice) != @line_of(first) { return none }
+        if not @is_one_line(first, choice) { return none }
       } else {
         found = choice
       }
@@ -233,9 +248,61 @@ pub inline fn Directory.choose(self, candidates: Candidates, recorded: u32) -> C
   if @allows(chosen.reading, recorded) { chosen } else { none }
 }
 
-// A retired line has no serial of its own, so this has the route too.
-fn Directory.line_of(self, choice: Choice) -> (u32, Int) {
-  (choice.reading.route, @routes[Int(choice.reading.route)].serial_of(choice.digits))
+// A retired line has no serial of its own, so this compares the routes too.
+fn Directory.is_one_line(self, a: Choice, b: Choice) -> Bool {
+  claim result == @are_one_line(a, b)
+
+  route = @routes[Int(a.reading.route)]
+  a.reading.route == b.reading.route and route.serial_of(a.digits) == route.serial_of(b.digits)
+}
+
+// An international entry is rewritten if a reading of its candidates held on the day that it was
+// recorded, all that did are one line, that day has come, and the line hasn't been retired.
+pub spec fn Directory.is_verdict(
+  self,
+  candidates: Candidates,
+  recorded: u32,
+  verdict: Choice?,
+) -> Bool {
+  if verdict is some(chosen) { return @is_clear(chosen, candidates, recorded) }
+  every choice: Choice { not @is_clear(choice, candidates, recorded) }
+}
+
+spec fn Directory.is_clear(self, choice: Choice, candidates: Candidates, recorded: u32) -> Bool {
+  @is_held(choice, candidates, recorded)
+    and (every candidate in candidates {
+      @are_all(choice, candidate.digits, @spanned(candidate.span), recorded)
+    })
+    and recorded <= @today
+    and @pasts.get(choice.reading.route) is some(past)
+    and past.retired_on is none
+}
+
+spec fn Directory.is_held(self, choice: Choice, candidates: Candidates, recorded: u32) -> Bool {
+  choice.reading.since <= recorded < choice.reading.until and any candidate in candidates {
+    candidate.digits == choice.digits and @spanned(candidate.span).has(choice.reading)
+  }
+}
+
+// Whether each of the readings that held on a day makes the digits the chosen line.
+spec fn Directory.are_all(
+  self,
+  choice: Choice?,
+  digits: Number,
+  readings: [Reading],
+  when: u32,
+) -> Bool {
+  every reading in readings {
+    if reading.since <= when < reading.until {
+      choice is some(chosen) and @are_one_line(chosen, Choice { digits, reading })
+    }
+  }
+}
+
+spec fn Directory.are_one_line(self, a: Choice, b: Choice) -> Bool {
+  route = @routes.get(a.reading.route) else return false
+  a.reading.route == b.reading.route
+    and tail_of(a.digits, route.tail) == tail_of(b.digits, route.tail)
 }
 
 // Whether an entry can be rewritten, if this is its only reading on its day.

@@ -129,12 +129,21 @@ pub type Prefix { pub readonly digits: Digits, value: Number }
 pub fn Prefix.of(digits: Digits) -> Prefix { Prefix { digits, value: of(digits) } }
 
 pub inline fn Prefix.begins(self, number: Number, size: DigitCount) -> Bool {
+  claim if has_size(number, size) { result == @digits.bytes.is_prefix_of(spelling(number)) }
+
+  proof if has_size(number, size) { begins_with_head(number, size, @value, @digits.size) }
   size >= @digits.size and without_last(number, size - @digits.size) == @value
 }
 
 // Puts the prefix in front of a number. Returns none if that's too long.
 pub inline fn Prefix.before(self, number: Number, size: DigitCount) -> Number? {
+  claim (result is none) == (@digits.size + size > max_digits)
+  claim if has_size(number, size) and result is some(whole) {
+    spelling(whole) == @digits.bytes + spelling(number)
+  }
+
   if @digits.size + size > max_digits { return none }
+  proof if has_size(number, size) { spells_joined(@value, number, size) }
   (@value - 1) * powers_of_ten[size] + number
 }
 

@@ -4,7 +4,7 @@
 // branch that's hard to predict, and starts to fetch what the next one needs.
 import ./areas { Area, Query, unknown_area }
 import ./atlas { Span, no_items }
-import ./directory { Candidate, Candidates, Directory, Reading, full_numbers, no_candidate }
+import ./directory { Candidate, Candidates, Choice, Directory, Reading, full_numbers, no_candidate }
 import ./number { Number }
 import ./scan { Lines, Position, Some, handful }
 
@@ -18,10 +18,10 @@ pub type Placed {
   // The readings of a line's digits, and more of them if it could be either full or local.
   spans: [Span; handful] = [no_items; handful],
   more: [Span; handful] = [no_items; handful],
-  // An international number has these instead. If one is chosen, `meant` has its digits.
+  // An international number has these instead.
   candidates: [Candidates; handful] = [[no_candidate; 4]; handful],
-  chosen: Some = Some.new(),
-  meant: [Number; handful] = [1; handful],
+  choices: [Choice?; handful] = [none; handful],
+  international: Some = Some.new(),
 }
 
 pub const no_route: u32 = 0xffff_ffff
@@ -39,7 +39,7 @@ pub fn Placed.place(edit self, lines: Lines, buffer: [u8], directory: Directory)
   @find_spans(lines, directory)
   @add_full_spans(either, lines, directory)
   others = @place_plain_cases(lines, directory)
-  @chosen = Some.new()
+  @international = Some.new()
   for done, at in others.all() {
     invariant every line in 0..lines.count {
       @has_verdict(line, lines, directory) or others.all()[done..].has(u8(line))
@@ -56,10 +56,20 @@ pub fn Placed.place(edit self, lines: Lines, buffer: [u8], directory: Directory)
 }
 
 pub spec fn Placed.has_verdict(self, at: Position, lines: Lines, directory: Directory) -> Bool {
-  if lines.forms[at] is none { return @routes[at] == no_route }
+  reading = match lines.forms[at] {
+    none | some(:foreign) => none
+    some(:national) => directory.verdict(@spans[at], @more[at], lines.recorded[at])
+    some(:plus | :exit) => {
+      if not directory.is_verdict(@candidates[at], lines.recorded[at], @choices[at]) {
+        return false
+      }
 
-  match directory.verdict(@spans[at], @more[at], lines.recorded[at]) {
-    some(reading) => @routes[at] == reading.route and @ages[at] == reading.age
+      @choices[at]?.reading
+    }
+  }
+
+  match reading {
+    some(chosen) => @routes[at] == chosen.route and @ages[at] == chosen.age
     none => @routes[at] == no_route
   }
 }
@@ -78,7 +88,9 @@ pub inline fn Placed.candidates_of(self, at: Position, lines: Lines) -> Candidat
 
 // Gives each international number that has a route all the digits that it was found to mean.
 pub inline fn Placed.complete(self, edit lines: Lines) {
-  for at in @chosen.all() { lines.complete(at, @meant[at]) }
+  for at in @international.all() {
+    if @choices[at] is some(choice) { lines.complete(at, choice.digits) }
+  }
 }
 
 inline fn Placed.place_international(
@@ -89,10 +101,9 @@ inline fn Placed.place_international(
   directory: Directory,
 ) -> Reading? {
   @candidates[at] = find_candidates(at, lines, buffer, directory)
-  choice = try directory.choose(@candidates[at], lines.recorded[at])
-  @chosen.add(at)
-  @meant[at] = choice.digits
-  choice.reading
+  @choices[at] = directory.choose(@candidates[at], lines.recorded[at])
+  @international.add(at)
+  @choices[at]?.reading
 }
 
 inline fn find_candidates(

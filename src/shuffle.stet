@@ -158,8 +158,21 @@ pub fn row_of(digits: [u8]) -> DigitRow {
 
 // Takes the row of a number's last `size` digits, and puts the others in front.
 pub inline fn completed(row: DigitRow, size: DigitCount, whole: Number) -> DigitRow {
+  spec digits = number.spelling(whole)
+  claim if size <= digits.size and is_row_of(row, digits[digits.size - size..]) {
+    is_row_of(result, digits)
+  }
+
   var full = row, lane = 16 - size, head = number.without_last(whole, size)
+  proof number.drops_last(whole, size)
   while head >= 10 {
+    invariant if size <= digits.size and is_row_of(row, digits[digits.size - size..]) {
+      head >= 1
+        and number.spelling(head).is_prefix_of(digits)
+        and number.spelling(head).size + 16 - lane == digits.size
+        and is_row_of(full, digits[number.spelling(head).size..])
+    }
+
     lane -= 1
     full[lane] = u8(head % 10)
     head /= 10

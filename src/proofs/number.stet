@@ -109,3 +109,36 @@ proof fn next_tail(number: Int, count: DigitCount) {
   require number >= 0, count < max_digits
   claim tail_of(number, count + 1) == 10 * tail_of(number / 10, count) + number % 10
 }
+
+proof fn spells_joined(head: Int, number: Int, size: Int) {
+  require head >= 1, has_size(number, size)
+  claim spelling((head - 1) * powers_of_ten[size] + number) == spelling(head) + spelling(number)
+
+  spells_in_two(1, number - powers_of_ten[size], size)
+  spells_in_two(head, number - powers_of_ten[size], size)
+}
+
+proof fn begins_with_head(number: Int, size: Int, head: Int, head_size: Int) {
+  require has_size(number, size), has_size(head, head_size)
+  claim spelling(head).is_prefix_of(spelling(number))
+    == (head_size <= size and number / powers_of_ten[size - head_size] == head)
+
+  if head_size <= size { fills_block(head, head_size, size - head_size) }
+}
+
+pub proof fn drops_last(number: Int, count: Int) {
+  require number >= 1, 0 <= count <= max_digits
+  decreases count
+
+  spec head = number / powers_of_ten[count]
+  claim if count <= spelling(number).size {
+    head >= 1 and spelling(head) == spelling(number)[..spelling(number).size - count]
+  }
+
+  if count > 0 and number >= 10 {
+    drops_last(number / 10, count - 1)
+    prove number / powers_of_ten[count] == (number / 10) / powers_of_ten[count - 1] by {
+      cases count
+    }
+  }
+}

@@ -132,10 +132,7 @@ inline fn skip_digits(written: [u8], from: Size, digits: [u8]) -> Size? {
   }
 
   var at = from
-  for done, digit in digits {
-    invariant at <= written.size
-      and signs_in(written[..at]) == signs_in(written[..from]) + digits[..done]
-
+  for digit in digits {
     at = skip_punctuation(written, at)
     if written.get(at) != digit { return none }
     at += 1
@@ -149,12 +146,7 @@ inline fn skip_punctuation(written: [u8], from: Size) -> Size {
   claim result <= written.size and signs_in(written[..result]) == signs_in(written[..from])
 
   var at = from
-  while at < written.size and number.punctuation.has(written[at]) {
-    invariant at <= written.size and signs_in(written[..at]) == signs_in(written[..from])
-
-    at += 1
-  }
-
+  while at < written.size and number.punctuation.has(written[at]) { at += 1 }
   at
 }
 
@@ -185,11 +177,7 @@ pub inline fn cut_extension(written: [u8]) -> (Size, Extension) {
 
   last = blanks_start(written, written.size)
   var first = last
-  while first > 0 and written[first - 1].is_digit() {
-    invariant first <= last and every at in first..last { written[at].is_digit() }
-
-    first -= 1
-  }
+  while first > 0 and written[first - 1].is_digit() { first -= 1 }
 
   size = last - first
   if not 1 <= size <= max_extension_digits { return (written.size, no_extension) }
@@ -201,7 +189,6 @@ pub inline fn cut_extension(written: [u8]) -> (Size, Extension) {
     if k < size { digits[k] = written[first + k] }
   }
 
-  prove digits[..size] == written[first..last]
   proof has_ending(written, word_end - word_size, word_end, first, last)
   (word_end - word_size, Extension { digits, size: u8(size) })
 }

@@ -220,13 +220,9 @@ pub inline fn Directory.choose(self, candidates: Candidates, recorded: u32) -> C
   var found: Choice? = none
   for done, candidate in candidates {
     invariant if found is some(first) { @is_held(first, candidates, recorded) }
-    invariant every k in 0..done {
-      @are_all(found, candidates[k].digits, @spanned(candidates[k].span), recorded)
-    }
 
     readings = @readings_in(candidate.span)
     for at, reading in readings {
-      invariant if found is some(first) { @is_held(first, candidates, recorded) }
       invariant every k in 0..done {
         @are_all(found, candidates[k].digits, @spanned(candidates[k].span), recorded)
       }

@@ -333,10 +333,6 @@ simd fn Lines.read_numbers(edit self, buffer: [u8], country: Home?) -> Some {
 
   if country is some(home) and home.exit is some(exit) {
     for at in 0..@count {
-      invariant every line in 0..@count {
-        @is_read(line, buffer, country) or others.all().has(u8(line))
-      }
-
       if exit.begins(@numbers[at], @sizes[at]) { others.add(at) }
     }
   }
@@ -367,7 +363,6 @@ simd fn Lines.read_other_forms(edit self, others: Some, buffer: [u8], country: H
         and strip(buffer, start + first, end - first) is some(found)
         and dialing.fits(form, found.number, found.size, country) {
       proof if at < @count { reads_head(self, at, buffer) }
-      prove written[first..end] == buffer[start + first..start + first + (end - first)]
       proof dialing.joins_parts(written, first, end, form, extension, country)
       (@digits[at], @numbers[at], @sizes[at]) = (found.digits, found.number, u8(found.size))
       (@forms[at], @extensions[at]) = (form, extension)

@@ -27,11 +27,8 @@ proof fn has_ending(written: [u8], end: Int, word_end: Int, first: Int, last: In
   mark = if word_end == end + 1 { end } else { end + 1 }
   claim signs_in(written) == signs_in(written[..end]) + [written[mark]] + written[first..last]
 
-  prove written == written[..end] + written[end..first] + written[first..]
   has_signs_of_part(written[end..first], mark - end, mark - end + 1)
-  prove written[end..first][mark - end..mark - end + 1] == [written[mark]]
   has_signs_of_part(written[first..], 0, last - first)
-  prove written[first..][0..last - first] == written[first..last]
   prove signs_in(written[first..last]) == written[first..last]
 }
 
@@ -51,5 +48,4 @@ pub proof fn joins_parts(
   claim is_written(written, form, digits_in(written[start..end]), extension, country)
 
   has_only_digits(written[start..end])
-  prove written[..end] == written[..end][..start] + written[start..end]
 }

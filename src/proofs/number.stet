@@ -135,10 +135,5 @@ pub proof fn drops_last(number: Int, count: Int) {
     head >= 1 and spelling(head) == spelling(number)[..spelling(number).size - count]
   }
 
-  if count > 0 and number >= 10 {
-    drops_last(number / 10, count - 1)
-    prove number / powers_of_ten[count] == (number / 10) / powers_of_ten[count - 1] by {
-      cases count
-    }
-  }
+  if count > 0 and number >= 10 { drops_last(number / 10, count - 1) }
 }

@@ -51,6 +51,13 @@ pub type Home {
 }
 
 pub fn Home.of(country: Country) -> Home {
+  claim result.code == country.code and result.trunk.digits == country.trunk
+  claim match result.exit {
+    some(lead) =>
+      country.exit.size > 0 and lead.digits.bytes == country.exit.bytes + country.code.bytes
+    none => country.exit.size == 0
+  }
+
   exit: Prefix? = if country.exit.is_empty() {
     none
   } else {

@@ -1,9 +1,9 @@
 # Notes
 
 ## Open questions
-- **Should `+0044 171 946 0000`, with both a `+` and the exit prefix, be a home number?** It's taken
-  to be in neither international form, so it's unplaced. If the exit prefix doesn't begin with 0, as
-  in `+810 7`, such a number is foreign.
+- **How should `--international` write a current number that doesn't begin with the trunk prefix,**
+  such as 118 500 under `country 44 trunk 0`? It stays in the house style. `+44118500` means 0118500,
+  which may be someone else's line, and which a second run would then change (rule 7).
 
 ## Rules that must always hold
 1. A number gets every change made after it was recorded, in date order, and no other. On each date
@@ -22,6 +22,10 @@
     reported as ambiguous.
 12. A foreign number's line is never changed.
 13. An extension's digits are never lost, or taken for part of the number.
+14. `--international` changes only how numbers are written. The same entries are written, with the
+    same report, summary and exit code.
+15. Without `--international`, a home number is written in the house style, with or without a country
+    line.
 
 ## Other rules
 - The live numbers are those in the ranges that the plan declares, whether or not a list has them. So
@@ -46,8 +50,11 @@
 - An entry in a form that had already been changed by its date is unplaced, and isn't converted.
 - A number with a stray character is unplaced. That includes a `+` that makes it neither a home number
   nor a foreign one, and an ending that isn't an extension.
+- A number with both a `+` and the exit prefix, such as `+0044 171 946 0000`, isn't a home number, so
+  it's unplaced. If the exit prefix doesn't begin with 0, as in `+810 7`, such a number is foreign.
 - Meanings of an international number that turn out to be the same full number aren't ambiguous.
 - If none of its meanings was live, it's reported by the one that last stopped being live.
+- `--international` leaves out the trunk prefix just once, so with `trunk 0`, 00123 is `+440123`.
 - A tab before or after an extension's word counts as a space.
 - A line with a CR in the middle is unplaced, unless the CR is in quotes.
 - Blank lines and a byte-order mark are dropped. Only the first list's header is written.

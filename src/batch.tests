@@ -112,6 +112,64 @@ test "all four meanings of a number are found" {
   expect run_under(lines, "+44 012,D,2000-01-01").report.contains("could be 0012 or 012,")
 }
 
+fn dialled(country: Str, range: Str, number: Str) -> Text {
+  {
+    parsed = plan.parse("country {country}\nrange A: {range}")
+    result = renumber_text("{number},A,2000-01-01", Directory.new(parsed, 20270101, parsed.country))
+    result.output().cut(',').0.utf8_lossy()
+  } catch _ {
+    panic("the plan is safe")
+  }
+}
+
+test dialled {
+  "44 trunk 0", "020 7xx", "712 x01"           => "+4420712 x01"
+  "44 trunk 0", "00 1xx", "123"                => "+440123"
+  "44 trunk 0", "0", "0"                       => "+44"
+  "901", "0 xxxxxxxxxxxxxx", "012345678901234" => "+901012345678901234"
+  // The trunk prefix is longer than the area code, so only some of the range's numbers have it.
+  "36 trunk 060", "0 xxxx", "6012"             => "+3612"
+  "36 trunk 060", "0 xxxx", "6000"             => "+3600"
+  "36 trunk 060", "0 xxxx", "6099"             => "+3699"
+  "36 trunk 060", "0 xxxx", "5999"             => "0 5999"
+  "36 trunk 060", "0 xxxx", "6100"             => "0 6100"
+  "36 trunk 060", "0 x", "6"                   => "0 6"
+}
+
+// +44118500 would be 0118500, which is another line, and which the second run would move.
+test "a number without the trunk prefix isn't written as someone else's" {
+  lines = ["country 44 trunk 0", "range A: 118 xxx", "range B: 0118 xxx", "2010-01-01 move 0 -> 02"]
+  parsed = plan.parse(lines.join("\n"))
+  directory = Directory.new(parsed, 20270101, parsed.country)
+  first = renumber_text("118500,,2000-01-01\n0118500,,2000-01-01", directory)
+  expect first.output().utf8_lossy() == "118 500,,2000-01-01\n+442118500,,2010-01-01\n"
+  expect renumber_text(first.output(), directory).output() == first.output()
+}
+
+// This asks nothing of the plain version but which numbers were live.
+test "what's written for a dialler is read back as the same line, or as ambiguous" (seed: u64) {
+  set_time_limit(120s)
+  var rng = random.new(seed)
+  model = samples.any_plan(edit rng)
+  books = model.books()
+  if model.country is none or not plain.is_safe(books) { return }
+
+  parsed = plan.parse(samples.plan_text(edit rng, model))
+  at_home = Directory.new(parsed, 20070101)
+  abroad = Directory.new(parsed, 20070101, parsed.country)
+  for _ in 0..20 {
+    entry = samples.any_entry(edit rng, books)
+    line = samples.written(edit rng, entry).text()
+    first = renumber_text(line, abroad)
+    if first.output().is_empty() { continue }
+
+    again = renumber_text(first.output(), at_home)
+    expect again.tally.changed == 0
+    expect again.output() == renumber_text(line, at_home).output()
+      or again.report.starts_with("list,1,ambiguous,")
+  }
+}
+
 // This asks nothing of the plain version but which numbers are live.
 test "a live number gets the same answer in international and national form" (seed: u64) {
   set_time_limit(120s)
@@ -211,6 +269,16 @@ fn problems(report: [u8]) -> List<Text> {
   report.lines().map(row => row.utf8_lossy().split(',').list()[1..3].join(" "))
 }
 
+fn clashes_in(result: Renumbered, directory: Directory) -> List<clashes.Clash> {
+  var found = List<clashes.Clash>(), scratch = clashes.Scratch.new()
+  batches = [result.sightings else panic("a batch has sightings")]
+  for bucket in 0..Buckets.new(directory).count {
+    clashes.search(batches, bucket, directory, edit scratch, clash => { found.push(clash) })
+  }
+
+  found
+}
+
 test "any plan and list come out as in the plain version" (seed: u64) {
   set_time_limit(120s)
   var rng = random.new(seed)
@@ -225,7 +293,7 @@ test "any plan and list come out as in the plain version" (seed: u64) {
   expect history.replay(parsed, day.end_of_time) succeeds
   this_year = max(rng.between(2002, 2006), rng.between(2002, 2006))
   var list = "", expected = "", expected_again = "", expected_problems = List<Text>()
-  var placed = List<(Int, Text, Text)>()
+  var placed = List<(Int, Text, Text)>(), expected_dialled = ""
   for line in 1..=150 {
     var record = samples.any_entry(edit rng, books)
     if rng.chance(0.1) {
@@ -242,6 +310,11 @@ test "any plan and list come out as in the plain version" (seed: u64) {
         date = if year == record.year { row.date } else { "{year}-06-15" }
         rewritten = samples.Row { ..row, number: model.styled(phone, row.extension), date }.text()
         expected.add(rewritten)
+        if model.country is not none {
+          dialled = model.dialled(phone, row.extension)
+          expected_dialled.add(samples.Row { ..row, number: dialled, date }.text())
+        }
+
         reread = plain.Entry { digits: phone.digits(), area: record.area, year }
         if model.outcome(books, reread, this_year) is not :ambiguous {
           expected_again.add(rewritten)
@@ -249,6 +322,7 @@ test "any plan and list come out as in the plain version" (seed: u64) {
       }
       :foreign => {
         expected.add(row.text())
+        expected_dialled.add(row.text())
         expected_again.add(row.text())
       }
       :ambiguous => expected_problems.push("{line} ambiguous")
@@ -264,18 +338,24 @@ test "any plan and list come out as in the plain version" (seed: u64) {
 
   clashing =
     placed.filter(((_, was, now)) => placed.any(other => other.2 == now and other.1 != was))
-  var found = List<(Int, Text, Text)>(), scratch = clashes.Scratch.new()
-  batches = [result.sightings else panic("a batch has sightings")]
-  for bucket in 0..Buckets.new(directory).count {
-    clashes.search(batches, bucket, directory, edit scratch, clash => {
-      found.push((clash.own.line, number.digits_of(clash.own.was), number.digits_of(clash.number)))
-    })
-  }
+  found = clashes_in(result, directory)
+  digits = found.map(clash => {
+    (clash.own.line, number.digits_of(clash.own.was), number.digits_of(clash.number))
+  })
 
-  expect found.sorted() == clashing
+  expect digits.sorted() == clashing
 
   // A second run changes no number. It only sets aside a full one that is also a local one.
   again = renumber_text(result.output(), directory)
   expect again.tally.changed == 0
   expect again.output().utf8_lossy() == expected_again
+
+  // For a dialler, only the numbers' form is different.
+  if parsed.country is none { return }
+
+  abroad = Directory.new(parsed, directory.today, parsed.country)
+  for_dialler = renumber_text(list, abroad)
+  expect for_dialler.output().utf8_lossy() == expected_dialled
+  expect for_dialler.report == result.report and for_dialler.tally == result.tally
+  expect clashes_in(for_dialler, abroad) == found
 }

@@ -7,9 +7,10 @@ import ./day { Day }
 import ./dialing { Home }
 import ./history { History }
 import ./lineage { Lineage, Period }
+import ./notation { Notation, Notations }
 import ./number { Block, Number, SmallCount, digits_in, spelling, tail_of }
 import ./overlay { Overlay }
-import ./plan { Plan, max_pattern_size }
+import ./plan { Country, Plan, max_pattern_size }
 import ./rulings { follows }
 import ./shuffle { DigitRow, Shuffle }
 
@@ -83,30 +84,33 @@ pub type Directory {
   claim are_readings_of(@stories, @readings, @highest_age)
   claim every story in @stories { follows(story.lines, @plan, @today) }
 
-// A route's lines, and the pattern of their style.
-data Story { lines: Lineage, pattern: Text }
+// A route's lines, and how their numbers are written.
+data Story { lines: Lineage, notation: Notation }
 
-// Makes the directory for `today`, which leaves out the plan's later changes.
-pub fn Directory.new(plan: Plan, today: Day) -> Directory {
+// Makes the directory for `today`, which leaves out the plan's later changes. If it's given the
+// plan's country as `abroad`, it writes numbers as they're dialled from other countries.
+pub fn Directory.new(plan: Plan, today: Day, abroad: Country? = none) -> Directory {
   claim if succeeds { result.today == today and result.plan == plan }
 
-  Directory.of(plan, history.replay(plan, today), today)
+  Directory.of(plan, history.replay(plan, today), today, abroad)
 }
 
 // Takes the plan's history up to `today`.
-pub fn Directory.of(plan: Plan, replayed: History, today: Day) -> Directory {
+pub fn Directory.of(
+  plan: Plan,
+  replayed: History,
+  today: Day,
+  abroad: Country? = none,
+) -> Directory {
   proved require replayed.follows(plan, today)
   claim result.today == today and result.plan == plan
 
-  styles = Overlay.of(List.filled_by(plan.styles.size, at => {
-    (number.block(plan.styles[at].prefix, plan.styles[at].size), at)
-  }))
-
+  notations = Notations.new(plan.styles, abroad)
   var draft = Draft {}
-  for whole in replayed.live { draft.add_by_style(whole, plan, styles, today) }
+  for whole in replayed.live { draft.add_parts(whole, plan, notations, today) }
 
   live_routes = draft.routes.size
-  for whole in replayed.retired { draft.add_by_style(whole, plan, styles, today) }
+  for whole in replayed.retired { draft.add_parts(whole, plan, notations, today) }
 
   var overlays: List<Overlay<u32>> = [Overlay.of(draft.full)]
   for _, layers in draft.local { overlays.push(Overlay.of(layers)) }
@@ -355,29 +359,27 @@ type Draft {
   stories: ProofOnly<List<Story>> = proof_only([]),
 }
 
-// Adds a route for each part of `whole` that has a style of its own.
-fn Draft.add_by_style(edit self, whole: Lineage, plan: Plan, styles: Overlay<Int>, today: Day) {
+// Adds a route for each part of `whole` that has a notation of its own.
+fn Draft.add_parts(edit self, whole: Lineage, plan: Plan, notations: Notations, today: Day) {
   proved require @is_sound(plan, today) and follows(whole, plan, today)
   claim @is_sound(plan, today) and (old @pasts).is_prefix_of(@pasts)
   claim every route in old @pasts.size..@pasts.size {
     (@pasts[route].retired_on is not none) == whole.is_retired()
   }
 
-  for lines in lineage.carve(whole, styles) {
+  for lines in lineage.carve(whole, notations.overlay) {
     proof rulings.part_follows(lines, whole, plan, today)
-    matching = styles.at(lines.latest.block.start)
-    style = matching.map(at => plan.styles[at]).max_by(style => style.prefix.size)
-    @add(lines, style?.pattern else default_pattern(lines.latest))
+    @add(lines, notations.of(lines.latest))
   }
 }
 
-fn Draft.add(edit self, lines: Lineage, pattern: Str) {
+fn Draft.add(edit self, lines: Lineage, notation: Notation) {
   proved require @is_consistent()
-  claim @is_consistent() and @stories == old @stories + [Story { lines, pattern }]
+  claim @is_consistent() and @stories == old @stories + [Story { lines, notation }]
   claim (old @pasts).is_prefix_of(@pasts)
 
   latest = lines.latest
-  @stories = proof_only(@stories + [Story { lines, pattern }])
+  @stories = proof_only(@stories + [Story { lines, notation }])
   @highest_age = max(@highest_age, lines.past.size)
   retired_on: Day? = if lines.is_retired() { latest.until } else { none }
   @pasts.push(Past { first_serial: @live_lines, retired_on, first_period: @first_numbers.size })
@@ -395,11 +397,11 @@ fn Draft.add(edit self, lines: Lineage, pattern: Str) {
 
   proof lineage.splits_at_tail(lines, 0, latest.block.start)
   head = number.digits_of(latest.block.start)[..latest.size - lines.tail]
-  @shuffles.push(Shuffle.new(pattern, head, lines.tail))
+  @shuffles.push(notation.shuffle(head, lines.tail))
   @routes.push(Route {
     shift: @live_lines - number.last_digits(latest.block.start, lines.tail),
     tail: u8(lines.tail),
-    size: u8(pattern.size),
+    size: u8(notation.size(latest.size)),
     changed_on: day.bytes(latest.since),
   })
 
@@ -422,11 +424,6 @@ fn Draft.add_period(edit self, area: Str, period: Period, age: Int) {
   @local.get_or_insert(digits[..period.code_size], []).push(local)
 }
 
-// A number that has no style is written as its area code, a space and the rest.
-fn default_pattern(period: Period) -> Text {
-  "{"x".repeat(period.code_size)} {"x".repeat(period.size - period.code_size)}".trim_end()
-}
-
 // Rules 1 and 3. Say that an entry has the number `was`, in full or without its code, and that it's
 // given a reading whose lines had that number. Then the route's one shuffle writes that line's
 // latest number in its style, with every digit, and writes nothing past the route's size.
@@ -447,21 +444,19 @@ pub proof fn writes_latest_number(
   require period.block.has(was), shuffle.is_row_of(row, digits)
   require digits == spelling(was) or digits == spelling(was)[period.code_size..]
 
-  claim text[..route.size] == shuffle.styled(story.pattern, now)
-  claim digits_in(text[..route.size]) == now
+  claim if story.notation is :styled(pattern) {
+    text[..route.size] == shuffle.styled(pattern, now) and digits_in(text[..route.size]) == now
+  }
+
   claim every at in 0..max_pattern_size { (text[at] != 0) == (at < route.size) }
 
   lineage.splits_at_tail(story.lines, reading.age, was)
   prove digits[digits.size - route.tail..] == spelling(was)[period.size - route.tail..]
-  shuffle.writes_in_style(
-    directory.shuffles[reading.route],
-    story.pattern,
-    story.lines.head(),
-    route.tail,
-    row,
-    digits,
-  )
-  shuffle.style_keeps_digits(story.pattern, now)
+  if story.notation is :styled(pattern) {
+    made = directory.shuffles[reading.route]
+    shuffle.writes_in_style(made, pattern, story.lines.head(), route.tail, row, digits)
+    shuffle.style_keeps_digits(pattern, now)
+  }
 }
 
 // Rule 7. An entry that's rewritten gets the date of its line's last change, if it has had one

@@ -151,7 +151,18 @@ fn Plan.outcome_of_dead(self, books: Map<Int, List<Phone>>, entry: Entry) -> Out
 }
 
 pub fn Plan.styled(self, phone: Phone, extension: Str) -> Text {
-  @house_style(phone) + if extension.is_empty() { "" } else { " x{extension}" }
+  with_extension(@house_style(phone), extension)
+}
+
+// As with `--international`.
+pub fn Plan.dialled(self, phone: Phone, extension: Str) -> Text {
+  country = @country else panic("the option needs a country")
+  own = phone.digits().strip_prefix(country.trunk) else return @styled(phone, extension)
+  with_extension("+{country.code}{own}", extension)
+}
+
+fn with_extension(number: Str, extension: Str) -> Text {
+  if extension.is_empty() { number } else { "{number} x{extension}" }
 }
 
 fn Plan.house_style(self, phone: Phone) -> Text {

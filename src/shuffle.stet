@@ -18,8 +18,8 @@ pub type TextRow = [u8; max_pattern_size]
 // A pick that gives 0 instead of a lane.
 pub const no_lane: u8 = 0x80
 
-// Each pick is the lane of a digit, or else `no_lane` plus a byte of punctuation or of the new
-// prefix. Those after the number's end are just `no_lane`.
+// Each pick is the lane of a digit, or else `no_lane` plus a byte that all of a route's numbers
+// have there. Those after the number's end are just `no_lane`.
 pub data Shuffle { picks: TextRow }
 
 // The plain version: each place in a pattern that isn't punctuation gets the next digit.
@@ -103,6 +103,29 @@ pub fn Shuffle.new(pattern: Str, head: Digits, tail: DigitCount) -> Shuffle {
     }
   }
 
+  Shuffle { picks }
+}
+
+pub spec fn Shuffle.is_plus_for(self, head: [u8], tail: Int) -> Bool {
+  size = 1 + head.size + tail
+  0 <= tail
+    and size <= max_pattern_size
+    and (every digit in head { digit.is_digit() })
+    and @picks[0] == no_lane + '+'
+    and (every at, digit in head { @picks[1 + at] == no_lane + digit })
+    and (every at in 1 + head.size..size { @picks[at] == 16 - size + at })
+    and every at in size..max_pattern_size { @picks[at] == no_lane }
+}
+
+// Makes the shuffle that writes a `+`, `head` and then a row's last `tail` digits.
+pub fn Shuffle.with_plus(head: [u8], tail: DigitCount) -> Shuffle {
+  require 1 + head.size + tail <= max_pattern_size, head.all(byte => byte.is_digit())
+  claim result.is_plus_for(head, tail)
+
+  var picks = [no_lane; max_pattern_size]
+  picks[0] = no_lane + '+'
+  for at, digit in head { picks[1 + at] = no_lane + digit }
+  for at in 0..tail { picks[1 + head.size + at] = u8(16 - tail + at) }
   Shuffle { picks }
 }
 

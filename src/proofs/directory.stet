@@ -17,10 +17,10 @@ spec fn are_routes_of(
 spec fn Story.has_route(self, route: Route, shuffle: Shuffle, past: Past) -> Bool {
   latest = @lines.latest
   route.tail == @lines.tail
-    and route.size == @pattern.size
+    and route.size == @notation.size(latest.size)
     and route.changed_on == day.bytes(latest.since)
     and route.shift == past.first_serial - tail_of(latest.block.start, @lines.tail)
-    and shuffle.is_for(@pattern, @lines.head(), @lines.tail)
+    and @notation.has_shuffle(shuffle, @lines.head(), @lines.tail)
     and (past.retired_on is not none) == @lines.is_retired()
 }
 

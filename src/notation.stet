@@ -1,0 +1,81 @@
+// How a current number is written: in the house style, or as it's dialled from abroad.
+import ./lineage { Period }
+import ./number { Block, DigitCount, Digits }
+import ./overlay { Overlay }
+import ./plan { Country, Style }
+import ./shuffle { Shuffle }
+
+pub type Notation =
+  | styled(pattern: Text)  // (020) 7946 0000
+  | dialled(Country)       // +442079460000
+
+// The ways that a run writes its numbers.
+pub type Notations {
+  styles: List<Style>,
+  // The home country, if the numbers are to be dialled from abroad.
+  pub readonly abroad: Country?,
+  // Each block has its style's position, or none if it's of numbers that have the trunk prefix.
+  pub readonly overlay: Overlay<Int?>,
+}
+
+pub fn Notations.new(styles: [Style], abroad: Country?) -> Notations {
+  var layers = List<(Block, Int?)>()
+  for at, style in styles { layers.push((number.block(style.prefix, style.size), at)) }
+  if abroad is some(country) {
+    for size in country.trunk.size..=number.max_digits {
+      layers.push((number.block(country.trunk, size), none))
+    }
+  }
+
+  Notations { styles, abroad, overlay: Overlay.of(layers) }
+}
+
+// Takes numbers that the overlay doesn't cut. Those without the trunk prefix keep the house style,
+// since their digits after a country code would stand for another number, which has the prefix.
+pub fn Notations.of(self, period: Period) -> Notation {
+  first = period.block.start
+  if @abroad is some(country) and number.digits_of(first).starts_with(country.trunk) {
+    return :dialled(country)
+  }
+
+  matching = @overlay.at(first).filter_map(at => @styles[try at])
+  :styled(matching.max_by(style => style.prefix.size)?.pattern else default_pattern(period))
+}
+
+// A number that has no style is written as its area code, a space and the rest.
+fn default_pattern(period: Period) -> Text {
+  "{"x".repeat(period.code_size)} {"x".repeat(period.size - period.code_size)}".trim_end()
+}
+
+// Returns how many bytes a number of `digits` digits takes.
+pub fn Notation.size(self, digits: DigitCount) -> Int {
+  match self {
+    :styled(pattern) => pattern.size
+    :dialled(country) => 1 + country.code.size + digits - country.trunk.size
+  }
+}
+
+pub spec fn Notation.has_shuffle(self, made: Shuffle, head: [u8], tail: Int) -> Bool {
+  match self {
+    :styled(pattern) => made.is_for(pattern, head, tail)
+    :dialled(country) => {
+      in_head = min(country.trunk.size, head.size)
+      made.is_plus_for(country.code.bytes + head[in_head..], tail - (country.trunk.size - in_head))
+    }
+  }
+}
+
+// Makes the shuffle that writes the number which is `head` and then a row's last `tail` digits.
+pub fn Notation.shuffle(self, head: Digits, tail: DigitCount) -> Shuffle {
+  claim @has_shuffle(result, head, tail)
+
+  match self {
+    :styled(pattern) => Shuffle.new(pattern, head, tail)
+    :dialled(country) => {
+      // The trunk prefix may reach past the head, into the tail.
+      in_head = min(country.trunk.size, head.size)
+      in_tail = country.trunk.size - in_head
+      Shuffle.with_plus(concat([country.code, head.bytes[in_head..]]), tail - in_tail)
+    }
+  }
+}

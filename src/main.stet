@@ -22,9 +22,10 @@ type Command =
 type Lists = List<cli.FileOrDash> where it.size > 0
 
 data Options {
-  out: cli.File?,     // save the current numbers here, instead of printing them
-  report: cli.File?,  // save the entries that need attention here, instead of on standard error
-  on: time.Date?,     // apply the changes up to this date, instead of up to today
+  out: cli.File?,       // save the current numbers here, instead of printing them
+  report: cli.File?,    // save the entries that need attention here, instead of on standard error
+  on: time.Date?,       // apply the changes up to this date, instead of up to today
+  international: Bool,  // write home numbers as they're dialled from abroad, such as +442079460000
 }
 
 Command is cli.Cli
@@ -83,7 +84,7 @@ fn check(file: cli.File) {
 
 // Returns the exit code, which is 1 if the report has any rows.
 fn apply(plan_file: cli.File, lists: Lists, options: Options) -> u8 {
-  directory = load_directory(plan_file, options.on)
+  directory = load_directory(plan_file, options)
   tally = {
     with desk.Jobs = desk.new_relay(), desk.Helpers = cores.Crew.new() {
       cores.with_threads(
@@ -106,12 +107,17 @@ fn apply(plan_file: cli.File, lists: Lists, options: Options) -> u8 {
   if tally.problems.all(count => count == 0) { 0 } else { 1 }
 }
 
-fn load_directory(file: cli.File, on: time.Date?) -> Directory {
+fn load_directory(file: cli.File, options: Options) -> Directory {
   (checked, whole) = load_plan(file)
-  today = day.of(on else local_date())
-  if whole.last_change <= today { return Directory.of(checked, whole, today) }
+  if options.international and checked.country is none {
+    fail Failure.bad_input("{file.text()}: --international needs a country line in the plan")
+  }
 
-  Directory.new(checked, today) catch _ { panic("the whole plan has been checked") }
+  abroad = if options.international { checked.country } else { none }
+  today = day.of(options.on else local_date())
+  if whole.last_change <= today { return Directory.of(checked, whole, today, abroad) }
+
+  Directory.new(checked, today, abroad) catch _ { panic("the whole plan has been checked") }
 }
 
 fn local_date() -> time.Date {

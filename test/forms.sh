@@ -1,7 +1,8 @@
 #!/bin/sh
 # Runs millions of entries through a plan twice: in national form, and with a third of them in the
-# other forms. The results have to agree, apart from the extensions and the foreign lines. It prints
-# both times, and runs in an empty folder. Set ENTRIES for another size, up to ten million.
+# other forms. The results have to agree, apart from the extensions and the foreign lines. The second
+# list then goes through with --international. It prints the times, and runs in an empty folder. Set
+# ENTRIES for another size, up to ten million.
 set -eu
 
 cat > plan <<END
@@ -30,6 +31,7 @@ awk -v entries="${ENTRIES:-2000000}" 'BEGIN {
       foreign = "+33 1 " local " ext. 5,," date ",customer " line
       print foreign > "mixed"
       print foreign > "expected"
+      print foreign > "expected-dialled"
       print "" > "national"
       continue
     }
@@ -45,18 +47,26 @@ awk -v entries="${ENTRIES:-2000000}" 'BEGIN {
     print number ",London," date ",customer " line > "mixed"
     if (local ~ /^999/) continue
 
-    number = "(020) 7" substr(local, 1, 3) " " substr(local, 4) extension
-    print number ",London," (repeats ? date : "2000-04-22") ",customer " line > "expected"
+    rest = extension ",London," (repeats ? date : "2000-04-22") ",customer " line
+    print "(020) 7" substr(local, 1, 3) " " substr(local, 4) rest > "expected"
+    print "+44207" local rest > "expected-dialled"
   }
 }'
 
-for form in national mixed; do
-  mv $form list
+timed_apply() {
+  label=$1
+  shift
   start=$(date +%s%N)
   code=0
-  "$PROGRAM" apply plan list --on 2026-01-01 --out current --report report || code=$?
-  echo "$form: $((($(date +%s%N) - start) / 1000000)) ms"
+  "$PROGRAM" apply plan list --on 2026-01-01 "$@" 2> $label-summary || code=$?
+  echo "$label: $((($(date +%s%N) - start) / 1000000)) ms"
+  cat $label-summary
   [ "$code" = 1 ]
+}
+
+for form in national mixed; do
+  mv $form list
+  timed_apply $form --out current --report report
   cut -d, -f1-4 report > $form-problems
 done
 
@@ -64,6 +74,11 @@ cmp current expected
 cmp national-problems mixed-problems
 grep -q ,clash, report
 grep -q ,retired, report
+
+timed_apply dialled --international --out dialled --report dialled-report
+cmp dialled expected-dialled
+cmp dialled-report report
+cmp dialled-summary mixed-summary
 
 # Here the output grows the most: each of the shortest entries gets the longest style and a space.
 printf 'country 4 trunk 1\nrange A: 1\nstyle %s1\n' "-------------------------------" > plan

@@ -73,6 +73,7 @@ pub type Directory {
   pub readonly local_sizes: u32,
   pub readonly areas: AreaTable,
   pub readonly plan: ProofOnly<Plan>,
+  pub readonly abroad: ProofOnly<Country?>,
   // The lines that each route stands for.
   stories: ProofOnly<List<Story>>,
 } where routes.size <= u32.max_value()  // That leaves a u32 to stand for no route.
@@ -83,6 +84,7 @@ pub type Directory {
   claim are_routes_of(@stories, @routes, @shuffles, @pasts, @first_numbers)
   claim are_readings_of(@stories, @readings, @highest_age)
   claim every story in @stories { follows(story.lines, @plan, @today) }
+  claim every story in @stories { story.has_notation_for(@abroad) }
 
 // A route's lines, and how their numbers are written.
 data Story { lines: Lineage, notation: Notation }
@@ -90,7 +92,9 @@ data Story { lines: Lineage, notation: Notation }
 // Makes the directory for `today`, which leaves out the plan's later changes. If it's given the
 // plan's country as `abroad`, it writes numbers as they're dialled from other countries.
 pub fn Directory.new(plan: Plan, today: Day, abroad: Country? = none) -> Directory {
-  claim if succeeds { result.today == today and result.plan == plan }
+  claim if succeeds {
+    result.today == today and result.plan == plan and result.abroad == abroad
+  }
 
   Directory.of(plan, history.replay(plan, today), today, abroad)
 }
@@ -103,7 +107,7 @@ pub fn Directory.of(
   abroad: Country? = none,
 ) -> Directory {
   proved require replayed.follows(plan, today)
-  claim result.today == today and result.plan == plan
+  claim result.today == today and result.plan == plan and result.abroad == abroad
 
   notations = Notations.new(plan.styles, abroad)
   var draft = Draft {}
@@ -136,6 +140,7 @@ pub fn Directory.of(
     local_sizes: draft.local_sizes & ~1,  // A size of 0 is for a line that can't be read.
     areas: AreaTable.new(draft.local.keys()),
     plan: proof_only(plan),
+    abroad: proof_only(abroad),
     stories: draft.stories,
   }
 }
@@ -361,25 +366,25 @@ type Draft {
 
 // Adds a route for each part of `whole` that has a notation of its own.
 fn Draft.add_parts(edit self, whole: Lineage, plan: Plan, notations: Notations, today: Day) {
-  proved require @is_sound(plan, today) and follows(whole, plan, today)
-  claim @is_sound(plan, today) and (old @pasts).is_prefix_of(@pasts)
+  proved require @is_sound(plan, today, notations.abroad) and follows(whole, plan, today)
+  claim @is_sound(plan, today, notations.abroad) and (old @pasts).is_prefix_of(@pasts)
   claim every route in old @pasts.size..@pasts.size {
     (@pasts[route].retired_on is not none) == whole.is_retired()
   }
 
   for lines in lineage.carve(whole, notations.overlay) {
     proof rulings.part_follows(lines, whole, plan, today)
-    @add(lines, notations.of(lines.latest))
+    @add(lines, notations.of(lines))
   }
 }
 
-fn Draft.add(edit self, lines: Lineage, notation: Notation) {
+fn Draft.add(edit self, lines: Lineage, written: Notation) {
   proved require @is_consistent()
-  claim @is_consistent() and @stories == old @stories + [Story { lines, notation }]
+  claim @is_consistent() and @stories == old @stories + [Story { lines, notation: written }]
   claim (old @pasts).is_prefix_of(@pasts)
 
   latest = lines.latest
-  @stories = proof_only(@stories + [Story { lines, notation }])
+  @stories = proof_only(@stories + [Story { lines, notation: written }])
   @highest_age = max(@highest_age, lines.past.size)
   retired_on: Day? = if lines.is_retired() { latest.until } else { none }
   @pasts.push(Past { first_serial: @live_lines, retired_on, first_period: @first_numbers.size })
@@ -397,11 +402,11 @@ fn Draft.add(edit self, lines: Lineage, notation: Notation) {
 
   proof lineage.splits_at_tail(lines, 0, latest.block.start)
   head = number.digits_of(latest.block.start)[..latest.size - lines.tail]
-  @shuffles.push(notation.shuffle(head, lines.tail))
+  @shuffles.push(written.shuffle(head, lines.tail))
   @routes.push(Route {
     shift: @live_lines - number.last_digits(latest.block.start, lines.tail),
     tail: u8(lines.tail),
-    size: u8(notation.size(latest.size)),
+    size: u8(written.size(latest.size)),
     changed_on: day.bytes(latest.since),
   })
 
@@ -426,7 +431,8 @@ fn Draft.add_period(edit self, area: Str, period: Period, age: Int) {
 
 // Rules 1 and 3. Say that an entry has the number `was`, in full or without its code, and that it's
 // given a reading whose lines had that number. Then the route's one shuffle writes that line's
-// latest number in its style, with every digit, and writes nothing past the route's size.
+// latest number, and nothing past the route's size. For a dialler, the trunk prefix gives way to a
+// `+` and the country code. Otherwise the number is in its style, with every digit.
 pub proof fn writes_latest_number(
   directory: Directory,
   reading: Reading,
@@ -444,18 +450,26 @@ pub proof fn writes_latest_number(
   require period.block.has(was), shuffle.is_row_of(row, digits)
   require digits == spelling(was) or digits == spelling(was)[period.code_size..]
 
-  claim if story.notation is :styled(pattern) {
-    text[..route.size] == shuffle.styled(pattern, now) and digits_in(text[..route.size]) == now
+  claim if directory.abroad is some(country) and country.trunk.bytes.is_prefix_of(now) {
+    text[..route.size] == "+".bytes + country.code.bytes + now[country.trunk.size..]
+  } else {
+    story.notation is :styled(pattern)
+      and text[..route.size] == shuffle.styled(pattern, now)
+      and digits_in(text[..route.size]) == now
   }
 
   claim every at in 0..max_pattern_size { (text[at] != 0) == (at < route.size) }
 
   lineage.splits_at_tail(story.lines, reading.age, was)
   prove digits[digits.size - route.tail..] == spelling(was)[period.size - route.tail..]
-  if story.notation is :styled(pattern) {
-    made = directory.shuffles[reading.route]
-    shuffle.writes_in_style(made, pattern, story.lines.head(), route.tail, row, digits)
-    shuffle.style_keeps_digits(pattern, now)
+  prove story.notation.suits(now, directory.abroad)
+  (made, head) = (directory.shuffles[reading.route], story.lines.head())
+  match story.notation {
+    :styled(pattern) => {
+      shuffle.writes_in_style(made, pattern, head, route.tail, row, digits)
+      shuffle.style_keeps_digits(pattern, now)
+    }
+    :dialled(country) => notation.writes_dialled(country, made, head, route.tail, row, digits)
   }
 }
 

@@ -108,6 +108,15 @@ fn apply(plan_file: cli.File, lists: Lists, options: Options) -> u8 {
 }
 
 fn load_directory(file: cli.File, options: Options) -> Directory {
+  // Numbers are written for a dialler just when that's asked for, and then by the plan's country.
+  claim if succeeds {
+    if options.international {
+      result.abroad is not none and result.abroad == result.plan.country
+    } else {
+      result.abroad is none
+    }
+  }
+
   (checked, whole) = load_plan(file)
   if options.international and checked.country is none {
     fail Failure.bad_input("{file.text()}: --international needs a country line in the plan")

@@ -1,13 +1,22 @@
 // How a current number is written: in the house style, or as it's dialled from abroad.
-import ./lineage { Period }
-import ./number { Block, DigitCount, Digits }
+import ./lineage { Lineage, Period }
+import ./number { Block, DigitCount, Digits, Number, has_size, spelling }
 import ./overlay { Overlay }
 import ./plan { Country, Style }
-import ./shuffle { Shuffle }
+import ./shuffle { DigitRow, Shuffle }
 
 pub type Notation =
   | styled(pattern: Text)  // (020) 7946 0000
   | dialled(Country)       // +442079460000
+
+// Whether this is the notation for a number's digits.
+pub spec fn Notation.suits(self, digits: [u8], abroad: Country?) -> Bool {
+  if abroad is some(country) and country.trunk.bytes.is_prefix_of(digits) {
+    self is :dialled(home) and home == country
+  } else {
+    self is :styled(_)
+  }
+}
 
 // The ways that a run writes its numbers.
 pub type Notations {
@@ -17,29 +26,53 @@ pub type Notations {
   // Each block has its style's position, or none if it's of numbers that have the trunk prefix.
   pub readonly overlay: Overlay<Int?>,
 }
+  claim if @abroad is some(country) {
+    every size in country.trunk.size..number.max_digits + 1 {
+      any layer in @overlay.layers { is_block_of(layer.0, country.trunk, size) }
+    }
+  }
+
+// Whether the numbers of a size that are in a block are just those that begin with a prefix.
+spec fn is_block_of(block: Block, prefix: [u8], size: Int) -> Bool {
+  every n: Number {
+    if has_size(n, size) { block.has(n) == prefix.is_prefix_of(spelling(n)) }
+  }
+}
 
 pub fn Notations.new(styles: [Style], abroad: Country?) -> Notations {
+  claim result.abroad == abroad
+
   var layers = List<(Block, Int?)>()
   for at, style in styles { layers.push((number.block(style.prefix, style.size), at)) }
   if abroad is some(country) {
-    for size in country.trunk.size..=number.max_digits {
+    for size in country.trunk.size..number.max_digits + 1 {
+      invariant every done in country.trunk.size..size {
+        any layer in layers { is_block_of(layer.0, country.trunk, done) }
+      }
+
       layers.push((number.block(country.trunk, size), none))
+      prove is_block_of(layers[layers.size - 1].0, country.trunk, size)
     }
   }
 
   Notations { styles, abroad, overlay: Overlay.of(layers) }
 }
 
-// Takes numbers that the overlay doesn't cut. Those without the trunk prefix keep the house style,
+// Numbers without the trunk prefix keep the house style,
 // since their digits after a country code would stand for another number, which has the prefix.
-pub fn Notations.of(self, period: Period) -> Notation {
-  first = period.block.start
+pub fn Notations.of(self, lines: Lineage) -> Notation {
+  proved require lineage.is_uncut(lines.latest.block, @overlay.layers)
+  claim every n in lines.latest.block.start..lines.latest.block.end {
+    result.suits(spelling(n), @abroad)
+  }
+
+  first = lines.latest.block.start
   if @abroad is some(country) and number.digits_of(first).starts_with(country.trunk) {
     return :dialled(country)
   }
 
   matching = @overlay.at(first).filter_map(at => @styles[try at])
-  :styled(matching.max_by(style => style.prefix.size)?.pattern else default_pattern(period))
+  :styled(matching.max_by(style => style.prefix.size)?.pattern else default_pattern(lines.latest))
 }
 
 // A number that has no style is written as its area code, a space and the rest.
@@ -78,4 +111,26 @@ pub fn Notation.shuffle(self, head: Digits, tail: DigitCount) -> Shuffle {
       Shuffle.with_plus(concat([country.code, head.bytes[in_head..]]), tail - in_tail)
     }
   }
+}
+
+// A dialler's shuffle writes every digit after the trunk prefix, wherever that ends.
+pub proof fn writes_dialled(
+  country: Country,
+  made: Shuffle,
+  head: [u8],
+  tail: DigitCount,
+  row: DigitRow,
+  digits: [u8],
+) {
+  require Notation.dialled(country).has_shuffle(made, head, tail)
+  require shuffle.is_row_of(row, digits), tail <= digits.size
+
+  whole = head + digits[digits.size - tail..]
+  text = "+".bytes + country.code.bytes + whole[country.trunk.size..]
+  claim made.apply(row)[..text.size] == text
+  claim every at in 0..plan.max_pattern_size { (made.apply(row)[at] != 0) == (at < text.size) }
+
+  in_head = min(country.trunk.size, head.size)
+  in_tail = country.trunk.size - in_head
+  shuffle.writes_with_plus(made, country.code.bytes + head[in_head..], tail - in_tail, row, digits)
 }

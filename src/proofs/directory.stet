@@ -24,6 +24,11 @@ spec fn Story.has_route(self, route: Route, shuffle: Shuffle, past: Past) -> Boo
     and (past.retired_on is not none) == @lines.is_retired()
 }
 
+spec fn Story.has_notation_for(self, abroad: Country?) -> Bool {
+  block = @lines.latest.block
+  every n in block.start..block.end { @notation.suits(spelling(n), abroad) }
+}
+
 spec fn Story.has_numbers(self, first_numbers: [Int], first: Int) -> Bool {
   every age in 0..@lines.past.size + 1 {
     first_numbers.get(first + age) == @lines.period(age).block.start
@@ -44,6 +49,8 @@ spec fn Draft.is_consistent(self) -> Bool {
     and are_readings_of(@stories, @readings, @highest_age)
 }
 
-spec fn Draft.is_sound(self, plan: Plan, today: Day) -> Bool {
-  @is_consistent() and every story in @stories { follows(story.lines, plan, today) }
+spec fn Draft.is_sound(self, plan: Plan, today: Day, abroad: Country?) -> Bool {
+  @is_consistent() and every story in @stories {
+    follows(story.lines, plan, today) and story.has_notation_for(abroad)
+  }
 }

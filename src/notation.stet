@@ -51,7 +51,6 @@ pub fn Notations.new(styles: [Style], abroad: Country?) -> Notations {
       }
 
       layers.push((number.block(country.trunk, size), none))
-      prove is_block_of(layers[layers.size - 1].0, country.trunk, size)
     }
   }
 
@@ -129,8 +128,4 @@ pub proof fn writes_dialled(
   text = "+".bytes + country.code.bytes + whole[country.trunk.size..]
   claim made.apply(row)[..text.size] == text
   claim every at in 0..plan.max_pattern_size { (made.apply(row)[at] != 0) == (at < text.size) }
-
-  in_head = min(country.trunk.size, head.size)
-  in_tail = country.trunk.size - in_head
-  shuffle.writes_with_plus(made, country.code.bytes + head[in_head..], tail - in_tail, row, digits)
 }

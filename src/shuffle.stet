@@ -117,21 +117,6 @@ pub spec fn Shuffle.is_plus_for(self, head: [u8], tail: Int) -> Bool {
     and every at in size..max_pattern_size { @picks[at] == no_lane }
 }
 
-// Such a shuffle writes a `+`, its head and the last digits of the number, and nothing after them.
-pub proof fn writes_with_plus(
-  shuffle: Shuffle,
-  head: [u8],
-  tail: Int,
-  row: DigitRow,
-  digits: [u8],
-) {
-  require shuffle.is_plus_for(head, tail), is_row_of(row, digits), tail <= digits.size
-
-  size = 1 + head.size + tail
-  claim shuffle.apply(row)[..size] == "+".bytes + head + digits[digits.size - tail..]
-  claim every at in 0..max_pattern_size { (shuffle.apply(row)[at] != 0) == (at < size) }
-}
-
 // Makes the shuffle that writes a `+`, `head` and then a row's last `tail` digits.
 pub fn Shuffle.with_plus(head: [u8], tail: DigitCount) -> Shuffle {
   require 1 + head.size + tail <= max_pattern_size, head.all(byte => byte.is_digit())

@@ -26,14 +26,15 @@ and on standard error, the report and a summary:
 
 `apply` takes any number of lists, or `-` for standard input. `--out FILE` and `--report FILE` save
 the two results, each whole or not at all. `--on 2030-01-01` applies the changes up to that date
-instead of up to today. If both results go to one stream, as with `> all 2>&1` or `--out /dev/stderr`,
-each line arrives whole, and each result keeps its own order.
+instead of up to today, and `--international` writes [numbers for a dialler](#numbers-for-a-dialler).
+If both results go to one stream, as with `> all 2>&1` or `--out /dev/stderr`, each line arrives
+whole, and each result keeps its own order.
 
 | Exit code | Meaning |
 |-|-|
 | 0 | There's nothing to report |
 | 1 | The work is done, and the report has rows |
-| 2 | A bad command line, a file that can't be read, or lists whose headers differ |
+| 2 | A bad command line, a file that can't be read, lists whose headers differ, or `--international` with no country line |
 | 3 | The results couldn't be written |
 | 4 | The plan is refused, and nothing was written |
 | 141 | Standard output's reader has gone, as with `\| head`, and `apply` stopped |
@@ -118,6 +119,25 @@ Under any plan, a number may end with `x`, `ext` or `ext.`, in any case, and the
 Spaces may come around the word. A home number's extension is written as in `(020) 7946 0000 x012`.
 It plays no part in placing an entry or in finding clashes.
 
+## Numbers for a dialler
+With `--international`, `apply` writes each home number as it's dialled from abroad, instead of in the
+house style: a `+`, the plan's country code, and the current number's digits after its trunk prefix.
+
+| The plan has | The current number | Is written as |
+|-|-|-|
+| `country 44 trunk 0` | (020) 7946 0000 | `+442079460000` |
+| `country 44 trunk 0` | (020) 7946 0000 x012 | `+442079460000 x012` |
+| `country 39` | 06 698 12345 | `+390669812345` |
+
+Nothing else is different. The same entries are written, with the same dates, report, summary and exit
+code, and a foreign number's line is still copied as it is. A long number is never cut short, even if
+it has more than 15 digits with its code. If an accepted plan has no country line, `apply` says so,
+writes nothing and exits with 2.
+
+**A current number that doesn't begin with the trunk prefix stays in the house style,** and isn't
+reported. Under `country 44 trunk 0`, 118 500 can't be written as `+44118500`, since that's 0118500,
+which may be someone else's.
+
 ## Speed
 The plan is played forward once over whole ranges, and all that happens to a run of lines is folded
 into one byte shuffle. Every core reads batches of entries, compacts their numbers with SIMD, groups
@@ -132,6 +152,8 @@ A list with a third of its entries in international form or with extensions take
 long as in national form. A line whose number and area take more than 49 bytes goes to a slower
 reader, and if all of that third do, it's about twice as long.
 
+`--international` only changes the shuffles, so a run takes about as long with it as without it.
+
 A plan that picks out single numbers costs more. Moving 200,000 of them adds about 5 s and 330 MB.
 If one area's name has many codes, the memory grows as its codes times its rules: 1,000 codes with
 ten such rules each take 400 MB, and 2,000 take 1.6 GB.
@@ -144,7 +166,7 @@ calls that return. That the stages add up to the right output is only tested.
 |-|-|-|
 | 1. Every later change, longest prefix first | Each line that a plan opens gets every move or retirement up to today, in date order, and no other. On each date the longest matching prefix wins, and a move replaces just that prefix. An entry's date is read as it's written. Given an entry's line, one shuffle writes the number that all those changes give | Reading the plan's text, which day is today, where a new area code ends, choosing the style, finding the entry's line, and handing each entry its own shuffle |
 | 2. No collisions | In an accepted plan, no two live lines share a number at the end of any day, and no line is left out of that check. The lists aren't renumbered by a plan, and `check` doesn't call it safe, until all of it has passed. Two runs that the check names do share a number | That a safe plan is accepted, and the wording of a refusal |
-| 3. Leading zeros | The vector compaction accepts just the cells that a plain filter does, and gives its digits. Either reader keeps every digit of the number's cell, apart from the home country's code and the exit prefix. A move changes only the prefix that it names, and a shuffle writes every digit, with only punctuation added | Where a line's cells end, and the digits in the report's details |
+| 3. Leading zeros | The vector compaction accepts just the cells that a plain filter does, and gives its digits. Either reader keeps every digit of the number's cell, apart from the home country's code and the exit prefix. A move changes only the prefix that it names, and a shuffle for the house style writes every digit, with only punctuation added | Where a line's cells end, and the digits in the report's details |
 | 4. No guesses | An entry is rewritten exactly when the reader has accepted it as a home number, the meanings found for it that held on its date are just one line, that date has come, and that line hasn't been retired. This covers the shortcut for digits with one meaning | Which lines the reader accepts, finding those meanings by the entry's area and digits, and which kind of problem is reported |
 | 5. No entry vanishes | One step takes up to 128 whole lines in a row. Each of those that isn't blank is either copied to the output with the rest of its line, apart from a changed number's date, or is a foreign number's and is copied whole, or gets a row in the report that ends with the line. A shuffle writes nothing past its number | That lines with the same text get a row each, the header, cutting the lists into batches and steps, putting each number in its own gap, saving each batch once and in order, and that no result is saved over a list or the other result |
 | 6. Every clash | A line has the same serial, whichever of its numbers an entry gives. What's packed for an entry has room for its line number and its count of changes, and reads back as it was put in | That different lines have different serials, grouping the entries, and the search among them |
@@ -154,12 +176,14 @@ calls that return. That the stages add up to the right output is only tested.
 | 11. Either form, one answer | The digits after a country code are given just the meanings above, with every digit, unless one has more than 15 | That the two forms get the same answer, recognizing the exit prefix, and looking the meanings up |
 | 12. Foreign lines | A cell with a `+` is only read as a home number if the country code comes next. If a line is read as foreign and its date has come, a step copies all of it to the output, and gives it no new number | Which numbers are accepted as foreign, and that no other entry's number is written over the line |
 | 13. Extensions | In a cell that's accepted, the extension has just the digits after the `x`, and the number has none of them. A step writes them all after the gap for a rewritten number | Which endings are accepted, and that filling the gap leaves them alone |
+| 14, 15. Numbers for a dialler | With `--international`, the plan has a country line, and given an entry's line, its shuffle writes a `+`, that code and every digit after the trunk prefix, and nothing else. Without the option, or for a number that lacks the prefix, it writes the number in a style | That the entries, dates, report, summary and exit code are the same with the option, that the output reads back as the same lines, and what a run does with no country line |
 
 The tests:
 - Generated plans and lists give the same refusals, output, kinds of problem and clashes as a plain
   version (src/plain.tests), which lists every phone and applies the rules to one number at a time.
   That covers the dates, the longest prefix, the styles, international and foreign numbers,
-  extensions, and a second run of the output.
+  extensions, a second run of the output, and the numbers for a dialler.
+- What's written for a dialler under generated plans reads back as the same line, or as ambiguous.
 - Live numbers of generated plans get the same answer in national form and in each international one.
 - The vector reader agrees with a plain one on damaged lists, and each of their lines comes out once.
 - The output of damaged lists reads as CSV, with a current number in every row.
@@ -169,9 +193,10 @@ The tests:
 - The cores' results are saved once each and in order, however they take turns.
 - The command's messages, exit codes and saving, with results placed by options or by redirection.
   The built program gets two million entries, the fullest batch, a clash in every bucket, the
-  longest numbers after seventy changes, and two million entries with a third in the other forms.
+  longest numbers after seventy changes, and two million entries with a third in the other forms,
+  with and without `--international`.
 
 Checked at run time, where a failure stops the program:
 - Indexes and arithmetic that the compiler can't prove safe. Nothing proves that these never fail.
 - A batch has no more lines than were counted, and fewer than 65,536 entries.
-- A style has a place for each of its number's digits, and at most 32 characters.
+- A style has a place for each of its number's digits, and a written number has at most 32 characters.

@@ -57,8 +57,8 @@ pub fn Notations.new(styles: [Style], abroad: Country?) -> Notations {
   Notations { styles, abroad, overlay: Overlay.of(layers) }
 }
 
-// Numbers without the trunk prefix keep the house style,
-// since their digits after a country code would stand for another number, which has the prefix.
+// Numbers without the trunk prefix keep the house style. After a country code, their digits would
+// stand for another number, which has the prefix.
 pub fn Notations.of(self, lines: Lineage) -> Notation {
   proved require lineage.is_uncut(lines.latest.block, @overlay.layers)
   claim every n in lines.latest.block.start..lines.latest.block.end {

@@ -159,24 +159,32 @@ If one area's name has many codes, the memory grows as its codes times its rules
 ten such rules each take 400 MB, and 2,000 take 1.6 GB.
 
 ## What's proved, and what's tested
-The numbers are those of the rules in [NOTES.md](NOTES.md). Each proof is about one stage, and about
-calls that return. That the stages add up to the right output is only tested.
+Each proof covers one stage of a run, provided that the stage finishes. **That the stages add up to the
+right output is only tested.** So are these jobs, which several rules rely on:
+- Reading the plan's text, working out where a new area code ends, and knowing which day is today.
+- Splitting a list's row into cells, and deciding which rows can be read.
+- Looking up the phone lines that an entry could mean, by its digits and its area.
+- Giving each entry its own new number, in its own place in the output, with nothing else overwritten.
+- Taking every row of every list, and saving the results once each and in order.
 
-| Rule | Proved | Only tested |
+The rules are numbered as in [NOTES.md](NOTES.md). Here a line is a phone line, and a row is a line of
+text.
+
+| Rule | Proved | Also only tested |
 |-|-|-|
-| 1. Every later change, longest prefix first | Each line that a plan opens gets every move or retirement up to today, in date order, and no other. On each date the longest matching prefix wins, and a move replaces just that prefix. An entry's date is read as it's written. Given an entry's line, one shuffle writes the number that all those changes give | Reading the plan's text, which day is today, where a new area code ends, choosing the style, finding the entry's line, and handing each entry its own shuffle |
-| 2. No collisions | In an accepted plan, no two live lines share a number at the end of any day, and no line is left out of that check. The lists aren't renumbered by a plan, and `check` doesn't call it safe, until all of it has passed. Two runs that the check names do share a number | That a safe plan is accepted, and the wording of a refusal |
-| 3. Leading zeros | The vector compaction accepts just the cells that a plain filter does, and gives its digits. Either reader keeps every digit of the number's cell, apart from the home country's code and the exit prefix. A move changes only the prefix that it names, and a shuffle for the house style writes every digit, with only punctuation added | Where a line's cells end, and the digits in the report's details |
-| 4. No guesses | An entry is rewritten exactly when the reader has accepted it as a home number, the meanings found for it that held on its date are just one line, that date has come, and that line hasn't been retired. This covers the shortcut for digits with one meaning | Which lines the reader accepts, finding those meanings by the entry's area and digits, and which kind of problem is reported |
-| 5. No entry vanishes | One step takes up to 128 whole lines in a row. Each of those that isn't blank is either copied to the output with the rest of its line, apart from a changed number's date, or is a foreign number's and is copied whole, or gets a row in the report that ends with the line. A shuffle writes nothing past its number | That lines with the same text get a row each, the header, cutting the lists into batches and steps, putting each number in its own gap, saving each batch once and in order, and that no result is saved over a list or the other result |
-| 6. Every clash | A line has the same serial, whichever of its numbers an entry gives. What's packed for an entry has room for its line number and its count of changes, and reads back as it was put in | That different lines have different serials, grouping the entries, and the search among them |
-| 7. Never changed twice | A changed number gets the date of its line's last change. On that date it's left as it is or reported, provided that its own meaning is among those found | Finding that meaning, a current number that begins with the exit prefix and the country code, and reading the output back |
+| 1. Every later change, longest prefix first | Each line in the plan gets every move or retirement up to today, in date order, and no other. On each date the longest matching prefix wins. An entry's date is read as it's written. Once its line is known, the number made for it is the one that those changes give | Which style is chosen |
+| 2. No collisions | In an accepted plan, no two live lines share a number at the end of any day, and no line is left out of that check. `apply` doesn't use a plan, and `check` doesn't call it safe, until all of it has passed | That a safe plan is accepted, and what a refusal says |
+| 3. Leading zeros | Reading a number keeps every digit, setting aside only the home country's code, the exit prefix and an extension. A move changes only the prefix that it names. The house style has every digit, with only punctuation added | The digits in the report's details |
+| 4. No guesses | A home number that can be read is rewritten exactly when just one of the lines found for it was live on its date, that date has come, and that line hasn't been retired | Which kind of problem is reported |
+| 5. No entry vanishes | Each row that's taken, unless it's blank, goes to the output or to the report. The report has all of it. The output has all of its cells after the number, and only a changed number's date is different | That each row comes out just once, even if another has the same text. The header. That `--out` and `--report` don't overwrite a list or each other |
+| 6. Every clash | Entries for one line are known to be for that line, whichever of its numbers they give. What's noted about an entry for the clash search reads back unchanged | That the search finds every clash, and no false ones |
+| 7. Never changed twice | A changed number gets the date of its line's last change. If it's read again in national form with that date, and its own line is among those found, it's left as it is or reported | A second run of the output of `--international`, or of a number that begins with the exit prefix and the country code |
 | 8, 9. Headers agree | Nothing | Which runs are refused, and that they save nothing |
-| 10. Whole lines | Nothing | That results which share a stream keep their lines and their order |
-| 11. Either form, one answer | The digits after a country code are given just the meanings above, with every digit, unless one has more than 15 | That the two forms get the same answer, recognizing the exit prefix, and looking the meanings up |
-| 12. Foreign lines | A cell with a `+` is only read as a home number if the country code comes next. If a line is read as foreign and its date has come, a step copies all of it to the output, and gives it no new number | Which numbers are accepted as foreign, and that no other entry's number is written over the line |
-| 13. Extensions | In a cell that's accepted, the extension has just the digits after the `x`, and the number has none of them. A step writes them all after the gap for a rewritten number | Which endings are accepted, and that filling the gap leaves them alone |
-| 14, 15. Numbers for a dialler | With `--international`, the plan has a country line, and given an entry's line, its shuffle writes a `+`, that code and every digit after the trunk prefix, and nothing else. Without the option, or for a number that lacks the prefix, it writes the number in a style | That the entries, dates, report, summary and exit code are the same with the option, that the output reads back as the same lines, and what a run does with no country line |
+| 10. Whole rows | Nothing | That results which share a stream keep their rows and their order |
+| 11. Either form, one answer | The digits after the home country's code get just the meanings in [the table above](#international-numbers-and-extensions), leaving out any with more than 15 digits | That the two forms get the same answer, and recognizing the exit prefix |
+| 12. Foreign numbers | A number with a `+` is only read as a home number if the country's code comes next. A row that's read as foreign is copied whole and gets no new number, if its date has come | Which numbers are read as foreign |
+| 13. Extensions | An extension is read as just the digits after its `x`, `ext` or `ext.`, and the number has none of them. They're all written after a rewritten number | Which endings count as extensions |
+| 14, 15. Numbers for a dialler | With `--international`, the number made for an entry is a `+`, the plan's country code and every digit after the trunk prefix, and nothing else. Without the option, or if the number lacks that prefix, it's made in a style | That the entries, dates, report, summary and exit code are the same with the option, and what a run does with no country line |
 
 The tests:
 - Generated plans and lists give the same refusals, output, kinds of problem and clashes as a plain

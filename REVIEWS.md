@@ -74,3 +74,66 @@ Each of these was seen, and follows README.md or NOTES.md, but could hurt a user
 - Lists that were cut short, replaced or added to during a run, given twice, or read from a pipe or from
   partway through standard input. Results saved through links, to a folder, a full disk, a pipe or a closed
   stream, and by two runs at once. Odd file names, time zones and dates for `--on`.
+
+## 2027-01-09, a second review, at 0d64a84
+This looked where the review above didn't. The code hasn't changed since, so its two bugs are still open.
+
+### Bugs
+**1. A Turkish area's name doesn't match its own capitals, so its local numbers are left out.** They're
+reported, so nothing is lost in silence. With this plan and list:
+
+    range İzmir: 0232 xxx xxxx
+    range Aydın: 0256 xxx xxxx
+
+    223 4567,İzmir,2010-01-01,Ali
+    223 4568,İZMİR,2010-01-01,Can
+    223 4569,AYDIN,2010-01-01,Ece
+
+- *The right answer:* all three are written, with exit code 0. NOTES.md says "Names match in any case",
+  and İZMİR and AYDIN are how those names are written in capitals.
+- *What it did:* it wrote only Ali, reported Can and Ece as `unplaced,no such full number then and no known
+  area`, and exited with 1.
+- `izmir` isn't found either. Nor is `ΑΘΗΝΑ` for `Αθήνα`, though Greek capitals are written with no accent.
+
+**2. Standard error redirected to one of the lists is read back too.** This is the other stream of the
+first review's bug 1. It does less harm, since the output is right. In an empty folder, with the example's
+plan:
+
+    printf '020 7946 0000,,2010-01-01,Ann\n113 2496001,,2010-01-01,"Ed"\n' > a.csv
+    renumber apply plan.txt *.csv --out current.txt 2> report.csv
+    renumber apply plan.txt *.csv --out current.txt 2> report.csv
+
+- *The right answer:* the second run is refused with exit code 2, since NOTES.md doesn't let `--report`
+  name a list, or it reports Ed once. The shell has emptied report.csv, so he's the only bad entry.
+- *What it did:* it reported Ed, then reported that row as line 1 of report.csv, and said `2 unplaced`.
+
+### For the owner to decide
+- **A span in a range is read as one number, so a collision can be missed.** Take `range A: 01 200-299`,
+  `range B: 02 xxx` and `2000-01-01 move 02 -> 01`. A is taken for the single number 01200299, so `check`
+  says `no collisions`, and 02 250 is written as `01 250` with exit code 0. `071/081 xxx xxxx` is likewise
+  one range of 13 digits. Should a range with a `-` or a `/` in it get a warning?
+- **Digits after a `.` or a `/` can make another customer's number,** where an area has two lengths. With
+  `range Brampton: 016977 2xxx` and `range Brampton: 016977 2xxxx`, the local number `2345.0`, as a
+  spreadsheet may export it, is written as `016977 23450`. `2345/6`, for two lines, becomes `016977 23456`.
+  Neither is reported.
+- **Rules for single numbers are far slower when they're spread over many dates.** README.md gives about
+  5 s for 200,000, and doesn't say that the dates matter. With a list of one entry, a million `retire` rules
+  took 3 s on one date and 49 s on 9,000 dates. One more rule, dated in the future, made that 92 s, or 118 s
+  with the numbers and dates drawn at random. 200,000 drawn in that way took 13 s.
+- **One number repeated all through a list takes about 60 bytes an entry,** as a placeholder might be.
+  README.md gives 4.5. Twenty million copies took 1.2 GB, and as many different numbers took 106 MB.
+
+### What was tried, and found right
+- 7,000 random plans and 2 million entries against a new model, which compared each report row's detail and
+  entry, the summary's counts and the warnings, as well as the output. It checked the date and numbers that
+  a collision's refusal names. The lists had quoted cells, NULs, dates from 0000 to 9999, and names with
+  commas, quotes, colons, Cyrillic or more than 32 bytes. Sixty more plans ran under valgrind, which has no
+  AVX-512.
+- 12,000 plans with random damage, such as Unicode spaces and digits. None panicked. An empty plan, one with
+  every line retired, and a list in UTF-16.
+- Input, output and report each stalled for over two minutes. Non-blocking pipes, sockets, a terminal as
+  input, `<(…)` and `>(…)`, and standard input that's closed, a folder or given twice.
+- Signals in the middle of a save, and limits on open files and file size. A run that was stopped by a
+  signal left both old files. A replaced file kept its owner and mode, and a name of 255 bytes was saved.
+- A plan of 180,000 ranges and 90,000 rules with three million entries, which took 1.2 s, and gave the same
+  bytes with 1, 3, 64 and 256 threads. A hundred million blank lines.

@@ -86,3 +86,17 @@ seq 200000 | awk '{ printf "0%d%06d,,1999-01-01,Ann %d\n", $1 % 12 ? 1 : 9, $1, 
 expect_exit 1 "$PROGRAM" apply plan list --out apart
 expect_exit 1 "$PROGRAM" apply plan list --out /dev/stderr
 grep '^0345 ' err | cmp - apart
+
+# A second run of a command with *.csv doesn't take the first one's results for a list.
+echo '01000000,,1999-01-01,Ann' > a.csv
+expect_exit 0 sh -c '"$0" apply plan *.csv > current.csv' "$PROGRAM"
+expect_exit 2 sh -c '"$0" apply plan *.csv > current.csv' "$PROGRAM"
+expect_text err current.csv
+[ ! -s current.csv ]
+
+rm current.csv
+echo '?' >> a.csv
+expect_exit 1 sh -c '"$0" apply plan *.csv 2> report.csv' "$PROGRAM"
+expect_exit 2 sh -c '"$0" apply plan *.csv 2> report.csv' "$PROGRAM"
+expect_text report.csv report.csv
+[ ! -s out ]

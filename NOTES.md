@@ -26,6 +26,7 @@
     same report, summary and exit code.
 15. Without `--international`, a home number is written in the house style, with or without a country
     line.
+16. A run never takes its own results for entries.
 
 ## Other rules
 - The live numbers are those in the ranges that the plan declares, whether or not a list has them. So
@@ -72,3 +73,5 @@
   input, and the file that a printed result is redirected to. The report is saved first.
 - A pipe, a terminal or a descriptor such as /dev/fd/3 is printed to, and not saved, even if an option
   names it. So a run that fails may have left rows there.
+- A redirection to an input is refused before the plan is read, so that exit code 2 comes before 4.
+  The message goes to standard error even if that's the input, so `2>> list.csv` adds it to the list.

@@ -30,11 +30,16 @@ instead of up to today, and `--international` writes [numbers for a dialler](#nu
 If both results go to one stream, as with `> all 2>&1` or `--out /dev/stderr`, each line arrives
 whole, and each result keeps its own order.
 
+If standard output or standard error is redirected to the plan or a list, as when
+`apply plan.txt *.csv > current.csv` is run a second time, `apply` names that file, writes no rows,
+saves nothing and exits with 2. With `>`, the shell has emptied the file by then. `apply` can't tell
+which files another program pipes to it, as in `cat *.csv | renumber apply plan.txt - > current.csv`.
+
 | Exit code | Meaning |
 |-|-|
 | 0 | There's nothing to report |
 | 1 | The work is done, and the report has rows |
-| 2 | A bad command line, a file that can't be read, lists whose headers differ, or `--international` with no country line |
+| 2 | A bad command line, a file that can't be read, a result that would go to an input, lists whose headers differ, or `--international` with no country line |
 | 3 | The results couldn't be written |
 | 4 | The plan is refused, and nothing was written |
 | 141 | Standard output's reader has gone, as with `\| head`, and `apply` stopped |
@@ -185,6 +190,7 @@ text.
 | 12. Foreign numbers | A number with a `+` is only read as a home number if the country's code comes next. A row that's read as foreign is copied whole and gets no new number, if its date has come | Which numbers are read as foreign |
 | 13. Extensions | An extension is read as just the digits after its `x`, `ext` or `ext.`, and the number has none of them. They're all written after a rewritten number | Which endings count as extensions |
 | 14, 15. Numbers for a dialler | With `--international`, the number made for an entry is a `+`, the plan's country code and every digit after the trunk prefix, and nothing else. Without the option, or if the number lacks that prefix, it's made in a style | That the entries, dates, report, summary and exit code are the same with the option, and what a run does with no country line |
+| 16. Never its own results | No list is read until the check of the standard streams has passed | That the check finds every redirection to an input |
 
 The tests:
 - Generated plans and lists give the same refusals, output, kinds of problem and clashes as a plain
@@ -197,6 +203,7 @@ The tests:
 - The output of damaged lists reads as CSV, with a current number in every row.
 - Generated lists are joined just when their headers have the same columns, however they're written.
 - Results that share a file, a pipe or a terminal have the same lines as when they're saved apart.
+- A stream that's redirected to an input is refused, under each of its names and with each option.
 - The clash search agrees with comparing every pair.
 - The cores' results are saved once each and in order, however they take turns.
 - The command's messages, exit codes and saving, with results placed by options or by redirection.

@@ -45,6 +45,9 @@ claim before desk.renumber_lists(_, directory, _, _) {
   }
 }
 
+// No list is read until the standard streams have been compared with the inputs.
+claim before desk.renumber_lists(_, _, _, _) { check_redirections returned _ }
+
 fn say(message: Str) { io.print_error("renumber: {message}") }
 
 // Reads a plan and checks all of it, including any changes that are still to come.
@@ -84,6 +87,8 @@ fn check(file: cli.File) {
 
 // Returns the exit code, which is 1 if the report has any rows.
 fn apply(plan_file: cli.File, lists: Lists, options: Options) -> u8 {
+  // This comes first, since the shell may have emptied the plan, and a warning may be added to it.
+  check_redirections(plan_file, lists)
   directory = load_directory(plan_file, options)
   tally = {
     with desk.Jobs = desk.new_relay(), desk.Helpers = cores.Crew.new() {
@@ -132,6 +137,42 @@ fn load_directory(file: cli.File, options: Options) -> Directory {
 fn local_date() -> time.Date {
   here = zone.local(system.time_zone()) catch e { fail Failure.bad_input("{e}") }
   here.to_local(Clock.now()).date
+}
+
+// Refuses to print to a file that's also an input, since the run would read its own results.
+fn check_redirections(plan_file: cli.File, lists: Lists) {
+  forbid_printing_to(plan_file.path(), "the plan")
+  for list in lists { forbid_printing_to(list.path() else "/dev/stdin", "a list") }
+}
+
+fn forbid_printing_to(input: Path, role: Str) {
+  stream = stream_to(input) else return
+  fail Failure.bad_input("{stream} is redirected to {name_of(input)}, which is {role}")
+}
+
+// Returns the standard stream that writes to an input, unless that's a pipe, a terminal or a
+// device.
+fn stream_to(input: Path) -> Str? {
+  // An input that can't be looked at is reported later, as one that can't be read.
+  found = io.stat(input) catch _ { return none }
+  if found?.kind != :file { return none }
+
+  {
+    if io.is_same_file("/dev/stdout", input) { return "standard output" }
+    if io.is_same_file("/dev/stderr", input) { return "standard error" }
+  } catch e {
+    fail Failure.bad_input(e.unquoted())
+  }
+
+  none
+}
+
+// The command line doesn't name the file on standard input, and it may no longer have a name.
+fn name_of(input: Path) -> Text {
+  if input.display() != "/dev/stdin" { return input.display() }
+
+  name = io.real_path(input) catch _ { return "standard input" }
+  "{name} (standard input)"
 }
 
 data Overwrites { name: Text, victim: Text }

@@ -710,7 +710,8 @@ test "a report's control characters are escaped only for a terminal" with scenar
 
 test "a list whose lines end in CR alone is refused" with scenarios {
   with_tool(() => {
-    write_file("list", customers.replace("\n", "\r"))
+    inches = "0719460000,,1993-02-01,5\" disk\r0719460001,,1993-02-01,3\" disk\r"
+    write_file("list", each(customers.replace("\n", "\r"), inches))
     expect run_command("apply plan list") == CommandResult {
       exit_code: 2,
       stderr: "renumber: list: lines must end in LF or CR LF, and not in CR alone\n",
@@ -741,6 +742,47 @@ test "half of a header doesn't open a quote in the output" with scenarios {
     result = run_command("apply plan -", input: input)
     expect result.stdout == "020 79460000,,2000-04-22,Ann\n"
     expect result.stderr.starts_with("-,1,unplaced,a quote isn't closed on this line,")
+  })
+}
+
+test "a quote inside a cell doesn't hide one that's left open" with scenarios {
+  with_tool(() => {
+    result = apply_to(london + "\nstyle (020) xxxx xxxx", [
+      `071 946 0000,,1993-01-01,5" disk,"first`,
+      `second"`,
+      "071 946 0001,,1993-01-01,Bo",
+      "071 946 0002,,1993-01-01,Cy",
+    ])
+    expect result.exit_code == 1
+    expect result.stdout == "(020) 7946 0001,,2000-04-22,Bo\n(020) 7946 0002,,2000-04-22,Cy\n"
+    expect result.stderr.starts_with("list,1,unplaced,a quote isn't closed on this line,")
+  })
+}
+
+test "only a quote that begins a cell opens it, in a header or a foreign line too" with scenarios {
+  with_tool(() => {
+    result = apply_to("country 44 trunk 0\n{london}\nstyle (020) xxxx xxxx", [
+      `number,area,recorded,3" disk,"note`,
+      `071 946 0001,,1993-01-01,5" by 3" disk`,
+      `071 946 0002,,1993-01-01,"5"" disk,""",Bo`,
+      `071 946 0003,,1993-01-01,"5" disk","first`,
+      `+33 1 42 68 53 00,,1993-01-01,5" disk,"first`,
+      "071 946 0004,,1993-01-01,5\" disk\r071 946 0005,,1993-01-01,3\" disk",
+      "071 946 0006,,1993-01-01,\"first\rsecond\"",
+      `071 946 0007,,1993-01-01,5" disk`,
+      `071 946 0008,,1993-01-01, "Smith, Jo"`,
+    ])
+    expect result.exit_code == 1
+    expect result.stdout == text_of([
+      `(020) 7946 0001,,2000-04-22,5" by 3" disk`,
+      `(020) 7946 0002,,2000-04-22,"5"" disk,""",Bo`,
+      "(020) 7946 0006,,2000-04-22,\"first\rsecond\"",
+      `(020) 7946 0008,,2000-04-22, "Smith, Jo"`,
+    ])
+    expect result.stderr.contains("\nlist,6,unplaced,the line has a CR in the middle,")
+    expect result.stderr.contains(
+      "4 written (4 changed, 0 foreign), 0 ambiguous, 0 retired, 5 unplaced"
+    )
   })
 }
 

@@ -248,6 +248,39 @@ test "however a list is damaged, each line is in the output or the report, just 
   }
 }
 
+// Returns every text of `size` characters from `alphabet`.
+fn all_texts(alphabet: Str, size: Int) -> List<Text> {
+  if size == 0 { return [""] }
+  all_texts(alphabet, size - 1).flat_map(text => alphabet.char_list().map(c => "{text}{c}"))
+}
+
+// Whether a line's quotes can be taken in pairs, with any CR in its middle inside one.
+fn has_paired_quotes(line: Str) -> Bool {
+  parts = line.trim().split('"').list()
+  parts.size % 2 == 1 and parts.chunks(2).all(pair => not pair[0].has('\r'))
+}
+
+// A CR changes how its neighbors are read, so one alphabet has none. The lines are of many lengths,
+// so that their quotes fall all over the vector reader's blocks.
+test "whatever a line's quotes and CRs, it's written just if it's one whole row of CSV" {
+  set_time_limit(120s)
+  (alphabet, size) = each((`", `, 7), ("\", \r", 5))
+  (before, after) = each(("0207003", "(020) 70-03"), ("+6834002", "+6834002"))
+  var list = "", expected = List<Text>()
+  for at, note in all_texts(alphabet, size) {
+    rest = ",,2001-01-01,{"x".repeat(at % 67)},{note}"
+    list.add("{before}{rest}\n")
+    if plain.is_csv_row(after + rest) and has_paired_quotes(rest) {
+      expected.push(after + rest.trim_end_chars("\r"))
+    }
+  }
+
+  result = run(list)
+  expect plain.csv_rows(result.output()) == expected
+  expect result.tally.written() == expected.size
+  expect plain.csv_rows(result.report)?.size == list.count("\n") - expected.size
+}
+
 test "entries keep their order and their line numbers, though they're grouped by route" {
   result =
     run("071001,,1990-01-01\n081002,,1990-01-01\n\n?\n071003,,1990-01-01\n0207004,,1999-01-01")

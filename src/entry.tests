@@ -1,5 +1,6 @@
 import random
 import ./directory { Directory }
+import ./plain
 import ./plan { Country }
 
 const home = Home.of(Country { code: "44", trunk: "0", exit: "00" })
@@ -118,7 +119,15 @@ test column_names {
 // The plain version, which copies each cell.
 fn plain_parse(line: [u8]) -> Entry {
   if line.count(byte => byte == '"') % 2 == 1 { fail Flaw.open_quote }
-  if not is_one_row(line) { fail Flaw.lone_cr }
+  if not has_paired_quotes(line) { fail Flaw.lone_cr }
+  if not plain.is_csv_row(line) {
+    // Closing a quote that's open mends the line, unless a CR has divided it.
+    fail if plain.is_csv_row(concat([line, `"`])) and plain.csv_rows(line) is none {
+      Flaw.open_quote
+    } else {
+      Flaw.lone_cr
+    }
+  }
 
   [number_cell, area_cell, date_cell] = plain_cells(line) else fail Flaw.too_few_cells
   (written, extension) = plain_extension(plain_contents(number_cell).lower_ascii())
@@ -166,7 +175,7 @@ fn plain_extension(written: [u8]) -> (List<u8>, Extension) {
 }
 
 // Splitting at the quotes leaves what's outside them at the even positions.
-fn is_one_row(line: [u8]) -> Bool {
+fn has_paired_quotes(line: [u8]) -> Bool {
   parts = line.trim().split('"').list()
   for at in 0..parts.size by 2 {
     if parts[at].has('\r') { return false }
@@ -177,7 +186,7 @@ fn is_one_row(line: [u8]) -> Bool {
 
 fn plain_is_header(line: [u8]) -> Bool {
   names = plain_cells(line).map(cell => plain_contents(cell).lower_ascii().utf8_lossy())
-  names == ["number", "area", "recorded"] and is_one_row(line)
+  names == ["number", "area", "recorded"] and has_paired_quotes(line) and plain.is_csv_row(line)
 }
 
 // Returns up to three cells as they're written, with any quotes and spaces.
@@ -213,7 +222,9 @@ const usual: List<Text> = [
   "+683 4002,,1990-01-02",
   "(+44) 532 123 x4,,1990-01-02",
   "0044 (0)12345678901234,,1990-01-02",
+  `123,,1990-01-02,5" by,3" disk`,
   `Number,"area", recorded`,
+  `number,area,recorded,5" by,3" disk`,
 ]
 
 test "damaged lines are read as by the plain version" (seed: u64) {

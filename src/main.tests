@@ -1,6 +1,7 @@
 // These tests run the real main on a simulated machine.
 import random
 import server/scenarios { CommandResult, check_all_or_nothing, read_file, run_command, write_file }
+import ./plain
 
 const london = """
   range London: 071 xxx xxxx
@@ -786,27 +787,11 @@ test "only a quote that begins a cell opens it, in a header or a foreign line to
   })
 }
 
-// Splits CSV as another program would, at each CR or LF that isn't in quotes, and leaves out blank
-// rows. Returns none if a quote is left open.
-fn csv_rows(text: Str) -> List<Text>? {
-  var rows = List<Text>(), row = "", is_quoted = false
-  for c in (text + "\n").chars {
-    if c == '"' { is_quoted = not is_quoted }
-    if is_quoted or c is not '\r' | '\n' {
-      row.push_char(c)
-    } else if not row.is_blank() {
-      rows.push(replace(edit row, ""))
-    }
-  }
-
-  if is_quoted { none } else { rows }
-}
-
 test "however a list is damaged, each row of the output has a current number" (seed: u64)
     with scenarios {
   set_time_limit(120s)
   var rng = random.new(seed)
-  notes = ["", ",Ann", ",\"1 High St\rLeeds\"", ",\"a, \"\"b\"\"\""]
+  notes = ["", ",Ann", ",\"1 High St\rLeeds\"", ",\"a, \"\"b\"\"\"", `,5" by 3" disk,`]
   strays = ["\"", "\r", "\n", ","]
   header = "number,area,recorded" + notes[rng.below(notes.size)] + strays[rng.below(strays.size)]
   var list = header + "\n", sound = List<Text>()
@@ -817,7 +802,9 @@ test "however a list is damaged, each row of the output has a current number" (s
     rest = ",#{n}#{"x".repeat(rng.below(70))}{notes[rng.below(notes.size)]}"
     var line = "0719460000,,1993-02-01{rest}"
     if rng.chance(odds) {
-      line.insert(rng.below(line.size + 1), strays[rng.below(strays.size)])
+      for _ in 0..rng.between(1, 3) {
+        line.insert(rng.below(line.size + 1), strays[rng.below(strays.size)])
+      }
     } else {
       sound.push("020 79460000,,2000-04-22{rest}")
     }
@@ -828,7 +815,7 @@ test "however a list is damaged, each row of the output has a current number" (s
   with_tool(() => {
     result = run_command("apply plan -", input: list)
     expect result.exit_code <= 1
-    var rows = csv_rows(result.stdout) else panic("the output leaves a quote open")
+    var rows = plain.csv_rows(result.stdout) else panic("the output leaves a quote open")
     if rows.first() is some(first) and first.starts_with("number,") { rows.remove(0) }
     expect rows.all(row => row.starts_with("020 79460000,"))
     expect result.stderr.contains("renumber: {rows.size} written")

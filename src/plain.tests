@@ -183,3 +183,32 @@ fn Plan.house_style(self, phone: Phone) -> Text {
 
   text
 }
+
+type CsvState = cell_start | bare | quoted | after_quote
+
+// Splits CSV into rows as another program would, and leaves out the empty ones. Returns none if a
+// quote is left open.
+pub fn csv_rows(text: [u8]) -> List<Text>? {
+  var rows = List<Text>(), row = List<u8>(), state = CsvState.cell_start
+  for byte in concat([text, "\n"]) {
+    if state is :quoted or byte is not '\r' | '\n' {
+      row.push(byte)
+    } else if not row.is_empty() {
+      rows.push(row.take().utf8_lossy())
+    }
+
+    state = match (state, byte) {
+      (:quoted, '"') => :after_quote
+      (:quoted, _) | (:cell_start | :after_quote, '"') => :quoted
+      (_, ',' | '\r' | '\n') => :cell_start
+      else => :bare
+    }
+  }
+
+  if state is :quoted { none } else { rows }
+}
+
+// Whether other programs take a line for one whole row, which has all but the line's ending.
+pub fn is_csv_row(line: [u8]) -> Bool {
+  csv_rows(line) is some([row]) and row.bytes == line.trim_end_chars(ascii_set("\r\n"))
+}

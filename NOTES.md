@@ -27,6 +27,7 @@
 15. Without `--international`, a home number is written in the house style, with or without a country
     line.
 16. A run never takes its own results for entries.
+17. Read as CSV, the output has one whole row for each entry written, and otherwise only the header.
 
 ## Other rules
 - The live numbers are those in the ranges that the plan declares, whether or not a list has them. So
@@ -39,8 +40,6 @@
 - A full number needn't agree with its area. So a mistyped local number that happens to be a full one
   elsewhere is placed there.
 - Two live numbers don't collide just because one begins with the other, as 0123 and 01234 do.
-- An entry is one line, so a quoted cell can't span lines. A line with an unclosed quote is unplaced,
-  even a header.
 - An area's name with thousands of codes may take as much memory as README.md gives.
 - A rule that applies to no live number gets a warning, and the plan is still accepted.
 - A plan is refused if it has two rules for one prefix on one day, or two styles for the same numbers.
@@ -57,13 +56,15 @@
 - If none of its meanings was live, it's reported by the one that last stopped being live.
 - `--international` leaves out the trunk prefix just once, so with `trunk 0`, 00123 is `+440123`.
 - A tab before or after an extension's word counts as a space.
-- A line with a CR in the middle is unplaced, unless the CR is in quotes.
+- A line's ending includes any CRs just before its LF, so CR CR LF is kept, though some programs see an
+  empty row there. A CR at a line's start, or with spaces after it, is in the middle.
 - Blank lines and a byte-order mark are dropped. Only the first list's header is written.
 - A header after a blank line, with an unclosed quote, or with other words in its first three cells
   isn't taken for one. The line is reported as unplaced, and the list is joined as one with no header.
 - In a header, a tab around a cell counts as a space, and so do spaces just inside its quotes. A
   doubled quote in a quoted cell is one quote.
-- A line keeps its LF or CR LF. A list whose first line ends in CR alone is refused, with exit code 2.
+- A line keeps its LF or CR LF. A list whose first line has a CR in the middle is taken to end its
+  lines in CR alone, and is refused with exit code 2.
 - Today is the date in the machine's time zone.
 - The report is in the lists' order, followed by the clashes in order of their number. It has a header
   only when it's saved by `--report`.

@@ -73,6 +73,11 @@ have a header that begins with those three words.
 - The area is a name from the plan, or the area code at the time. Only a local number needs one.
 - The date is YYYY-MM-DD.
 
+A line with an unclosed quote or a CR in the middle is unplaced, even a header or a foreign number's. As
+in CSV, a cell is quoted only if its first character is a quote, and stays so until a quote that isn't
+doubled. So `5" disk,"first` has an unclosed quote, and `5" by 3" disk` doesn't. A line's quotes must
+also come in pairs, with any CR in its middle inside one, so `5" disk` by itself is unplaced too.
+
 **A quoted cell can't span lines.** The first and last lines of such a row are reported, but a line
 inside the cell is taken for an entry if it looks like one, and is rewritten into the output.
 
@@ -191,6 +196,7 @@ text.
 | 13. Extensions | An extension is read as just the digits after its `x`, `ext` or `ext.`, and the number has none of them. They're all written after a rewritten number | Which endings count as extensions |
 | 14, 15. Numbers for a dialler | With `--international`, the number made for an entry is a `+`, the plan's country code and every digit after the trunk prefix, and nothing else. Without the option, or if the number lacks that prefix, it's made in a style | That the entries, dates, report, summary and exit code are the same with the option, and what a run does with no country line |
 | 16. Never its own results | No list is read until the check of the standard streams has passed | That the check finds every redirection to an input |
+| 17. Whole rows of CSV | Nothing | That a line with an open quote or a CR in the middle is never written |
 
 The tests:
 - Generated plans and lists give the same refusals, output, kinds of problem and clashes as a plain
@@ -200,7 +206,8 @@ The tests:
 - What's written for a dialler under generated plans reads back as the same line, or as ambiguous.
 - Live numbers of generated plans get the same answer in national form and in each international one.
 - The vector reader agrees with a plain one on damaged lists, and each of their lines comes out once.
-- The output of damaged lists reads as CSV, with a current number in every row.
+- The output of damaged lists reads as CSV, with a current number in every row. Every short run of
+  quotes, commas, spaces and CRs is tried as a line's last cells.
 - Generated lists are joined just when their headers have the same columns, however they're written.
 - Results that share a file, a pipe or a terminal have the same lines as when they're saved apart.
 - A stream that's redirected to an input is refused, under each of its names and with each option.

@@ -60,8 +60,7 @@ pub fn parse(line: [u8], country: Home?) -> Entry {
     has_date(line, result.number_end, result.date_start, result.recorded)
   }
 
-  if has_open_quote(line) { fail Flaw.open_quote }
-  if has_lone_cr(line) { fail Flaw.lone_cr }
+  if row_flaw(line) is some(flaw) { fail flaw }
 
   (number_cell, area_cell, date_cell) = first_cells(line) else fail Flaw.too_few_cells
   var digits = [u8(0); number.max_digits], count = 0
@@ -110,13 +109,19 @@ fn wrong_size(form: Form) -> Flaw {
   if form is :foreign { :stray_character } else { :too_long }
 }
 
-// Such a line is most likely a part of a row whose cell has several lines. Copying that part alone
-// would leave the output with half of the row.
-fn has_open_quote(line: [u8]) -> Bool { line.count(byte => byte == '"') % 2 == 1 }
+// Says why a line may not be one whole row to other programs. With an open quote, it's most likely
+// a part of a row whose cell has several lines, and would swallow the rows after it. With a CR in
+// the middle it's several rows, and all but its first number would be copied out unchanged.
+//
+// Its cells are found by taking its quotes in pairs, so it has to be whole that way as well as in
+// CSV.
+fn row_flaw(line: [u8]) -> Flaw? {
+  if line.count(byte => byte == '"') % 2 == 1 { return :open_quote }
+  if has_cr_outside_pairs(line) { return :lone_cr }
+  csv_flaw(line)
+}
 
-// Whether a CR that isn't in quotes divides a line. Such a line is several rows to other programs,
-// and all but its first number would be copied out unchanged.
-pub fn has_lone_cr(line: [u8]) -> Bool {
+fn has_cr_outside_pairs(line: [u8]) -> Bool {
   var rest = line.trim()
   while rest.find_in(ascii_set("\r\"")) is some(at) {
     if rest[at] == '\r' { return true }
@@ -127,8 +132,36 @@ pub fn has_lone_cr(line: [u8]) -> Bool {
   false
 }
 
+// In CSV, a cell is quoted only if it begins with a quote, and until a quote that isn't doubled.
+fn csv_flaw(line: [u8]) -> Flaw? {
+  row = line.trim_end_chars(ascii_set("\r\n"))
+  var at = 0
+  loop {
+    at += try row[at..].find_in(ascii_set("\r\""))
+    if row[at] == '\r' { return :lone_cr }
+    at = if at == 0 or row[at - 1] == ',' {
+      quotes_end(row, at) else return :open_quote
+    } else {
+      at + 1
+    }
+  }
+}
+
+// Returns the position after the quote that closes the one at `start`.
+fn quotes_end(row: [u8], start: Size) -> Size? {
+  var at = start
+  while row.get(at) == '"' { at += 2 + try row[at + 1..].find('"') }
+
+  at
+}
+
+// Whether what's taken for a line begins with a shorter one, which ends in CR alone.
+pub fn has_lone_cr(line: [u8]) -> Bool {
+  not line.trim().is_empty() and (has_cr_outside_pairs(line) or row_flaw(line) == :lone_cr)
+}
+
 pub fn is_header(line: [u8]) -> Bool {
-  if has_open_quote(line) or has_lone_cr(line) { return false }
+  if row_flaw(line) is not none { return false }
 
   (first, second, third) = first_cells(line) else return false
   contents(first).equals_no_case_ascii("number")

@@ -4,6 +4,7 @@
 part proofs/scan
 
 import masks
+import cpu/simd512
 import ./areas { Area, AreaTable, Query }
 import ./compact { Compacted }
 import ./day { Day }
@@ -37,7 +38,8 @@ pub type Lines {
   pub readonly date_starts: [Size; handful] = [0; handful],
   pub readonly flaws: [Flaw; handful] = [:no_digits; handful],
   // The rest pass from step to step. A line whose shape is unusual has a width of 0.
-  quotes_before: [u8; most_found] = [0; most_found],
+  // Whether each line may leave a quote open, which is for the general reader to decide.
+  may_be_open: [Bool; most_found] = [false; most_found],
   // A CR with no LF after it is rare, so the general reader then takes the whole handful.
   has_bare_cr: Bool = false,
   commas: [u64; handful] = [0; handful],
@@ -162,20 +164,22 @@ pub inline fn Some.add_if(edit self, at: Position, is_wanted: Bool) {
 
 pub inline fn Some.all(self) -> [SmallPosition] { @positions[..@count] }
 
-// Finds where each line starts, how many quotes come before that, and whether there's a bare CR.
+// Finds where each line starts, which ones may leave a quote open, and whether there's a bare CR.
 simd fn Lines.find_lines(edit self, buffer: [u8], from: Size, to: Size) {
   claim @starts[0] == from and @starts[@count] <= to and are_lines(buffer, @starts, @count)
 
-  var count: Int = 0, block = from, quotes_before: u8 = 0
+  simd512.enable()
+  var count: Int = 0, block = from, pairs = Pairs {}
   var earlier_crs: u64 = 0, bare_crs: u64 = 0
-  (@starts[0], @quotes_before[0]) = (from, 0)
+  @starts[0] = from
+  @may_be_open.fill(false)
   while count < handful and block < to {
     invariant @starts[0] == from and are_lines(buffer, @starts, count)
     invariant @starts[count] <= block and has_no_newline(buffer, @starts[count], block)
 
-    window = buffer[block..block + 64]
-    quotes = positions(window, '"')
+    window = buffer[block..block + 65]
     var newlines = positions(window, '\n'), next = count + 1
+    pairs.add(window, newlines, count, edit @may_be_open)
     count += newlines.count_ones()
 
     crs = positions(window, '\r')
@@ -192,8 +196,6 @@ simd fn Lines.find_lines(edit self, buffer: [u8], from: Size, to: Size) {
 
         proof clears_one_bit(newlines)
         @starts[next] = block + masks.first_set_bit(newlines) + 1
-        @quotes_before[next] =
-          quotes_before +% u8.wrap((quotes & up_to_first(newlines)).count_ones())
         newlines = masks.clear_first_set_bit(newlines)
         next += 1
       }
@@ -201,13 +203,56 @@ simd fn Lines.find_lines(edit self, buffer: [u8], from: Size, to: Size) {
       if newlines == 0 { break }
     }
 
-    quotes_before +%= u8.wrap(quotes.count_ones())
     block += 64
   }
 
   @has_bare_cr = bare_crs != 0
   @count = min(count, handful)
   while @starts[@count] > to { @count -= 1 }
+}
+
+// What a handful's quotes have been so far, when each line's are taken in pairs.
+type Pairs {
+  // This is all ones if the next block starts inside a pair.
+  carry: u64 = 0,
+  // This isn't 0 once a pair has begun in the middle of a cell, or a line has ended inside one.
+  // Until then, CSV pairs the quotes in the same way.
+  strays: u64 = 0,
+}
+
+// Takes the next block, whose first line is `first`. Marks each line that ends inside a pair, or in
+// which a stray may have made one end just after a comma. In any other line, a quote that opens a
+// cell also begins a pair, and so it's closed.
+inline fn Pairs.add(
+  edit self,
+  window: [u8],
+  newlines: u64,
+  first: Int,
+  edit may_be_open: [Bool; most_found],
+) {
+  require window.size == 65
+
+  (quotes, commas) = (positions(window, '"'), positions(window, ','))
+  before_quotes = positions(window[1..], '"')
+  var inside = running_parity(quotes) ^ @carry
+  @strays |= (before_quotes & ~(inside | quotes | commas | newlines)) | (inside & newlines)
+
+  stops = newlines | if @strays == 0 { 0 } else { commas & before_quotes }
+  while inside & stops != 0 {
+    passed = up_to_first(inside & stops)
+    may_be_open[first + (newlines & passed).count_ones()] = true
+    inside ^= ~passed  // The pair is taken to end here.
+  }
+
+  @carry = 0 -% (inside >> 63)
+}
+
+// Sets each bit at or below which the mask has an odd number.
+inline fn running_parity(mask: u64) -> u64 {
+  var parity = mask
+  for step in 0..6 { parity ^= parity <<% (1 << step) }
+
+  parity
 }
 
 // With nothing else in it, this loop gets a version for AVX-512.
@@ -230,7 +275,7 @@ simd fn Lines.find_cells(edit self, buffer: [u8]) {
 
   for at in 0..@count {
     @widths[at] = 0
-    if (@quotes_before[at] ^ @quotes_before[at + 1]) & 1 == 0 and not @has_bare_cr {
+    if not @may_be_open[at] and not @has_bare_cr {
       @find_head(at, buffer[@starts[at]..@starts[at] + margin], @commas[at], @quotes[at])
     }
   }

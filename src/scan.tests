@@ -61,6 +61,7 @@ const usual: List<Text> = [
   "+683 4002,,1999-12-31\n",
   "\"0044 (0)171 946 0000 Ext. 123456 \",,1999-12-31\n",
   "(0171) - 123 - 456 - 789 - 0 - 1,,1999-12-31,\"{"long ".repeat(16)}\"\n",
+  `1,,1999-12-31,5" by 3" disk, "a, b","c"` + "\n",
 ]
 
 test "the usual lines don't need the general reader" {
@@ -74,6 +75,14 @@ test "the usual lines don't need the general reader" {
   others = lines.read_numbers(padded(line), home)
   expect lines.read_other_forms(others, padded(line), home).all().size == Int(is_leap_day)
   expect is_leap_day or (lines.entry(0) is not none and lines.entry(0) == general_entry(line))
+}
+
+test "sound CSV is never suspected of an open quote, even after a comma in quotes" {
+  line = `1,,1999-12-31,"Dear Al,","[""a"",""b""]",""` + each("\n", "\r\n")
+  text = line.repeat(handful)
+  var lines = Lines.new()
+  lines.find_lines(text + " ".repeat(margin), 0, text.size)
+  expect lines.count == handful and not lines.may_be_open.has(true)
 }
 
 test "any one byte of a usual line can be changed, added or removed" {
@@ -118,6 +127,19 @@ test "a CR is told from a CR LF wherever it falls in a block" {
     var lines = Lines.new()
     lines.find_lines(padded(text), 0, text.size)
     expect lines.has_bare_cr == (after != "\n")
+  }
+}
+
+test "a quote that's left open is found wherever it falls in a block, whatever comes before" {
+  before = each("", "1,,1999-12-31,\"a,\"\n", "\"\n", "1,,1999-12-31,a\"b\"\n")
+  (stray, open) = each((`a"`, `,"`), (`"a"b"`, `,"""`), (` "a`, `,"a""`))
+  for size in 0..130 {
+    padding = "x".repeat(size)
+    for note in ["{padding},{stray}{open}", "{stray}{padding}{open}"] {
+      text = "{before}1,,1999-12-31,{note}\n{usual[3]}"
+      expect scanned(text) == plain_lines(text)
+      expect scanned(text).last_items(2).map(line => line.entry is none) == [true, false]
+    }
   }
 }
 

@@ -155,6 +155,59 @@ test "a change is made on its day, and not the day before" with scenarios {
   })
 }
 
+test "a move within an area leaves its local numbers with their own customers" with scenarios {
+  with_tool(() => {
+    ranges = "range London: 0171 946 00xx\nrange London: 0181 947 00xx"
+    result = apply_to("{ranges}\n2000-01-01 move 0171946 -> 0171947", [
+      "947 0001,London,2005-01-01,Ann",
+      "0171 946 0002,,1999-01-01,Bo",
+      "947 0003,0171,2005-01-01,Cy",
+      "947 0004,London,1999-01-01,Di",
+    ])
+    expect result.exit_code == 1
+    expect result.stderr.starts_with("list,1,ambiguous,could be 01719470001 or 01819470001,")
+    expect result.stdout == text_of([
+      "0171 9470002,,2000-01-01,Bo",
+      "0171 9470003,0171,2005-01-01,Cy",
+      "0181 9470004,London,1999-01-01,Di",
+    ])
+  })
+}
+
+test "only a move from within an area's code to within it keeps that code" with scenarios {
+  with_tool(() => {
+    moves = """
+      range Ayr: 0292 1xx
+      range Ayr: 0292 2xx
+      range Ayr: 0292 3xx
+      range Bath: 0225 1xx
+      2000-01-01 move 02921 -> 029261
+      2000-01-01 move 0292150 -> 0292950
+      2000-01-01 move 02922 -> 0293
+      2000-01-01 move 02923 -> 02927 3
+      2000-01-01 move 0225 -> 02254
+      2005-01-01 move 0292 -> 01292
+      """
+    result = apply_to(moves, [
+      "101,Ayr,1999-01-01,Ann",
+      "6102,Ayr,2001-01-01,Bo",
+      "150,Ayr,1999-01-01,Cy",
+      "201,Ayr,1999-01-01,Di",
+      "301,Ayr,1999-01-01,Ed",
+      "101,Bath,1999-01-01,Flo",
+    ])
+    expect result.exit_code == 0
+    expect result.stdout == text_of([
+      "01292 6101,Ayr,2005-01-01,Ann",
+      "01292 6102,Ayr,2005-01-01,Bo",
+      "01292 950,Ayr,2005-01-01,Cy",
+      "0293 01,Ayr,2000-01-01,Di",
+      "012927 301,Ayr,2005-01-01,Ed",
+      "02254 101,Bath,2000-01-01,Flo",
+    ])
+  })
+}
+
 const national = """
   range London: 0171 946 00xx
   range Freephone: 0500 1234xx

@@ -92,6 +92,18 @@ pub fn Lineage.move(edit self, rule: Rule, to: Destination) {
       and (old @latest).becomes(@latest, rule.prefix, to.prefix)
   }
 
+  // A move that changes only local digits, and names no code, leaves each line with the code it
+  // had.
+  claim every n in old @latest.block.start..old @latest.block.end {
+    code = spelling(n).first_items(old @latest.code_size)
+    if succeeds
+        and to.code_size is none
+        and rule.prefix.size > code.size
+        and code.is_prefix_of(to.prefix.bytes) {
+      @latest.code_size == code.size
+    }
+  }
+
   kept = @latest.size - rule.prefix.size
   size = DigitCount.of(to.prefix.size + kept) else {
     example = number.digits_of(@latest.block.start)

@@ -45,7 +45,11 @@ fn Plan.step(self, phone: Phone, year: Int) -> Phone? {
     :move(code, start) => {
       digits = code + start + phone.digits()[rule.prefix.size..]
       leftover = if start.is_empty() { phone.code.trim_prefix(rule.prefix) } else { phone.code }
-      new_code = if leftover == phone.code { code } else { code + leftover }
+      var new_code = if leftover == phone.code { code } else { code + leftover }
+      if start.is_empty() and code.starts_with(phone.code) and rule.prefix.size > phone.code.size {
+        new_code = phone.code
+      }
+
       Phone { area: phone.area, code: new_code, local: digits[new_code.size..] }
     }
   }

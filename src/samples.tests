@@ -38,7 +38,8 @@ pub fn any_plan(edit rng: Rng) -> Plan {
         free: rng.below(3),
       })
     } else {
-      rule = Rule { year, prefix: prefix(edit rng, plan, year - 1), action: any_action(edit rng) }
+      from = prefix(edit rng, plan, year - 1)
+      rule = Rule { year, prefix: from, action: any_action(edit rng, from) }
       if plan.rules.any(other => other.year == year and other.prefix == rule.prefix) { continue }
       next.rules.push(rule)
     }
@@ -66,11 +67,17 @@ fn any_country(edit rng: Rng) -> Country {
   }
 }
 
-fn any_action(edit rng: Rng) -> Action {
+// Some moves keep the start of their prefix, so that they often stay within an area.
+fn any_action(edit rng: Rng, from: Str) -> Action {
   start_size = rng.below(3)
-  match rng.below(7) {
+  match rng.below(9) {
     0 => :keep
     1 => :retire
+    2 | 3 => {
+      kept = from[..rng.between(1, min(from.size, 12))]
+      added = digits(edit rng, start_size)
+      if rng.chance(0.8) { :move(kept + added, "") } else { :move(kept, added) }
+    }
     else => :move(code(edit rng), digits(edit rng, start_size))
   }
 }

@@ -57,6 +57,7 @@ Lines can come in any order, and `#` starts a comment. See [example/plan.txt](ex
 | `range London: 071 xxx xxxx` | These numbers are live. The first group of digits is the area code. With a date in front, they open on that day |
 | `2000-04-22 move 0171 -> 020 7` | Replace a prefix. The space in the destination marks the end of the new area code |
 | `1995-04-16 move 0 -> 01` | With no space, the new code is the destination and whatever is left of the old code, so 071 becomes 0171 |
+| `2000-01-01 move 0171946 -> 0171947` | But a line keeps its code, here 0171, if there's no space, the destination begins with that code, and the prefix is longer than it. So `move 0225 -> 02254` makes 02254 the code. For longer local numbers, write `-> 0225 4` |
 | `1995-04-16 keep 0500` | Shield these numbers from that day's shorter prefixes |
 | `2017-06-03 retire 0500` | These lines close, and their numbers are free for others |
 | `style (020) xxxx xxxx` | How to write numbers of this length and prefix. Without a style, it's the code, a space and the rest |
@@ -171,7 +172,8 @@ ten such rules each take 400 MB, and 2,000 take 1.6 GB.
 ## What's proved, and what's tested
 Each proof covers one stage of a run, provided that the stage finishes. **That the stages add up to the
 right output is only tested.** So are these jobs, which several rules rely on:
-- Reading the plan's text, working out where a new area code ends, and knowing which day is today.
+- Reading the plan's text, working out where a new area code ends if a move changes it, and knowing
+  which day is today.
 - Splitting a list's row into cells, and deciding which rows can be read.
 - Looking up the phone lines that an entry could mean, by its digits and its area.
 - Giving each entry its own new number, in its own place in the output, with nothing else overwritten.
@@ -185,7 +187,7 @@ text.
 | 1. Every later change, longest prefix first | Each line in the plan gets every move or retirement up to today, in date order, and no other. On each date the longest matching prefix wins. An entry's date is read as it's written. Once its line is known, the number made for it is the one that those changes give | Which style is chosen |
 | 2. No collisions | In an accepted plan, no two live lines share a number at the end of any day, and no line is left out of that check. `apply` doesn't use a plan, and `check` doesn't call it safe, until all of it has passed | That a safe plan is accepted, and what a refusal says |
 | 3. Leading zeros | Reading a number keeps every digit, setting aside only the home country's code, the exit prefix and an extension. A move changes only the prefix that it names. The house style has every digit, with only punctuation added | The digits in the report's details |
-| 4. No guesses | A home number that can be read is rewritten exactly when just one of the lines found for it was live on its date, that date has come, and that line hasn't been retired | Which kind of problem is reported |
+| 4. No guesses | A home number that can be read is rewritten exactly when just one of the lines found for it was live on its date, that date has come, and that line hasn't been retired. A move within an area, with no space in its destination, leaves each line's area code as it was | Which kind of problem is reported |
 | 5. No entry vanishes | Each row that's taken, unless it's blank, goes to the output or to the report. The report has all of it. The output has all of its cells after the number, and only a changed number's date is different | That each row comes out just once, even if another has the same text. The header. That `--out` and `--report` don't overwrite a list or each other |
 | 6. Every clash | Entries for one line are known to be for that line, whichever of its numbers they give. What's noted about an entry for the clash search reads back unchanged | That the search finds every clash, and no false ones |
 | 7. Never changed twice | A changed number gets the date of its line's last change. If it's read again in national form with that date, and its own line is among those found, it's left as it is or reported | A second run of the output of `--international`, or of a number that begins with the exit prefix and the country code |

@@ -2,7 +2,7 @@
 part proofs/lineage
 
 import ./day { Day }
-import ./number { Block, DigitCount, Number, has_size, powers_of_ten, spelling, tail_of }
+import ./number { Block, DigitCount, Digits, Number, has_size, powers_of_ten, spelling, tail_of }
 import ./overlay { Overlay }
 import ./plan { Destination, Range, Refusal, Rule }
 
@@ -122,16 +122,27 @@ pub fn Lineage.move(edit self, rule: Rule, to: Destination) {
   }
 
   shift = target.start - source.start
-  rest_of_code = max(@latest.code_size - rule.prefix.size, 0)
   @past.push(Period { ..@latest, until: rule.day })
   @tail = min(@tail, kept)
   @latest = Period {
     block: @latest.block.shifted(shift),
     size,
-    code_size: to.code_size else (to.prefix.size + rest_of_code),
+    code_size: code_size_after(@latest.code_size, rule.prefix, to),
     since: rule.day,
     line: rule.line,
   }
+}
+
+// Returns the size of a number's area code once its prefix `from` has been moved. A move that stays
+// within the area keeps the code. After any other, it's the destination and what's left of the
+// code.
+fn code_size_after(code_size: DigitCount, from: Digits, to: Destination) -> Int {
+  if to.code_size is some(given) { return given }
+  if from.size > code_size and to.prefix.bytes.starts_with(from.bytes[..code_size]) {
+    return code_size
+  }
+
+  to.prefix.size + max(code_size - from.size, 0)
 }
 
 // Cuts `whole` wherever one of the overlay's blocks starts or ends, so that the same blocks cover

@@ -64,6 +64,23 @@ test "check refuses a plan that collides, however far ahead" with scenarios {
   })
 }
 
+test "a range that may be a span is refused, even one that's still to open" with scenarios {
+  with_tool(() => {
+    write_file(
+      "plan",
+      each(
+        "range B: 02 xxx\nrange A: 01 200-299\n2000-01-01 move 02 -> 01\n",
+        "range Leeds: 0532 1xx\n2030-01-01 range London: (071) / (081) 9xx\n",
+      ),
+    )
+    expect run_command(each("check plan", "apply plan list --on 2026-01-01")) == CommandResult {
+      exit_code: 4,
+      stderr: "renumber: plan:2: plan refused: a range can't have a - or / between digits, so use "
+        + "spaces and x's, such as 020 7xxx xxxx\n",
+    }
+  })
+}
+
 test "check warns of a rule that does nothing" with scenarios {
   with_tool(() => {
     write_file("plan", london + "\n2001-01-01 move 0171 -> 030")
@@ -484,6 +501,33 @@ test "--international leaves out all of a longer trunk prefix" with scenarios {
     result = run_command("apply plan list {for_dialler}")
     expect result.exit_code == 1 and result.stderr.contains("1 unplaced")
     expect result.stdout == "+36131234567,Budapest,1998-03-01,Ann\n+36131234500,,2001-01-01,Bo\n"
+  })
+}
+
+test "names, styles, lists and a range's x's keep their punctuation" with scenarios {
+  with_tool(() => {
+    write_file("plan", text_of([
+      "country 44 trunk 0",
+      "range Zone 1-2: 071-xxx-xx",
+      "range Brampton: 016977/xxxx",
+      "range Brampton: 016977 2xxxx # not 20000-29999",
+      "range Services: 118 5xx",
+      "style 11-85-xx",
+    ]))
+    write_file("list", text_of([
+      "946-01,Zone 1-2,2010-01-01,Ann",
+      "2345.0,Brampton,2010-01-01,Bo",
+      "2345,Brampton,2010-01-01,Cy",
+      "118 500,,2010-01-01,Di",
+    ]))
+    result = run_command("apply plan list {for_dialler}")
+    expect result.exit_code == 0
+    expect result.stdout == text_of([
+      "+447194601,Zone 1-2,2010-01-01,Ann",
+      "+441697723450,Brampton,2010-01-01,Bo",
+      "+44169772345,Brampton,2010-01-01,Cy",
+      "11-85-00,,2010-01-01,Di",
+    ])
   })
 }
 

@@ -106,6 +106,36 @@ test "a range's code may be in brackets, as a style's is" {
   expect parse("range London: (020) 7xxx xxxx") == parse("range London: 020 7xxx xxxx")
 }
 
+// Whether a range's numbers are refused as a span.
+fn is_span(numbers: Str) -> Bool {
+  complaint("\nrange Zone 1-2: {numbers} # 3/4").starts_with("2: a range can't have a - or /")
+}
+
+test is_span {
+  "071/081 xxx xxxx"              => true
+  "212-555-xxxx"                  => true
+  "01 2xx - 3xx"                  => true
+  "0171 200 0000 - 0171 299 9999" => true
+  "071-xxx-xxxx"                  => false
+  "-071 946.0000/"                => false
+}
+
+test "a range is refused if it could be a span, and otherwise has just its digits" (seed: u64) {
+  var rng = random.new(seed)
+  numbers = List
+    .filled_by(rng.between(1, 9), _ => ["0", "7", "x", "-", "/", " ", ".", "(", ")"][rng.below(9)])
+    .join("")
+
+  // A reader could take each part for a number of its own.
+  parts =
+    numbers.replace("/", "-").split('-').filter(part => part.bytes.any(byte => byte.is_digit()))
+  expect is_span(numbers) == (parts.size > 1)
+  if complaint("range A: {numbers}") == "accepted" {
+    digits = parts[0].bytes.filter(byte => byte.is_digit())
+    expect parse("range A: {numbers}").ranges[0].prefix.bytes == digits
+  }
+}
+
 test "a line that ends in CR alone doesn't hide the next one" {
   first = each("# London", "range A: 01 xx")
   expect complaint("\n{first}\rrange B: 01 xx")

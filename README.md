@@ -67,6 +67,11 @@ One day's rules act at once, and the longest matching prefix wins, as it does am
 refused if two live lines would ever have one number, even on a future date. A number has at most 15
 digits, and a style at most 32 characters.
 
+**A range can't be a span.** Nothing tells `01 200-299` from one number with punctuation, so a plan is
+refused if a range's numbers have a `-` or `/` with a digit anywhere before it and a digit anywhere
+after. Use spaces and x's, as in `01 2xx`. `071/081 xxx xxxx` and `212-555-xxxx` are refused, and
+`071-xxx-xxxx` isn't. Names, styles and lists keep their punctuation.
+
 ## The lists
 A list is CSV with one entry on each line: `number,area,recorded`, and then any other cells. It may
 have a header that begins with those three words.

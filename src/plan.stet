@@ -122,6 +122,14 @@ fn parse_range(text: Str, opened: Day, line: Int) -> Range {
     fail Refusal { line, reason: "an area's name needs a letter" }
   }
 
+  if may_be_span(numbers) {
+    fail Refusal {
+      line,
+      reason: "a range can't have a - or / between digits, so use spaces and x's, such as "
+        + "020 7xxx xxxx",
+    }
+  }
+
   (prefix, size) = parse_pattern(numbers, line)
   code = numbers.trim_chars(number.punctuation).span(ascii_set("0123456789"))
   if code.is_empty() {
@@ -129,6 +137,14 @@ fn parse_range(text: Str, opened: Day, line: Int) -> Range {
   }
 
   Range { line, opened, area, prefix, code_size: code.size, size }
+}
+
+// Nothing tells `200-299` or `071/081` from one number with punctuation, and the wrong guess would
+// hide live numbers from the check for collisions.
+fn may_be_span(numbers: Str) -> Bool {
+  first = numbers.bytes.find_where(byte => byte.is_digit()) else return false
+  last = numbers.bytes.find_last_where(byte => byte.is_digit()) else return false
+  numbers.bytes[first..last].any(byte => byte is '-' | '/')
 }
 
 fn parse_style(pattern: Str, line: Int) -> Style {

@@ -95,6 +95,12 @@ fn punctuated(edit rng: Rng, number: Str) -> Text {
   text + one_of(edit rng, ["", "", " ", ")"])
 }
 
+// A range may only have a dash or a slash after its last digit.
+fn without_span(numbers: Str) -> Text {
+  end = numbers.trim_end_chars(ascii_set("x \t-./()")).size
+  numbers[..end].replace("-", ".").replace("/", ".") + numbers[end..]
+}
+
 // Writes the plan's lines in any order.
 pub fn plan_text(edit rng: Rng, plan: Plan) -> Text {
   var lines = plan.styles.map(style => "style {style.pattern}")
@@ -109,7 +115,8 @@ pub fn plan_text(edit rng: Rng, plan: Plan) -> Text {
     (before, after) =
       (one_of(edit rng, ["", "", "(", "( "]), one_of(edit rng, [" ", ") ", "-", "/"]))
     local = punctuated(edit rng, range.start + "x".repeat(range.free))
-    lines.push("{date}range {range.area}: {before}{range.code}{after}{local}")
+    numbers = without_span("{before}{range.code}{after}{local}")
+    lines.push("{date}range {range.area}: {numbers}")
   }
 
   for rule in plan.rules {

@@ -225,6 +225,38 @@ test "only a move from within an area's code to within it keeps that code" with 
   })
 }
 
+test "Turkish and Greek names match their capitals, but other accents count" with scenarios {
+  with_tool(() => {
+    ranges = """
+      range İzmir: 0232 223 45xx
+      range Aydın: 0256 223 45xx
+      range Αθήνα: 021 223 45xx
+      range Αχαΐα: 0261 223 45xx
+      range Münster: 0251 223 45xx
+      """
+    result = apply_to(ranges, [
+      "223 4501,İZMİR,2010-01-01,Ali",
+      "223 4502,izmir,2010-01-01,Can",
+      "223 4503,AYDIN,2010-01-01,Ece",
+      "223 4504,Aydin,2010-01-01,Naz",
+      "223 4505,ΑΘΗΝΑ,2010-01-01,Zoe",
+      "223 4506,ΑΧΑΪΑ,2010-01-01,Ion",
+      "223 4507,MÜNSTER,2010-01-01,Udo",
+      "223 4508,MUNSTER,2010-01-01,Uwe",
+    ])
+    expect result.exit_code == 1 and result.stderr.starts_with("list,8,unplaced,")
+    expect result.stdout == text_of([
+      "0232 2234501,İZMİR,2010-01-01,Ali",
+      "0232 2234502,izmir,2010-01-01,Can",
+      "0256 2234503,AYDIN,2010-01-01,Ece",
+      "0256 2234504,Aydin,2010-01-01,Naz",
+      "021 2234505,ΑΘΗΝΑ,2010-01-01,Zoe",
+      "0261 2234506,ΑΧΑΪΑ,2010-01-01,Ion",
+      "0251 2234507,MÜNSTER,2010-01-01,Udo",
+    ])
+  })
+}
+
 const national = """
   range London: 0171 946 00xx
   range Freephone: 0500 1234xx

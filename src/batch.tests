@@ -85,6 +85,61 @@ test "a local number is placed by an area's name of any length" {
   expect result.output().utf8_lossy() == "01 07,{cell},2000-01-01\n"
 }
 
+// Each row has the ways to write one letter, and no two rows are the same letter.
+const letters: List<List<Text>> = [
+  ["i", "I", "İ", "ı", "i\u{307}", "I\u{307}"],
+  ["î", "Î", "ı\u{302}"],
+  ["ï", "Ï"],
+  ["í", "Í"],
+  ["z", "Z"],
+  ["ż", "Ż", "z\u{307}"],
+  ["u", "U"],
+  ["ü", "Ü", "U\u{308}"],
+  ["ss", "ß", "SS"],
+  ["α", "ά", "Α", "Ά", "α\u{301}", "ὰ", "ᾶ", "Ἀ", "ἅ"],
+  ["ι", "ί", "ϊ", "ΐ", "Ι", "Ί", "Ϊ", "ι\u{344}"],
+  ["υ", "ύ", "ϋ", "ΰ", "Υ", "Ύ", "Ϋ"],
+  ["σ", "ς", "Σ"],
+  ["е", "Е"],
+  ["ё", "Ё"],
+]
+
+fn spelled(edit rng: random.Rng, name: [Int]) -> Text {
+  name.map(letter => letters[letter][rng.below(letters[letter].size)]).join("")
+}
+
+test "a name finds just the areas that have its letters, however they're written" (seed: u64) {
+  set_time_limit(120s)
+  var rng = random.new(seed)
+
+  // The names differ in one letter at most. Some are too long for the quick lookup.
+  stem = List.filled_by(rng.below(16), _ => rng.below(letters.size))
+  at = rng.below(stem.size + 1)
+  names = List.filled_by(letters.size, letter => stem[..at] + [letter] + stem[at..])
+  planned = List.filled_by(6, _ => rng.below(names.size))
+  spellings = planned.map(name => spelled(edit rng, names[name]))
+  ranges = List.filled_by(planned.size, code => "range {spellings[code]}: 0{code} xx")
+
+  var list = "", expected = "", expected_problems = List<Text>()
+  for line in 1..=30 {
+    pick = rng.below(planned.size)
+    name = if rng.chance(0.6) { planned[pick] } else { rng.below(names.size) }
+    is_as_planned = name == planned[pick] and rng.chance(0.3)
+    area = if is_as_planned { spellings[pick] } else { spelled(edit rng, names[name]) }
+    list.add("07,{area},2000-01-01\n")
+    if planned.count(other => other == name) > 1 {
+      expected_problems.push("{line} ambiguous")
+    } else if planned.find(name) is some(code) {
+      expected.add("0{code} 07,{area},2000-01-01\n")
+    } else {
+      expected_problems.push("{line} unplaced")
+    }
+  }
+
+  result = run_under(ranges.map(range => range[..]), list)
+  expect result.output().utf8_lossy() == expected and problems(result.report) == expected_problems
+}
+
 test "an ambiguous entry's meanings are listed as text would be sorted" {
   result = run_under(["range A: 2 xx", "range A: 011 xx"], "07,A,2000-01-01")
   expect result.report.contains("could be 01107 or 207,")

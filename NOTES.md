@@ -45,7 +45,8 @@
 - A plan is refused if it has two rules for one prefix on one day, or two styles for the same numbers.
 - A plan is refused if a line ends in CR alone and more follows it.
 - A range that opens on a day isn't touched by that day's rules.
-- An area's name stays with its lines when they move. Names match in any case.
+- An area's name stays with its lines when they move.
+- In a name, a Greek letter's breathing counts as an accent, so Ἀθῆναι matches ΑΘΗΝΑΙ.
 - A full number that's also a live local number in its entry's area is ambiguous.
 - An entry in a form that had already been changed by its date is unplaced, and isn't converted.
 - A number with a stray character is unplaced. That includes a `+` that makes it neither a home number

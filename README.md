@@ -79,6 +79,10 @@ have a header that begins with those three words.
 - The area is a name from the plan, or the area code at the time. Only a local number needs one.
 - The date is YYYY-MM-DD.
 
+Names match in any case. In them, i, I, İ and ı are one letter, and a Greek letter matches with or
+without its accent or diaeresis, so `AYDIN` is Aydın and `ΑΘΗΝΑ` is Αθήνα. **Names in the plan that
+differ only in those ways are one area.** Other accents count, so Munster isn't Münster.
+
 A line with an unclosed quote or a CR in the middle is unplaced, even a header or a foreign number's. As
 in CSV, a cell is quoted only if its first character is a quote, and stays so until a quote that isn't
 doubled. So `5" disk,"first` has an unclosed quote, and `5" by 3" disk` doesn't. A line's quotes must
@@ -218,6 +222,7 @@ The tests:
 - Generated lists are joined just when their headers have the same columns, however they're written.
 - Results that share a file, a pipe or a terminal have the same lines as when they're saved apart.
 - A stream that's redirected to an input is refused, under each of its names and with each option.
+- Generated names find just the areas that have their letters, however those are written.
 - The clash search agrees with comparing every pair.
 - The cores' results are saved once each and in order, however they take turns.
 - The command's messages, exit codes and saving, with results placed by options or by redirection.

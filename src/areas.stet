@@ -14,14 +14,51 @@ type KeyRow = [u8; 32]
 
 data Slot { key: KeyRow, size: u8, area: Area }
 
-// `slots` is a hash table of the keys that fit in a row. It's at most a quarter full, so that most
-// lookups take one comparison.
+// Returns what's the same for all the ways to write a name. Case doesn't count, and nor does what
+// Turkish and Greek change along with it: the dot of an i, and the marks over a Greek letter.
+pub fn key_of(name: Str) -> Text {
+  folded = unicode.name_key(name)
+  if folded.is_ascii() { return folded }
+
+  var key = "", letter = ' '
+  for c in unicode.nfd(folded).chars {
+    if c is not '\u{300}'..='\u{36f}' {
+      letter = if c == 'ı' { 'i' } else { c }
+      key.push_char(letter)
+    } else if not is_optional(c, letter) {
+      key.push_char(c)
+    }
+  }
+
+  key
+}
+
+fn is_optional(mark: Char, letter: Char) -> Bool {
+  match mark {
+    '\u{307}' => letter == 'i'
+    // These are the three accents, the diaeresis and the two breathings.
+    '\u{300}' | '\u{301}' | '\u{342}' | '\u{308}' | '\u{313}' | '\u{314}' =>
+      unicode.script(letter) == :greek
+    else => false
+  }
+}
+
+// `by_key` has some spellings of names too. `slots` is a hash table of all those that fit in a row.
+// It's at most a quarter full, so that most lookups take one comparison.
 pub type AreaTable { by_key: Map<Text, Area>, slots: List<Slot?> }
 
-// Each key is a code, or a name as `unicode.name_key` gives it.
-pub fn AreaTable.new(keys: [Text]) -> AreaTable {
+// Each key is a code, or a name as `key_of` gives it. Most lists write the `names` as the plan
+// does, or all in one case, so those spellings are made quick to find too.
+pub fn AreaTable.new(keys: [Text], names: [Text] = []) -> AreaTable {
   var by_key = Map.of_pairs([("".text(), unknown_area)])
   for at, key in keys { by_key[key] = Area(at + 1) }
+
+  // An ASCII name's spellings are its key already.
+  for name in Set.of(names.filter(name => not name.is_ascii())) {
+    for spelling in [name, unicode.name_key(name), unicode.upper(name)] {
+      if by_key.get(key_of(spelling)) is some(area) { by_key[spelling.lower_ascii()] = area }
+    }
+  }
 
   var slots = List<Slot?>.filled(4 << by_key.size.bit_width(), none)
   for key, area in by_key {
@@ -59,7 +96,7 @@ pub simd fn AreaTable.find(self, written: [u8]) -> Area {
 pub fn AreaTable.find_plainly(self, written: [u8]) -> Area {
   code = written.filter(byte => not number.punctuation.has(byte))
   key = if code.all(byte => byte.is_digit()) { code.utf8() } else { written.utf8() }
-  @by_key.get(unicode.name_key(key else return unknown_area)) else unknown_area
+  @by_key.get(key_of(key else return unknown_area)) else unknown_area
 }
 
 // Finds the area whose key is the first `size` of 32 bytes, apart from capitals.

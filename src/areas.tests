@@ -1,10 +1,11 @@
 // Enough keys that some share a slot. The last two are as long as a row, and longer.
 fn sample_keys() -> List<Text> {
-  List.filled_by(300, n => "0{n}") + ["ayr".text(), "zürich", "z".repeat(32), "z".repeat(33)]
+  List.filled_by(300, n => "0{n}")
+    + ["ayr".text(), key_of("Zürich"), "z".repeat(32), "z".repeat(33)]
 }
 
 fn found(written: Str) -> Area {
-  table = AreaTable.new(sample_keys())
+  table = AreaTable.new(sample_keys(), ["Ayr", "Zürich"])
   area = table.find_plainly(written)
   expect table.find(written) == area
   if written.size <= 32 {
@@ -51,3 +52,13 @@ test "every key is found in its slot" {
     expect table.find_in_window(key.pad_end(32, '7'), key.size) == u32(n + 1)
   }
 }
+
+test "a name is found quickly as the plan writes it, and in either case" {
+  name = each("Aydın", "İzmir", "Αθήνα", "Zürich")
+  table = AreaTable.new([key_of(name)], [name])
+  written = each(name.text(), unicode.lower(name), unicode.upper(name))
+  expect table.find_in_window(written.pad_end(32, ',').bytes[..32], written.size) == 1
+}
+
+// The quick lookup takes a cell that's the same as a key for that area.
+test "a key is its own key" (name: Text) { expect key_of(key_of(name)) == key_of(name) }

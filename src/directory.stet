@@ -138,7 +138,7 @@ pub fn Directory.of(
     atlas,
     full_sizes: draft.full_sizes,
     local_sizes: draft.local_sizes & ~1,  // A size of 0 is for a line that can't be read.
-    areas: AreaTable.new(draft.local.keys()),
+    areas: AreaTable.new(draft.local.keys(), plan.ranges.map(range => range.name)),
     plan: proof_only(plan),
     abroad: proof_only(abroad),
     stories: draft.stories,

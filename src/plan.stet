@@ -1,6 +1,6 @@
 // The plan that staff write: which ranges of numbers are live, and the dated rules that change
 // them.
-import unicode
+import ./areas
 import ./day { Day }
 import ./number { DigitCount, Digits }
 
@@ -15,7 +15,8 @@ pub data Plan {
 pub data Range {
   line: Int,
   opened: Day,
-  area: Text,
+  name: Text,
+  area: Text,  // The name's key.
   prefix: Digits,
   code_size: DigitCount,
   size: DigitCount,
@@ -117,7 +118,7 @@ fn parse_range(text: Str, opened: Day, line: Int) -> Range {
     else fail Refusal { line, reason: "expected a range such as 'range London: 020 7xxx xxxx'" }
 
   // A list gives an area by its name or its code, so the two mustn't look alike.
-  area = unicode.name_key(name)
+  area = areas.key_of(name)
   if area.bytes.all(byte => byte.is_digit() or number.punctuation.has(byte)) {
     fail Refusal { line, reason: "an area's name needs a letter" }
   }
@@ -136,7 +137,7 @@ fn parse_range(text: Str, opened: Day, line: Int) -> Range {
     fail Refusal { line, reason: "a range begins with its area code" }
   }
 
-  Range { line, opened, area, prefix, code_size: code.size, size }
+  Range { line, opened, name: name.trim(), area, prefix, code_size: code.size, size }
 }
 
 // Nothing tells `200-299` or `071/081` from one number with punctuation, and the wrong guess would

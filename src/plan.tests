@@ -14,8 +14,24 @@ test "every kind of line is read" {
     """
   plan = parse(text)
   expect plan.ranges == [
-    Range { line: 2, opened: 0, area: "london", prefix: "01", code_size: 2, size: 9 },
-    Range { line: 4, opened: 20050601, area: "london", prefix: "0203", code_size: 3, size: 11 },
+    Range {
+      line: 2,
+      opened: 0,
+      name: "LONDON",
+      area: "london",
+      prefix: "01",
+      code_size: 2,
+      size: 9,
+    },
+    Range {
+      line: 4,
+      opened: 20050601,
+      name: "London",
+      area: "london",
+      prefix: "0203",
+      code_size: 3,
+      size: 11,
+    },
   ]
   expect plan.rules.map(rule => (rule.line, rule.day, rule.prefix, rule.action)) == [
     (5, 19950416, "0", :move(Destination { prefix: "01", code_size: none })),

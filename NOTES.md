@@ -1,9 +1,8 @@
 # Notes
 
 ## Open questions
-- **How should `--international` write a current number that doesn't begin with the trunk prefix,**
-  such as 118 500 under `country 44 trunk 0`? It stays in the house style. `+44118500` means 0118500,
-  which may be someone else's line, and which a second run would then change (rule 7).
+- **Is CR CR LF a line's ending, or is its first CR in the middle?** It's taken for an ending, so such a
+  line is written as it is. Some programs then see an empty row after it (rule 17).
 
 ## Rules that must always hold
 1. A number gets every change made after it was recorded, in date order, and no other. On each date
@@ -55,10 +54,11 @@
   it's unplaced. If the exit prefix doesn't begin with 0, as in `+810 7`, such a number is foreign.
 - Meanings of an international number that turn out to be the same full number aren't ambiguous.
 - If none of its meanings was live, it's reported by the one that last stopped being live.
+- A number without the trunk prefix, such as 118 500, has no international form. Under
+  `--international` it stays in the house style, and isn't reported.
 - `--international` leaves out the trunk prefix just once, so with `trunk 0`, 00123 is `+440123`.
 - A tab before or after an extension's word counts as a space.
-- A line's ending includes any CRs just before its LF, so CR CR LF is kept, though some programs see an
-  empty row there. A CR at a line's start, or with spaces after it, is in the middle.
+- A CR at a line's start, or with only spaces after it, is in the middle, unless the line is blank.
 - Blank lines and a byte-order mark are dropped. Only the first list's header is written.
 - A header after a blank line, with an unclosed quote, or with other words in its first three cells
   isn't taken for one. The line is reported as unplaced, and the list is joined as one with no header.

@@ -72,12 +72,17 @@ refused if a range's numbers have a `-` or `/` with a digit anywhere before it a
 after. Use spaces and x's, as in `01 2xx`. `071/081 xxx xxxx` and `212-555-xxxx` are refused, and
 `071-xxx-xxxx` isn't. Names, styles and lists keep their punctuation.
 
+**A rule has one prefix,** so `retire 0171 0181` means 01710181. Give each prefix a line of its own.
+
 ## The lists
 A list is CSV with one entry on each line: `number,area,recorded`, and then any other cells. It may
 have a header that begins with those three words.
 - The number is full, local or international, and may have spaces and any of `-./()`.
 - The area is a name from the plan, or the area code at the time. Only a local number needs one.
 - The date is YYYY-MM-DD.
+
+**Digits after a `.` or `/` belong to the number,** so a spreadsheet's `2345.0` is 23450, which may be
+another customer's.
 
 Names match in any case. In them, i, I, İ and ı are one letter, and a Greek letter matches with or
 without its accent or diaeresis, so `AYDIN` is Aydın and `ΑΘΗΝΑ` is Αθήνα. **Names in the plan that
@@ -154,9 +159,9 @@ code, and a foreign number's line is still copied as it is. A long number is nev
 it has more than 15 digits with its code. If an accepted plan has no country line, `apply` says so,
 writes nothing and exits with 2.
 
-**A current number that doesn't begin with the trunk prefix stays in the house style,** and isn't
-reported. Under `country 44 trunk 0`, 118 500 can't be written as `+44118500`, since that's 0118500,
-which may be someone else's.
+**A current number that doesn't begin with the trunk prefix has no international form.** It stays in
+the house style, and isn't reported. Under `country 44 trunk 0`, 118 500 can't be written as
+`+44118500`, since that's 0118500, which may be someone else's.
 
 ## Speed
 The plan is played forward once over whole ranges, and all that happens to a run of lines is folded

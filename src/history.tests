@@ -45,6 +45,11 @@ test "freed numbers can be used again" {
     == "10 from 01 0, 10 from 01 0 retired"
 }
 
+test "a rule has one prefix, whatever its spaces" {
+  expect story(["range A: 0171 0181 x", "range B: 0181 x", "2000-01-01 retire 0171 0181"])
+    == "10 from 0181 0, 10 from 0171 01810 retired"
+}
+
 test "numbers of different lengths don't collide" {
   expect story(["range A: 01 x", "range B: 02 xx", "2000-01-01 move 02 -> 01"])
     == "10 from 01 0, 100 from 02 00 > 01 00"

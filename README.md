@@ -88,10 +88,11 @@ Names match in any case. In them, i, I, İ and ı are one letter, and a Greek le
 without its accent or diaeresis, so `AYDIN` is Aydın and `ΑΘΗΝΑ` is Αθήνα. **Names in the plan that
 differ only in those ways are one area.** Other accents count, so Munster isn't Münster.
 
-A line with an unclosed quote or a CR in the middle is unplaced, even a header or a foreign number's. As
-in CSV, a cell is quoted only if its first character is a quote, and stays so until a quote that isn't
-doubled. So `5" disk,"first` has an unclosed quote, and `5" by 3" disk` doesn't. A line's quotes must
-also come in pairs, with any CR in its middle inside one, so `5" disk` by itself is unplaced too.
+A line with an unclosed quote is unplaced, even a header or a foreign number's. So is one with a CR in
+the middle, though if that's a list's first line, the list is refused. As in CSV, a cell is quoted only
+if its first character is a quote, and stays so until a quote that isn't doubled. So `5" disk,"first`
+has an unclosed quote, and `5" by 3" disk` doesn't. A line's quotes must also come in pairs, with any
+CR in its middle inside one, so `5" disk` by itself is unplaced too.
 
 **A quoted cell can't span lines.** The first and last lines of such a row are reported, but a line
 inside the cell is taken for an entry if it looks like one, and is rewritten into the output.
@@ -201,7 +202,7 @@ text.
 | 1. Every later change, longest prefix first | Each line in the plan gets every move or retirement up to today, in date order, and no other. On each date the longest matching prefix wins. An entry's date is read as it's written. Once its line is known, the number made for it is the one that those changes give | Which style is chosen |
 | 2. No collisions | In an accepted plan, no two live lines share a number at the end of any day, and no line is left out of that check. `apply` doesn't use a plan, and `check` doesn't call it safe, until all of it has passed | That a safe plan is accepted, and what a refusal says |
 | 3. Leading zeros | Reading a number keeps every digit, setting aside only the home country's code, the exit prefix and an extension. A move changes only the prefix that it names. The house style has every digit, with only punctuation added | The digits in the report's details |
-| 4. No guesses | A home number that can be read is rewritten exactly when just one of the lines found for it was live on its date, that date has come, and that line hasn't been retired. A move within an area, with no space in its destination, leaves each line's area code as it was | Which kind of problem is reported |
+| 4. No guesses | A home number that can be read is rewritten exactly when just one of the lines found for it was live on its date, that date has come, and that line hasn't been retired. A move that changes only a line's local digits, with no space in its destination, leaves its area code as it was | Which kind of problem is reported |
 | 5. No entry vanishes | Each row that's taken, unless it's blank, goes to the output or to the report. The report has all of it. The output has all of its cells after the number, and only a changed number's date is different | That each row comes out just once, even if another has the same text. The header. That `--out` and `--report` don't overwrite a list or each other |
 | 6. Every clash | Entries for one line are known to be for that line, whichever of its numbers they give. What's noted about an entry for the clash search reads back unchanged | That the search finds every clash, and no false ones |
 | 7. Never changed twice | A changed number gets the date of its line's last change. If it's read again in national form with that date, and its own line is among those found, it's left as it is or reported | A second run of the output of `--international`, or of a number that begins with the exit prefix and the country code |

@@ -89,8 +89,8 @@ without its accent or diaeresis, so `AYDIN` is Aydın and `ΑΘΗΝΑ` is Αθή
 differ only in those ways are one area.** Other accents count, so Munster isn't Münster.
 
 A line with an unclosed quote is unplaced, even a header or a foreign number's. So is one with a CR in
-the middle, though if that's a list's first line, the list is refused. As in CSV, a cell is quoted only
-if its first character is a quote, and stays so until a quote that isn't doubled. So `5" disk,"first`
+the middle, though if that's a list's first line, the list is refused with exit code 2. As in CSV, a
+cell is quoted only if its first character is a quote, and stays so until a quote that isn't doubled. So `5" disk,"first`
 has an unclosed quote, and `5" by 3" disk` doesn't. A line's quotes must also come in pairs, with any
 CR in its middle inside one, so `5" disk` by itself is unplaced too.
 
@@ -206,14 +206,14 @@ text.
 | 5. No entry vanishes | Each row that's taken, unless it's blank, goes to the output or to the report. The report has all of it. The output has all of its cells after the number, and only a changed number's date is different | That each row comes out just once, even if another has the same text. The header. That `--out` and `--report` don't overwrite a list or each other |
 | 6. Every clash | Entries for one line are known to be for that line, whichever of its numbers they give. What's noted about an entry for the clash search reads back unchanged | That the search finds every clash, and no false ones |
 | 7. Never changed twice | A changed number gets the date of its line's last change. If it's read again in national form with that date, and its own line is among those found, it's left as it is or reported | A second run of the output of `--international`, or of a number that begins with the exit prefix and the country code |
-| 8, 9. Headers agree | Nothing | Which runs are refused, and that they save nothing |
-| 10. Whole rows | Nothing | That results which share a stream keep their rows and their order |
-| 11. Either form, one answer | The digits after the home country's code get just the meanings in [the table above](#international-numbers-and-extensions), leaving out any with more than 15 digits | That the two forms get the same answer, and recognizing the exit prefix |
-| 12. Foreign numbers | A number with a `+` is only read as a home number if the country's code comes next. A row that's read as foreign is copied whole and gets no new number, if its date has come | Which numbers are read as foreign |
-| 13. Extensions | An extension is read as just the digits after its `x`, `ext` or `ext.`, and the number has none of them. They're all written after a rewritten number | Which endings count as extensions |
-| 14, 15. Numbers for a dialler | With `--international`, the number made for an entry is a `+`, the plan's country code and every digit after the trunk prefix, and nothing else. Without the option, or if the number lacks that prefix, it's made in a style | That the entries, dates, report, summary and exit code are the same with the option, and what a run does with no country line |
-| 16. Never its own results | No list is read until the check of the standard streams has passed | That the check finds every redirection to an input |
-| 17. Whole rows of CSV | Nothing | That a line with an open quote or a CR in the middle is never written |
+| 8. Headers agree | Nothing | Which runs are refused, and that they save nothing |
+| 9. Whole rows | Nothing | That results which share a stream keep their rows and their order |
+| 10. Either form, one answer | The digits after the home country's code get just the meanings in [the table above](#international-numbers-and-extensions), leaving out any with more than 15 digits | That the two forms get the same answer, and recognizing the exit prefix |
+| 11. Foreign numbers | A number with a `+` is only read as a home number if the country's code comes next. A row that's read as foreign is copied whole and gets no new number, if its date has come | Which numbers are read as foreign |
+| 12. Extensions | An extension is read as just the digits after its `x`, `ext` or `ext.`, and the number has none of them. They're all written after a rewritten number | Which endings count as extensions |
+| 13. Numbers for a dialler | With `--international`, the number made for an entry is a `+`, the plan's country code and every digit after the trunk prefix, and nothing else. Without the option, or if the number lacks that prefix, it's made in a style | That the entries, dates, report, summary and exit code are the same with the option, and what a run does with no country line |
+| 14. Never its own results | No list is read until the check of the standard streams has passed | That the check finds every redirection to an input |
+| 15. Whole rows of CSV | Nothing | That a line with an open quote or a CR in the middle is never written |
 
 The tests:
 - Generated plans and lists give the same refusals, output, kinds of problem and clashes as a plain

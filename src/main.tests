@@ -841,7 +841,8 @@ test "a report's control characters are escaped only for a terminal" with scenar
 test "a list whose lines end in CR alone is refused" with scenarios {
   with_tool(() => {
     inches = "0719460000,,1993-02-01,5\" disk\r0719460001,,1993-02-01,3\" disk\r"
-    write_file("list", each(customers.replace("\n", "\r"), inches))
+    odd_quote = "01 10,,1999-01-01,5\" disk\r01 11,,1999-01-01,Bo\r"
+    write_file("list", each(customers.replace("\n", "\r"), inches, odd_quote))
     expect run_command("apply plan list") == CommandResult {
       exit_code: 2,
       stderr: "renumber: list: lines must end in LF or CR LF, and not in CR alone\n",
@@ -964,10 +965,18 @@ test "a refused plan or a missing list writes nothing" with scenarios {
 
 test "no output overwrites an input or the other output" with scenarios {
   with_tool(() => {
-    options = each("-o list", "-r ./list", "-o plan", "-r plan", "-o new -r ./new")
-    result = run_command("apply plan list {options}")
-    expect result.exit_code == 2 and result.stderr.contains("would overwrite")
+    (options, message) = each(
+      ("-o list", "list would overwrite list"),
+      ("-r ./list", "./list would overwrite list"),
+      ("-o new -r ./list", "./list would overwrite list"),
+      ("-o plan", "plan would overwrite plan"),
+      ("-r plan", "plan would overwrite plan"),
+      ("-o new -r ./new", "new would overwrite ./new"),
+    )
+    expect run_command("apply plan list {options}")
+      == CommandResult { exit_code: 2, stderr: "renumber: {message}\n" }
     expect read_file("list") == customers and read_file("plan") == london
+    expect read_file("new") is none
   })
 }
 
@@ -984,5 +993,113 @@ test "whatever fails, the output is the old one or the new one" with scenarios {
     write_file("list", current)
     write_file("new", "yesterday's")
     check_all_or_nothing("apply plan list -o new")
+  })
+}
+
+const swap = """
+  range Ayr: 01 xx
+  range Bath: 02 xx
+  2000-01-01 move 01 -> 02
+  2000-01-01 move 02 -> 01
+  2000-01-01 move 019 -> 07 9
+  2000-01-01 keep 0199
+  2000-01-01 move 0299 -> 08 99
+  2001-01-01 retire 05
+  """
+
+test "two areas can swap on one day, apart from their longer prefixes" with scenarios {
+  with_tool(() => {
+    result = apply_to(swap, [
+      "01 10,,1999-12-31,Ann",
+      "01 11,,2000-01-01,Bo",
+      "12,Bath,1999-12-31,Cy",
+      "01 90,,1999-12-31,Di",
+      "01 99,,1999-12-31,Ed",
+      "99,02,1999-12-31,Flo",
+      "13,Ayr,2000-01-01,Guy",
+    ])
+    expect result.exit_code == 0 and result.stderr.contains("7 written (4 changed)")
+    expect result.stdout == text_of([
+      "02 10,,2000-01-01,Ann",
+      "01 11,,2000-01-01,Bo",
+      "01 12,Bath,2000-01-01,Cy",
+      "07 90,,2000-01-01,Di",
+      "01 99,,1999-12-31,Ed",
+      "08 99,02,2000-01-01,Flo",
+      "02 13,Ayr,2000-01-01,Guy",
+    ])
+    expect run_command("check plan") == CommandResult {
+      stdout: "plan: 2 ranges, 6 rules, no collisions\n",
+      stderr: "renumber: plan:8: warning: this rule applies to no live number\n",
+    }
+  })
+}
+
+test "a number that's used again belongs to whoever had it on the entry's date" with scenarios {
+  with_tool(() => {
+    write_file("plan", text_of([
+      "range Ayr: 01 xx",
+      "2000-01-01 retire 01",
+      "2005-01-01 range Bath: 01 xx",
+      "2010-01-01 move 01 -> 21",
+      "style xx-xx",
+      "style (21) 5x",
+    ]))
+    write_file("list", text_of([
+      "01 50,,1999-12-31,Ann",
+      "01 50,,2000-01-01,Bo",
+      "01 50,,2005-01-01,Cy",
+      "07,Bath,2009-12-31,Di",
+      "01 08,,2010-01-01,Ed",
+      "21 09,,2009-12-31,Flo",
+      "21 09,,2026-01-02,Guy",
+    ]))
+    result = run_command("apply plan list --on 2026-01-01 --out new --report /dev/stdout")
+    expect result.exit_code == 1
+    expect result.stderr.contains("2 written (2 changed), 0 ambiguous, 2 retired, 3 unplaced")
+    expect result.stdout
+      == report.header + text_of([
+        `list,1,retired,retired on 2000-01-01,"01 50,,1999-12-31,Ann"`,
+        `list,2,retired,retired on 2000-01-01 before it was recorded,"01 50,,2000-01-01,Bo"`,
+        `list,5,unplaced,changed on 2010-01-01 before it was recorded,"01 08,,2010-01-01,Ed"`,
+        `list,6,unplaced,no such full number then and no known area,"21 09,,2009-12-31,Flo"`,
+        `list,7,unplaced,recorded after 2026-01-01,"21 09,,2026-01-02,Guy"`,
+      ])
+
+    again = run_command("apply plan new --on 2026-01-01")
+    expect again.exit_code == 0 and again.stderr.contains("2 written (0 changed)")
+    expect again.stdout == "(21) 50,,2010-01-01,Cy\n21-07,Bath,2010-01-01,Di\n"
+  })
+}
+
+test "a number that's moved and moved back only clashes with its other form" with scenarios {
+  with_tool(() => {
+    write_file("plan", "range Ayr: 01 xx\n2000-01-01 move 01 -> 02\n2001-01-01 move 02 -> 01\n")
+    write_file("north", "01 10,,1999-01-01,Ann\n01 20,,1999-01-01,Bo\n")
+    write_file("south", "01 10,,2002-01-01,Cy\n20,Ayr,2000-06-01,Di\n")
+    expect run_command("apply plan north south --on 2026-01-01 --out new --report /dev/stdout")
+      == CommandResult {
+        exit_code: 1,
+        stdout: report.header + text_of([
+          "north,2,clash,0120 was 0120 here and 0220 at south:2,",
+          "south,2,clash,0120 was 0220 here and 0120 at north:2,",
+        ]),
+        stderr: "renumber: 4 written (3 changed), 0 ambiguous, 0 retired, 0 unplaced, 2 clashing\n",
+      }
+  })
+}
+
+test "CR CR LF is a line's ending, but any other CR outside quotes is in its middle"
+    with scenarios {
+  with_tool(() => {
+    write_file("plan", "range Hull, \"East\": 01 xx\n2000-01-01 move 01 -> 02\n")
+    header = "number,area,recorded,name\r\r\n"
+    area = `"hull, ""east"""`
+    damaged = "\r \n\r01 11,,1999-01-01,Bo\n01 12,,1999-01-01,Cy\r \n"
+    write_file("list", "{header}10,{area},1999-01-01,Ann\r\r\n{damaged}01 13,,1999-01-01,Di")
+    result = run_command("apply plan list --on 2026-01-01")
+    expect result.exit_code == 1
+    expect result.stdout == "{header}02 10,{area},2000-01-01,Ann\r\r\n02 13,,2000-01-01,Di\n"
+    expect result.stderr.contains("2 written (2 changed), 0 ambiguous, 0 retired, 2 unplaced")
   })
 }

@@ -9,7 +9,9 @@ import ./batch { Tally }
 import ./day { Day }
 import ./desk
 import ./directory { Directory }
+import ./failure { Failure }
 import ./history { History }
+import ./overwrites { Places }
 import ./plan { Plan, Refusal }
 import ./report { Kind }
 import ./saving
@@ -34,9 +36,6 @@ Options is cli.Cli {
   out as "-o --out", report as "-r --report", on as "--on DATE"
 }
 
-// The ways that a run can fail. Each one holds the message for the user.
-type Failure = bad_input(Text) | write_failed(Text) | plan_refused(Text)
-
 // Nothing is renumbered by a plan until all of it has been accepted, with any changes still to
 // come.
 claim before desk.renumber_lists(_, directory, _, _) {
@@ -46,7 +45,7 @@ claim before desk.renumber_lists(_, directory, _, _) {
 }
 
 // No list is read until the standard streams have been compared with the inputs.
-claim before desk.renumber_lists(_, _, _, _) { check_redirections returned _ }
+claim before desk.renumber_lists(_, _, _, _) { Places.check_redirections returned _ }
 
 fn say(message: Str) { io.print_error("renumber: {message}") }
 
@@ -87,21 +86,21 @@ fn check(file: cli.File) {
 
 // Returns the exit code, which is 1 if the report has any rows.
 fn apply(plan_file: cli.File, lists: Lists, options: Options) -> u8 {
-  // This comes first, since the shell may have emptied the plan, and a warning may be added to it.
-  check_redirections(plan_file, lists)
+  places = Places.new(plan_file, lists, options.out, options.report)
+  places.check_redirections()
   directory = load_directory(plan_file, options)
   tally = {
     with desk.Jobs = desk.new_relay(), desk.Helpers = cores.Crew.new() {
       cores.with_threads(
         desk.Helpers,
-        () => write_results(plan_file, lists, directory, options),
+        () => write_results(places, lists, directory, options),
         buckets => desk.help(directory, buckets),
       )
     }
   } catch e {
     fail match e {
       desk.Unreadable(list) => Failure.bad_input(list.message)
-      Overwrites(output) => Failure.bad_input("{output.name} would overwrite {output.victim}")
+      Failure(refusal) => refusal
       io.Error(failure) => Failure.write_failed("the output is incomplete: {failure.unquoted()}")
     }
   }
@@ -139,93 +138,12 @@ fn local_date() -> time.Date {
   here.to_local(Clock.now()).date
 }
 
-// Refuses to print to a file that's also an input, since the run would read its own results.
-fn check_redirections(plan_file: cli.File, lists: Lists) {
-  forbid_printing_to(plan_file.path(), "the plan")
-  for list in lists { forbid_printing_to(list.path() else "/dev/stdin", "a list") }
-}
-
-fn forbid_printing_to(input: Path, role: Str) {
-  stream = stream_to(input) else return
-  fail Failure.bad_input("{stream} is redirected to {name_of(input)}, which is {role}")
-}
-
-// Returns the standard stream that writes to an input, unless that's a pipe, a terminal or a
-// device.
-fn stream_to(input: Path) -> Str? {
-  // An input that can't be looked at is reported later, as one that can't be read.
-  found = io.stat(input) catch _ { return none }
-  if found?.kind != :file { return none }
-
-  {
-    if io.is_same_file("/dev/stdout", input) { return "standard output" }
-    if io.is_same_file("/dev/stderr", input) { return "standard error" }
-  } catch e {
-    fail Failure.bad_input(e.unquoted())
-  }
-
-  none
-}
-
-// The command line doesn't name the file on standard input, and it may no longer have a name.
-fn name_of(input: Path) -> Text {
-  if input.display() != "/dev/stdin" { return input.display() }
-
-  name = io.real_path(input) catch _ { return "standard input" }
-  "{name} (standard input)"
-}
-
-data Overwrites { name: Text, victim: Text }
-
-fn protect(victim: cli.File?, output: cli.File?) {
-  if victim is some(kept) and output is some(written) {
-    if saving.is_same_place(kept.path(), written.path()) {
-      fail Overwrites { name: written.text(), victim: kept.text() }
-    }
-  }
-}
-
-// A stream has no name on the command line, but it may have been redirected to a file that has.
-fn protect_stream(stream: Path, name: Str, output: cli.File?) {
-  written = output else return
-  if saving.replaces_file(written.path()) and io.is_same_file(stream, written.path()) {
-    fail Overwrites { name: written.text(), victim: name }
-  }
-}
-
-// Refuses to save a result over an input or the other result.
-fn check_outputs(plan_file: cli.File, lists: Lists, options: Options) {
-  inputs = lists.filter_map(list => list.file()) + [plan_file]
-  existing = inputs.filter(input => io.stat(input.path()) is not none) catch e {
-    fail desk.Unreadable { message: e.unquoted() }
-  }
-
-  for output in [options.out, options.report] {
-    for input in existing { protect(input, output) }
-    if lists.any(list => list.file() is none) {
-      protect_stream("/dev/stdin", "standard input", output)
-    }
-  }
-
-  protect(options.report, options.out)
-  if options.out is none {
-    protect_stream("/dev/stdout", "standard output", options.report)
-  }
-
-  if options.report is none { protect_stream("/dev/stderr", "standard error", options.out) }
-}
-
 // Each file is saved whole or not at all. The report is saved first, so that there's never a new
 // output without the entries that it leaves out.
-fn write_results(
-  plan_file: cli.File,
-  lists: Lists,
-  directory: Directory,
-  options: Options,
-) -> Tally {
-  claim before saving.save_or_print(_, _, _) { check_outputs returned _ }
+fn write_results(places: Places, lists: Lists, directory: Directory, options: Options) -> Tally {
+  claim before saving.save_or_print(_, _, _) { Places.check_saves returned _ }
 
-  check_outputs(plan_file, lists, options)
+  places.check_saves()
   var tally = Tally {}
   saving.save_or_print(options.out?.path(), write_output => {
     if options.report is some(file) {
@@ -234,8 +152,7 @@ fn write_results(
         tally = desk.renumber_lists(lists, directory, write_output, write_report)
       })
 
-      // Some names for one new file, such as a link to it, can only be compared once it exists.
-      protect(file, options.out)
+      places.check_saved_report()
     } else {
       tally = desk.renumber_lists(lists, directory, write_output, print_rows)
     }

@@ -3,7 +3,7 @@
 import file_changes { Writer }
 import file_details
 import io
-import system { Disk, Stdout }
+import system { Stdout }
 import tasks
 
 // Does what `io.save_or_print` does. That leaves all of the disk's work to the end in a program
@@ -69,22 +69,11 @@ fn send_unbuffered<E>(path: Path, fill: fn(fn([u8]) fails io.Error) fails E | io
   fill(bytes => stream.add(bytes))
 }
 
-// A link may lead to standard output, and trying to replace that prints a complaint.
-fn is_ordinary(path: Path) -> Bool {
+// Whether a path is free, or is itself a regular file. A link may lead to standard output, and
+// trying to replace that prints a complaint.
+pub fn is_ordinary(path: Path) -> Bool {
   found = file_details.metadata(path, false) catch _ { return false }
   found is none or found?.kind == :file
-}
-
-// Whether a save would put a new file in an old one's place. A device or a pipe is written to
-// instead, and so is a link to a standard stream.
-pub fn replaces_file(path: Path) -> Bool {
-  io.stat(path)?.kind == :file and (is_ordinary(path) or Disk.save_target(path) is :other(_))
-}
-
-// Whether two paths lead to one file, which needn't exist yet.
-pub fn is_same_place(first: Path, second: Path) -> Bool {
-  if io.exists(first) or io.exists(second) { return io.is_same_file(first, second) }
-  io.is_within(first, second) and io.is_within(second, first)
 }
 
 // A writer takes this much at a time, and only writes it without a copy if its buffer is empty.

@@ -6,7 +6,7 @@ import io
 import ./batch { Batch, Renumbered, Tally }
 import ./clashes { Buckets, Sightings }
 import ./directory { Directory }
-import ./lists { Lists }
+import ./lists { ListReader }
 import ./relay { Relay }
 import ./report { Kind, ListName }
 
@@ -19,12 +19,10 @@ const most_bytes_alone = 1 << 16
 // twice.
 const most_bytes_copied = 1 << 22
 
-pub data Unreadable { message: Text }
-
 // What the batches have left for the search. `names` has each batch's list.
 pub type Seen { batches: List<Sightings>, names: List<ListName> }
 
-pub type Work = reading(Lists) | searching(Frozen<Seen>, next: Int, count: Int)
+pub type Work = reading(ListReader) | searching(Frozen<Seen>, next: Int, count: Int)
 
 type Job = renumber(Batch) | search(Frozen<Seen>, bucket: Int)
 
@@ -66,14 +64,14 @@ pub fn renumber_lists(
 ) -> Tally {
   buckets = Buckets.new(directory)
   var tally = Tally {}, batches = List<Sightings>(), bench = Bench {}
-  spent = lead(:reading(Lists.new(names)), directory, buckets, edit bench, (edit done) => {
+  spent = lead(:reading(ListReader.new(names)), directory, buckets, edit bench, (edit done) => {
     write_output(done.output)
     write_report(done.report)
     tally.add(done.tally)
     if done.sightings.take() is some(sightings) { batches.push(sightings) }
   })
 
-  if spent is :reading(read) and read.failure is some(message) { fail Unreadable { message } }
+  if spent is :reading(reader) and reader.failure is some(failure) { fail failure }
 
   list_names = batches.map(sightings => ListName.new(sightings.list))
   seen = Frozen.of(Seen { batches, names: list_names })
@@ -111,7 +109,7 @@ fn start_helpers(buckets: Buckets) {
 
 fn draw(edit source: Work, edit bench: Bench) -> Job? {
   match edit source {
-    :reading(remaining) => :renumber(try remaining.next(edit bench.buffer))
+    :reading(reader) => :renumber(try reader.next(edit bench.buffer))
     :searching(seen, next, count) => {
       if next == count { return none }
       next += 1

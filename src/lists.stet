@@ -10,38 +10,39 @@ import ./scan
 // least 14 bytes, so a batch has fewer than 2^16, as its Sightings need.
 const batch_bytes = 25 << 15
 
-pub type Lists {
+pub type ListReader {
   waiting: Deque<cli.FileOrDash>,
   current: Source? = none,
   opened: Int = 0,
   first_header: Header? = none,
   // Why the batches ended early, if they did.
-  pub readonly failure: Text? = none,
+  pub readonly failure: Unreadable? = none,
 }
 
 data Header { list: Text, columns: List<List<u8>> }
 
-data Unreadable { message: Text }
+// Why a list can't be used, in words for the user.
+pub data Unreadable { message: Text }
 
-pub fn Lists.new(lists: [cli.FileOrDash]) -> Lists {
+pub fn ListReader.new(lists: [cli.FileOrDash]) -> ListReader {
   var waiting = Deque<cli.FileOrDash>()
   for list in lists { waiting.push_back(list) }
-  Lists { waiting }
+  ListReader { waiting }
 }
 
 // Reads the next batch into `buffer`. Returns none at the end, or after a failure.
-pub fn Lists.next(edit self, edit buffer: List<u8>) -> Batch? {
+pub fn ListReader.next(edit self, edit buffer: List<u8>) -> Batch? {
   @try_next(edit buffer) catch e {
     @failure = match e {
-      Unreadable(list) => list.message
-      io.Error(failure) => failure.unquoted()
+      Unreadable(list) => list
+      io.Error(failure) => Unreadable { message: failure.unquoted() }
     }
 
     none
   }
 }
 
-fn Lists.try_next(edit self, edit buffer: List<u8>) -> Batch? {
+fn ListReader.try_next(edit self, edit buffer: List<u8>) -> Batch? {
   loop {
     if edit @current is some(source)
         and source.next(edit buffer, edit @first_header) is some(found) {

@@ -11,6 +11,7 @@ import ./desk
 import ./directory { Directory }
 import ./failure { Failure }
 import ./history { History }
+import ./lists { Unreadable }
 import ./overwrites { Places }
 import ./plan { Plan, Refusal }
 import ./report { Kind }
@@ -99,7 +100,7 @@ fn apply(plan_file: cli.File, lists: Lists, options: Options) -> u8 {
     }
   } catch e {
     fail match e {
-      desk.Unreadable(list) => Failure.bad_input(list.message)
+      Unreadable(list) => Failure.bad_input(list.message)
       Failure(refusal) => refusal
       io.Error(failure) => Failure.write_failed("the output is incomplete: {failure.unquoted()}")
     }

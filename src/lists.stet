@@ -3,6 +3,7 @@ import cli
 import io
 import masks
 import ./batch { Batch }
+import ./cells
 import ./entry
 import ./scan
 
@@ -80,7 +81,7 @@ fn Source.find_header(self, buffer: [u8], edit first: Batch, edit first_header: 
   (line, _) = buffer[first.start..first.end].cut('\n')
 
   // Such a list is most likely all one line, which would make one huge row of the report.
-  if entry.has_lone_cr(line) {
+  if cells.has_lone_cr(line) {
     fail Unreadable { message: "{@name}: lines must end in LF or CR LF, and not in CR alone" }
   }
 

@@ -6,10 +6,11 @@ part proofs/scan
 import masks
 import cpu/simd512
 import ./areas { Area, AreaTable, Query }
+import ./cells { is_quoted }
 import ./compact { Compacted }
 import ./day { Day }
 import ./dialing { Extension, Form, Home, no_extension }
-import ./entry { Flaw, is_quoted }
+import ./entry { Flaw }
 import ./number { Number, SmallCount }
 import ./shuffle { DigitRow }
 

@@ -1,6 +1,7 @@
 // Finds an area by its name or its code, as a list writes it.
 import masks
 import unicode
+import ./cells
 import ./number
 
 // The areas of a table count from 1.
@@ -73,6 +74,27 @@ pub fn AreaTable.new(keys: [Text], names: [Text] = []) -> AreaTable {
   }
 
   AreaTable { by_key, slots }
+}
+
+// Finds the area in the cell from `start` to `end`. It's quickest if `text` goes on past that.
+pub inline fn AreaTable.find_cell(self, text: [u8], start: Size, end: Size) -> Area {
+  if @start_cell(text, start, end) is some(query) and @finish(query) is some(area) { return area }
+
+  @find_any_cell(text[start..end])
+}
+
+// Starts the quick lookup, which finds an area that's bare or simply quoted.
+pub inline fn AreaTable.start_cell(self, text: [u8], start: Size, end: Size) -> Query? {
+  quotes = Int((text[start] == '"') & (text[end - 1] == '"') & (end - start >= 2))
+  size = end - start - 2 * quotes
+  if not 0 <= size <= 32 { return none }
+  @start(try text.slice(start + quotes, start + quotes + 32), size)
+}
+
+// Only a name with a quote in it has to be copied.
+fn AreaTable.find_any_cell(self, cell: [u8]) -> Area {
+  name = cells.contents(cell)
+  if name.has('"') { @find(cells.value(cell)) } else { @find(name) }
 }
 
 // A name may be in any case, and a code may have punctuation.

@@ -1,6 +1,5 @@
 // The general reader for a line of a customer list, which is `number,area,recorded` and then any
 // other cells.
-import ./areas { Area, AreaTable, Query }
 import ./cells
 import ./day { Day }
 import ./dialing { Extension, Form, Home }
@@ -112,41 +111,4 @@ pub fn parse(line: [u8], country: Home?) -> Entry {
 // A number with too few or too many digits isn't a foreign one, so its `+` is a stray.
 fn wrong_size(form: Form) -> Flaw {
   if form is :foreign { :stray_character } else { :too_long }
-}
-
-pub fn is_header(line: [u8]) -> Bool {
-  if cells.damage(line) is not none { return false }
-
-  (first, second, third) = cells.first_three(line) else return false
-  cells.contents(first).equals_no_case_ascii("number")
-    and cells.contents(second).equals_no_case_ascii("area")
-    and cells.contents(third).equals_no_case_ascii("recorded")
-}
-
-// Returns a header's cells in a form that's the same however they were written.
-pub fn columns(header: [u8]) -> List<List<u8>> {
-  cells.all(header).map(cell => cells.value(cell).lower_ascii())
-}
-
-// Finds the area in the cell from `start` to `end`. It's quickest if `text` goes on past that.
-pub inline fn area_in(text: [u8], start: Size, end: Size, areas: AreaTable) -> Area {
-  if start_area(text, start, end, areas) is some(query) and areas.finish(query) is some(area) {
-    return area
-  }
-
-  find_area(text[start..end], areas)
-}
-
-// Starts the quick lookup, which finds an area that's bare or simply quoted.
-pub inline fn start_area(text: [u8], start: Size, end: Size, areas: AreaTable) -> Query? {
-  quotes = Int((text[start] == '"') & (text[end - 1] == '"') & (end - start >= 2))
-  size = end - start - 2 * quotes
-  if not 0 <= size <= 32 { return none }
-  areas.start(try text.slice(start + quotes, start + quotes + 32), size)
-}
-
-// Only a name with a quote in it has to be copied.
-fn find_area(cell: [u8], areas: AreaTable) -> Area {
-  name = cells.contents(cell)
-  if name.has('"') { areas.find(cells.value(cell)) } else { areas.find(name) }
 }

@@ -1,5 +1,7 @@
 import random
+import ./areas
 import ./directory { Directory }
+import ./headers { is_header }
 import ./plain
 import ./plan { Country }
 
@@ -13,13 +15,8 @@ fn sample() -> Directory {
 
 fn described(line: Str) -> Text {
   entry = parse(line, none) catch flaw { return flaw.name }
-  place = if area_in(line, entry.number_end + 1, entry.area_end, sample().areas)
-      == areas.unknown_area {
-    "nowhere"
-  } else {
-    "Leeds"
-  }
-
+  area = sample().areas.find_cell(line, entry.number_end + 1, entry.area_end)
+  place = if area == areas.unknown_area { "nowhere" } else { "Leeds" }
   digits = number.digits_of(entry.number)
   "{digits} {place} {entry.recorded} {entry.number_end} {entry.date_start}"
 }
@@ -98,22 +95,6 @@ test form_and_digits {
   "+0044 171 946"           => "stray_character"
   "+4 x4"                   => "stray_character"
   "+"                       => "stray_character"
-}
-
-test is_header {
-  "number,area,recorded\r\n"      => true
-  `"Number", Area ,RECORDED,name` => true
-  "number,recorded,area"          => false
-  "007,,1990-01-02"               => false
-}
-
-fn column_names(header: Str) -> Text { columns(header).join("|".bytes).utf8_lossy() }
-
-test column_names {
-  "Number,\tAREA ,recorded\r"     => "number|area|recorded"
-  "number,area,recorded,,\"\",\r" => "number|area|recorded|||"
-  ` " Name, Town " ,É`            => "name, town|É"
-  `"a ""b""",a "b",a ""b""`       => `a "b"|a "b"|a ""b""`
 }
 
 // The plain version, which copies each cell.
@@ -246,9 +227,9 @@ test "damaged lines are read as by the plain version" (seed: u64) {
     expect found == expected
     if found is :entry(read) {
       area = directory.areas.find_plainly(plain_contents(plain_cells(line)[1]))
-      expect area_in(line, read.number_end + 1, read.area_end, directory.areas) == area
-      expect area_in(line + [u8(0); 32].list(), read.number_end + 1, read.area_end, directory.areas)
-        == area
+      for buffer in [line, line + [u8(0); 32].list()] {
+        expect directory.areas.find_cell(buffer, read.number_end + 1, read.area_end) == area
+      }
     }
   }
 }

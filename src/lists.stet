@@ -4,7 +4,7 @@ import io
 import masks
 import ./batch { Batch }
 import ./cells
-import ./entry
+import ./headers
 import ./scan
 
 // Most of a batch's output is then saved without being copied to a buffer first. An entry takes at
@@ -85,9 +85,9 @@ fn Source.find_header(self, buffer: [u8], edit first: Batch, edit first_header: 
     fail Unreadable { message: "{@name}: lines must end in LF or CR LF, and not in CR alone" }
   }
 
-  if entry.is_header(line) {
+  if headers.is_header(line) {
     // The lists make one output, so their headers have to agree, and only the first list's is kept.
-    check_header(Header { list: @name, columns: entry.columns(line) }, edit first_header)
+    check_header(Header { list: @name, columns: headers.columns(line) }, edit first_header)
     if @is_first { first.header = concat([line, "\n"]) }
     first.start += line.size + 1
     first.first_line += 1

@@ -72,11 +72,11 @@ pub inline fn Lines.complete(edit self, at: Position, meant: Number) {
 
 // Most numbers are too long to be local ones, so an area is only looked up on demand.
 pub inline fn Lines.area(self, at: Position, buffer: [u8], areas: AreaTable) -> Area {
-  entry.area_in(buffer, @starts[at] + @number_ends[at] + 1, @starts[at] + @area_ends[at], areas)
+  areas.find_cell(buffer, @starts[at] + @number_ends[at] + 1, @starts[at] + @area_ends[at])
 }
 
 pub inline fn Lines.start_area(self, at: Position, buffer: [u8], areas: AreaTable) -> Query? {
-  entry.start_area(buffer, @starts[at] + @number_ends[at] + 1, @starts[at] + @area_ends[at], areas)
+  areas.start_cell(buffer, @starts[at] + @number_ends[at] + 1, @starts[at] + @area_ends[at])
 }
 
 // Reads the lines from `from` on. There are fewer than a handful only if they reach `to`.

@@ -38,13 +38,16 @@ pub type Lines {
   pub readonly area_ends: [Size; handful] = [0; handful],
   pub readonly date_starts: [Size; handful] = [0; handful],
   pub readonly flaws: [Flaw; handful] = [:no_digits; handful],
-  // The rest pass from step to step. A line whose shape is unusual has a width of 0.
+
+  // The rest pass from step to step.
+
   // Whether each line may leave a quote open, which is for the general reader to decide.
   may_be_open: [Bool; most_found] = [false; most_found],
   // A CR with no LF after it is rare, so the general reader then takes the whole handful.
   has_bare_cr: Bool = false,
   commas: [u64; handful] = [0; handful],
   quotes: [u64; handful] = [0; handful],
+  // The size of each number's cell, inside any quotes. It's 0 if the line's shape is unusual.
   widths: [Width; handful] = [0; handful],
   number_quotes: [u8; handful] = [0; handful],
   years: [u32; handful] = [0; handful],
@@ -212,7 +215,9 @@ simd fn Lines.find_lines(edit self, buffer: [u8], from: Size, to: Size) {
   while @starts[@count] > to { @count -= 1 }
 }
 
-// What a handful's quotes have been so far, when each line's are taken in pairs.
+// What a handful's quotes have been so far, when each line's are taken in pairs. This is the vector
+// twin of the search for an open quote in `cells.damage`. It only has to pick out the lines that
+// may have one, since the general reader then decides.
 type Pairs {
   // This is all ones if the next block starts inside a pair.
   carry: u64 = 0,
@@ -224,6 +229,18 @@ type Pairs {
 // Takes the next block, whose first line is `first`. Marks each line that ends inside a pair, or in
 // which a stray may have made one end just after a comma. In any other line, a quote that opens a
 // cell also begins a pair, and so it's closed.
+//
+// Here each mask has a 1 under the bytes that it picks, and $ is a newline:
+//
+//   the block   "a,",b$5" by 3",b$5" disk,"first$
+//   inside      111.....111111.....1111111.......   from a pair's first quote up to its second
+//   strays      .......1..........1..............   before a pair that begins in mid-cell
+//   stops       ..1...1..........1.......1......1   newlines, and commas before a quote
+//
+// The third line has a stop inside a pair. To CSV, the quote after that comma opens a cell, so the
+// line is marked, and `inside` is flipped from there on. That puts the newline inside a pair, so
+// it's flipped again, and the next line starts outside. The first line is marked too, though it's
+// sound. In a block with no stray so far, only newlines are stops, and it wouldn't be.
 inline fn Pairs.add(
   edit self,
   window: [u8],

@@ -85,6 +85,19 @@ test "sound CSV is never suspected of an open quote, even after a comma in quote
   expect lines.count == handful and not lines.may_be_open.has(true)
 }
 
+fn suspected(text: Str) -> List<Bool> {
+  var lines = Lines.new()
+  lines.find_lines(text + " ".repeat(margin), 0, text.size)
+  copy lines.may_be_open[..lines.count]
+}
+
+// This is the example in the comment on `Pairs.add`.
+test "a comma before a quote is only suspect inside a pair, and once there's been a stray" {
+  (sound, inches, open) = (`"a,",b`, `5" by 3",b`, `5" disk,"first`)
+  expect suspected("{sound}\n{inches}\n{open}\n{inches}\n") == [true, false, true, false]
+  expect suspected("{sound}\n") == [false]
+}
+
 test "any one byte of a usual line can be changed, added or removed" {
   set_time_limit(120s)
   line = each(usual)

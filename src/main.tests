@@ -1,29 +1,10 @@
 // These tests run the real main on a simulated machine.
 import random
 import server/scenarios { CommandResult, check_all_or_nothing, read_file, run_command, write_file }
+import ./command/machine {
+  apply_to, customers, international, london, national, text_of, with_tool,
+}
 import ./plain
-
-const london = """
-  range London: 071 xxx xxxx
-  range London: 081 xxx xxxx
-  range Leeds: 0532 xxxxxx
-  range Freephone: 0500 xxxxxx
-  1995-04-16 move 0 -> 01
-  1995-04-16 move 0532 -> 0113 2
-  1995-04-16 keep 0500
-  2000-04-22 move 0171 -> 020 7
-  2000-04-22 move 0181 -> 020 8
-  2017-06-03 retire 0500
-  """
-
-const customers = """
-  \u{feff}number,area,recorded,name
-  071-946 0000,,1993-02-01,Ann
-  496000,Leeds,1990-01-01,Bo
-  946 0001,London,1996-05-05,Cy
-  0500 123456,,2010-01-01,Di
-  113 2496001,,2010-01-01,Ed
-  """
 
 const current = """
   number,area,recorded,name
@@ -40,11 +21,6 @@ const set_aside = """
   """
 
 const summary = "renumber: 2 written (2 changed), 1 ambiguous, 1 retired, 1 unplaced, 0 clashing\n"
-
-// Runs a test's commands on a machine that has the files `plan` and `list`.
-fn with_tool(scene: fn()) {
-  scenarios.run(main, autostart: false, files: [("plan", london), ("list", customers)], scene)
-}
 
 test "check accepts a safe plan" with scenarios {
   with_tool(() => {
@@ -134,9 +110,8 @@ test "apply saves its output and its report" with scenarios {
 
 test "a number may begin with another, and a full one needn't agree with its area" with scenarios {
   with_tool(() => {
-    write_file("plan", "range Ayr: 012 3\nrange Bath: 012 34\n")
-    write_file("list", "0123,Bath,2001-01-01\n01234,Ayr,2001-01-01\n")
-    result = run_command("apply plan list --on 2026-01-01")
+    ranges = "range Ayr: 012 3\nrange Bath: 012 34\n"
+    result = apply_to(ranges, ["0123,Bath,2001-01-01", "01234,Ayr,2001-01-01"])
     expect result.exit_code == 0
     expect result.stdout == "012 3,Bath,2001-01-01\n012 34,Ayr,2001-01-01\n"
   })
@@ -257,22 +232,6 @@ test "Turkish and Greek names match their capitals, but other accents count" wit
   })
 }
 
-const national = """
-  range London: 0171 946 00xx
-  range Freephone: 0500 1234xx
-  2000-04-22 move 0171 -> 020 7
-  2017-06-03 retire 0500
-  style (020) xxxx xxxx
-  """
-
-fn apply_to(plan_text: Str, entries: [Str]) -> CommandResult {
-  write_file("plan", plan_text)
-  write_file("list", text_of(entries))
-  run_command("apply plan list --on 2026-01-01")
-}
-
-fn text_of(lines: [Str]) -> Text { lines.join("\n") + "\n" }
-
 test "any plan takes extensions, but a + needs a country" with scenarios {
   with_tool(() => {
     result = apply_to(national, [
@@ -295,8 +254,6 @@ test "any plan takes extensions, but a + needs a country" with scenarios {
     expect result.stderr.contains("3 written (2 changed), 0 ambiguous, 0 retired, 6 unplaced")
   })
 }
-
-const international = "country 44 trunk 0 exit 00\n" + national
 
 test "a home number in international form is written in the house style" with scenarios {
   with_tool(() => {
@@ -353,8 +310,7 @@ test "a foreign number's line is copied as it is" with scenarios {
 
 test "a number's form and its extension play no part in its problems" with scenarios {
   with_tool(() => {
-    write_file("plan", international)
-    write_file("list", text_of([
+    entries = [
       "number,area,recorded,name",
       "+44 171 946 0001 x1,,1996-01-01,Ann",
       "020 7946 0001 x2,,2010-01-01,Bo",
@@ -363,8 +319,8 @@ test "a number's form and its extension play no part in its problems" with scena
       "+44 500 123456,,2010-01-01,Ed",
       "0044 171 946 0003,,2005-01-01,Flo",
       "+1 212 555 0100,,1996-01-01,Guy",
-    ]))
-    expect run_command("apply plan list --on 2026-01-01 --out new --report todo").exit_code == 1
+    ]
+    expect apply_to(international, entries, "--out new --report todo").exit_code == 1
     expect read_file("todo")
       == report.header + text_of([
         `list,6,retired,retired on 2017-06-03,"+44 500 123456,,2010-01-01,Ed"`,
@@ -427,20 +383,17 @@ test "with no trunk prefix a zero is kept, and only the full number has a limit"
   })
 }
 
-const for_dialler = "--international --on 2026-01-01"
-
 test "--international writes each home number as it's dialled from abroad" with scenarios {
   with_tool(() => {
-    write_file("plan", international)
-    write_file("list", text_of([
+    entries = [
       "number,area,recorded,name",
       "0171 946 0001,,1996-01-01,Ann",
       `946 0002,London,1996-01-01,"Smith, Bo"`,
       `"(020) 7946 0003",,2010-01-01,Cy`,
       "+44 (0)171 946 0004,,1999-12-31,Di",
       "0044 20 7946 0005,020,2000-04-22,Ed",
-    ]))
-    expect run_command("apply plan list {for_dialler}") == CommandResult {
+    ]
+    expect apply_to(international, entries, "--international") == CommandResult {
       stdout: text_of([
         "number,area,recorded,name",
         "+442079460001,,2000-04-22,Ann",
@@ -476,14 +429,13 @@ test "--international keeps extensions and foreign lines, and isn't a change" wi
 
 test "--international leaves the report in national form" with scenarios {
   with_tool(() => {
-    write_file("plan", international)
-    write_file("list", text_of([
+    entries = [
       "0171 946 0001,,1996-01-01,Ann",
       "+44 20 7946 0001,,2010-01-01,Bo",
       "0500 123456,,2010-01-01,Cy",
       "0171 946 0003,,2005-01-01,Di",
-    ]))
-    result = run_command("apply plan list {for_dialler} --out new --report todo")
+    ]
+    result = apply_to(international, entries, "--international --out new --report todo")
     expect result.exit_code == 1
     expect result.stderr.contains(
       "2 written (1 changed, 0 foreign), 0 ambiguous, 1 retired, 1 unplaced, 2 clashing"
@@ -501,17 +453,14 @@ test "--international leaves the report in national form" with scenarios {
 
 test "--international writes every digit if there's no trunk prefix" with scenarios {
   with_tool(() => {
-    write_file("plan", text_of([
-      "country 39 exit 00",
-      "range Rome: 06 698 123xx",
-      "range Long: 0800 1234567890x",
-      "style 06.xxxx.xxxx",
-    ]))
-    write_file(
-      "list",
-      "698 12345,Rome,2001-01-01,Ann\n0039 0800 12345678901 x000001,,2001-01-01,Bo\n",
-    )
-    result = run_command("apply plan list {for_dialler}")
+    plan_text = """
+      country 39 exit 00
+      range Rome: 06 698 123xx
+      range Long: 0800 1234567890x
+      style 06.xxxx.xxxx
+      """
+    entries = ["698 12345,Rome,2001-01-01,Ann", "0039 0800 12345678901 x000001,,2001-01-01,Bo"]
+    result = apply_to(plan_text, entries, "--international")
     expect result.exit_code == 0
     expect result.stdout
       == "+390669812345,Rome,2001-01-01,Ann\n+39080012345678901 x000001,,2001-01-01,Bo\n"
@@ -520,17 +469,17 @@ test "--international writes every digit if there's no trunk prefix" with scenar
 
 test "--international leaves out all of a longer trunk prefix" with scenarios {
   with_tool(() => {
-    write_file("plan", text_of([
-      "country 36 trunk 06 exit 00",
-      "range Budapest: 061 123 45xx",
-      "1998-03-01 move 0611 -> 061 31",
-    ]))
-    write_file("list", text_of([
+    plan_text = """
+      country 36 trunk 06 exit 00
+      range Budapest: 061 123 45xx
+      1998-03-01 move 0611 -> 061 31
+      """
+    entries = [
       "123 4567,Budapest,1997-01-01,Ann",
       "+36 1 3123 4500,,2001-01-01,Bo",
       "+0036 1 3123 4501,,2001-01-01,Cy",
-    ]))
-    result = run_command("apply plan list {for_dialler}")
+    ]
+    result = apply_to(plan_text, entries, "--international")
     expect result.exit_code == 1 and result.stderr.contains("1 unplaced")
     expect result.stdout == "+36131234567,Budapest,1998-03-01,Ann\n+36131234500,,2001-01-01,Bo\n"
   })
@@ -538,21 +487,21 @@ test "--international leaves out all of a longer trunk prefix" with scenarios {
 
 test "names, styles, lists and a range's x's keep their punctuation" with scenarios {
   with_tool(() => {
-    write_file("plan", text_of([
-      "country 44 trunk 0",
-      "range Zone 1-2: 071-xxx-xx",
-      "range Brampton: 016977/xxxx",
-      "range Brampton: 016977 2xxxx # not 20000-29999",
-      "range Services: 118 5xx",
-      "style 11-85-xx",
-    ]))
-    write_file("list", text_of([
+    plan_text = """
+      country 44 trunk 0
+      range Zone 1-2: 071-xxx-xx
+      range Brampton: 016977/xxxx
+      range Brampton: 016977 2xxxx # not 20000-29999
+      range Services: 118 5xx
+      style 11-85-xx
+      """
+    entries = [
       "946-01,Zone 1-2,2010-01-01,Ann",
       "2345.0,Brampton,2010-01-01,Bo",
       "2345,Brampton,2010-01-01,Cy",
       "118 500,,2010-01-01,Di",
-    ]))
-    result = run_command("apply plan list {for_dialler}")
+    ]
+    result = apply_to(plan_text, entries, "--international")
     expect result.exit_code == 0
     expect result.stdout == text_of([
       "+447194601,Zone 1-2,2010-01-01,Ann",
@@ -566,11 +515,10 @@ test "names, styles, lists and a range's x's keep their punctuation" with scenar
 test "--international needs a country, but a refused plan comes first" with scenarios {
   with_tool(() => {
     saved = "020 7946 0099,,2020-01-01,Zed\n"
-    write_file("plan", national)
-    write_file("list", "number,area,recorded,name\n0171 946 0001,,1996-01-01,Ann\n")
     write_file("new", saved)
-    command = "apply plan list {for_dialler}{each("", " --out new --report todo")}"
-    expect run_command(command) == CommandResult {
+    entries = ["number,area,recorded,name", "0171 946 0001,,1996-01-01,Ann"]
+    options = each("--international", "--international --out new --report todo")
+    expect apply_to(national, entries, options) == CommandResult {
       exit_code: 2,
       stderr: "renumber: plan: --international needs a country line in the plan\n",
     }
@@ -579,8 +527,7 @@ test "--international needs a country, but a refused plan comes first" with scen
     expect run_command("apply plan new --on 2026-01-01").stdout
       == "(020) 7946 0099,,2020-01-01,Zed\n"
 
-    write_file("plan", national + "\nrange London: 020 7946 000x")
-    result = run_command(command)
+    result = apply_to(national + "\nrange London: 020 7946 000x", entries, options)
     expect result.exit_code == 4 and result.stdout == "" and result.stderr.contains("refused")
   })
 }
@@ -1037,15 +984,15 @@ test "two areas can swap on one day, apart from their longer prefixes" with scen
 
 test "a number that's used again belongs to whoever had it on the entry's date" with scenarios {
   with_tool(() => {
-    write_file("plan", text_of([
-      "range Ayr: 01 xx",
-      "2000-01-01 retire 01",
-      "2005-01-01 range Bath: 01 xx",
-      "2010-01-01 move 01 -> 21",
-      "style xx-xx",
-      "style (21) 5x",
-    ]))
-    write_file("list", text_of([
+    plan_text = """
+      range Ayr: 01 xx
+      2000-01-01 retire 01
+      2005-01-01 range Bath: 01 xx
+      2010-01-01 move 01 -> 21
+      style xx-xx
+      style (21) 5x
+      """
+    entries = [
       "01 50,,1999-12-31,Ann",
       "01 50,,2000-01-01,Bo",
       "01 50,,2005-01-01,Cy",
@@ -1053,8 +1000,8 @@ test "a number that's used again belongs to whoever had it on the entry's date" 
       "01 08,,2010-01-01,Ed",
       "21 09,,2009-12-31,Flo",
       "21 09,,2026-01-02,Guy",
-    ]))
-    result = run_command("apply plan list --on 2026-01-01 --out new --report /dev/stdout")
+    ]
+    result = apply_to(plan_text, entries, "--out new --report /dev/stdout")
     expect result.exit_code == 1
     expect result.stderr.contains("2 written (2 changed), 0 ambiguous, 2 retired, 3 unplaced")
     expect result.stdout

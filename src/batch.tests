@@ -1,4 +1,5 @@
 import random
+import ./fixtures { directory_for }
 import ./history
 import ./number
 import ./plain
@@ -17,9 +18,8 @@ const sample = """
   style (020) xx-xx
   """
 
-fn run(text: Str) -> Renumbered {
-  directory = Directory.new(plan.parse(sample), 20270101) catch _ { panic("the sample is safe") }
-  renumber_text(text, directory)
+fn run(text: Str, plan_text: Str = sample) -> Renumbered {
+  renumber_text(text, directory_for(plan_text))
 }
 
 fn renumber_text(text: [u8], directory: Directory) -> Renumbered {
@@ -72,16 +72,10 @@ test reported {
   "say \"hi\"\r\n"          => `unplaced,"expected number,area,recorded","say ""hi"""`
 }
 
-fn run_under(lines: [Str], text: Str) -> Renumbered {
-  renumber_text(text, Directory.new(plan.parse(lines.join("\n")), 20270101)) catch _ {
-    panic("the plan is safe")
-  }
-}
-
 test "a local number is placed by an area's name of any length" {
   name = "A".repeat(each(1, 31, 32, 33, 70))
   cell = each(name, "\"{name}\"")
-  result = run_under(["range {name}: 01 xx", "range {name}B: 02 xx"], "07,{cell},2000-01-01")
+  result = run("07,{cell},2000-01-01", "range {name}: 01 xx\nrange {name}B: 02 xx")
   expect result.output().utf8_lossy() == "01 07,{cell},2000-01-01\n"
 }
 
@@ -136,45 +130,40 @@ test "a name finds just the areas that have its letters, however they're written
     }
   }
 
-  result = run_under(ranges.map(range => range[..]), list)
+  result = run(list, ranges.join("\n"))
   expect result.output().utf8_lossy() == expected and problems(result.report) == expected_problems
 }
 
 test "an ambiguous entry's meanings are listed as text would be sorted" {
-  result = run_under(["range A: 2 xx", "range A: 011 xx"], "07,A,2000-01-01")
+  result = run("07,A,2000-01-01", "range A: 2 xx\nrange A: 011 xx")
   expect result.report.contains("could be 01107 or 207,")
 }
 
 // With this trunk prefix, both 0155 in area 2 and the 55 after the country code mean 20155.
 test "two meanings that are one number aren't ambiguous" {
   (trunk, range, styled) = each(("201", "2 01xx", "2 0155"), ("01", "0 1xx", "0 155"))
-  lines = ["country 1 trunk {trunk} exit 0", "range A: {range}"]
-  expect run_under(lines, "0155,A,2000-01-01").output().utf8_lossy() == "{styled},A,2000-01-01\n"
-  expect run_under(lines + ["2010-01-01 retire {trunk}"], "0155,A,2000-01-01").report
+  plan_text = "country 1 trunk {trunk} exit 0\nrange A: {range}"
+  expect run("0155,A,2000-01-01", plan_text).output().utf8_lossy() == "{styled},A,2000-01-01\n"
+  expect run("0155,A,2000-01-01", "{plan_text}\n2010-01-01 retire {trunk}").report
     .starts_with("list,1,retired,retired on 2010-01-01,")
 }
 
 test "all four meanings of a number are found" {
-  lines = [
-    "country 44 trunk 0 exit 00",
-    "range A: 00 1x",
-    "range B: 0 1x",
-    "range C: 0044 01x",
-    "range D: 9 004401x",
-  ]
-  expect run_under(lines, "0044 012,D,2000-01-01").report
+  plan_text = """
+    country 44 trunk 0 exit 00
+    range A: 00 1x
+    range B: 0 1x
+    range C: 0044 01x
+    range D: 9 004401x
+    """
+  expect run("0044 012,D,2000-01-01", plan_text).report
     .contains("could be 0012 or 0044012 or 012 or 90044012,")
-  expect run_under(lines, "+44 012,D,2000-01-01").report.contains("could be 0012 or 012,")
+  expect run("+44 012,D,2000-01-01", plan_text).report.contains("could be 0012 or 012,")
 }
 
 fn dialled(country: Str, range: Str, number: Str) -> Text {
-  {
-    parsed = plan.parse("country {country}\nrange A: {range}")
-    result = renumber_text("{number},A,2000-01-01", Directory.new(parsed, 20270101, parsed.country))
-    result.output().cut(',').0.utf8_lossy()
-  } catch _ {
-    panic("the plan is safe")
-  }
+  directory = directory_for("country {country}\nrange A: {range}", is_international: true)
+  renumber_text("{number},A,2000-01-01", directory).output().cut(',').0.utf8_lossy()
 }
 
 test dialled {
@@ -194,8 +183,7 @@ test dialled {
 // +44118500 would be 0118500, which is another line, and which the second run would move.
 test "a number without the trunk prefix isn't written as someone else's" {
   lines = ["country 44 trunk 0", "range A: 118 xxx", "range B: 0118 xxx", "2010-01-01 move 0 -> 02"]
-  parsed = plan.parse(lines.join("\n"))
-  directory = Directory.new(parsed, 20270101, parsed.country)
+  directory = directory_for(lines.join("\n"), is_international: true)
   first = renumber_text("118500,,2000-01-01\n0118500,,2000-01-01", directory)
   expect first.output().utf8_lossy() == "118 500,,2000-01-01\n+442118500,,2010-01-01\n"
   expect renumber_text(first.output(), directory).output() == first.output()
@@ -209,18 +197,18 @@ test "what's written for a dialler is read back as the same line, or as ambiguou
   books = model.books()
   if model.country is none or not plain.is_safe(books) { return }
 
-  parsed = plan.parse(samples.plan_text(edit rng, model))
-  at_home = Directory.new(parsed, 20070101)
-  abroad = Directory.new(parsed, 20070101, parsed.country)
+  plan_text = samples.plan_text(edit rng, model)
+  national = directory_for(plan_text, 20070101)
+  international = directory_for(plan_text, 20070101, is_international: true)
   for _ in 0..20 {
     entry = samples.any_entry(edit rng, books)
     line = samples.written(edit rng, entry).text()
-    first = renumber_text(line, abroad)
+    first = renumber_text(line, international)
     if first.output().is_empty() { continue }
 
-    again = renumber_text(first.output(), at_home)
+    again = renumber_text(first.output(), national)
     expect again.tally.changed == 0
-    expect again.output() == renumber_text(line, at_home).output()
+    expect again.output() == renumber_text(line, national).output()
       or again.report.starts_with("list,1,ambiguous,")
   }
 }
@@ -234,7 +222,7 @@ test "a live number gets the same answer in international and national form" (se
   books = model.books()
   if not plain.is_safe(books) { return }
 
-  directory = Directory.new(plan.parse(samples.plan_text(edit rng, model)), 20070101)
+  directory = directory_for(samples.plan_text(edit rng, model), 20070101)
   for _ in 0..10 {
     year = rng.between(plain.first_year, plain.last_year)
     phone =
@@ -285,7 +273,7 @@ test "however a list is damaged, each line is in the output or the report, just 
     lines.push(concat([line, ",#{at}", "x".repeat(rng.below(90))]))
   }
 
-  directory = Directory.new(plan.parse(sample), 20270101) catch _ { panic("the sample is safe") }
+  directory = directory_for(sample)
   result = renumber_text(lines.join("\n".bytes), directory)
   (written, rows) = (result.output().lines(), result.report.lines())
   expect written.size + rows.size == lines.size
@@ -309,12 +297,6 @@ fn all_texts(alphabet: Str, size: Int) -> List<Text> {
   all_texts(alphabet, size - 1).flat_map(text => alphabet.char_list().map(c => "{text}{c}"))
 }
 
-// Whether a line's quotes can be taken in pairs, with any CR in its middle inside one.
-fn has_paired_quotes(line: Str) -> Bool {
-  parts = line.trim().split('"').list()
-  parts.size % 2 == 1 and parts.chunks(2).all(pair => not pair[0].has('\r'))
-}
-
 // A CR changes how its neighbors are read, so one alphabet has none. The lines are of many lengths,
 // so that their quotes fall all over the vector reader's blocks.
 test "whatever a line's quotes and CRs, it's written just if it's one whole row of CSV" {
@@ -325,7 +307,7 @@ test "whatever a line's quotes and CRs, it's written just if it's one whole row 
   for at, note in all_texts(alphabet, size) {
     rest = ",,2001-01-01,{"x".repeat(at % 67)},{note}"
     list.add("{before}{rest}\n")
-    if plain.is_csv_row(after + rest) and has_paired_quotes(rest) {
+    if plain.is_csv_row(after + rest) and plain.has_paired_quotes(rest) {
       expected.push(after + rest.trim_end_chars("\r"))
     }
   }

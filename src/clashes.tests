@@ -1,5 +1,5 @@
 import random
-import ./plan
+import ./fixtures { directory_for }
 
 // Area A has been moved twice, the second time back to its first numbers, and B once. With 13 free
 // digits, the serials are hashed.
@@ -12,7 +12,7 @@ fn sample(free_digits: Int) -> Directory {
     "2001-01-01 move 04 -> 03",
   ]
 
-  Directory.new(plan.parse(lines.join("\n")), 20270101) catch _ { panic("the sample is safe") }
+  directory_for(lines.join("\n"))
 }
 
 fn packed(found: [Sighting], first_line: Int, directory: Directory) -> Sightings {
@@ -32,7 +32,7 @@ fn packed(found: [Sighting], first_line: Int, directory: Directory) -> Sightings
 fn restless(free_digits: Int, moves: Int) -> Directory {
   rules = List.filled_by(moves, at => "{1901 + at}-01-01 move {at % 2} -> {1 - at % 2}")
   text = "range A: 0 {"x".repeat(free_digits)}\n{rules.join("\n")}"
-  Directory.new(plan.parse(text), 99990101) catch _ { panic("the sample is safe") }
+  directory_for(text, 99990101)
 }
 
 // The widths go from 1 bit to 71, with both 56 and 57 among them.

@@ -1,3 +1,5 @@
+import ./fixtures { directory_for }
+
 const sample = """
   range London: 071 xxx
   range London: 081 xxx
@@ -10,7 +12,7 @@ const sample = """
 
 // Returns the current number, as the route's shuffle writes it and as its shift gives it.
 fn current(digits: Str, area: Str, recorded: Day) -> Text {
-  directory = Directory.new(plan.parse(sample), 20270101) catch _ { panic("the sample is safe") }
+  directory = directory_for(sample)
   key = number.of(digits)
   full = directory.atlas.find(full_numbers, key)
   known = directory.areas.find(area)

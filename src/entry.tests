@@ -1,21 +1,13 @@
 import random
 import ./areas
-import ./directory { Directory }
+import ./fixtures { directory_for, home }
 import ./headers { is_header }
 import ./plain
-import ./plan { Country }
-
-const home = Home.of(Country { code: "44", trunk: "0", exit: "00" })
-
-fn sample() -> Directory {
-  Directory.new(plan.parse("range Leeds, West: 0532 xxx"), 20270101) catch _ {
-    panic("the sample is safe")
-  }
-}
 
 fn described(line: Str) -> Text {
   entry = parse(line, none) catch flaw { return flaw.name }
-  area = sample().areas.find_cell(line, entry.number_end + 1, entry.area_end)
+  directory = directory_for("range Leeds, West: 0532 xxx")
+  area = directory.areas.find_cell(line, entry.number_end + 1, entry.area_end)
   place = if area == areas.unknown_area { "nowhere" } else { "Leeds" }
   digits = number.digits_of(entry.number)
   "{digits} {place} {entry.recorded} {entry.number_end} {entry.date_start}"
@@ -100,7 +92,7 @@ test form_and_digits {
 // The plain version, which copies each cell.
 fn plain_parse(line: [u8]) -> Entry {
   if line.count(byte => byte == '"') % 2 == 1 { fail Flaw.open_quote }
-  if not has_paired_quotes(line) { fail Flaw.lone_cr }
+  if not plain.has_paired_quotes(line) { fail Flaw.lone_cr }
   if not plain.is_csv_row(line) {
     // Closing a quote that's open mends the line, unless a CR has divided it.
     fail if plain.is_csv_row(concat([line, `"`])) and plain.csv_rows(line) is none {
@@ -155,19 +147,11 @@ fn plain_extension(written: [u8]) -> (List<u8>, Extension) {
   (copy written, dialing.no_extension)
 }
 
-// Splitting at the quotes leaves what's outside them at the even positions.
-fn has_paired_quotes(line: [u8]) -> Bool {
-  parts = line.trim().split('"').list()
-  for at in 0..parts.size by 2 {
-    if parts[at].has('\r') { return false }
-  }
-
-  parts.size % 2 == 1
-}
-
 fn plain_is_header(line: [u8]) -> Bool {
   names = plain_cells(line).map(cell => plain_contents(cell).lower_ascii().utf8_lossy())
-  names == ["number", "area", "recorded"] and has_paired_quotes(line) and plain.is_csv_row(line)
+  names == ["number", "area", "recorded"]
+    and plain.has_paired_quotes(line)
+    and plain.is_csv_row(line)
 }
 
 // Returns up to three cells as they're written, with any quotes and spaces.
@@ -212,7 +196,7 @@ test "damaged lines are read as by the plain version" (seed: u64) {
   var rng = random.new(seed)
   ranges = ["Leeds, \"West\": 0532", "Leeds \"\"West\"\": 0533"]
   text = ranges.map(range => "range {range} xxx").join("\n")
-  directory = Directory.new(plan.parse(text), 20270101) catch _ { panic("the sample is safe") }
+  directory = directory_for(text)
   for _ in 0..100 {
     var line = copy usual[rng.below(usual.size)].bytes
     for _ in 0..rng.below(4) {

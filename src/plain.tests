@@ -216,3 +216,14 @@ pub fn csv_rows(text: [u8]) -> List<Text>? {
 pub fn is_csv_row(line: [u8]) -> Bool {
   csv_rows(line) is some([row]) and row.bytes == line.trim_end_chars(ascii_set("\r\n"))
 }
+
+// Whether a line's quotes can be taken in pairs, with any CR in its middle inside one. Splitting at
+// the quotes leaves what's outside them at the even positions.
+pub fn has_paired_quotes(line: [u8]) -> Bool {
+  parts = line.trim().split('"').list()
+  for at in 0..parts.size by 2 {
+    if parts[at].has('\r') { return false }
+  }
+
+  parts.size % 2 == 1
+}

@@ -1,10 +1,8 @@
 import random
 import ./entry { Entry }
-import ./plan { Country }
+import ./fixtures { home }
 
 data Line { start: Size, end: Size, entry: Entry? }
-
-const home = Home.of(Country { code: "44", trunk: "0", exit: "00" })
 
 fn Lines.entry(self, at: Int) -> Entry? {
   Entry {

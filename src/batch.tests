@@ -1,9 +1,6 @@
 import random
 import ./fixtures { directory_for }
-import ./history
-import ./number
 import ./plain
-import ./plan
 import ./samples
 
 const sample = """
@@ -22,13 +19,18 @@ fn run(text: Str, plan_text: Str = sample) -> Renumbered {
   renumber_text(text, directory_for(plan_text))
 }
 
-fn renumber_text(text: [u8], directory: Directory) -> Renumbered {
+pub fn renumber_text(text: [u8], directory: Directory) -> Renumbered {
   buffer = concat([text, "\n", "?".repeat(scan.margin)])
   line_count = buffer.count(byte => byte == '\n')
   whole = Batch { list: "list", first_line: 1, line_count, start: 0, end: text.size + 1 }
   var scratch = Scratch.new(), result = Renumbered {}
   renumber(whole, buffer, directory, Buckets.new(directory), edit scratch, edit result)
   result
+}
+
+// Returns the line and the problem of each row of a report.
+pub fn problems(report: [u8]) -> List<Text> {
+  report.lines().map(row => row.utf8_lossy().split(',').list()[1..3].join(" "))
 }
 
 fn output(text: Str) -> Text { run(text).output().utf8_lossy() }
@@ -332,100 +334,4 @@ test "a line that's repeated is reported each time" {
   line = each("?", "050011,,2017-06-02", "003,London,1990-01-01")
   rows = run("{line}\n".repeat(3)).report.utf8_lossy().lines().map(row => row[..7].text())
   expect rows == ["list,1,", "list,2,", "list,3,"]
-}
-
-// Returns the line and the problem of each row of a report.
-fn problems(report: [u8]) -> List<Text> {
-  report.lines().map(row => row.utf8_lossy().split(',').list()[1..3].join(" "))
-}
-
-fn clashes_in(result: Renumbered, directory: Directory) -> List<clashes.Clash> {
-  var found = List<clashes.Clash>(), scratch = clashes.Scratch.new()
-  batches = [result.sightings else panic("a batch has sightings")]
-  for bucket in 0..Buckets.new(directory).count {
-    clashes.search(batches, bucket, directory, edit scratch, clash => { found.push(clash) })
-  }
-
-  found
-}
-
-test "any plan and list come out as in the plain version" (seed: u64) {
-  set_time_limit(120s)
-  var rng = random.new(seed)
-  model = samples.any_plan(edit rng)
-  books = model.books()
-  parsed = plan.parse(samples.plan_text(edit rng, model))
-  if not plain.is_safe(books) {
-    expect history.replay(parsed, day.end_of_time) fails plan.Refusal { .. }
-    return
-  }
-
-  expect history.replay(parsed, day.end_of_time) succeeds
-  this_year = max(rng.between(2002, 2006), rng.between(2002, 2006))
-  var list = "", expected = "", expected_again = "", expected_problems = List<Text>()
-  var placed = List<(Int, Text, Text)>(), expected_dialled = ""
-  for line in 1..=150 {
-    var record = samples.any_entry(edit rng, books)
-    if rng.chance(0.1) {
-      record = samples.with_plus(edit rng, record)
-    } else if model.country is some(country) and rng.chance(0.4) {
-      record = samples.international(edit rng, record, country)
-    }
-
-    row = samples.written(edit rng, record)
-    list.add(row.text())
-    match model.outcome(books, record, this_year) {
-      :current(was, phone, year) => {
-        placed.push((line, was, phone.digits()))
-        date = if year == record.year { row.date } else { "{year}-06-15" }
-        rewritten = samples.Row { ..row, number: model.styled(phone, row.extension), date }.text()
-        expected.add(rewritten)
-        if model.country is not none {
-          dialled = model.dialled(phone, row.extension)
-          expected_dialled.add(samples.Row { ..row, number: dialled, date }.text())
-        }
-
-        reread = plain.Entry { digits: phone.digits(), area: record.area, year }
-        if model.outcome(books, reread, this_year) is not :ambiguous {
-          expected_again.add(rewritten)
-        }
-      }
-      :foreign => {
-        expected.add(row.text())
-        expected_dialled.add(row.text())
-        expected_again.add(row.text())
-      }
-      :ambiguous => expected_problems.push("{line} ambiguous")
-      :retired => expected_problems.push("{line} retired")
-      :unplaced => expected_problems.push("{line} unplaced")
-    }
-  }
-
-  directory = Directory.new(parsed, u32((this_year + 1) * 10_000 + 614))
-  result = renumber_text(list, directory)
-  expect result.output().utf8_lossy() == expected
-  expect problems(result.report) == expected_problems
-
-  clashing =
-    placed.filter(((_, was, now)) => placed.any(other => other.2 == now and other.1 != was))
-  found = clashes_in(result, directory)
-  digits = found.map(clash => {
-    (clash.own.line, number.digits_of(clash.own.was), number.digits_of(clash.number))
-  })
-
-  expect digits.sorted() == clashing
-
-  // A second run changes no number. It only sets aside a full one that is also a local one.
-  again = renumber_text(result.output(), directory)
-  expect again.tally.changed == 0
-  expect again.output().utf8_lossy() == expected_again
-
-  // For a dialler, only the numbers' form is different.
-  if parsed.country is none { return }
-
-  abroad = Directory.new(parsed, directory.today, parsed.country)
-  for_dialler = renumber_text(list, abroad)
-  expect for_dialler.output().utf8_lossy() == expected_dialled
-  expect for_dialler.report == result.report and for_dialler.tally == result.tally
-  expect clashes_in(for_dialler, abroad) == found
 }

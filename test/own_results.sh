@@ -3,6 +3,7 @@
 # way and with each option. A run whose stream leads to one of its inputs has to be refused before it
 # does anything else, and any other run has to give its usual results. It runs in an empty folder.
 set -eu
+. "$(dirname "$0")/helpers.sh"
 
 files='plan first last other'
 printf 'country 44\nrange A: 01 xx\n2000-01-01 move 01 -> 03\n' > plan.kept
@@ -15,15 +16,11 @@ for file in $files; do
   ln $file hard-$file
 done
 
-wrong() { echo "$command: $1"; exit 1; }
-
 # Takes the arguments, a redirection, the file that it leads to and a name for that file.
 try() {
-  command="apply $1 $2 $4"
   for file in $files; do cat $file.kept > $file; done
   rm -f new todo
-  code=0
-  sh -c "\"\$0\" $command" "$PROGRAM" > out 2> err || code=$?
+  run "apply $1 $2 $4"
 
   if [ $3 = other ]; then
     [ $code = 1 ] || wrong "the exit code is $code"
@@ -64,10 +61,22 @@ done
 
 # A device or a terminal doesn't give back what's written to it.
 printf 'range A: 01 xx\n' > plan
-for command in 'apply plan /dev/null' 'apply plan -'; do
-  "$PROGRAM" $command < /dev/null > /dev/null 2>&1 || wrong 'it was refused'
-done
+for list in /dev/null -; do expect_exit 0 "apply plan $list < /dev/null > /dev/null 2>&1"; done
 
 command='apply plan -'
 script -qec "\"\$PROGRAM\" $command" /dev/null < last.kept > out || wrong "$(cat out)"
 grep -q '01 01,,1999-01-01' out || wrong 'the output is lost'
+
+# A second run of a command with *.csv doesn't take the first one's results for a list.
+echo '0100,,1999-01-01,Ann' > a.csv
+expect_exit 0 'apply plan *.csv > current.csv'
+expect_exit 2 'apply plan *.csv > current.csv'
+expect_text err current.csv
+[ ! -s current.csv ] || wrong 'rows were written'
+
+rm current.csv
+echo '?' >> a.csv
+expect_exit 1 'apply plan *.csv 2> report.csv'
+expect_exit 2 'apply plan *.csv 2> report.csv'
+expect_text report.csv report.csv
+[ ! -s out ] || wrong 'rows were written'

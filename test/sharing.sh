@@ -3,6 +3,7 @@
 # lines out of that stream has to give just what's saved when the two are apart. It runs in an empty
 # folder.
 set -eu
+. "$(dirname "$0")/helpers.sh"
 
 printf 'range A: 01 xxxxxx\n2000-01-01 move 01 -> 03\n' > plan
 ln -s /dev/stdout link-stdout
@@ -74,3 +75,10 @@ for name in /dev/stdout /dev/./stdout /dev/fd/1 /dev/stderr link-stdout link-all
   "$PROGRAM" apply plan list10 --out $name >> all 2>&1 || [ $? = 1 ]
   [ "$(head -n 1 all)" = kept ] || { echo "--out $name emptied the file"; exit 1; }
 done
+
+# When both results go to standard error, the report doesn't cut the output's lines in two.
+printf 'range A: 01 xxxxxx\n2000-01-01 move 01 -> 0345\n' > plan
+seq 200000 | awk '{ printf "0%d%06d,,1999-01-01,Ann %d\n", $1 % 12 ? 1 : 9, $1, $1 }' > list
+expect_exit 1 'apply plan list --out apart'
+expect_exit 1 'apply plan list --out /dev/stderr'
+grep '^0345 ' err | cmp - apart

@@ -18,7 +18,7 @@ pub type Placed {
   // The readings of a line's digits, and more of them if it could be either full or local.
   spans: [Span; handful] = [no_items; handful],
   more: [Span; handful] = [no_items; handful],
-  // An international number has these instead.
+  // An international number has these instead. directory/judging.stet says why both are kept.
   candidates: [Candidates; handful] = [[no_candidate; 4]; handful],
   choices: [Choice?; handful] = [none; handful],
   international: Some = Some.new(),
@@ -74,6 +74,7 @@ pub spec fn Placed.has_verdict(self, at: Position, lines: Lines, directory: Dire
   }
 }
 
+// The report explains either kind of number by its candidates.
 pub inline fn Placed.candidates_of(self, at: Position, lines: Lines) -> Candidates {
   if lines.forms[at] is some(:plus | :exit) { return @candidates[at] }
 

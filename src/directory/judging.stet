@@ -1,4 +1,12 @@
-// Decides which reading an entry gets, if any.
+// Decides which reading an entry gets, if any. That has two shapes, for speed.
+//
+// A national number has one run of digits, and at most two spans of readings. `place` only has to
+// count those that held, and `verdict` says what it does. An international number has several
+// candidates, each with digits of its own. `choose` also has to tell whether two of them are one
+// line, and `is_verdict` says what it does.
+//
+// `choose` could take national numbers too. But a list of local numbers whose area has been
+// renumbered then takes about 5% longer, since every entry has several readings.
 part of directory
 
 // Takes the readings of an entry's digits, as a full number and as a local one. Returns none if
@@ -6,7 +14,8 @@ part of directory
 pub inline fn Directory.place(self, full: Span, local: Span, recorded: u32) -> Reading? {
   claim result == @verdict(full, local, recorded)
 
-  // A retired line's number may be someone else's by now.
+  // A retired line's number may be someone else's by now, and so may a number from another date.
+  // These follow from the claim above, but would still catch a slip that `verdict` shared.
   claim if result is some(chosen) { @retired_on(chosen) is none }
   claim if result is some(chosen) { chosen.since <= recorded < chosen.until }
 

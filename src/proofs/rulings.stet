@@ -1,11 +1,6 @@
 // Why lines that have followed the plan still do after each thing that can happen to them.
 part of rulings
 
-pub proof fn is_missed(lines: Lineage, plan: Plan, when: Int) {
-  require follows(lines, plan, when - 1), misses(rules_on(plan, when), lines.latest.block)
-  claim follows(lines, plan, when)
-}
-
 pub proof fn opens(lines: Lineage, plan: Plan) {
   require lines.past.is_empty(), not lines.is_retired()
   claim follows(lines, plan, lines.latest.since)

@@ -5,7 +5,7 @@ part proofs/batch
 import ./areas { unknown_area }
 import ./clashes { Buckets, Sighting, Sightings }
 import ./day { Day }
-import ./dialing { Extension, extension_mark }
+import ./affixes { Extension, extension_mark }
 import ./directory { Directory, Route }
 import ./placing { Placed }
 import ./plan { max_pattern_size }

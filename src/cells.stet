@@ -3,7 +3,7 @@
 // Quotes are read in two ways. Cells are found by taking a line's quotes in pairs, wherever they
 // are. But other programs read the output as CSV, in which a cell is quoted only if it begins with
 // a quote, and until a quote that isn't doubled. A line has to be whole in both ways.
-import ./dialing { signs_in }
+import ./affixes { signs_in }
 
 // With an open quote, a line is most likely a part of a row whose cell has several lines, and would
 // swallow the rows after it. With a CR in the middle it's several rows, and all but its first
@@ -115,7 +115,7 @@ pub fn contents(cell: [u8]) -> [u8] {
   proof trim_keeps_signs(cell)
   if not is_quoted(bare) { return bare }
 
-  proof dialing.has_signs_of_part(bare, 1, bare.size - 1)
+  proof affixes.has_signs_of_part(bare, 1, bare.size - 1)
   bare[1..bare.size - 1].trim()
 }
 

@@ -5,7 +5,7 @@ part directory/building, directory/judging, directory/guarantees, proofs/directo
 import ./areas { Area, AreaTable, unknown_area }
 import ./atlas { Atlas, Span, no_items }
 import ./day { Day }
-import ./dialing { Home }
+import ./affixes { Home }
 import ./history { History }
 import ./lineage { Lineage, Period }
 import ./notation { Notation, Notations }

@@ -2,7 +2,7 @@
 // other cells.
 import ./cells
 import ./day { Day }
-import ./dialing { Extension, Form, Home }
+import ./affixes { Extension, Form, Home }
 import ./number { DigitCount, Number, digits_in, spelling }
 import ./shuffle { DigitRow, is_row_of }
 
@@ -47,7 +47,7 @@ pub fn parse(line: [u8], country: Home?) -> Entry {
       and result.number_end < line.size
       and line[result.number_end] == ','
       and has_digits_of(result.number, result.digits, result.size)
-      and dialing.is_written(
+      and affixes.is_written(
         line[..result.number_end],
         result.form,
         spelling(result.number),
@@ -69,8 +69,8 @@ pub fn parse(line: [u8], country: Home?) -> Entry {
   (number_cell, area_cell, date_cell) = cells.first_three(line) else fail Flaw.too_few_cells
   var digits = [u8(0); number.max_digits], count = 0
   written = cells.contents(number_cell)
-  (end, extension) = dialing.cut_extension(written)
-  (form, start) = dialing.cut_lead(written[..end], country)
+  (end, extension) = affixes.cut_extension(written)
+  (form, start) = affixes.cut_lead(written[..end], country)
   own = written[start..end]
   for at, byte in own {
     invariant count > digits.size or digits[..count] == digits_in(own[..at])
@@ -86,11 +86,11 @@ pub fn parse(line: [u8], country: Home?) -> Entry {
 
   if count > number.max_digits { fail wrong_size(form) }
   value = number.of(digits[..count])
-  if not dialing.fits(form, value, count, country) {
+  if not affixes.fits(form, value, count, country) {
     fail if form is :national { Flaw.no_digits } else { wrong_size(form) }
   }
 
-  proof dialing.joins_parts(written, start, end, form, extension, country)
+  proof affixes.joins_parts(written, start, end, form, extension, country)
   date = cells.contents(date_cell)
   recorded = day.parse(date) else fail Flaw.bad_date
   area_end = number_cell.size + 1 + area_cell.size

@@ -144,7 +144,7 @@ fn plain_extension(written: [u8]) -> (List<u8>, Extension) {
     return (copy before, extension)
   }
 
-  (copy written, dialing.no_extension)
+  (copy written, affixes.no_extension)
 }
 
 fn plain_is_header(line: [u8]) -> Bool {

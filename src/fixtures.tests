@@ -1,6 +1,6 @@
 // What the tests of several modules start from.
 import ./day { Day }
-import ./dialing { Home }
+import ./affixes { Home }
 import ./directory { Directory }
 import ./plan { Country }
 

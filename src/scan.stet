@@ -9,7 +9,7 @@ import ./areas { Area, AreaTable, Query }
 import ./cells { is_quoted }
 import ./compact { Compacted }
 import ./day { Day }
-import ./dialing { Extension, Form, Home, no_extension }
+import ./affixes { Extension, Form, Home, no_extension }
 import ./entry { Flaw }
 import ./number { Number, SmallCount }
 import ./shuffle { DigitRow }
@@ -135,7 +135,7 @@ pub spec fn Lines.is_read(self, at: Position, buffer: [u8], country: Home?) -> B
   @has_date(at, buffer)
     and line[@number_ends[at]] == ','
     and entry.has_digits_of(@numbers[at], @digits[at], @sizes[at])
-    and dialing.is_written(
+    and affixes.is_written(
       line[..@number_ends[at]],
       form,
       number.spelling(@numbers[at]),
@@ -386,7 +386,7 @@ simd fn Lines.read_numbers(edit self, buffer: [u8], country: Home?) -> Some {
     start = @starts[at] + @number_quotes[at]
     if @recorded[at] != 0 and strip(buffer, start, @widths[at]) is some(found) {
       proof reads_head(self, at, buffer)
-      proof dialing.has_only_digits(buffer[start..start + @widths[at]])
+      proof affixes.has_only_digits(buffer[start..start + @widths[at]])
       (@digits[at], @numbers[at], @sizes[at]) = (found.digits, found.number, u8(found.size))
     } else {
       @sizes[at] = 0
@@ -420,13 +420,13 @@ simd fn Lines.read_other_forms(edit self, others: Some, buffer: [u8], country: H
 
     start = @starts[at] + @number_quotes[at]
     written = buffer[start..start + @widths[at]]
-    (end, extension) = dialing.cut_extension(written)
-    (form, first) = dialing.cut_lead(written[..end], country)
+    (end, extension) = affixes.cut_extension(written)
+    (form, first) = affixes.cut_lead(written[..end], country)
     if @recorded[at] != 0
         and strip(buffer, start + first, end - first) is some(found)
-        and dialing.fits(form, found.number, found.size, country) {
+        and affixes.fits(form, found.number, found.size, country) {
       proof if at < @count { reads_head(self, at, buffer) }
-      proof dialing.joins_parts(written, first, end, form, extension, country)
+      proof affixes.joins_parts(written, first, end, form, extension, country)
       (@digits[at], @numbers[at], @sizes[at]) = (found.digits, found.number, u8(found.size))
       (@forms[at], @extensions[at]) = (form, extension)
     } else {

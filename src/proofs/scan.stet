@@ -95,8 +95,8 @@ proof fn reads_head(lines: Lines, at: Position, buffer: [u8]) {
 
   line = buffer[start..lines.starts[at + 1]]
   claim entry.has_date(line, lines.number_ends[at], lines.date_starts[at], lines.recorded[at])
-  claim dialing.signs_in(buffer[start + quote..start + quote + width])
-    == dialing.signs_in(line[..lines.number_ends[at]])
+  claim affixes.signs_in(buffer[start + quote..start + quote + width])
+    == affixes.signs_in(line[..lines.number_ends[at]])
 
   date = start + lines.date_starts[at]
   compact.reads_date(buffer[date..date + day.text_size])

@@ -1,6 +1,6 @@
 // What a number may be written with, besides its own digits: a country code before it, and an
 // extension after it.
-part proofs/dialing
+part proofs/affixes
 
 import ./number { DigitCount, Digits, Number, Prefix, digits_in, has_size, spelling }
 import ./plan { Country }

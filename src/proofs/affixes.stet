@@ -1,5 +1,5 @@
 // Why cutting a cell into its parts loses none of its signs.
-part of dialing
+part of affixes
 
 // Leaving out quotes or spaces at either end loses no sign.
 pub proof fn has_signs_of_part(cell: [u8], start: Int, end: Int) {

@@ -25,16 +25,16 @@ pub spec fn is_written(
   form: Form,
   own: [u8],
   extension: Extension,
-  country: Home?,
+  home: Home?,
 ) -> Bool {
-  extension.ends(signs_in(cell), lead_of(form, country) + own)
+  extension.ends(signs_in(cell), lead_of(form, home) + own)
 }
 
-spec fn lead_of(form: Form, country: Home?) -> [u8] {
+spec fn lead_of(form: Form, home: Home?) -> [u8] {
   match form {
     :national => []
-    :plus => "+".bytes + if country is some(home) { home.code.bytes } else { [] }
-    :exit => if country is some(home) and home.exit is some(exit) { exit.digits.bytes } else { [] }
+    :plus => "+".bytes + if home is some(known) { known.code.bytes } else { [] }
+    :exit => if home is some(known) and known.exit is some(exit) { exit.digits.bytes } else { [] }
     :foreign => "+".bytes
   }
 }
@@ -42,7 +42,7 @@ spec fn lead_of(form: Form, country: Home?) -> [u8] {
 // A foreign number has at least this many digits, with its country code.
 const min_foreign_digits = 7
 
-// The plan's country, ready for use.
+// The plan's `Country`, ready for reading numbers. There's none if the plan has no country line.
 pub type Home {
   pub readonly code: Digits,
   pub readonly trunk: Prefix,
@@ -103,28 +103,28 @@ spec fn stands_for(meaning: Number?, digits: [u8]) -> Bool {
 
 // Whether a number has as many digits as its form allows. For an international one, the limit is on
 // what it means.
-pub inline fn fits(form: Form, own: Number, size: DigitCount, country: Home?) -> Bool {
+pub inline fn fits(form: Form, own: Number, size: DigitCount, home: Home?) -> Bool {
   match form {
     :national => size > 0
     :foreign => size >= min_foreign_digits
-    :plus | :exit => country is some(home)
-      and (home.trunk.digits.size + size <= number.max_digits
-        or home.trunk.begins(own, size)
-        or (form is :exit and home.exit?.before(own, size) is not none))
+    :plus | :exit => home is some(known)
+      and (known.trunk.digits.size + size <= number.max_digits
+        or known.trunk.begins(own, size)
+        or (form is :exit and known.exit?.before(own, size) is not none))
   }
 }
 
 // Returns a number's form, and where its own digits start. Any other `+` is left with the number,
 // which then has a stray character.
-pub inline fn cut_lead(written: [u8], country: Home?) -> (Form, Size) {
-  claim result.1 <= written.size and signs_in(written[..result.1]) == lead_of(result.0, country)
+pub inline fn cut_lead(written: [u8], home: Home?) -> (Form, Size) {
+  claim result.1 <= written.size and signs_in(written[..result.1]) == lead_of(result.0, home)
 
-  home = country else return (:national, 0)
+  known = home else return (:national, 0)
   first = skip_punctuation(written, 0)
   if written.get(first) == '+' {
-    if skip_digits(written, first + 1, home.code) is some(end) { return (:plus, end) }
+    if skip_digits(written, first + 1, known.code) is some(end) { return (:plus, end) }
     if skip_digits(written, first + 1, "0") is none { return (:foreign, first + 1) }
-  } else if home.exit is some(exit) and skip_digits(written, first, exit.digits) is some(end) {
+  } else if known.exit is some(exit) and skip_digits(written, first, exit.digits) is some(end) {
     return (:exit, end)
   }
 

@@ -164,7 +164,7 @@ inline fn Scratch.add_handful(
     renumbered.space.get(at) == (old renumbered.space)[at]
   }
 
-  @lines.read(buffer, start, batch.end, directory.country)
+  @lines.read(buffer, start, batch.end, directory.home)
   @placed.place(@lines, buffer, directory)
   if lines_before + @lines.count > batch.line_count { panic("a batch's lines have been counted") }
 

@@ -54,7 +54,7 @@ pub const full_numbers: Area = unknown_area
 
 pub type Directory {
   pub readonly today: Day,
-  pub readonly country: Home?,
+  pub readonly home: Home?,
   // The live routes come first, in the order of their current numbers.
   pub readonly routes: List<Route>,
   pub readonly shuffles: List<Shuffle>,
@@ -74,7 +74,7 @@ pub type Directory {
   pub readonly local_sizes: u32,
   pub readonly areas: AreaTable,
   pub readonly plan: ProofOnly<Plan>,
-  pub readonly abroad: ProofOnly<Country?>,
+  pub readonly dialled_country: ProofOnly<Country?>,
   // The lines that each route stands for.
   stories: ProofOnly<List<Story>>,
 } where routes.size <= u32.max_value()  // That leaves a u32 to stand for no route.
@@ -85,7 +85,7 @@ pub type Directory {
   claim are_routes_of(@stories, @routes, @shuffles, @pasts, @first_numbers)
   claim are_readings_of(@stories, @readings, @highest_age)
   claim every story in @stories { follows(story.lines, @plan, @today) }
-  claim every story in @stories { story.has_notation_for(@abroad) }
+  claim every story in @stories { story.has_notation_for(@dialled_country) }
 
 // A route's lines, and how their numbers are written.
 data Story { lines: Lineage, notation: Notation }

@@ -41,7 +41,7 @@ pub spec fn has_date(line: [u8], number_end: Int, start: Int, recorded: Int) -> 
 }
 
 // The line may have its ending.
-pub fn parse(line: [u8], country: Home?) -> Entry {
+pub fn parse(line: [u8], home: Home?) -> Entry {
   claim if succeeds {
     (result.size > 0 or result.form is not :national)
       and result.number_end < line.size
@@ -52,7 +52,7 @@ pub fn parse(line: [u8], country: Home?) -> Entry {
         result.form,
         spelling(result.number),
         result.extension,
-        country,
+        home,
       )
   }
 
@@ -70,7 +70,7 @@ pub fn parse(line: [u8], country: Home?) -> Entry {
   var digits = [u8(0); number.max_digits], count = 0
   written = cells.contents(number_cell)
   (end, extension) = affixes.cut_extension(written)
-  (form, start) = affixes.cut_lead(written[..end], country)
+  (form, start) = affixes.cut_lead(written[..end], home)
   own = written[start..end]
   for at, byte in own {
     invariant count > digits.size or digits[..count] == digits_in(own[..at])
@@ -86,11 +86,11 @@ pub fn parse(line: [u8], country: Home?) -> Entry {
 
   if count > number.max_digits { fail wrong_size(form) }
   value = number.of(digits[..count])
-  if not affixes.fits(form, value, count, country) {
+  if not affixes.fits(form, value, count, home) {
     fail if form is :national { Flaw.no_digits } else { wrong_size(form) }
   }
 
-  proof affixes.joins_parts(written, start, end, form, extension, country)
+  proof affixes.joins_parts(written, start, end, form, extension, home)
   date = cells.contents(date_cell)
   recorded = day.parse(date) else fail Flaw.bad_date
   area_end = number_cell.size + 1 + area_cell.size

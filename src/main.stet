@@ -107,7 +107,7 @@ fn apply(plan_file: cli.File, lists: Lists, options: Options) -> u8 {
   }
 
   problems = Kind.all.map(kind => "{tally.problems[Int(kind)]} {kind.label}").join(", ")
-  foreign = if directory.country is none { "" } else { ", {tally.foreign} foreign" }
+  foreign = if directory.home is none { "" } else { ", {tally.foreign} foreign" }
   say("{tally.written()} written ({tally.changed} changed{foreign}), {problems}")
   if tally.problems.all(count => count == 0) { 0 } else { 1 }
 }
@@ -116,9 +116,9 @@ fn load_directory(file: cli.File, options: Options) -> Directory {
   // Numbers are written for a dialler just when that's asked for, and then by the plan's country.
   claim if succeeds {
     if options.international {
-      result.abroad is not none and result.abroad == result.plan.country
+      result.dialled_country is not none and result.dialled_country == result.plan.country
     } else {
-      result.abroad is none
+      result.dialled_country is none
     }
   }
 
@@ -127,11 +127,13 @@ fn load_directory(file: cli.File, options: Options) -> Directory {
     fail Failure.bad_input("{file.text()}: --international needs a country line in the plan")
   }
 
-  abroad = if options.international { checked.country } else { none }
+  dialled_country = if options.international { checked.country } else { none }
   today = day.of(options.on else local_date())
-  if whole.last_change <= today { return Directory.of(checked, whole, today, abroad) }
+  if whole.last_change <= today { return Directory.of(checked, whole, today, dialled_country) }
 
-  Directory.new(checked, today, abroad) catch _ { panic("the whole plan has been checked") }
+  Directory.new(checked, today, dialled_country) catch _ {
+    panic("the whole plan has been checked")
+  }
 }
 
 fn local_date() -> time.Date {

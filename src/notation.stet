@@ -10,9 +10,9 @@ pub type Notation =
   | dialled(Country)       // +442079460000
 
 // Whether this is the notation for a number's digits.
-pub spec fn Notation.suits(self, digits: [u8], abroad: Country?) -> Bool {
-  if abroad is some(country) and country.trunk.bytes.is_prefix_of(digits) {
-    self is :dialled(home) and home == country
+pub spec fn Notation.suits(self, digits: [u8], dialled_country: Country?) -> Bool {
+  if dialled_country is some(country) and country.trunk.bytes.is_prefix_of(digits) {
+    self is :dialled(own_country) and own_country == country
   } else {
     self is :styled(_)
   }
@@ -21,12 +21,12 @@ pub spec fn Notation.suits(self, digits: [u8], abroad: Country?) -> Bool {
 // The ways that a run writes its numbers.
 pub type Notations {
   styles: List<Style>,
-  // The home country, if the numbers are to be dialled from abroad.
-  pub readonly abroad: Country?,
+  // The plan's country, if the numbers are written for a dialler.
+  pub readonly dialled_country: Country?,
   // Each block has its style's position, or none if it's of numbers that have the trunk prefix.
   pub readonly overlay: Overlay<Int?>,
 }
-  claim if @abroad is some(country) {
+  claim if @dialled_country is some(country) {
     every size in country.trunk.size..number.max_digits + 1 {
       any layer in @overlay.layers { is_block_of(layer.0, country.trunk, size) }
     }
@@ -39,12 +39,12 @@ spec fn is_block_of(block: Block, prefix: [u8], size: Int) -> Bool {
   }
 }
 
-pub fn Notations.new(styles: [Style], abroad: Country?) -> Notations {
-  claim result.abroad == abroad
+pub fn Notations.new(styles: [Style], dialled_country: Country?) -> Notations {
+  claim result.dialled_country == dialled_country
 
   var layers = List<(Block, Int?)>()
   for at, style in styles { layers.push((number.block(style.prefix, style.size), at)) }
-  if abroad is some(country) {
+  if dialled_country is some(country) {
     for size in country.trunk.size..number.max_digits + 1 {
       invariant every done in country.trunk.size..size {
         any layer in layers { is_block_of(layer.0, country.trunk, done) }
@@ -54,7 +54,7 @@ pub fn Notations.new(styles: [Style], abroad: Country?) -> Notations {
     }
   }
 
-  Notations { styles, abroad, overlay: Overlay.of(layers) }
+  Notations { styles, dialled_country, overlay: Overlay.of(layers) }
 }
 
 // Numbers without the trunk prefix keep the house style. After a country code, their digits would
@@ -62,11 +62,11 @@ pub fn Notations.new(styles: [Style], abroad: Country?) -> Notations {
 pub fn Notations.of(self, lines: Lineage) -> Notation {
   proved require lineage.is_uncut(lines.latest.block, @overlay.layers)
   claim every n in lines.latest.block.start..lines.latest.block.end {
-    result.suits(spelling(n), @abroad)
+    result.suits(spelling(n), @dialled_country)
   }
 
   first = lines.latest.block.start
-  if @abroad is some(country) and number.digits_of(first).starts_with(country.trunk) {
+  if @dialled_country is some(country) and number.digits_of(first).starts_with(country.trunk) {
     return :dialled(country)
   }
 

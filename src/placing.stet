@@ -113,8 +113,7 @@ inline fn find_candidates(
   buffer: [u8],
   directory: Directory,
 ) -> Candidates {
-  (some(form), some(home)) =
-    (lines.forms[at], directory.country) else panic("it has a country code")
+  (some(form), some(home)) = (lines.forms[at], directory.home) else panic("it has a country code")
   meanings = home.meanings(form, lines.numbers[at], lines.sizes[at])
   var local = no_candidate
   if meanings.whole is some(whole) and (directory.local_sizes >> number.size_of(whole)) & 1 == 1 {

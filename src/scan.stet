@@ -83,7 +83,7 @@ pub inline fn Lines.start_area(self, at: Position, buffer: [u8], areas: AreaTabl
 }
 
 // Reads the lines from `from` on. There are fewer than a handful only if they reach `to`.
-pub fn Lines.read(edit self, buffer: [u8], from: Size, to: Size, country: Home?) {
+pub fn Lines.read(edit self, buffer: [u8], from: Size, to: Size, home: Home?) {
   require to + margin <= buffer.size
 
   // No line is skipped, split or joined to another.
@@ -91,20 +91,20 @@ pub fn Lines.read(edit self, buffer: [u8], from: Size, to: Size, country: Home?)
 
   // Whichever reader takes a line, each digit of its first cell is in its form's lead, its number
   // or its extension, and its date is the one that's written where it says.
-  claim every at in 0..@count { @forms[at] is none or @is_read(at, buffer, country) }
+  claim every at in 0..@count { @forms[at] is none or @is_read(at, buffer, home) }
 
   @find_lines(buffer, from, to)
   @find_marks(buffer)
   @find_cells(buffer)
   @read_dates()
-  others = @read_numbers(buffer, country)
-  unread = @read_other_forms(others, buffer, country)
+  others = @read_numbers(buffer, home)
+  unread = @read_other_forms(others, buffer, home)
   for done, at in unread.all() {
     invariant every line in 0..@count {
-      @forms[line] is none or @is_read(line, buffer, country) or unread.all()[done..].has(u8(line))
+      @forms[line] is none or @is_read(line, buffer, home) or unread.all()[done..].has(u8(line))
     }
 
-    found = entry.parse(buffer[@starts[at]..@starts[at + 1]], country) catch flaw {
+    found = entry.parse(buffer[@starts[at]..@starts[at + 1]], home) catch flaw {
       (@forms[at], @sizes[at], @numbers[at], @flaws[at]) = (none, 0, 1, flaw)
       continue
     }
@@ -129,7 +129,7 @@ spec fn has_no_newline(buffer: [u8], from: Int, to: Int) -> Bool {
   every at in from..to { buffer.get(at) != '\n' }
 }
 
-pub spec fn Lines.is_read(self, at: Position, buffer: [u8], country: Home?) -> Bool {
+pub spec fn Lines.is_read(self, at: Position, buffer: [u8], home: Home?) -> Bool {
   line = buffer.slice(@starts[at], @starts[at + 1]) else return false
   form = @forms[at] else return false
   @has_date(at, buffer)
@@ -140,7 +140,7 @@ pub spec fn Lines.is_read(self, at: Position, buffer: [u8], country: Home?) -> B
       form,
       number.spelling(@numbers[at]),
       @extensions[at],
-      country,
+      home,
     )
 }
 
@@ -371,17 +371,15 @@ simd fn Lines.read_dates(edit self) {
 }
 
 // Reads the numbers that are in national form and have no extension. Returns the other lines.
-simd fn Lines.read_numbers(edit self, buffer: [u8], country: Home?) -> Some {
+simd fn Lines.read_numbers(edit self, buffer: [u8], home: Home?) -> Some {
   proved require @has_heads(buffer)
-  claim every at in 0..@count { @is_read(at, buffer, country) or result.all().has(u8(at)) }
+  claim every at in 0..@count { @is_read(at, buffer, home) or result.all().has(u8(at)) }
 
   @forms.fill(:national)
   @extensions.fill(no_extension)
   var others = Some {}
   for at in 0..@count {
-    invariant every line in 0..at {
-      @is_read(line, buffer, country) or others.all().has(u8(line))
-    }
+    invariant every line in 0..at { @is_read(line, buffer, home) or others.all().has(u8(line)) }
 
     start = @starts[at] + @number_quotes[at]
     if @recorded[at] != 0 and strip(buffer, start, @widths[at]) is some(found) {
@@ -394,7 +392,7 @@ simd fn Lines.read_numbers(edit self, buffer: [u8], country: Home?) -> Some {
     }
   }
 
-  if country is some(home) and home.exit is some(exit) {
+  if home is some(known) and known.exit is some(exit) {
     for at in 0..@count {
       if exit.begins(@numbers[at], @sizes[at]) { others.add(at) }
     }
@@ -405,15 +403,15 @@ simd fn Lines.read_numbers(edit self, buffer: [u8], country: Home?) -> Some {
 
 // Reads the numbers that have a country code or an extension, by cutting those off first. Returns
 // the lines that need the general reader.
-simd fn Lines.read_other_forms(edit self, others: Some, buffer: [u8], country: Home?) -> Some {
+simd fn Lines.read_other_forms(edit self, others: Some, buffer: [u8], home: Home?) -> Some {
   proved require @has_heads(buffer)
-  proved require every at in 0..@count { @is_read(at, buffer, country) or others.all().has(u8(at)) }
-  claim every at in 0..@count { @is_read(at, buffer, country) or result.all().has(u8(at)) }
+  proved require every at in 0..@count { @is_read(at, buffer, home) or others.all().has(u8(at)) }
+  claim every at in 0..@count { @is_read(at, buffer, home) or result.all().has(u8(at)) }
 
   var unread = Some {}
   for done, at in others.all() {
     invariant every line in 0..@count {
-      @is_read(line, buffer, country)
+      @is_read(line, buffer, home)
         or unread.all().has(u8(line))
         or others.all()[done..].has(u8(line))
     }
@@ -421,12 +419,12 @@ simd fn Lines.read_other_forms(edit self, others: Some, buffer: [u8], country: H
     start = @starts[at] + @number_quotes[at]
     written = buffer[start..start + @widths[at]]
     (end, extension) = affixes.cut_extension(written)
-    (form, first) = affixes.cut_lead(written[..end], country)
+    (form, first) = affixes.cut_lead(written[..end], home)
     if @recorded[at] != 0
         and strip(buffer, start + first, end - first) is some(found)
-        and affixes.fits(form, found.number, found.size, country) {
+        and affixes.fits(form, found.number, found.size, home) {
       proof if at < @count { reads_head(self, at, buffer) }
-      proof affixes.joins_parts(written, first, end, form, extension, country)
+      proof affixes.joins_parts(written, first, end, form, extension, home)
       (@digits[at], @numbers[at], @sizes[at]) = (found.digits, found.number, u8(found.size))
       (@forms[at], @extensions[at]) = (form, extension)
     } else {

@@ -2,13 +2,13 @@
 part of directory
 
 // Makes the directory for `today`, which leaves out the plan's later changes. If it's given the
-// plan's country as `abroad`, it writes numbers as they're dialled from other countries.
-pub fn Directory.new(plan: Plan, today: Day, abroad: Country? = none) -> Directory {
+// plan's country as `dialled_country`, it writes numbers as they're dialled from other countries.
+pub fn Directory.new(plan: Plan, today: Day, dialled_country: Country? = none) -> Directory {
   claim if succeeds {
-    result.today == today and result.plan == plan and result.abroad == abroad
+    result.today == today and result.plan == plan and result.dialled_country == dialled_country
   }
 
-  Directory.of(plan, history.replay(plan, today), today, abroad)
+  Directory.of(plan, history.replay(plan, today), today, dialled_country)
 }
 
 // Takes the plan's history up to `today`.
@@ -16,12 +16,12 @@ pub fn Directory.of(
   plan: Plan,
   replayed: History,
   today: Day,
-  abroad: Country? = none,
+  dialled_country: Country? = none,
 ) -> Directory {
   proved require replayed.follows(plan, today)
-  claim result.today == today and result.plan == plan and result.abroad == abroad
+  claim result.today == today and result.plan == plan and result.dialled_country == dialled_country
 
-  notations = Notations.new(plan.styles, abroad)
+  notations = Notations.new(plan.styles, dialled_country)
   var draft = Draft {}
   for whole in replayed.live { draft.add_parts(whole, plan, notations, today) }
 
@@ -38,7 +38,7 @@ pub fn Directory.of(
 
   Directory {
     today,
-    country: plan.country.map(Home.of),
+    home: plan.country.map(Home.of),
     routes: draft.routes,
     shuffles: draft.shuffles,
     live_routes,
@@ -52,7 +52,7 @@ pub fn Directory.of(
     local_sizes: draft.local_sizes & ~1,  // A size of 0 is for a line that can't be read.
     areas: AreaTable.new(draft.local.keys(), plan.ranges.map(range => range.name)),
     plan: proof_only(plan),
-    abroad: proof_only(abroad),
+    dialled_country: proof_only(dialled_country),
     stories: draft.stories,
   }
 }
@@ -85,8 +85,8 @@ type Draft {
 
 // Adds a route for each part of `whole` that has a notation of its own.
 fn Draft.add_parts(edit self, whole: Lineage, plan: Plan, notations: Notations, today: Day) {
-  proved require @is_sound(plan, today, notations.abroad) and follows(whole, plan, today)
-  claim @is_sound(plan, today, notations.abroad) and (old @pasts).is_prefix_of(@pasts)
+  proved require @is_sound(plan, today, notations.dialled_country) and follows(whole, plan, today)
+  claim @is_sound(plan, today, notations.dialled_country) and (old @pasts).is_prefix_of(@pasts)
   claim every route in old @pasts.size..@pasts.size {
     (@pasts[route].retired_on is not none) == whole.is_retired()
   }

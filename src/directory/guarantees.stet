@@ -23,7 +23,7 @@ pub proof fn writes_latest_number(
   require period.block.has(was), shuffle.is_row_of(row, digits)
   require digits == spelling(was) or digits == spelling(was)[period.code_size..]
 
-  claim if directory.abroad is some(country) and country.trunk.bytes.is_prefix_of(now) {
+  claim if directory.dialled_country is some(country) and country.trunk.bytes.is_prefix_of(now) {
     text[..route.size] == "+".bytes + country.code.bytes + now[country.trunk.size..]
   } else {
     story.notation is :styled(pattern)
@@ -35,7 +35,7 @@ pub proof fn writes_latest_number(
 
   lineage.splits_at_tail(story.lines, reading.age, was)
   prove digits[digits.size - route.tail..] == spelling(was)[period.size - route.tail..]
-  prove story.notation.suits(now, directory.abroad)
+  prove story.notation.suits(now, directory.dialled_country)
   (made, head) = (directory.shuffles[reading.route], story.lines.head())
   match story.notation {
     :styled(pattern) => {

@@ -39,13 +39,13 @@ pub proof fn joins_parts(
   end: Int,
   form: Form,
   extension: Extension,
-  country: Home?,
+  home: Home?,
 ) {
   require 0 <= start <= end <= written.size
   require extension.ends(signs_in(written), signs_in(written[..end]))
-  require signs_in(written[..end][..start]) == lead_of(form, country)
+  require signs_in(written[..end][..start]) == lead_of(form, home)
   require every byte in written[start..end] { byte.is_digit() or number.punctuation.has(byte) }
-  claim is_written(written, form, digits_in(written[start..end]), extension, country)
+  claim is_written(written, form, digits_in(written[start..end]), extension, home)
 
   has_only_digits(written[start..end])
 }

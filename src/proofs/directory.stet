@@ -24,9 +24,9 @@ spec fn Story.has_route(self, route: Route, shuffle: Shuffle, past: Past) -> Boo
     and (past.retired_on is not none) == @lines.is_retired()
 }
 
-spec fn Story.has_notation_for(self, abroad: Country?) -> Bool {
+spec fn Story.has_notation_for(self, dialled_country: Country?) -> Bool {
   block = @lines.latest.block
-  every n in block.start..block.end { @notation.suits(spelling(n), abroad) }
+  every n in block.start..block.end { @notation.suits(spelling(n), dialled_country) }
 }
 
 spec fn Story.has_numbers(self, first_numbers: [Int], first: Int) -> Bool {
@@ -49,8 +49,8 @@ spec fn Draft.is_consistent(self) -> Bool {
     and are_readings_of(@stories, @readings, @highest_age)
 }
 
-spec fn Draft.is_sound(self, plan: Plan, today: Day, abroad: Country?) -> Bool {
+spec fn Draft.is_sound(self, plan: Plan, today: Day, dialled_country: Country?) -> Bool {
   @is_consistent() and every story in @stories {
-    follows(story.lines, plan, today) and story.has_notation_for(abroad)
+    follows(story.lines, plan, today) and story.has_notation_for(dialled_country)
   }
 }

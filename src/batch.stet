@@ -10,7 +10,7 @@ import ./directory { Directory, Route }
 import ./placing { Placed }
 import ./plan { max_pattern_size }
 import ./report { Kind, ListName }
-import ./scan { Lines, Position, Some, handful }
+import ./scan { Lines, Position, Selection, handful }
 import ./shuffle { DigitRow, Shuffle }
 
 // Whole lines of a list, which are from `start` to `end` in a buffer, with `scan.margin` bytes
@@ -328,7 +328,7 @@ simd fn list_entries(
   buckets: Buckets,
   edit pending: [Pending],
   edit group_sizes: [u32],
-) -> Some {
+) -> Selection {
   claim 0 <= lines.count - result.all().size <= pending.size
   claim every k in 0..lines.count - result.all().size {
     any at in 0..lines.count {
@@ -342,7 +342,7 @@ simd fn list_entries(
     result.all().has(u8(at)) == (placed.routes[at] >= routes.size)
   }
 
-  var unplaced = Some.new(), count = 0
+  var unplaced = Selection.new(), count = 0
   for at in 0..lines.count {
     invariant every line in 0..handful {
       unplaced.all().has(u8(line)) == (line < at and placed.routes[line] >= routes.size)
@@ -373,7 +373,7 @@ simd fn list_entries(
 }
 
 simd fn report_lines(
-  unplaced: Some,
+  unplaced: Selection,
   lines: Lines,
   placed: Placed,
   buffer: [u8],

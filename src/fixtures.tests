@@ -14,7 +14,7 @@ pub fn directory_for(
 ) -> Directory {
   {
     parsed = plan.parse(plan_text)
-    Directory.new(parsed, today, if is_international { parsed.country } else { none })
+    Directory.from_plan(parsed, today, if is_international { parsed.country } else { none })
   } catch refusal {
     panic("line {refusal.line} of a test's plan is refused: {refusal.reason}")
   }

@@ -32,7 +32,7 @@ pub spec fn Period.has_tails(self, tail: DigitCount, first: Int) -> Bool {
 // same line. No rule has touched the last `tail` digits, and the lines share all the digits before
 // those.
 pub type Lineage {
-  pub readonly area: Text,
+  pub readonly area_key: Text,
   pub readonly tail: DigitCount,
   pub readonly past: List<Period> = [],
   pub readonly latest: Period,
@@ -60,7 +60,7 @@ pub fn Lineage.new(range: Range) -> Lineage {
     line: range.line,
   }
 
-  Lineage { area: range.area, tail: range.size - range.prefix.size, latest }
+  Lineage { area_key: range.area_key, tail: range.size - range.prefix.size, latest }
 }
 
 // The numbers that the lines had `age` changes ago.
@@ -207,7 +207,7 @@ fn Lineage.split_front(edit self, count: Int) -> Lineage {
   }
 
   Lineage {
-    area: @area,
+    area_key: @area_key,
     tail: @tail,
     past: List.filled_by(@past.size, at => @past[at].split_front(count)),
     latest: @latest.split_front(count),

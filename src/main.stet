@@ -129,9 +129,11 @@ fn load_directory(file: cli.File, options: Options) -> Directory {
 
   dialled_country = if options.international { checked.country } else { none }
   today = day.of(options.on else local_date())
-  if whole.last_change <= today { return Directory.of(checked, whole, today, dialled_country) }
+  if whole.last_change <= today {
+    return Directory.from_history(checked, whole, today, dialled_country)
+  }
 
-  Directory.new(checked, today, dialled_country) catch _ {
+  Directory.from_plan(checked, today, dialled_country) catch _ {
     panic("the whole plan has been checked")
   }
 }

@@ -6,7 +6,7 @@ import ./areas { Area, Query, unknown_area }
 import ./atlas { Span, no_items }
 import ./directory { Candidate, Candidates, Choice, Directory, Reading, full_numbers, no_candidate }
 import ./number { Number }
-import ./scan { Lines, Position, Some, handful }
+import ./scan { Lines, Position, Selection, handful }
 
 // Each line's reading, by its route and its age. A line that isn't rewritten has `no_route`.
 pub type Placed {
@@ -21,7 +21,7 @@ pub type Placed {
   // An international number has these instead. directory/judging.stet says why both are kept.
   candidates: [Candidates; handful] = [[no_candidate; 4]; handful],
   choices: [Choice?; handful] = [none; handful],
-  international: Some = Some.new(),
+  international: Selection = Selection.new(),
 }
 
 pub const no_route: u32 = 0xffff_ffff
@@ -39,7 +39,7 @@ pub fn Placed.place(edit self, lines: Lines, buffer: [u8], directory: Directory)
   @find_spans(lines, directory)
   @add_full_spans(either, lines, directory)
   others = @place_plain_cases(lines, directory)
-  @international = Some.new()
+  @international = Selection.new()
   for done, at in others.all() {
     invariant every line in 0..lines.count {
       @has_verdict(line, lines, directory) or others.all()[done..].has(u8(line))
@@ -136,8 +136,13 @@ inline fn look_up(meaning: Number?, area: Area, directory: Directory) -> Candida
 
 // Most numbers' sizes say whether they're full or local. This finds the area of those that may be
 // local, and returns the ones that may be full too.
-simd fn Placed.find_areas(edit self, lines: Lines, buffer: [u8], directory: Directory) -> Some {
-  var local = Some.new(), either = Some.new()
+simd fn Placed.find_areas(
+  edit self,
+  lines: Lines,
+  buffer: [u8],
+  directory: Directory,
+) -> Selection {
+  var local = Selection.new(), either = Selection.new()
   (full_sizes, local_sizes) = (directory.full_sizes, directory.local_sizes)
   for at in 0..lines.count { local.add_if(at, (local_sizes >> lines.sizes[at]) & 1 == 1) }
 
@@ -169,7 +174,7 @@ simd fn Placed.find_spans(edit self, lines: Lines, directory: Directory) {
   }
 }
 
-simd fn Placed.add_full_spans(edit self, either: Some, lines: Lines, directory: Directory) {
+simd fn Placed.add_full_spans(edit self, either: Selection, lines: Lines, directory: Directory) {
   atlas = directory.atlas
   for at in either.all() {
     @leaves[at] = atlas.find_leaf(full_numbers, lines.numbers[at], lines.sizes[at])
@@ -183,12 +188,12 @@ simd fn Placed.add_full_spans(edit self, either: Some, lines: Lines, directory: 
 }
 
 // Places each line whose digits have only ever had one reading, if that's good. Returns the others.
-simd fn Placed.place_plain_cases(edit self, lines: Lines, directory: Directory) -> Some {
+simd fn Placed.place_plain_cases(edit self, lines: Lines, directory: Directory) -> Selection {
   claim every at in 0..lines.count {
     @has_verdict(at, lines, directory) or result.all().has(u8(at))
   }
 
-  var others = Some.new()
+  var others = Selection.new()
   (readings, routes) = (directory.readings[..], directory.routes[..])
   for at in 0..lines.count {
     span = @spans[at]

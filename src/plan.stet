@@ -16,7 +16,7 @@ pub data Range {
   line: Int,
   opened: Day,
   name: Text,
-  area: Text,  // The name's key.
+  area_key: Text,  // What's the same for all the ways to write the name.
   prefix: Digits,
   code_size: DigitCount,
   size: DigitCount,
@@ -118,8 +118,8 @@ fn parse_range(text: Str, opened: Day, line: Int) -> Range {
     else fail Refusal { line, reason: "expected a range such as 'range London: 020 7xxx xxxx'" }
 
   // A list gives an area by its name or its code, so the two mustn't look alike.
-  area = areas.key_of(name)
-  if area.bytes.all(byte => byte.is_digit() or number.punctuation.has(byte)) {
+  area_key = areas.key_of(name)
+  if area_key.bytes.all(byte => byte.is_digit() or number.punctuation.has(byte)) {
     fail Refusal { line, reason: "an area's name needs a letter" }
   }
 
@@ -137,7 +137,7 @@ fn parse_range(text: Str, opened: Day, line: Int) -> Range {
     fail Refusal { line, reason: "a range begins with its area code" }
   }
 
-  Range { line, opened, name: name.trim(), area, prefix, code_size: code.size, size }
+  Range { line, opened, name: name.trim(), area_key, prefix, code_size: code.size, size }
 }
 
 // Nothing tells `200-299` or `071/081` from one number with punctuation, and the wrong guess would

@@ -18,7 +18,7 @@ test "every kind of line is read" {
       line: 2,
       opened: 0,
       name: "LONDON",
-      area: "london",
+      area_key: "london",
       prefix: "01",
       code_size: 2,
       size: 9,
@@ -27,7 +27,7 @@ test "every kind of line is read" {
       line: 4,
       opened: 20050601,
       name: "London",
-      area: "london",
+      area_key: "london",
       prefix: "0203",
       code_size: 3,
       size: 11,

@@ -150,23 +150,23 @@ pub spec fn Lines.has_date(self, at: Position, buffer: [u8]) -> Bool {
 }
 
 // Some of a handful's lines, by position.
-pub type Some { positions: [SmallPosition; handful] = [0; handful], count: Count = 0 }
+pub type Selection { positions: [SmallPosition; handful] = [0; handful], count: Count = 0 }
 
 pub type Position = Int where 0 <= it < handful
 
 pub type SmallPosition = u8 where it < handful
 
-pub fn Some.new() -> Some { Some {} }
+pub fn Selection.new() -> Selection { Selection {} }
 
-pub inline fn Some.add(edit self, at: Position) { @add_if(at, true) }
+pub inline fn Selection.add(edit self, at: Position) { @add_if(at, true) }
 
 // This takes no branch.
-pub inline fn Some.add_if(edit self, at: Position, is_wanted: Bool) {
+pub inline fn Selection.add_if(edit self, at: Position, is_wanted: Bool) {
   @positions[@count] = u8(at)
   @count += Int(is_wanted)
 }
 
-pub inline fn Some.all(self) -> [SmallPosition] { @positions[..@count] }
+pub inline fn Selection.all(self) -> [SmallPosition] { @positions[..@count] }
 
 // Finds where each line starts, which ones may leave a quote open, and whether there's a bare CR.
 simd fn Lines.find_lines(edit self, buffer: [u8], from: Size, to: Size) {
@@ -371,13 +371,13 @@ simd fn Lines.read_dates(edit self) {
 }
 
 // Reads the numbers that are in national form and have no extension. Returns the other lines.
-simd fn Lines.read_numbers(edit self, buffer: [u8], home: Home?) -> Some {
+simd fn Lines.read_numbers(edit self, buffer: [u8], home: Home?) -> Selection {
   proved require @has_heads(buffer)
   claim every at in 0..@count { @is_read(at, buffer, home) or result.all().has(u8(at)) }
 
   @forms.fill(:national)
   @extensions.fill(no_extension)
-  var others = Some {}
+  var others = Selection {}
   for at in 0..@count {
     invariant every line in 0..at { @is_read(line, buffer, home) or others.all().has(u8(line)) }
 
@@ -403,12 +403,17 @@ simd fn Lines.read_numbers(edit self, buffer: [u8], home: Home?) -> Some {
 
 // Reads the numbers that have a country code or an extension, by cutting those off first. Returns
 // the lines that need the general reader.
-simd fn Lines.read_other_forms(edit self, others: Some, buffer: [u8], home: Home?) -> Some {
+simd fn Lines.read_other_forms(
+  edit self,
+  others: Selection,
+  buffer: [u8],
+  home: Home?,
+) -> Selection {
   proved require @has_heads(buffer)
   proved require every at in 0..@count { @is_read(at, buffer, home) or others.all().has(u8(at)) }
   claim every at in 0..@count { @is_read(at, buffer, home) or result.all().has(u8(at)) }
 
-  var unread = Some {}
+  var unread = Selection {}
   for done, at in others.all() {
     invariant every line in 0..@count {
       @is_read(line, buffer, home)

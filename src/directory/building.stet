@@ -1,18 +1,18 @@
 // Builds the directory's tables from a plan's history.
 part of directory
 
-// Makes the directory for `today`, which leaves out the plan's later changes. If it's given the
-// plan's country as `dialled_country`, it writes numbers as they're dialled from other countries.
-pub fn Directory.new(plan: Plan, today: Day, dialled_country: Country? = none) -> Directory {
+// Replays the plan up to `today`, which leaves out its later changes, and makes the directory from
+// that. If it's given the plan's country as `dialled_country`, it writes numbers for a dialler.
+pub fn Directory.from_plan(plan: Plan, today: Day, dialled_country: Country? = none) -> Directory {
   claim if succeeds {
     result.today == today and result.plan == plan and result.dialled_country == dialled_country
   }
 
-  Directory.of(plan, history.replay(plan, today), today, dialled_country)
+  Directory.from_history(plan, history.replay(plan, today), today, dialled_country)
 }
 
-// Takes the plan's history up to `today`.
-pub fn Directory.of(
+// Does the same for a caller that has already replayed the plan, with no change after `today`.
+pub fn Directory.from_history(
   plan: Plan,
   replayed: History,
   today: Day,
@@ -107,7 +107,7 @@ fn Draft.add(edit self, lines: Lineage, written: Notation) {
   @highest_age = max(@highest_age, lines.past.size)
   retired_on: Day? = if lines.is_retired() { latest.until } else { none }
   @pasts.push(Past { first_serial: @live_lines, retired_on, first_period: @first_numbers.size })
-  @add_period(lines.area, latest, 0)
+  @add_period(lines.area_key, latest, 0)
   for at, period in reverse lines.past {
     invariant are_readings_of(@stories, @readings, @highest_age)
     invariant (old @first_numbers).is_prefix_of(@first_numbers)
@@ -116,7 +116,7 @@ fn Draft.add(edit self, lines: Lineage, written: Notation) {
       @first_numbers[old @first_numbers.size + age] == lines.period(age).block.start
     }
 
-    @add_period(lines.area, period, lines.past.size - at)
+    @add_period(lines.area_key, period, lines.past.size - at)
   }
 
   proof lineage.splits_at_tail(lines, 0, latest.block.start)
@@ -132,7 +132,7 @@ fn Draft.add(edit self, lines: Lineage, written: Notation) {
   if retired_on is none { @live_lines += latest.block.end - latest.block.start }
 }
 
-fn Draft.add_period(edit self, area: Str, period: Period, age: Int) {
+fn Draft.add_period(edit self, area_key: Str, period: Period, age: Int) {
   position = u32(@readings.size)
   route = u32(@routes.size)
   @readings.push(Reading { since: period.since, until: period.until, route, age: u32(age) })
@@ -144,6 +144,6 @@ fn Draft.add_period(edit self, area: Str, period: Period, age: Int) {
   digits = number.digits_of(period.block.start)
   code_value = period.block.start - number.of(digits[period.code_size..])
   local = (period.block.shifted(-code_value), position)
-  @local.get_or_insert(area, []).push(local)
+  @local.get_or_insert(area_key, []).push(local)
   @local.get_or_insert(digits[..period.code_size], []).push(local)
 }

@@ -91,11 +91,8 @@ pub inline fn AreaTable.start_cell(self, text: [u8], start: Size, end: Size) -> 
   @start(try text.slice(start + quotes, start + quotes + 32), size)
 }
 
-// Only a name with a quote in it has to be copied.
-fn AreaTable.find_any_cell(self, cell: [u8]) -> Area {
-  name = cells.contents(cell)
-  if name.has('"') { @find(cells.value(cell)) } else { @find(name) }
-}
+// This is kept out of line, since few cells need it.
+fn AreaTable.find_any_cell(self, cell: [u8]) -> Area { cells.with_value(cell, name => @find(name)) }
 
 // A name may be in any case, and a code may have punctuation.
 pub simd fn AreaTable.find(self, written: [u8]) -> Area {

@@ -99,10 +99,15 @@ inline fn cell_end(line: [u8], start: Size) -> Size {
   }
 }
 
-// Returns what a cell says. That's its `contents`, in which a doubled quote is one if the cell is
-// quoted.
-pub fn value(cell: [u8]) -> List<u8> {
-  if is_quoted(cell.trim()) { contents(cell).replace(`""`, `"`) } else { contents(cell) }
+// Passes on what a cell says. That's its `contents`, in which a doubled quote is one if the cell is
+// quoted. Only then is it copied.
+pub inline fn with_value<T: Owned>(cell: [u8], visit: fn([u8]) -> T) -> T {
+  text = contents(cell)
+  if is_quoted(cell.trim()) and text.has('"') {
+    visit(text.replace(`""`, `"`))
+  } else {
+    visit(text)
+  }
 }
 
 // Leaves out the spaces and quotes around a cell.

@@ -20,7 +20,7 @@ test has_lone_cr {
 }
 
 fn values(line: Str) -> Text {
-  all(line).map(cell => value(cell)).join("|".bytes).utf8_lossy()
+  all(line).map(cell => with_value(cell, text => text.utf8_lossy())).join("|")
 }
 
 test values {

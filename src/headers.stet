@@ -12,5 +12,5 @@ pub fn is_header(line: [u8]) -> Bool {
 
 // Returns a header's cells in a form that's the same however they were written.
 pub fn columns(header: [u8]) -> List<List<u8>> {
-  cells.all(header).map(cell => cells.value(cell).lower_ascii())
+  cells.all(header).map(cell => cells.with_value(cell, name => name.lower_ascii()))
 }

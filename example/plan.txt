@@ -1,3 +1,6 @@
+# The home country, which international numbers and --international need.
+country 44 trunk 0 exit 00
+
 # The numbers that are live at the start. The first group of digits is the area code.
 range London: 071 xxx xxxx
 range London: 081 xxx xxxx

@@ -1,13 +1,23 @@
 #!/bin/sh
-# Checks that README.md shows what the built program prints for the example.
+# Runs each command that README.md shows after a $, and checks that it prints what's shown under it.
+# It runs in an empty folder.
 set -eu
 
 project=$(dirname "$0")/..
 cp -R "$project/example" .
-"$PROGRAM" check example/plan.txt
+mkdir tmp
+ln -s "$PROGRAM" tmp/renumber
 
-code=0
-"$PROGRAM" apply example/plan.txt example/customers.csv > out 2> err || code=$?
-[ "$code" = 1 ]
-sed -n '/^The last command/,/^`apply` takes/s/^    //p' "$project/README.md" > shown
-cat out err | diff shown -
+sed -n '/^    \$ /,/^$/s/^    //p' "$project/README.md" > shown
+grep -q -- --international shown
+
+sed -n 's/^\$ //p' shown | while read -r command; do
+  code=0
+  sh -c "$command" < /dev/null > out 2> err || code=$?
+  echo "\$ $command"
+  cat out err
+
+  # The example's list has entries that need attention.
+  case $command in *' apply '*) expected=1 ;; *) expected=0 ;; esac
+  [ "$code" = "$expected" ] || echo "The exit code is $code."
+done | diff shown -

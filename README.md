@@ -288,8 +288,8 @@ So `5" disk,"first` has an unclosed quote, and `5" by 3" disk` doesn't. A line's
 in pairs, so `5" disk` by itself is unplaced too.
 
 **A line with a CR in the middle is unplaced,** unless the CR is both in a quoted cell and inside a pair
-of quotes. If that's a list's first line, the list is taken to end its lines in CR alone, and is refused
-with exit code 2.
+of quotes. If any other CR is in the middle of a list's first line, the list is taken to end its lines
+in CR alone, and is refused with exit code 2.
 
 **A quoted cell can't span lines.** The first and last lines of such a row are reported, but a line
 inside the cell is taken for an entry if it looks like one, and is rewritten into the output.
